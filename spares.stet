@@ -1,0 +1,4 @@
+// Chooses which components to duplicate, and with which models, so that a nested system is most
+// likely to work within limits on cost and weight.
+
+pub module
