@@ -2,3 +2,13 @@
 // likely to work within limits on cost and weight.
 
 pub module
+
+import ./parts
+import ./systems
+
+pub type Amount = parts.Amount
+pub type Chance = parts.Chance
+pub type Model = parts.Model
+pub type Part = parts.Part
+pub type System = systems.System
+pub type Problem = systems.Problem
