@@ -4,6 +4,7 @@
 pub module
 
 import ./parts
+import ./reliability
 import ./systems
 
 pub type Amount = parts.Amount
@@ -12,3 +13,4 @@ pub type Model = parts.Model
 pub type Part = parts.Part
 pub type System = systems.System
 pub type Problem = systems.Problem
+pub type Reliability = reliability.Reliability
