@@ -24,6 +24,12 @@ internal fn Load.plus_within(self, other: Load, room: Load) -> Load? {
   Load { cost: @cost + other.cost, weight: @weight + other.weight }
 }
 
+internal fn Load.minus(self, other: Load) -> Load {
+  require other.is_within(self)
+
+  Load { cost: @cost - other.cost, weight: @weight - other.weight }
+}
+
 internal const no_load = Load { cost: 0, weight: 0 }
 internal const largest_load = Load { cost: Int.max_value(), weight: Int.max_value() }
 

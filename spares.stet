@@ -3,8 +3,10 @@
 
 pub module
 
+import ./designs
 import ./parts
 import ./reliability
+import ./search
 import ./systems
 
 pub type Amount = parts.Amount
@@ -14,3 +16,15 @@ pub type Part = parts.Part
 pub type System = systems.System
 pub type Problem = systems.Problem
 pub type Reliability = reliability.Reliability
+pub type Design = designs.Design
+
+// The most that a design may cost and weigh. A limit that's left out is the largest Int.
+pub data Limits { cost: Amount = Int.max_value(), weight: Amount = Int.max_value() }
+
+// Returns the designs within the limits that no other dominates, by cost and then weight. One
+// design dominates another if it's at least as reliable, and costs and weighs no more.
+pub fn trade_offs(system: System, limits: Limits = Limits {}) -> List<Design> {
+  search.front(system, limits.room()).map(candidate => Design.of(candidate, system))
+}
+
+fn Limits.room(self) -> parts.Load { parts.Load { cost: @cost, weight: @weight } }

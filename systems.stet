@@ -1,5 +1,6 @@
 // Describes a system: its components, their candidate models, and the groups that they're in.
 
+import big { Nat }
 import ./parts { Amount, Fitting, Load, Model }
 
 // A component, or a group of systems. It stands for all of the designs that it allows.
@@ -9,6 +10,8 @@ pub type System {
   internal readonly needed: Int,
   // No design costs less or weighs less than this, though there may be none that does both.
   internal readonly least: Load,
+  // Each of its designs' reliabilities is a fraction with this denominator.
+  internal readonly outcomes: Nat,
 }
 
 // A slot is a place for one part. A component is a group with a slot for each copy that it may
@@ -58,8 +61,8 @@ pub fn System.component(
 
   outcomes = parts.common_denominator(models)
   fittings = models.map(model => Fitting.of(name, model, outcomes))
-  filled = slot(fittings)
-  spare = slot([Fitting.empty(outcomes)] + fittings)
+  filled = slot(fittings, outcomes)
+  spare = slot([Fitting.empty(outcomes)] + fittings, outcomes)
   group(needed, List.filled(required, filled) + List.filled(max_copies - required, spare))
 }
 
@@ -84,23 +87,24 @@ pub fn System.at_least(needed: Int, members: [System]) -> System fails Problem {
   group(needed, members)
 }
 
-fn slot(take fittings: List<Fitting>) -> System {
+fn slot(take fittings: List<Fitting>, outcomes: u64) -> System {
   var least = parts.largest_load
   for fitting in fittings {
     least.cost = min(least.cost, fitting.load.cost)
     least.weight = min(least.weight, fitting.load.weight)
   }
 
-  System { shape: :slot(fittings), needed: 1, least }
+  System { shape: :slot(fittings), needed: 1, least, outcomes: Nat.from_u64(outcomes) }
 }
 
 fn group(needed: Int, take members: List<System>) -> System fails Problem {
-  var least = parts.no_load
+  var least = parts.no_load, outcomes = Nat.from_u64(1)
   for member in members {
     least = least.plus_within(member.least, parts.largest_load) else fail :too_large
+    outcomes = outcomes.mul(member.outcomes)
   }
 
-  System { shape: :group(members), needed, least }
+  System { shape: :group(members), needed, least, outcomes }
 }
 
 // Returns each component's name once.

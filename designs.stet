@@ -1,0 +1,32 @@
+// A design as the package's callers see it.
+
+import ./builds { Build }
+import ./candidates { Candidate }
+import ./parts { Amount, Part }
+import ./reliability { Reliability }
+import ./systems { System }
+
+// A choice of parts for a whole system.
+pub type Design {
+  pub readonly cost: Amount,
+  pub readonly weight: Amount,
+  pub readonly reliability: Reliability,
+  build: Frozen<Build>,
+}
+
+internal fn Design.of(candidate: Candidate, system: System) -> Design {
+  Design {
+    cost: candidate.load.cost,
+    weight: candidate.load.weight,
+    reliability: Reliability { ways: candidate.ways[0], outcomes: system.outcomes },
+    build: candidate.build,
+  }
+}
+
+// Lists each copy that it uses, with the components in the order that they were described.
+pub fn Design.parts(self) -> List<Part> { builds.parts_in(@build) }
+
+// Returns how many copies of a component it uses, of all models.
+pub fn Design.copies(self, component: Str) -> Int {
+  @parts().count(part => part.component == component)
+}

@@ -1,0 +1,38 @@
+const basic = Model { name: "basic", chance: 0.9, cost: 10, weight: 4 }
+const sturdy = Model { name: "sturdy", chance: 0.95, cost: 25, weight: 3 }
+
+fn summary(design: Design) -> Text { "{design.cost} {design.weight} {design.reliability}" }
+
+fn single(name: Str, chance: Chance) -> System {
+  System.component(name, [Model { ..basic, chance }], 1)
+}
+
+test "a group works if all, any or enough of its members do" {
+  members = [single("a", 0.9), single("b", 0.8), single("c", 0.5)]
+  expect trade_offs(System.all_of(members)).map(summary) == ["30 12 0.36"]
+  expect trade_offs(System.any_of(members)).map(summary) == ["30 12 0.99"]
+  expect trade_offs(System.at_least(2, members)).map(summary) == ["30 12 0.85"]
+}
+
+test "a component's copies may mix models" {
+  found = trade_offs(System.component("pump", [basic, sturdy], 2))
+  expect found.map(summary) == ["10 4 0.9", "20 8 0.99", "25 3 0.95", "35 7 0.995", "50 6 0.9975"]
+  expect found[3].parts().map(part => part.model.name).sorted() == ["basic", "sturdy"]
+  expect found[3].copies("pump") == 2
+}
+
+test "a design may meet a limit exactly" {
+  pump = System.component("pump", [basic, sturdy], 2)
+  expect trade_offs(pump, Limits { cost: 35, weight: 7 }).map(summary)
+    == ["10 4 0.9", "25 3 0.95", "35 7 0.995"]
+}
+
+test "nothing fits if the cheap model is too heavy and the light one too costly" {
+  pump = System.component("pump", [basic, sturdy], 2)
+  expect trade_offs(pump, Limits { cost: 24, weight: 3 }).is_empty()
+}
+
+test "a total that would overflow is over the limit" {
+  pump = System.component("pump", [Model { ..basic, cost: Int.max_value() }], 3)
+  expect trade_offs(pump).map(summary) == ["{Int.max_value()} 4 0.9"]
+}
