@@ -1,0 +1,34 @@
+// Compares the package with the slow model, on small random systems.
+
+import random
+import spares { Design, Part }
+import ./plain { Plan, Score }
+
+fn is_no_worse(a: Score, b: Score) -> Bool {
+  a.cost <= b.cost and a.weight <= b.weight and a.reliability >= b.reliability
+}
+
+fn in_order(parts: [Part]) -> List<(Text, Text)> {
+  parts.map(part => (part.component, part.model.name)).sorted()
+}
+
+// The plan allows each design's parts, and they give the numbers that it reports.
+fn expect_genuine(plan: Plan, designs: [Design]) {
+  allowed = Set.of(plain.all_designs(plan).map(parts => in_order(parts)))
+  for design in designs {
+    expect allowed.has(in_order(design.parts()))
+    expect plain.score(plan, design.parts()) == plain.score_of(design)
+  }
+}
+
+test "the trade-offs are just the undominated designs within the limits" (seed: u32) {
+  var rng = random.new(seed)
+  plan = plain.draw_plan(edit rng)
+  limits = plain.draw_limits(edit rng)
+  found = spares.trade_offs(plain.system_of(plan), limits)
+  expect_genuine(plan, found)
+
+  scores = plain.scores_within(plan, limits)
+  expected = scores.filter(it => not scores.any(other => other != it and is_no_worse(other, it)))
+  expect found.map(plain.score_of) == expected.sorted_by(it => (it.cost, it.weight))
+}
