@@ -6,6 +6,16 @@ import ./candidates { Candidate }
 import ./parts { Fitting, Load }
 import ./systems { System }
 
+internal fn most_reliable(system: System, room: Load) -> Candidate? {
+  var leader: Candidate? = none
+  for candidate in front(system, room) {
+    if leader is some(ahead) and ahead.ways[0].compare(candidate.ways[0]) >= 0 { continue }
+    leader = candidate
+  }
+
+  leader
+}
+
 // Returns the undominated designs that fit in `room`. Each has one count, of the ways that it
 // works.
 internal fn front(system: System, room: Load) -> List<Candidate> {

@@ -27,4 +27,10 @@ pub fn trade_offs(system: System, limits: Limits = Limits {}) -> List<Design> {
   search.front(system, limits.room()).map(candidate => Design.of(candidate, system))
 }
 
+// Returns the most reliable design within the limits, or none if no design fits. A tie goes to the
+// cheapest, and then to the lightest.
+pub fn best(system: System, limits: Limits) -> Design? {
+  Design.of(try search.most_reliable(system, limits.room()), system)
+}
+
 fn Limits.room(self) -> parts.Load { parts.Load { cost: @cost, weight: @weight } }

@@ -36,3 +36,44 @@ test "a total that would overflow is over the limit" {
   pump = System.component("pump", [Model { ..basic, cost: Int.max_value() }], 3)
   expect trade_offs(pump).map(summary) == ["{Int.max_value()} 4 0.9"]
 }
+
+test "the one spare goes where it helps most" {
+  weak = System.component("weak", [Model { ..basic, chance: 0.7 }], 2)
+  strong = System.component("strong", [basic], 2)
+  design = best(System.all_of([strong, weak]), Limits { cost: 39 }) else panic("two parts fit")
+  expect summary(design) == "30 12 0.819"
+  expect design.copies("weak") == 2 and design.copies("strong") == 1
+}
+
+test "there's no best design if the required parts don't fit" {
+  expect best(single("pump", 0.9), each(Limits { cost: 9 }, Limits { weight: 3 })) is none
+}
+
+test "nothing is spent on a spare that doesn't help" {
+  pump = System.component("pump", [Model { ..basic, chance: 1 }], 3)
+  expect best(pump, Limits {}).map(summary) == "10 4 1"
+}
+
+test "a gain that's too small for a float still counts" {
+  pump = System.component("pump", [Model { ..basic, chance: 0.999999 }], 6)
+  expect best(pump, Limits {}).map(design => design.reliability.to_fixed(37))
+    == "0.{"9".repeat(36)}0"
+}
+
+// With 0.9 and 0.5 both work more often than with 0.99 and 0.4, but at least one works less often.
+test "a pair that's worse alone is kept, if it's better with a third member" {
+  first = System.component(
+    "a",
+    [Model { name: "even", chance: 0.9, cost: 0 }, Model { name: "skewed", chance: 0.99, cost: 1 }],
+    1,
+  )
+  second = System.component(
+    "b",
+    [Model { name: "even", chance: 0.5, cost: 1 }, Model { name: "skewed", chance: 0.4, cost: 0 }],
+    1,
+  )
+
+  (third, expected) = each((Chance(0), "11 4 0.45"), (Chance(1), "11 4 0.994"))
+  vote = System.at_least(2, [first, second, single("c", third)])
+  expect best(vote, Limits { cost: 11 }).map(summary) == expected
+}

@@ -1,7 +1,7 @@
 // Compares the package with the slow model, on small random systems.
 
 import random
-import spares { Design, Part }
+import spares { Design, Limits, Part }
 import ./plain { Plan, Score }
 
 fn is_no_worse(a: Score, b: Score) -> Bool {
@@ -31,4 +31,25 @@ test "the trade-offs are just the undominated designs within the limits" (seed: 
   scores = plain.scores_within(plan, limits)
   expected = scores.filter(it => not scores.any(other => other != it and is_no_worse(other, it)))
   expect found.map(plain.score_of) == expected.sorted_by(it => (it.cost, it.weight))
+}
+
+test "the best design is the most reliable, then the cheapest, then the lightest" (seed: u32) {
+  var rng = random.new(seed)
+  plan = plain.draw_plan(edit rng)
+  limits = plain.draw_limits(edit rng)
+  found = spares.best(plain.system_of(plan), limits)
+  if found is some(design) { expect_genuine(plan, [design]) }
+
+  scores = plain.scores_within(plan, limits)
+  expect found.map(plain.score_of) == scores.min_by(it => (-it.reliability, it.cost, it.weight))
+}
+
+test "raising a limit never gives a less reliable design" (seed: u32, more: u8) {
+  var rng = random.new(seed)
+  system = plain.system_of(plain.draw_plan(edit rng))
+  low = Limits { cost: rng.below(22), weight: rng.below(22) }
+  high = each(Limits { ..low, cost: low.cost + more }, Limits { ..low, weight: low.weight + more })
+  before = spares.best(system, low) else return
+  expect spares.best(system, high) is some(after)
+    and after.reliability.compare(before.reliability) >= 0
 }
