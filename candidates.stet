@@ -1,35 +1,21 @@
 // Keeps the designs of a group that no other dominates.
 
-import big { Nat }
-import ./builds { Build }
 import ./parts { Load }
+import ./tallies { Tally }
 
 // A design for a slot, or for the first few members of a group.
-//
-// One number can't say how reliable an unfinished group is. If it needs two of three, then whether
-// one pair beats another may depend on the third member. So `ways[i]` counts the outcomes in which
-// at least `fewest + i` members work, for each number that could still decide the matter.
-// Candidates that are compared count the same numbers, out of the same outcomes.
-internal data Candidate { load: Load, fewest: Int, ways: List<Nat>, build: Frozen<Build> }
+internal data Candidate { load: Load, tally: Tally }
 
 fn Candidate.dominates(self, other: Candidate) -> Bool {
-  @load.is_within(other.load) and @is_as_reliable_as(other)
-}
-
-fn Candidate.is_as_reliable_as(self, other: Candidate) -> Bool {
-  for at, ways in @ways {
-    if ways.compare(other.ways[at]) < 0 { return false }
-  }
-
-  true
+  @load.is_within(other.load) and @tally.is_as_reliable_as(other.tally)
 }
 
 // Orders by cost, weight and then falling reliability, so no candidate is beaten by a later one.
 fn comes_before(a: Candidate, b: Candidate) -> Bool {
   if a.load.cost != b.load.cost { return a.load.cost < b.load.cost }
   if a.load.weight != b.load.weight { return a.load.weight < b.load.weight }
-  for at, ways in a.ways {
-    order = ways.compare(b.ways[at])
+  for at, ways in a.tally.ways {
+    order = ways.compare(b.tally.ways[at])
     if order != 0 { return order > 0 }
   }
 
@@ -59,7 +45,7 @@ fn Rivals.dominate(self, candidate: Candidate, kept: [Candidate]) -> Bool {
   end = @positions.partition_point(at => kept[at].load.weight <= candidate.load.weight)
 
   // If reliability is one number, it rises with the rivals' weight, so only the last can dominate.
-  start = if candidate.ways.size == 1 { max(end - 1, 0) } else { 0 }
+  start = if candidate.tally.ways.size == 1 { max(end - 1, 0) } else { 0 }
   for at in reverse @positions[start..end] {
     if kept[at].dominates(candidate) { return true }
   }
@@ -70,12 +56,14 @@ fn Rivals.dominate(self, candidate: Candidate, kept: [Candidate]) -> Bool {
 // Adds the candidate that's about to be pushed onto `kept`.
 fn Rivals.add(edit self, candidate: Candidate, kept: [Candidate]) {
   start = @positions.partition_point(at => kept[at].load.weight < candidate.load.weight)
-  if candidate.ways.size == 1 {
-    beaten = @positions[start..].partition_point(at => candidate.is_as_reliable_as(kept[at]))
+  if candidate.tally.ways.size == 1 {
+    beaten =
+      @positions[start..].partition_point(at => candidate.tally.is_as_reliable_as(kept[at].tally))
     @positions.remove_range(start, start + beaten)
   } else {
     @positions.retain(at => {
-      kept[at].load.weight < candidate.load.weight or not candidate.is_as_reliable_as(kept[at])
+      kept[at].load.weight < candidate.load.weight
+        or not candidate.tally.is_as_reliable_as(kept[at].tally)
     })
   }
 

@@ -3,18 +3,13 @@ type Small = Int where 0 <= it <= 4
 
 // A cost, a weight, and one or more counts of ways.
 fn candidate_of(row: [Int]) -> Candidate {
-  Candidate {
-    load: Load { cost: row[0], weight: row[1] },
-    fewest: 1,
-    ways: row[2..].map(ways => Nat.from_u64(u64(ways))),
-    build: Frozen.of(Build.no_members),
-  }
+  Candidate { load: Load { cost: row[0], weight: row[1] }, tally: tallies.with_counts(row[2..]) }
 }
 
 fn survivors(rows: [List<Int>]) -> List<List<Int>> {
   undominated(rows.map(row => candidate_of(row))).map(kept => {
     var row: List<Int> = [kept.load.cost, kept.load.weight]
-    for ways in kept.ways {
+    for ways in kept.tally.ways {
       row.push(Int(ways.to_u64() else panic("it came from an Int")))
     }
 

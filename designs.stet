@@ -18,8 +18,8 @@ internal fn Design.of(candidate: Candidate, system: System) -> Design {
   Design {
     cost: candidate.load.cost,
     weight: candidate.load.weight,
-    reliability: Reliability { ways: candidate.ways[0], outcomes: system.outcomes },
-    build: candidate.build,
+    reliability: Reliability { ways: candidate.tally.ways[0], outcomes: system.outcomes },
+    build: candidate.tally.build,
   }
 }
 
