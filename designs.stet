@@ -18,7 +18,7 @@ internal fn Design.of(candidate: Candidate, system: System) -> Design {
   Design {
     cost: candidate.load.cost,
     weight: candidate.load.weight,
-    reliability: Reliability { ways: candidate.tally.ways[0], outcomes: system.outcomes },
+    reliability: candidate.tally.reliability(system),
     build: candidate.tally.build,
   }
 }

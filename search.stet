@@ -2,7 +2,7 @@
 
 import big { Nat }
 import ./candidates { Candidate }
-import ./parts { Fitting, Load }
+import ./parts { Amount, Chance, Fitting, Load }
 import ./systems { System }
 import ./tallies { Step, Tally }
 
@@ -11,6 +11,37 @@ internal fn most_reliable(system: System, room: Load) -> Candidate? {
   for candidate in front(system, room) {
     if leader is some(ahead) and ahead.tally.is_as_reliable_as(candidate.tally) { continue }
     leader = candidate
+  }
+
+  leader
+}
+
+// A search is far quicker with a small budget, so this starts with the least and raises it until a
+// design reaches the target. Whatever is cheaper than that design was within the budget too.
+internal fn cheapest(system: System, target: Chance, room: Load) -> Candidate? {
+  if not system.least.is_within(room) { return none }
+  if not tallies.strongest(system).reliability(system).reaches(target) { return none }
+
+  dearest = system.dearest_cost()
+  var budget = system.least.cost
+  loop {
+    found = cheapest_within(system, target, Load { ..room, cost: budget })
+    if found is not none or budget == room.cost { return found }
+
+    // Once every design is affordable, more small steps would only repeat the same search.
+    next = i128(budget) + (budget - system.least.cost) / 2 + 1
+    budget = if next < room.cost and next < dearest { Amount(next) } else { room.cost }
+  }
+}
+
+// Of the designs that cost the least, this returns the most reliable.
+fn cheapest_within(system: System, target: Chance, room: Load) -> Candidate? {
+  var leader: Candidate? = none
+  for candidate in front(system, room) {
+    if leader is some(ahead) and ahead.load.cost < candidate.load.cost { break }
+
+    // In a front, a design that costs the same as an earlier one is heavier and more reliable.
+    if candidate.tally.reliability(system).reaches(target) { leader = candidate }
   }
 
   leader

@@ -33,4 +33,10 @@ pub fn best(system: System, limits: Limits) -> Design? {
   Design.of(try search.most_reliable(system, limits.room()), system)
 }
 
+// Returns the cheapest design within the limits whose reliability is at least `target`, or none if
+// there isn't one. A tie goes to the most reliable, and then to the lightest.
+pub fn cheapest(system: System, target: Chance, limits: Limits = Limits {}) -> Design? {
+  Design.of(try search.cheapest(system, target, limits.room()), system)
+}
+
 fn Limits.room(self) -> parts.Load { parts.Load { cost: @cost, weight: @weight } }

@@ -77,3 +77,31 @@ test "a pair that's worse alone is kept, if it's better with a third member" {
   vote = System.at_least(2, [first, second, single("c", third)])
   expect best(vote, Limits { cost: 11 }).map(summary) == expected
 }
+
+// In floats, 0.7 + 0.3 * 0.7 is a little under 0.91.
+test "a target that's met exactly needs no more spares" {
+  pump = System.component("pump", [Model { ..basic, chance: 0.7 }], 4)
+  expect cheapest(pump, 0.91).map(summary) == "20 8 0.91"
+  expect cheapest(pump, 0.910000000000000001).map(summary) == "30 12 0.973"
+}
+
+test "a weight limit can make a target cost more, or put it out of reach" {
+  pump = System.component("pump", [basic, sturdy], 2)
+  expect cheapest(pump, 0.99).map(summary) == "20 8 0.99"
+  expect cheapest(pump, 0.99, Limits { weight: 6 }).map(summary) == "50 6 0.9975"
+  expect cheapest(pump, 0.99, each(Limits { weight: 5 }, Limits { cost: 19 })) is none
+}
+
+test "a target of 0 is always met, and one of 1 needs a perfect part" {
+  pump = System.component("pump", [basic, sturdy], 9, min_copies: 0)
+  expect cheapest(pump, 0).map(summary) == "0 0 0"
+  expect cheapest(pump, 1) is none
+  expect cheapest(single("rock", 1), 1).map(summary) == "10 4 1"
+}
+
+test "the budget rises as far as the largest cost" {
+  gold = Model { ..sturdy, cost: Int.max_value() }
+  pump = System.component("pump", [basic, gold], 2)
+  expect cheapest(pump, 0.95, Limits { weight: 4 }).map(summary) == "{Int.max_value()} 3 0.95"
+  expect cheapest(pump, 0.995) is none
+}

@@ -107,6 +107,15 @@ fn group(needed: Int, take members: List<System>) -> System fails Problem {
   System { shape: :group(members), needed, least, outcomes }
 }
 
+// Returns the most that any of its designs costs.
+internal fn System.dearest_cost(self) -> i128 {
+  match @shape {
+    :slot(fittings) =>
+      fittings.map(fitting => fitting.load.cost).max() else panic("a slot has a model")
+    :group(members) => members.sum(member => member.dearest_cost())
+  }
+}
+
 // Returns each component's name once.
 fn System.component_names(self) -> List<Text> {
   match @shape {

@@ -3,6 +3,7 @@
 import big { Nat }
 import ./builds { Build, Member }
 import ./parts { Fitting }
+import ./reliability { Reliability }
 import ./systems { System }
 
 // The reliability of a slot's build, or of one for the first few members of a group.
@@ -78,4 +79,32 @@ internal fn Step.join(self, earlier: Tally, member: Tally) -> Tally {
 
   build = Build.joined(earlier.build, Member { build: member.build, needed: @member_needs })
   Tally { build: Frozen.of(build), fewest: @fewest, ways }
+}
+
+// Returns the most reliable build that the system allows, whatever it costs and weighs.
+internal fn strongest(system: System) -> Tally {
+  match system.shape {
+    :slot(fittings) => {
+      var leader = 0
+      for at, fitting in fittings {
+        if fitting.ways > fittings[leader].ways { leader = at }
+      }
+
+      Tally.of(fittings[leader])
+    }
+    :group(members) => {
+      var tally = Tally.of_no_members(), outcomes = Nat.from_u64(1)
+      for at, member in members {
+        tally = Step(system.needed, members, at, outcomes).join(tally, strongest(member))
+        outcomes = outcomes.mul(member.outcomes)
+      }
+
+      tally
+    }
+  }
+}
+
+// The tally has to be of a whole design for this system.
+internal fn Tally.reliability(self, system: System) -> Reliability {
+  Reliability { ways: @ways[0], outcomes: system.outcomes }
 }

@@ -1,7 +1,7 @@
 // Compares the package with the slow model, on small random systems.
 
 import random
-import spares { Design, Limits, Part }
+import spares { Chance, Design, Limits, Part }
 import ./plain { Plan, Score }
 
 fn is_no_worse(a: Score, b: Score) -> Bool {
@@ -52,4 +52,20 @@ test "raising a limit never gives a less reliable design" (seed: u32, more: u8) 
   before = spares.best(system, low) else return
   expect spares.best(system, high) is some(after)
     and after.reliability.compare(before.reliability) >= 0
+}
+
+test "the cheapest design for a target is then the most reliable, then the lightest" (seed: u32) {
+  var rng = random.new(seed)
+  plan = plain.draw_plan(edit rng)
+  limits = plain.draw_limits(edit rng)
+
+  // The target is one that some design meets exactly, or misses by the least that it can.
+  design = rng.choice(plain.all_designs(plan)) else panic("a plan has a design")
+  units = plain.score(plan, design).reliability + each(0, 1)
+  target = Chance.units(min(units, 10.pow(18)))
+  found = spares.cheapest(plain.system_of(plan), target, limits)
+  if found is some(chosen) { expect_genuine(plan, [chosen]) }
+
+  scores = plain.scores_within(plan, limits).filter(it => it.reliability >= target.units)
+  expect found.map(plain.score_of) == scores.min_by(it => (it.cost, -it.reliability, it.weight))
 }
