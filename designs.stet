@@ -30,3 +30,18 @@ pub fn Design.parts(self) -> List<Part> { builds.parts_in(@build) }
 pub fn Design.copies(self, component: Str) -> Int {
   @parts().count(part => part.component == component)
 }
+
+// Writes its totals, and then a line such as "pump: 2 x basic, 1 x sturdy" for each component that
+// it uses.
+pub Design is Shown {
+  fn text(self) -> Text {
+    var lines: List<Text> = ["cost {@cost}, weight {@weight}, reliability {@reliability}"]
+    for component, copies in @parts().group_by(part => part.component) {
+      names = copies.map(part => part.model.name).sorted()
+      counts = names.group_by(name => name).map((name, same) => "{same.size} x {name}")
+      lines.push("{component}: {counts.join(", ")}")
+    }
+
+    lines.join("\n")
+  }
+}

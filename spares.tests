@@ -105,3 +105,12 @@ test "the budget rises as far as the largest cost" {
   expect cheapest(pump, 0.95, Limits { weight: 4 }).map(summary) == "{Int.max_value()} 3 0.95"
   expect cheapest(pump, 0.995) is none
 }
+
+test "a design is written as a shopping list" {
+  pump = System.component("pump", [sturdy, basic], 3)
+  fan = System.component("fan", [Model { ..basic, cost: 99 }], 1, min_copies: 0)
+  system = System.any_of([fan, pump, single("bucket", 0.5)])
+  design = best(system, Limits { cost: 55 }) else panic("a design fits")
+  expect "{design}"
+    == "cost 55, weight 15, reliability 0.99975\npump: 2 x basic, 1 x sturdy\nbucket: 1 x basic"
+}
