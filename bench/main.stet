@@ -1,0 +1,65 @@
+// Times the package on large made-up systems, whose costs and weights seldom tie.
+
+import random
+import spares { Chance, Design, Limits, Model, System }
+
+// Three models, of which the better tend to cost more. The cheapest is about 1,500, and weighs 500.
+fn component(edit rng: random.Rng, name: Str, max_copies: Int, needed: Int = 1) -> System {
+  var models = List<Model>()
+  for grade in 0..3 {
+    models.push(Model {
+      name: "grade {grade}",
+      chance: Chance.units((1000 - 1 - rng.below(30 - 10 * grade)) * 10.pow(15)),
+      cost: 1000 + 500 * grade + rng.below(1000),
+      weight: 250 + rng.below(500),
+    })
+  }
+
+  System.component(name, models, max_copies, needed)
+}
+
+fn chain(edit rng: random.Rng, name: Str, length: Int) -> System {
+  var members = List<System>()
+  for at in 0..length { members.push(component(edit rng, "{name} {at}", 3)) }
+  System.all_of(members)
+}
+
+fn chains(edit rng: random.Rng, count: Int, length: Int) -> List<System> {
+  var members = List<System>()
+  for at in 0..count { members.push(chain(edit rng, "line {at}", length)) }
+  members
+}
+
+// Allows about one part for each component, and this many more.
+fn with_spares(components: Int, spares_count: Int) -> Limits {
+  Limits { cost: 1500 * (components + spares_count), weight: 500 * (components + spares_count) }
+}
+
+fn report(title: Str, solve: fn() -> Design?) {
+  start = Clock.monotonic()
+  answer = solve().map(design => "{design.reliability.to_fixed(9)} for {design.cost}") else "none"
+  Console.print("{title}: {answer}, in {(Clock.monotonic() - start).ms()} ms")
+  _ = Stdout.flush()
+}
+
+fn main() {
+  var rng = random.new(1)
+  for length in [20, 50, 100] {
+    series = chain(edit rng, "part", length)
+    report("{length} in series, 5 spares", () => spares.best(series, with_spares(length, 5)))
+  }
+
+  either = System.any_of(chains(edit rng, 2, 30))
+  report("either of 2 lines of 30, 5 spares", () => spares.best(either, with_spares(60, 5)))
+  vote = System.at_least(2, chains(edit rng, 3, 15))
+  report("2 of 3 lines of 15, 5 spares", () => spares.best(vote, with_spares(45, 5)))
+  wide = System.at_least(10, chains(edit rng, 20, 1))
+  report("10 of 20 components, 3 spares", () => spares.best(wide, with_spares(20, 3)))
+  bank = component(edit rng, "cell", 30, 20)
+  report("20 of up to 30 copies", () => spares.best(bank, with_spares(20, 10)))
+
+  series = chain(edit rng, "part", 50)
+  for target in [Chance(0.7), Chance(0.8), Chance(0.999999999)] {
+    report("50 in series, cheapest for {target.text().without_trailing_zeros()}", () => spares.cheapest(series, target))
+  }
+}
