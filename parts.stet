@@ -60,6 +60,11 @@ internal fn Fitting.of(component: Str, model: Model, outcomes: u64) -> Fitting {
   }
 }
 
+internal fn Fitting.weightless(self) -> Fitting {
+  part = @part.map(part => Part { ..part, model: Model { ..part.model, weight: 0 } })
+  Fitting { ..self, part, load: Load { ..@load, weight: 0 } }
+}
+
 // Returns the least number of outcomes of which each model's chance is a whole number. Keeping this
 // small keeps the search's exact arithmetic short.
 internal fn common_denominator(models: [Model]) -> u64 {

@@ -116,6 +116,16 @@ internal fn System.dearest_cost(self) -> i128 {
   }
 }
 
+// Returns the same system, but with parts that weigh nothing.
+internal fn System.weightless(self) -> System {
+  shape: Shape = match @shape {
+    :slot(fittings) => :slot(fittings.map(fitting => fitting.weightless()))
+    :group(members) => :group(members.map(member => member.weightless()))
+  }
+
+  System { shape, needed: @needed, least: Load { ..@least, weight: 0 }, outcomes: @outcomes }
+}
+
 // Returns each component's name once.
 fn System.component_names(self) -> List<Text> {
   match @shape {

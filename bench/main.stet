@@ -59,7 +59,10 @@ fn main() {
   report("20 of up to 30 copies", () => spares.best(bank, with_spares(20, 10)))
 
   series = chain(edit rng, "part", 50)
-  for target in [Chance(0.7), Chance(0.8), Chance(0.999999999)] {
-    report("50 in series, cheapest for {target.text().without_trailing_zeros()}", () => spares.cheapest(series, target))
+  for target in [Chance(0.7), Chance(0.8), Chance(0.99), Chance(0.999999999)] {
+    report(
+      "50 in series, cheapest for {target.text().without_trailing_zeros()}",
+      () => spares.cheapest(series, target),
+    )
   }
 }
