@@ -128,13 +128,16 @@ internal fn System.weightless(self) -> System {
 
 // Returns each component's name once.
 fn System.component_names(self) -> List<Text> {
+  var names = List<Text>()
+  @add_slot_names(edit names)
+  names.dedup()  // A component's slots are next to each other.
+  names
+}
+
+fn System.add_slot_names(self, edit names: List<Text>) {
   match @shape {
-    :slot(fittings) => fittings.filter_map(fitting => fitting.part?.component).first_items(1)
-    :group(members) => {
-      var names = members.flat_map(member => member.component_names())
-      names.dedup()  // A component's slots are next to each other.
-      names
-    }
+    :slot(fittings) => names.extend(fittings.filter_map(fitting => fitting.part?.component))
+    :group(members) => for member in members { member.add_slot_names(edit names) }
   }
 }
 

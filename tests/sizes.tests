@@ -1,0 +1,34 @@
+// Systems that are far wider or deeper than the slow model can check, but have plain answers.
+
+import spares { Chance, Limits, Model, System }
+
+fn pair(name: Str, chance: Chance) -> System {
+  System.component(name, [Model { name: "only", chance, cost: 1, weight: 1 }], 2)
+}
+
+test "three spares find the three weak links among 2,000 components" {
+  var members = List<System>()
+  for at in 0..2000 {
+    members.push(pair("link {at}", if at % 700 == 5 { 0.9 } else { 0.9999 }))
+  }
+
+  design = spares.best(System.all_of(members), Limits { cost: 2003 }) else panic("a design fits")
+  expect ["link 5", "link 705", "link 1405"].all(name => design.copies(name) == 2)
+  expect design.parts().size == 2003
+}
+
+test "a spare finds the weak link under 300 levels of groups" {
+  var system = pair("deepest", 0.5)
+  for level in 1..300 {
+    system = System.all_of([system, pair("level {level}", 0.999)])
+  }
+
+  design = spares.best(system, Limits { weight: 301 }) else panic("a design fits")
+  expect design.copies("deepest") == 2
+}
+
+test "a generous number of copies is held down by the limits" {
+  pump = System.component("pump", [Model { name: "only", chance: 0.9, cost: 1 }], 1000)
+  expect spares.best(pump, Limits { cost: 5 }).map(design => "{design.reliability}") == "0.99999"
+  expect spares.cheapest(pump, 0.9999)?.cost == 4
+}
