@@ -1,6 +1,6 @@
 // Records which part went in each slot.
 
-import ./parts { Fitting, Part }
+import ./parts { Fitting, Load, Part }
 
 // A filled slot, or the members of a group so far. Builds that begin alike share their beginning.
 internal type Build = fitted(Frozen<Fitting>) | no_members | joined(Frozen<Build>, Member)
@@ -11,8 +11,16 @@ internal data Member { build: Frozen<Build>, needed: Int }
 // Lists the parts in the order of their slots. It doesn't recurse, since a wide group is a deep
 // build.
 internal fn parts_in(take build: Frozen<Build>) -> List<Part> {
+  claim result.sum(part => part.model.cost) == cost_of(old build.value)
+  claim result.sum(part => part.model.weight) == weight_of(old build.value)
+
   var found = List<Part>(), pending: List<Frozen<Build>> = [build]
   while pending.pop() is some(next) {
+    invariant found.sum(part => part.model.cost) + pending.sum(it => cost_of(it.value))
+      == cost_of(old build.value)
+    invariant found.sum(part => part.model.weight) + pending.sum(it => weight_of(it.value))
+      == weight_of(old build.value)
+
     match next.value {
       :fitted(fitting) => if fitting.part is some(part) { found.push(part) }
       :no_members => {}
@@ -24,4 +32,86 @@ internal fn parts_in(take build: Frozen<Build>) -> List<Part> {
   }
 
   found
+}
+
+// The rest says what a build's cost, weight and reliability are, for the claims.
+
+internal spec fn cost_of(build: Build) -> Int {
+  claim result >= 0
+
+  match build {
+    :fitted(fitting) => fitting.load.cost
+    :no_members => 0
+    :joined(earlier, member) => cost_of(earlier.value) + cost_of(member.build.value)
+  }
+}
+
+internal spec fn weight_of(build: Build) -> Int {
+  claim result >= 0
+
+  match build {
+    :fitted(fitting) => fitting.load.weight
+    :no_members => 0
+    :joined(earlier, member) => weight_of(earlier.value) + weight_of(member.build.value)
+  }
+}
+
+internal spec fn fits(build: Build, room: Load) -> Bool {
+  cost_of(build) <= room.cost and weight_of(build) <= room.weight
+}
+
+// How many members it has. A slot counts as a group of one.
+internal spec fn size_of(build: Build) -> Int {
+  claim result >= 0
+
+  match build {
+    :fitted(_) => 1
+    :no_members => 0
+    :joined(earlier, _) => size_of(earlier.value) + 1
+  }
+}
+
+// Parts are independent, so each combination of their outcomes is equally likely.
+internal spec fn outcomes_of(build: Build) -> Int {
+  claim result > 0
+
+  match build {
+    :fitted(fitting) => fitting.outcomes
+    :no_members => 1
+    :joined(earlier, member) => outcomes_of(earlier.value) * outcomes_of(member.build.value)
+  }
+}
+
+// The number of those outcomes in which at least `count` of its members work.
+internal spec fn ways_of(build: Build, count: Int) -> Int {
+  claim 0 <= result <= outcomes_of(build)
+
+  if count <= 0 { return outcomes_of(build) }
+  match build {
+    :fitted(fitting) => if count == 1 { fitting.ways } else { 0 }
+    :no_members => 0
+    :joined(earlier, member) => {
+      works = ways_of(member.build.value, member.needed)
+      breaks = outcomes_of(member.build.value) - works
+      ways_of(earlier.value, count - 1) * works + ways_of(earlier.value, count) * breaks
+    }
+  }
+}
+
+internal proof fn too_few_members(build: Build, count: Int) {
+  claim if count > size_of(build) { ways_of(build, count) == 0 }
+
+  if build is :joined(earlier, _) {
+    too_few_members(earlier.value, count - 1)
+    too_few_members(earlier.value, count)
+  }
+}
+
+internal proof fn needing_more_is_harder(build: Build, count: Int) {
+  claim ways_of(build, count) <= ways_of(build, count - 1)
+
+  if build is :joined(earlier, _) {
+    needing_more_is_harder(earlier.value, count - 1)
+    needing_more_is_harder(earlier.value, count)
+  }
 }

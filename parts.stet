@@ -38,8 +38,19 @@ internal const certain = 1_000_000_000_000_000_000
 
 // One way to fill a place for a part, which may be to leave it empty. It works in `ways` out of
 // `outcomes` equally likely outcomes.
-internal data Fitting { part: Part?, load: Load, ways: u64, outcomes: u64 }
-  where 0 < outcomes and ways <= outcomes
+internal type Fitting {
+  internal readonly part: Part?,
+  internal readonly load: Load,
+  internal readonly ways: u64,
+  internal readonly outcomes: u64,
+} where 0 < outcomes and ways <= outcomes
+  claim if @part is some(part) {
+    @load.cost == part.model.cost
+      and @load.weight == part.model.weight
+      and @ways * certain == part.model.chance.units * @outcomes
+  } else {
+    @load.cost == 0 and @load.weight == 0 and @ways == 0
+  }
 
 internal fn Fitting.empty(outcomes: u64) -> Fitting {
   Fitting { part: none, load: no_load, ways: 0, outcomes }

@@ -1,6 +1,7 @@
 // Describes a system: its components, their candidate models, and the groups that they're in.
 
 import big { Nat }
+import ./builds { Build }
 import ./parts { Amount, Fitting, Load, Model }
 
 // A component, or a group of systems. It stands for all of the designs that it allows.
@@ -13,6 +14,18 @@ pub type System {
   // Each of its designs' reliabilities is a fraction with this denominator.
   internal readonly outcomes: Nat,
 }
+  claim if @shape is :slot(fittings) {
+    @needed == 1 and fittings.size > 0 and every fitting in fittings {
+      fitting.outcomes == @outcomes.value() and @least.is_within(fitting.load)
+    }
+  }
+
+  claim if @shape is :group(members) {
+    1 <= @needed <= members.size
+      and @least.cost == least_cost(members, members.size)
+      and @least.weight == least_weight(members, members.size)
+      and @outcomes.value() == joint_outcomes(members, members.size)
+  }
 
 // A slot is a place for one part. A component is a group with a slot for each copy that it may
 // have.
@@ -88,6 +101,8 @@ pub fn System.at_least(needed: Int, members: [System]) -> System fails Problem {
 }
 
 fn slot(take fittings: List<Fitting>, outcomes: u64) -> System {
+  proved require fittings.size > 0 and every fitting in fittings { fitting.outcomes == outcomes }
+
   var least = parts.largest_load
   for fitting in fittings {
     least.cost = min(least.cost, fitting.load.cost)
@@ -98,8 +113,13 @@ fn slot(take fittings: List<Fitting>, outcomes: u64) -> System {
 }
 
 fn group(needed: Int, take members: List<System>) -> System fails Problem {
+  proved require 1 <= needed <= members.size
+
   var least = parts.no_load, outcomes = Nat.from_u64(1)
-  for member in members {
+  for at, member in members {
+    invariant least.cost == least_cost(members, at) and least.weight == least_weight(members, at)
+    invariant outcomes.value() == joint_outcomes(members, at)
+
     least = least.plus_within(member.least, parts.largest_load) else fail :too_large
     outcomes = outcomes.mul(member.outcomes)
   }
@@ -118,6 +138,9 @@ internal fn System.dearest_cost(self) -> i128 {
 
 // Returns the same system, but with parts that weigh nothing.
 internal fn System.weightless(self) -> System {
+  claim result.least.cost == @least.cost and result.least.weight == 0
+  claim result.outcomes.value() == @outcomes.value()
+
   shape: Shape = match @shape {
     :slot(fittings) => :slot(fittings.map(fitting => fitting.weightless()))
     :group(members) => :group(members.map(member => member.weightless()))
@@ -149,4 +172,67 @@ fn first_repeat(names: [Text]) -> Text? {
   }
 
   none
+}
+
+// The rest is for the claims.
+
+// Whether the build is one of the system's designs.
+internal spec fn allows(system: System, build: Build) -> Bool {
+  match system.shape {
+    :slot(fittings) => build is :fitted(fitting) and fittings.has(fitting.value)
+    :group(members) => allows_first(members, members.size, build)
+  }
+}
+
+// Whether the build has a design for each of the first `count` members, and nothing else.
+internal spec fn allows_first(members: [System], count: Int, build: Build) -> Bool {
+  if count <= 0 or count > members.size { return count == 0 and build is :no_members }
+  build is :joined(earlier, member)
+    and allows_first(members, count - 1, earlier.value)
+    and allows(members[count - 1], member.build.value)
+    and member.needed == members[count - 1].needed
+}
+
+internal spec fn least_cost(members: [System], count: Int) -> Int {
+  claim result >= 0
+
+  if count <= 0 or count > members.size { return 0 }
+  least_cost(members, count - 1) + members[count - 1].least.cost
+}
+
+internal spec fn least_weight(members: [System], count: Int) -> Int {
+  claim result >= 0
+
+  if count <= 0 or count > members.size { return 0 }
+  least_weight(members, count - 1) + members[count - 1].least.weight
+}
+
+internal spec fn joint_outcomes(members: [System], count: Int) -> Int {
+  if count <= 0 or count > members.size { return 1 }
+  joint_outcomes(members, count - 1) * members[count - 1].outcomes.value()
+}
+
+// A system's `least` and `outcomes` are true of all its designs.
+internal proof fn known_of_design(system: System, build: Build) {
+  require allows(system, build)
+
+  claim builds.cost_of(build) >= system.least.cost
+    and builds.weight_of(build) >= system.least.weight
+  claim builds.outcomes_of(build) == system.outcomes.value()
+
+  if system.shape is :group(members) { known_of_first(members, members.size, build) }
+}
+
+internal proof fn known_of_first(members: [System], count: Int, build: Build) {
+  require allows_first(members, count, build)
+
+  claim builds.cost_of(build) >= least_cost(members, count)
+  claim builds.weight_of(build) >= least_weight(members, count)
+  claim builds.outcomes_of(build) == joint_outcomes(members, count)
+  claim builds.size_of(build) == count
+
+  if 0 < count <= members.size and build is :joined(earlier, member) {
+    known_of_first(members, count - 1, earlier.value)
+    known_of_design(members[count - 1], member.build.value)
+  }
 }
