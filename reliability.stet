@@ -10,16 +10,23 @@ pub type Reliability { internal ways: Nat, internal outcomes: Nat }
 
 // Whether it's at least `target`.
 pub fn Reliability.reaches(self, target: Chance) -> Bool {
+  claim result == (@ways.value() * certain >= target.units * @outcomes.value())
+
   @compare(Reliability { ways: nat(target.units), outcomes: nat(certain) }) >= 0
 }
 
 // Returns -1, 0 or 1 if it's less than, equal to or greater than `other`.
 pub fn Reliability.compare(self, other: Reliability) -> Int {
+  claim result
+    == (@ways.value() * other.outcomes.value() - other.ways.value() * @outcomes.value()).sign()
+
   @ways.mul(other.outcomes).compare(other.ways.mul(@outcomes))
 }
 
 // Rounds it down to 18 places, so the result is a target that it reaches.
 pub fn Reliability.to_chance(self) -> Chance {
+  claim result.units == @ways.value() * certain / @outcomes.value()
+
   units = @times(nat(certain)).to_u64() else panic("a reliability is at most 1")
   Chance.units(Int(units))
 }
