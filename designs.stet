@@ -15,6 +15,8 @@ pub type Design {
 }
 
 internal fn Design.of(candidate: Candidate, system: System) -> Design {
+  proved require candidate.tally.is_for(system)
+
   Design {
     cost: candidate.load.cost,
     weight: candidate.load.weight,

@@ -1,10 +1,13 @@
 // Finds a system's undominated designs, by combining those of its members one member at a time.
 
+part proofs/search
+
 import big { Nat }
+import ./builds { Build, cost_of, fits, weight_of }
 import ./candidates { Candidate }
 import ./parts { Amount, Chance, Fitting, Load }
-import ./systems { System }
-import ./tallies { Step, Tally }
+import ./systems { System, allows, allows_first }
+import ./tallies { Step, fewest_after }
 
 internal fn most_reliable(system: System, room: Load) -> Candidate? {
   var leader: Candidate? = none
@@ -57,7 +60,18 @@ fn cheapest_within(system: System, target: Chance, room: Load) -> Candidate? {
 
 // Returns the undominated designs that fit in `room`, by cost and then weight.
 internal fn front(system: System, room: Load) -> List<Candidate> {
-  if not system.least.is_within(room) { return [] }
+  claim is_front(result, system, room)
+
+  if not system.least.is_within(room) {
+    prove every rival: Build {
+      if allows(system, rival) { not fits(rival, room) }
+    } by {
+      systems.known_of_design(system, rival)
+    }
+
+    return []
+  }
+
   match system.shape {
     :slot(fittings) => slot_front(fittings, room)
     :group(members) => group_front(system, members, room)
@@ -65,24 +79,83 @@ internal fn front(system: System, room: Load) -> List<Candidate> {
 }
 
 fn slot_front(fittings: [Fitting], room: Load) -> List<Candidate> {
-  var found = List<Candidate>()
-  for fitting in fittings {
-    if not fitting.load.is_within(room) { continue }
-    found.push(Candidate { load: fitting.load, tally: Tally.of(fitting) })
+  claim every kept in result {
+    kept.load.is_within(room)
+      and kept.tally.counts(1, 1)
+      and kept.tally.build.value is :fitted(fitting)
+      and fittings.has(fitting.value)
   }
 
-  candidates.undominated(found)
+  claim every rival: Build {
+    if rival is :fitted(fitting) and fittings.has(fitting.value) and fits(rival, room) {
+      covers(result, rival, 1, 1)
+    }
+  }
+
+  var found = List<Candidate>()
+  for at, fitting in fittings {
+    invariant every kept in found {
+      kept.load.is_within(room)
+        and kept.tally.counts(1, 1)
+        and kept.tally.build.value is :fitted(used)
+        and fittings.has(used.value)
+    }
+
+    invariant every rival: Build {
+      if rival is :fitted(used) and fittings[..at].has(used.value) and fits(rival, room) {
+        covers(found, rival, 1, 1)
+      }
+    }
+
+    if fitting.load.is_within(room) { found.push(Candidate.of(fitting)) }
+  }
+
+  prune(found, 1, 1)
 }
 
 fn group_front(group: System, members: [System], room: Load) -> List<Candidate> {
-  var kept: List<Candidate> = [Candidate { load: parts.no_load, tally: Tally.of_no_members() }]
+  proved require group.shape is :group(all) and all == members and group.least.is_within(room)
+
+  claim is_front(result, group, room)
+
+  var kept: List<Candidate> = [Candidate.of_no_members()]
   var outcomes = Nat.from_u64(1), reserved = group.least
   for at, member in members {
+    invariant outcomes.value() == systems.joint_outcomes(members, at)
+    invariant reserved.cost == group.least.cost - systems.least_cost(members, at)
+    invariant reserved.weight == group.least.weight - systems.least_weight(members, at)
+    invariant is_front_of_first(
+      kept,
+      group.needed,
+      members,
+      at,
+      room.cost - reserved.cost,
+      room.weight - reserved.weight,
+    )
+
     // Room is set aside for the least that the other members could take. So however large the
     // system is, only designs with as many spares as the limits allow are ever made.
-    options = front(member, room.minus(group.least.minus(member.least)))
+    member_room = room.minus(group.least.minus(member.least))
+    options = front(member, member_room)
+    spec earlier_cost = room.cost - reserved.cost
+    spec earlier_weight = room.weight - reserved.weight
     reserved = reserved.minus(member.least)
-    kept = combine(Step(group.needed, members, at, outcomes), kept, options, room.minus(reserved))
+    step = Step(group.needed, members, at, outcomes)
+    prove every before in kept { step.starts_from(before.tally) } by {
+      systems.known_of_first(members, at, before.tally.build.value)
+    }
+
+    prove every option in options { step.adds(option.tally) } by {
+      systems.known_of_design(member, option.tally.build.value)
+    }
+
+    joint_room = room.minus(reserved)
+    next = combine(step, kept, options, joint_room)
+    proof fronts_combine(
+      group.needed, members, at, kept, options, next, earlier_cost, earlier_weight, member_room,
+      joint_room,
+    )
+    kept = next
     outcomes = outcomes.mul(member.outcomes)
   }
 
@@ -91,19 +164,85 @@ fn group_front(group: System, members: [System], room: Load) -> List<Candidate> 
 
 // Returns the undominated pairs of a design for the earlier members and one for the new member.
 fn combine(step: Step, earlier: [Candidate], options: [Candidate], room: Load) -> List<Candidate> {
+  proved require every before in earlier { step.starts_from(before.tally) }
+  proved require every option in options { step.adds(option.tally) }
+
+  claim are_pairs(result, earlier, options, step.member_needs, step.fewest, step.most, room)
+  claim covers_pairs(result, earlier, options, step.member_needs, step.fewest, step.most, room)
+
   var found = List<Candidate>(), survivors = 0
-  for option in options {
-    for before in earlier {
-      load = before.load.plus_within(option.load, room) else continue
-      found.push(Candidate { load, tally: step.join(before.tally, option.tally) })
+  for done, option in options {
+    invariant are_pairs(found, earlier, options, step.member_needs, step.fewest, step.most, room)
+    invariant covers_pairs(
+      found,
+      earlier,
+      options[..done],
+      step.member_needs,
+      step.fewest,
+      step.most,
+      room,
+    )
+
+    for at, before in earlier {
+      invariant are_pairs(found, earlier, options, step.member_needs, step.fewest, step.most, room)
+      invariant covers_pairs(
+        found,
+        earlier,
+        options[..done],
+        step.member_needs,
+        step.fewest,
+        step.most,
+        room,
+      )
+      invariant covers_pairs(
+        found,
+        earlier[..at],
+        [option],
+        step.member_needs,
+        step.fewest,
+        step.most,
+        room,
+      )
+
+      if before.join(option, step, room) is some(pair) { found.push(pair) }
     }
 
     // Pruning along the way keeps memory in proportion to the survivors, and not to the pairs.
     if found.size > 2 * survivors {
-      found = candidates.undominated(found)
+      found = prune(found, step.fewest, step.most)
       survivors = found.size
     }
   }
 
-  if found.size > survivors { candidates.undominated(found) } else { found }
+  if found.size > survivors { prune(found, step.fewest, step.most) } else { found }
+}
+
+fn prune(take found: List<Candidate>, fewest: Int, most: Int) -> List<Candidate> {
+  proved require every candidate in found { candidate.tally.counts(fewest, most) }
+
+  claim every survivor in result { (old found).has(survivor) }
+  claim every rival: Build {
+    if covers(old found, rival, fewest, most) { covers(result, rival, fewest, most) }
+  }
+
+  candidates.undominated(found)
+}
+
+// The rest is for the claims.
+
+// Whether one of the candidates is at least as reliable as the rival, and costs and weighs no more.
+internal spec fn covers(found: [Candidate], rival: Build, fewest: Int, most: Int) -> Bool {
+  any candidate in found { candidate.is_as_good_as(rival, fewest, most) }
+}
+
+// These are designs for the system that fit, and no design that fits is better than all of them.
+internal spec fn is_front(found: [Candidate], system: System, room: Load) -> Bool {
+  (every candidate in found {
+    candidate.tally.is_for(system) and candidate.load.is_within(room)
+  })
+    and every rival: Build {
+      if allows(system, rival) and fits(rival, room) {
+        covers(found, rival, system.needed, system.needed)
+      }
+    }
 }

@@ -30,15 +30,11 @@ internal fn Tally.of_no_members() -> Tally {
 
 // Both have to count the same numbers of members, out of the same outcomes.
 internal fn Tally.is_as_reliable_as(self, other: Tally) -> Bool {
-  claim if @fewest == other.fewest and @ways.size == other.ways.size {
-    result == as_reliable(@build.value, other.build.value, @fewest, @fewest + @ways.size - 1)
-  }
+  require @ways.size == other.ways.size
+
+  claim result == every at, ways in @ways { ways.value() >= other.ways[at].value() }
 
   for at, ways in @ways {
-    invariant if @fewest == other.fewest {
-      as_reliable(@build.value, other.build.value, @fewest, @fewest + at - 1)
-    }
-
     if ways.compare(other.ways[at]) < 0 { return false }
   }
 
