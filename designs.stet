@@ -11,12 +11,16 @@ pub type Design {
   pub readonly cost: Amount,
   pub readonly weight: Amount,
   pub readonly reliability: Reliability,
-  build: Frozen<Build>,
+  internal readonly build: Frozen<Build>,
 }
+  claim @cost == builds.cost_of(@build.value) and @weight == builds.weight_of(@build.value)
 
 internal fn Design.of(candidate: Candidate, system: System) -> Design {
   proved require candidate.tally.is_for(system)
 
+  claim result.is_for(system) and result.build.value == candidate.tally.build.value
+
+  proof systems.known_of_design(system, candidate.tally.build.value)
   Design {
     cost: candidate.load.cost,
     weight: candidate.load.weight,
@@ -26,7 +30,12 @@ internal fn Design.of(candidate: Candidate, system: System) -> Design {
 }
 
 // Lists each copy that it uses, with the components in the order that they were described.
-pub fn Design.parts(self) -> List<Part> { builds.parts_in(@build) }
+pub fn Design.parts(self) -> List<Part> {
+  claim result.sum(part => part.model.cost) == @cost
+  claim result.sum(part => part.model.weight) == @weight
+
+  builds.parts_in(@build)
+}
 
 // Returns how many copies of a component it uses, of all models.
 pub fn Design.copies(self, component: Str) -> Int {
@@ -46,4 +55,12 @@ pub Design is Shown {
 
     lines.join("\n")
   }
+}
+
+// Whether the system allows it, and its reliability is the true one.
+internal spec fn Design.is_for(self, system: System) -> Bool {
+  systems.allows(system, @build.value)
+    and @reliability.ways.value() == builds.ways_of(@build.value, system.needed)
+    and @reliability.outcomes.value() == builds.outcomes_of(@build.value)
+    and @reliability.outcomes.value() == system.outcomes.value()
 }

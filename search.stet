@@ -5,58 +5,9 @@ part proofs/search
 import big { Nat }
 import ./builds { Build, cost_of, fits, weight_of }
 import ./candidates { Candidate }
-import ./parts { Amount, Chance, Fitting, Load }
+import ./parts { Fitting, Load }
 import ./systems { System, allows, allows_first }
 import ./tallies { Step, fewest_after }
-
-internal fn most_reliable(system: System, room: Load) -> Candidate? {
-  var leader: Candidate? = none
-  for candidate in front(system, room) {
-    if leader is some(ahead) and ahead.tally.is_as_reliable_as(candidate.tally) { continue }
-    leader = candidate
-  }
-
-  leader
-}
-
-internal fn cheapest(system: System, target: Chance, room: Load) -> Candidate? {
-  if not system.least.is_within(room) { return none }
-  if not tallies.strongest(system).reliability(system).reaches(target) { return none }
-
-  // Without weights there are far fewer undominated designs, so that search soon finds the least
-  // that the target could cost. Unless the weight limit is in the way, it's the budget that we
-  // need.
-  guess = cheapest_from(system.least.cost, system.weightless(), target, room)
-  cheapest_from(guess?.load.cost else room.cost, system, target, room)
-}
-
-// A search is far quicker with a small budget, so this raises the budget until a design reaches the
-// target. Whatever is cheaper than that design was within the budget too.
-fn cheapest_from(first_budget: Amount, system: System, target: Chance, room: Load) -> Candidate? {
-  dearest = system.dearest_cost()
-  var budget = min(first_budget, room.cost)
-  loop {
-    found = cheapest_within(system, target, Load { ..room, cost: budget })
-    if found is not none or budget == room.cost { return found }
-
-    // Once every design is affordable, more small steps would only repeat the same search.
-    next = i128(budget) + max(budget - system.least.cost, 0) / 2 + 1
-    budget = if next < room.cost and next < dearest { Amount(next) } else { room.cost }
-  }
-}
-
-// Of the designs that cost the least, this returns the most reliable.
-fn cheapest_within(system: System, target: Chance, room: Load) -> Candidate? {
-  var leader: Candidate? = none
-  for candidate in front(system, room) {
-    if leader is some(ahead) and ahead.load.cost < candidate.load.cost { break }
-
-    // In a front, a design that costs the same as an earlier one is heavier and more reliable.
-    if candidate.tally.reliability(system).reaches(target) { leader = candidate }
-  }
-
-  leader
-}
 
 // Returns the undominated designs that fit in `room`, by cost and then weight.
 internal fn front(system: System, room: Load) -> List<Candidate> {

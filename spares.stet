@@ -3,7 +3,9 @@
 
 pub module
 
+import ./builds { Build, cost_of, ways_of, weight_of }
 import ./designs
+import ./goals
 import ./parts
 import ./reliability
 import ./search
@@ -24,19 +26,59 @@ pub data Limits { cost: Amount = Int.max_value(), weight: Amount = Int.max_value
 // Returns the designs within the limits that no other dominates, by cost and then weight. One
 // design dominates another if it's at least as reliable, and costs and weighs no more.
 pub fn trade_offs(system: System, limits: Limits = Limits {}) -> List<Design> {
+  claim every design in result { is_answer(design, system, limits) }
+
+  // A design is left out only for one that's at least as reliable, and costs and weighs no more.
+  claim every rival: Build {
+    if is_feasible(rival, system, limits) {
+      any design in result {
+        design.cost <= cost_of(rival)
+          and design.weight <= weight_of(rival)
+          and ways_of(design.build.value, system.needed) >= ways_of(rival, system.needed)
+      }
+    }
+  }
+
   search.front(system, limits.room()).map(candidate => Design.of(candidate, system))
 }
 
 // Returns the most reliable design within the limits, or none if no design fits. A tie goes to the
 // cheapest, and then to the lightest.
 pub fn best(system: System, limits: Limits) -> Design? {
-  Design.of(try search.most_reliable(system, limits.room()), system)
+  claim if result is some(design) { is_answer(design, system, limits) }
+  claim every rival: Build {
+    if is_feasible(rival, system, limits) {
+      result is some(design) and goals.leads_on_reliability(design.build.value, rival, system)
+    }
+  }
+
+  Design.of(try goals.most_reliable(system, limits.room()), system)
 }
 
 // Returns the cheapest design within the limits whose reliability is at least `target`, or none if
 // there isn't one. A tie goes to the most reliable, and then to the lightest.
 pub fn cheapest(system: System, target: Chance, limits: Limits = Limits {}) -> Design? {
-  Design.of(try search.cheapest(system, target, limits.room()), system)
+  claim if result is some(design) {
+    is_answer(design, system, limits) and goals.reaches(design.build.value, system, target)
+  }
+
+  claim every rival: Build {
+    if is_feasible(rival, system, limits) and goals.reaches(rival, system, target) {
+      result is some(design) and goals.leads_on_cost(design.build.value, rival, system)
+    }
+  }
+
+  Design.of(try goals.cheapest(system, target, limits.room()), system)
 }
 
 fn Limits.room(self) -> parts.Load { parts.Load { cost: @cost, weight: @weight } }
+
+spec fn is_answer(design: Design, system: System, limits: Limits) -> Bool {
+  design.is_for(system) and design.cost <= limits.cost and design.weight <= limits.weight
+}
+
+spec fn is_feasible(build: Build, system: System, limits: Limits) -> Bool {
+  systems.allows(system, build)
+    and cost_of(build) <= limits.cost
+    and weight_of(build) <= limits.weight
+}
