@@ -65,6 +65,13 @@ pub fn System.component(
   needed: Int = 1,
   min_copies: Int? = none,
 ) -> System fails Problem {
+  claim if succeeds {
+    result.needed == needed
+      and result.shape is :group(slots)
+      and slots.size == max_copies
+      and every at, place in slots { offers(place, name, models, at >= (min_copies else needed)) }
+  }
+
   required = min_copies else needed
   if not (1 <= needed <= max_copies and 0 <= required <= max_copies) { fail :bad_copies(name) }
   if models.is_empty() { fail :no_models(name) }
@@ -81,14 +88,22 @@ pub fn System.component(
 
 // A group that works if all of its members do.
 pub fn System.all_of(members: [System]) -> System fails Problem {
+  claim if succeeds { is_group(result, members.size, members) }
+
   System.at_least(members.size, members)
 }
 
 // A group that works if any of its members does.
-pub fn System.any_of(members: [System]) -> System fails Problem { System.at_least(1, members) }
+pub fn System.any_of(members: [System]) -> System fails Problem {
+  claim if succeeds { is_group(result, 1, members) }
+
+  System.at_least(1, members)
+}
 
 // A group that works if at least `needed` of its members do.
 pub fn System.at_least(needed: Int, members: [System]) -> System fails Problem {
+  claim if succeeds { is_group(result, needed, members) }
+
   if not (1 <= needed <= members.size) { fail :bad_group(needed, members.size) }
 
   // A component that's in two places would be paid for twice, and taken to fail independently of
@@ -175,6 +190,24 @@ fn first_repeat(names: [Text]) -> Text? {
 }
 
 // The rest is for the claims.
+
+spec fn is_group(system: System, needed: Int, members: [System]) -> Bool {
+  system.needed == needed and system.shape is :group(inside) and inside == members
+}
+
+// Whether it's a slot that takes any one of these models and no other, or nothing if that's
+// allowed.
+spec fn offers(system: System, component: Str, models: [Model], may_be_empty: Bool) -> Bool {
+  first = Int(may_be_empty)
+  system.shape is :slot(fittings)
+    and fittings.size == first + models.size
+    and (if may_be_empty { fittings[0].part is none })
+    and every at, model in models {
+      fittings[first + at].part is some(part)
+        and part.component == component
+        and part.model == model
+    }
+}
 
 // Whether the build is one of the system's designs.
 internal spec fn allows(system: System, build: Build) -> Bool {
