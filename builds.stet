@@ -11,15 +11,18 @@ internal data Member { build: Frozen<Build>, needed: Int }
 // Lists the parts in the order of their slots. It doesn't recurse, since a wide group is a deep
 // build.
 internal fn parts_in(take build: Frozen<Build>) -> List<Part> {
+  claim result == parts_of(old build.value)
   claim result.sum(part => part.model.cost) == cost_of(old build.value)
   claim result.sum(part => part.model.weight) == weight_of(old build.value)
 
   var found = List<Part>(), pending: List<Frozen<Build>> = [build]
   while pending.pop() is some(next) {
+    invariant found + parts_left(pending) == parts_of(old build.value)
     invariant found.sum(part => part.model.cost) + pending.sum(it => cost_of(it.value))
       == cost_of(old build.value)
     invariant found.sum(part => part.model.weight) + pending.sum(it => weight_of(it.value))
       == weight_of(old build.value)
+    decreases pending.sum(it => nodes_in(it.value))
 
     match next.value {
       :fitted(fitting) => if fitting.part is some(part) { found.push(part) }
@@ -35,6 +38,26 @@ internal fn parts_in(take build: Frozen<Build>) -> List<Part> {
 }
 
 // The rest says what a build's cost, weight and reliability are, for the claims.
+
+internal spec fn parts_of(build: Build) -> [Part] {
+  match build {
+    :fitted(fitting) => if fitting.part is some(part) { [part] } else { [] }
+    :no_members => []
+    :joined(earlier, member) => parts_of(earlier.value) + parts_of(member.build.value)
+  }
+}
+
+spec fn parts_left(pending: [Frozen<Build>]) -> [Part] {
+  top = pending.last() else return []
+  parts_of(top.value) + parts_left(pending[..pending.size - 1])
+}
+
+spec fn nodes_in(build: Build) -> Int {
+  claim result >= 1
+
+  :joined(earlier, member) = build else return 1
+  1 + nodes_in(earlier.value) + nodes_in(member.build.value)
+}
 
 internal spec fn cost_of(build: Build) -> Int {
   claim result >= 0

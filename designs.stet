@@ -31,6 +31,7 @@ internal fn Design.of(candidate: Candidate, system: System) -> Design {
 
 // Lists each copy that it uses, with the components in the order that they were described.
 pub fn Design.parts(self) -> List<Part> {
+  claim result == builds.parts_of(@build.value)
   claim result.sum(part => part.model.cost) == @cost
   claim result.sum(part => part.model.weight) == @weight
 
