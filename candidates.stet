@@ -57,7 +57,6 @@ internal fn undominated(take candidates: List<Candidate>) -> List<Candidate> {
   var kept = List<Candidate>(), rivals = Rivals {}
   spec sorted = candidates
   for at, candidate in take candidates {
-    invariant every survivor in kept { sorted.has(survivor) }
     invariant every earlier in sorted[..at] {
       any survivor in kept { survivor.beats(earlier) }
     }

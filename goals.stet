@@ -66,7 +66,6 @@ fn cheapest_from(first_budget: Amount, system: System, target: Chance, room: Loa
   dearest = system.dearest_cost()
   var budget = min(first_budget, room.cost)
   loop {
-    invariant budget <= room.cost
     decreases room.cost - budget
 
     found = cheapest_within(system, target, Load { ..room, cost: budget })

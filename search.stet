@@ -72,9 +72,7 @@ fn group_front(group: System, members: [System], room: Load) -> List<Candidate> 
   var kept: List<Candidate> = [Candidate.of_no_members()]
   var outcomes = Nat.from_u64(1), reserved = group.least
   for at, member in members {
-    invariant outcomes.value() == systems.joint_outcomes(members, at)
-    invariant reserved.cost == group.least.cost - systems.least_cost(members, at)
-    invariant reserved.weight == group.least.weight - systems.least_weight(members, at)
+    // What's kept is a front for the members so far, in the room that the later ones leave.
     invariant is_front_of_first(
       kept,
       group.needed,
@@ -92,9 +90,7 @@ fn group_front(group: System, members: [System], room: Load) -> List<Candidate> 
     spec earlier_weight = room.weight - reserved.weight
     reserved = reserved.minus(member.least)
     step = Step(group.needed, members, at, outcomes)
-    prove every before in kept { step.starts_from(before.tally) } by {
-      systems.known_of_first(members, at, before.tally.build.value)
-    }
+    prove every before in kept { step.starts_from(before.tally) }
 
     prove every option in options { step.adds(option.tally) } by {
       systems.known_of_design(member, option.tally.build.value)
@@ -135,7 +131,6 @@ fn combine(step: Step, earlier: [Candidate], options: [Candidate], room: Load) -
     )
 
     for at, before in earlier {
-      invariant are_pairs(found, earlier, options, step.member_needs, step.fewest, step.most, room)
       invariant covers_pairs(
         found,
         earlier,

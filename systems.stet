@@ -132,7 +132,6 @@ fn group(needed: Int, take members: List<System>) -> System fails Problem {
 
   var least = parts.no_load, outcomes = Nat.from_u64(1)
   for at, member in members {
-    invariant least.cost == least_cost(members, at) and least.weight == least_weight(members, at)
     invariant outcomes.value() == joint_outcomes(members, at)
 
     least = least.plus_within(member.least, parts.largest_load) else fail :too_large

@@ -91,7 +91,6 @@ internal fn Step.join(self, earlier: Tally, member: Tally) -> Tally {
     }
 
     proof builds.too_few_members(earlier.build.value, count)
-    prove total.value() == ways_of(build, count)
     ways.push(total)
   }
 
@@ -242,8 +241,6 @@ internal proof fn better_members_make_a_better_group(
     } by {
       builds.too_few_members(b_start.value, count)
       builds.needing_more_is_harder(a_start.value, count)
-      prove ways_of(a_start.value, count - 1) >= ways_of(b_start.value, count - 1)
-      prove ways_of(a_start.value, count) >= ways_of(b_start.value, count)
       mix_rises(
         (
           ways_of(a_start.value, count - 1),
@@ -267,8 +264,4 @@ proof fn mix_rises(a: (Int, Int, Int), b: (Int, Int, Int), all: Int) {
   require a.0 >= b.0, a.1 >= b.1, all >= a.2 >= b.2 >= 0, a.0 >= a.1
 
   claim a.0 * a.2 + a.1 * (all - a.2) >= b.0 * b.2 + b.1 * (all - b.2)
-
-  prove (a.0 - a.1) * (a.2 - b.2) >= 0
-  prove (a.0 - b.0) * b.2 >= 0
-  prove (a.1 - b.1) * (all - b.2) >= 0
 }

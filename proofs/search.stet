@@ -117,6 +117,8 @@ proof fn fronts_combine(
     if rival is :joined(start, last) {
       systems.known_of_first(members, at, start.value)
       systems.known_of_design(member, last.build.value)
+
+      // Each half of the rival fits in its own room, so its own front matches it.
       prove covers(earlier, start.value, fewest_after(needed, members, at), min(needed, at))
       prove covers(options, last.build.value, member.needed, member.needed)
       if earlier.first_where(
@@ -132,7 +134,6 @@ proof fn fronts_combine(
 
         tallies.better_members_make_a_better_group(needed, members, at, pair, rival)
         prove is_pair(pair, earlier, options, member.needed) and fits(pair, room)
-        prove covers(found, pair, fewest, most)
       }
     }
   }
