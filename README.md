@@ -1,3 +1,102 @@
 # spares
-Chooses which components to duplicate, and with which models, so that a nested system is most likely
-to work within limits on cost and weight.
+You have money for a few backups, and many places to put them. This Stet package chooses which
+components to duplicate, and with which models, so that a nested system is most likely to work
+within limits on cost and weight. It can also find the cheapest design that reaches a reliability
+target. Its answers are optimal, and its arithmetic is exact.
+
+Add it to your project with `stet add path/to/this/folder you/spares`, and then:
+
+```stet
+import you/spares { Limits, Model, System }
+
+fn main() {
+  basic = Model { name: "basic", chance: 0.9, cost: 10, weight: 4 }
+  sturdy = Model { name: "sturdy", chance: 0.95, cost: 25, weight: 3 }
+  fan = Model { name: "fan", chance: 0.8, cost: 5, weight: 1 }
+
+  // It needs one working pump and two working fans.
+  system = System.all_of([
+    System.component("pump", [basic, sturdy], max_copies: 3),
+    System.component("fan", [fan], max_copies: 5, needed: 2),
+  ])
+
+  if spares.best(system, Limits { cost: 50, weight: 12 }) is some(design) {
+    Console.print("{design}")
+  }
+
+  if spares.cheapest(system, 0.99) is some(design) { Console.print("99% costs {design.cost}") }
+}
+```
+```text
+cost 40, weight 12, reliability 0.963072
+pump: 2 x basic
+fan: 4 x fan
+99% costs 55
+```
+demo/main.stet plans a weather station, with nested groups and optional backups. Build it with
+`stet build demo/main.stet -o tmp/demo`, and run `tmp/demo`.
+
+## Describing a system
+A `Model` has a name, a chance of working with up to 18 decimal places, a cost and a weight. Costs
+and weights are whole numbers from 0 up, in any unit, such as cents and grams. Every copy is taken to
+work or fail independently of all the others. A number outside its range panics, so check one that
+comes from input with `Chance.of` or `Amount.of`.
+
+| Call | It works if |
+|-|-|
+| `System.component(name, models, max_copies)` | any of its copies does. They may mix models. |
+| the same, with `needed: 2` | at least two of its copies do. |
+| `System.all_of(members)` | all of its members do. |
+| `System.any_of(members)` | any of its members does. |
+| `System.at_least(2, members)` | at least two of its members do. |
+
+A member is a component or another group. A component gets at least `needed` copies, unless you pass
+`min_copies`. **For a backup that may be left out, pass `min_copies: 0`.** These calls fail with a
+`Problem` if the description makes no sense, as when a group needs more members than it has, or one
+component is in two places.
+
+## Asking for a design
+| Call | What it returns | Ties go to |
+|-|-|-|
+| `best(system, limits)` | The most reliable design, or none if nothing fits | the cheapest, then the lightest |
+| `cheapest(system, target, limits)` | The cheapest that's at least as reliable as `target`, or none | the most reliable, then the lightest |
+| `trade_offs(system, limits)` | Every undominated design, by cost and then weight | any one of them |
+
+One design dominates another if it's at least as reliable, and costs and weighs no more. You can
+leave either limit out of `Limits`, and the last two calls don't need `limits` at all.
+
+A `Design` has `cost`, `weight`, `reliability`, `parts()` and `copies(component)`. The reliability is
+an exact fraction, with `reaches(target)`, `compare(other)`, `to_fixed(places)` and `to_chance()`. The
+last two round down, as printing it does.
+
+## Speed
+Time and memory depend on how many undominated designs fit in the limits, which can grow
+exponentially. Tight limits, coarse units and a modest `max_copies` all help. These times are from
+bench/main.stet, where each component has three models, and costs and weights seldom tie.
+
+| System | Question | Time |
+|-|-|-|
+| 20, 50 or 100 components in series | best, with room for 5 spares | 0.01, 0.3 or 2 s |
+| 2 of 3 lines, each of 15 components | best, with room for 5 spares | 0.5 s |
+| 50 components in series | cheapest for 80% | 3 s |
+| 50 components in series | cheapest for 99%, which nearly doubles the cost | 1 minute, 500 MB |
+
+## What's proved
+These hold for every system, and every call that returns.
+- A design's cost and weight are the exact sums of the parts that it lists, and are within the limits.
+- It's a design that your description allows, and its reliability is exactly the chance that follows
+  from its parts' chances.
+- No design within the limits is more reliable than `best`'s, and raising a limit never makes that
+  one less reliable.
+- `cheapest`'s design reaches the target, and no cheaper one within the limits does.
+- Both break ties as the table says, and return none only if there's no such design.
+- For every design within the limits, `trade_offs` has one that's at least as reliable, and costs
+  and weighs no more.
+
+## What's only tested
+- That `trade_offs` is in order, and has no dominated designs left in it.
+- That the proofs' formula for a group's chance is the right one. On small random systems, all three
+  calls are compared with a model that tries every design, and every way that its parts could fail.
+  `best` also finds two known optima of the Fyffe, Hines and Lee benchmark.
+- Which descriptions are refused, `copies`, and the text of designs, reliabilities and problems.
+- That calls finish without a panic. The search's indexes and sums are checked at run time.

@@ -114,3 +114,23 @@ test "a design is written as a shopping list" {
   expect "{design}"
     == "cost 55, weight 15, reliability 0.99975\npump: 2 x basic, 1 x sturdy\nbucket: 1 x basic"
 }
+
+test "all 18 places of a chance are used" {
+  close = Model { ..basic, name: "close", chance: 0.999999999999999998 }
+  closer = Model { ..basic, name: "closer", chance: 0.999999999999999999 }
+  design = best(System.component("pump", [close, closer], 2), Limits {}) else panic("a design fits")
+  expect design.reliability.to_fixed(37) == "0.{"9".repeat(36)}0"
+}
+
+// This is the first example in README.md.
+test "a cooling loop" {
+  fan = Model { name: "fan", chance: 0.8, cost: 5, weight: 1 }
+  system = System.all_of([
+    System.component("pump", [basic, sturdy], max_copies: 3),
+    System.component("fan", [fan], max_copies: 5, needed: 2),
+  ])
+
+  expect best(system, Limits { cost: 50, weight: 12 }).map(design => "{design}")
+    == "cost 40, weight 12, reliability 0.963072\npump: 2 x basic\nfan: 4 x fan"
+  expect cheapest(system, 0.99).map(summary) == "55 17 0.99228672"
+}
