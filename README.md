@@ -40,7 +40,7 @@ demo/main.stet plans a weather station, with nested groups and optional backups.
 A `Model` has a name, a chance of working with up to 18 decimal places, a cost and a weight. Costs
 and weights are whole numbers from 0 up, in any unit, such as cents and grams. Every copy is taken to
 work or fail independently of all the others. A number outside its range panics, so check one that
-comes from input with `Chance.of` or `Amount.of`.
+comes from input with `Amount.of(number)` or `Chance.of(try Fraction.read(text))`.
 
 | Call | It works if |
 |-|-|

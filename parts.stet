@@ -3,8 +3,12 @@
 // A cost or a weight, as a whole number of any unit, such as cents or grams.
 pub type Amount = Int where it >= 0
 
-// A probability with up to 18 decimal places, written as in 0.995.
-pub type Chance = Decimal(18) where 0 <= it <= 1
+// Any number with up to 18 decimal places. It's how a Chance is made from text or a float, as in
+// `Chance.of(try Fraction.read(text))`.
+pub type Fraction = Decimal(18)
+
+// A probability, written as in 0.995.
+pub type Chance = Fraction where 0 <= it <= 1
 
 // A candidate for a component. Each copy works with this chance, whatever the others do.
 pub data Model { name: Text, chance: Chance, cost: Amount, weight: Amount = 0 }

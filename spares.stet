@@ -12,6 +12,7 @@ import ./search
 import ./systems
 
 pub type Amount = parts.Amount
+pub type Fraction = parts.Fraction
 pub type Chance = parts.Chance
 pub type Model = parts.Model
 pub type Part = parts.Part
