@@ -11,6 +11,7 @@ internal data Member { build: Frozen<Build>, needed: Int }
 // Lists the parts in the order of their slots. It doesn't recurse, since a wide group is a deep
 // build.
 internal fn parts_in(take build: Frozen<Build>) -> List<Part> {
+  claim terminates
   claim result == parts_of(old build.value)
   claim result.sum(part => part.model.cost) == cost_of(old build.value)
   claim result.sum(part => part.model.weight) == weight_of(old build.value)
