@@ -2,6 +2,7 @@
 
 import ./builds { Build }
 import ./candidates { Candidate }
+import ./outcomes
 import ./parts { Amount, Part }
 import ./reliability { Reliability }
 import ./systems { System }
@@ -21,6 +22,7 @@ internal fn Design.of(candidate: Candidate, system: System) -> Design {
   claim result.is_for(system) and result.build.value == candidate.tally.build.value
 
   proof systems.known_of_design(system, candidate.tally.build.value)
+  proof outcomes.ways_are_successes(candidate.tally.build.value, system.needed)
   Design {
     cost: candidate.load.cost,
     weight: candidate.load.weight,
@@ -62,6 +64,8 @@ pub Design is Shown {
 internal spec fn Design.is_for(self, system: System) -> Bool {
   systems.allows(system, @build.value)
     and @reliability.ways.value() == builds.ways_of(@build.value, system.needed)
+    and @reliability.ways.value()
+      == outcomes.successes(@build.value, system.needed, builds.outcomes_of(@build.value))
     and @reliability.outcomes.value() == builds.outcomes_of(@build.value)
     and @reliability.outcomes.value() == system.outcomes.value()
 }

@@ -1,0 +1,95 @@
+// Says what a chance of working is without any formula for it, and proves that `ways_of` agrees.
+//
+// Think of each part as a die that has `outcomes` sides, and works on `ways` of them. A number
+// below `outcomes_of(build)` is one throw of all the dice, with a digit for each part. Every throw
+// is equally likely, so a design's chance is the share of throws in which it works.
+
+import ./builds { Build, outcomes_of, ways_of }
+
+// How many of its members work in this throw.
+internal spec fn working_in(build: Build, throw: Int) -> Int {
+  claim result >= 0
+
+  match build {
+    :fitted(fitting) => Int(throw < fitting.ways)
+    :no_members => 0
+    :joined(earlier, member) => {
+      base = outcomes_of(earlier.value)
+      working_in(earlier.value, throw % base)
+        + Int(working_in(member.build.value, throw / base) >= member.needed)
+    }
+  }
+}
+
+// In how many of the first `throws` throws at least `needed` of its members work.
+internal spec fn successes(build: Build, needed: Int, throws: Int) -> Int {
+  if throws <= 0 { return 0 }
+  successes(build, needed, throws - 1) + Int(working_in(build, throws - 1) >= needed)
+}
+
+internal proof fn ways_are_successes(build: Build, needed: Int) {
+  claim ways_of(build, needed) == successes(build, needed, outcomes_of(build))
+
+  if needed <= 0 {
+    needing_none_always_works(build, needed, outcomes_of(build))
+  } else if build is :joined(earlier, member) {
+    ways_are_successes(earlier.value, needed - 1)
+    ways_are_successes(earlier.value, needed)
+    ways_are_successes(member.build.value, member.needed)
+    whole_rounds(build, needed, outcomes_of(member.build.value))
+  } else {
+    one_die(build, needed, outcomes_of(build))
+  }
+}
+
+proof fn needing_none_always_works(build: Build, needed: Int, throws: Int) {
+  require needed <= 0, throws >= 0
+
+  claim successes(build, needed, throws) == throws
+}
+
+proof fn one_die(build: Build, needed: Int, throws: Int) {
+  require build is not :joined(_, _), needed >= 1, throws >= 0
+
+  claim successes(build, needed, throws) == min(throws, ways_of(build, needed))
+
+  if throws > 0 { one_die(build, needed, throws - 1) }
+}
+
+// A round is every throw of the earlier members, with one throw of the last.
+proof fn whole_rounds(build: Build, needed: Int, rounds: Int) {
+  require rounds >= 0
+
+  claim if build is :joined(earlier, member) {
+    base = outcomes_of(earlier.value)
+    good_rounds = successes(member.build.value, member.needed, rounds)
+    successes(build, needed, rounds * base)
+      == successes(earlier.value, needed - 1, base) * good_rounds
+        + successes(earlier.value, needed, base) * (rounds - good_rounds)
+  }
+
+  if rounds > 0 and build is :joined(earlier, _) {
+    whole_rounds(build, needed, rounds - 1)
+    part_of_a_round(build, needed, rounds - 1, outcomes_of(earlier.value))
+  }
+}
+
+proof fn part_of_a_round(build: Build, needed: Int, round: Int, throws: Int) {
+  require round >= 0, throws >= 0
+
+  decreases throws
+
+  claim if build is :joined(earlier, member) and throws <= outcomes_of(earlier.value) {
+    start = round * outcomes_of(earlier.value)
+    left = needed - Int(working_in(member.build.value, round) >= member.needed)
+    successes(build, needed, start + throws)
+      == successes(build, needed, start) + successes(earlier.value, left, throws)
+  }
+
+  if build is :joined(earlier, _) and 0 < throws <= outcomes_of(earlier.value) {
+    part_of_a_round(build, needed, round, throws - 1)
+    base = outcomes_of(earlier.value)
+    throw = round * base + throws - 1
+    prove throw / base == round and throw % base == throws - 1
+  }
+}
