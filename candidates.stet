@@ -1,5 +1,7 @@
 // Keeps the designs of a group that no other dominates.
 
+part proofs/candidates
+
 import ./builds { Build, cost_of, weight_of }
 import ./parts { Fitting, Load }
 import ./tallies { Step, Tally }
@@ -32,9 +34,15 @@ fn Candidate.dominates(self, other: Candidate) -> Bool {
 
 // Orders by cost, weight and then falling reliability, so no candidate is beaten by a later one.
 fn comes_before(a: Candidate, b: Candidate) -> Bool {
+  require a.tally.ways.size == b.tally.ways.size
+
+  claim result == precedes(a, b)
+
   if a.load.cost != b.load.cost { return a.load.cost < b.load.cost }
   if a.load.weight != b.load.weight { return a.load.weight < b.load.weight }
   for at, ways in a.tally.ways {
+    invariant leads_from(a.tally, b.tally, 0) == leads_from(a.tally, b.tally, at)
+
     order = ways.compare(b.tally.ways[at])
     if order != 0 { return order > 0 }
   }
@@ -45,6 +53,9 @@ fn comes_before(a: Candidate, b: Candidate) -> Bool {
 // Returns the candidates that no other dominates, by cost and then weight. Of several that tie in
 // every way, it keeps the first.
 internal fn undominated(take candidates: List<Candidate>) -> List<Candidate> {
+  proved require are_comparable(candidates)
+
+  claim is_pruned(result)
   claim every survivor in result { (old candidates).has(survivor) }
 
   // A candidate is discarded only for one that's at least as good.
@@ -52,16 +63,30 @@ internal fn undominated(take candidates: List<Candidate>) -> List<Candidate> {
     any survivor in result { survivor.beats(candidate) }
   }
 
+  proof precedes_is_an_order(candidates)
   candidates.sort_with(comes_before)
 
   var kept = List<Candidate>(), rivals = Rivals {}
   spec sorted = candidates
+  prove every j in 0..sorted.size {
+    every i in 0..j { not precedes(sorted[j], sorted[i]) }
+  }
+
   for at, candidate in take candidates {
     invariant every earlier in sorted[..at] {
       any survivor in kept { survivor.beats(earlier) }
     }
 
+    invariant every survivor in kept { sorted[..at].has(survivor) }
+    invariant rivals.stand_for(kept)
+    invariant is_pruned(kept)
+
+    prove every survivor in kept { not precedes(candidate, survivor) }
     if rivals.dominate(candidate, kept) { continue }
+    prove every survivor in kept { not candidate.beats(survivor) } by {
+      a_later_one_can_only_tie(survivor, candidate)
+    }
+
     rivals.add(candidate, kept)
     kept.push(candidate)
   }
@@ -74,16 +99,23 @@ internal fn undominated(take candidates: List<Candidate>) -> List<Candidate> {
 type Rivals { positions: List<Size> = [] }
 
 fn Rivals.dominate(self, candidate: Candidate, kept: [Candidate]) -> Bool {
-  claim if result {
-    any rival in kept { rival.beats(candidate) }
-  }
+  proved require @stand_for(kept) and may_follow(candidate, kept)
+
+  claim result == any rival in kept { rival.beats(candidate) }
 
   end = @positions.partition_point(at => kept[at].load.weight <= candidate.load.weight)
+  prove every i, at in @positions { (i < end) == (kept[at].load.weight <= candidate.load.weight) }
 
   // If reliability is one number, it rises with the rivals' weight, so only the last can dominate.
   start = if candidate.tally.ways.size == 1 { max(end - 1, 0) } else { 0 }
-  for at in reverse @positions[start..end] {
-    if kept[at].dominates(candidate) { return true }
+  for i in reverse start..end {
+    invariant every j in i..end { not kept[@positions[j]].beats(candidate) }
+
+    if kept[@positions[i]].dominates(candidate) { return true }
+  }
+
+  prove every i in 0..@positions.size { not kept[@positions[i]].replaces(candidate) } by {
+    if i < start { prove rises(kept[@positions[i]], kept[@positions[start]]) }
   }
 
   false
@@ -91,19 +123,56 @@ fn Rivals.dominate(self, candidate: Candidate, kept: [Candidate]) -> Bool {
 
 // Adds the candidate that's about to be pushed onto `kept`.
 fn Rivals.add(edit self, candidate: Candidate, kept: [Candidate]) {
+  proved require @stand_for(kept) and may_follow(candidate, kept)
+  proved require every rival in kept { not rival.beats(candidate) }
+
+  claim @stand_for(kept + [candidate])
+
   start = @positions.partition_point(at => kept[at].load.weight < candidate.load.weight)
+  prove every i, at in @positions {
+    (i < start) == (kept[at].load.weight < candidate.load.weight)
+  }
+
+  spec before = @positions
   if candidate.tally.ways.size == 1 {
     beaten =
       @positions[start..].partition_point(at => candidate.tally.is_as_reliable_as(kept[at].tally))
+    prove every i in start..before.size {
+      (i < start + beaten) == candidate.replaces(kept[before[i]])
+    }
+
     @positions.remove_range(start, start + beaten)
+    prove every i, at in @positions {
+      at == before[if i < start { i } else { i + beaten }]
+    }
+
+    prove every i, at in before { @positions.has(at) or candidate.replaces(kept[at]) } by {
+      if i >= start + beaten { prove @positions[i - beaten] == at }
+      if i < start { prove @positions[i] == at }
+    }
+
+    prove are_ranked(@positions, kept)
+    prove belongs_at(start, candidate, @positions, kept)
   } else {
     @positions.retain(at => {
       kept[at].load.weight < candidate.load.weight
         or not candidate.tally.is_as_reliable_as(kept[at].tally)
     })
+
+    prove @positions == not_replaced(before, kept, candidate)
+    proof lighter_ones_stay(before, kept, candidate, start)
+
+    prove are_ranked(@positions, kept)
+    prove every at in before { @positions.has(at) or candidate.replaces(kept[at]) }
+    prove belongs_at(start, candidate, @positions, kept)
   }
 
+  proof insertion_keeps_rank(@positions, kept, candidate, start)
+  spec left = @positions
   @positions.insert(start, kept.size)
+  prove @positions == left[..start] + [kept.size] + left[start..]
+  prove @positions.has(kept.size) and every at in left { @positions.has(at) }
+  proof replacements_stand_in(before, @positions, kept, candidate)
 }
 
 // The rest is for the claims.
@@ -113,6 +182,22 @@ internal spec fn Candidate.beats(self, other: Candidate) -> Bool {
     and @load.weight <= other.load.weight
     and @tally.ways.size <= other.tally.ways.size
     and every at, ways in @tally.ways { ways.value() >= other.tally.ways[at].value() }
+}
+
+// They're in order of cost and then weight, and none beats or ties with another.
+internal spec fn is_pruned(found: [Candidate]) -> Bool {
+  every at, later in found {
+    every earlier in found[..at] {
+      (earlier.load.cost, earlier.load.weight) <= (later.load.cost, later.load.weight)
+        and not earlier.beats(later)
+        and not later.beats(earlier)
+    }
+  }
+}
+
+// They all count the same numbers of members.
+internal spec fn are_comparable(found: [Candidate]) -> Bool {
+  every candidate in found { candidate.tally.ways.size == found[0].tally.ways.size }
 }
 
 internal spec fn Candidate.is_as_good_as(self, rival: Build, fewest: Int, most: Int) -> Bool {

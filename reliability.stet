@@ -48,3 +48,9 @@ fn Reliability.times(self, factor: Nat) -> Nat {
 }
 
 fn nat(n: Int) -> Nat { Nat.from_u64(u64(n)) }
+
+// The rest is for the claims.
+
+internal spec fn Reliability.exceeds(self, other: Reliability) -> Bool {
+  @ways.value() * other.outcomes.value() > other.ways.value() * @outcomes.value()
+}

@@ -4,7 +4,7 @@ part proofs/search
 
 import big { Nat }
 import ./builds { Build, cost_of, fits, weight_of }
-import ./candidates { Candidate }
+import ./candidates { Candidate, is_pruned }
 import ./parts { Fitting, Load }
 import ./systems { System, allows, allows_first }
 import ./tallies { Step, fewest_after }
@@ -12,6 +12,7 @@ import ./tallies { Step, fewest_after }
 // Returns the undominated designs that fit in `room`, by cost and then weight.
 internal fn front(system: System, room: Load) -> List<Candidate> {
   claim is_front(result, system, room)
+  claim is_pruned(result)
 
   if not system.least.is_within(room) {
     prove every rival: Build {
@@ -30,6 +31,7 @@ internal fn front(system: System, room: Load) -> List<Candidate> {
 }
 
 fn slot_front(fittings: [Fitting], room: Load) -> List<Candidate> {
+  claim is_pruned(result)
   claim every kept in result {
     kept.load.is_within(room)
       and kept.tally.counts(1, 1)
@@ -68,10 +70,13 @@ fn group_front(group: System, members: [System], room: Load) -> List<Candidate> 
   proved require group.shape is :group(all) and all == members and group.least.is_within(room)
 
   claim is_front(result, group, room)
+  claim is_pruned(result)
 
   var kept: List<Candidate> = [Candidate.of_no_members()]
   var outcomes = Nat.from_u64(1), reserved = group.least
   for at, member in members {
+    invariant is_pruned(kept)
+
     // What's kept is a front for the members so far, in the room that the later ones leave.
     invariant is_front_of_first(
       kept,
@@ -114,11 +119,13 @@ fn combine(step: Step, earlier: [Candidate], options: [Candidate], room: Load) -
   proved require every before in earlier { step.starts_from(before.tally) }
   proved require every option in options { step.adds(option.tally) }
 
+  claim is_pruned(result)
   claim are_pairs(result, earlier, options, step.member_needs, step.fewest, step.most, room)
   claim covers_pairs(result, earlier, options, step.member_needs, step.fewest, step.most, room)
 
   var found = List<Candidate>(), survivors = 0
   for done, option in options {
+    invariant found.size >= survivors and if found.size == survivors { is_pruned(found) }
     invariant are_pairs(found, earlier, options, step.member_needs, step.fewest, step.most, room)
     invariant covers_pairs(
       found,
@@ -131,6 +138,7 @@ fn combine(step: Step, earlier: [Candidate], options: [Candidate], room: Load) -
     )
 
     for at, before in earlier {
+      invariant found.size >= survivors and if found.size == survivors { is_pruned(found) }
       invariant covers_pairs(
         found,
         earlier,
@@ -166,6 +174,7 @@ fn combine(step: Step, earlier: [Candidate], options: [Candidate], room: Load) -
 fn prune(take found: List<Candidate>, fewest: Int, most: Int) -> List<Candidate> {
   proved require every candidate in found { candidate.tally.counts(fewest, most) }
 
+  claim is_pruned(result)
   claim every survivor in result { (old found).has(survivor) }
   claim every rival: Build {
     if covers(old found, rival, fewest, most) { covers(result, rival, fewest, most) }

@@ -40,6 +40,15 @@ pub fn trade_offs(system: System, limits: Limits = Limits {}) -> List<Design> {
     }
   }
 
+  // Each design is dearer than those before it, or else as dear and heavier. So it can't dominate
+  // them, and it's more reliable than each of them that's as light, so they don't dominate it.
+  claim every at, later in result {
+    every earlier in result[..at] {
+      (earlier.cost, earlier.weight) < (later.cost, later.weight)
+        and (later.weight < earlier.weight or later.reliability.exceeds(earlier.reliability))
+    }
+  }
+
   search.front(system, limits.room()).map(candidate => Design.of(candidate, system))
 }
 
