@@ -42,6 +42,8 @@ pub fn Design.parts(self) -> List<Part> {
 
 // Returns how many copies of a component it uses, of all models.
 pub fn Design.copies(self, component: Str) -> Int {
+  claim result == builds.parts_of(@build.value).count(part => part.component == component)
+
   @parts().count(part => part.component == component)
 }
 
@@ -49,14 +51,20 @@ pub fn Design.copies(self, component: Str) -> Int {
 // it uses.
 pub Design is Shown {
   fn text(self) -> Text {
-    var lines: List<Text> = ["cost {@cost}, weight {@weight}, reliability {@reliability}"]
+    spec totals = "cost {@cost}, weight {@weight}, reliability {@reliability.text()}"
+
+    claim has_first_line(result, totals)
+
+    var text = "cost {@cost}, weight {@weight}, reliability {@reliability}"
     for component, copies in @parts().group_by(part => part.component) {
+      invariant has_first_line(text, totals)
+
       names = copies.map(part => part.model.name).sorted()
       counts = names.group_by(name => name).map((name, same) => "{same.size} x {name}")
-      lines.push("{component}: {counts.join(", ")}")
+      text.add("\n{component}: {counts.join(", ")}")
     }
 
-    lines.join("\n")
+    text
   }
 }
 
@@ -68,4 +76,8 @@ internal spec fn Design.is_for(self, system: System) -> Bool {
       == outcomes.successes(@build.value, system.needed, builds.outcomes_of(@build.value))
     and @reliability.outcomes.value() == builds.outcomes_of(@build.value)
     and @reliability.outcomes.value() == system.outcomes.value()
+}
+
+spec fn has_first_line(text: [u8], line: [u8]) -> Bool {
+  line.is_prefix_of(text) and (text.size == line.size or text[line.size] == '\n')
 }

@@ -1,6 +1,8 @@
 // An exact chance of working. A float would miss a target that's met exactly, and would pay more
 // for a design that's only better by a rounding error.
 
+part proofs/reliability
+
 import big { Nat }
 import ./parts { Chance, certain }
 
@@ -33,16 +35,61 @@ pub fn Reliability.to_chance(self) -> Chance {
 
 // Writes it with this many decimal places. It's rounded down, so that it's never overstated.
 pub fn Reliability.to_fixed(self, places: Size) -> Text {
-  digits = @times(nat(10).pow(places)).decimal().pad_start(places + 1, '0')
-  if places == 0 { digits } else { "{digits.first_bytes(1)}.{digits.last_bytes(places)}" }
+  claim @is_written_as(result, places)
+
+  units = @times(nat(10).pow(places))
+  digits = units.decimal().pad_start(places + 1, '0')
+  proof powers_of_ten(places)
+  proof a_share_of_one(@ways.value(), @outcomes.value(), Int(10).power(places))
+  proof padded_digits(units.value(), places)
+  proof a_digit_is_one_char(decimal(units.value()))
+  prove digits
+    == repeated_byte('0', places + 1 - decimal(units.value()).size) + decimal(units.value())
+  prove digits.size == places + 1
+  prove every c in digits { '0' <= c <= '9' }
+  prove digits[..1] + digits[1..] == digits
+  if places == 0 { return digits }
+
+  text = "{digits.first_bytes(1)}.{digits.last_bytes(places)}"
+  prove digits_of(text) == digits
+  text
 }
 
+// Writes it to 18 places, rounded down, and without the zeros at the end.
 pub Reliability is Shown {
-  fn text(self) -> Text { @to_chance().text().without_trailing_zeros() }
+  fn text(self) -> Text {
+    spec shown = max(result.size - 2, 0)
+
+    claim shown <= 18 and @is_written_as(result, shown)
+    claim value_of_digits(digits_of(result), 10) * Int(10).power(18 - shown) == @to_chance().units
+
+    var units = @to_chance().units, places = 18
+    spec all_units = units
+    while places > 0 and units % 10 == 0 {
+      invariant 0 <= places <= 18 and units * Int(10).power(18 - places) == all_units
+
+      units /= 10
+      places -= 1
+    }
+
+    text = @to_fixed(places)
+    proof power_of_sum(10, places, 18 - places)
+    prove Int(10).power(18) == certain
+    proof dropping_zeros(
+      @ways.value() * Int(10).power(places),
+      @outcomes.value(),
+      Int(10).power(18 - places),
+      units,
+      value_of_digits(digits_of(text), 10),
+    )
+    text
+  }
 }
 
 // Multiplies it by a whole number, and rounds down.
 fn Reliability.times(self, factor: Nat) -> Nat {
+  claim result.value() == @ways.value() * factor.value() / @outcomes.value()
+
   division = @ways.mul(factor).div_rem(@outcomes) else panic("there's at least one outcome")
   division.quotient
 }
@@ -53,4 +100,21 @@ fn nat(n: Int) -> Nat { Nat.from_u64(u64(n)) }
 
 internal spec fn Reliability.exceeds(self, other: Reliability) -> Bool {
   @ways.value() * other.outcomes.value() > other.ways.value() * @outcomes.value()
+}
+
+// Whether the text is a number with this many decimal places, which is no more than the
+// reliability, and would be more if it were one higher in its last place.
+internal spec fn Reliability.is_written_as(self, text: [u8], places: Int) -> Bool {
+  if text.size != (if places == 0 { 1 } else { places + 2 }) or places < 0 { return false }
+  if places > 0 and text[1] != '.' { return false }
+
+  units = value_of_digits(digits_of(text), 10)
+  scaled = @ways.value() * Int(10).power(places)
+  (every digit in digits_of(text) { '0' <= digit <= '9' })
+    and units * @outcomes.value() <= scaled < (units + 1) * @outcomes.value()
+}
+
+// Leaves out the point, which follows the first digit.
+internal spec fn digits_of(text: [u8]) -> [u8] {
+  if text.size < 2 { text } else { text[..1] + text[2..] }
 }

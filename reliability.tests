@@ -32,3 +32,21 @@ test "it's written rounded down" {
 test "a chance comes back unchanged" (chance: Chance) {
   expect ratio(chance.units, certain).to_chance() == chance
 }
+
+// Long division gives the digits of a fraction one at a time, and never rounds up.
+fn by_long_division(ways: Int, outcomes: Int, places: Int) -> Text {
+  var text = "{ways / outcomes}.", left = i128(ways % outcomes)
+  for _ in 0..places {
+    text.add("{left * 10 / outcomes}")
+    left = left * 10 % outcomes
+  }
+
+  text
+}
+
+test "any reliability is written as long division gives it" (ways: Size, more: Size, places: u8) {
+  outcomes = max(ways + more, 1)
+  expect ratio(ways, outcomes).to_fixed(places)
+    == by_long_division(ways, outcomes, places).trim_suffix(".")
+  expect "{ratio(ways, outcomes)}" == by_long_division(ways, outcomes, 18).without_trailing_zeros()
+}
