@@ -2,6 +2,7 @@
 
 import ./builds { Build }
 import ./candidates { Candidate }
+import ./layouts { Layout }
 import ./outcomes
 import ./parts { Amount, Part }
 import ./reliability { Reliability }
@@ -16,17 +17,18 @@ pub type Design {
 }
   claim @cost == builds.cost_of(@build.value) and @weight == builds.weight_of(@build.value)
 
-internal fn Design.of(candidate: Candidate, system: System) -> Design {
-  proved require candidate.tally.is_for(system)
+internal fn Design.of(candidate: Candidate, layout: Layout) -> Design {
+  proved require candidate.tally.is_for(layout)
 
-  claim result.is_for(system) and result.build.value == candidate.tally.build.value
+  claim result.reliability.outcomes.value() == layout.outcomes.value()
+  claim result.is_rated(layout.needed) and result.build.value == candidate.tally.build.value
 
-  proof systems.known_of_design(system, candidate.tally.build.value)
-  proof outcomes.ways_are_successes(candidate.tally.build.value, system.needed)
+  proof layouts.known_of_design(layout, candidate.tally.build.value)
+  proof outcomes.ways_are_successes(candidate.tally.build.value, layout.needed)
   Design {
     cost: candidate.load.cost,
     weight: candidate.load.weight,
-    reliability: candidate.tally.reliability(system),
+    reliability: candidate.tally.reliability(layout),
     build: candidate.tally.build,
   }
 }
@@ -70,12 +72,15 @@ pub Design is Shown {
 
 // Whether the system allows it, and its reliability is the true one.
 internal spec fn Design.is_for(self, system: System) -> Bool {
-  systems.allows(system, @build.value)
-    and @reliability.ways.value() == builds.ways_of(@build.value, system.needed)
-    and @reliability.ways.value()
-      == outcomes.successes(@build.value, system.needed, builds.outcomes_of(@build.value))
-    and @reliability.outcomes.value() == builds.outcomes_of(@build.value)
-    and @reliability.outcomes.value() == system.outcomes.value()
+  systems.permits(system, @build.value) and @is_rated(system.needed)
+}
+
+// Whether its reliability is the share of outcomes in which at least `needed` of its members work.
+internal spec fn Design.is_rated(self, needed: Int) -> Bool {
+  all = builds.outcomes_of(@build.value)
+  @reliability.outcomes.value() == all
+    and @reliability.ways.value() == outcomes.successes(@build.value, needed, all)
+    and @reliability.ways.value() == builds.ways_of(@build.value, needed)
 }
 
 spec fn has_first_line(text: [u8], line: [u8]) -> Bool {

@@ -1,4 +1,4 @@
-// Finds a system's undominated designs, by combining those of its members one member at a time.
+// Finds a layout's undominated designs, by combining those of its members one member at a time.
 
 part proofs/search
 
@@ -6,27 +6,27 @@ import big { Nat }
 import ./builds { Build, cost_of, fits, weight_of }
 import ./candidates { Candidate, is_pruned }
 import ./parts { Fitting, Load }
-import ./systems { System, allows, allows_first }
+import ./layouts { Layout, allows, allows_first }
 import ./tallies { Step, fewest_after }
 
 // Returns the undominated designs that fit in `room`, by cost and then weight.
-internal fn front(system: System, room: Load) -> List<Candidate> {
-  claim is_front(result, system, room)
+internal fn front(layout: Layout, room: Load) -> List<Candidate> {
+  claim is_front(result, layout, room)
   claim is_pruned(result)
 
-  if not system.least.is_within(room) {
+  if not layout.least.is_within(room) {
     prove every rival: Build {
-      if allows(system, rival) { not fits(rival, room) }
+      if allows(layout, rival) { not fits(rival, room) }
     } by {
-      systems.known_of_design(system, rival)
+      layouts.known_of_design(layout, rival)
     }
 
     return []
   }
 
-  match system.shape {
+  match layout.shape {
     :slot(fittings) => slot_front(fittings, room)
-    :group(members) => group_front(system, members, room)
+    :group(members) => group_front(layout, members, room)
   }
 }
 
@@ -66,7 +66,7 @@ fn slot_front(fittings: [Fitting], room: Load) -> List<Candidate> {
   prune(found, 1, 1)
 }
 
-fn group_front(group: System, members: [System], room: Load) -> List<Candidate> {
+fn group_front(group: Layout, members: [Layout], room: Load) -> List<Candidate> {
   proved require group.shape is :group(all) and all == members and group.least.is_within(room)
 
   claim is_front(result, group, room)
@@ -88,7 +88,7 @@ fn group_front(group: System, members: [System], room: Load) -> List<Candidate> 
     )
 
     // Room is set aside for the least that the other members could take. So however large the
-    // system is, only designs with as many spares as the limits allow are ever made.
+    // layout is, only designs with as many spares as the limits allow are ever made.
     member_room = room.minus(group.least.minus(member.least))
     options = front(member, member_room)
     spec earlier_cost = room.cost - reserved.cost
@@ -98,7 +98,7 @@ fn group_front(group: System, members: [System], room: Load) -> List<Candidate> 
     prove every before in kept { step.starts_from(before.tally) }
 
     prove every option in options { step.adds(option.tally) } by {
-      systems.known_of_design(member, option.tally.build.value)
+      layouts.known_of_design(member, option.tally.build.value)
     }
 
     joint_room = room.minus(reserved)
@@ -190,14 +190,14 @@ internal spec fn covers(found: [Candidate], rival: Build, fewest: Int, most: Int
   any candidate in found { candidate.is_as_good_as(rival, fewest, most) }
 }
 
-// These are designs for the system that fit, and no design that fits is better than all of them.
-internal spec fn is_front(found: [Candidate], system: System, room: Load) -> Bool {
+// These are designs for the layout that fit, and no design that fits is better than all of them.
+internal spec fn is_front(found: [Candidate], layout: Layout, room: Load) -> Bool {
   (every candidate in found {
-    candidate.tally.is_for(system) and candidate.load.is_within(room)
+    candidate.tally.is_for(layout) and candidate.load.is_within(room)
   })
     and every rival: Build {
-      if allows(system, rival) and fits(rival, room) {
-        covers(found, rival, system.needed, system.needed)
+      if allows(layout, rival) and fits(rival, room) {
+        covers(found, rival, layout.needed, layout.needed)
       }
     }
 }

@@ -3,10 +3,11 @@
 
 pub module
 
-import ./builds { Build, cost_of, ways_of, weight_of }
+import ./builds { Build, cost_of, gain, weight_of }
 import ./designs
 import ./goals
 import ./parts
+import ./placing
 import ./reliability
 import ./search
 import ./systems
@@ -35,7 +36,7 @@ pub fn trade_offs(system: System, limits: Limits = Limits {}) -> List<Design> {
       any design in result {
         design.cost <= cost_of(rival)
           and design.weight <= weight_of(rival)
-          and ways_of(design.build.value, system.needed) >= ways_of(rival, system.needed)
+          and gain(design.build.value, rival, system.needed) >= 0
       }
     }
   }
@@ -49,7 +50,8 @@ pub fn trade_offs(system: System, limits: Limits = Limits {}) -> List<Design> {
     }
   }
 
-  search.front(system, limits.room()).map(candidate => Design.of(candidate, system))
+  layout = placing.lay_out(system)
+  search.front(layout, limits.room()).map(candidate => Design.of(candidate, layout))
 }
 
 // Returns the most reliable design within the limits, or none if no design fits. A tie goes to the
@@ -58,27 +60,30 @@ pub fn best(system: System, limits: Limits) -> Design? {
   claim if result is some(design) { is_answer(design, system, limits) }
   claim every rival: Build {
     if is_feasible(rival, system, limits) {
-      result is some(design) and goals.leads_on_reliability(design.build.value, rival, system)
+      result is some(design)
+        and goals.leads_on_reliability(design.build.value, rival, system.needed)
     }
   }
 
-  Design.of(try goals.most_reliable(system, limits.room()), system)
+  layout = placing.lay_out(system)
+  Design.of(try goals.most_reliable(layout, limits.room()), layout)
 }
 
 // Returns the cheapest design within the limits whose reliability is at least `target`, or none if
 // there isn't one. A tie goes to the most reliable, and then to the lightest.
 pub fn cheapest(system: System, target: Chance, limits: Limits = Limits {}) -> Design? {
   claim if result is some(design) {
-    is_answer(design, system, limits) and goals.reaches(design.build.value, system, target)
+    is_answer(design, system, limits) and goals.reaches(design.build.value, system.needed, target)
   }
 
   claim every rival: Build {
-    if is_feasible(rival, system, limits) and goals.reaches(rival, system, target) {
-      result is some(design) and goals.leads_on_cost(design.build.value, rival, system)
+    if is_feasible(rival, system, limits) and goals.reaches(rival, system.needed, target) {
+      result is some(design) and goals.leads_on_cost(design.build.value, rival, system.needed)
     }
   }
 
-  Design.of(try goals.cheapest(system, target, limits.room()), system)
+  layout = placing.lay_out(system)
+  Design.of(try goals.cheapest(layout, target, limits.room()), layout)
 }
 
 fn Limits.room(self) -> parts.Load { parts.Load { cost: @cost, weight: @weight } }
@@ -88,7 +93,7 @@ spec fn is_answer(design: Design, system: System, limits: Limits) -> Bool {
 }
 
 spec fn is_feasible(build: Build, system: System, limits: Limits) -> Bool {
-  systems.allows(system, build)
+  systems.permits(system, build)
     and cost_of(build) <= limits.cost
     and weight_of(build) <= limits.weight
 }

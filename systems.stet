@@ -1,35 +1,39 @@
 // Describes a system: its components, their candidate models, and the groups that they're in.
 
-import big { Nat }
 import ./builds { Build }
-import ./parts { Amount, Fitting, Load, Model }
+import ./parts { Load, Model }
 
 // A component, or a group of systems. It stands for all of the designs that it allows.
 pub type System {
-  internal readonly shape: Shape,
-  // How many of a group's members have to work. For a slot, it's 1.
+  internal readonly kind: Kind,
+  // How many of its copies or members have to work.
   internal readonly needed: Int,
   // No design costs less or weighs less than this, though there may be none that does both.
   internal readonly least: Load,
-  // Each of its designs' reliabilities is a fraction with this denominator.
-  internal readonly outcomes: Nat,
 }
-  claim if @shape is :slot(fittings) {
-    @needed == 1 and fittings.size > 0 and every fitting in fittings {
-      fitting.outcomes == @outcomes.value() and @least.is_within(fitting.load)
-    }
+  claim if @kind is :component(component) {
+    1 <= @needed <= component.max_copies
+      and @least.cost == component.min_copies * component.least_each.cost
+      and @least.weight == component.min_copies * component.least_each.weight
   }
 
-  claim if @shape is :group(members) {
+  claim if @kind is :group(members) {
     1 <= @needed <= members.size
-      and @least.cost == least_cost(members, members.size)
-      and @least.weight == least_weight(members, members.size)
-      and @outcomes.value() == joint_outcomes(members, members.size)
+      and @least.cost == members.sum(member => member.least.cost)
+      and @least.weight == members.sum(member => member.least.weight)
   }
 
-// A slot is a place for one part. A component is a group with a slot for each copy that it may
-// have.
-internal type Shape = slot(List<Fitting>) | group(List<System>)
+internal type Kind = component(Component) | group(List<System>)
+
+internal type Component {
+  internal readonly name: Text,
+  internal readonly models: List<Model>,
+  internal readonly min_copies: Int,
+  internal readonly max_copies: Int,
+  // The least that a copy costs, and the least that one weighs.
+  internal readonly least_each: Load,
+} where models.size > 0 and 0 <= min_copies <= max_copies
+  claim is_least_of(@least_each, @models)
 
 // Why a description was refused.
 pub type Problem =
@@ -67,9 +71,11 @@ pub fn System.component(
 ) -> System fails Problem {
   claim if succeeds {
     result.needed == needed
-      and result.shape is :group(slots)
-      and slots.size == max_copies
-      and every at, place in slots { offers(place, name, models, at >= (min_copies else needed)) }
+      and result.kind is :component(component)
+      and component.name == name
+      and component.models == models
+      and component.min_copies == (min_copies else needed)
+      and component.max_copies == max_copies
   }
 
   required = min_copies else needed
@@ -79,11 +85,14 @@ pub fn System.component(
     fail :repeated_model(name, model)
   }
 
-  outcomes = parts.common_denominator(models)
-  fittings = models.map(model => Fitting.of(name, model, outcomes))
-  filled = slot(fittings, outcomes)
-  spare = slot([Fitting.empty(outcomes)] + fittings, outcomes)
-  group(needed, List.filled(required, filled) + List.filled(max_copies - required, spare))
+  least_each = least_of(models)
+  least = Load {
+    cost: required.checked_mul(least_each.cost) else fail :too_large,
+    weight: required.checked_mul(least_each.weight) else fail :too_large,
+  }
+
+  component = Component { name, models, min_copies: required, max_copies, least_each }
+  System { kind: :component(component), needed, least }
 }
 
 // A group that works if all of its members do.
@@ -112,69 +121,35 @@ pub fn System.at_least(needed: Int, members: [System]) -> System fails Problem {
     fail :repeated_component(name)
   }
 
-  group(needed, members)
-}
-
-fn slot(take fittings: List<Fitting>, outcomes: u64) -> System {
-  proved require fittings.size > 0 and every fitting in fittings { fitting.outcomes == outcomes }
-
-  var least = parts.largest_load
-  for fitting in fittings {
-    least.cost = min(least.cost, fitting.load.cost)
-    least.weight = min(least.weight, fitting.load.weight)
-  }
-
-  System { shape: :slot(fittings), needed: 1, least, outcomes: Nat.from_u64(outcomes) }
-}
-
-fn group(needed: Int, take members: List<System>) -> System fails Problem {
-  proved require 1 <= needed <= members.size
-
-  var least = parts.no_load, outcomes = Nat.from_u64(1)
-  for at, member in members {
-    invariant outcomes.value() == joint_outcomes(members, at)
-
+  var least = parts.no_load
+  for member in members {
     least = least.plus_within(member.least, parts.largest_load) else fail :too_large
-    outcomes = outcomes.mul(member.outcomes)
   }
 
-  System { shape: :group(members), needed, least, outcomes }
+  System { kind: :group(members), needed, least }
 }
 
-// Returns the most that any of its designs costs.
-internal fn System.dearest_cost(self) -> i128 {
-  match @shape {
-    :slot(fittings) =>
-      fittings.map(fitting => fitting.load.cost).max() else panic("a slot has a model")
-    :group(members) => members.sum(member => member.dearest_cost())
+fn least_of(models: [Model]) -> Load {
+  require models.size > 0
+
+  claim is_least_of(result, models)
+
+  Load {
+    cost: models.map(model => model.cost).min() else panic("there's a model"),
+    weight: models.map(model => model.weight).min() else panic("there's a model"),
   }
 }
 
-// Returns the same system, but with parts that weigh nothing.
-internal fn System.weightless(self) -> System {
-  claim result.least.cost == @least.cost and result.least.weight == 0
-  claim result.outcomes.value() == @outcomes.value()
-
-  shape: Shape = match @shape {
-    :slot(fittings) => :slot(fittings.map(fitting => fitting.weightless()))
-    :group(members) => :group(members.map(member => member.weightless()))
-  }
-
-  System { shape, needed: @needed, least: Load { ..@least, weight: 0 }, outcomes: @outcomes }
-}
-
-// Returns each component's name once.
 fn System.component_names(self) -> List<Text> {
   var names = List<Text>()
-  @add_slot_names(edit names)
-  names.dedup()  // A component's slots are next to each other.
+  @add_names(edit names)
   names
 }
 
-fn System.add_slot_names(self, edit names: List<Text>) {
-  match @shape {
-    :slot(fittings) => names.extend(fittings.filter_map(fitting => fitting.part?.component))
-    :group(members) => for member in members { member.add_slot_names(edit names) }
+fn System.add_names(self, edit names: List<Text>) {
+  match @kind {
+    :component(component) => names.push(component.name)
+    :group(members) => for member in members { member.add_names(edit names) }
   }
 }
 
@@ -191,80 +166,40 @@ fn first_repeat(names: [Text]) -> Text? {
 // The rest is for the claims.
 
 spec fn is_group(system: System, needed: Int, members: [System]) -> Bool {
-  system.needed == needed and system.shape is :group(inside) and inside == members
+  system.needed == needed and system.kind is :group(inside) and inside == members
 }
 
-// Whether it's a slot that takes any one of these models and no other, or nothing if that's
-// allowed.
-spec fn offers(system: System, component: Str, models: [Model], may_be_empty: Bool) -> Bool {
-  first = Int(may_be_empty)
-  system.shape is :slot(fittings)
-    and fittings.size == first + models.size
-    and (if may_be_empty { fittings[0].part is none })
-    and every at, model in models {
-      fittings[first + at].part is some(part)
-        and part.component == component
-        and part.model == model
-    }
+spec fn is_least_of(least: Load, models: [Model]) -> Bool {
+  (every model in models { least.cost <= model.cost and least.weight <= model.weight })
+    and (any model in models { model.cost == least.cost })
+    and any model in models { model.weight == least.weight }
 }
 
 // Whether the build is one of the system's designs.
-internal spec fn allows(system: System, build: Build) -> Bool {
-  match system.shape {
-    :slot(fittings) => build is :fitted(fitting) and fittings.has(fitting.value)
-    :group(members) => allows_first(members, members.size, build)
+internal spec fn permits(system: System, build: Build) -> Bool {
+  match system.kind {
+    :component(component) => has_copies_of(component, build)
+      and component.min_copies <= builds.parts_of(build).size <= component.max_copies
+    :group(members) => permits_first(members, members.size, build)
   }
 }
 
 // Whether the build has a design for each of the first `count` members, and nothing else.
-internal spec fn allows_first(members: [System], count: Int, build: Build) -> Bool {
+internal spec fn permits_first(members: [System], count: Int, build: Build) -> Bool {
   if count <= 0 or count > members.size { return count == 0 and build is :no_members }
   build is :joined(earlier, member)
-    and allows_first(members, count - 1, earlier.value)
-    and allows(members[count - 1], member.build.value)
+    and permits_first(members, count - 1, earlier.value)
+    and permits(members[count - 1], member.build.value)
     and member.needed == members[count - 1].needed
 }
 
-internal spec fn least_cost(members: [System], count: Int) -> Int {
-  claim result >= 0
-
-  if count <= 0 or count > members.size { return 0 }
-  least_cost(members, count - 1) + members[count - 1].least.cost
-}
-
-internal spec fn least_weight(members: [System], count: Int) -> Int {
-  claim result >= 0
-
-  if count <= 0 or count > members.size { return 0 }
-  least_weight(members, count - 1) + members[count - 1].least.weight
-}
-
-internal spec fn joint_outcomes(members: [System], count: Int) -> Int {
-  if count <= 0 or count > members.size { return 1 }
-  joint_outcomes(members, count - 1) * members[count - 1].outcomes.value()
-}
-
-// A system's `least` and `outcomes` are true of all its designs.
-internal proof fn known_of_design(system: System, build: Build) {
-  require allows(system, build)
-
-  claim builds.cost_of(build) >= system.least.cost
-    and builds.weight_of(build) >= system.least.weight
-  claim builds.outcomes_of(build) == system.outcomes.value()
-
-  if system.shape is :group(members) { known_of_first(members, members.size, build) }
-}
-
-internal proof fn known_of_first(members: [System], count: Int, build: Build) {
-  require allows_first(members, count, build)
-
-  claim builds.cost_of(build) >= least_cost(members, count)
-  claim builds.weight_of(build) >= least_weight(members, count)
-  claim builds.outcomes_of(build) == joint_outcomes(members, count)
-  claim builds.size_of(build) == count
-
-  if 0 < count <= members.size and build is :joined(earlier, member) {
-    known_of_first(members, count - 1, earlier.value)
-    known_of_design(members[count - 1], member.build.value)
-  }
+// Whether it's a row of slots, each of which is empty or has one of the component's models.
+internal spec fn has_copies_of(component: Component, build: Build) -> Bool {
+  :joined(earlier, member) = build else return build is :no_members
+  has_copies_of(component, earlier.value)
+    and member.needed == 1
+    and member.build.value is :fitted(fitting)
+    and if fitting.part is some(part) {
+      part.component == component.name and component.models.has(part.model)
+    }
 }

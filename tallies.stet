@@ -4,7 +4,7 @@ import big { Nat }
 import ./builds { Build, Member, outcomes_of, ways_of }
 import ./parts { Fitting }
 import ./reliability { Reliability }
-import ./systems { System, allows, allows_first }
+import ./layouts { Layout, allows, allows_first }
 
 // The reliability of a slot's build, or of one for the first few members of a group.
 //
@@ -53,7 +53,7 @@ internal type Step {
 } where 1 <= fewest <= most <= earlier_size + 1
 
 // The step that adds `members[at]` to a group that needs `needed` of them.
-internal fn Step.new(needed: Int, members: [System], at: Size, earlier_outcomes: Nat) -> Step {
+internal fn Step.new(needed: Int, members: [Layout], at: Size, earlier_outcomes: Nat) -> Step {
   Step {
     earlier_size: at,
     earlier_outcomes,
@@ -97,16 +97,16 @@ internal fn Step.join(self, earlier: Tally, member: Tally) -> Tally {
   Tally { build: Frozen.of(build), fewest: @fewest, ways }
 }
 
-// Returns the most reliable build that the system allows, whatever it costs and weighs.
-internal fn strongest(system: System) -> Tally {
-  claim result.is_for(system)
+// Returns the most reliable build that the layout allows, whatever it costs and weighs.
+internal fn strongest(layout: Layout) -> Tally {
+  claim result.is_for(layout)
   claim every rival: Build {
-    if allows(system, rival) {
-      ways_of(result.build.value, system.needed) >= ways_of(rival, system.needed)
+    if allows(layout, rival) {
+      ways_of(result.build.value, layout.needed) >= ways_of(rival, layout.needed)
     }
   }
 
-  match system.shape {
+  match layout.shape {
     :slot(fittings) => {
       var leader = 0
       for at, fitting in fittings {
@@ -118,30 +118,30 @@ internal fn strongest(system: System) -> Tally {
     :group(members) => {
       var tally = Tally.of_no_members(), outcomes = Nat.from_u64(1)
       for at, member in members {
-        invariant outcomes.value() == systems.joint_outcomes(members, at)
-        invariant tally.is_for_first(system.needed, members, at)
+        invariant outcomes.value() == layouts.joint_outcomes(members, at)
+        invariant tally.is_for_first(layout.needed, members, at)
         invariant every rival: Build {
           if allows_first(members, at, rival) {
             as_reliable(
               tally.build.value,
               rival,
-              fewest_after(system.needed, members, at),
-              min(system.needed, at),
+              fewest_after(layout.needed, members, at),
+              min(layout.needed, at),
             )
           }
         }
 
-        step = Step(system.needed, members, at, outcomes)
+        step = Step(layout.needed, members, at, outcomes)
         option = strongest(member)
-        proof systems.known_of_first(members, at, tally.build.value)
-        proof systems.known_of_design(member, option.build.value)
+        proof layouts.known_of_first(members, at, tally.build.value)
+        proof layouts.known_of_design(member, option.build.value)
         next = step.join(tally, option)
         prove every rival: Build {
           if allows_first(members, at + 1, rival) {
             as_reliable(next.build.value, rival, step.fewest, step.most)
           }
         } by {
-          better_members_make_a_better_group(system.needed, members, at, next.build.value, rival)
+          better_members_make_a_better_group(layout.needed, members, at, next.build.value, rival)
         }
 
         tally = next
@@ -153,13 +153,13 @@ internal fn strongest(system: System) -> Tally {
   }
 }
 
-internal fn Tally.reliability(self, system: System) -> Reliability {
-  proved require @is_for(system)
+internal fn Tally.reliability(self, layout: Layout) -> Reliability {
+  proved require @is_for(layout)
 
-  claim result.ways.value() == ways_of(@build.value, system.needed)
-  claim result.outcomes.value() == system.outcomes.value()
+  claim result.ways.value() == ways_of(@build.value, layout.needed)
+  claim result.outcomes.value() == layout.outcomes.value()
 
-  Reliability { ways: @ways[0], outcomes: system.outcomes }
+  Reliability { ways: @ways[0], outcomes: layout.outcomes }
 }
 
 // The rest is for the claims.
@@ -169,18 +169,18 @@ internal spec fn Tally.counts(self, fewest: Int, most: Int) -> Bool {
   @fewest == fewest and @ways.size == most - fewest + 1
 }
 
-// Whether it's the tally of one of the system's designs.
-internal spec fn Tally.is_for(self, system: System) -> Bool {
-  allows(system, @build.value) and @counts(system.needed, system.needed)
+// Whether it's the tally of one of the layout's designs.
+internal spec fn Tally.is_for(self, layout: Layout) -> Bool {
+  allows(layout, @build.value) and @counts(layout.needed, layout.needed)
 }
 
 // Whether it's the tally of a design for the first `count` members of a group.
-internal spec fn Tally.is_for_first(self, needed: Int, members: [System], count: Int) -> Bool {
+internal spec fn Tally.is_for_first(self, needed: Int, members: [Layout], count: Int) -> Bool {
   allows_first(members, count, @build.value)
     and @counts(fewest_after(needed, members, count), min(needed, count))
 }
 
-internal spec fn fewest_after(needed: Int, members: [System], count: Int) -> Int {
+internal spec fn fewest_after(needed: Int, members: [Layout], count: Int) -> Int {
   max(needed - (members.size - count), 1)
 }
 
@@ -211,7 +211,7 @@ internal spec fn as_reliable(a: Build, b: Build, fewest: Int, most: Int) -> Bool
 // what's built on the better one.
 internal proof fn better_members_make_a_better_group(
   needed: Int,
-  members: [System],
+  members: [Layout],
   at: Int,
   a: Build,
   b: Build,
@@ -232,10 +232,10 @@ internal proof fn better_members_make_a_better_group(
   claim as_reliable(a, b, fewest_after(needed, members, at + 1), min(needed, at + 1))
 
   if a is :joined(a_start, a_last) and b is :joined(b_start, b_last) {
-    systems.known_of_first(members, at, a_start.value)
-    systems.known_of_first(members, at, b_start.value)
-    systems.known_of_design(members[at], a_last.build.value)
-    systems.known_of_design(members[at], b_last.build.value)
+    layouts.known_of_first(members, at, a_start.value)
+    layouts.known_of_first(members, at, b_start.value)
+    layouts.known_of_design(members[at], a_last.build.value)
+    layouts.known_of_design(members[at], b_last.build.value)
     prove every count in fewest_after(needed, members, at + 1)..min(needed, at + 1) + 1 {
       ways_of(a, count) >= ways_of(b, count)
     } by {

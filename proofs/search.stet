@@ -6,7 +6,7 @@ part of search
 spec fn is_front_of_first(
   found: [Candidate],
   needed: Int,
-  members: [System],
+  members: [Layout],
   count: Int,
   cost: Int,
   weight: Int,
@@ -68,7 +68,7 @@ spec fn covers_pairs(
 // Any design for one more member is matched, half by half, by a pair that `combine` has covered.
 proof fn fronts_combine(
   needed: Int,
-  members: [System],
+  members: [Layout],
   at: Int,
   earlier: [Candidate],
   options: [Candidate],
@@ -83,8 +83,8 @@ proof fn fronts_combine(
   require is_front(options, members[at], member_room)
   require earlier_cost == room.cost - members[at].least.cost,
     earlier_weight == room.weight - members[at].least.weight
-  require member_room.cost == room.cost - systems.least_cost(members, at),
-    member_room.weight == room.weight - systems.least_weight(members, at)
+  require member_room.cost == room.cost - layouts.least_cost(members, at),
+    member_room.weight == room.weight - layouts.least_weight(members, at)
   require are_pairs(
     found,
     earlier,
@@ -115,8 +115,8 @@ proof fn fronts_combine(
     }
   } by {
     if rival is :joined(start, last) {
-      systems.known_of_first(members, at, start.value)
-      systems.known_of_design(member, last.build.value)
+      layouts.known_of_first(members, at, start.value)
+      layouts.known_of_design(member, last.build.value)
 
       // Each half of the rival fits in its own room, so its own front matches it.
       prove covers(earlier, start.value, fewest_after(needed, members, at), min(needed, at))

@@ -1,0 +1,144 @@
+// A system in the form that's searched: nested groups of slots, each of which takes one part.
+
+import big { Nat }
+import ./builds { Build }
+import ./parts { Fitting, Load }
+
+// A slot, or a group of layouts. It stands for all of the designs that it allows.
+internal type Layout {
+  internal readonly shape: Shape,
+  // How many of a group's members have to work. For a slot, it's 1.
+  internal readonly needed: Int,
+  // No design costs less or weighs less than this, though there may be none that does both.
+  internal readonly least: Load,
+  // Each of its designs' reliabilities is a fraction with this denominator.
+  internal readonly outcomes: Nat,
+}
+  claim if @shape is :slot(fittings) {
+    @needed == 1 and fittings.size > 0 and every fitting in fittings {
+      fitting.outcomes == @outcomes.value() and @least.is_within(fitting.load)
+    }
+  }
+
+  claim if @shape is :group(members) {
+    1 <= @needed <= members.size
+      and @least.cost == least_cost(members, members.size)
+      and @least.weight == least_weight(members, members.size)
+      and @outcomes.value() == joint_outcomes(members, members.size)
+  }
+
+// A slot is a place for one part. A component is a group with a slot for each copy that it may
+// have.
+internal type Shape = slot(List<Fitting>) | group(List<Layout>)
+
+internal fn slot(take fittings: List<Fitting>, outcomes: u64) -> Layout {
+  proved require fittings.size > 0 and every fitting in fittings { fitting.outcomes == outcomes }
+
+  var least = parts.largest_load
+  for fitting in fittings {
+    least.cost = min(least.cost, fitting.load.cost)
+    least.weight = min(least.weight, fitting.load.weight)
+  }
+
+  Layout { shape: :slot(fittings), needed: 1, least, outcomes: Nat.from_u64(outcomes) }
+}
+
+internal fn group(needed: Int, take members: List<Layout>) -> Layout {
+  proved require 1 <= needed <= members.size
+
+  var least = parts.no_load, outcomes = Nat.from_u64(1)
+  for at, member in members {
+    invariant outcomes.value() == joint_outcomes(members, at)
+
+    least = least.plus_within(member.least, parts.largest_load)
+      else panic("a system whose least load overflows is refused")
+    outcomes = outcomes.mul(member.outcomes)
+  }
+
+  Layout { shape: :group(members), needed, least, outcomes }
+}
+
+// Returns the most that any of its designs costs.
+internal fn Layout.dearest_cost(self) -> i128 {
+  match @shape {
+    :slot(fittings) =>
+      fittings.map(fitting => fitting.load.cost).max() else panic("a slot has a model")
+    :group(members) => members.sum(member => member.dearest_cost())
+  }
+}
+
+// Returns the same layout, but with parts that weigh nothing.
+internal fn Layout.weightless(self) -> Layout {
+  claim result.least.cost == @least.cost and result.least.weight == 0
+  claim result.outcomes.value() == @outcomes.value()
+
+  shape: Shape = match @shape {
+    :slot(fittings) => :slot(fittings.map(fitting => fitting.weightless()))
+    :group(members) => :group(members.map(member => member.weightless()))
+  }
+
+  Layout { shape, needed: @needed, least: Load { ..@least, weight: 0 }, outcomes: @outcomes }
+}
+
+// The rest is for the claims.
+
+// Whether the build is one of the layout's designs.
+internal spec fn allows(layout: Layout, build: Build) -> Bool {
+  match layout.shape {
+    :slot(fittings) => build is :fitted(fitting) and fittings.has(fitting.value)
+    :group(members) => allows_first(members, members.size, build)
+  }
+}
+
+// Whether the build has a design for each of the first `count` members, and nothing else.
+internal spec fn allows_first(members: [Layout], count: Int, build: Build) -> Bool {
+  if count <= 0 or count > members.size { return count == 0 and build is :no_members }
+  build is :joined(earlier, member)
+    and allows_first(members, count - 1, earlier.value)
+    and allows(members[count - 1], member.build.value)
+    and member.needed == members[count - 1].needed
+}
+
+internal spec fn least_cost(members: [Layout], count: Int) -> Int {
+  claim result >= 0
+
+  if count <= 0 or count > members.size { return 0 }
+  least_cost(members, count - 1) + members[count - 1].least.cost
+}
+
+internal spec fn least_weight(members: [Layout], count: Int) -> Int {
+  claim result >= 0
+
+  if count <= 0 or count > members.size { return 0 }
+  least_weight(members, count - 1) + members[count - 1].least.weight
+}
+
+internal spec fn joint_outcomes(members: [Layout], count: Int) -> Int {
+  if count <= 0 or count > members.size { return 1 }
+  joint_outcomes(members, count - 1) * members[count - 1].outcomes.value()
+}
+
+// A layout's `least` and `outcomes` are true of all its designs.
+internal proof fn known_of_design(layout: Layout, build: Build) {
+  require allows(layout, build)
+
+  claim builds.cost_of(build) >= layout.least.cost
+    and builds.weight_of(build) >= layout.least.weight
+  claim builds.outcomes_of(build) == layout.outcomes.value()
+
+  if layout.shape is :group(members) { known_of_first(members, members.size, build) }
+}
+
+internal proof fn known_of_first(members: [Layout], count: Int, build: Build) {
+  require allows_first(members, count, build)
+
+  claim builds.cost_of(build) >= least_cost(members, count)
+  claim builds.weight_of(build) >= least_weight(members, count)
+  claim builds.outcomes_of(build) == joint_outcomes(members, count)
+  claim builds.size_of(build) == count
+
+  if 0 < count <= members.size and build is :joined(earlier, member) {
+    known_of_first(members, count - 1, earlier.value)
+    known_of_design(members[count - 1], member.build.value)
+  }
+}
