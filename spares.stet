@@ -50,7 +50,8 @@ pub fn trade_offs(system: System, limits: Limits = Limits {}) -> List<Design> {
     }
   }
 
-  layout = placing.lay_out(system)
+  slack = system.slack(limits.room()) else return []
+  layout = placing.lay_out(system, slack)
   search.front(layout, limits.room()).map(candidate => Design.of(candidate, layout))
 }
 
@@ -65,7 +66,7 @@ pub fn best(system: System, limits: Limits) -> Design? {
     }
   }
 
-  layout = placing.lay_out(system)
+  layout = placing.lay_out(system, try system.slack(limits.room()))
   Design.of(try goals.most_reliable(layout, limits.room()), layout)
 }
 
@@ -82,7 +83,7 @@ pub fn cheapest(system: System, target: Chance, limits: Limits = Limits {}) -> D
     }
   }
 
-  layout = placing.lay_out(system)
+  layout = placing.lay_out(system, try system.slack(limits.room()))
   Design.of(try goals.cheapest(layout, target, limits.room()), layout)
 }
 

@@ -35,6 +35,10 @@ internal type Component {
 } where models.size > 0 and 0 <= min_copies <= max_copies
   claim is_least_of(@least_each, @models)
 
+// The most copies of one component that a search will lay out. Each takes a slot in memory, and
+// makes the exact arithmetic longer, so a search is already very slow with a tenth as many.
+internal const max_slots = 1_000_000
+
 // Why a description was refused.
 pub type Problem =
   | no_models(Text)
@@ -43,6 +47,7 @@ pub type Problem =
   | repeated_component(Text)
   | bad_group(Int, Int)
   | too_large
+  | too_many_copies(Text)
 
 pub Problem is Shown {
   fn text(self) -> Text {
@@ -55,13 +60,16 @@ pub Problem is Shown {
       :bad_group(needed, size) =>
         "a group needs {needed} of its {size} members, but must need from one to all of them"
       :too_large => "the least cost or weight of a group is too large for an Int"
+      :too_many_copies(component) =>
+        "{component} would have over {max_slots.with_commas()} copies, whatever the limits are"
     }
   }
 }
 
 // A job that's done by up to `max_copies` parts, in any mix of these models. It works if at least
 // `needed` of them do. A design has at least `min_copies`, which is `needed` if it's left out. With
-// `min_copies: 0`, a design may leave the component out, and it then never works.
+// `min_copies: 0`, a design may leave the component out, and it then never works. For as many
+// copies as the limits allow, pass `Int.max_value()` as `max_copies`.
 pub fn System.component(
   name: Str,
   models: [Model],
@@ -83,6 +91,12 @@ pub fn System.component(
   if models.is_empty() { fail :no_models(name) }
   if first_repeat(models.map(model => model.name)) is some(model) {
     fail :repeated_model(name, model)
+  }
+
+  // No limit holds down the copies of a model that costs and weighs nothing.
+  has_free_model = models.any(model => model.cost == 0 and model.weight == 0)
+  if (if has_free_model { max_copies } else { max(needed, required) }) > max_slots {
+    fail :too_many_copies(name)
   }
 
   least_each = least_of(models)
@@ -127,6 +141,11 @@ pub fn System.at_least(needed: Int, members: [System]) -> System fails Problem {
   }
 
   System { kind: :group(members), needed, least }
+}
+
+// Returns what's left of `room` after the least that a design takes, or none if that doesn't fit.
+internal fn System.slack(self, room: Load) -> Load? {
+  if @least.is_within(room) { room.minus(@least) } else { none }
 }
 
 fn least_of(models: [Model]) -> Load {

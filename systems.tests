@@ -41,8 +41,20 @@ test "a system whose least cost or weight would overflow is refused" {
   expect System.any_of([pump, System.component("fan", [light], 1)]) fails :too_large
 }
 
+test "a component is refused if no limits could keep it to a million copies" {
+  free = Model { ..cheap, cost: 0, weight: 0 }
+  many = each(1_000_001, Int.max_value())
+  expect System.component("pump", [light, free], many) fails :too_many_copies("pump")
+  expect System.component("pump", [light], many, min_copies: many) fails :too_many_copies("pump")
+  expect System.component("pump", [light], many, many, 0) fails :too_many_copies("pump")
+  expect System.component("pump", [light, free], 1_000_000) succeeds
+  expect System.component("pump", [light], many, needed: 1_000_000) succeeds
+}
+
 test "a problem says what to mend" {
   expect "{Problem.repeated_model("pump", "light")}" == "pump has two models named light"
+  expect "{Problem.too_many_copies("pump")}"
+    == "pump would have over 1,000,000 copies, whatever the limits are"
   expect "{Problem.bad_group(3, 2)}"
     == "a group needs 3 of its 2 members, but must need from one to all of them"
 }

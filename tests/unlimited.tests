@@ -1,0 +1,40 @@
+// A very large `max_copies` is how a user asks for as many copies as the limits allow.
+
+import runtime
+import sim
+import spares { Design, Limits, Model, System }
+import tasks
+
+const basic = Model { name: "basic", chance: 0.9, cost: 10, weight: 1 }
+
+fn summary(design: Design) -> Text { "{design.cost} {design.weight} {design.reliability}" }
+
+fn unlimited(name: Str, models: [Model]) -> System {
+  System.component(name, models, Int.max_value())
+}
+
+test "either limit holds the copies down, however many are allowed" {
+  pump = System.component("pump", [basic], each(10_000, 100_000, 1_000_000, Int.max_value()))
+  limits = each(Limits { cost: 50 }, Limits { cost: 59 }, Limits { weight: 5 })
+  expect spares.best(pump, limits).map(summary) == "50 5 0.99999"
+  expect spares.trade_offs(pump, limits).map(design => design.copies("pump")) == [1, 2, 3, 4, 5]
+}
+
+test "it takes both limits, if one model costs nothing and another weighs nothing" {
+  pump =
+    unlimited("pump", [Model { ..basic, name: "in stock", cost: 0 }, Model { ..basic, weight: 0 }])
+  expect spares.best(pump, Limits { cost: 20, weight: 3 }).map(summary) == "20 3 0.99999"
+}
+
+test "what the other components need isn't there for copies" {
+  hull = System.component("hull", [Model { ..basic, chance: 1, cost: 10.pow(15) }], 1)
+  boat = System.all_of([hull, unlimited("pump", [basic])])
+  expect spares.best(boat, Limits { cost: 10.pow(15) + 30 })?.copies("pump") == 3
+}
+
+test "with no limit either, the best design is too large to list" {
+  pump = unlimited("pump", [basic])
+  sim.allow_panics(1)
+  expect tasks.isolated(() => spares.best(pump, Limits {}).map(summary)) fails _
+  expect runtime.last_stop() is some(stop) and stop.message.contains("over a million copies")
+}
