@@ -5,7 +5,6 @@ import ./candidates { Candidate }
 import ./parts { Amount, Chance, Load, certain }
 import ./search
 import ./layouts { Layout, allows }
-import ./tallies
 
 internal fn most_reliable(layout: Layout, room: Load) -> Candidate? {
   claim if result is some(chosen) { chosen.tally.is_for(layout) and chosen.load.is_within(room) }
@@ -38,9 +37,6 @@ internal fn most_reliable(layout: Layout, room: Load) -> Candidate? {
 
 internal fn cheapest(layout: Layout, target: Chance, room: Load) -> Candidate? {
   claim is_cheapest(result, layout, target, room)
-
-  ceiling = tallies.strongest(layout)
-  if not ceiling.reliability(layout).reaches(target) { return none }
 
   // Without weights there are far fewer undominated designs, so that search soon finds the least
   // that the target could cost. Unless the weight limit is in the way, it's the budget that we

@@ -10,11 +10,15 @@ import ./parts { Chance, certain }
 pub type Reliability { internal ways: Nat, internal outcomes: Nat }
   where not outcomes.is_zero() and ways.compare(outcomes) <= 0
 
+internal fn Reliability.of(chance: Chance) -> Reliability {
+  Reliability { ways: nat(chance.units), outcomes: nat(certain) }
+}
+
 // Whether it's at least `target`.
 pub fn Reliability.reaches(self, target: Chance) -> Bool {
   claim result == (@ways.value() * certain >= target.units * @outcomes.value())
 
-  @compare(Reliability { ways: nat(target.units), outcomes: nat(certain) }) >= 0
+  @compare(Reliability.of(target)) >= 0
 }
 
 // Returns -1, 0 or 1 if it's less than, equal to or greater than `other`.

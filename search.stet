@@ -94,7 +94,7 @@ fn group_front(group: Layout, members: [Layout], room: Load) -> List<Candidate> 
     spec earlier_cost = room.cost - reserved.cost
     spec earlier_weight = room.weight - reserved.weight
     reserved = reserved.minus(member.least)
-    step = Step(group.needed, members, at, outcomes)
+    step = Step(group.needed, members.size, at, outcomes, member.outcomes, member.needed)
     prove every before in kept { step.starts_from(before.tally) }
 
     prove every option in options { step.adds(option.tally) } by {

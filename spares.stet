@@ -4,6 +4,7 @@
 pub module
 
 import ./builds { Build, cost_of, gain, weight_of }
+import ./ceilings
 import ./designs
 import ./goals
 import ./parts
@@ -83,6 +84,7 @@ pub fn cheapest(system: System, target: Chance, limits: Limits = Limits {}) -> D
     }
   }
 
+  if ceilings.is_out_of_reach(system, target) { return none }
   layout = placing.lay_out(system, try system.slack(limits.room()))
   Design.of(try goals.cheapest(layout, target, limits.room()), layout)
 }

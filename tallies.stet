@@ -52,14 +52,21 @@ internal type Step {
   internal readonly most: Int,
 } where 1 <= fewest <= most <= earlier_size + 1
 
-// The step that adds `members[at]` to a group that needs `needed` of them.
-internal fn Step.new(needed: Int, members: [Layout], at: Size, earlier_outcomes: Nat) -> Step {
+// The step that adds the member at `at` to a group that needs `needed` of its `size` members.
+internal fn Step.new(
+  needed: Int,
+  size: Size,
+  at: Size,
+  earlier_outcomes: Nat,
+  member_outcomes: Nat,
+  member_needs: Int,
+) -> Step {
   Step {
     earlier_size: at,
     earlier_outcomes,
-    member_outcomes: members[at].outcomes,
-    member_needs: members[at].needed,
-    fewest: max(needed - (members.size - at - 1), 1),
+    member_outcomes,
+    member_needs,
+    fewest: max(needed - (size - at - 1), 1),
     most: min(needed, at + 1),
   }
 }
@@ -95,62 +102,6 @@ internal fn Step.join(self, earlier: Tally, member: Tally) -> Tally {
   }
 
   Tally { build: Frozen.of(build), fewest: @fewest, ways }
-}
-
-// Returns the most reliable build that the layout allows, whatever it costs and weighs.
-internal fn strongest(layout: Layout) -> Tally {
-  claim result.is_for(layout)
-  claim every rival: Build {
-    if allows(layout, rival) {
-      ways_of(result.build.value, layout.needed) >= ways_of(rival, layout.needed)
-    }
-  }
-
-  match layout.shape {
-    :slot(fittings) => {
-      var leader = 0
-      for at, fitting in fittings {
-        if fitting.ways > fittings[leader].ways { leader = at }
-      }
-
-      Tally.of(fittings[leader])
-    }
-    :group(members) => {
-      var tally = Tally.of_no_members(), outcomes = Nat.from_u64(1)
-      for at, member in members {
-        invariant outcomes.value() == layouts.joint_outcomes(members, at)
-        invariant tally.is_for_first(layout.needed, members, at)
-        invariant every rival: Build {
-          if allows_first(members, at, rival) {
-            as_reliable(
-              tally.build.value,
-              rival,
-              fewest_after(layout.needed, members, at),
-              min(layout.needed, at),
-            )
-          }
-        }
-
-        step = Step(layout.needed, members, at, outcomes)
-        option = strongest(member)
-        proof layouts.known_of_first(members, at, tally.build.value)
-        proof layouts.known_of_design(member, option.build.value)
-        next = step.join(tally, option)
-        prove every rival: Build {
-          if allows_first(members, at + 1, rival) {
-            as_reliable(next.build.value, rival, step.fewest, step.most)
-          }
-        } by {
-          better_members_make_a_better_group(layout.needed, members, at, next.build.value, rival)
-        }
-
-        tally = next
-        outcomes = outcomes.mul(member.outcomes)
-      }
-
-      tally
-    }
-  }
 }
 
 internal fn Tally.reliability(self, layout: Layout) -> Reliability {
