@@ -2,7 +2,7 @@
 
 import ./builds { Build, cost_of, fits, ways_of, weight_of }
 import ./candidates { Candidate }
-import ./parts { Amount, Chance, Load, certain }
+import ./parts { Chance, Load, certain }
 import ./search
 import ./layouts { Layout, allows }
 
@@ -36,45 +36,6 @@ internal fn most_reliable(layout: Layout, room: Load) -> Candidate? {
 }
 
 internal fn cheapest(layout: Layout, target: Chance, room: Load) -> Candidate? {
-  claim is_cheapest(result, layout, target, room)
-
-  // Without weights there are far fewer undominated designs, so that search soon finds the least
-  // that the target could cost. Unless the weight limit is in the way, it's the budget that we
-  // need.
-  guess = cheapest_from(layout.least.cost, layout.weightless(), target, room)
-  cheapest_from(guess?.load.cost else room.cost, layout, target, room)
-}
-
-// A search is far quicker with a small budget, so this raises the budget until a design reaches the
-// target. Whatever is cheaper than that design was within the budget too.
-fn cheapest_from(first_budget: Amount, layout: Layout, target: Chance, room: Load) -> Candidate? {
-  claim is_cheapest(result, layout, target, room)
-
-  if not layout.least.is_within(room) {
-    prove every rival: Build {
-      if allows(layout, rival) { not fits(rival, room) }
-    } by {
-      layouts.known_of_design(layout, rival)
-    }
-
-    return none
-  }
-
-  dearest = layout.dearest_cost()
-  var budget = min(first_budget, room.cost)
-  loop {
-    decreases room.cost - budget
-
-    found = cheapest_within(layout, target, Load { ..room, cost: budget })
-    if found is not none or budget == room.cost { return found }
-
-    // Once every design is affordable, more small steps would only repeat the same search.
-    next = i128(budget) + max(budget - layout.least.cost, 0) / 2 + 1
-    budget = if next < room.cost and next < dearest { Amount(next) } else { room.cost }
-  }
-}
-
-fn cheapest_within(layout: Layout, target: Chance, room: Load) -> Candidate? {
   claim is_cheapest(result, layout, target, room)
 
   found = search.front(layout, room)

@@ -58,15 +58,6 @@ internal fn group(needed: Int, take members: List<Layout>) -> Layout {
   Layout { shape: :group(members), needed, least, outcomes }
 }
 
-// Returns the most that any of its designs costs.
-internal fn Layout.dearest_cost(self) -> i128 {
-  match @shape {
-    :slot(fittings) =>
-      fittings.map(fitting => fitting.load.cost).max() else panic("a slot has a model")
-    :group(members) => members.sum(member => member.dearest_cost())
-  }
-}
-
 // Returns the same layout, but with parts that weigh nothing.
 internal fn Layout.weightless(self) -> Layout {
   claim result.least.cost == @least.cost and result.least.weight == 0

@@ -3,8 +3,8 @@
 
 pub module
 
+import ./budgets
 import ./builds { Build, cost_of, gain, weight_of }
-import ./ceilings
 import ./designs
 import ./goals
 import ./parts
@@ -51,8 +51,7 @@ pub fn trade_offs(system: System, limits: Limits = Limits {}) -> List<Design> {
     }
   }
 
-  slack = system.slack(limits.room()) else return []
-  layout = placing.lay_out(system, slack)
+  layout = placing.lay_out(system.within(limits.room()) else return [])
   search.front(layout, limits.room()).map(candidate => Design.of(candidate, layout))
 }
 
@@ -67,7 +66,7 @@ pub fn best(system: System, limits: Limits) -> Design? {
     }
   }
 
-  layout = placing.lay_out(system, try system.slack(limits.room()))
+  layout = placing.lay_out(try system.within(limits.room()))
   Design.of(try goals.most_reliable(layout, limits.room()), layout)
 }
 
@@ -84,9 +83,7 @@ pub fn cheapest(system: System, target: Chance, limits: Limits = Limits {}) -> D
     }
   }
 
-  if ceilings.is_out_of_reach(system, target) { return none }
-  layout = placing.lay_out(system, try system.slack(limits.room()))
-  Design.of(try goals.cheapest(layout, target, limits.room()), layout)
+  budgets.cheapest(system, target, limits.room())
 }
 
 fn Limits.room(self) -> parts.Load { parts.Load { cost: @cost, weight: @weight } }

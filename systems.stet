@@ -1,7 +1,7 @@
 // Describes a system: its components, their candidate models, and the groups that they're in.
 
 import ./builds { Build }
-import ./parts { Load, Model }
+import ./parts { Amount, Load, Model }
 
 // A component, or a group of systems. It stands for all of the designs that it allows.
 pub type System {
@@ -143,9 +143,53 @@ pub fn System.at_least(needed: Int, members: [System]) -> System fails Problem {
   System { kind: :group(members), needed, least }
 }
 
-// Returns what's left of `room` after the least that a design takes, or none if that doesn't fit.
-internal fn System.slack(self, room: Load) -> Load? {
-  if @least.is_within(room) { room.minus(@least) } else { none }
+// Returns the system without the copies that couldn't fit in `room`, or none if nothing could. So a
+// generous `max_copies` costs no time.
+internal fn System.within(self, room: Load) -> System? {
+  if not @least.is_within(room) { return none }
+  @narrowed(room.minus(@least))
+}
+
+// `slack` is how much more than the whole system's least a design may cost and weigh.
+fn System.narrowed(self, slack: Load) -> System {
+  kind: Kind = match @kind {
+    :component(component) => {
+      max_copies = max(component.most_copies(slack), @needed)
+      :component(Component { ..component, max_copies })
+    }
+    :group(members) => :group(members.map(member => member.narrowed(slack)))
+  }
+
+  System { kind, needed: @needed, least: @least }
+}
+
+// No design has more copies than this, even if the component gets all of the slack.
+fn Component.most_copies(self, slack: Load) -> Int {
+  cost = i128(@min_copies) * @least_each.cost + slack.cost
+  weight = i128(@min_copies) * @least_each.weight + slack.weight
+
+  // If one model costs nothing and another weighs nothing, only the sum limits their copies.
+  sums = @models.map(model => i128(model.cost) + model.weight)
+  least_sum = sums.min() else panic("a component has a model")
+
+  var most = i128(@max_copies)
+  if @least_each.cost > 0 { most = min(most, cost / @least_each.cost) }
+  if @least_each.weight > 0 { most = min(most, weight / @least_each.weight) }
+  if least_sum > 0 { most = min(most, (cost + weight) / least_sum) }
+  max(Int(most), @min_copies)
+}
+
+// Returns the most that any of its designs costs, or the largest Int if that's less.
+internal fn System.dearest_cost(self) -> Amount {
+  total: i128 = match @kind {
+    :component(component) => {
+      dearest = component.models.map(model => model.cost).max() else panic("it has a model")
+      i128(component.max_copies) * dearest
+    }
+    :group(members) => members.sum(member => i128(member.dearest_cost()))
+  }
+
+  Amount(min(total, Int.max_value()))
 }
 
 fn least_of(models: [Model]) -> Load {

@@ -2,7 +2,7 @@
 
 import runtime
 import sim
-import spares { Design, Limits, Model, System }
+import spares { Chance, Design, Limits, Model, System }
 import tasks
 
 const basic = Model { name: "basic", chance: 0.9, cost: 10, weight: 1 }
@@ -30,6 +30,29 @@ test "what the other components need isn't there for copies" {
   hull = System.component("hull", [Model { ..basic, chance: 1, cost: 10.pow(15) }], 1)
   boat = System.all_of([hull, unlimited("pump", [basic])])
   expect spares.best(boat, Limits { cost: 10.pow(15) + 30 })?.copies("pump") == 3
+}
+
+test "a target holds the copies down, with no limits at all" {
+  pump = System.component("pump", [basic], each(10_000, 100_000, 1_000_000, Int.max_value()))
+  expect spares.cheapest(pump, 0.9999).map(summary) == "40 4 0.9999"
+  expect spares.cheapest(pump, 0.999999999999999999)?.cost == 180
+  expect spares.cheapest(pump, 1) is none
+}
+
+test "a part with no spares caps what any number of other copies can reach" {
+  boat = System.all_of([System.component("hull", [basic], 1), unlimited("pump", [basic])])
+  expect spares.cheapest(boat, 0.8999).map(summary) == "50 5 0.89991"
+  expect spares.cheapest(boat, each(Chance(0.9), Chance(0.91))) is none
+}
+
+test "copies that cost nothing are held down by their weight" {
+  pump = unlimited("pump", [Model { ..basic, cost: 0 }])
+  expect spares.cheapest(pump, 0.99, Limits { weight: 5 }).map(summary) == "0 5 0.99999"
+}
+
+test "a target that the limits rule out is given up, even if it needs a billion copies" {
+  pump = unlimited("pump", [Model { ..basic, chance: 0.000000001 }])
+  expect spares.cheapest(pump, 0.5, each(Limits { cost: 50 }, Limits { weight: 5 })) is none
 }
 
 test "with no limit either, the best design is too large to list" {
