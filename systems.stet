@@ -1,6 +1,8 @@
 // Describes a system: its components, their candidate models, and the groups that they're in.
 
-import ./builds { Build }
+part proofs/systems
+
+import ./builds { Build, cost_of, fits, weight_of }
 import ./parts { Amount, Load, Model }
 
 // A component, or a group of systems. It stands for all of the designs that it allows.
@@ -146,12 +148,31 @@ pub fn System.at_least(needed: Int, members: [System]) -> System fails Problem {
 // Returns the system without the copies that couldn't fit in `room`, or none if nothing could. So a
 // generous `max_copies` costs no time.
 internal fn System.within(self, room: Load) -> System? {
+  claim if result is some(narrow) { narrow.needed == @needed }
+  claim every build: Build {
+    if result is some(narrow) and permits(narrow, build) { permits(self, build) }
+  }
+
+  claim every build: Build {
+    if permits(self, build) and fits(build, room) {
+      result is some(narrow) and permits(narrow, build)
+    }
+  }
+
+  prove every build: Build {
+    if permits(self, build) { takes_at_least(build, @least.cost, @least.weight) }
+  } by {
+    least_is_least(self, build)
+  }
+
   if not @least.is_within(room) { return none }
   @narrowed(room.minus(@least))
 }
 
 // `slack` is how much more than the whole system's least a design may cost and weigh.
 fn System.narrowed(self, slack: Load) -> System {
+  claim narrows(result, self, slack)
+
   kind: Kind = match @kind {
     :component(component) => {
       max_copies = max(component.most_copies(slack), @needed)
@@ -160,17 +181,47 @@ fn System.narrowed(self, slack: Load) -> System {
     :group(members) => :group(members.map(member => member.narrowed(slack)))
   }
 
-  System { kind, needed: @needed, least: @least }
+  narrow = System { kind, needed: @needed, least: @least }
+  proof if @kind is :group(members) and narrow.kind is :group(inside) {
+    prove every build: Build { narrows_first(inside, members, members.size, slack, build) } by {
+      narrow_members(inside, members, members.size, slack, build)
+    }
+  }
+
+  narrow
 }
 
 // No design has more copies than this, even if the component gets all of the slack.
 fn Component.most_copies(self, slack: Load) -> Int {
+  claim @min_copies <= result <= @max_copies
+  claim every build: Build {
+    if has_copies_of(self, build)
+        and copies_in(build) <= @max_copies
+        and cost_of(build) <= @min_copies * @least_each.cost + slack.cost
+        and weight_of(build) <= @min_copies * @least_each.weight + slack.weight {
+      copies_in(build) <= result
+    }
+  }
+
   cost = i128(@min_copies) * @least_each.cost + slack.cost
   weight = i128(@min_copies) * @least_each.weight + slack.weight
 
   // If one model costs nothing and another weighs nothing, only the sum limits their copies.
   sums = @models.map(model => i128(model.cost) + model.weight)
   least_sum = sums.min() else panic("a component has a model")
+
+  prove every model in @models { least_sum <= model.cost + model.weight }
+  prove every build: Build {
+    if has_copies_of(self, build) {
+      takes_at_least(
+        build,
+        copies_in(build) * @least_each.cost,
+        copies_in(build) * @least_each.weight,
+      ) and cost_of(build) + weight_of(build) >= copies_in(build) * least_sum
+    }
+  } by {
+    copies_add_up(self, build, least_sum)
+  }
 
   var most = i128(@max_copies)
   if @least_each.cost > 0 { most = min(most, cost / @least_each.cost) }
@@ -242,7 +293,7 @@ spec fn is_least_of(least: Load, models: [Model]) -> Bool {
 internal spec fn permits(system: System, build: Build) -> Bool {
   match system.kind {
     :component(component) => has_copies_of(component, build)
-      and component.min_copies <= builds.parts_of(build).size <= component.max_copies
+      and component.min_copies <= copies_in(build) <= component.max_copies
     :group(members) => permits_first(members, members.size, build)
   }
 }
@@ -266,3 +317,5 @@ internal spec fn has_copies_of(component: Component, build: Build) -> Bool {
       part.component == component.name and component.models.has(part.model)
     }
 }
+
+internal spec fn copies_in(build: Build) -> Int { builds.parts_of(build).size }

@@ -1,0 +1,101 @@
+// Why no design that fits is lost when a system is narrowed to the limits.
+
+part of systems
+
+spec fn takes_at_least(build: Build, cost: Int, weight: Int) -> Bool {
+  cost_of(build) >= cost and weight_of(build) >= weight
+}
+
+spec fn first_cost(members: [System], count: Int) -> Int {
+  if count <= 0 or count > members.size { return 0 }
+  members[..count].sum(member => member.least.cost)
+}
+
+spec fn first_weight(members: [System], count: Int) -> Int {
+  if count <= 0 or count > members.size { return 0 }
+  members[..count].sum(member => member.least.weight)
+}
+
+proof fn copies_add_up(component: Component, build: Build, least_sum: Int) {
+  require has_copies_of(component, build)
+  require every model in component.models { least_sum <= model.cost + model.weight }
+
+  claim cost_of(build) >= copies_in(build) * component.least_each.cost
+  claim weight_of(build) >= copies_in(build) * component.least_each.weight
+  claim cost_of(build) + weight_of(build) >= copies_in(build) * least_sum
+
+  if build is :joined(earlier, _) { copies_add_up(component, earlier.value, least_sum) }
+}
+
+proof fn least_is_least(system: System, build: Build) {
+  require permits(system, build)
+
+  claim takes_at_least(build, system.least.cost, system.least.weight)
+
+  if system.kind is :component(component) { copies_add_up(component, build, 0) }
+  if system.kind is :group(members) { least_of_first(members, members.size, build) }
+}
+
+proof fn least_of_first(members: [System], count: Int, build: Build) {
+  require permits_first(members, count, build)
+
+  claim takes_at_least(build, first_cost(members, count), first_weight(members, count))
+
+  if 0 < count <= members.size and build is :joined(earlier, member) {
+    least_of_first(members, count - 1, earlier.value)
+    least_is_least(members[count - 1], member.build.value)
+  }
+}
+
+// `narrow` has none but the system's designs, and all of those that stay within the slack.
+spec fn narrows(narrow: System, system: System, slack: Load) -> Bool {
+  narrow.needed == system.needed
+    and narrow.least == system.least
+    and (every build: Build {
+      if permits(narrow, build) { permits(system, build) }
+    })
+    and every build: Build {
+      if permits(system, build)
+          and cost_of(build) <= system.least.cost + slack.cost
+          and weight_of(build) <= system.least.weight + slack.weight {
+        permits(narrow, build)
+      }
+    }
+}
+
+// The same, for the first `count` members of a group and one build.
+spec fn narrows_first(
+  inside: [System],
+  members: [System],
+  count: Int,
+  slack: Load,
+  build: Build,
+) -> Bool {
+  (if permits_first(inside, count, build) { permits_first(members, count, build) })
+    and if permits_first(members, count, build)
+        and cost_of(build) <= first_cost(members, count) + slack.cost
+        and weight_of(build) <= first_weight(members, count) + slack.weight {
+          permits_first(inside, count, build)
+        }
+}
+
+proof fn narrow_members(
+  inside: [System],
+  members: [System],
+  count: Int,
+  slack: Load,
+  build: Build,
+) {
+  require inside.size == members.size
+  require every at, member in members { narrows(inside[at], member, slack) }
+
+  claim narrows_first(inside, members, count, slack, build)
+
+  if 0 < count <= members.size and build is :joined(earlier, member) {
+    narrow_members(inside, members, count - 1, slack, earlier.value)
+    if permits_first(members, count, build) {
+      least_of_first(members, count - 1, earlier.value)
+      least_is_least(members[count - 1], member.build.value)
+    }
+  }
+}
