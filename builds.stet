@@ -122,12 +122,6 @@ internal spec fn ways_of(build: Build, count: Int) -> Int {
   }
 }
 
-// It's above 0 if at least `count` of a's members are more likely to work than as many of b's, and
-// 0 if the two are as likely.
-internal spec fn gain(a: Build, b: Build, count: Int) -> Int {
-  ways_of(a, count) * outcomes_of(b) - ways_of(b, count) * outcomes_of(a)
-}
-
 internal proof fn too_few_members(build: Build, count: Int) {
   claim if count > size_of(build) { ways_of(build, count) == 0 }
 

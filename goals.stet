@@ -2,6 +2,7 @@
 
 import ./builds { Build, cost_of, fits, ways_of, weight_of }
 import ./candidates { Candidate }
+import ./gains
 import ./parts { Chance, Load, certain }
 import ./search
 import ./layouts { Layout, allows }
@@ -74,7 +75,7 @@ fn changes(from: Candidate, to: Candidate) -> (Int, Int, Int) {
 
 // `a` is more reliable, or else as reliable and cheaper, or else ties on both and is no heavier.
 internal spec fn leads_on_reliability(a: Build, b: Build, needed: Int) -> Bool {
-  gain = builds.gain(a, b, needed)
+  gain = gains.gain(a, b, needed)
   if gain != 0 { return gain > 0 }
   if cost_of(a) != cost_of(b) { cost_of(a) < cost_of(b) } else { weight_of(a) <= weight_of(b) }
 }

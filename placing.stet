@@ -1,20 +1,30 @@
 // Lays a system out for the search, with a slot for each copy that a component may have.
 
-import ./layouts { Layout }
+part proofs/placing
+
+import ./builds { Build, cost_of, weight_of }
+import ./gains { gain }
+import ./layouts { Layout, allows, allows_first }
 import ./parts { Fitting }
-import ./systems { Component, System, max_slots }
+import ./systems { Component, System, copies_in, has_copies_of, max_slots, permits, permits_first }
 
 internal fn lay_out(system: System) -> Layout {
+  claim is_layout_of(result, system)
+
   inside = match system.kind {
     :component(component) => slots_for(component)
     :group(members) => members.map(member => lay_out(member))
   }
 
-  layouts.group(system.needed, inside)
+  layout = layouts.group(system.needed, inside)
+  proof laid_out(layout, system)
+  layout
 }
 
 // The first `min_copies` slots have to be filled, and the rest may be left empty.
 fn slots_for(component: Component) -> List<Layout> {
+  claim are_slots_for(result, component)
+
   // Going on would run out of memory, which ends the whole program and doesn't say why.
   if component.max_copies > max_slots {
     panic("the limits leave room for over a million copies of a component, so lower max_copies")
@@ -26,4 +36,26 @@ fn slots_for(component: Component) -> List<Layout> {
   spare = layouts.slot([Fitting.empty(outcomes)] + fittings, outcomes)
   List.filled(component.min_copies, filled)
     + List.filled(component.max_copies - component.min_copies, spare)
+}
+
+// The rest is for the claims.
+
+// Each of the layout's builds is a design for the system, and each design has a build to stand in
+// for it.
+internal spec fn is_layout_of(layout: Layout, system: System) -> Bool {
+  layout.needed == system.needed
+    and (every build: Build {
+      if allows(layout, build) { permits(system, build) }
+    })
+    and every rival: Build {
+      if permits(system, rival) {
+        any build: Build { allows(layout, build) and stands_in_for(build, rival) }
+      }
+    }
+}
+
+internal spec fn stands_in_for(build: Build, rival: Build) -> Bool {
+  cost_of(build) == cost_of(rival)
+    and weight_of(build) == weight_of(rival)
+    and gains.is_no_weaker(build, rival)
 }

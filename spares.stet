@@ -4,8 +4,9 @@
 pub module
 
 import ./budgets
-import ./builds { Build, cost_of, gain, weight_of }
+import ./builds { Build, cost_of, weight_of }
 import ./designs
+import ./gains { gain }
 import ./goals
 import ./parts
 import ./placing

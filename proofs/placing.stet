@@ -1,0 +1,210 @@
+// Why a layout has the same designs as its system, but for where the empty slots are.
+
+part of placing
+
+// Whether it's a slot that takes any one of the models and no other, or nothing if that's allowed.
+spec fn offers(layout: Layout, component: Component, may_be_empty: Bool) -> Bool {
+  first = Int(may_be_empty)
+  layout.shape is :slot(fittings)
+    and fittings.size == first + component.models.size
+    and (if may_be_empty { fittings[0].part is none })
+    and every at, model in component.models {
+      fittings[first + at].part is some(part)
+        and part.component == component.name
+        and part.model == model
+    }
+}
+
+spec fn are_slots_for(slots: [Layout], component: Component) -> Bool {
+  slots.size == component.max_copies
+    and every at, slot in slots { offers(slot, component, at >= component.min_copies) }
+}
+
+// Whether some way to fill the first `count` members stands in for the rival.
+spec fn can_place(members: [Layout], count: Int, rival: Build) -> Bool {
+  any build: Build {
+    allows_first(members, count, build) and stands_in_for(build, rival)
+  }
+}
+
+proof fn slots_hold_copies(slots: [Layout], component: Component, count: Int, build: Build) {
+  require are_slots_for(slots, component), allows_first(slots, count, build)
+
+  claim has_copies_of(component, build)
+  claim min(count, component.min_copies) <= copies_in(build) <= count
+
+  if 0 < count <= slots.size and build is :joined(earlier, member) {
+    slots_hold_copies(slots, component, count - 1, earlier.value)
+    prove offers(slots[count - 1], component, count - 1 >= component.min_copies)
+    prove allows(slots[count - 1], member.build.value)
+    if slots[count - 1].shape is :slot(fittings) and member.build.value is :fitted(fitting) {
+      prove every at, offered in fittings {
+        if offered.part is some(part) {
+          part.component == component.name and component.models.has(part.model)
+        } else {
+          count > component.min_copies
+        }
+      } by {
+        first = Int(count > component.min_copies)
+        if at >= first {
+          prove offered.part is some(part) and part.model == component.models[at - first]
+        }
+      }
+    }
+  }
+}
+
+// The rival's parts go in the first slots.
+proof fn copies_fit_slots(slots: [Layout], component: Component, rival: Build) {
+  require are_slots_for(slots, component), has_copies_of(component, rival)
+  require copies_in(rival) <= slots.size
+
+  claim can_place(slots, copies_in(rival), rival)
+
+  if rival is :joined(earlier, member) and member.build.value is :fitted(fitting) {
+    copies_fit_slots(slots, component, earlier.value)
+    at = copies_in(earlier.value)
+    prove every start: Build {
+      if allows_first(slots, at, start) and stands_in_for(start, earlier.value) {
+        can_place(slots, copies_in(rival), rival)
+      }
+    } by {
+      if fitting.part is some(part) {
+        prove offers(slots[at], component, at >= component.min_copies)
+        if slots[at].shape is :slot(fittings)
+            and component.models.find(part.model) is some(choice) {
+          same = fittings[Int(at >= component.min_copies) + choice]
+          last = Build.fitted(Frozen.of(same))
+          same_model_same_chance(same, fitting.value)
+          prove gain(last, member.build.value, 1) >= 0
+          place_next(slots, at, start, last, rival)
+        }
+      } else {
+        gains.empty_slots_change_nothing(rival, start)
+        prove stands_in_for(start, rival)
+      }
+    }
+  } else {
+    prove allows_first(slots, 0, rival) and stands_in_for(rival, rival)
+  }
+}
+
+proof fn same_model_same_chance(a: Fitting, b: Fitting) {
+  require a.part is some(one) and b.part is some(other) and one.model == other.model
+
+  claim a.ways * b.outcomes == b.ways * a.outcomes
+}
+
+// The later slots are left empty.
+proof fn spare_slots_stay_empty(slots: [Layout], component: Component, count: Int, rival: Build) {
+  require are_slots_for(slots, component), has_copies_of(component, rival)
+  require component.min_copies <= copies_in(rival) <= count <= slots.size
+
+  decreases count
+
+  claim can_place(slots, count, rival)
+
+  if count == copies_in(rival) {
+    copies_fit_slots(slots, component, rival)
+  } else {
+    spare_slots_stay_empty(slots, component, count - 1, rival)
+    prove offers(slots[count - 1], component, true)
+    prove every start: Build {
+      if allows_first(slots, count - 1, start) and stands_in_for(start, rival) {
+        can_place(slots, count, rival)
+      }
+    } by {
+      if slots[count - 1].shape is :slot(fittings) {
+        build = joined(start, Build.fitted(Frozen.of(fittings[0])), 1)
+        gains.empty_slots_change_nothing(build, rival)
+        prove allows_first(slots, count, build) and stands_in_for(build, rival)
+      }
+    }
+  }
+}
+
+spec fn joined(start: Build, last: Build, needed: Int) -> Build {
+  Build.joined(Frozen.of(start), builds.Member { build: Frozen.of(last), needed })
+}
+
+// Stand-ins for the two halves of a rival make one for the whole.
+proof fn place_next(members: [Layout], at: Int, start: Build, last: Build, rival: Build) {
+  require 0 <= at < members.size, allows_first(members, at, start), allows(members[at], last)
+  require rival is :joined(earlier, member)
+    and member.needed == members[at].needed
+    and stands_in_for(start, earlier.value)
+    and cost_of(last) == cost_of(member.build.value)
+    and weight_of(last) == weight_of(member.build.value)
+    and gain(last, member.build.value, member.needed) >= 0
+
+  claim can_place(members, at + 1, rival)
+
+  build = joined(start, last, members[at].needed)
+  prove every count: Int { gain(build, rival, count) >= 0 } by {
+    gains.joining_keeps_gains(build, rival, count)
+  }
+
+  prove allows_first(members, at + 1, build) and stands_in_for(build, rival)
+}
+
+proof fn members_correspond(inside: [Layout], members: [System], count: Int, build: Build) {
+  require inside.size == members.size
+  require every at, member in members { is_layout_of(inside[at], member) }
+
+  claim if allows_first(inside, count, build) { permits_first(members, count, build) }
+  claim if permits_first(members, count, build) { can_place(inside, count, build) }
+
+  if 0 < count <= members.size and build is :joined(earlier, member) {
+    members_correspond(inside, members, count - 1, earlier.value)
+    prove is_layout_of(inside[count - 1], members[count - 1])
+    if permits_first(members, count, build) {
+      prove every start: Build {
+        every last: Build {
+          if allows_first(inside, count - 1, start)
+              and stands_in_for(start, earlier.value)
+              and allows(inside[count - 1], last)
+              and stands_in_for(last, member.build.value) {
+            can_place(inside, count, build)
+          }
+        }
+      } by {
+        place_next(inside, count - 1, start, last, build)
+      }
+    }
+  } else if count == 0 and build is :no_members {
+    prove allows_first(inside, 0, build) and stands_in_for(build, build)
+  }
+}
+
+proof fn laid_out(layout: Layout, system: System) {
+  require layout.needed == system.needed
+  require layout.shape is :group(inside) and match system.kind {
+    :component(component) => are_slots_for(inside, component)
+    :group(members) => inside.size == members.size
+      and every at, member in members { is_layout_of(inside[at], member) }
+  }
+
+  claim is_layout_of(layout, system)
+
+  if layout.shape is :group(inside) {
+    prove every build: Build {
+      if allows(layout, build) { permits(system, build) }
+    } by {
+      if system.kind is :component(component) {
+        slots_hold_copies(inside, component, inside.size, build)
+      }
+
+      if system.kind is :group(members) { members_correspond(inside, members, members.size, build) }
+    }
+
+    prove every rival: Build {
+      if permits(system, rival) { can_place(inside, inside.size, rival) }
+    } by {
+      if system.kind is :component(component) {
+        spare_slots_stay_empty(inside, component, inside.size, rival)
+      }
+
+      if system.kind is :group(members) { members_correspond(inside, members, members.size, rival) }
+    }
+  }
+}
