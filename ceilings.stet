@@ -5,12 +5,17 @@
 
 import big { Nat }
 import ./builds { Build }
+import ./goals
 import ./parts { Chance, Fitting, Model }
 import ./reliability { Reliability }
 import ./systems { Component, System }
 import ./tallies { Step, Tally }
 
 internal fn is_out_of_reach(system: System, target: Chance) -> Bool {
+  claim every rival: Build {
+    if result and systems.permits(system, rival) { not goals.reaches(rival, system.needed, target) }
+  }
+
   var spares = 8
   loop {
     Bracket { floor, ceiling } = bracket(system, spares)

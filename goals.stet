@@ -17,6 +17,7 @@ internal fn most_reliable(layout: Layout, room: Load) -> Candidate? {
   }
 
   found = search.front(layout, room)
+  proof ways_decide(layout)
   var leader: Candidate? = none
   for at, candidate in found {
     invariant if leader is some(ahead) { found.has(ahead) }
@@ -33,6 +34,10 @@ internal fn most_reliable(layout: Layout, room: Load) -> Candidate? {
     leader = candidate
   }
 
+  proof if leader is some(ahead) {
+    leading_the_front(ahead.tally.build.value, found, layout, room)
+  }
+
   leader
 }
 
@@ -40,6 +45,7 @@ internal fn cheapest(layout: Layout, target: Chance, room: Load) -> Candidate? {
   claim is_cheapest(result, layout, target, room)
 
   found = search.front(layout, room)
+  proof ways_decide(layout)
   var leader: Candidate? = none
   for at, candidate in found {
     invariant if leader is some(ahead) {
@@ -93,12 +99,7 @@ internal spec fn reaches(build: Build, needed: Int, target: Chance) -> Bool {
   ways_of(build, needed) * certain >= target.units * builds.outcomes_of(build)
 }
 
-internal spec fn is_cheapest(
-  found: Candidate?,
-  layout: Layout,
-  target: Chance,
-  room: Load,
-) -> Bool {
+spec fn is_cheapest(found: Candidate?, layout: Layout, target: Chance, room: Load) -> Bool {
   (if found is some(chosen) {
     chosen.tally.is_for(layout)
       and chosen.load.is_within(room)
@@ -109,4 +110,64 @@ internal spec fn is_cheapest(
         found is some(chosen) and leads_on_cost(chosen.tally.build.value, rival, layout.needed)
       }
     }
+}
+
+// All of a layout's builds have the same number of outcomes, so the one that works in more ways is
+// the more reliable.
+internal proof fn ways_decide(layout: Layout) {
+  claim every a: Build {
+    every b: Build {
+      if allows(layout, a) and allows(layout, b) {
+        gains.gain(a, b, layout.needed).sign()
+          == (ways_of(a, layout.needed) - ways_of(b, layout.needed)).sign()
+      }
+    }
+  } by {
+    layouts.known_of_design(layout, a)
+    layouts.known_of_design(layout, b)
+  }
+
+  claim every build: Build {
+    if allows(layout, build) { builds.outcomes_of(build) == layout.outcomes.value() }
+  } by {
+    layouts.known_of_design(layout, build)
+  }
+}
+
+internal proof fn a_lead_passes_on(leader: Build, build: Build, rival: Build, needed: Int) {
+  require cost_of(build) <= cost_of(rival), weight_of(build) <= weight_of(rival)
+  require gains.gain(build, rival, needed) >= 0
+
+  claim if leads_on_reliability(leader, build, needed) {
+    leads_on_reliability(leader, rival, needed)
+  }
+
+  claim if leads_on_cost(leader, build, needed) { leads_on_cost(leader, rival, needed) }
+
+  gains.gains_chain(leader, build, rival, needed)
+}
+
+internal proof fn a_stand_in_reaches(build: Build, rival: Build, needed: Int, target: Chance) {
+  require gains.gain(build, rival, needed) >= 0
+
+  claim if reaches(rival, needed, target) { reaches(build, needed, target) }
+}
+
+proof fn leading_the_front(leader: Build, found: [Candidate], layout: Layout, room: Load) {
+  require search.is_front(found, layout, room)
+  require every seen in found {
+    leads_on_reliability(leader, seen.tally.build.value, layout.needed)
+  }
+
+  claim every rival: Build {
+    if allows(layout, rival) and fits(rival, room) {
+      leads_on_reliability(leader, rival, layout.needed)
+    }
+  } by {
+    ways_decide(layout)
+    if found.first_where(it => it.is_as_good_as(rival, layout.needed, layout.needed))
+        is some(seen) {
+      a_lead_passes_on(leader, seen.tally.build.value, rival, layout.needed)
+    }
+  }
 }

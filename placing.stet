@@ -5,10 +5,28 @@ part proofs/placing
 import ./builds { Build, cost_of, weight_of }
 import ./gains { gain }
 import ./layouts { Layout, allows, allows_first }
-import ./parts { Fitting }
+import ./parts { Fitting, Load }
 import ./systems { Component, System, copies_in, has_copies_of, max_slots, permits, permits_first }
 
-internal fn lay_out(system: System) -> Layout {
+// Leaves out the copies that couldn't fit in `room`, and returns none if nothing could.
+internal fn lay_out_within(system: System, room: Load) -> Layout? {
+  claim if result is some(layout) {
+    layout.needed == system.needed and every build: Build {
+      if allows(layout, build) { permits(system, build) }
+    }
+  }
+
+  claim every rival: Build {
+    if permits(system, rival) and builds.fits(rival, room) {
+      result is some(layout)
+        and any build: Build { allows(layout, build) and stands_in_for(build, rival) }
+    }
+  }
+
+  lay_out(try system.within(room))
+}
+
+fn lay_out(system: System) -> Layout {
   claim is_layout_of(result, system)
 
   inside = match system.kind {

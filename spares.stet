@@ -8,6 +8,7 @@ import ./builds { Build, cost_of, weight_of }
 import ./designs
 import ./gains { gain }
 import ./goals
+import ./layouts
 import ./parts
 import ./placing
 import ./reliability
@@ -52,8 +53,30 @@ pub fn trade_offs(system: System, limits: Limits = Limits {}) -> List<Design> {
     }
   }
 
-  layout = placing.lay_out(system.within(limits.room()) else return [])
-  search.front(layout, limits.room()).map(candidate => Design.of(candidate, layout))
+  layout = placing.lay_out_within(system, limits.room()) else return []
+  found = search.front(layout, limits.room())
+  proof goals.ways_decide(layout)
+  prove every rival: Build {
+    every build: Build {
+      if placing.stands_in_for(build, rival)
+          and layouts.allows(layout, build)
+          and builds.fits(rival, limits.room()) {
+        any candidate in found {
+          candidate.load.cost <= cost_of(rival)
+            and candidate.load.weight <= weight_of(rival)
+            and gain(candidate.tally.build.value, rival, system.needed) >= 0
+        }
+      }
+    }
+  } by {
+    prove search.covers(found, build, layout.needed, layout.needed)
+    if found.first_where(it => it.is_as_good_as(build, layout.needed, layout.needed))
+        is some(candidate) {
+      gains.gains_chain(candidate.tally.build.value, build, rival, system.needed)
+    }
+  }
+
+  found.map(candidate => Design.of(candidate, layout))
 }
 
 // Returns the most reliable design within the limits, or none if no design fits. A tie goes to the
@@ -67,8 +90,24 @@ pub fn best(system: System, limits: Limits) -> Design? {
     }
   }
 
-  layout = placing.lay_out(try system.within(limits.room()))
-  Design.of(try goals.most_reliable(layout, limits.room()), layout)
+  layout = try placing.lay_out_within(system, limits.room())
+  found = goals.most_reliable(layout, limits.room())
+  prove every rival: Build {
+    every build: Build {
+      if placing.stands_in_for(build, rival)
+          and layouts.allows(layout, build)
+          and builds.fits(rival, limits.room()) {
+        found is some(chosen)
+          and goals.leads_on_reliability(chosen.tally.build.value, rival, system.needed)
+      }
+    }
+  } by {
+    if found is some(chosen) {
+      goals.a_lead_passes_on(chosen.tally.build.value, build, rival, system.needed)
+    }
+  }
+
+  Design.of(try found, layout)
 }
 
 // Returns the cheapest design within the limits whose reliability is at least `target`, or none if
