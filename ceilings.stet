@@ -3,17 +3,20 @@
 // The most reliable design may have far too many copies to work out. So it's bracketed between a
 // design with only a few spares, and a ceiling in which those components never fail.
 
+part proofs/ceilings
+
 import big { Nat }
-import ./builds { Build }
+import ./builds { Build, outcomes_of, ways_of }
+import ./gains { gain }
 import ./goals
-import ./parts { Chance, Fitting, Model }
+import ./parts { Chance, Fitting, Model, certain }
 import ./reliability { Reliability }
-import ./systems { Component, System }
+import ./systems { Component, System, has_copies_of, permits }
 import ./tallies { Step, Tally }
 
 internal fn is_out_of_reach(system: System, target: Chance) -> Bool {
   claim every rival: Build {
-    if result and systems.permits(system, rival) { not goals.reaches(rival, system.needed, target) }
+    if result and permits(system, rival) { not goals.reaches(rival, system.needed, target) }
   }
 
   var spares = 8
@@ -22,7 +25,15 @@ internal fn is_out_of_reach(system: System, target: Chance) -> Bool {
     if floor.reliability().reaches(target) { return false }
 
     // A ceiling that's above the floor is only ever approached, so meeting the target isn't enough.
-    if ceiling.reliability().compare(Reliability.of(target)) <= 0 { return true }
+    if ceiling.reliability().compare(Reliability.of(target)) <= 0 {
+      prove every rival: Build {
+        if permits(system, rival) { not goals.reaches(rival, system.needed, target) }
+      } by {
+        nothing_between_reaches(rival, floor.build(), ceiling.build(), system.needed, target)
+      }
+
+      return true
+    }
 
     // The floor is too large to raise any further, so leave it to the search and its limits.
     if spares > systems.max_slots / 2 { return false }
@@ -32,45 +43,118 @@ internal fn is_out_of_reach(system: System, target: Chance) -> Bool {
 
 // A finished design for a slot, a component or a group.
 type Assembly { tally: Tally, needed: Int, outcomes: Nat }
+  claim @tally.counts(@needed, @needed) and @outcomes.value() == outcomes_of(@tally.build.value)
 
 // No design is more reliable than the ceiling, and none is as reliable unless the floor is too.
 type Bracket { floor: Assembly, ceiling: Assembly }
 
 // The floor has up to this many spares for each component, all of its most reliable model.
 fn bracket(system: System, spares: Int) -> Bracket {
+  require spares >= 0
+
+  claim result.holds_for(system)
+
   match system.kind {
     :component(component) => bracket_copies(component, system.needed, spares)
     :group(members) => {
       inside = members.map(member => bracket(member, spares))
-      Bracket {
-        floor: assemble(system.needed, inside.map(member => member.floor)),
-        ceiling: assemble(system.needed, inside.map(member => member.ceiling)),
+      prove every at, member in members { inside[at].holds_for(member) }
+      floors = inside.map(member => member.floor)
+      ceilings = inside.map(member => member.ceiling)
+      floor = assemble(system.needed, floors)
+      ceiling = assemble(system.needed, ceilings)
+      prove every rival: Build {
+        if permits(system, rival) {
+          is_bracketed(rival, floor.build(), ceiling.build(), system.needed)
+        }
+      } by {
+        members_bracket_their_group(
+          members,
+          inside,
+          floors,
+          ceilings,
+          members.size,
+          rival,
+          floor.build(),
+          ceiling.build(),
+        )
       }
+
+      Bracket { floor, ceiling }
     }
   }
 }
 
 fn bracket_copies(component: Component, needed: Int, spares: Int) -> Bracket {
+  require 1 <= needed <= component.max_copies, spares >= 0
+
+  claim result.floor.needed == needed and result.ceiling.needed == needed
+  claim every rival: Build {
+    if has_copies_of(component, rival) and systems.copies_in(rival) <= component.max_copies {
+      is_bracketed(rival, result.floor.build(), result.ceiling.build(), needed)
+    }
+  }
+
   model = component.models.max_by(model => model.chance) else panic("a component has a model")
   copies = needed + min(spares, component.max_copies - needed)
   floor = bank(component.name, model, copies, needed)
   if copies == component.max_copies or model.chance == 0 {
+    prove every rival: Build {
+      if has_copies_of(component, rival) and systems.copies_in(rival) <= component.max_copies {
+        gain(floor.build(), rival, needed) >= 0
+      }
+    } by {
+      copies_are_like_their_models(component, model.chance, rival, needed)
+      if copies == component.max_copies {
+        a_full_bank_is_best(floor.build(), copies, component, model.chance, rival)
+      }
+    }
+
     return Bracket { floor, ceiling: floor }
   }
 
-  Bracket { floor, ceiling: bank(component.name, Model { ..model, chance: 1 }, needed, needed) }
+  ceiling = bank(component.name, Model { ..model, chance: 1 }, needed, needed)
+  proof perfect_parts_never_fail(ceiling.build(), 1, needed, needed)
+  proof if model.chance == 1 {
+    perfect_parts_never_fail(floor.build(), model.chance, copies, needed)
+  }
+
+  prove every rival: Build {
+    if has_copies_of(component, rival) {
+      is_bracketed(rival, floor.build(), ceiling.build(), needed)
+    }
+  } by {
+    copies_are_like_their_models(component, model.chance, rival, needed)
+  }
+
+  Bracket { floor, ceiling }
 }
 
 // Copies of one model, of which `needed` have to work.
 fn bank(component: Str, model: Model, copies: Int, needed: Int) -> Assembly {
+  require 1 <= needed <= copies
+
+  claim result.needed == needed and is_bank(result.build(), model.chance, copies)
+
   fitting = Fitting.of(component, model, parts.common_denominator([model]))
   slot = Assembly { tally: Tally.of(fitting), needed: 1, outcomes: Nat.from_u64(fitting.outcomes) }
-  assemble(needed, List.filled(copies, slot))
+  slots = List.filled(copies, slot)
+  whole = assemble(needed, slots)
+  proof like_slots_make_a_bank(whole.build(), slots, model.chance, copies)
+  whole
 }
 
 fn assemble(needed: Int, members: [Assembly]) -> Assembly {
+  require 1 <= needed <= members.size
+
+  claim result.needed == needed and is_made_of(result.build(), members, members.size)
+
   var tally = Tally.of_no_members(), outcomes = Nat.from_u64(1)
   for at, member in members {
+    invariant is_made_of(tally.build.value, members, at) and builds.size_of(tally.build.value) == at
+    invariant outcomes.value() == outcomes_of(tally.build.value)
+    invariant tally.counts(max(needed - (members.size - at), 1), min(needed, at))
+
     step = Step(needed, members.size, at, outcomes, member.outcomes, member.needed)
     tally = step.join(tally, member.tally)
     outcomes = outcomes.mul(member.outcomes)
