@@ -25,6 +25,10 @@ pub type System {
       and @least.weight == members.sum(member => member.least.weight)
   }
 
+  // No component is in two places. A design's reliability is only true if its parts are
+  // independent.
+  claim if @kind is :group(members) { has_no_repeats(members.flat_map(member => names_in(member))) }
+
 internal type Kind = component(Component) | group(List<System>)
 
 internal type Component {
@@ -79,6 +83,7 @@ pub fn System.component(
   needed: Int = 1,
   min_copies: Int? = none,
 ) -> System fails Problem {
+  claim succeeds == is_sensible_component(models, needed, min_copies else needed, max_copies)
   claim if succeeds {
     result.needed == needed
       and result.kind is :component(component)
@@ -113,6 +118,7 @@ pub fn System.component(
 
 // A group that works if all of its members do.
 pub fn System.all_of(members: [System]) -> System fails Problem {
+  claim succeeds == is_sensible_group(members.size, members)
   claim if succeeds { is_group(result, members.size, members) }
 
   System.at_least(members.size, members)
@@ -120,6 +126,7 @@ pub fn System.all_of(members: [System]) -> System fails Problem {
 
 // A group that works if any of its members does.
 pub fn System.any_of(members: [System]) -> System fails Problem {
+  claim succeeds == is_sensible_group(1, members)
   claim if succeeds { is_group(result, 1, members) }
 
   System.at_least(1, members)
@@ -127,6 +134,7 @@ pub fn System.any_of(members: [System]) -> System fails Problem {
 
 // A group that works if at least `needed` of its members do.
 pub fn System.at_least(needed: Int, members: [System]) -> System fails Problem {
+  claim succeeds == is_sensible_group(needed, members)
   claim if succeeds { is_group(result, needed, members) }
 
   if not (1 <= needed <= members.size) { fail :bad_group(needed, members.size) }
@@ -172,6 +180,7 @@ internal fn System.within(self, room: Load) -> System? {
 // `slack` is how much more than the whole system's least a design may cost and weigh.
 fn System.narrowed(self, slack: Load) -> System {
   claim narrows(result, self, slack)
+  claim names_in(result) == names_in(self)
 
   kind: Kind = match @kind {
     :component(component) => {
@@ -179,6 +188,10 @@ fn System.narrowed(self, slack: Load) -> System {
       :component(Component { ..component, max_copies })
     }
     :group(members) => :group(members.map(member => member.narrowed(slack)))
+  }
+
+  proof if @kind is :group(members) and kind is :group(inside) {
+    flat_map_same(inside, member => names_in(member), members, member => names_in(member))
   }
 
   narrow = System { kind, needed: @needed, least: @least }
@@ -255,12 +268,16 @@ fn least_of(models: [Model]) -> Load {
 }
 
 fn System.component_names(self) -> List<Text> {
+  claim result == names_in(self)
+
   var names = List<Text>()
   @add_names(edit names)
   names
 }
 
 fn System.add_names(self, edit names: List<Text>) {
+  claim names == old names + names_in(self)
+
   match @kind {
     :component(component) => names.push(component.name)
     :group(members) => for member in members { member.add_names(edit names) }
@@ -268,9 +285,19 @@ fn System.add_names(self, edit names: List<Text>) {
 }
 
 fn first_repeat(names: [Text]) -> Text? {
+  claim (result is none) == has_no_repeats(names)
+  claim if result is some(name) { names.count_of(name) >= 2 }
+
   var seen = Set<Text>()
-  for name in names {
-    if seen.has(name) { return name }
+  for at, name in names {
+    invariant every other: Text { seen.has(other) == names[..at].has(other) }
+    invariant has_no_repeats(names[..at])
+
+    if seen.has(name) {
+      proof if names[..at].find(name) is some(first) { count_of_repeated(names, first, at) }
+      return name
+    }
+
     seen.add(name)
   }
 
@@ -278,6 +305,37 @@ fn first_repeat(names: [Text]) -> Text? {
 }
 
 // The rest is for the claims.
+
+spec fn is_sensible_component(models: [Model], needed: Int, fewest: Int, most: Int) -> Bool {
+  1 <= needed <= most
+    and 0 <= fewest <= most
+    and models.size > 0
+    and models.all_distinct(model => model.name)
+    // Its least cost and its least weight fit in an Int.
+    and (any model in models { fewest * model.cost <= Int.max_value() })
+    and (any model in models { fewest * model.weight <= Int.max_value() })
+    // Limits could keep it to a million copies.
+    and needed <= 1_000_000
+    and fewest <= 1_000_000
+    and (most <= 1_000_000 or every model in models { model.cost > 0 or model.weight > 0 })
+}
+
+spec fn is_sensible_group(needed: Int, members: [System]) -> Bool {
+  1 <= needed <= members.size
+    and has_no_repeats(members.flat_map(member => names_in(member)))
+    and members.sum(member => member.least.cost) <= Int.max_value()
+    and members.sum(member => member.least.weight) <= Int.max_value()
+}
+
+// The name of the component in each place, however deep it is.
+spec fn names_in(system: System) -> List<Text> {
+  match system.kind {
+    :component(component) => [component.name]
+    :group(members) => members.flat_map(member => names_in(member))
+  }
+}
+
+spec fn has_no_repeats(names: [Text]) -> Bool { names.all_distinct(name => name) }
 
 spec fn is_group(system: System, needed: Int, members: [System]) -> Bool {
   system.needed == needed and system.kind is :group(inside) and inside == members
@@ -319,3 +377,25 @@ internal spec fn has_copies_of(component: Component, build: Build) -> Bool {
 }
 
 internal spec fn copies_in(build: Build) -> Int { builds.parts_of(build).size }
+
+// In any design, a group's member has no component in common with the members before it.
+internal proof fn members_share_no_component(group: System, count: Int, build: Build) {
+  require group.kind is :group(members) and permits_first(members, count, build)
+
+  claim if build is :joined(earlier, last) {
+    every one in builds.parts_of(earlier.value) {
+      every other in builds.parts_of(last.build.value) { one.component != other.component }
+    }
+  }
+
+  if group.kind is :group(members) and build is :joined(earlier, last) {
+    first_parts_are_named(members, count - 1, earlier.value)
+    parts_are_named(members[count - 1], last.build.value)
+    before = members[..count - 1].flat_map(member => names_in(member))
+    after = members[count..].flat_map(member => names_in(member))
+    prove members == members[..count - 1] + [members[count - 1]] + members[count..]
+    prove members.flat_map(member => names_in(member))
+      == before + names_in(members[count - 1]) + after
+    repeats_show(before, names_in(members[count - 1]), after)
+  }
+}

@@ -1,4 +1,5 @@
-// Why no design that fits is lost when a system is narrowed to the limits.
+// Why no design that fits is lost when a system is narrowed to the limits, and why a design's parts
+// belong to the components that were named.
 
 part of systems
 
@@ -97,5 +98,50 @@ proof fn narrow_members(
       least_of_first(members, count - 1, earlier.value)
       least_is_least(members[count - 1], member.build.value)
     }
+  }
+}
+
+spec fn uses_only(build: Build, names: [Text]) -> Bool {
+  every part in builds.parts_of(build) { names.has(part.component) }
+}
+
+proof fn copies_are_named(component: Component, build: Build) {
+  require has_copies_of(component, build)
+
+  claim uses_only(build, [component.name])
+
+  if build is :joined(earlier, _) { copies_are_named(component, earlier.value) }
+}
+
+proof fn parts_are_named(system: System, build: Build) {
+  require permits(system, build)
+
+  claim uses_only(build, names_in(system))
+
+  if system.kind is :component(component) { copies_are_named(component, build) }
+  if system.kind is :group(members) { first_parts_are_named(members, members.size, build) }
+}
+
+proof fn first_parts_are_named(members: [System], count: Int, build: Build) {
+  require 0 <= count <= members.size, permits_first(members, count, build)
+
+  claim uses_only(build, members[..count].flat_map(member => names_in(member)))
+
+  if count > 0 and build is :joined(earlier, member) {
+    first_parts_are_named(members, count - 1, earlier.value)
+    parts_are_named(members[count - 1], member.build.value)
+  }
+}
+
+proof fn repeats_show(first: [Text], second: [Text], rest: [Text]) {
+  require has_no_repeats(first + second + rest)
+
+  claim every one in first { not second.has(one) }
+
+  prove every i in 0..first.size {
+    every j in 0..second.size { first[i] != second[j] }
+  } by {
+    all = first + second + rest
+    prove all[i] == first[i] and all[first.size + j] == second[j]
   }
 }
