@@ -1,7 +1,7 @@
 // Compares the package with the slow model, on small random systems.
 
 import random
-import spares { Chance, Design, Limits, Part }
+import spares { Chance, Design, Limits, Model, Part }
 import ./plain { Plan, Score }
 
 fn is_no_worse(a: Score, b: Score) -> Bool {
@@ -68,4 +68,32 @@ test "the cheapest design for a target is then the most reliable, then the light
 
   scores = plain.scores_within(plan, limits).filter(it => it.reliability >= target.units)
   expect found.map(plain.score_of) == scores.min_by(it => (it.cost, -it.reliability, it.weight))
+}
+
+// Lifts each component's `max_copies`. Every copy costs something, so that a budget holds them
+// down.
+fn without_max_copies(plan: Plan) -> Plan {
+  match plan {
+    :component(it) => {
+      models = it.models.map(model => Model { ..model, cost: model.cost + 1 })
+      :component(plain.Component { ..it, models, max_copies: Int.max_value() })
+    }
+    :group(needed, members) => :group(needed, members.map(member => without_max_copies(member)))
+  }
+}
+
+// No model can list all of these designs. But this shows that the search ends, as no claim does.
+test "with any number of copies, a target is met for the least that it can be, or given up" (
+  seed: u32,
+) {
+  var rng = random.new(seed)
+  system = plain.system_of(without_max_copies(plain.draw_plan(edit rng)))
+  target = each(Chance(0.1), Chance(0.5), Chance(1))
+  found = spares.cheapest(system, target)
+  if found is some(design) { expect design.reliability.reaches(target) }
+
+  too_little = (found?.cost else 40) - 1
+  if too_little >= 0 and spares.best(system, Limits { cost: too_little }) is some(cheaper) {
+    expect not cheaper.reliability.reaches(target)
+  }
 }
