@@ -78,8 +78,9 @@ internal fn undominated(take candidates: List<Candidate>) -> List<Candidate> {
     }
 
     invariant every survivor in kept { sorted[..at].has(survivor) }
-    invariant rivals.stand_for(kept)
-    invariant is_pruned(kept)
+
+    // The rivals are enough to test against, so nothing that's dominated is ever kept.
+    invariant rivals.stand_for(kept) and is_pruned(kept)
 
     prove every survivor in kept { not precedes(candidate, survivor) }
     if rivals.dominate(candidate, kept) { continue }
@@ -104,14 +105,11 @@ fn Rivals.dominate(self, candidate: Candidate, kept: [Candidate]) -> Bool {
   claim result == any rival in kept { rival.beats(candidate) }
 
   end = @positions.partition_point(at => kept[at].load.weight <= candidate.load.weight)
-  prove every i, at in @positions { (i < end) == (kept[at].load.weight <= candidate.load.weight) }
 
   // If reliability is one number, it rises with the rivals' weight, so only the last can dominate.
   start = if candidate.tally.ways.size == 1 { max(end - 1, 0) } else { 0 }
-  for i in reverse start..end {
-    invariant every j in i..end { not kept[@positions[j]].beats(candidate) }
-
-    if kept[@positions[i]].dominates(candidate) { return true }
+  for at in reverse @positions[start..end] {
+    if kept[at].dominates(candidate) { return true }
   }
 
   prove every i in 0..@positions.size { not kept[@positions[i]].replaces(candidate) } by {
@@ -142,14 +140,6 @@ fn Rivals.add(edit self, candidate: Candidate, kept: [Candidate]) {
     }
 
     @positions.remove_range(start, start + beaten)
-    prove every i, at in @positions {
-      at == before[if i < start { i } else { i + beaten }]
-    }
-
-    prove every i, at in before { @positions.has(at) or candidate.replaces(kept[at]) } by {
-      if i >= start + beaten { prove @positions[i - beaten] == at }
-      if i < start { prove @positions[i] == at }
-    }
 
     prove are_ranked(@positions, kept)
     prove belongs_at(start, candidate, @positions, kept)
@@ -163,15 +153,10 @@ fn Rivals.add(edit self, candidate: Candidate, kept: [Candidate]) {
     proof lighter_ones_stay(before, kept, candidate, start)
 
     prove are_ranked(@positions, kept)
-    prove every at in before { @positions.has(at) or candidate.replaces(kept[at]) }
     prove belongs_at(start, candidate, @positions, kept)
   }
 
-  proof insertion_keeps_rank(@positions, kept, candidate, start)
-  spec left = @positions
   @positions.insert(start, kept.size)
-  prove @positions == left[..start] + [kept.size] + left[start..]
-  prove @positions.has(kept.size) and every at in left { @positions.has(at) }
   proof replacements_stand_in(before, @positions, kept, candidate)
 }
 

@@ -115,6 +115,8 @@ fn bracket_copies(component: Component, needed: Int, spares: Int) -> Bracket {
 
   ceiling = bank(component.name, Model { ..model, chance: 1 }, needed, needed)
   proof perfect_parts_never_fail(ceiling.build(), 1, needed, needed)
+
+  // A rival only ties with this ceiling if there's a perfect model, and then so does the floor.
   proof if model.chance == 1 {
     perfect_parts_never_fail(floor.build(), model.chance, copies, needed)
   }
@@ -152,8 +154,6 @@ fn assemble(needed: Int, members: [Assembly]) -> Assembly {
   var tally = Tally.of_no_members(), outcomes = Nat.from_u64(1)
   for at, member in members {
     invariant is_made_of(tally.build.value, members, at) and builds.size_of(tally.build.value) == at
-    invariant outcomes.value() == outcomes_of(tally.build.value)
-    invariant tally.counts(max(needed - (members.size - at), 1), min(needed, at))
 
     step = Step(needed, members.size, at, outcomes, member.outcomes, member.needed)
     tally = step.join(tally, member.tally)

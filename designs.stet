@@ -59,8 +59,6 @@ pub Design is Shown {
 
     var text = "cost {@cost}, weight {@weight}, reliability {@reliability}"
     for component, copies in @parts().group_by(part => part.component) {
-      invariant has_first_line(text, totals)
-
       names = copies.map(part => part.model.name).sorted()
       counts = names.group_by(name => name).map((name, same) => "{same.size} x {name}")
       text.add("\n{component}: {counts.join(", ")}")

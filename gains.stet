@@ -38,8 +38,6 @@ internal proof fn empty_slots_change_nothing(build: Build, other: Build) {
     prove every count: Int {
       gain(build, other, count) == gain(earlier.value, other, count) * all
         and gain(other, build, count) == gain(other, earlier.value, count) * all
-    } by {
-      prove ways_of(build, count) == ways_of(earlier.value, count) * all
     }
   }
 }
@@ -67,13 +65,9 @@ internal proof fn joining_keeps_gains(a: Build, b: Build, count: Int) {
 
   if count > 0 and a is :joined(a_start, a_last) and b is :joined(b_start, b_last) {
     builds.needing_more_is_harder(a_start.value, count)
-    builds.needing_more_is_harder(b_start.value, count)
-    prove gain(a_start.value, b_start.value, count - 1) >= 0
-      and gain(a_start.value, b_start.value, count) >= 0
     mine = mix_of(a_start.value, a_last.build.value, a_last.needed, count)
     theirs = mix_of(b_start.value, b_last.build.value, a_last.needed, count)
     prove ways_of(a, count) == mine.ways() and outcomes_of(a) == mine.all * mine.last_all
-    prove ways_of(b, count) == theirs.ways() and outcomes_of(b) == theirs.all * theirs.last_all
     mixes_compare(
       mine,
       theirs,
@@ -120,24 +114,13 @@ proof fn mixes_compare(a: Mix, b: Mix, nearly: Int, enough: Int, last: Int, tota
       and (enough == 0 or (a.works == a.last_all and last == 0))
       and (last == 0 or a.nearly == a.enough))
 
-  // The total is a sum of three terms that can't be negative, in either of two ways.
+  // The total is a sum of three terms that can't be negative.
   prove total
     == nearly * a.works * b.last_all
       + enough * (a.last_all - a.works) * b.last_all
       + last * (b.nearly - b.enough) * a.all
-  prove total
-    == nearly * b.works * a.last_all
-      + enough * (b.last_all - b.works) * a.last_all
-      + last * (a.nearly - a.enough) * b.all
 
-  sign_of_product(nearly, a.works, b.last_all)
-  sign_of_product(enough, a.last_all - a.works, b.last_all)
   sign_of_product(last, b.nearly - b.enough, a.all)
-  sign_of_product(nearly, b.works, a.last_all)
-  sign_of_product(enough, b.last_all - b.works, a.last_all)
-  sign_of_product(last, a.nearly - a.enough, b.all)
-  prove if a.works == 0 { b.works == 0 }
-  prove (b.works == b.last_all) == (a.works == a.last_all and last == 0)
 }
 
 proof fn sign_of_product(a: Int, b: Int, c: Int) {

@@ -47,9 +47,7 @@ internal fn group(needed: Int, take members: List<Layout>) -> Layout {
   proved require 1 <= needed <= members.size
 
   var least = parts.no_load, outcomes = Nat.from_u64(1)
-  for at, member in members {
-    invariant outcomes.value() == joint_outcomes(members, at)
-
+  for member in members {
     least = least.plus_within(member.least, parts.largest_load)
       else panic("a system whose least load overflows is refused")
     outcomes = outcomes.mul(member.outcomes)

@@ -30,9 +30,8 @@ internal spec fn successes(build: Build, needed: Int, throws: Int) -> Int {
 internal proof fn ways_are_successes(build: Build, needed: Int) {
   claim ways_of(build, needed) == successes(build, needed, outcomes_of(build))
 
-  if needed <= 0 {
-    needing_none_always_works(build, needed, outcomes_of(build))
-  } else if build is :joined(earlier, member) {
+  if needed <= 0 { return }
+  if build is :joined(earlier, member) {
     ways_are_successes(earlier.value, needed - 1)
     ways_are_successes(earlier.value, needed)
     ways_are_successes(member.build.value, member.needed)
@@ -40,12 +39,6 @@ internal proof fn ways_are_successes(build: Build, needed: Int) {
   } else {
     one_die(build, needed, outcomes_of(build))
   }
-}
-
-proof fn needing_none_always_works(build: Build, needed: Int, throws: Int) {
-  require needed <= 0, throws >= 0
-
-  claim successes(build, needed, throws) == throws
 }
 
 proof fn one_die(build: Build, needed: Int, throws: Int) {
@@ -88,8 +81,5 @@ proof fn part_of_a_round(build: Build, needed: Int, round: Int, throws: Int) {
 
   if build is :joined(earlier, _) and 0 < throws <= outcomes_of(earlier.value) {
     part_of_a_round(build, needed, round, throws - 1)
-    base = outcomes_of(earlier.value)
-    throw = round * base + throws - 1
-    prove throw / base == round and throw % base == throws - 1
   }
 }

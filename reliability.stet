@@ -44,14 +44,8 @@ pub fn Reliability.to_fixed(self, places: Size) -> Text {
   units = @times(nat(10).pow(places))
   digits = units.decimal().pad_start(places + 1, '0')
   proof powers_of_ten(places)
-  proof a_share_of_one(@ways.value(), @outcomes.value(), Int(10).power(places))
   proof padded_digits(units.value(), places)
   proof a_digit_is_one_char(decimal(units.value()))
-  prove digits
-    == repeated_byte('0', places + 1 - decimal(units.value()).size) + decimal(units.value())
-  prove digits.size == places + 1
-  prove every c in digits { '0' <= c <= '9' }
-  prove digits[..1] + digits[1..] == digits
   if places == 0 { return digits }
 
   text = "{digits.first_bytes(1)}.{digits.last_bytes(places)}"
@@ -77,8 +71,6 @@ pub Reliability is Shown {
     }
 
     text = @to_fixed(places)
-    proof power_of_sum(10, places, 18 - places)
-    prove Int(10).power(18) == certain
     proof dropping_zeros(
       @ways.value() * Int(10).power(places),
       @outcomes.value(),

@@ -75,8 +75,6 @@ fn group_front(group: Layout, members: [Layout], room: Load) -> List<Candidate> 
   var kept: List<Candidate> = [Candidate.of_no_members()]
   var outcomes = Nat.from_u64(1), reserved = group.least
   for at, member in members {
-    invariant is_pruned(kept)
-
     // What's kept is a front for the members so far, in the room that the later ones leave.
     invariant is_front_of_first(
       kept,
@@ -95,7 +93,6 @@ fn group_front(group: Layout, members: [Layout], room: Load) -> List<Candidate> 
     spec earlier_weight = room.weight - reserved.weight
     reserved = reserved.minus(member.least)
     step = Step(group.needed, members.size, at, outcomes, member.outcomes, member.needed)
-    prove every before in kept { step.starts_from(before.tally) }
 
     prove every option in options { step.adds(option.tally) } by {
       layouts.known_of_design(member, option.tally.build.value)
@@ -127,18 +124,8 @@ fn combine(step: Step, earlier: [Candidate], options: [Candidate], room: Load) -
   for done, option in options {
     invariant found.size >= survivors and if found.size == survivors { is_pruned(found) }
     invariant are_pairs(found, earlier, options, step.member_needs, step.fewest, step.most, room)
-    invariant covers_pairs(
-      found,
-      earlier,
-      options[..done],
-      step.member_needs,
-      step.fewest,
-      step.most,
-      room,
-    )
 
     for at, before in earlier {
-      invariant found.size >= survivors and if found.size == survivors { is_pruned(found) }
       invariant covers_pairs(
         found,
         earlier,

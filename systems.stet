@@ -291,12 +291,8 @@ fn first_repeat(names: [Text]) -> Text? {
   var seen = Set<Text>()
   for at, name in names {
     invariant every other: Text { seen.has(other) == names[..at].has(other) }
-    invariant has_no_repeats(names[..at])
 
-    if seen.has(name) {
-      proof if names[..at].find(name) is some(first) { count_of_repeated(names, first, at) }
-      return name
-    }
+    if seen.has(name) { return name }
 
     seen.add(name)
   }
@@ -391,11 +387,5 @@ internal proof fn members_share_no_component(group: System, count: Int, build: B
   if group.kind is :group(members) and build is :joined(earlier, last) {
     first_parts_are_named(members, count - 1, earlier.value)
     parts_are_named(members[count - 1], last.build.value)
-    before = members[..count - 1].flat_map(member => names_in(member))
-    after = members[count..].flat_map(member => names_in(member))
-    prove members == members[..count - 1] + [members[count - 1]] + members[count..]
-    prove members.flat_map(member => names_in(member))
-      == before + names_in(members[count - 1]) + after
-    repeats_show(before, names_in(members[count - 1]), after)
   }
 }

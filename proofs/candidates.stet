@@ -53,20 +53,6 @@ proof fn a_later_one_can_only_tie(earlier: Candidate, later: Candidate) {
   require earlier.tally.ways.size == later.tally.ways.size, not precedes(later, earlier)
 
   claim if later.beats(earlier) { earlier.beats(later) }
-
-  if later.beats(earlier) { a_tie_unless_it_leads(later.tally, earlier.tally, 0) }
-}
-
-proof fn a_tie_unless_it_leads(a: Tally, b: Tally, from: Int) {
-  require a.ways.size == b.ways.size, from >= 0
-  require every at, ways in a.ways { ways.value() >= b.ways[at].value() }
-
-  decreases a.ways.size - from
-
-  claim leads_from(a, b, from)
-    or every at in from..a.ways.size { a.ways[at].value() == b.ways[at].value() }
-
-  if from < a.ways.size { a_tie_unless_it_leads(a, b, from + 1) }
 }
 
 // Whether it counts what the kept ones count, and costs no less than any of them.
@@ -129,18 +115,6 @@ proof fn lighter_ones_stay(positions: [Size], kept: [Candidate], candidate: Cand
     == positions[..start] + not_replaced(positions[start..], kept, candidate)
 
   prove positions == positions[..start] + positions[start..]
-  prove not_replaced(positions[..start], kept, candidate) == positions[..start]
-}
-
-proof fn insertion_keeps_rank(
-  positions: [Size],
-  kept: [Candidate],
-  candidate: Candidate,
-  start: Int,
-) {
-  require are_ranked(positions, kept), belongs_at(start, candidate, positions, kept)
-
-  claim are_ranked(positions[..start] + [kept.size] + positions[start..], kept + [candidate])
 }
 
 proof fn replacements_stand_in(

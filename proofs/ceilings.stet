@@ -120,10 +120,7 @@ proof fn copies_are_like_their_models(
     last_slot_is_no_better(component, chance, rival)
     if chance.units < certain {
       works = ways_of(last.build.value, 1)
-      breaks = outcomes_of(last.build.value) - works
-      prove breaks > 0
       prove ways_of(earlier.value, needed - 1) * works <= outcomes_of(earlier.value) * works
-      prove ways_of(earlier.value, needed) * breaks < outcomes_of(earlier.value) * breaks
     }
   }
 }
@@ -165,14 +162,9 @@ proof fn members_bracket_their_group(
       high.value,
     )
     prove is_bracketed(last.build.value, low_last.build.value, high_last.build.value, last.needed)
-    prove gains.is_no_weaker(high.value, start.value) and gains.is_no_weaker(high.value, low.value)
     prove every needed: Int { is_bracketed(rival, floor, ceiling, needed) } by {
       gains.joining_keeps_gains(ceiling, rival, needed)
       gains.joining_keeps_gains(ceiling, floor, needed)
-      if needed > 0 {
-        prove is_bracketed(start.value, low.value, high.value, needed - 1)
-        prove is_bracketed(start.value, low.value, high.value, needed)
-      }
     }
   }
 }
@@ -193,7 +185,6 @@ proof fn nothing_between_reaches(
   if goals.reaches(rival, needed, target) {
     goals.a_stand_in_reaches(ceiling, rival, needed, target)
     prove gain(ceiling, rival, needed) * certain <= 0
-    prove gain(floor, ceiling, needed) == 0
     goals.a_stand_in_reaches(floor, ceiling, needed, target)
   }
 }

@@ -35,22 +35,6 @@ proof fn slots_hold_copies(slots: [Layout], component: Component, count: Int, bu
 
   if 0 < count <= slots.size and build is :joined(earlier, member) {
     slots_hold_copies(slots, component, count - 1, earlier.value)
-    prove offers(slots[count - 1], component, count - 1 >= component.min_copies)
-    prove allows(slots[count - 1], member.build.value)
-    if slots[count - 1].shape is :slot(fittings) and member.build.value is :fitted(fitting) {
-      prove every at, offered in fittings {
-        if offered.part is some(part) {
-          part.component == component.name and component.models.has(part.model)
-        } else {
-          count > component.min_copies
-        }
-      } by {
-        first = Int(count > component.min_copies)
-        if at >= first {
-          prove offered.part is some(part) and part.model == component.models[at - first]
-        }
-      }
-    }
   }
 }
 
@@ -70,29 +54,17 @@ proof fn copies_fit_slots(slots: [Layout], component: Component, rival: Build) {
       }
     } by {
       if fitting.part is some(part) {
-        prove offers(slots[at], component, at >= component.min_copies)
         if slots[at].shape is :slot(fittings)
             and component.models.find(part.model) is some(choice) {
           same = fittings[Int(at >= component.min_copies) + choice]
           last = Build.fitted(Frozen.of(same))
-          same_model_same_chance(same, fitting.value)
-          prove gain(last, member.build.value, 1) >= 0
           place_next(slots, at, start, last, rival)
         }
       } else {
         gains.empty_slots_change_nothing(rival, start)
-        prove stands_in_for(start, rival)
       }
     }
-  } else {
-    prove allows_first(slots, 0, rival) and stands_in_for(rival, rival)
   }
-}
-
-proof fn same_model_same_chance(a: Fitting, b: Fitting) {
-  require a.part is some(one) and b.part is some(other) and one.model == other.model
-
-  claim a.ways * b.outcomes == b.ways * a.outcomes
 }
 
 // The later slots are left empty.
@@ -108,7 +80,6 @@ proof fn spare_slots_stay_empty(slots: [Layout], component: Component, count: In
     copies_fit_slots(slots, component, rival)
   } else {
     spare_slots_stay_empty(slots, component, count - 1, rival)
-    prove offers(slots[count - 1], component, true)
     prove every start: Build {
       if allows_first(slots, count - 1, start) and stands_in_for(start, rival) {
         can_place(slots, count, rival)
@@ -143,8 +114,6 @@ proof fn place_next(members: [Layout], at: Int, start: Build, last: Build, rival
   prove every count: Int { gain(build, rival, count) >= 0 } by {
     gains.joining_keeps_gains(build, rival, count)
   }
-
-  prove allows_first(members, at + 1, build) and stands_in_for(build, rival)
 }
 
 proof fn members_correspond(inside: [Layout], members: [System], count: Int, build: Build) {
@@ -156,7 +125,6 @@ proof fn members_correspond(inside: [Layout], members: [System], count: Int, bui
 
   if 0 < count <= members.size and build is :joined(earlier, member) {
     members_correspond(inside, members, count - 1, earlier.value)
-    prove is_layout_of(inside[count - 1], members[count - 1])
     if permits_first(members, count, build) {
       prove every start: Build {
         every last: Build {
@@ -171,8 +139,6 @@ proof fn members_correspond(inside: [Layout], members: [System], count: Int, bui
         place_next(inside, count - 1, start, last, build)
       }
     }
-  } else if count == 0 and build is :no_members {
-    prove allows_first(inside, 0, build) and stands_in_for(build, build)
   }
 }
 
@@ -204,6 +170,7 @@ proof fn laid_out(layout: Layout, system: System) {
         spare_slots_stay_empty(inside, component, inside.size, rival)
       }
 
+      // A group's stand-in is made of its members' stand-ins.
       if system.kind is :group(members) { members_correspond(inside, members, members.size, rival) }
     }
   }

@@ -2,12 +2,6 @@
 
 part of reliability
 
-proof fn a_share_of_one(ways: Int, outcomes: Int, scale: Int) {
-  require 0 <= ways <= outcomes, outcomes > 0, scale > 0
-
-  claim 0 <= ways * scale / outcomes <= scale
-}
-
 proof fn padded_digits(units: Int, places: Int) {
   require places >= 0, 0 <= units <= Int(10).power(places)
 
@@ -15,19 +9,7 @@ proof fn padded_digits(units: Int, places: Int) {
   claim value_of_digits(repeated_byte('0', places + 1 - decimal(units).size) + decimal(units), 10)
     == units
 
-  few_digits(units, places)
-  decimal_back(units)
   leading_zeros(places + 1 - decimal(units).size, decimal(units))
-}
-
-proof fn few_digits(units: Int, places: Int) {
-  require places >= 0, 0 <= units <= Int(10).power(places)
-
-  decreases places
-
-  claim decimal(units).size <= places + 1
-
-  if places > 0 { few_digits(units / 10, places - 1) }
 }
 
 proof fn leading_zeros(count: Int, digits: [u8]) {

@@ -120,7 +120,6 @@ proof fn fronts_combine(
 
       // Each half of the rival fits in its own room, so its own front matches it.
       prove covers(earlier, start.value, fewest_after(needed, members, at), min(needed, at))
-      prove covers(options, last.build.value, member.needed, member.needed)
       if earlier.first_where(
         it => it.is_as_good_as(start.value, fewest_after(needed, members, at), min(needed, at))
       ) is some(before)

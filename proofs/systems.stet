@@ -132,16 +132,3 @@ proof fn first_parts_are_named(members: [System], count: Int, build: Build) {
     parts_are_named(members[count - 1], member.build.value)
   }
 }
-
-proof fn repeats_show(first: [Text], second: [Text], rest: [Text]) {
-  require has_no_repeats(first + second + rest)
-
-  claim every one in first { not second.has(one) }
-
-  prove every i in 0..first.size {
-    every j in 0..second.size { first[i] != second[j] }
-  } by {
-    all = first + second + rest
-    prove all[i] == first[i] and all[first.size + j] == second[j]
-  }
-}
