@@ -219,27 +219,34 @@ fn Component.most_copies(self, slack: Load) -> Int {
   cost = i128(@min_copies) * @least_each.cost + slack.cost
   weight = i128(@min_copies) * @least_each.weight + slack.weight
 
-  // If one model costs nothing and another weighs nothing, only the sum limits their copies.
-  sums = @models.map(model => i128(model.cost) + model.weight)
-  least_sum = sums.min() else panic("a component has a model")
-
-  prove every model in @models { least_sum <= model.cost + model.weight }
-  prove every build: Build {
-    if has_copies_of(self, build) {
-      takes_at_least(
-        build,
-        copies_in(build) * @least_each.cost,
-        copies_in(build) * @least_each.weight,
-      ) and cost_of(build) + weight_of(build) >= copies_in(build) * least_sum
-    }
-  } by {
-    copies_add_up(self, build, least_sum)
-  }
+  // If one model costs nothing and another weighs nothing, it takes both limits to hold them down.
+  // So this adds the shares of the two that a copy takes, which doesn't depend on their units.
+  shares = @models.map(model => model.cost * (weight + 1) + model.weight * (cost + 1))
+  least_share = shares.min() else panic("a component has a model")
+  both_limits = cost * (weight + 1) + weight * (cost + 1)
 
   var most = i128(@max_copies)
   if @least_each.cost > 0 { most = min(most, cost / @least_each.cost) }
   if @least_each.weight > 0 { most = min(most, weight / @least_each.weight) }
-  if least_sum > 0 { most = min(most, (cost + weight) / least_sum) }
+  if least_share > 0 { most = min(most, both_limits / least_share) }
+
+  prove every build: Build {
+    if has_copies_of(self, build)
+        and copies_in(build) <= @max_copies
+        and cost_of(build) <= cost
+        and weight_of(build) <= weight {
+      copies_in(build) <= most
+    }
+  } by {
+    copies_add_up(self, build)
+    shares_add_up(self, build, weight + 1, cost + 1, least_share)
+    scaling_keeps_order(cost_of(build), cost, weight + 1)
+    scaling_keeps_order(weight_of(build), weight, cost + 1)
+    no_more_fit(copies_in(build), @least_each.cost, cost)
+    no_more_fit(copies_in(build), @least_each.weight, weight)
+    no_more_fit(copies_in(build), least_share, both_limits)
+  }
+
   max(Int(most), @min_copies)
 }
 

@@ -17,15 +17,38 @@ spec fn first_weight(members: [System], count: Int) -> Int {
   members[..count].sum(member => member.least.weight)
 }
 
-proof fn copies_add_up(component: Component, build: Build, least_sum: Int) {
+proof fn copies_add_up(component: Component, build: Build) {
   require has_copies_of(component, build)
-  require every model in component.models { least_sum <= model.cost + model.weight }
 
   claim cost_of(build) >= copies_in(build) * component.least_each.cost
   claim weight_of(build) >= copies_in(build) * component.least_each.weight
-  claim cost_of(build) + weight_of(build) >= copies_in(build) * least_sum
 
-  if build is :joined(earlier, _) { copies_add_up(component, earlier.value, least_sum) }
+  if build is :joined(earlier, _) { copies_add_up(component, earlier.value) }
+}
+
+proof fn shares_add_up(
+  component: Component,
+  build: Build,
+  per_cost: Int,
+  per_weight: Int,
+  least: Int,
+) {
+  require has_copies_of(component, build)
+  require every model in component.models {
+    least <= model.cost * per_cost + model.weight * per_weight
+  }
+
+  claim cost_of(build) * per_cost + weight_of(build) * per_weight >= copies_in(build) * least
+
+  if build is :joined(earlier, _) {
+    shares_add_up(component, earlier.value, per_cost, per_weight, least)
+  }
+}
+
+proof fn no_more_fit(count: Int, share: Int, room: Int) {
+  require count * share <= room, count >= 0
+
+  claim if share > 0 { count <= room / share }
 }
 
 proof fn least_is_least(system: System, build: Build) {
@@ -33,7 +56,7 @@ proof fn least_is_least(system: System, build: Build) {
 
   claim takes_at_least(build, system.least.cost, system.least.weight)
 
-  if system.kind is :component(component) { copies_add_up(component, build, 0) }
+  if system.kind is :component(component) { copies_add_up(component, build) }
   if system.kind is :group(members) { least_of_first(members, members.size, build) }
 }
 

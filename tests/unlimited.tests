@@ -26,6 +26,18 @@ test "it takes both limits, if one model costs nothing and another weighs nothin
   expect spares.best(pump, Limits { cost: 20, weight: 3 }).map(summary) == "20 3 0.99999"
 }
 
+test "the copies are held down however far apart the units of cost and weight are" {
+  (price, mass) = each((1, 10.pow(18)), (10.pow(18), 1), (10.pow(18), 10.pow(18)))
+  in_stock = Model { ..basic, name: "in stock", cost: 0, weight: mass }
+  pump = unlimited("pump", [in_stock, Model { ..basic, cost: price, weight: 0 }])
+  expect spares.best(pump, Limits { cost: 2 * price, weight: 3 * mass })?.copies("pump") == 5
+}
+
+test "the largest costs, weights and limits overflow nothing" {
+  pump = unlimited("pump", [Model { ..basic, cost: Int.max_value(), weight: Int.max_value() }])
+  expect spares.best(pump, Limits {})?.copies("pump") == 1
+}
+
 test "what the other components need isn't there for copies" {
   hull = System.component("hull", [Model { ..basic, chance: 1, cost: 10.pow(15) }], 1)
   boat = System.all_of([hull, unlimited("pump", [basic])])
