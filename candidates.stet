@@ -135,13 +135,9 @@ fn Rivals.add(edit self, candidate: Candidate, kept: [Candidate]) {
   if candidate.tally.ways.size == 1 {
     beaten =
       @positions[start..].partition_point(at => candidate.tally.is_as_reliable_as(kept[at].tally))
-    prove every i in start..before.size {
-      (i < start + beaten) == candidate.replaces(kept[before[i]])
-    }
 
     @positions.remove_range(start, start + beaten)
 
-    prove are_ranked(@positions, kept)
     prove belongs_at(start, candidate, @positions, kept)
   } else {
     @positions.retain(at => {

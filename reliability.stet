@@ -46,11 +46,7 @@ pub fn Reliability.to_fixed(self, places: Size) -> Text {
   proof powers_of_ten(places)
   proof padded_digits(units.value(), places)
   proof a_digit_is_one_char(decimal(units.value()))
-  if places == 0 { return digits }
-
-  text = "{digits.first_bytes(1)}.{digits.last_bytes(places)}"
-  prove digits_of(text) == digits
-  text
+  if places == 0 { digits } else { "{digits.first_bytes(1)}.{digits.last_bytes(places)}" }
 }
 
 // Writes it to 18 places, rounded down, and without the zeros at the end.

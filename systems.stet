@@ -240,8 +240,6 @@ fn Component.most_copies(self, slack: Load) -> Int {
   } by {
     copies_add_up(self, build)
     shares_add_up(self, build, weight + 1, cost + 1, least_share)
-    scaling_keeps_order(cost_of(build), cost, weight + 1)
-    scaling_keeps_order(weight_of(build), weight, cost + 1)
     no_more_fit(copies_in(build), @least_each.cost, cost)
     no_more_fit(copies_in(build), @least_each.weight, weight)
     no_more_fit(copies_in(build), least_share, both_limits)

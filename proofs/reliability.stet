@@ -8,12 +8,6 @@ proof fn padded_digits(units: Int, places: Int) {
   claim decimal(units).size <= places + 1
   claim value_of_digits(repeated_byte('0', places + 1 - decimal(units).size) + decimal(units), 10)
     == units
-
-  leading_zeros(places + 1 - decimal(units).size, decimal(units))
-}
-
-proof fn leading_zeros(count: Int, digits: [u8]) {
-  claim value_of_digits(repeated_byte('0', count) + digits, 10) == value_of_digits(digits, 10)
 }
 
 proof fn powers_of_ten(places: Int) {
