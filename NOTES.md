@@ -7,9 +7,14 @@
   even with the cheapest and lightest parts everywhere else.
 - **Does "raising a limit never yields a less reliable design" cover the cheapest design?** We say
   that it's about the best design only. With a higher weight limit, the cheapest design for a target
-  may be a cheaper, heavier one that's less reliable than before, though it still reaches the target.
+  may be a cheaper, heavier one that's less reliable than before, though it still reaches the
+  target.
 - **Are spares always running?** The spec gives each part one independent chance, so we say yes.
   There's no cold standby, no switch that can fail and no common cause of failure.
+- **What if nothing holds a component's copies down?** With the largest Int as `max_copies` and no
+  limit, the best design has billions of billions of parts. We take that as the caller's mistake, so
+  a search panics if it would need room for over a million copies of one component. The three calls
+  could fail with a `Problem` instead, but then every caller would have to handle one.
 
 ## Rules that must always hold
 1. A design's cost and weight are the exact sums of its parts', and never exceed my limits.
@@ -20,13 +25,20 @@
 6. A design that fits is discarded only when another is at least as reliable, and costs and weighs
    no more.
 7. I'm told that there's no design only when there really is none.
+8. The trade-offs are in order of cost and then weight, and none of them dominates another.
+9. A description that makes sense is accepted, and one with a component in two places never is.
+10. A reliability is never overstated when it's written.
+11. If my limits hold a component's copies down, no `max_copies` is too large.
 
 ## Other rules
 - A limit that's left out is the largest Int, so a design whose total would overflow doesn't fit. A
-  group whose least cost or weight would overflow is refused.
+  component or a group whose least cost or weight would overflow is refused.
 - A component needs at least one model, and its models need different names.
+- A component is refused if `needed` or `min_copies` is over a million, or if `max_copies` is and
+  one of its models costs and weighs nothing.
 - A group needs from one to all of its members, so an empty group is refused.
 - Names are compared exactly, so "Pump" and "pump" are two components.
-- A component with fewer copies than it needs never works. If `min_copies` allows that, a design with
-  a reliability of 0 is still a design, and may be the best one that fits.
-- `copies` returns 0 for a name that the design doesn't use, even if the system has no such component.
+- A component with fewer copies than it needs never works. If `min_copies` allows that, a design
+  with a reliability of 0 is still a design, and may be the best one that fits.
+- `copies` returns 0 for a name that the design doesn't use, even if the system has no such
+  component.

@@ -38,9 +38,9 @@ demo/main.stet plans a weather station, with nested groups and optional backups.
 
 ## Describing a system
 A `Model` has a name, a chance of working with up to 18 decimal places, a cost and a weight. Costs
-and weights are whole numbers from 0 up, in any unit, such as cents and grams. Every copy is taken to
-work or fail independently of all the others. A number outside its range panics, so check one that
-comes from input with `Amount.of(number)` or `Chance.of(try Fraction.read(text))`.
+and weights are whole numbers from 0 up, in any unit, such as cents and grams. Every copy is taken
+to work or fail independently of all the others. A number outside its range panics, so check one
+that comes from input with `Amount.of(number)` or `Chance.of(try Fraction.read(text))`.
 
 | Call | It works if |
 |-|-|
@@ -55,6 +55,14 @@ A member is a component or another group. A component gets at least `needed` cop
 `Problem` if the description makes no sense, as when a group needs more members than it has, or one
 component is in two places.
 
+For as many copies as the budget allows, pass `Int.max_value()` as `max_copies`. The search then
+works out from the limits how many to try, and panics if that's over a million for one component. So
+something has to hold the copies down:
+- `best` and `trade_offs` need a limit that does.
+- `cheapest` needs no limit, unless a model costs nothing. But give it a cost limit if you give it a
+  weight limit and such a component has a model that weighs nothing. Otherwise it may never give up
+  on a target that only the weight limit rules out.
+
 ## Asking for a design
 | Call | What it returns | Ties go to |
 |-|-|-|
@@ -65,9 +73,9 @@ component is in two places.
 One design dominates another if it's at least as reliable, and costs and weighs no more. You can
 leave either limit out of `Limits`, and the last two calls don't need `limits` at all.
 
-A `Design` has `cost`, `weight`, `reliability`, `parts()` and `copies(component)`. The reliability is
-an exact fraction, with `reaches(target)`, `compare(other)`, `to_fixed(places)` and `to_chance()`. The
-last two round down, as printing it does.
+A `Design` has `cost`, `weight`, `reliability`, `parts()` and `copies(component)`. The reliability
+is an exact fraction, with `reaches(target)`, `compare(other)`, `to_fixed(places)` and
+`to_chance()`. The last two round down, as printing it does.
 
 ## Speed
 Time and memory depend on how many undominated designs fit in the limits, which can grow
@@ -83,20 +91,35 @@ bench/main.stet, where each component has three models, and costs and weights se
 
 ## What's proved
 These hold for every system, and every call that returns.
-- A design's cost and weight are the exact sums of the parts that it lists, and are within the limits.
-- It's a design that your description allows, and its reliability is exactly the chance that follows
-  from its parts' chances.
+- A design's cost and weight are the exact sums of the parts that it lists, and are within the
+  limits. `copies` counts those parts.
+- It's a design that your description allows, and its reliability is its exact chance of working.
+  That's defined without a formula, by going through all the equally likely outcomes of its parts
+  and counting those in which it works.
 - No design within the limits is more reliable than `best`'s, and raising a limit never makes that
   one less reliable.
 - `cheapest`'s design reaches the target, and no cheaper one within the limits does.
 - Both break ties as the table says, and return none only if there's no such design.
 - For every design within the limits, `trade_offs` has one that's at least as reliable, and costs
-  and weighs no more.
+  and weighs no more. Its designs are in order of cost and then weight, and none dominates another.
+- A description is accepted exactly when its numbers agree, each component has models with different
+  names, no component is in two places, its least cost and weight fit in an Int, and limits could
+  keep each component to a million copies. So no two members of a group ever share a component.
+- `to_fixed`, `to_chance` and a printed reliability are never above the true one, and are less than
+  one in the last place below it. Printing keeps 18 places, but for zeros at the end. A printed
+  design begins with its cost, its weight and that text.
+
+## Where the proofs stop
+- They take your word that parts fail independently. One real part that you describe under two names
+  counts as two.
+- They rely on the claims of Stet's own libraries, such as its big integers and its sort.
+- They don't say that a call returns, or how soon. The search's indexes and sums, and its bound of a
+  million copies, are checked at run time.
 
 ## What's only tested
-- That `trade_offs` is in order, and has no dominated designs left in it.
-- That the proofs' formula for a group's chance is the right one. On small random systems, all three
-  calls are compared with a model that tries every design, and every way that its parts could fail.
-  `best` also finds two known optima of the Fyffe, Hines and Lee benchmark.
-- Which descriptions are refused, `copies`, and the text of designs, reliabilities and problems.
-- That calls finish without a panic. The search's indexes and sums are checked at run time.
+- That calls finish without a panic, including those with the largest Int as `max_copies`.
+- Which `Problem` a refusal gives, its text, and the list of parts in a printed design.
+- That the claims mean what this page says. On small random systems, all three calls are compared
+  with a model that tries every design, and every way that its parts could fail. Every digit of a
+  reliability is checked on up to 12 parts with 18-place chances, and on 60 like parts. `best` also
+  finds two known optima of the Fyffe, Hines and Lee benchmark.

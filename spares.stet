@@ -25,7 +25,8 @@ pub type Problem = systems.Problem
 pub type Reliability = reliability.Reliability
 pub type Design = designs.Design
 
-// The most that a design may cost and weigh. A limit that's left out is the largest Int.
+// The most that a design may cost and weigh. A limit that's left out is the largest Int. A
+// search panics if these and `max_copies` leave it over a million copies of a component to try.
 pub data Limits { cost: Amount = Int.max_value(), weight: Amount = Int.max_value() }
 
 // Returns the designs within the limits that no other dominates, by cost and then weight. One
