@@ -73,3 +73,21 @@ test "with no limit either, the best design is too large to list" {
   expect tasks.isolated(() => spares.best(pump, Limits {}).map(summary)) fails _
   expect runtime.last_stop() is some(stop) and stop.message.contains("over a million copies")
 }
+
+// The budget for two engines would buy millions of fuses.
+test "copies of a cheap part don't hold up a target that needs a dear one" {
+  engine = System.component("engine", [Model { ..basic, cost: 2_000_000 }], 3)
+  fuse = unlimited("fuse", [Model { ..basic, chance: 0.99, cost: 1 }])
+  boat = System.all_of([engine, fuse])
+  expect spares.cheapest(boat, 0.95).map(summary) == "4000001 3 0.9801"
+
+  // Two engines work with a chance of just 0.99, so no number of fuses makes up for the third.
+  expect spares.cheapest(boat, 0.99).map(summary) == "6000002 5 0.9989001"
+}
+
+test "a target that only the weight limit rules out is given up, even if copies weigh nothing" {
+  hulls = [Model { ..basic, chance: 0.5 }, Model { ..basic, name: "steel", weight: 100 }]
+  pump = unlimited("pump", [Model { ..basic, weight: 0 }])
+  boat = System.all_of([System.component("hull", hulls, 1), pump])
+  expect spares.cheapest(boat, each(Chance(0.5), Chance(0.8)), Limits { weight: 10 }) is none
+}
