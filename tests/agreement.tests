@@ -97,3 +97,53 @@ test "with any number of copies, a target is met for the least that it can be, o
     expect not cheaper.reliability.reaches(target)
   }
 }
+
+// Gives each model a price on a scale of its own, and takes the weight off some. A model that then
+// weighs nothing costs something, so that the best answer is never an endless one. Models that
+// seldom work become useless, since the slow search below couldn't list enough of their copies.
+fn with_uneven_prices(plan: Plan, edit rng: random.Rng) -> Plan {
+  match plan {
+    :component(it) => {
+      var models = it.models
+      for edit model in models {
+        if rng.below(2) == 0 { model.weight = 0 }
+        if model.weight == 0 { model.cost += 1 }
+        model.cost *= 1000.pow(rng.below(4))
+        if model.chance < 0.5 { model.chance = 0 }
+      }
+
+      :component(plain.Component { ..it, models })
+    }
+    :group(needed, members) =>
+      :group(needed, members.map(member => with_uneven_prices(member, edit rng)))
+  }
+}
+
+fn with_max_copies(plan: Plan, max_copies: fn(plain.Component) -> Int) -> Plan {
+  match plan {
+    :component(it) => :component(plain.Component { ..it, max_copies: max_copies(it) })
+    :group(needed, members) =>
+      :group(needed, members.map(member => with_max_copies(member, max_copies)))
+  }
+}
+
+// `trade_offs` tries every copy that it's allowed, so it's given a few more than the answer has.
+test "with any number of copies, the cheapest design is found whatever the prices and weights" (
+  seed: u32,
+) {
+  var rng = random.new(seed)
+  plan = with_uneven_prices(plain.draw_plan(edit rng), edit rng)
+  unlimited = plain.system_of(with_max_copies(plan, _ => Int.max_value()))
+  limits = Limits { weight: rng.below(22) }
+  target = each(Chance(0.5), Chance(0.9), Chance(0.99), Chance(1))
+  found = spares.cheapest(unlimited, target, limits)
+
+  roomy = with_max_copies(plan, it => max(it.max_copies, found?.copies(it.name) else 0) + 2)
+  within = Limits { ..limits, cost: found?.cost else limits.cost }
+  enough = spares.trade_offs(plain.system_of(roomy), within)
+    .filter(design => design.reliability.reaches(target))
+
+  // Of the trade-offs that cost the same, the last is the most reliable.
+  expected = enough.last_where(design => design.cost == enough[0].cost)
+  expect found.map(plain.score_of) == expected.map(plain.score_of)
+}
