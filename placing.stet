@@ -40,7 +40,7 @@ fn lay_out(system: System) -> Layout {
 }
 
 // The first `min_copies` slots have to be filled, and the rest may be left empty.
-fn slots_for(component: Component) -> List<Layout> {
+internal fn slots_for(component: Component) -> List<Layout> {
   claim are_slots_for(result, component)
 
   // Going on would run out of memory, which ends the whole program and doesn't say why.

@@ -184,8 +184,7 @@ fn System.narrowed(self, slack: Load) -> System {
 
   kind: Kind = match @kind {
     :component(component) => {
-      max_copies = max(component.most_copies(slack), @needed)
-      :component(Component { ..component, max_copies })
+      :component(component.with_max_copies(max(component.most_copies(slack), @needed)))
     }
     :group(members) => :group(members.map(member => member.narrowed(slack)))
   }
@@ -204,8 +203,12 @@ fn System.narrowed(self, slack: Load) -> System {
   narrow
 }
 
+internal fn Component.with_max_copies(self, max_copies: Int) -> Component {
+  Component { ..self, max_copies }
+}
+
 // No design has more copies than this, even if the component gets all of the slack.
-fn Component.most_copies(self, slack: Load) -> Int {
+internal fn Component.most_copies(self, slack: Load) -> Int {
   claim @min_copies <= result <= @max_copies
   claim every build: Build {
     if has_copies_of(self, build)
