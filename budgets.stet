@@ -1,15 +1,18 @@
 // Finds the cheapest design for a target. A search is far quicker with a small budget, so this
 // raises the budget until a design reaches the target. Whatever is cheaper than that design was
-// within the budget too.
+// within the budget too. It's also quicker with few copies, so their caps are only raised when more
+// might help.
 
 import ./builds { Build, fits }
+import ./caps
 import ./ceilings
 import ./designs { Design }
 import ./goals
-import ./layouts { allows }
 import ./parts { Amount, Chance, Load }
-import ./placing
 import ./systems { System }
+
+// Any size gives the same answers. With this one, a modest `max_copies` isn't capped at all.
+const first_batch = 4
 
 internal fn cheapest(system: System, target: Chance, room: Load) -> Design? {
   claim is_cheapest(result, system, target, room)
@@ -17,60 +20,55 @@ internal fn cheapest(system: System, target: Chance, room: Load) -> Design? {
   affordable = try system.within(room)
   if ceilings.is_out_of_reach(affordable, target) { return none }
 
-  var budget = min(first_budget(affordable, target, room), room.cost)
+  var batch = first_batch
+  var budget = min(first_budget(affordable, target, room, edit batch), room.cost)
   loop {
     decreases room.cost - budget
 
-    found = cheapest_within(affordable, target, Load { ..room, cost: budget })
+    found = cheapest_within(affordable, target, Load { ..room, cost: budget }, edit batch)
     if found is not none or budget == room.cost { return found }
-    budget = next_budget(budget, affordable, room)
+    budget = next_budget(budget, affordable, room, batch)
   }
 }
 
-// Without weights there are far fewer undominated designs, so these searches soon find the least
-// that the target could cost. Unless the weight limit is in the way, it's the budget that we need.
-fn first_budget(system: System, target: Chance, room: Load) -> Amount {
+// Without weights there are far fewer undominated designs, so these searches soon find about the
+// least that the target could cost. Unless the weight limit is in the way, that budget is enough.
+fn first_budget(system: System, target: Chance, room: Load, edit batch: Int) -> Amount {
   var budget = system.least.cost
   loop {
-    decreases room.cost - budget
-
     trial = Load { ..room, cost: budget }
-    layout = placing.lay_out_within(system, trial) else panic("the least fits")
-    if goals.cheapest(layout.weightless(), target, trial) is some(guess) { return guess.load.cost }
-    if budget >= room.cost { return budget }
-    budget = next_budget(budget, system, room)
+    narrow = system.within(trial) else panic("the least fits")
+    capped = caps.cap(narrow, batch, room.weight - system.least.weight).weightless()
+    if goals.cheapest(capped.floor, target, trial) is some(guess) { return guess.load.cost }
+
+    if capped.may_beat(none, target, trial) {
+      batch *= 2
+    } else if budget < room.cost {
+      budget = next_budget(budget, system, room, batch)
+    } else {
+      return budget
+    }
   }
 }
 
-fn next_budget(budget: Amount, system: System, room: Load) -> Amount {
-  // Once every design is affordable, more small steps would only repeat the same search.
+fn next_budget(budget: Amount, system: System, room: Load, batch: Int) -> Amount {
+  // Once every design within the caps is affordable, more small steps would only repeat the same
+  // search.
+  dearest = caps.cap(system, batch, room.weight - system.least.weight).floor.dearest_cost()
   next = i128(budget) + max(budget - system.least.cost, 0) / 2 + 1
-  if next < room.cost and next < system.dearest_cost() { Amount(next) } else { room.cost }
+  if next < room.cost and next < dearest { Amount(next) } else { room.cost }
 }
 
-fn cheapest_within(system: System, target: Chance, room: Load) -> Design? {
+fn cheapest_within(system: System, target: Chance, room: Load, edit batch: Int) -> Design? {
   claim is_cheapest(result, system, target, room)
 
-  layout = try placing.lay_out_within(system, room)
-  found = goals.cheapest(layout, target, room)
-  prove every rival: Build {
-    every build: Build {
-      if placing.stands_in_for(build, rival)
-          and allows(layout, build)
-          and fits(rival, room)
-          and goals.reaches(rival, system.needed, target) {
-        found is some(chosen)
-          and goals.leads_on_cost(chosen.tally.build.value, rival, system.needed)
-      }
-    }
-  } by {
-    goals.a_stand_in_reaches(build, rival, system.needed, target)
-    if found is some(chosen) {
-      goals.a_lead_passes_on(chosen.tally.build.value, build, rival, system.needed)
-    }
+  narrow = try system.within(room)
+  loop {
+    capped = caps.cap(narrow, batch, room.weight - system.least.weight)
+    found = goals.cheapest(capped.floor, target, room).map(it => Design.of(it, capped.floor))
+    if not capped.may_beat(found, target, room) { return found }
+    batch *= 2
   }
-
-  Design.of(try found, layout)
 }
 
 // The rest is for the claims.

@@ -31,12 +31,16 @@ internal fn cap(system: System, batch: Int, spare_weight: Amount) -> Capped {
   match system.kind {
     :component(component) => cap_copies(component, system.needed, batch, spare_weight)
     :group(members) => {
-      inside = members.map(member => cap(member, batch, spare_weight))
-      Capped {
-        floor: layouts.group(system.needed, inside.map(member => member.floor)),
-        ceiling: layouts.group(system.needed, inside.map(member => member.ceiling)),
-        is_whole: inside.all(member => member.is_whole),
+      var floors = List<Layout>(), ceilings = List<Layout>(), is_whole = true
+      for member in members {
+        inside = cap(member, batch, spare_weight)
+        is_whole = is_whole and inside.is_whole
+        floors.push(take inside.floor)
+        ceilings.push(take inside.ceiling)
       }
+
+      floor = layouts.group(system.needed, floors)
+      Capped { floor, ceiling: layouts.group(system.needed, ceilings), is_whole }
     }
   }
 }
@@ -46,8 +50,15 @@ fn cap_copies(component: Component, needed: Int, batch: Int, spare_weight: Amoun
 
   // A tie in cost goes to the most reliable, so the copies that cost nothing are always wanted.
   wanted = max(needed, component.most_copies(Load { cost: 0, weight: spare_weight }))
-  most = wanted + component.models.sum(model => quota(model, needed, batch))
-  copies = Int(min(most, component.max_copies))
+  spares = component.models.sum(model => quota(model, needed, batch))
+
+  // A cap takes a second search, so it has to save at least half of the spares.
+  copies = if 2 * spares < component.max_copies - wanted {
+    wanted + Int(spares)
+  } else {
+    component.max_copies
+  }
+
   floor = layouts.group(needed, placing.slots_for(component.with_max_copies(copies)))
   if copies == component.max_copies { return Capped { floor, ceiling: floor, is_whole: true } }
 

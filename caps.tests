@@ -11,9 +11,9 @@ fn answer(system: System, target: Chance, room: Load = parts.largest_load) -> (I
   (found.map(design => Int(design.cost)), capped.may_beat(found, target, room))
 }
 
-test "a component is only capped if it may have more than a batch of spares" {
-  expect cap(System.component("fuse", [fuse], 3), 2, 99).is_whole
-  expect not cap(System.component("fuse", [fuse], 4), 2, 99).is_whole
+test "a component is only capped if it may have more than two batches of spares" {
+  expect cap(System.component("fuse", [fuse], 5), 2, 99).is_whole
+  expect not cap(System.component("fuse", [fuse], 6), 2, 99).is_whole
 }
 
 test "copies that cost nothing are never left out" {

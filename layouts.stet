@@ -2,7 +2,7 @@
 
 import big { Nat }
 import ./builds { Build }
-import ./parts { Fitting, Load }
+import ./parts { Amount, Fitting, Load }
 
 // A slot, or a group of layouts. It stands for all of the designs that it allows.
 internal type Layout {
@@ -67,6 +67,16 @@ internal fn Layout.weightless(self) -> Layout {
   }
 
   Layout { shape, needed: @needed, least: Load { ..@least, weight: 0 }, outcomes: @outcomes }
+}
+
+// Returns the most that any of its designs costs, or the largest Int if that's less.
+internal fn Layout.dearest_cost(self) -> Amount {
+  total: i128 = match @shape {
+    :slot(fittings) => fittings.map(it => it.load.cost).max() else panic("a slot has a fitting")
+    :group(members) => members.sum(member => i128(member.dearest_cost()))
+  }
+
+  Amount(min(total, Int.max_value()))
 }
 
 // The rest is for the claims.

@@ -251,19 +251,6 @@ internal fn Component.most_copies(self, slack: Load) -> Int {
   max(Int(most), @min_copies)
 }
 
-// Returns the most that any of its designs costs, or the largest Int if that's less.
-internal fn System.dearest_cost(self) -> Amount {
-  total: i128 = match @kind {
-    :component(component) => {
-      dearest = component.models.map(model => model.cost).max() else panic("it has a model")
-      i128(component.max_copies) * dearest
-    }
-    :group(members) => members.sum(member => i128(member.dearest_cost()))
-  }
-
-  Amount(min(total, Int.max_value()))
-}
-
 fn least_of(models: [Model]) -> Load {
   require models.size > 0
 
