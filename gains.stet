@@ -9,6 +9,11 @@ internal spec fn gain(a: Build, b: Build, count: Int) -> Int {
   ways_of(a, count) * outcomes_of(b) - ways_of(b, count) * outcomes_of(a)
 }
 
+// The same, for builds that need different numbers of members.
+internal spec fn gain_across(a: Build, a_needs: Int, b: Build, b_needs: Int) -> Int {
+  ways_of(a, a_needs) * outcomes_of(b) - ways_of(b, b_needs) * outcomes_of(a)
+}
+
 // Whether `a` is at least as reliable, however many members are needed.
 internal spec fn is_no_weaker(a: Build, b: Build) -> Bool {
   every count: Int { gain(a, b, count) >= 0 }
@@ -47,16 +52,16 @@ internal proof fn empty_slots_change_nothing(build: Build, other: Build) {
 internal proof fn joining_keeps_gains(a: Build, b: Build, count: Int) {
   require a is :joined(a_start, a_last)
     and b is :joined(b_start, b_last)
-    and a_last.needed == b_last.needed
     and is_no_weaker(a_start.value, b_start.value)
-    and gain(a_last.build.value, b_last.build.value, a_last.needed) >= 0
+    and gain_across(a_last.build.value, a_last.needed, b_last.build.value, b_last.needed) >= 0
   require Int.min_value() <= count <= Int.max_value()
 
   claim gain(a, b, count) >= 0
   claim if count > 0 and a is :joined(a_start, a_last) and b is :joined(b_start, b_last) {
     works = ways_of(a_last.build.value, a_last.needed)
     is_sure = works == outcomes_of(a_last.build.value)
-    last_ties = gain(a_last.build.value, b_last.build.value, a_last.needed) == 0
+    last_ties =
+      gain_across(a_last.build.value, a_last.needed, b_last.build.value, b_last.needed) == 0
     (gain(a, b, count) == 0)
       == ((gain(a_start.value, b_start.value, count - 1) == 0 or works == 0)
         and (gain(a_start.value, b_start.value, count) == 0 or (is_sure and last_ties))
@@ -66,14 +71,14 @@ internal proof fn joining_keeps_gains(a: Build, b: Build, count: Int) {
   if count > 0 and a is :joined(a_start, a_last) and b is :joined(b_start, b_last) {
     builds.needing_more_is_harder(a_start.value, count)
     mine = mix_of(a_start.value, a_last.build.value, a_last.needed, count)
-    theirs = mix_of(b_start.value, b_last.build.value, a_last.needed, count)
+    theirs = mix_of(b_start.value, b_last.build.value, b_last.needed, count)
     prove ways_of(a, count) == mine.ways() and outcomes_of(a) == mine.all * mine.last_all
     mixes_compare(
       mine,
       theirs,
       gain(a_start.value, b_start.value, count - 1),
       gain(a_start.value, b_start.value, count),
-      gain(a_last.build.value, b_last.build.value, a_last.needed),
+      gain_across(a_last.build.value, a_last.needed, b_last.build.value, b_last.needed),
       gain(a, b, count),
     )
   }

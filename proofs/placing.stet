@@ -94,7 +94,7 @@ proof fn spare_slots_stay_empty(slots: [Layout], component: Component, count: In
   }
 }
 
-spec fn joined(start: Build, last: Build, needed: Int) -> Build {
+internal spec fn joined(start: Build, last: Build, needed: Int) -> Build {
   Build.joined(Frozen.of(start), builds.Member { build: Frozen.of(last), needed })
 }
 
