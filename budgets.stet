@@ -65,8 +65,13 @@ fn cheapest_within(system: System, target: Chance, room: Load, edit batch: Int) 
   narrow = try system.within(room)
   loop {
     capped = caps.cap(narrow, batch, room.weight - system.least.weight)
-    found = goals.cheapest(capped.floor, target, room).map(it => Design.of(it, capped.floor))
-    if not capped.may_beat(found, target, room) { return found }
+    chosen = goals.cheapest(capped.floor, target, room)
+    found: Design? = if chosen is some(it) { Design.of(it, capped.floor) } else { none }
+    if not capped.may_beat(found, target, room) {
+      proof caps.the_floor_settles(capped, narrow, found, target, room)
+      return found
+    }
+
     batch *= 2
   }
 }

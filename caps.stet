@@ -6,13 +6,20 @@
 // to leave enough copies. That batch does no more for it than one part that never fails, and costs
 // and weighs as much. So if such perfect parts don't give a better answer, more copies won't.
 
+part proofs/caps
+
+import ./batches { never_fails, takes_no_more }
+import ./builds { Build, cost_of, fits, outcomes_of, ways_of, weight_of }
+import ./candidates { Candidate }
 import ./designs { Design }
-import ./layouts { Layout }
-import ./parts { Amount, Chance, Fitting, Load, Model }
+import ./gains { gain, gain_across }
+import ./goals
+import ./layouts { Layout, allows, allows_first }
+import ./parts { Amount, Chance, Fitting, Load, Model, certain }
 import ./placing
 import ./reliability { Reliability }
 import ./search
-import ./systems { Component, System }
+import ./systems { Component, System, permits, permits_first }
 
 internal data Capped {
   // The designs that are within the caps.
@@ -28,11 +35,18 @@ internal data Capped {
 internal fn cap(system: System, batch: Int, spare_weight: Amount) -> Capped {
   require batch >= 1
 
+  claim result.is_for(system)
+
   match system.kind {
-    :component(component) => cap_copies(component, system.needed, batch, spare_weight)
+    :component(component) => cap_copies(system, component, batch, spare_weight)
     :group(members) => {
       var floors = List<Layout>(), ceilings = List<Layout>(), is_whole = true
-      for member in members {
+      for at, member in members {
+        invariant floors.size == at and ceilings.size == at
+        invariant every done in 0..at {
+          are_caps(floors[done], ceilings[done], is_whole, members[done])
+        }
+
         inside = cap(member, batch, spare_weight)
         is_whole = is_whole and inside.is_whole
         floors.push(take inside.floor)
@@ -40,34 +54,44 @@ internal fn cap(system: System, batch: Int, spare_weight: Amount) -> Capped {
       }
 
       floor = layouts.group(system.needed, floors)
-      Capped { floor, ceiling: layouts.group(system.needed, ceilings), is_whole }
+      ceiling = layouts.group(system.needed, ceilings)
+      proof members_cap_their_group(floor, ceiling, is_whole, system)
+      Capped { floor, ceiling, is_whole }
     }
   }
 }
 
-fn cap_copies(component: Component, needed: Int, batch: Int, spare_weight: Amount) -> Capped {
-  require 1 <= needed <= component.max_copies, batch >= 1
+fn cap_copies(system: System, component: Component, batch: Int, spare_weight: Amount) -> Capped {
+  require batch >= 1
+  proved require system.kind is :component(only) and only == component
+
+  claim result.is_for(system)
 
   // A tie in cost goes to the most reliable, so the copies that cost nothing are always wanted.
-  wanted = max(needed, component.most_copies(Load { cost: 0, weight: spare_weight }))
-  spares = component.models.sum(model => quota(model, needed, batch))
+  wanted = max(system.needed, component.most_copies(Load { cost: 0, weight: spare_weight }))
+  spares = component.models.sum(model => quota(model, system.needed, batch))
 
   // A cap takes a second search, so it has to save at least half of the spares.
-  copies = if 2 * spares < component.max_copies - wanted {
-    wanted + Int(spares)
-  } else {
-    component.max_copies
+  if 2 * spares >= component.max_copies - wanted {
+    whole = placing.lay_out(system)
+    proof a_whole_layout_is_its_own_ceiling(whole, system)
+    return Capped { floor: whole, ceiling: whole, is_whole: true }
   }
 
-  floor = layouts.group(needed, placing.slots_for(component.with_max_copies(copies)))
-  if copies == component.max_copies { return Capped { floor, ceiling: floor, is_whole: true } }
+  proof sum_same(
+    component.models,
+    model => quota(model, system.needed, batch),
+    model => batches.quota_of(model, system.needed, batch),
+  )
 
-  // A batch of a model that never works is no use, however large it is.
-  perfect = component.models
-    .filter(model => model.chance > 0)
-    .map(model => Fitting.of(component.name, perfect_for(model, batch), 1))
-  backup = layouts.slot([Fitting.empty(1)] + perfect, 1)
-  Capped { floor, ceiling: layouts.group(1, [floor, backup]), is_whole: false }
+  most = wanted + Int(spares)
+  few = system.with_max_copies(most)
+  floor = placing.lay_out(few)
+  backup = backup_for(component, batch)
+  spec slot = backup
+  ceiling = layouts.group(1, [floor, backup])
+  proof backups_make_a_ceiling(floor, ceiling, slot, few, system, component, batch, most)
+  Capped { floor, ceiling, is_whole: false }
 }
 
 // With more copies of a model than this, a batch can go. A component that never failed still won't.
@@ -75,35 +99,114 @@ fn quota(model: Model, needed: Int, batch: Int) -> i128 {
   if model.chance == 1 { i128(batch) + needed } else { batch }
 }
 
-// A part that never fails, and costs and weighs as much as a batch, or the largest Int if that's
-// less.
-fn perfect_for(model: Model, batch: Int) -> Model {
-  cost = min(i128(model.cost) * batch, Int.max_value())
-  weight = min(i128(model.weight) * batch, Int.max_value())
-  Model { ..model, chance: 1, cost: Amount(cost), weight: Amount(weight) }
+// A slot that's empty, or has a perfect part in place of a batch of one of the models.
+fn backup_for(component: Component, batch: Int) -> Layout {
+  require batch >= 1
+
+  claim is_backup(result, component.models, batch)
+
+  var fittings: List<Fitting> = [Fitting.empty(1)]
+  for at, model in component.models {
+    invariant fittings.size > 0 and fittings[0].part is none
+    invariant every fitting in fittings { fitting.outcomes == 1 }
+    invariant every done in component.models[..at] { replaces_a_batch(fittings, done, batch) }
+
+    // A batch of a model that never works is no use, however large it is.
+    if model.chance == 0 { continue }
+
+    cost = min(i128(model.cost) * batch, Int.max_value())
+    weight = min(i128(model.weight) * batch, Int.max_value())
+    perfect = Model { ..model, chance: 1, cost: Amount(cost), weight: Amount(weight) }
+    fittings.push(Fitting.of(component.name, perfect, 1))
+  }
+
+  layouts.slot(fittings, 1)
 }
 
 // Whether a design that's over a cap might reach the target and be a better answer than `found`,
 // which is the floor's.
 internal fn Capped.may_beat(self, found: Design?, target: Chance, room: Load) -> Bool {
+  claim every high: Build {
+    if not result and not @is_whole and allows(@ceiling, high) and fits(high, room) {
+      is_no_threat(high, @ceiling.needed, found, target)
+    }
+  }
+
   if @is_whole { return false }
 
-  budget = found?.cost else room.cost
-  for candidate in search.front(@ceiling, Load { ..room, cost: budget }) {
+  budget = min(found?.cost else room.cost, room.cost)
+  front = search.front(@ceiling, Load { ..room, cost: budget })
+  proof goals.ways_decide(@ceiling)
+  for at, candidate in front {
+    invariant every seen in front[..at] {
+      is_no_threat(seen.tally.build.value, @ceiling.needed, found, target)
+    }
+
     // Real copies only ever approach a perfect part, so meeting the target isn't enough.
     reliability = candidate.tally.reliability(@ceiling)
     if reliability.compare(Reliability.of(target)) <= 0 { continue }
 
     design = found else return true
-    gain = reliability.compare(design.reliability)
-    if (candidate.load.cost, -gain, candidate.load.weight) < (design.cost, 0, design.weight) {
+    rise = reliability.compare(design.reliability)
+    if (candidate.load.cost, -rise, candidate.load.weight) < (design.cost, 0, design.weight) {
       return true
     }
   }
 
+  proof a_harmless_front(front, @ceiling, Load { ..room, cost: budget }, found, target)
   false
 }
 
 internal fn Capped.weightless(self) -> Capped {
   Capped { ..self, floor: @floor.weightless(), ceiling: @ceiling.weightless() }
+}
+
+// The rest is for the claims.
+
+internal spec fn Capped.is_for(self, system: System) -> Bool {
+  are_caps(@floor, @ceiling, @is_whole, system)
+}
+
+// The floor has none but the system's designs, and each design of the system has a bracket.
+spec fn are_caps(floor: Layout, ceiling: Layout, is_whole: Bool, system: System) -> Bool {
+  floor.needed == system.needed
+    and (if is_whole { placing.is_layout_of(floor, system) })
+    and (every build: Build {
+      if allows(floor, build) { permits(system, build) }
+    })
+    and every rival: Build {
+      if permits(system, rival) { has_bracket(rival, floor, ceiling) }
+    }
+}
+
+spec fn has_bracket(rival: Build, floor: Layout, ceiling: Layout) -> Bool {
+  any low: Build {
+    any high: Build {
+      allows(floor, low)
+        and allows(ceiling, high)
+        and is_bracketed(rival, low, floor.needed, high, ceiling.needed)
+    }
+  }
+}
+
+// Neither costs or weighs more than the rival. `high` is as reliable as the other two, and only
+// ties with the rival if it also ties with `low`.
+spec fn is_bracketed(rival: Build, low: Build, needed: Int, high: Build, high_needs: Int) -> Bool {
+  over_rival = gain_across(high, high_needs, rival, needed)
+  over_low = gain_across(high, high_needs, low, needed)
+  takes_no_more(low, rival)
+    and takes_no_more(high, rival)
+    and over_rival >= 0
+    and over_low >= 0
+    and if over_rival == 0 { over_low == 0 }
+}
+
+// The build doesn't exceed the target, or is no better an answer than `found`.
+spec fn is_no_threat(build: Build, needed: Int, found: Design?, target: Chance) -> Bool {
+  if ways_of(build, needed) * certain <= target.units * outcomes_of(build) { return true }
+  design = found else return false
+  rise = ways_of(build, needed) * design.reliability.outcomes.value()
+    - design.reliability.ways.value() * outcomes_of(build)
+  if cost_of(build) != design.cost { return cost_of(build) > design.cost }
+  if rise != 0 { rise < 0 } else { weight_of(build) >= design.weight }
 }

@@ -26,7 +26,7 @@ internal fn lay_out_within(system: System, room: Load) -> Layout? {
   lay_out(try system.within(room))
 }
 
-fn lay_out(system: System) -> Layout {
+internal fn lay_out(system: System) -> Layout {
   claim is_layout_of(result, system)
 
   inside = match system.kind {
@@ -40,7 +40,7 @@ fn lay_out(system: System) -> Layout {
 }
 
 // The first `min_copies` slots have to be filled, and the rest may be left empty.
-internal fn slots_for(component: Component) -> List<Layout> {
+fn slots_for(component: Component) -> List<Layout> {
   claim are_slots_for(result, component)
 
   // Going on would run out of memory, which ends the whole program and doesn't say why.

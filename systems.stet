@@ -184,7 +184,8 @@ fn System.narrowed(self, slack: Load) -> System {
 
   kind: Kind = match @kind {
     :component(component) => {
-      :component(component.with_max_copies(max(component.most_copies(slack), @needed)))
+      max_copies = max(component.most_copies(slack), @needed)
+      :component(Component { ..component, max_copies })
     }
     :group(members) => :group(members.map(member => member.narrowed(slack)))
   }
@@ -203,8 +204,18 @@ fn System.narrowed(self, slack: Load) -> System {
   narrow
 }
 
-internal fn Component.with_max_copies(self, max_copies: Int) -> Component {
-  Component { ..self, max_copies }
+// Returns a component's system with no more than this many copies.
+internal fn System.with_max_copies(self, max_copies: Int) -> System {
+  proved require @kind is :component(all)
+    and max(@needed, all.min_copies) <= max_copies <= all.max_copies
+
+  claim result.needed == @needed
+  claim every build: Build {
+    permits(result, build) == (permits(self, build) and copies_in(build) <= max_copies)
+  }
+
+  :component(component) = @kind else panic("it's a component")
+  System { ..self, kind: :component(Component { ..component, max_copies }) }
 }
 
 // No design has more copies than this, even if the component gets all of the slack.

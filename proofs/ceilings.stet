@@ -162,6 +162,11 @@ proof fn members_bracket_their_group(
       high.value,
     )
     prove is_bracketed(last.build.value, low_last.build.value, high_last.build.value, last.needed)
+    prove gains.gain_across(high_last.build.value, high_last.needed, last.build.value, last.needed)
+      == gain(high_last.build.value, last.build.value, last.needed)
+    prove gains.gain_across(
+      high_last.build.value, high_last.needed, low_last.build.value, low_last.needed,
+    ) == gain(high_last.build.value, low_last.build.value, last.needed)
     prove every needed: Int { is_bracketed(rival, floor, ceiling, needed) } by {
       gains.joining_keeps_gains(ceiling, rival, needed)
       gains.joining_keeps_gains(ceiling, floor, needed)

@@ -142,7 +142,7 @@ proof fn members_correspond(inside: [Layout], members: [System], count: Int, bui
   }
 }
 
-proof fn laid_out(layout: Layout, system: System) {
+internal proof fn laid_out(layout: Layout, system: System) {
   require layout.needed == system.needed
   require layout.shape is :group(inside) and match system.kind {
     :component(component) => are_slots_for(inside, component)
