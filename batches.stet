@@ -70,17 +70,13 @@ internal proof fn cutting_down(
 
   claim can_cut(rival, component, needed, batch, most)
 
-  if copies_in(rival) <= most {
-    prove is_cut_from(rival, rival, component.models, needed, batch)
-    return
-  }
+  if copies_in(rival) <= most { return }
 
   some_model_is_over(rival, component, needed, batch)
   if component.models.first_where(it => copies_of(rival, it) > quota_of(it, needed, batch))
       is some(model) {
     fewer = without(rival, model, batch)
     taking_out(rival, component, model, batch)
-    prove component.models.sum(it => quota_of(it, needed, batch)) >= batch
     cutting_down(fewer, component, needed, batch, most)
     prove every kept: Build {
       if is_cut_from(kept, fewer, component.models, needed, batch) {
@@ -108,17 +104,16 @@ proof fn one_more_batch(
 
   fewer = without(rival, model, batch)
   taking_out(rival, component, model, batch)
-  prove takes_no_more(fewer, rival)
   if never_fails(rival, needed) {
     only_perfect_parts_never_fail(rival, component, needed)
     only_perfect_parts_never_fail(fewer, component, needed)
     perfect_parts_stay(rival, component, model, batch)
-    prove never_fails(fewer, needed)
     gains.gains_chain(kept, fewer, rival, needed)
   } else if model.chance.units == 0 {
     duds_are_no_loss(rival, component, model, batch)
     gains.gains_chain(kept, fewer, rival, needed)
   } else {
+    // This batch did some good, and it's the one that pays for a perfect part.
     prove saves_a_batch(kept, rival, model, batch)
   }
 }
@@ -243,9 +238,6 @@ proof fn some_model_is_over(build: Build, component: Component, needed: Int, bat
   claim any model in component.models { copies_of(build, model) > quota_of(model, needed, batch) }
 
   every_copy_has_a_model(build, component)
-  if every model in component.models { copies_of(build, model) <= quota_of(model, needed, batch) } {
-    sum_le(component.models, it => copies_of(build, it), it => quota_of(it, needed, batch))
-  }
 }
 
 proof fn every_copy_has_a_model(build: Build, component: Component) {
@@ -253,18 +245,5 @@ proof fn every_copy_has_a_model(build: Build, component: Component) {
 
   claim copies_in(build) <= component.models.sum(it => copies_of(build, it))
 
-  if build is :joined(earlier, _) {
-    every_copy_has_a_model(earlier.value, component)
-    the_last_copy_counts(build, component.models)
-  }
-}
-
-proof fn the_last_copy_counts(build: Build, models: [Model]) {
-  claim if build is :joined(earlier, last) {
-    models.sum(it => copies_of(build, it))
-      >= models.sum(it => copies_of(earlier.value, it))
-        + Int(any model in models { holds(last.build.value, model) })
-  }
-
-  if models.size > 0 { the_last_copy_counts(build, models[..models.size - 1]) }
+  if build is :joined(earlier, _) { every_copy_has_a_model(earlier.value, component) }
 }

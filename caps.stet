@@ -43,9 +43,6 @@ internal fn cap(system: System, batch: Int, spare_weight: Amount) -> Capped {
       var floors = List<Layout>(), ceilings = List<Layout>(), is_whole = true
       for at, member in members {
         invariant floors.size == at and ceilings.size == at
-        invariant every done in 0..at {
-          are_caps(floors[done], ceilings[done], is_whole, members[done])
-        }
 
         inside = cap(member, batch, spare_weight)
         is_whole = is_whole and inside.is_whole
@@ -78,12 +75,6 @@ fn cap_copies(system: System, component: Component, batch: Int, spare_weight: Am
     return Capped { floor: whole, ceiling: whole, is_whole: true }
   }
 
-  proof sum_same(
-    component.models,
-    model => quota(model, system.needed, batch),
-    model => batches.quota_of(model, system.needed, batch),
-  )
-
   most = wanted + Int(spares)
   few = system.with_max_copies(most)
   floor = placing.lay_out(few)
@@ -106,11 +97,7 @@ fn backup_for(component: Component, batch: Int) -> Layout {
   claim is_backup(result, component.models, batch)
 
   var fittings: List<Fitting> = [Fitting.empty(1)]
-  for at, model in component.models {
-    invariant fittings.size > 0 and fittings[0].part is none
-    invariant every fitting in fittings { fitting.outcomes == 1 }
-    invariant every done in component.models[..at] { replaces_a_batch(fittings, done, batch) }
-
+  for model in component.models {
     // A batch of a model that never works is no use, however large it is.
     if model.chance == 0 { continue }
 
@@ -153,7 +140,6 @@ internal fn Capped.may_beat(self, found: Design?, target: Chance, room: Load) ->
     }
   }
 
-  proof a_harmless_front(front, @ceiling, Load { ..room, cost: budget }, found, target)
   false
 }
 

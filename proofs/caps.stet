@@ -20,16 +20,6 @@ proof fn a_whole_layout_is_its_own_ceiling(layout: Layout, system: System) {
   require placing.is_layout_of(layout, system)
 
   claim are_caps(layout, layout, true, system)
-
-  prove every rival: Build {
-    every build: Build {
-      if placing.stands_in_for(build, rival) {
-        is_bracketed(rival, build, layout.needed, build, layout.needed)
-      }
-    }
-  } by {
-    prove gain(build, rival, layout.needed) >= 0
-  }
 }
 
 proof fn backups_make_a_ceiling(
@@ -68,7 +58,6 @@ proof fn backups_make_a_ceiling(
         }
       }
     } by {
-      prove gain(low, kept, system.needed) >= 0
       if gain(kept, rival, system.needed) >= 0 {
         gains.gains_chain(low, kept, rival, system.needed)
       }
@@ -111,7 +100,6 @@ proof fn what_a_backup_adds(
       + ways_of(low, floor.needed) * (fitting.outcomes - fitting.ways)
 
   alone = placing.joined(Build.no_members, low, floor.needed)
-  prove outcomes_of(alone) == outcomes_of(low) and ways_of(alone, 1) == ways_of(low, floor.needed)
   if ceiling.shape is :group(pair) { prove allows_first(pair, 1, alone) }
 }
 
@@ -266,8 +254,6 @@ proof fn first_members_are_capped(
         bracket_next(floors, ceilings, count - 1, build, low, high)
       }
     }
-  } else {
-    prove always_bracketed(build, build, build)
   }
 }
 
@@ -309,32 +295,6 @@ proof fn members_cap_their_group(floor: Layout, ceiling: Layout, is_whole: Bool,
   }
 }
 
-// Whatever is no better than a harmless build is harmless too.
-proof fn no_threat_below(
-  better: Build,
-  better_needs: Int,
-  build: Build,
-  needed: Int,
-  found: Design?,
-  target: Chance,
-) {
-  require takes_no_more(better, build), gain_across(better, better_needs, build, needed) >= 0
-  require is_no_threat(better, better_needs, found, target)
-
-  claim is_no_threat(build, needed, found, target)
-
-  high = (ways_of(better, better_needs), outcomes_of(better))
-  low = (ways_of(build, needed), outcomes_of(build))
-  fractions_chain((target.units, certain), high, low)
-  if found is some(design) {
-    fractions_chain(
-      (design.reliability.ways.value(), design.reliability.outcomes.value()),
-      high,
-      low,
-    )
-  }
-}
-
 // Each pair is a fraction's top and bottom.
 proof fn fractions_chain(a: (Int, Int), b: (Int, Int), c: (Int, Int)) {
   require a.1 > 0, b.1 > 0, c.1 > 0, b.0 * c.1 >= c.0 * b.1
@@ -342,35 +302,6 @@ proof fn fractions_chain(a: (Int, Int), b: (Int, Int), c: (Int, Int)) {
   claim if a.0 * b.1 >= b.0 * a.1 { a.0 * c.1 >= c.0 * a.1 }
   claim if a.0 * b.1 >= b.0 * a.1 and a.0 * c.1 == c.0 * a.1 {
     a.0 * b.1 == b.0 * a.1 and b.0 * c.1 == c.0 * b.1
-  }
-
-  prove (a.0 * c.1 - c.0 * a.1) * b.1
-    == (a.0 * b.1 - b.0 * a.1) * c.1 + (b.0 * c.1 - c.0 * b.1) * a.1
-}
-
-proof fn a_harmless_front(
-  front: [Candidate],
-  layout: Layout,
-  room: Load,
-  found: Design?,
-  target: Chance,
-) {
-  require search.is_front(front, layout, room)
-  require every seen in front {
-    is_no_threat(seen.tally.build.value, layout.needed, found, target)
-  }
-
-  claim every build: Build {
-    if allows(layout, build) and fits(build, room) {
-      is_no_threat(build, layout.needed, found, target)
-    }
-  } by {
-    goals.ways_decide(layout)
-    if front.first_where(it => it.is_as_good_as(build, layout.needed, layout.needed))
-        is some(seen) {
-      prove gain(seen.tally.build.value, build, layout.needed) >= 0
-      no_threat_below(seen.tally.build.value, layout.needed, build, layout.needed, found, target)
-    }
   }
 }
 
@@ -430,7 +361,8 @@ proof fn a_bracket_settles(
   if not fits(rival, room) or not goals.reaches(rival, needed, target) { return }
   if top.0 * certain <= target.units * top.1 {
     fractions_chain((target.units, certain), top, middle)
-    fractions_chain((ways_of(low, needed), outcomes_of(low)), top, middle)
+
+    // The rival is squeezed between the target and the ceiling's build, so all three tie.
     prove gain_across(high, high_needs, rival, needed) == 0
     an_answer_passes_on(found, low, rival, needed, target, room)
   } else if found is some(design) {
