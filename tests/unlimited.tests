@@ -91,3 +91,10 @@ test "a target that only the weight limit rules out is given up, even if copies 
   boat = System.all_of([System.component("hull", hulls, 1), pump])
   expect spares.cheapest(boat, each(Chance(0.5), Chance(0.8)), Limits { weight: 10 }) is none
 }
+
+test "with no weight limit, the cheapest design has too many copies that cost nothing" {
+  pump = unlimited("pump", [basic, Model { ..basic, name: "in stock", cost: 0 }])
+  sim.allow_panics(1)
+  expect tasks.isolated(() => spares.cheapest(pump, 0.99).map(summary)) fails _
+  expect runtime.last_stop() is some(stop) and stop.message.contains("over a million copies")
+}
