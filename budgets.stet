@@ -53,8 +53,9 @@ fn first_budget(system: System, target: Chance, room: Load, edit batch: Int) -> 
 
 fn next_budget(budget: Amount, system: System, room: Load, batch: Int) -> Amount {
   // Once every design within the caps is affordable, more small steps would only repeat the same
-  // search.
-  dearest = caps.cap(system, batch, room.weight - system.least.weight).floor.dearest_cost()
+  // search. But a cap only applies once the budget buys two batches, so this leaves a margin for
+  // the last step to have tried the caps.
+  dearest = caps.cap(system, 4 * batch, room.weight - system.least.weight).floor.dearest_cost()
   next = i128(budget) + max(budget - system.least.cost, 0) / 2 + 1
   if next < room.cost and next < dearest { Amount(next) } else { room.cost }
 }
