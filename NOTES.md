@@ -15,6 +15,14 @@
   limit, the best design has billions of billions of parts. We take that as the caller's mistake, so
   a search panics if it would need room for over a million copies of one component. The three calls
   could fail with a `Problem` instead, but then every caller would have to handle one.
+- **Should `best` buy copies that hardly help?** We say yes, since the spec asks for the most
+  reliable design. So with any number of $1 fuses and $3,000 to spare, it buys 3,000 and takes 10 s,
+  and with $10,000 it would take minutes. It could stop once a component is certain to 18 places,
+  but its answer would then only be nearly the best.
+- **With no weight limit, may a lighter but less reliable design be dropped?** The spec says that a
+  design is only discarded for one that weighs no more, so we keep it. Dropping it would change no
+  cost, weight or reliability that `best` or `cheapest` returns, unless weights overflow. It should
+  make the slowest benchmark about a hundred times faster, as leaving the weights out does.
 
 ## Rules that must always hold
 1. A design's cost and weight are the exact sums of its parts', and never exceed my limits.
@@ -28,7 +36,9 @@
 8. The trade-offs are in order of cost and then weight, and none of them dominates another.
 9. A description that makes sense is accepted, and one with a component in two places never is.
 10. A reliability is never overstated when it's written.
-11. If my limits hold a component's copies down, no `max_copies` is too large.
+11. If my limits hold a component's copies down, a larger `max_copies` costs me no time.
+12. If my target needs only a few copies, or is out of reach, I'm told so however many copies I
+    allowed and whatever the other parts cost.
 
 ## Other rules
 - A limit that's left out is the largest Int, so a design whose total would overflow doesn't fit. A

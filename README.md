@@ -55,13 +55,13 @@ A member is a component or another group. A component gets at least `needed` cop
 `Problem` if the description makes no sense, as when a group needs more members than it has, or one
 component is in two places.
 
-For as many copies as the budget allows, pass `Int.max_value()` as `max_copies`. The search then
-works out from the limits how many to try, and panics if that's over a million for one component. So
-something has to hold the copies down:
-- `best` and `trade_offs` need a limit that does.
-- `cheapest` needs no limit, unless a model costs nothing. But give it a cost limit if you give it a
-  weight limit and such a component has a model that weighs nothing. Otherwise it may never give up
-  on a target that only the weight limit rules out.
+For as many copies as the budget allows, pass `Int.max_value()` as `max_copies`. Something else then
+has to hold the copies down, since a search panics if it needs over a million of one component, and
+is already slow with a few thousand.
+- `best` and `trade_offs` try every copy that the limits allow, because each one adds a little
+  reliability. So give a real `max_copies` to a part that your budget could buy thousands of.
+- `cheapest` starts with a few copies, and only tries more if they might help. It only needs a
+  limit if a model costs nothing, and then it needs one on weight.
 
 ## Asking for a design
 | Call | What it returns | Ties go to |
@@ -79,8 +79,10 @@ is an exact fraction, with `reaches(target)`, `compare(other)`, `to_fixed(places
 
 ## Speed
 Time and memory depend on how many undominated designs fit in the limits, which can grow
-exponentially. Tight limits, coarse units and a modest `max_copies` all help. These times are from
-bench/main.stet, where each component has three models, and costs and weights seldom tie.
+exponentially. Tight limits, coarse units and a modest `max_copies` all help. If weight doesn't
+matter to you, leave it out of the models, since lighter designs are kept even with no weight limit.
+The last row below then takes under a second. These times are from bench/main.stet, where each
+component has three models, and costs and weights seldom tie.
 
 | System | Question | Time |
 |-|-|-|
@@ -88,6 +90,9 @@ bench/main.stet, where each component has three models, and costs and weights se
 | 2 of 3 lines, each of 15 components | best, with room for 5 spares | 0.5 s |
 | 50 components in series | cheapest for 80% | 3 s |
 | 50 components in series | cheapest for 99%, which nearly doubles the cost | 1 minute, 500 MB |
+
+Time also grows with the cube of the number of copies that are tried. For one component with one
+model, `best` takes 0.5 s if the limits allow 1,000 copies, and 10 s if they allow 3,000.
 
 ## What's proved
 These hold for every system, and every call that returns.
@@ -117,7 +122,8 @@ These hold for every system, and every call that returns.
   million copies, are checked at run time.
 
 ## What's only tested
-- That calls finish without a panic, including those with the largest Int as `max_copies`.
+- That calls finish without a panic, including those with the largest Int as `max_copies`, and that
+  `cheapest` gives up on a target that's out of reach.
 - Which `Problem` a refusal gives, its text, and the list of parts in a printed design.
 - That the claims mean what this page says. On small random systems, all three calls are compared
   with a model that tries every design, and every way that its parts could fail. Every digit of a
