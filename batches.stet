@@ -5,6 +5,7 @@ import ./builds { Build, cost_of, outcomes_of, ways_of, weight_of }
 import ./gains { gain }
 import ./parts { Model, certain }
 import ./placing { joined }
+import ./batch_sizes { Sizes }
 import ./systems { Component, copies_in, has_copies_of }
 
 internal spec fn takes_no_more(a: Build, b: Build) -> Bool {
@@ -26,27 +27,28 @@ internal spec fn saves_a_batch(kept: Build, rival: Build, model: Model, batch: I
 internal spec fn is_cut_from(
   kept: Build,
   rival: Build,
-  models: [Model],
+  component: Component,
   needed: Int,
-  batch: Int,
+  sizes: Sizes,
 ) -> Bool {
   takes_no_more(kept, rival)
     and (gain(kept, rival, needed) >= 0
-      or (not never_fails(rival, needed)
-        and any model in models { saves_a_batch(kept, rival, model, batch) }))
+      or (not never_fails(rival, needed) and any model in component.models {
+        saves_a_batch(kept, rival, model, sizes.batch(component.name, model))
+      }))
 }
 
 internal spec fn can_cut(
   rival: Build,
   component: Component,
   needed: Int,
-  batch: Int,
+  sizes: Sizes,
   most: Int,
 ) -> Bool {
   any kept: Build {
     has_copies_of(component, kept)
       and component.min_copies <= copies_in(kept) <= most
-      and is_cut_from(kept, rival, component.models, needed, batch)
+      and is_cut_from(kept, rival, component, needed, sizes)
   }
 }
 
@@ -59,31 +61,35 @@ internal proof fn cutting_down(
   rival: Build,
   component: Component,
   needed: Int,
-  batch: Int,
+  sizes: Sizes,
   most: Int,
 ) {
   require has_copies_of(component, rival), copies_in(rival) >= component.min_copies
-  require needed >= 1, batch >= 1
-  require most >= component.min_copies + component.models.sum(it => quota_of(it, needed, batch))
+  require needed >= 1
+  require most
+    >= component.min_copies
+      + component.models.sum(it => quota_of(it, needed, sizes.batch(component.name, it)))
 
   decreases copies_in(rival)
 
-  claim can_cut(rival, component, needed, batch, most)
+  claim can_cut(rival, component, needed, sizes, most)
 
   if copies_in(rival) <= most { return }
 
-  some_model_is_over(rival, component, needed, batch)
-  if component.models.first_where(it => copies_of(rival, it) > quota_of(it, needed, batch))
-      is some(model) {
+  some_model_is_over(rival, component, needed, sizes)
+  if component.models.first_where(
+    it => copies_of(rival, it) > quota_of(it, needed, sizes.batch(component.name, it))
+  ) is some(model) {
+    batch = sizes.batch(component.name, model)
     fewer = without(rival, model, batch)
     taking_out(rival, component, model, batch)
-    cutting_down(fewer, component, needed, batch, most)
+    cutting_down(fewer, component, needed, sizes, most)
     prove every kept: Build {
-      if is_cut_from(kept, fewer, component.models, needed, batch) {
-        is_cut_from(kept, rival, component.models, needed, batch)
+      if is_cut_from(kept, fewer, component, needed, sizes) {
+        is_cut_from(kept, rival, component, needed, sizes)
       }
     } by {
-      one_more_batch(kept, rival, component, model, needed, batch)
+      one_more_batch(kept, rival, component, model, needed, sizes)
     }
   }
 }
@@ -94,14 +100,21 @@ proof fn one_more_batch(
   component: Component,
   model: Model,
   needed: Int,
-  batch: Int,
+  sizes: Sizes,
 ) {
-  require has_copies_of(component, rival), component.models.has(model), needed >= 1, batch >= 1
-  require copies_of(rival, model) > quota_of(model, needed, batch)
-  require is_cut_from(kept, without(rival, model, batch), component.models, needed, batch)
+  require has_copies_of(component, rival), component.models.has(model), needed >= 1
+  require copies_of(rival, model) > quota_of(model, needed, sizes.batch(component.name, model))
+  require is_cut_from(
+    kept,
+    without(rival, model, sizes.batch(component.name, model)),
+    component,
+    needed,
+    sizes,
+  )
 
-  claim is_cut_from(kept, rival, component.models, needed, batch)
+  claim is_cut_from(kept, rival, component, needed, sizes)
 
+  batch = sizes.batch(component.name, model)
   fewer = without(rival, model, batch)
   taking_out(rival, component, model, batch)
   if never_fails(rival, needed) {
@@ -231,11 +244,14 @@ proof fn a_sure_mix(nearly: Int, enough: Int, all: Int, works: Int, last_all: In
     == if works == last_all { nearly == all } else { enough == all }
 }
 
-proof fn some_model_is_over(build: Build, component: Component, needed: Int, batch: Int) {
+proof fn some_model_is_over(build: Build, component: Component, needed: Int, sizes: Sizes) {
   require has_copies_of(component, build)
-  require copies_in(build) > component.models.sum(it => quota_of(it, needed, batch))
+  require copies_in(build)
+    > component.models.sum(it => quota_of(it, needed, sizes.batch(component.name, it)))
 
-  claim any model in component.models { copies_of(build, model) > quota_of(model, needed, batch) }
+  claim any model in component.models {
+    copies_of(build, model) > quota_of(model, needed, sizes.batch(component.name, model))
+  }
 
   every_copy_has_a_model(build, component)
 }

@@ -9,10 +9,8 @@ import ./ceilings
 import ./designs { Design }
 import ./goals
 import ./parts { Amount, Chance, Load }
+import ./batch_sizes { Sizes }
 import ./systems { System }
-
-// Any size gives the same answers. With this one, a modest `max_copies` isn't capped at all.
-const first_batch = 4
 
 internal fn cheapest(system: System, target: Chance, room: Load) -> Design? {
   claim is_cheapest(result, system, target, room)
@@ -20,60 +18,66 @@ internal fn cheapest(system: System, target: Chance, room: Load) -> Design? {
   affordable = try system.within(room)
   if ceilings.is_out_of_reach(affordable, target) { return none }
 
-  var batch = first_batch
-  var budget = min(first_budget(affordable, target, room, edit batch), room.cost)
+  var sizes = Sizes()
+  var budget = min(first_budget(affordable, target, room, edit sizes), room.cost)
   loop {
     decreases room.cost - budget
 
-    found = cheapest_within(affordable, target, Load { ..room, cost: budget }, edit batch)
+    found = cheapest_within(affordable, target, Load { ..room, cost: budget }, edit sizes)
     if found is not none or budget == room.cost { return found }
-    budget = next_budget(budget, affordable, room, batch)
+    budget = next_budget(budget, affordable, room, sizes)
   }
 }
 
 // Without weights there are far fewer undominated designs, so these searches soon find about the
 // least that the target could cost. Unless the weight limit is in the way, that budget is enough.
-fn first_budget(system: System, target: Chance, room: Load, edit batch: Int) -> Amount {
+fn first_budget(system: System, target: Chance, room: Load, edit sizes: Sizes) -> Amount {
   var budget = system.least.cost
   loop {
     trial = Load { ..room, cost: budget }
     narrow = system.within(trial) else panic("the least fits")
-    capped = caps.cap(narrow, batch, room.weight - system.least.weight).weightless()
-    if goals.cheapest(capped.floor, target, trial) is some(guess) { return guess.load.cost }
+    capped = caps.cap(narrow, sizes, room.weight - system.least.weight).weightless()
+    guess = goals.cheapest(capped.floor, target, trial).map(found => found.load.cost)
+    if guess == system.least.cost { return system.least.cost }
 
-    if capped.may_beat(none, target, trial) {
-      batch *= 2
-    } else if budget < room.cost {
-      budget = next_budget(budget, system, room, batch)
+    // It's also far quicker to find out here which caps are too low.
+    cheaper = Load { ..room, cost: guess.map(cost => Amount(cost - 1)) else budget }
+    threats = capped.threats_to(none, target, cheaper)
+    if not threats.is_empty() {
+      sizes.raise_for(threats)
+    } else if guess is none and budget < room.cost {
+      budget = next_budget(budget, system, room, sizes)
     } else {
-      return budget
+      return guess else budget
     }
   }
 }
 
-fn next_budget(budget: Amount, system: System, room: Load, batch: Int) -> Amount {
+fn next_budget(budget: Amount, system: System, room: Load, sizes: Sizes) -> Amount {
   // Once every design within the caps is affordable, more small steps would only repeat the same
-  // search. But a cap only applies once the budget buys two batches, so this leaves a margin for
-  // the last step to have tried the caps.
-  dearest = caps.cap(system, 4 * batch, room.weight - system.least.weight).floor.dearest_cost()
+  // search. But a cap only applies once the budget buys twice its spares, so this leaves a margin
+  // for the last step to have tried the caps.
+  capped = caps.cap(system, sizes, room.weight - system.least.weight)
+  enough = i128(capped.floor.dearest_cost()) * if capped.is_whole { 1 } else { 4 }
   next = i128(budget) + max(budget - system.least.cost, 0) / 2 + 1
-  if next < room.cost and next < dearest { Amount(next) } else { room.cost }
+  if next < room.cost and next < enough { Amount(next) } else { room.cost }
 }
 
-fn cheapest_within(system: System, target: Chance, room: Load, edit batch: Int) -> Design? {
+fn cheapest_within(system: System, target: Chance, room: Load, edit sizes: Sizes) -> Design? {
   claim is_cheapest(result, system, target, room)
 
   narrow = try system.within(room)
   loop {
-    capped = caps.cap(narrow, batch, room.weight - system.least.weight)
+    capped = caps.cap(narrow, sizes, room.weight - system.least.weight)
     chosen = goals.cheapest(capped.floor, target, room)
     found: Design? = if chosen is some(it) { Design.of(it, capped.floor) } else { none }
-    if not capped.may_beat(found, target, room) {
+    threats = capped.threats_to(found, target, room)
+    if threats.is_empty() {
       proof caps.the_floor_settles(capped, narrow, found, target, room)
       return found
     }
 
-    batch *= 2
+    sizes.raise_for(threats)
   }
 }
 

@@ -19,6 +19,7 @@ import ./parts { Amount, Chance, Fitting, Load, Model, certain }
 import ./placing
 import ./reliability { Reliability }
 import ./search
+import ./batch_sizes { Sizes }
 import ./systems { Component, System, permits, permits_first }
 
 internal data Capped {
@@ -30,21 +31,19 @@ internal data Capped {
   is_whole: Bool,
 }
 
-// Leaves each component room for a batch of this many spares of each model. `spare_weight` is how
+// Leaves each component room for a batch of spares of each model. `spare_weight` is how
 // much more than the whole system's least a design may weigh.
-internal fn cap(system: System, batch: Int, spare_weight: Amount) -> Capped {
-  require batch >= 1
-
+internal fn cap(system: System, sizes: Sizes, spare_weight: Amount) -> Capped {
   claim result.is_for(system)
 
   match system.kind {
-    :component(component) => cap_copies(system, component, batch, spare_weight)
+    :component(component) => cap_copies(system, component, sizes, spare_weight)
     :group(members) => {
       var floors = List<Layout>(), ceilings = List<Layout>(), is_whole = true
       for at, member in members {
         invariant floors.size == at and ceilings.size == at
 
-        inside = cap(member, batch, spare_weight)
+        inside = cap(member, sizes, spare_weight)
         is_whole = is_whole and inside.is_whole
         floors.push(take inside.floor)
         ceilings.push(take inside.ceiling)
@@ -58,15 +57,15 @@ internal fn cap(system: System, batch: Int, spare_weight: Amount) -> Capped {
   }
 }
 
-fn cap_copies(system: System, component: Component, batch: Int, spare_weight: Amount) -> Capped {
-  require batch >= 1
+fn cap_copies(system: System, component: Component, sizes: Sizes, spare_weight: Amount) -> Capped {
   proved require system.kind is :component(only) and only == component
 
   claim result.is_for(system)
 
   // A tie in cost goes to the most reliable, so the copies that cost nothing are always wanted.
   wanted = max(system.needed, component.most_copies(Load { cost: 0, weight: spare_weight }))
-  spares = component.models.sum(model => quota(model, system.needed, batch))
+  spares =
+    component.models.sum(model => quota(model, system.needed, sizes.batch(component.name, model)))
 
   // A cap takes a second search, so it has to save at least half of the spares.
   if 2 * spares >= component.max_copies - wanted {
@@ -78,10 +77,10 @@ fn cap_copies(system: System, component: Component, batch: Int, spare_weight: Am
   most = wanted + Int(spares)
   few = system.with_max_copies(most)
   floor = placing.lay_out(few)
-  backup = backup_for(component, batch)
+  backup = backup_for(component, sizes)
   spec slot = backup
   ceiling = layouts.group(1, [floor, backup])
-  proof backups_make_a_ceiling(floor, ceiling, slot, few, system, component, batch, most)
+  proof backups_make_a_ceiling(floor, ceiling, slot, few, system, component, sizes, most)
   Capped { floor, ceiling, is_whole: false }
 }
 
@@ -91,16 +90,15 @@ fn quota(model: Model, needed: Int, batch: Int) -> i128 {
 }
 
 // A slot that's empty, or has a perfect part in place of a batch of one of the models.
-fn backup_for(component: Component, batch: Int) -> Layout {
-  require batch >= 1
-
-  claim is_backup(result, component.models, batch)
+fn backup_for(component: Component, sizes: Sizes) -> Layout {
+  claim is_backup(result, component, sizes)
 
   var fittings: List<Fitting> = [Fitting.empty(1)]
   for model in component.models {
     // A batch of a model that never works is no use, however large it is.
     if model.chance == 0 { continue }
 
+    batch = sizes.batch(component.name, model)
     cost = min(i128(model.cost) * batch, Int.max_value())
     weight = min(i128(model.weight) * batch, Int.max_value())
     perfect = Model { ..model, chance: 1, cost: Amount(cost), weight: Amount(weight) }
@@ -110,37 +108,43 @@ fn backup_for(component: Component, batch: Int) -> Layout {
   layouts.slot(fittings, 1)
 }
 
-// Whether a design that's over a cap might reach the target and be a better answer than `found`,
-// which is the floor's.
-internal fn Capped.may_beat(self, found: Design?, target: Chance, room: Load) -> Bool {
+// Returns the designs with perfect backups that are better answers than `found`, which is the
+// floor's. If there are none, then no design that's over a cap is better either.
+internal fn Capped.threats_to(self, found: Design?, target: Chance, room: Load) -> List<Candidate> {
   claim every high: Build {
-    if not result and not @is_whole and allows(@ceiling, high) and fits(high, room) {
+    if result.is_empty() and not @is_whole and allows(@ceiling, high) and fits(high, room) {
       is_no_threat(high, @ceiling.needed, found, target)
     }
   }
 
-  if @is_whole { return false }
+  if @is_whole { return [] }
 
   budget = min(found?.cost else room.cost, room.cost)
   front = search.front(@ceiling, Load { ..room, cost: budget })
   proof goals.ways_decide(@ceiling)
+  var threats = List<Candidate>()
   for at, candidate in front {
-    invariant every seen in front[..at] {
-      is_no_threat(seen.tally.build.value, @ceiling.needed, found, target)
+    invariant if threats.is_empty() {
+      every seen in front[..at] {
+        is_no_threat(seen.tally.build.value, @ceiling.needed, found, target)
+      }
     }
 
     // Real copies only ever approach a perfect part, so meeting the target isn't enough.
     reliability = candidate.tally.reliability(@ceiling)
     if reliability.compare(Reliability.of(target)) <= 0 { continue }
 
-    design = found else return true
-    rise = reliability.compare(design.reliability)
-    if (candidate.load.cost, -rise, candidate.load.weight) < (design.cost, 0, design.weight) {
-      return true
+    if found is some(design) {
+      rise = reliability.compare(design.reliability)
+      if (candidate.load.cost, -rise, candidate.load.weight) >= (design.cost, 0, design.weight) {
+        continue
+      }
     }
+
+    threats.push(candidate)
   }
 
-  false
+  threats
 }
 
 internal fn Capped.weightless(self) -> Capped {

@@ -10,10 +10,10 @@ spec fn replaces_a_batch(fittings: [Fitting], model: Model, batch: Int) -> Bool 
   }
 }
 
-spec fn is_backup(slot: Layout, models: [Model], batch: Int) -> Bool {
-  slot.shape is :slot(fittings)
-    and fittings[0].part is none
-    and every model in models { replaces_a_batch(fittings, model, batch) }
+spec fn is_backup(slot: Layout, component: Component, sizes: Sizes) -> Bool {
+  slot.shape is :slot(fittings) and fittings[0].part is none and every model in component.models {
+    replaces_a_batch(fittings, model, sizes.batch(component.name, model))
+  }
 }
 
 proof fn a_whole_layout_is_its_own_ceiling(layout: Layout, system: System) {
@@ -29,7 +29,7 @@ proof fn backups_make_a_ceiling(
   few: System,
   system: System,
   component: Component,
-  batch: Int,
+  sizes: Sizes,
   most: Int,
 ) {
   require system.kind is :component(only) and only == component
@@ -38,20 +38,22 @@ proof fn backups_make_a_ceiling(
     permits(few, build) == (permits(system, build) and systems.copies_in(build) <= most)
   }
 
-  require batch >= 1, is_backup(backup, component.models, batch), backs_up(ceiling, floor, backup)
+  require is_backup(backup, component, sizes), backs_up(ceiling, floor, backup)
   require most <= component.max_copies
   require most
-    >= component.min_copies + component.models.sum(it => batches.quota_of(it, system.needed, batch))
+    >= component.min_copies + component.models.sum(
+      it => batches.quota_of(it, system.needed, sizes.batch(component.name, it))
+    )
 
   claim are_caps(floor, ceiling, false, system)
 
   prove every rival: Build {
     if permits(system, rival) { has_bracket(rival, floor, ceiling) }
   } by {
-    batches.cutting_down(rival, component, system.needed, batch, most)
+    batches.cutting_down(rival, component, system.needed, sizes, most)
     prove every kept: Build {
       every low: Build {
-        if batches.is_cut_from(kept, rival, component.models, system.needed, batch)
+        if batches.is_cut_from(kept, rival, component, system.needed, sizes)
             and allows(floor, low)
             and placing.stands_in_for(low, kept) {
           has_bracket(rival, floor, ceiling)
@@ -62,7 +64,7 @@ proof fn backups_make_a_ceiling(
         gains.gains_chain(low, kept, rival, system.needed)
       }
 
-      backing_up(low, rival, floor, ceiling, backup, component.models, batch)
+      backing_up(low, rival, floor, ceiling, backup, component, sizes)
     }
   }
 }
@@ -110,11 +112,11 @@ proof fn backing_up(
   floor: Layout,
   ceiling: Layout,
   backup: Layout,
-  models: [Model],
-  batch: Int,
+  component: Component,
+  sizes: Sizes,
 ) {
-  require backs_up(ceiling, floor, backup), is_backup(backup, models, batch), allows(floor, low)
-  require batches.is_cut_from(low, rival, models, floor.needed, batch)
+  require backs_up(ceiling, floor, backup), is_backup(backup, component, sizes), allows(floor, low)
+  require batches.is_cut_from(low, rival, component, floor.needed, sizes)
 
   claim has_bracket(rival, floor, ceiling)
 

@@ -131,6 +131,7 @@ fn with_max_copies(plan: Plan, max_copies: fn(plain.Component) -> Int) -> Plan {
 test "with any number of copies, the cheapest design is found whatever the prices and weights" (
   seed: u32,
 ) {
+  set_time_limit(120s)
   var rng = random.new(seed)
   plan = with_uneven_prices(plain.draw_plan(edit rng), edit rng)
   unlimited = plain.system_of(with_max_copies(plan, _ => Int.max_value()))

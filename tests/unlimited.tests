@@ -98,3 +98,30 @@ test "with no weight limit, the cheapest design has too many copies that cost no
   expect tasks.isolated(() => spares.cheapest(pump, 0.99).map(summary)) fails _
   expect runtime.last_stop() is some(stop) and stop.message.contains("over a million copies")
 }
+
+// The random test of uneven prices drew this system, which was once ten times slower.
+test "one model that takes dozens of copies doesn't have all the others try as many" {
+  set_time_limit(120s)
+  system = System.all_of([
+    priced("a", [(0.5, 0, 2), (0, 1000, 0), (0.8, 6_000_000_000, 0)]),
+    priced("b", [(0.5, 3, 0), (0, 1_000_000, 1), (0.99, 5_000_000, 0)]),
+    System.all_of([
+      priced("c", [(0.75, 3000, 0)], 0),
+      priced("d", [(0.8, 3_000_000_000, 2), (0.8, 6_000_000_000, 0), (0, 4_000_000, 2)], 0),
+    ]),
+    priced("e", [(0.64, 2, 0), (0.5, 0, 3), (0.99, 4000, 3)], 0),
+  ])
+
+  design = spares.cheapest(system, 0.99, Limits { weight: 11 }) else panic("it's in reach")
+  expect summary(design) == "27000024093 10 0.990000202622201095" and design.copies("b") == 21
+}
+
+// Each row is a model's chance, cost and weight.
+fn priced(name: Str, rows: [(Chance, Int, Int)], min_copies: Int = 1) -> System {
+  var models = List<Model>()
+  for at, (chance, cost, weight) in rows {
+    models.push(Model { name: "m{at}", chance, cost, weight })
+  }
+
+  System.component(name, models, Int.max_value(), min_copies: min_copies)
+}
