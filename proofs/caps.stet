@@ -100,9 +100,6 @@ proof fn what_a_backup_adds(
   claim ways_of(high, 1)
     == outcomes_of(low) * fitting.ways
       + ways_of(low, floor.needed) * (fitting.outcomes - fitting.ways)
-
-  alone = placing.joined(Build.no_members, low, floor.needed)
-  if ceiling.shape is :group(pair) { prove allows_first(pair, 1, alone) }
 }
 
 // The backup is left out if nothing was lost, and otherwise it's paid for by the batch.
