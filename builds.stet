@@ -2,11 +2,18 @@
 
 import ./parts { Fitting, Load, Part }
 
-// A filled slot, or the members of a group so far. Builds that begin alike share their beginning.
-internal type Build = fitted(Frozen<Fitting>) | no_members | joined(Frozen<Build>, Member)
+// A filled slot, one of a shared thing's places, or the members of a group so far. Builds that
+// begin alike share their beginning.
+internal type Build =
+  | fitted(Frozen<Fitting>)
+  | place(Frozen<Text>)
+  | no_members
+  | joined(Frozen<Build>, Member)
 
-// A group's latest member, which works if `needed` of its own members do.
-internal data Member { build: Frozen<Build>, needed: Int }
+// A group's latest member, which works if `needed` of its own members do. One that `supplies` a
+// shared thing is that thing itself. It doesn't count toward the group, but if it fails, then so do
+// all of that thing's places in the earlier members.
+internal data Member { build: Frozen<Build>, needed: Int, supplies: Frozen<Text>? = none }
 
 // Lists the parts in the order of their slots. It doesn't recurse, since a wide group is a deep
 // build.
@@ -27,7 +34,7 @@ internal fn parts_in(take build: Frozen<Build>) -> List<Part> {
 
     match next.value {
       :fitted(fitting) => if fitting.part is some(part) { found.push(part) }
-      :no_members => {}
+      :place(_) | :no_members => {}
       :joined(earlier, member) => {
         pending.push(member.build)
         pending.push(earlier)
@@ -43,7 +50,7 @@ internal fn parts_in(take build: Frozen<Build>) -> List<Part> {
 internal spec fn parts_of(build: Build) -> [Part] {
   match build {
     :fitted(fitting) => if fitting.part is some(part) { [part] } else { [] }
-    :no_members => []
+    :place(_) | :no_members => []
     :joined(earlier, member) => parts_of(earlier.value) + parts_of(member.build.value)
   }
 }
@@ -65,7 +72,7 @@ internal spec fn cost_of(build: Build) -> Int {
 
   match build {
     :fitted(fitting) => fitting.load.cost
-    :no_members => 0
+    :place(_) | :no_members => 0
     :joined(earlier, member) => cost_of(earlier.value) + cost_of(member.build.value)
   }
 }
@@ -75,7 +82,7 @@ internal spec fn weight_of(build: Build) -> Int {
 
   match build {
     :fitted(fitting) => fitting.load.weight
-    :no_members => 0
+    :place(_) | :no_members => 0
     :joined(earlier, member) => weight_of(earlier.value) + weight_of(member.build.value)
   }
 }
@@ -84,12 +91,12 @@ internal spec fn fits(build: Build, room: Load) -> Bool {
   cost_of(build) <= room.cost and weight_of(build) <= room.weight
 }
 
-// How many members it has. A slot counts as a group of one.
+// How many members it has. A slot or a place counts as a group of one.
 internal spec fn size_of(build: Build) -> Int {
   claim result >= 0
 
   match build {
-    :fitted(_) => 1
+    :fitted(_) | :place(_) => 1
     :no_members => 0
     :joined(earlier, _) => size_of(earlier.value) + 1
   }
@@ -101,25 +108,38 @@ internal spec fn outcomes_of(build: Build) -> Int {
 
   match build {
     :fitted(fitting) => fitting.outcomes
-    :no_members => 1
+    :place(_) | :no_members => 1
     :joined(earlier, member) => outcomes_of(earlier.value) * outcomes_of(member.build.value)
   }
 }
 
 // The number of those outcomes in which at least `count` of its members work.
-internal spec fn ways_of(build: Build, count: Int) -> Int {
+internal spec fn ways_of(build: Build, count: Int) -> Int { ways_while(build, count, []) }
+
+// The same, while the shared things in `down` don't work.
+internal spec fn ways_while(build: Build, count: Int, down: [Text]) -> Int {
   claim 0 <= result <= outcomes_of(build)
 
   if count <= 0 { return outcomes_of(build) }
   match build {
     :fitted(fitting) => if count == 1 { fitting.ways } else { 0 }
+    :place(name) => Int(count == 1 and not down.has(name.value))
     :no_members => 0
     :joined(earlier, member) => {
-      works = ways_of(member.build.value, member.needed)
+      works = ways_while(member.build.value, member.needed, down)
       breaks = outcomes_of(member.build.value) - works
-      ways_of(earlier.value, count - 1) * works + ways_of(earlier.value, count) * breaks
+      ways_while(earlier.value, count - member.votes(), down) * works
+        + ways_while(earlier.value, count, member.after_failing(down)) * breaks
     }
   }
+}
+
+// How much it adds to its group's count, if it works.
+internal spec fn Member.votes(self) -> Int { Int(@supplies is none) }
+
+// What's down for the earlier members, if it fails.
+internal spec fn Member.after_failing(self, down: [Text]) -> [Text] {
+  if @supplies is some(name) { down + [name.value] } else { down }
 }
 
 internal proof fn too_few_members(build: Build, count: Int) {

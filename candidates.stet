@@ -14,6 +14,10 @@ internal fn Candidate.of(fitting: Fitting) -> Candidate {
   Candidate { load: fitting.load, tally: Tally.of(fitting) }
 }
 
+internal fn Candidate.of_place(name: Text) -> Candidate {
+  Candidate { load: parts.no_load, tally: Tally.of_place(name) }
+}
+
 internal fn Candidate.of_no_members() -> Candidate {
   Candidate { load: parts.no_load, tally: Tally.of_no_members() }
 }

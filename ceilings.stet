@@ -155,7 +155,8 @@ fn assemble(needed: Int, members: [Assembly]) -> Assembly {
   for at, member in members {
     invariant is_made_of(tally.build.value, members, at) and builds.size_of(tally.build.value) == at
 
-    step = Step(needed, members.size, at, outcomes, member.outcomes, member.needed)
+    added = member.tally.stage(member.outcomes)
+    step = Step(needed, members.size, at, tally.stage(outcomes), added, none)
     tally = step.join(tally, member.tally)
     outcomes = outcomes.mul(member.outcomes)
   }

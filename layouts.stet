@@ -4,20 +4,27 @@ import big { Nat }
 import ./builds { Build }
 import ./parts { Amount, Fitting, Load }
 
-// A slot, or a group of layouts. It stands for all of the designs that it allows.
+// A slot, a shared thing's place, or a group of layouts. It stands for all of the designs that it
+// allows.
 internal type Layout {
   internal readonly shape: Shape,
-  // How many of a group's members have to work. For a slot, it's 1.
+  // How many of a group's members have to work. For a slot or a place, it's 1.
   internal readonly needed: Int,
   // No design costs less or weighs less than this, though there may be none that does both.
   internal readonly least: Load,
   // Each of its designs' reliabilities is a fraction with this denominator.
   internal readonly outcomes: Nat,
+  // The shared thing that it is, for the members before it in its group.
+  internal readonly supplies: Frozen<Text>? = none,
 }
   claim if @shape is :slot(fittings) {
     @needed == 1 and fittings.size > 0 and every fitting in fittings {
       fitting.outcomes == @outcomes.value() and @least.is_within(fitting.load)
     }
+  }
+
+  claim if @shape is :place(_) {
+    @needed == 1 and @least == parts.no_load and @outcomes.value() == 1
   }
 
   claim if @shape is :group(members) {
@@ -27,9 +34,9 @@ internal type Layout {
       and @outcomes.value() == joint_outcomes(members, members.size)
   }
 
-// A slot is a place for one part. A component is a group with a slot for each copy that it may
-// have.
-internal type Shape = slot(List<Fitting>) | group(List<Layout>)
+// A slot takes one part. A component is a group with a slot for each copy that it may have. A place
+// takes none, and works if the shared thing with its name does.
+internal type Shape = slot(List<Fitting>) | place(Text) | group(List<Layout>)
 
 internal fn slot(take fittings: List<Fitting>, outcomes: u64) -> Layout {
   proved require fittings.size > 0 and every fitting in fittings { fitting.outcomes == outcomes }
@@ -43,7 +50,15 @@ internal fn slot(take fittings: List<Fitting>, outcomes: u64) -> Layout {
   Layout { shape: :slot(fittings), needed: 1, least, outcomes: Nat.from_u64(outcomes) }
 }
 
-internal fn group(needed: Int, take members: List<Layout>) -> Layout {
+internal fn place(name: Text) -> Layout {
+  Layout { shape: :place(name), needed: 1, least: parts.no_load, outcomes: Nat.from_u64(1) }
+}
+
+internal fn group(
+  needed: Int,
+  take members: List<Layout>,
+  supplies: Frozen<Text>? = none,
+) -> Layout {
   proved require 1 <= needed <= members.size
 
   var least = parts.no_load, outcomes = Nat.from_u64(1)
@@ -53,7 +68,7 @@ internal fn group(needed: Int, take members: List<Layout>) -> Layout {
     outcomes = outcomes.mul(member.outcomes)
   }
 
-  Layout { shape: :group(members), needed, least, outcomes }
+  Layout { shape: :group(members), needed, least, outcomes, supplies }
 }
 
 // Returns the same layout, but with parts that weigh nothing.
@@ -63,16 +78,19 @@ internal fn Layout.weightless(self) -> Layout {
 
   shape: Shape = match @shape {
     :slot(fittings) => :slot(fittings.map(fitting => fitting.weightless()))
+    :place(name) => :place(name)
     :group(members) => :group(members.map(member => member.weightless()))
   }
 
-  Layout { shape, needed: @needed, least: Load { ..@least, weight: 0 }, outcomes: @outcomes }
+  least = Load { ..@least, weight: 0 }
+  Layout { shape, needed: @needed, least, outcomes: @outcomes, supplies: @supplies }
 }
 
 // Returns the most that any of its designs costs, or the largest Int if that's less.
 internal fn Layout.dearest_cost(self) -> Amount {
   total: i128 = match @shape {
     :slot(fittings) => fittings.map(it => it.load.cost).max() else panic("a slot has a fitting")
+    :place(_) => 0
     :group(members) => members.sum(member => i128(member.dearest_cost()))
   }
 
@@ -85,6 +103,7 @@ internal fn Layout.dearest_cost(self) -> Amount {
 internal spec fn allows(layout: Layout, build: Build) -> Bool {
   match layout.shape {
     :slot(fittings) => build is :fitted(fitting) and fittings.has(fitting.value)
+    :place(name) => build is :place(same) and same.value == name
     :group(members) => allows_first(members, members.size, build)
   }
 }
@@ -96,6 +115,7 @@ internal spec fn allows_first(members: [Layout], count: Int, build: Build) -> Bo
     and allows_first(members, count - 1, earlier.value)
     and allows(members[count - 1], member.build.value)
     and member.needed == members[count - 1].needed
+    and member.supplies == members[count - 1].supplies
 }
 
 internal spec fn least_cost(members: [Layout], count: Int) -> Int {

@@ -6,17 +6,22 @@
 
 import ./builds { Build, outcomes_of, ways_of }
 
-// How many of its members work in this throw.
-internal spec fn working_in(build: Build, throw: Int) -> Int {
+// How many of its members work in this throw, while the shared things in `down` don't. A shared
+// thing's dice are thrown once, and that decides all of its places.
+internal spec fn working_in(build: Build, throw: Int, down: [Text]) -> Int {
   claim result >= 0
 
   match build {
     :fitted(fitting) => Int(throw < fitting.ways)
+    :place(name) => Int(not down.has(name.value))
     :no_members => 0
     :joined(earlier, member) => {
       base = outcomes_of(earlier.value)
-      working_in(earlier.value, throw % base)
-        + Int(working_in(member.build.value, throw / base) >= member.needed)
+      if working_in(member.build.value, throw / base, down) >= member.needed {
+        working_in(earlier.value, throw % base, down) + member.votes()
+      } else {
+        working_in(earlier.value, throw % base, member.after_failing(down))
+      }
     }
   }
 }
@@ -24,7 +29,7 @@ internal spec fn working_in(build: Build, throw: Int) -> Int {
 // In how many of the first `throws` throws at least `needed` of its members work.
 internal spec fn successes(build: Build, needed: Int, throws: Int) -> Int {
   if throws <= 0 { return 0 }
-  successes(build, needed, throws - 1) + Int(working_in(build, throws - 1) >= needed)
+  successes(build, needed, throws - 1) + Int(working_in(build, throws - 1, []) >= needed)
 }
 
 internal proof fn ways_are_successes(build: Build, needed: Int) {
@@ -74,7 +79,7 @@ proof fn part_of_a_round(build: Build, needed: Int, round: Int, throws: Int) {
 
   claim if build is :joined(earlier, member) and throws <= outcomes_of(earlier.value) {
     start = round * outcomes_of(earlier.value)
-    left = needed - Int(working_in(member.build.value, round) >= member.needed)
+    left = needed - Int(working_in(member.build.value, round, []) >= member.needed)
     successes(build, needed, start + throws)
       == successes(build, needed, start) + successes(earlier.value, left, throws)
   }

@@ -26,6 +26,7 @@ internal fn front(layout: Layout, room: Load) -> List<Candidate> {
 
   match layout.shape {
     :slot(fittings) => slot_front(fittings, room)
+    :place(name) => [Candidate.of_place(name)]
     :group(members) => group_front(layout, members, room)
   }
 }
@@ -92,7 +93,11 @@ fn group_front(group: Layout, members: [Layout], room: Load) -> List<Candidate> 
     spec earlier_cost = room.cost - reserved.cost
     spec earlier_weight = room.weight - reserved.weight
     reserved = reserved.minus(member.least)
-    step = Step(group.needed, members.size, at, outcomes, member.outcomes, member.needed)
+    if kept.is_empty() or options.is_empty() { return [] }
+
+    earlier = kept[0].tally.stage(outcomes)
+    added = options[0].tally.stage(member.outcomes)
+    step = Step(group.needed, members.size, at, earlier, added, member.supplies)
 
     prove every option in options { step.adds(option.tally) } by {
       layouts.known_of_design(member, option.tally.build.value)
@@ -117,31 +122,37 @@ fn combine(step: Step, earlier: [Candidate], options: [Candidate], room: Load) -
   proved require every option in options { step.adds(option.tally) }
 
   claim is_pruned(result)
-  claim are_pairs(result, earlier, options, step.member_needs, step.fewest, step.most, room)
-  claim covers_pairs(result, earlier, options, step.member_needs, step.fewest, step.most, room)
+  claim are_pairs(
+    result, earlier, options, step.member.grid.fewest, step.grid.fewest, step.grid.most, room,
+  )
+  claim covers_pairs(
+    result, earlier, options, step.member.grid.fewest, step.grid.fewest, step.grid.most, room,
+  )
 
   var found = List<Candidate>(), survivors = 0
   for done, option in options {
     invariant found.size >= survivors and if found.size == survivors { is_pruned(found) }
-    invariant are_pairs(found, earlier, options, step.member_needs, step.fewest, step.most, room)
+    invariant are_pairs(
+      found, earlier, options, step.member.grid.fewest, step.grid.fewest, step.grid.most, room,
+    )
 
     for at, before in earlier {
       invariant covers_pairs(
         found,
         earlier,
         options[..done],
-        step.member_needs,
-        step.fewest,
-        step.most,
+        step.member.grid.fewest,
+        step.grid.fewest,
+        step.grid.most,
         room,
       )
       invariant covers_pairs(
         found,
         earlier[..at],
         [option],
-        step.member_needs,
-        step.fewest,
-        step.most,
+        step.member.grid.fewest,
+        step.grid.fewest,
+        step.grid.most,
         room,
       )
 
@@ -150,12 +161,12 @@ fn combine(step: Step, earlier: [Candidate], options: [Candidate], room: Load) -
 
     // Pruning along the way keeps memory in proportion to the survivors, and not to the pairs.
     if found.size > 2 * survivors {
-      found = prune(found, step.fewest, step.most)
+      found = prune(found, step.grid.fewest, step.grid.most)
       survivors = found.size
     }
   }
 
-  if found.size > survivors { prune(found, step.fewest, step.most) } else { found }
+  if found.size > survivors { prune(found, step.grid.fewest, step.grid.most) } else { found }
 }
 
 fn prune(take found: List<Candidate>, fewest: Int, most: Int) -> List<Candidate> {

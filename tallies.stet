@@ -1,7 +1,8 @@
 // Works out how reliable a group is, one member at a time.
 
 import big { Nat }
-import ./builds { Build, Member, outcomes_of, ways_of }
+import ./builds { Build, Member, outcomes_of, ways_of, ways_while }
+import ./grids { Grid, Need }
 import ./parts { Fitting }
 import ./reliability { Reliability }
 import ./layouts { Layout, allows, allows_first }
@@ -9,23 +10,36 @@ import ./layouts { Layout, allows, allows_first }
 // The reliability of a slot's build, or of one for the first few members of a group.
 //
 // One number can't say how reliable an unfinished group is. If it needs two of three, then whether
-// one pair beats another may depend on the third member. So `ways[i]` counts the outcomes in which
-// at least `fewest + i` members work, for each number that could still decide the matter. A slot or
-// a finished group has just one count.
+// one pair beats another may depend on the third member. Nor can it for a group that relies on a
+// shared thing, since the weaker design may be the one that works when the rest of the system is
+// down. So `ways` counts the outcomes that meet each need that could still decide the matter. A
+// slot, or a finished group that relies on nothing, has just one count.
 internal type Tally {
   internal readonly build: Frozen<Build>,
-  internal readonly fewest: Int,
+  internal readonly grid: Frozen<Grid>,
   internal readonly ways: List<Nat>,
 }
-  claim every at, ways in @ways { ways.value() == ways_of(@build.value, @fewest + at) }
+  claim are_ways_of(@build.value, @grid.value, @ways)
 
 internal fn Tally.of(fitting: Fitting) -> Tally {
   build = Frozen.of(Build.fitted(Frozen.of(fitting)))
-  Tally { build, fewest: 1, ways: [Nat.from_u64(fitting.ways)] }
+  Tally { build, grid: Frozen.of(Grid { fewest: 1, most: 1 }), ways: [Nat.from_u64(fitting.ways)] }
+}
+
+internal fn Tally.of_place(name: Text) -> Tally {
+  Tally {
+    build: Frozen.of(Build.place(Frozen.of(name))),
+    grid: Frozen.of(Grid { fewest: 1, most: 1, relies_on: [name] }),
+    ways: [Nat.from_u64(1), Nat.zero()],
+  }
 }
 
 internal fn Tally.of_no_members() -> Tally {
-  Tally { build: Frozen.of(Build.no_members), fewest: 1, ways: [] }
+  Tally {
+    build: Frozen.of(Build.no_members),
+    grid: Frozen.of(Grid { fewest: 1, most: 0 }),
+    ways: [],
+  }
 }
 
 // Both have to count the same numbers of members, out of the same outcomes.
@@ -41,68 +55,103 @@ internal fn Tally.is_as_reliable_as(self, other: Tally) -> Bool {
   true
 }
 
-// Adds one member to a group. Afterward, it only matters whether at least `fewest`, and so on up to
-// `most`, of the members so far work. Fewer would be too few even if all of the rest worked.
+// Adds one member to a group.
 internal type Step {
-  internal readonly earlier_size: Size,
-  internal readonly earlier_outcomes: Nat,
-  internal readonly member_outcomes: Nat,
-  internal readonly member_needs: Int,
-  internal readonly fewest: Int,
-  internal readonly most: Int,
-} where 1 <= fewest <= most <= earlier_size + 1
+  internal readonly earlier: Stage,
+  internal readonly member: Stage,
+  internal readonly supplies: Frozen<Text>?,
+  internal readonly grid: Frozen<Grid>,
+  // Where the counts for each of the grid's needs come from.
+  sources: List<Source>,
+}
+
+// What all of the designs for a member, or for the members before it, have in common.
+internal data Stage { grid: Grid, outcomes: Nat }
+
+// A need is met if the member works and the earlier ones meet what's left of it, or if the member
+// fails and they do without it. `member` is a position in the member's tally.
+data Source { member: Int, if_works: Earlier, if_fails: Earlier }
+
+// The outcomes in which the earlier members meet a need, unless it's a position in their tally.
+type Earlier = all | at(Int) | too_few
 
 // The step that adds the member at `at` to a group that needs `needed` of its `size` members.
 internal fn Step.new(
   needed: Int,
   size: Size,
   at: Size,
-  earlier_outcomes: Nat,
-  member_outcomes: Nat,
-  member_needs: Int,
+  earlier: Stage,
+  member: Stage,
+  supplies: Frozen<Text>?,
 ) -> Step {
-  Step {
-    earlier_size: at,
-    earlier_outcomes,
-    member_outcomes,
-    member_needs,
-    fewest: max(needed - (size - at - 1), 1),
-    most: min(needed, at + 1),
+  // Once a shared thing is supplied, its chance is in the counts, so it needs none of its own.
+  var relies_on = earlier.grid.relies_on.filter(name => name != supplies?.value)
+  for name in member.grid.relies_on { relies_on.push_unique(name) }
+
+  // Fewer members than this would be too few even if all of the rest worked.
+  grid = Grid { fewest: max(needed - (size - at - 1), 1), most: min(needed, at + 1), relies_on }
+  sources = grid.needs().map(need => source_of(need, earlier.grid, member.grid, supplies))
+  Step { earlier, member, supplies, grid: Frozen.of(grid), sources }
+}
+
+fn source_of(need: Need, earlier: Grid, member: Grid, supplies: Frozen<Text>?) -> Source {
+  at = member.position(member.fewest, need.down)
+  as_it_is = look_up(earlier, need.count, need.down)
+  match supplies {
+    none => Source {
+      member: at,
+      if_works: look_up(earlier, need.count - 1, need.down),
+      if_fails: as_it_is,
+    }
+    some(name) => Source {
+      member: at,
+      if_works: as_it_is,
+      if_fails: look_up(earlier, need.count, need.down + [name.value]),
+    }
   }
 }
 
-// At least n members work if the new one does and n - 1 earlier ones do, or if it fails and n do.
+fn look_up(grid: Grid, count: Int, down: [Text]) -> Earlier {
+  if count <= 0 {
+    :all
+  } else if count > grid.most {
+    :too_few
+  } else {
+    :at(grid.position(count, down))
+  }
+}
+
 internal fn Step.join(self, earlier: Tally, member: Tally) -> Tally {
   proved require @starts_from(earlier) and @adds(member)
 
-  claim result.counts(@fewest, @most)
-  claim is_join(result.build.value, earlier.build.value, member.build.value, @member_needs)
+  claim result.grid.value == @grid.value
+  claim is_join(result.build.value, earlier.build.value, member.build.value, @member.grid.fewest)
 
-  build = Build.joined(earlier.build, Member { build: member.build, needed: @member_needs })
-  works = member.ways[0]
   var ways = List<Nat>()
-  for count in @fewest..@most + 1 {
-    invariant ways.size == count - @fewest
-    invariant every at, counted in ways { counted.value() == ways_of(build, @fewest + at) }
-
-    var total = if count == 1 {
-      @earlier_outcomes.mul(works)
-    } else {
-      earlier.ways[count - 1 - earlier.fewest].mul(works)
+  for source in @sources {
+    works = member.ways[source.member]
+    var total = @times(earlier, source.if_works, works)
+    if source.if_fails is not :too_few {
+      breaks = @member.outcomes.checked_sub(works) else panic("a chance is at most 1")
+      total = total.add(@times(earlier, source.if_fails, breaks))
     }
 
-    // This is none if count is more than the number of earlier members.
-    if earlier.ways.get(count - earlier.fewest) is some(enough) {
-      breaks = @member_outcomes.checked_sub(works) else panic("a chance is at most 1")
-      total = total.add(enough.mul(breaks))
-    }
-
-    proof builds.too_few_members(earlier.build.value, count)
     ways.push(total)
   }
 
-  Tally { build: Frozen.of(build), fewest: @fewest, ways }
+  last = Member { build: member.build, needed: @member.grid.fewest, supplies: @supplies }
+  Tally { build: Frozen.of(Build.joined(earlier.build, last)), grid: @grid, ways }
 }
+
+fn Step.times(self, earlier: Tally, which: Earlier, factor: Nat) -> Nat {
+  match which {
+    :all => @earlier.outcomes.mul(factor)
+    :at(position) => earlier.ways[position].mul(factor)
+    :too_few => Nat.zero()
+  }
+}
+
+internal fn Tally.stage(self, outcomes: Nat) -> Stage { Stage { grid: @grid.value, outcomes } }
 
 internal fn Tally.reliability(self, layout: Layout) -> Reliability {
   proved require @is_for(layout)
@@ -115,9 +164,18 @@ internal fn Tally.reliability(self, layout: Layout) -> Reliability {
 
 // The rest is for the claims.
 
+spec fn are_ways_of(build: Build, grid: Grid, ways: [Nat]) -> Bool {
+  ways.size == grid.size() and every count in grid.fewest..grid.most + 1 {
+    every down: [Text] {
+      at = grid.position_of(count, down)
+      0 <= at < ways.size and ways[at].value() == ways_while(build, count, down)
+    }
+  }
+}
+
 // Whether it has the counts from `fewest` to `most`, and no others.
 internal spec fn Tally.counts(self, fewest: Int, most: Int) -> Bool {
-  @fewest == fewest and @ways.size == most - fewest + 1
+  @grid.fewest == fewest and @grid.most == most
 }
 
 // Whether it's the tally of one of the layout's designs.
@@ -136,14 +194,12 @@ internal spec fn fewest_after(needed: Int, members: [Layout], count: Int) -> Int
 }
 
 internal spec fn Step.starts_from(self, earlier: Tally) -> Bool {
-  earlier.counts(max(@fewest - 1, 1), min(@most, @earlier_size))
-    and builds.size_of(earlier.build.value) == @earlier_size
-    and outcomes_of(earlier.build.value) == @earlier_outcomes.value()
+  earlier.grid.value == @earlier.grid
+    and outcomes_of(earlier.build.value) == @earlier.outcomes.value()
 }
 
 internal spec fn Step.adds(self, member: Tally) -> Bool {
-  member.counts(@member_needs, @member_needs)
-    and outcomes_of(member.build.value) == @member_outcomes.value()
+  member.grid.value == @member.grid and outcomes_of(member.build.value) == @member.outcomes.value()
 }
 
 internal spec fn is_join(build: Build, earlier: Build, member: Build, needed: Int) -> Bool {

@@ -1,0 +1,37 @@
+import ./parts { Chance, Model }
+
+fn part(name: Str, chance: Chance) -> Fitting {
+  Fitting.of(name, Model { name: "only", chance, cost: 1 }, 100)
+}
+
+fn one_of(fittings: List<Fitting>) -> Layout { layouts.slot(fittings, 100) }
+
+fn on_mains(fitting: Fitting) -> Layout {
+  layouts.group(2, [one_of([fitting]), layouts.place("mains")])
+}
+
+fn with_mains(users: Layout) -> Layout {
+  mains = layouts.group(1, [one_of([part("mains", 0.9)])], Frozen.of(Text("mains")))
+  layouts.group(1, [users, mains])
+}
+
+fn reliabilities(layout: Layout, cost: Int) -> List<Text> {
+  front(layout, Load { cost, weight: 0 }).map(it => "{it.tally.reliability(layout)}")
+}
+
+test "a supply works or fails in all of its places together, and is paid for once" {
+  pumps = layouts.group(1, [on_mains(part("left", 0.9)), on_mains(part("right", 0.8))])
+  expect reliabilities(with_mains(pumps), 3) == ["0.882"]
+  expect reliabilities(with_mains(pumps), 2).is_empty()
+}
+
+test "a design that's weaker alone is kept, if it does better when a shared thing is down" {
+  electric = one_of([Fitting.empty(100), part("electric", 0.95)])
+  diesel = one_of([Fitting.empty(100), part("diesel", 0.8)])
+  backup = layouts.group(1, [layouts.group(2, [electric, layouts.place("mains")]), diesel])
+  expect front(backup, Load { cost: 1, weight: 0 }).map(it => "{it.tally.ways}")
+    == ["[0, 0]", "[9500, 0]", "[8000, 8000]"]
+
+  system = with_mains(layouts.group(1, [on_mains(part("duty", 0.95)), backup]))
+  expect reliabilities(system, 3) == ["0.855", "0.971"]
+}
