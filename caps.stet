@@ -38,6 +38,7 @@ internal fn cap(system: System, sizes: Sizes, spare_weight: Amount) -> Capped {
 
   match system.kind {
     :component(component) => cap_copies(system, component, sizes, spare_weight)
+    :shared(_) => uncapped(system)
     :group(members) => {
       var floors = List<Layout>(), ceilings = List<Layout>(), is_whole = true
       for at, member in members {
@@ -68,11 +69,7 @@ fn cap_copies(system: System, component: Component, sizes: Sizes, spare_weight: 
     component.models.sum(model => quota(model, system.needed, sizes.batch(component.name, model)))
 
   // A cap takes a second search, so it has to save at least half of the spares.
-  if 2 * spares >= component.max_copies - wanted {
-    whole = placing.lay_out(system)
-    proof a_whole_layout_is_its_own_ceiling(whole, system)
-    return Capped { floor: whole, ceiling: whole, is_whole: true }
-  }
+  if 2 * spares >= component.max_copies - wanted { return uncapped(system) }
 
   most = wanted + Int(spares)
   few = system.with_max_copies(most)
@@ -82,6 +79,14 @@ fn cap_copies(system: System, component: Component, sizes: Sizes, spare_weight: 
   ceiling = layouts.group(1, [floor, backup])
   proof backups_make_a_ceiling(floor, ceiling, slot, few, system, component, sizes, most)
   Capped { floor, ceiling, is_whole: false }
+}
+
+fn uncapped(system: System) -> Capped {
+  claim result.is_for(system)
+
+  whole = placing.lay_out(system)
+  proof a_whole_layout_is_its_own_ceiling(whole, system)
+  Capped { floor: whole, ceiling: whole, is_whole: true }
 }
 
 // With more copies of a model than this, a batch can go. A component that never failed still won't.

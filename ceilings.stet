@@ -41,7 +41,7 @@ internal fn is_out_of_reach(system: System, target: Chance) -> Bool {
   }
 }
 
-// A finished design for a slot, a component or a group.
+// A finished design for a slot, a place, a component or a group.
 type Assembly { tally: Tally, needed: Int, outcomes: Nat }
   claim @tally.counts(@needed, @needed) and @outcomes.value() == outcomes_of(@tally.build.value)
 
@@ -56,6 +56,10 @@ fn bracket(system: System, spares: Int) -> Bracket {
 
   match system.kind {
     :component(component) => bracket_copies(component, system.needed, spares)
+    :shared(thing) => {
+      place = Assembly { tally: Tally.of_place(thing.name), needed: 1, outcomes: Nat.from_u64(1) }
+      Bracket { floor: place, ceiling: place }
+    }
     :group(members) => {
       inside = members.map(member => bracket(member, spares))
       prove every at, member in members { inside[at].holds_for(member) }

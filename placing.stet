@@ -31,6 +31,7 @@ internal fn lay_out(system: System) -> Layout {
 
   inside = match system.kind {
     :component(component) => slots_for(component)
+    :shared(thing) => return layouts.place(thing.name)
     :group(members) => members.map(member => lay_out(member))
   }
 

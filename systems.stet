@@ -5,12 +5,14 @@ part proofs/systems
 import ./builds { Build, cost_of, fits, weight_of }
 import ./parts { Amount, Load, Model }
 
-// A component, or a group of systems. It stands for all of the designs that it allows.
+// A component, a shared thing, or a group of systems. It stands for all of the designs that it
+// allows.
 pub type System {
   internal readonly kind: Kind,
   // How many of its copies or members have to work.
   internal readonly needed: Int,
-  // No design costs less or weighs less than this, though there may be none that does both.
+  // No design costs less or weighs less than this, though there may be none that does both. It
+  // leaves out the shared things, which aren't paid for in their places.
   internal readonly least: Load,
 }
   claim if @kind is :component(component) {
@@ -18,6 +20,8 @@ pub type System {
       and @least.cost == component.min_copies * component.least_each.cost
       and @least.weight == component.min_copies * component.least_each.weight
   }
+
+  claim if @kind is :shared(_) { @needed == 1 and @least == parts.no_load }
 
   claim if @kind is :group(members) {
     1 <= @needed <= members.size
@@ -29,7 +33,10 @@ pub type System {
   // independent.
   claim if @kind is :group(members) { has_no_repeats(members.flat_map(member => names_in(member))) }
 
-internal type Kind = component(Component) | group(List<System>)
+internal type Kind = component(Component) | shared(Shared) | group(List<System>)
+
+// One real thing, however many places it's in.
+internal data Shared { name: Text, description: Frozen<System> }
 
 internal type Component {
   internal readonly name: Text,
@@ -45,6 +52,9 @@ internal type Component {
 // makes the exact arithmetic longer, so a search is already very slow with a tenth as many.
 internal const max_slots = 1_000_000
 
+// Each shared thing doubles the number of outages that a search may have to count.
+const max_shared = 8
+
 // Why a description was refused.
 pub type Problem =
   | no_models(Text)
@@ -54,6 +64,9 @@ pub type Problem =
   | bad_group(Int, Int)
   | too_large
   | too_many_copies(Text)
+  | conflicting_shared(Text)
+  | repeated_shared(Text)
+  | too_many_shared(Text)
 
 pub Problem is Shown {
   fn text(self) -> Text {
@@ -68,6 +81,9 @@ pub Problem is Shown {
       :too_large => "the least cost or weight of a group is too large for an Int"
       :too_many_copies(component) =>
         "{component} would have over {max_slots.with_commas()} copies, whatever the limits are"
+      :conflicting_shared(name) => "the shared {name} has two different descriptions"
+      :repeated_shared(name) => "a group lists the shared {name} twice"
+      :too_many_shared(name) => "a system may share {max_shared} things, and {name} is one too many"
     }
   }
 }
@@ -116,6 +132,16 @@ pub fn System.component(
   System { kind: :component(component), needed, least }
 }
 
+// Marks a component or a group as one real thing, which may then be a member of many groups. It's
+// paid for once, and works in all of its places or fails in all of them. The same name with the
+// same description is the same thing.
+pub fn System.shared(name: Str, description: System) -> System fails Problem {
+  thing = Shared { name, description: Frozen.of(description) }
+  system = System { kind: :shared(thing), needed: 1, least: parts.no_load }
+  _ = system.shared_things()
+  system
+}
+
 // A group that works if all of its members do.
 pub fn System.all_of(members: [System]) -> System fails Problem {
   claim succeeds == is_sensible_group(members.size, members)
@@ -139,6 +165,28 @@ pub fn System.at_least(needed: Int, members: [System]) -> System fails Problem {
 
   if not (1 <= needed <= members.size) { fail :bad_group(needed, members.size) }
 
+  system = group(needed, members)
+  things = system.shared_things()
+  if things.is_empty() { return system }
+
+  if first_repeat(members.filter_map(member => member.shared_name())) is some(name) {
+    fail :repeated_shared(name)
+  }
+
+  // The whole system has each shared thing's components once, beside its own.
+  _ = total_of([system] + things.map(thing => thing.description.value))
+  system
+}
+
+fn group(needed: Int, members: [System]) -> System fails Problem {
+  require 1 <= needed <= members.size
+
+  least = total_of(members)
+  System { kind: :group(members), needed, least }
+}
+
+// Returns the least load of separate systems, or fails if they can't be put together.
+fn total_of(members: [System]) -> Load fails Problem {
   // A component that's in two places would be paid for twice, and taken to fail independently of
   // itself, which would overstate the worth of a backup that shares it.
   if first_repeat(members.flat_map(member => member.component_names())) is some(name) {
@@ -150,7 +198,33 @@ pub fn System.at_least(needed: Int, members: [System]) -> System fails Problem {
     least = least.plus_within(member.least, parts.largest_load) else fail :too_large
   }
 
-  System { kind: :group(members), needed, least }
+  least
+}
+
+// Lists each shared thing once, after those that are inside it.
+internal fn System.shared_things(self) -> List<Shared> fails Problem {
+  var things = List<Shared>()
+  @add_shared(edit things)
+  things
+}
+
+fn System.add_shared(self, edit things: List<Shared>) fails Problem {
+  match @kind {
+    :component(_) => {}
+    :shared(thing) => {
+      if things.has(thing) { return }
+
+      thing.description.add_shared(edit things)
+      if things.any(other => other.name == thing.name) { fail :conflicting_shared(thing.name) }
+      if things.size == max_shared { fail :too_many_shared(thing.name) }
+      things.push(thing)
+    }
+    :group(members) => for member in members { member.add_shared(edit things) }
+  }
+}
+
+fn System.shared_name(self) -> Text? {
+  if @kind is :shared(thing) { thing.name } else { none }
 }
 
 // Returns the system without the copies that couldn't fit in `room`, or none if nothing could. So a
@@ -187,6 +261,7 @@ fn System.narrowed(self, slack: Load) -> System {
       max_copies = max(component.most_copies(slack), @needed)
       :component(Component { ..component, max_copies })
     }
+    :shared(thing) => :shared(thing)
     :group(members) => :group(members.map(member => member.narrowed(slack)))
   }
 
@@ -286,6 +361,7 @@ fn System.add_names(self, edit names: List<Text>) {
 
   match @kind {
     :component(component) => names.push(component.name)
+    :shared(_) => {}
     :group(members) => for member in members { member.add_names(edit names) }
   }
 }
@@ -329,10 +405,11 @@ spec fn is_sensible_group(needed: Int, members: [System]) -> Bool {
     and members.sum(member => member.least.weight) <= Int.max_value()
 }
 
-// The name of the component in each place, however deep it is.
+// The name of the component in each place, however deep it is, but for those of shared things.
 spec fn names_in(system: System) -> List<Text> {
   match system.kind {
     :component(component) => [component.name]
+    :shared(_) => []
     :group(members) => members.flat_map(member => names_in(member))
   }
 }
@@ -354,6 +431,7 @@ internal spec fn permits(system: System, build: Build) -> Bool {
   match system.kind {
     :component(component) => has_copies_of(component, build)
       and component.min_copies <= copies_in(build) <= component.max_copies
+    :shared(thing) => build is :place(name) and name.value == thing.name
     :group(members) => permits_first(members, members.size, build)
   }
 }

@@ -58,3 +58,87 @@ test "a problem says what to mend" {
   expect "{Problem.bad_group(3, 2)}"
     == "a group needs 3 of its 2 members, but must need from one to all of them"
 }
+
+fn one(name: Str, cost: Int = 1) -> System { System.component(name, [Model { ..light, cost }], 1) }
+
+// Either of two pumps, each of which also needs something else.
+fn branches(left: System, right: System) -> System {
+  System.any_of([System.all_of([one("left"), left]), System.all_of([one("right"), right])])
+}
+
+test "the same name with the same description is the same thing, at any depth" {
+  bus = System.shared("bus", System.any_of([System.shared("grid", one("grid")), one("diesel")]))
+  system = branches(bus, System.all_of([bus, System.shared("grid", one("grid"))]))
+  expect system.shared_things().map(thing => thing.name) == ["grid", "bus"]
+}
+
+test "a shared name is apart from the names of components" {
+  expect branches(System.shared("left", one("supply")), one("fan")) succeeds
+}
+
+test "one shared name can't have two descriptions" {
+  supply = System.shared("supply", one("supply", 30))
+  other = System.shared("supply", each(one("supply", 31), one("battery", 30)))
+  expect branches(supply, other) fails :conflicting_shared("supply")
+  expect System.any_of([supply, other]) fails :conflicting_shared("supply")
+  expect branches(System.shared("bus", supply), other) fails :conflicting_shared("supply")
+  expect System.shared("supply", System.all_of([supply])) fails :conflicting_shared("supply")
+}
+
+test "a component is only in two places through one shared thing" {
+  supply = System.shared("supply", one("supply"))
+  expect branches(supply, one("supply")) fails :repeated_component("supply")
+  expect branches(supply, System.shared("other", one("supply"))) fails :repeated_component("supply")
+
+  bus_a = System.shared("bus A", System.all_of([one("fuse"), one("breaker A")]))
+  bus_b = System.shared("bus B", System.all_of([one("fuse"), one("breaker B")]))
+  expect branches(bus_a, bus_b) fails :repeated_component("fuse")
+  expect System.all_of([one("fuse"), System.shared("plant", bus_a)]) fails :repeated_component(
+    "fuse"
+  )
+  expect branches(
+    System.all_of([supply, one("pump")]),
+    System.all_of([supply, one("pump")]),
+  ) fails :repeated_component("pump")
+}
+
+test "a group can't list a shared thing twice" {
+  supply = System.shared("supply", one("supply"))
+  expect System.at_least(2, [supply, supply, one("pump")]) fails :repeated_shared("supply")
+  expect System.at_least(2, [supply, System.all_of([supply]), one("pump")]) succeeds
+}
+
+test "a system may share eight things, but not nine" {
+  var things = List<System>()
+  for at in 1..=9 { things.push(System.shared("s{at}", one("c{at}"))) }
+
+  eight = branches(System.all_of(things[..8]), System.all_of(things[..8]))
+  expect System.all_of(things) fails :too_many_shared("s9")
+  expect System.any_of([eight, things[8]]) fails :too_many_shared("s9")
+  expect System.shared("all", eight) fails :too_many_shared("all")
+}
+
+test "a shared thing counts once toward the least cost, which mustn't overflow" {
+  supply = System.shared("supply", one("supply", Int.max_value() - 2))
+  expect branches(supply, supply) succeeds
+  expect System.all_of([supply, one("pump", 3)]) fails :too_large
+}
+
+test "a problem with sharing names the thing" {
+  expect "{Problem.conflicting_shared("bus")}" == "the shared bus has two different descriptions"
+  expect "{Problem.repeated_shared("bus")}" == "a group lists the shared bus twice"
+  expect "{Problem.too_many_shared("bus")}"
+    == "a system may share 8 things, and bus is one too many"
+}
+
+// If each place were gone through, the innermost thing would be reached 20^7 times.
+test "shared things may be nested eight deep, with many places in each" {
+  var thing = System.shared("level 1", one("source"))
+  for level in 2..=8 {
+    var feeds = List<System>()
+    for at in 0..20 { feeds.push(System.all_of([thing, one("feed {level}.{at}")])) }
+    thing = System.shared("level {level}", System.any_of(feeds))
+  }
+
+  expect branches(thing, thing).shared_things().size == 8
+}

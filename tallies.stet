@@ -156,6 +156,9 @@ internal fn Tally.stage(self, outcomes: Nat) -> Stage { Stage { grid: @grid.valu
 internal fn Tally.reliability(self, layout: Layout) -> Reliability {
   proved require @is_for(layout)
 
+  // Otherwise it would take a shared thing that nothing supplies never to fail.
+  require @grid.relies_on.is_empty()
+
   claim result.ways.value() == ways_of(@build.value, layout.needed)
   claim result.outcomes.value() == layout.outcomes.value()
 

@@ -146,6 +146,7 @@ internal proof fn laid_out(layout: Layout, system: System) {
   require layout.needed == system.needed
   require layout.shape is :group(inside) and match system.kind {
     :component(component) => are_slots_for(inside, component)
+    :shared(_) => false
     :group(members) => inside.size == members.size
       and every at, member in members { is_layout_of(inside[at], member) }
   }
