@@ -50,8 +50,8 @@ internal fn cap(system: System, sizes: Sizes, spare_weight: Amount) -> Capped {
         ceilings.push(take inside.ceiling)
       }
 
-      floor = layouts.group(system.needed, floors)
-      ceiling = layouts.group(system.needed, ceilings)
+      floor = layouts.group(system.needed, floors, system.supplies)
+      ceiling = layouts.group(system.needed, ceilings, system.supplies)
       proof members_cap_their_group(floor, ceiling, is_whole, system)
       Capped { floor, ceiling, is_whole }
     }

@@ -42,7 +42,7 @@ internal fn is_out_of_reach(system: System, target: Chance) -> Bool {
 }
 
 // A finished design for a slot, a place, a component or a group.
-type Assembly { tally: Tally, needed: Int, outcomes: Nat }
+type Assembly { tally: Tally, needed: Int, outcomes: Nat, supplies: Frozen<Text>? = none }
   claim @tally.counts(@needed, @needed) and @outcomes.value() == outcomes_of(@tally.build.value)
 
 // No design is more reliable than the ceiling, and none is as reliable unless the floor is too.
@@ -65,8 +65,8 @@ fn bracket(system: System, spares: Int) -> Bracket {
       prove every at, member in members { inside[at].holds_for(member) }
       floors = inside.map(member => member.floor)
       ceilings = inside.map(member => member.ceiling)
-      floor = assemble(system.needed, floors)
-      ceiling = assemble(system.needed, ceilings)
+      floor = assemble(system.needed, floors, system.supplies)
+      ceiling = assemble(system.needed, ceilings, system.supplies)
       prove every rival: Build {
         if permits(system, rival) {
           is_bracketed(rival, floor.build(), ceiling.build(), system.needed)
@@ -150,7 +150,7 @@ fn bank(component: Str, model: Model, copies: Int, needed: Int) -> Assembly {
   whole
 }
 
-fn assemble(needed: Int, members: [Assembly]) -> Assembly {
+fn assemble(needed: Int, members: [Assembly], supplies: Frozen<Text>? = none) -> Assembly {
   require 1 <= needed <= members.size
 
   claim result.needed == needed and is_made_of(result.build(), members, members.size)
@@ -160,12 +160,12 @@ fn assemble(needed: Int, members: [Assembly]) -> Assembly {
     invariant is_made_of(tally.build.value, members, at) and builds.size_of(tally.build.value) == at
 
     added = member.tally.stage(member.outcomes)
-    step = Step(needed, members.size, at, tally.stage(outcomes), added, none)
+    step = Step(needed, members.size, at, tally.stage(outcomes), added, member.supplies)
     tally = step.join(tally, member.tally)
     outcomes = outcomes.mul(member.outcomes)
   }
 
-  Assembly { tally, needed, outcomes }
+  Assembly { tally, needed, outcomes, supplies }
 }
 
 fn Assembly.reliability(self) -> Reliability {

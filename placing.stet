@@ -35,7 +35,7 @@ internal fn lay_out(system: System) -> Layout {
     :group(members) => members.map(member => lay_out(member))
   }
 
-  layout = layouts.group(system.needed, inside)
+  layout = layouts.group(system.needed, inside, system.supplies)
   proof laid_out(layout, system)
   layout
 }

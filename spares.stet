@@ -14,6 +14,7 @@ import ./placing
 import ./reliability
 import ./search
 import ./systems
+import ./wiring
 
 pub type Amount = parts.Amount
 pub type Fraction = parts.Fraction
@@ -54,7 +55,7 @@ pub fn trade_offs(system: System, limits: Limits = Limits {}) -> List<Design> {
     }
   }
 
-  layout = placing.lay_out_within(system, limits.room()) else return []
+  layout = placing.lay_out_within(wiring.wire(system), limits.room()) else return []
   found = search.front(layout, limits.room())
   proof goals.ways_decide(layout)
   prove every rival: Build {
@@ -91,7 +92,7 @@ pub fn best(system: System, limits: Limits) -> Design? {
     }
   }
 
-  layout = try placing.lay_out_within(system, limits.room())
+  layout = try placing.lay_out_within(wiring.wire(system), limits.room())
   found = goals.most_reliable(layout, limits.room())
   prove every rival: Build {
     every build: Build {
@@ -124,7 +125,7 @@ pub fn cheapest(system: System, target: Chance, limits: Limits = Limits {}) -> D
     }
   }
 
-  budgets.cheapest(system, target, limits.room())
+  budgets.cheapest(wiring.wire(system), target, limits.room())
 }
 
 fn Limits.room(self) -> parts.Load { parts.Load { cost: @cost, weight: @weight } }

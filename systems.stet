@@ -14,7 +14,10 @@ pub type System {
   // No design costs less or weighs less than this, though there may be none that does both. It
   // leaves out the shared things, which aren't paid for in their places.
   internal readonly least: Load,
+  // The shared thing that it is, for the members before it. Only wiring.stet makes such a member.
+  internal readonly supplies: Frozen<Text>? = none,
 }
+  claim @supplies is none or @kind is :group(_)
   claim if @kind is :component(component) {
     1 <= @needed <= component.max_copies
       and @least.cost == component.min_copies * component.least_each.cost
@@ -178,11 +181,12 @@ pub fn System.at_least(needed: Int, members: [System]) -> System fails Problem {
   system
 }
 
-fn group(needed: Int, members: [System]) -> System fails Problem {
+internal fn group(needed: Int, members: [System], supplies: Frozen<Text>? = none) -> System
+    fails Problem {
   require 1 <= needed <= members.size
 
   least = total_of(members)
-  System { kind: :group(members), needed, least }
+  System { kind: :group(members), needed, least, supplies }
 }
 
 // Returns the least load of separate systems, or fails if they can't be put together.
@@ -269,7 +273,7 @@ fn System.narrowed(self, slack: Load) -> System {
     flat_map_same(inside, member => names_in(member), members, member => names_in(member))
   }
 
-  narrow = System { kind, needed: @needed, least: @least }
+  narrow = System { kind, needed: @needed, least: @least, supplies: @supplies }
   proof if @kind is :group(members) and narrow.kind is :group(inside) {
     prove every build: Build { narrows_first(inside, members, members.size, slack, build) } by {
       narrow_members(inside, members, members.size, slack, build)
@@ -443,6 +447,7 @@ internal spec fn permits_first(members: [System], count: Int, build: Build) -> B
     and permits_first(members, count - 1, earlier.value)
     and permits(members[count - 1], member.build.value)
     and member.needed == members[count - 1].needed
+    and member.supplies == members[count - 1].supplies
 }
 
 // Whether it's a row of slots, each of which is empty or has one of the component's models.
@@ -450,6 +455,7 @@ internal spec fn has_copies_of(component: Component, build: Build) -> Bool {
   :joined(earlier, member) = build else return build is :no_members
   has_copies_of(component, earlier.value)
     and member.needed == 1
+    and member.supplies is none
     and member.build.value is :fitted(fitting)
     and if fitting.part is some(part) {
       part.component == component.name and component.models.has(part.model)
