@@ -18,12 +18,12 @@ internal fn wire(system: System) -> System {
 // The system has to have a place for the thing.
 fn supply(system: System, thing: Shared) -> System {
   // A thing that's only in one place simply takes that place.
-  :group(members) = system.kind else return thing.description.value
+  :group(members) = system.kind else return copy thing.description.value
 
   users = members.filter(member => has_place(member, thing.name))
   others = members.filter(member => not has_place(member, thing.name))
   if users.size == 1 {
-    inside = members.map(it => if has_place(it, thing.name) { supply(it, thing) } else { it })
+    inside = members.map(it => if has_place(it, thing.name) { supply(it, thing) } else { copy it })
     return group(system.needed, inside, system.supplies)
   }
 

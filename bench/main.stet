@@ -42,6 +42,61 @@ fn report(title: Str, solve: fn() -> Design?) {
   _ = Stdout.flush()
 }
 
+// Each stage needs either of two units, and each unit needs its bus. A bus serves `reach` stages in
+// a row.
+fn plant(edit rng: random.Rng, stages: Int, reach: Int) -> System {
+  var buses = List<System>(), members = List<System>()
+  for stage in 0..stages {
+    if stage % reach == 0 {
+      buses = [shared(edit rng, "bus A{stage}"), shared(edit rng, "bus B{stage}")]
+    }
+
+    a = System.all_of([component(edit rng, "unit A{stage}", 2), buses[0]])
+    b = System.all_of([component(edit rng, "unit B{stage}", 2), buses[1]])
+    members.push(System.any_of([a, b]))
+  }
+
+  System.all_of(members)
+}
+
+fn shared(edit rng: random.Rng, name: Str) -> System {
+  System.shared(name, component(edit rng, name, 2))
+}
+
+fn time_sharing() {
+  var rng = random.new(2)
+  supply = shared(edit rng, "supply")
+  lines = chains(edit rng, 2, 20)
+  one_place = System.all_of([supply, System.any_of(lines)])
+  report("2 lines of 20 after a supply", () => spares.best(one_place, with_spares(41, 5)))
+  two_places = System.any_of(lines.map(line => System.all_of([copy supply, line])))
+  report("2 lines of 20 that share it", () => spares.best(two_places, with_spares(41, 5)))
+
+  for (stages, reach) in [(8, 2), (4, 4), (8, 8)] {
+    system = plant(edit rng, stages, reach)
+    buses = 2 * stages / reach
+    report(
+      "{stages} stages on {buses} buses",
+      () => spares.best(system, with_spares(2 * stages + buses, 5)),
+    )
+  }
+
+  for count in [4, 8] {
+    var buses = List<System>(), feeds = List<System>()
+    for at in 0..count { buses.push(shared(edit rng, "bus {at}")) }
+    for at in 0..count {
+      either_bus = System.any_of([buses[at], buses[(at + 1) % count]])
+      feeds.push(System.all_of([component(edit rng, "unit {at}", 2), either_bus]))
+    }
+
+    vote = System.at_least(count / 2, feeds)
+    report(
+      "half of {count} units on a ring of buses",
+      () => spares.best(vote, with_spares(2 * count, 3)),
+    )
+  }
+}
+
 fn main() {
   var rng = random.new(1)
   for length in [20, 50, 100] {
@@ -65,4 +120,6 @@ fn main() {
       () => spares.cheapest(series, target),
     )
   }
+
+  time_sharing()
 }
