@@ -3,6 +3,7 @@
 import ./builds { Build }
 import ./candidates { Candidate }
 import ./layouts { Layout }
+import ./listing { Order }
 import ./outcomes
 import ./parts { Amount, Part }
 import ./reliability { Reliability }
@@ -14,6 +15,7 @@ pub type Design {
   pub readonly weight: Amount,
   pub readonly reliability: Reliability,
   internal readonly build: Frozen<Build>,
+  internal readonly order: Frozen<Order>? = none,
 }
   claim @cost == builds.cost_of(@build.value) and @weight == builds.weight_of(@build.value)
 
@@ -33,20 +35,28 @@ internal fn Design.of(candidate: Candidate, layout: Layout) -> Design {
   }
 }
 
-// Lists each copy that it uses, with the components in the order that they were described.
+internal fn Design.listed_in(take self, order: Frozen<Order>?) -> Design {
+  Design { ..self, order }
+}
+
+// Lists each copy that it uses, with the components in the order that they were described. A shared
+// thing's are listed once, where it first appears.
 pub fn Design.parts(self) -> List<Part> {
-  claim result == builds.parts_of(@build.value)
+  claim is_permutation(result, builds.parts_of(@build.value))
+  claim if @order is none { result == builds.parts_of(@build.value) }
   claim result.sum(part => part.model.cost) == @cost
   claim result.sum(part => part.model.weight) == @weight
 
-  builds.parts_in(@build)
+  var parts = builds.parts_in(@build)
+  if @order is some(order) { parts.sort_by(part => order.position(part.component)) }
+  parts
 }
 
 // Returns how many copies of a component it uses, of all models.
 pub fn Design.copies(self, component: Str) -> Int {
   claim result == builds.parts_of(@build.value).count(part => part.component == component)
 
-  @parts().count(part => part.component == component)
+  builds.parts_in(@build).count(part => part.component == component)
 }
 
 // Writes its totals, and then a line such as "pump: 2 x basic, 1 x sturdy" for each component that

@@ -9,6 +9,7 @@ import ./designs
 import ./gains { gain }
 import ./goals
 import ./layouts
+import ./listing
 import ./parts
 import ./placing
 import ./reliability
@@ -78,7 +79,8 @@ pub fn trade_offs(system: System, limits: Limits = Limits {}) -> List<Design> {
     }
   }
 
-  found.map(candidate => Design.of(candidate, layout))
+  order = listing.order_of(system)
+  found.map(candidate => Design.of(candidate, layout).listed_in(order))
 }
 
 // Returns the most reliable design within the limits, or none if no design fits. A tie goes to the
@@ -109,7 +111,7 @@ pub fn best(system: System, limits: Limits) -> Design? {
     }
   }
 
-  Design.of(try found, layout)
+  Design.of(try found, layout).listed_in(listing.order_of(system))
 }
 
 // Returns the cheapest design within the limits whose reliability is at least `target`, or none if
@@ -125,7 +127,8 @@ pub fn cheapest(system: System, target: Chance, limits: Limits = Limits {}) -> D
     }
   }
 
-  budgets.cheapest(wiring.wire(system), target, limits.room())
+  design = try budgets.cheapest(wiring.wire(system), target, limits.room())
+  design.listed_in(listing.order_of(system))
 }
 
 fn Limits.room(self) -> parts.Load { parts.Load { cost: @cost, weight: @weight } }

@@ -30,6 +30,20 @@ test "one supply for two pumps is paid for and weighed once" {
   expect spares.best(two_pumps(), each(Limits { cost: 49 }, Limits { weight: 6 })) is none
 }
 
+test "a shared thing's parts are listed and printed once, where it first appears" {
+  limits = Limits { cost: 50, weight: 7 }
+  found = each(
+    spares.best(two_pumps(), limits),
+    spares.cheapest(two_pumps(), 0.88),
+    spares.trade_offs(two_pumps()).first(),
+  )
+
+  design = found else panic("a design fits")
+  expect design.parts().map(it => it.component) == ["left", "supply", "right"]
+  expect "{design}"
+    == "cost 50, weight 7, reliability 0.882\nleft: 1 x only\nsupply: 1 x only\nright: 1 x only"
+}
+
 test "a supply's copies are chosen along with the rest" {
   rich = spares.best(two_pumps(), Limits { cost: 80 }) else panic("a design fits")
   expect summary(rich) == "80 12 0.9702" and rich.copies("supply") == 2
@@ -53,7 +67,7 @@ fn with_backup(diesel_cost: Int) -> System {
 test "the weaker backup is the better one, if it doesn't lean on the mains" {
   design = spares.best(with_backup(20), Limits { cost: 40 }) else panic("a design fits")
   expect summary(design) == "40 0 0.971"
-  expect design.parts().map(it => it.component).sorted() == ["diesel", "duty", "mains"]
+  expect design.parts().map(it => it.component) == ["duty", "mains", "diesel"]
   expect spares.best(with_backup(21), Limits { cost: 40 }).map(summary) == "40 0 0.89775"
   expect spares.best(with_backup(20), Limits { cost: 60 }).map(summary) == "60 0 0.97955"
 }
