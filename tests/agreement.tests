@@ -1,8 +1,12 @@
-// Compares the package with the slow model, on small random systems.
+// Compares the package with the slow model, on small random systems, with and without sharing.
 
 import random
 import spares { Chance, Design, Limits, Model, Part }
 import ./plain { Plan, Score }
+
+fn draw_plan(edit rng: random.Rng) -> Plan {
+  plain.with_and_without_sharing(plain.draw_plan(edit rng), edit rng)
+}
 
 fn is_no_worse(a: Score, b: Score) -> Bool {
   a.cost <= b.cost and a.weight <= b.weight and a.reliability >= b.reliability
@@ -12,18 +16,22 @@ fn in_order(parts: [Part]) -> List<(Text, Text)> {
   parts.map(part => (part.component, part.model.name)).sorted()
 }
 
-// The plan allows each design's parts, and they give the numbers that it reports.
+// The plan allows each design's parts, they're in its order, and they give the design's numbers.
 fn expect_genuine(plan: Plan, designs: [Design]) {
   allowed = Set.of(plain.all_designs(plan).map(parts => in_order(parts)))
   for design in designs {
     expect allowed.has(in_order(design.parts()))
     expect plain.score(plan, design.parts()) == plain.score_of(design)
+
+    described = plain.components(plan).map(component => component.name)
+    expect design.parts().map(part => part.component)
+      == described.flat_map(name => List.filled(design.copies(name), name))
   }
 }
 
 test "the trade-offs are just the undominated designs within the limits" (seed: u32) {
   var rng = random.new(seed)
-  plan = plain.draw_plan(edit rng)
+  plan = draw_plan(edit rng)
   limits = plain.draw_limits(edit rng)
   found = spares.trade_offs(plain.system_of(plan), limits)
   expect_genuine(plan, found)
@@ -35,7 +43,7 @@ test "the trade-offs are just the undominated designs within the limits" (seed: 
 
 test "the best design is the most reliable, then the cheapest, then the lightest" (seed: u32) {
   var rng = random.new(seed)
-  plan = plain.draw_plan(edit rng)
+  plan = draw_plan(edit rng)
   limits = plain.draw_limits(edit rng)
   found = spares.best(plain.system_of(plan), limits)
   if found is some(design) { expect_genuine(plan, [design]) }
@@ -46,7 +54,7 @@ test "the best design is the most reliable, then the cheapest, then the lightest
 
 test "raising a limit never gives a less reliable design" (seed: u32, more: u8) {
   var rng = random.new(seed)
-  system = plain.system_of(plain.draw_plan(edit rng))
+  system = plain.system_of(draw_plan(edit rng))
   low = Limits { cost: rng.below(22), weight: rng.below(22) }
   high = each(Limits { ..low, cost: low.cost + more }, Limits { ..low, weight: low.weight + more })
   before = spares.best(system, low) else return
@@ -56,7 +64,7 @@ test "raising a limit never gives a less reliable design" (seed: u32, more: u8) 
 
 test "the cheapest design for a target is then the most reliable, then the lightest" (seed: u32) {
   var rng = random.new(seed)
-  plan = plain.draw_plan(edit rng)
+  plan = draw_plan(edit rng)
   limits = plain.draw_limits(edit rng)
 
   // The target is one that some design meets exactly, or misses by the least that it can.
@@ -70,6 +78,15 @@ test "the cheapest design for a target is then the most reliable, then the light
   expect found.map(plain.score_of) == scores.min_by(it => (it.cost, -it.reliability, it.weight))
 }
 
+test "marking things as shared, with one place each, changes no answer" (seed: u32) {
+  var rng = random.new(seed)
+  plan = plain.draw_plan(edit rng)
+  marked = plain.with_sharing(plan, 0, edit rng)
+  limits = plain.draw_limits(edit rng)
+  expect spares.trade_offs(plain.system_of(marked), limits).map(plain.score_of)
+    == spares.trade_offs(plain.system_of(plan), limits).map(plain.score_of)
+}
+
 // Lifts each component's `max_copies`. Every copy costs something, so that a budget holds them
 // down.
 fn without_max_copies(plan: Plan) -> Plan {
@@ -78,6 +95,7 @@ fn without_max_copies(plan: Plan) -> Plan {
       models = it.models.map(model => Model { ..model, cost: model.cost + 1 })
       :component(plain.Component { ..it, models, max_copies: Int.max_value() })
     }
+    :shared(name, inside) => :shared(name, without_max_copies(inside))
     :group(needed, members) => :group(needed, members.map(member => without_max_copies(member)))
   }
 }
@@ -87,7 +105,7 @@ test "with any number of copies, a target is met for the least that it can be, o
   seed: u32,
 ) {
   var rng = random.new(seed)
-  system = plain.system_of(without_max_copies(plain.draw_plan(edit rng)))
+  system = plain.system_of(without_max_copies(draw_plan(edit rng)))
   target = each(Chance(0.1), Chance(0.5), Chance(1))
   found = spares.cheapest(system, target)
   if found is some(design) { expect design.reliability.reaches(target) }
@@ -114,6 +132,7 @@ fn with_uneven_prices(plan: Plan, edit rng: random.Rng) -> Plan {
 
       :component(plain.Component { ..it, models })
     }
+    :shared(_, _) => panic("a thing's places would get different prices, so share it afterward")
     :group(needed, members) =>
       :group(needed, members.map(member => with_uneven_prices(member, edit rng)))
   }
@@ -122,6 +141,7 @@ fn with_uneven_prices(plan: Plan, edit rng: random.Rng) -> Plan {
 fn with_max_copies(plan: Plan, max_copies: fn(plain.Component) -> Int) -> Plan {
   match plan {
     :component(it) => :component(plain.Component { ..it, max_copies: max_copies(it) })
+    :shared(name, inside) => :shared(name, with_max_copies(inside, max_copies))
     :group(needed, members) =>
       :group(needed, members.map(member => with_max_copies(member, max_copies)))
   }
@@ -133,7 +153,8 @@ test "with any number of copies, the cheapest design is found whatever the price
 ) {
   set_time_limit(120s)
   var rng = random.new(seed)
-  plan = with_uneven_prices(plain.draw_plan(edit rng), edit rng)
+  priced = with_uneven_prices(plain.draw_plan(edit rng), edit rng)
+  plan = plain.with_and_without_sharing(priced, edit rng)
   unlimited = plain.system_of(with_max_copies(plan, _ => Int.max_value()))
   limits = Limits { weight: rng.below(22) }
   target = each(Chance(0.5), Chance(0.9), Chance(0.99), Chance(1))

@@ -6,7 +6,7 @@ import random
 import spares { Chance, Limits, Model, System }
 
 // A system with just one design. A part is its position in a list of chances.
-type Wiring = single(Int) | group(Int, List<Wiring>)
+type Wiring = single(Int) | shared(Int, Wiring) | group(Int, List<Wiring>)
 
 const one = 1_000_000_000_000_000_000
 
@@ -25,11 +25,30 @@ fn draw(edit rng: random.Rng, first: Int, count: Int) -> Wiring {
   :group(1 + rng.below(members.size), members)
 }
 
+// Marks up to eight parts and groups as shared, and adds them to the groups that come after.
+fn share(take wiring: Wiring, edit things: List<Wiring>, edit rng: random.Rng) -> Wiring {
+  if wiring is :group(_, members) {
+    var inside = members.map(member => share(member, edit things, edit rng))
+    for _ in 0..rng.below(5) {
+      if rng.choice(things) is some(thing) { inside.push_unique(thing) }
+    }
+
+    rng.shuffle(edit inside)
+    wiring = :group(1 + rng.below(inside.size), inside)
+  }
+
+  if things.size == 8 or rng.below(2) == 0 { return wiring }
+  thing = Wiring.shared(things.size, wiring)
+  things.push(thing)
+  thing
+}
+
 fn model_of(units: Int) -> Model { Model { name: "only", chance: Chance.units(units), cost: 1 } }
 
 fn system_of(wiring: Wiring, chances: [Int]) -> System {
   match wiring {
     :single(at) => System.component("part {at}", [model_of(chances[at])], 1)
+    :shared(number, inside) => System.shared("thing {number}", system_of(inside, chances))
     :group(needed, members) => System.at_least(needed, members.map(it => system_of(it, chances)))
   }
 }
@@ -38,6 +57,7 @@ fn system_of(wiring: Wiring, chances: [Int]) -> System {
 fn works(wiring: Wiring, state: Int) -> Bool {
   match wiring {
     :single(at) => (state >> at) % 2 == 1
+    :shared(_, inside) => works(inside, state)
     :group(needed, members) => members.count(member => works(member, state)) >= needed
   }
 }
@@ -52,7 +72,8 @@ fn all_digits(system: System, parts: Int) -> Nat {
 test "a reliability is the total chance of the states in which the system works" (seed: u32) {
   var rng = random.new(seed)
   chances = List.filled_by(1 + rng.below(12), _ => rng.below(one + 1))
-  wiring = draw(edit rng, 0, chances.size)
+  var wiring = draw(edit rng, 0, chances.size), things = List<Wiring>()
+  if each(false, true) { wiring = share(wiring, edit things, edit rng) }
 
   var states: List<Nat> = [nat(1)]
   for chance in chances {

@@ -4,7 +4,7 @@
 import random
 import spares { Chance, Design, Limits, Model, Part, System }
 
-pub type Plan = component(Component) | group(Int, List<Plan>)
+pub type Plan = component(Component) | shared(Text, Plan) | group(Int, List<Plan>)
 
 pub data Component {
   name: Text,
@@ -31,21 +31,35 @@ pub fn score_of(design: Design) -> Score {
 pub fn system_of(plan: Plan) -> System {
   match plan {
     :component(it) => System.component(it.name, it.models, it.max_copies, it.needed, it.min_copies)
+    :shared(name, inside) => System.shared(name, system_of(inside))
     :group(needed, members) => System.at_least(needed, members.map(member => system_of(member)))
   }
 }
 
+// Lists the component in each place, so a shared thing's may be there many times.
+fn places(plan: Plan) -> List<Component> {
+  match plan {
+    :component(component) => [component]
+    :shared(_, inside) => places(inside)
+    :group(_, members) => members.flat_map(member => places(member))
+  }
+}
+
+// Lists each component once, where it first appears.
+pub fn components(plan: Plan) -> List<Component> {
+  var found = List<Component>()
+  for component in places(plan) { found.push_unique(component) }
+  found
+}
+
 // Lists the parts of every design, with each component's copies in every order.
 pub fn all_designs(plan: Plan) -> List<List<Part>> {
-  match plan {
-    :component(component) => {
-      choices: List<List<Part>> =
-        component.models.map(model => List.filled(1, Part { component: component.name, model }))
-      range(component.min_copies, component.max_copies)
-        .flat_map(copies => one_of_each(List.filled(copies, choices)))
-    }
-    :group(_, members) => one_of_each(members.map(member => all_designs(member)))
-  }
+  one_of_each(components(plan).map(component => {
+    choices: List<List<Part>> =
+      component.models.map(model => List.filled(1, Part { component: component.name, model }))
+    range(component.min_copies, component.max_copies)
+      .flat_map(copies => one_of_each(List.filled(copies, choices)))
+  }))
 }
 
 fn range(first: Int, last: Int) -> List<Int> { List.filled_by(last - first + 1, i => first + i) }
@@ -68,13 +82,39 @@ pub fn score(plan: Plan, parts: [Part]) -> Score {
 }
 
 fn reliability(plan: Plan, parts: [Part]) -> Int {
-  match plan {
-    :component(component) => {
-      copies = parts.filter(part => part.component == component.name)
+  var chances = Map<Text, Int>()
+  for component in components(plan) {
+    copies = parts.filter(part => part.component == component.name)
+    chances[component.name] =
       at_least(component.needed, copies.map(part => part.model.chance.units))
-    }
-    :group(needed, members) => at_least(needed, members.map(member => reliability(member, parts)))
   }
+
+  names = places(plan).map(component => component.name)
+  settling(plan, chances, chances.keys().filter(name => names.count(it => it == name) > 1))
+}
+
+// Tries each component that's in several places as working in all of them, and as failing in all.
+fn settling(plan: Plan, take chances: Map<Text, Int>, repeated: [Text]) -> Int {
+  name = repeated.first() else return if_independent(plan, chances)
+  works = chances.get(name) else panic("each component has a chance")
+  chances[name] = one
+  if_up = settling(plan, chances, repeated[1..])
+  chances[name] = 0
+  times(if_up, works) + times(settling(plan, chances, repeated[1..]), one - works)
+}
+
+fn if_independent(plan: Plan, chances: Map<Text, Int>) -> Int {
+  match plan {
+    :component(component) => chances.get(component.name) else panic("each component has a chance")
+    :shared(_, inside) => if_independent(inside, chances)
+    :group(needed, members) => at_least(needed, members.map(it => if_independent(it, chances)))
+  }
+}
+
+fn times(a: Int, b: Int) -> Int {
+  product = i128(a) * b
+  expect product % one == 0
+  Int(product / one)
 }
 
 fn at_least(needed: Int, chances: [Int]) -> Int {
@@ -83,9 +123,7 @@ fn at_least(needed: Int, chances: [Int]) -> Int {
     var chance = one, working = 0
     for at, works in chances {
       is_working = (state >> at) % 2 == 1
-      product = i128(chance) * if is_working { works } else { one - works }
-      expect product % one == 0
-      chance = Int(product / one)
+      chance = times(chance, if is_working { works } else { one - works })
       working += Int(is_working)
     }
 
@@ -125,6 +163,36 @@ fn draw(edit rng: random.Rng, name: Str, parts: Int) -> Plan {
   }
 
   :group(1 + rng.below(members.size), members)
+}
+
+// Runs the test on the plan as it is, and again with some of it shared.
+pub fn with_and_without_sharing(plan: Plan, edit rng: random.Rng) -> Plan {
+  if each(false, true) { with_sharing(plan, 2, edit rng) } else { plan }
+}
+
+// Marks some components and groups as shared, and gives each group up to `more` of them as well.
+pub fn with_sharing(plan: Plan, more: Int, edit rng: random.Rng) -> Plan {
+  var things = List<Plan>()
+  share(plan, more, edit things, edit rng)
+}
+
+fn share(take plan: Plan, more: Int, edit things: List<Plan>, edit rng: random.Rng) -> Plan {
+  if plan is :group(needed, members) {
+    var inside = members.map(member => share(member, more, edit things, edit rng))
+    for _ in 0..more {
+      if rng.choice(things) is some(thing) { inside.push_unique(thing) }
+    }
+
+    rng.shuffle(edit inside)
+    plan = :group(needed + rng.below(inside.size - members.size + 1), inside)
+  }
+
+  while things.size < 8 and rng.below(3) == 0 {
+    plan = :shared("s{things.size}", plan)
+    things.push(plan)
+  }
+
+  plan
 }
 
 pub fn draw_limits(edit rng: random.Rng) -> Limits {
