@@ -3,6 +3,7 @@
 
 import ./builds { Build, cost_of, outcomes_of, ways_of, weight_of }
 import ./gains { gain }
+import ./outages { Outage, nothing_down }
 import ./parts { Model, certain }
 import ./placing { joined }
 import ./batch_sizes { Sizes }
@@ -156,7 +157,7 @@ spec fn without(build: Build, model: Model, count: Int) -> Build {
     return without(earlier.value, model, count - 1)
   }
 
-  joined(without(earlier.value, model, count), last.build.value, last.needed)
+  joined(without(earlier.value, model, count), last.build.value, last.needed, last.supplies)
 }
 
 proof fn taking_out(build: Build, component: Component, model: Model, count: Int) {
@@ -210,8 +211,10 @@ proof fn duds_are_no_loss(build: Build, component: Component, model: Model, coun
       gains.empty_slots_change_nothing(build, fewer)
     } else {
       duds_are_no_loss(earlier.value, component, model, count)
-      prove every needed: Int { gain(fewer, build, needed) >= 0 } by {
-        gains.joining_keeps_gains(fewer, build, needed)
+      prove every needed: Int {
+        every down: Outage { gains.gain_while(fewer, build, needed, down) >= 0 }
+      } by {
+        gains.joining_keeps_gains(fewer, build, needed, down)
       }
     }
   }
@@ -225,7 +228,7 @@ proof fn only_perfect_parts_never_fail(build: Build, component: Component, neede
   if needed > 0 and build is :joined(earlier, last) {
     only_perfect_parts_never_fail(earlier.value, component, needed - 1)
     only_perfect_parts_never_fail(earlier.value, component, needed)
-    builds.needing_more_is_harder(earlier.value, needed)
+    builds.working_helps(earlier.value, none, needed, nothing_down())
     a_sure_mix(
       ways_of(earlier.value, needed - 1),
       ways_of(earlier.value, needed),

@@ -1,5 +1,6 @@
 // Records which part went in each slot.
 
+import ./outages { Outage, if_down, if_up, nothing_down }
 import ./parts { Fitting, Load, Part }
 
 // A filled slot, one of a shared thing's places, or the members of a group so far. Builds that
@@ -114,10 +115,12 @@ internal spec fn outcomes_of(build: Build) -> Int {
 }
 
 // The number of those outcomes in which at least `count` of its members work.
-internal spec fn ways_of(build: Build, count: Int) -> Int { ways_while(build, count, []) }
+internal spec fn ways_of(build: Build, count: Int) -> Int {
+  ways_while(build, count, nothing_down())
+}
 
 // The same, while the shared things in `down` don't work.
-internal spec fn ways_while(build: Build, count: Int, down: [Text]) -> Int {
+internal spec fn ways_while(build: Build, count: Int, down: Outage) -> Int {
   claim 0 <= result <= outcomes_of(build)
 
   if count <= 0 { return outcomes_of(build) }
@@ -128,34 +131,95 @@ internal spec fn ways_while(build: Build, count: Int, down: [Text]) -> Int {
     :joined(earlier, member) => {
       works = ways_while(member.build.value, member.needed, down)
       breaks = outcomes_of(member.build.value) - works
-      ways_while(earlier.value, count - member.votes(), down) * works
-        + ways_while(earlier.value, count, member.after_failing(down)) * breaks
+      ways_while(earlier.value, count - votes(member.supplies), if_up(member.supplies, down))
+          * works
+        + ways_while(earlier.value, count, if_down(member.supplies, down)) * breaks
     }
   }
 }
 
-// How much it adds to its group's count, if it works.
-internal spec fn Member.votes(self) -> Int { Int(@supplies is none) }
+// How much a member that works adds to its group's count.
+internal spec fn votes(supplies: Frozen<Text>?) -> Int { Int(supplies is none) }
 
-// What's down for the earlier members, if it fails.
-internal spec fn Member.after_failing(self, down: [Text]) -> [Text] {
-  if @supplies is some(name) { down + [name.value] } else { down }
-}
-
-internal proof fn too_few_members(build: Build, count: Int) {
-  claim if count > size_of(build) { ways_of(build, count) == 0 }
-
-  if build is :joined(earlier, _) {
-    too_few_members(earlier.value, count - 1)
-    too_few_members(earlier.value, count)
+internal spec fn relies_on_nothing(build: Build) -> Bool {
+  every count: Int {
+    every down: Outage { ways_while(build, count, down) == ways_of(build, count) }
   }
 }
 
-internal proof fn needing_more_is_harder(build: Build, count: Int) {
-  claim ways_of(build, count) <= ways_of(build, count - 1)
+internal proof fn a_slot_relies_on_nothing(build: Build) {
+  require build is :joined(earlier, last)
+    and relies_on_nothing(earlier.value)
+    and last.supplies is none
+    and last.build.value is :fitted(_)
 
-  if build is :joined(earlier, _) {
-    needing_more_is_harder(earlier.value, count - 1)
-    needing_more_is_harder(earlier.value, count)
+  claim relies_on_nothing(build)
+}
+
+internal proof fn too_few_members(build: Build, count: Int, down: Outage) {
+  claim if count > size_of(build) { ways_while(build, count, down) == 0 }
+
+  if build is :joined(earlier, last) {
+    too_few_members(earlier.value, count - votes(last.supplies), if_up(last.supplies, down))
+    too_few_members(earlier.value, count, if_down(last.supplies, down))
   }
+}
+
+// A member that works is never worse for the earlier ones than a member that fails.
+internal proof fn working_helps(earlier: Build, supplies: Frozen<Text>?, count: Int, down: Outage) {
+  claim ways_while(earlier, count, if_down(supplies, down))
+    <= ways_while(earlier, count - votes(supplies), if_up(supplies, down))
+
+  needing_more_is_harder(
+    earlier,
+    count - votes(supplies),
+    if_up(supplies, down),
+    count,
+    if_down(supplies, down),
+  )
+}
+
+proof fn needing_more_is_harder(
+  build: Build,
+  count: Int,
+  down: Outage,
+  more: Int,
+  more_down: Outage,
+) {
+  require count <= more, every name in down.things { more_down.has(name) }
+
+  claim ways_while(build, more, more_down) <= ways_while(build, count, down)
+
+  if count > 0 and build is :joined(earlier, last) {
+    start = earlier.value
+    fewer = count - votes(last.supplies)
+    fewer_more = more - votes(last.supplies)
+    (up, up_more) = (if_up(last.supplies, down), if_up(last.supplies, more_down))
+    (out, out_more) = (if_down(last.supplies, down), if_down(last.supplies, more_down))
+    needing_more_is_harder(start, fewer, up, fewer_more, up_more)
+    needing_more_is_harder(start, count, out, more, out_more)
+    needing_more_is_harder(start, fewer, up, count, out)
+    needing_more_is_harder(last.build.value, last.needed, down, last.needed, more_down)
+    mix_rises(
+      (
+        ways_while(start, fewer, up),
+        ways_while(start, count, out),
+        ways_while(last.build.value, last.needed, down),
+      ),
+      (
+        ways_while(start, fewer_more, up_more),
+        ways_while(start, more, out_more),
+        ways_while(last.build.value, last.needed, more_down),
+      ),
+      outcomes_of(last.build.value),
+    )
+  }
+}
+
+// Each triple is the ways for the earlier members if the new one works, for them if it fails, and
+// for the new member, which has `all` outcomes.
+internal proof fn mix_rises(a: (Int, Int, Int), b: (Int, Int, Int), all: Int) {
+  require a.0 >= b.0, a.1 >= b.1, all >= a.2 >= b.2 >= 0, a.0 >= a.1
+
+  claim a.0 * a.2 + a.1 * (all - a.2) >= b.0 * b.2 + b.1 * (all - b.2)
 }

@@ -9,12 +9,13 @@
 part proofs/caps
 
 import ./batches { never_fails, takes_no_more }
-import ./builds { Build, cost_of, fits, outcomes_of, ways_of, weight_of }
+import ./builds { Build, cost_of, fits, outcomes_of, relies_on_nothing, ways_of, weight_of }
 import ./candidates { Candidate }
 import ./designs { Design }
-import ./gains { gain, gain_across }
+import ./gains { gain, gain_across, gain_while }
 import ./goals
 import ./layouts { Layout, allows, allows_first }
+import ./outages { Outage, nothing_down }
 import ./parts { Amount, Chance, Fitting, Load, Model, certain }
 import ./placing
 import ./reliability { Reliability }
@@ -165,6 +166,8 @@ internal spec fn Capped.is_for(self, system: System) -> Bool {
 // The floor has none but the system's designs, and each design of the system has a bracket.
 spec fn are_caps(floor: Layout, ceiling: Layout, is_whole: Bool, system: System) -> Bool {
   floor.needed == system.needed
+    and floor.supplies == system.supplies
+    and ceiling.supplies == system.supplies
     and (if is_whole { placing.is_layout_of(floor, system) })
     and (every build: Build {
       if allows(floor, build) { permits(system, build) }
@@ -184,16 +187,25 @@ spec fn has_bracket(rival: Build, floor: Layout, ceiling: Layout) -> Bool {
   }
 }
 
-// Neither costs or weighs more than the rival. `high` is as reliable as the other two, and only
-// ties with the rival if it also ties with `low`.
+// Neither costs or weighs more than the rival, and they bracket it whatever is down.
 spec fn is_bracketed(rival: Build, low: Build, needed: Int, high: Build, high_needs: Int) -> Bool {
-  over_rival = gain_across(high, high_needs, rival, needed)
-  over_low = gain_across(high, high_needs, low, needed)
   takes_no_more(low, rival)
     and takes_no_more(high, rival)
-    and over_rival >= 0
-    and over_low >= 0
-    and if over_rival == 0 { over_low == 0 }
+    and every down: Outage { is_between(rival, low, needed, high, high_needs, down) }
+}
+
+// `high` is as reliable as the other two, and only ties with the rival if it also ties with `low`.
+spec fn is_between(
+  rival: Build,
+  low: Build,
+  needed: Int,
+  high: Build,
+  high_needs: Int,
+  down: Outage,
+) -> Bool {
+  over_rival = gain_across(high, high_needs, rival, needed, down)
+  over_low = gain_across(high, high_needs, low, needed, down)
+  over_rival >= 0 and over_low >= 0 and if over_rival == 0 { over_low == 0 }
 }
 
 // The build doesn't exceed the target, or is no better an answer than `found`.

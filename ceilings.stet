@@ -7,12 +7,13 @@ part proofs/ceilings
 
 import big { Nat }
 import ./builds { Build, outcomes_of, ways_of }
-import ./gains { gain }
+import ./gains { gain, gain_while }
 import ./goals
+import ./outages { Outage, nothing_down }
 import ./parts { Chance, Fitting, Model, certain }
 import ./reliability { Reliability }
 import ./systems { Component, System, has_copies_of, permits }
-import ./tallies { Step, Tally }
+import ./tallies { Stage, Step, Tally }
 
 internal fn is_out_of_reach(system: System, target: Chance) -> Bool {
   claim every rival: Build {
@@ -93,6 +94,7 @@ fn bracket_copies(component: Component, needed: Int, spares: Int) -> Bracket {
   require 1 <= needed <= component.max_copies, spares >= 0
 
   claim result.floor.needed == needed and result.ceiling.needed == needed
+  claim result.floor.supplies is none and result.ceiling.supplies is none
   claim every rival: Build {
     if has_copies_of(component, rival) and systems.copies_in(rival) <= component.max_copies {
       is_bracketed(rival, result.floor.build(), result.ceiling.build(), needed)
@@ -105,13 +107,15 @@ fn bracket_copies(component: Component, needed: Int, spares: Int) -> Bracket {
   if copies == component.max_copies or model.chance == 0 {
     prove every rival: Build {
       if has_copies_of(component, rival) and systems.copies_in(rival) <= component.max_copies {
-        gain(floor.build(), rival, needed) >= 0
+        is_bracketed(rival, floor.build(), floor.build(), needed)
       }
     } by {
       copies_are_like_their_models(component, model.chance, rival, needed)
       if copies == component.max_copies {
         a_full_bank_is_best(floor.build(), copies, component, model.chance, rival)
       }
+
+      no_outage_matters(component, rival, floor.build(), floor.build(), needed)
     }
 
     return Bracket { floor, ceiling: floor }
@@ -131,6 +135,7 @@ fn bracket_copies(component: Component, needed: Int, spares: Int) -> Bracket {
     }
   } by {
     copies_are_like_their_models(component, model.chance, rival, needed)
+    no_outage_matters(component, rival, floor.build(), ceiling.build(), needed)
   }
 
   Bracket { floor, ceiling }
@@ -141,6 +146,7 @@ fn bank(component: Str, model: Model, copies: Int, needed: Int) -> Assembly {
   require 1 <= needed <= copies
 
   claim result.needed == needed and is_bank(result.build(), model.chance, copies)
+  claim result.supplies is none and builds.relies_on_nothing(result.build())
 
   fitting = Fitting.of(component, model, parts.common_denominator([model]))
   slot = Assembly { tally: Tally.of(fitting), needed: 1, outcomes: Nat.from_u64(fitting.outcomes) }
@@ -154,18 +160,22 @@ fn assemble(needed: Int, members: [Assembly], supplies: Frozen<Text>? = none) ->
   require 1 <= needed <= members.size
 
   claim result.needed == needed and is_made_of(result.build(), members, members.size)
+  claim result.supplies == supplies
 
-  var tally = Tally.of_no_members(), outcomes = Nat.from_u64(1)
+  var tally = Tally.of_no_members(), stage = Stage.of_no_members()
   for at, member in members {
     invariant is_made_of(tally.build.value, members, at) and builds.size_of(tally.build.value) == at
+    invariant tally.grid.value == stage.grid
+      and stage.outcomes.value() == outcomes_of(tally.build.value)
+    invariant tally.counts(max(needed - (members.size - at), 1), min(needed, at))
 
-    added = member.tally.stage(member.outcomes)
-    step = Step(needed, members.size, at, tally.stage(outcomes), added, member.supplies)
+    added = Stage { grid: member.tally.grid.value, outcomes: member.outcomes }
+    step = Step(needed, members.size, at, stage, added, member.supplies)
     tally = step.join(tally, member.tally)
-    outcomes = outcomes.mul(member.outcomes)
+    stage = step.after()
   }
 
-  Assembly { tally, needed, outcomes, supplies }
+  Assembly { tally, needed, outcomes: stage.outcomes, supplies }
 }
 
 fn Assembly.reliability(self) -> Reliability {

@@ -4,6 +4,7 @@ import ./builds { Build }
 import ./candidates { Candidate }
 import ./layouts { Layout }
 import ./listing { Order }
+import ./outages { nothing_down }
 import ./outcomes
 import ./parts { Amount, Part }
 import ./reliability { Reliability }
@@ -23,10 +24,11 @@ internal fn Design.of(candidate: Candidate, layout: Layout) -> Design {
   proved require candidate.tally.is_for(layout)
 
   claim result.reliability.outcomes.value() == layout.outcomes.value()
+  claim result.order is none and candidate.tally.ways.size == 1
   claim result.is_rated(layout.needed) and result.build.value == candidate.tally.build.value
 
   proof layouts.known_of_design(layout, candidate.tally.build.value)
-  proof outcomes.ways_are_successes(candidate.tally.build.value, layout.needed)
+  proof outcomes.ways_are_successes(candidate.tally.build.value, layout.needed, nothing_down())
   Design {
     cost: candidate.load.cost,
     weight: candidate.load.weight,
@@ -87,7 +89,7 @@ internal spec fn Design.is_for(self, system: System) -> Bool {
 internal spec fn Design.is_rated(self, needed: Int) -> Bool {
   all = builds.outcomes_of(@build.value)
   @reliability.outcomes.value() == all
-    and @reliability.ways.value() == outcomes.successes(@build.value, needed, all)
+    and @reliability.ways.value() == outcomes.successes(@build.value, needed, nothing_down(), all)
     and @reliability.ways.value() == builds.ways_of(@build.value, needed)
 }
 

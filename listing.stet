@@ -8,9 +8,13 @@ internal type Order { positions: Map<Text, Int> }
 
 // Returns none if the system shares nothing, since its parts are then in order already.
 internal fn order_of(system: System) -> Frozen<Order>? {
+  claim if systems.shares_nothing(system) { result is none }
+
+  if system.shared_things().is_empty() { return none }
+
   var order = Order { positions: Map() }, shared = Set<Text>()
   order.add(system, edit shared)
-  if shared.is_empty() { none } else { Frozen.of(order) }
+  Frozen.of(order)
 }
 
 internal fn Order.position(self, component: Text) -> Int {

@@ -3,8 +3,9 @@
 part proofs/placing
 
 import ./builds { Build, cost_of, weight_of }
-import ./gains { gain }
+import ./gains { gain_while }
 import ./layouts { Layout, allows, allows_first }
+import ./outages { Outage }
 import ./parts { Fitting, Load }
 import ./systems { Component, System, copies_in, has_copies_of, max_slots, permits, permits_first }
 
@@ -31,7 +32,11 @@ internal fn lay_out(system: System) -> Layout {
 
   inside = match system.kind {
     :component(component) => slots_for(component)
-    :shared(thing) => return layouts.place(thing.name)
+    :shared(thing) => {
+      place = layouts.place(thing.name)
+      proof a_place_is_its_own_layout(place, system)
+      return place
+    }
     :group(members) => members.map(member => lay_out(member))
   }
 
@@ -63,6 +68,7 @@ fn slots_for(component: Component) -> List<Layout> {
 // for it.
 internal spec fn is_layout_of(layout: Layout, system: System) -> Bool {
   layout.needed == system.needed
+    and layout.supplies == system.supplies
     and (every build: Build {
       if allows(layout, build) { permits(system, build) }
     })

@@ -2,12 +2,12 @@
 
 part proofs/search
 
-import big { Nat }
 import ./builds { Build, cost_of, fits, weight_of }
 import ./candidates { Candidate, is_pruned }
+import ./grids { Grid }
 import ./parts { Fitting, Load }
 import ./layouts { Layout, allows, allows_first }
-import ./tallies { Step, fewest_after }
+import ./tallies { Stage, Step, fewest_after }
 
 // Returns the undominated designs that fit in `room`, by cost and then weight.
 internal fn front(layout: Layout, room: Load) -> List<Candidate> {
@@ -35,7 +35,7 @@ fn slot_front(fittings: [Fitting], room: Load) -> List<Candidate> {
   claim is_pruned(result)
   claim every kept in result {
     kept.load.is_within(room)
-      and kept.tally.counts(1, 1)
+      and kept.tally.grid.value == Grid { fewest: 1, most: 1 }
       and kept.tally.build.value is :fitted(fitting)
       and fittings.has(fitting.value)
   }
@@ -50,7 +50,7 @@ fn slot_front(fittings: [Fitting], room: Load) -> List<Candidate> {
   for at, fitting in fittings {
     invariant every kept in found {
       kept.load.is_within(room)
-        and kept.tally.counts(1, 1)
+        and kept.tally.grid.value == Grid { fewest: 1, most: 1 }
         and kept.tally.build.value is :fitted(used)
         and fittings.has(used.value)
     }
@@ -64,7 +64,7 @@ fn slot_front(fittings: [Fitting], room: Load) -> List<Candidate> {
     if fitting.load.is_within(room) { found.push(Candidate.of(fitting)) }
   }
 
-  prune(found, 1, 1)
+  prune(found, Grid { fewest: 1, most: 1 })
 }
 
 fn group_front(group: Layout, members: [Layout], room: Load) -> List<Candidate> {
@@ -74,7 +74,7 @@ fn group_front(group: Layout, members: [Layout], room: Load) -> List<Candidate> 
   claim is_pruned(result)
 
   var kept: List<Candidate> = [Candidate.of_no_members()]
-  var outcomes = Nat.from_u64(1), reserved = group.least
+  var stage = Stage.of_no_members(), reserved = group.least
   for at, member in members {
     // What's kept is a front for the members so far, in the room that the later ones leave.
     invariant is_front_of_first(
@@ -86,6 +86,9 @@ fn group_front(group: Layout, members: [Layout], room: Load) -> List<Candidate> 
       room.weight - reserved.weight,
     )
 
+    invariant stage.outcomes.value() == layouts.joint_outcomes(members, at)
+    invariant every before in kept { before.tally.grid.value == stage.grid }
+
     // Room is set aside for the least that the other members could take. So however large the
     // layout is, only designs with as many spares as the limits allow are ever made.
     member_room = room.minus(group.least.minus(member.least))
@@ -93,11 +96,11 @@ fn group_front(group: Layout, members: [Layout], room: Load) -> List<Candidate> 
     spec earlier_cost = room.cost - reserved.cost
     spec earlier_weight = room.weight - reserved.weight
     reserved = reserved.minus(member.least)
-    if kept.is_empty() or options.is_empty() { return [] }
+    step = Step(group.needed, members.size, at, stage, stage_of(member, options), member.supplies)
 
-    earlier = kept[0].tally.stage(outcomes)
-    added = options[0].tally.stage(member.outcomes)
-    step = Step(group.needed, members.size, at, earlier, added, member.supplies)
+    prove every before in kept { step.starts_from(before.tally) } by {
+      layouts.known_of_first(members, at, before.tally.build.value)
+    }
 
     prove every option in options { step.adds(option.tally) } by {
       layouts.known_of_design(member, option.tally.build.value)
@@ -106,14 +109,23 @@ fn group_front(group: Layout, members: [Layout], room: Load) -> List<Candidate> 
     joint_room = room.minus(reserved)
     next = combine(step, kept, options, joint_room)
     proof fronts_combine(
-      group.needed, members, at, kept, options, next, earlier_cost, earlier_weight, member_room,
-      joint_room,
+      group.needed, members, at, step, kept, options, next, earlier_cost, earlier_weight,
+      member_room, joint_room,
     )
     kept = next
-    outcomes = outcomes.mul(member.outcomes)
+    stage = step.after()
   }
 
   kept
+}
+
+// A member's designs all rely on the same things.
+fn stage_of(member: Layout, options: [Candidate]) -> Stage {
+  relies_on: List<Text> = if options.is_empty() { [] } else { options[0].tally.grid.relies_on }
+  Stage {
+    grid: Grid { fewest: member.needed, most: member.needed, relies_on },
+    outcomes: member.outcomes,
+  }
 }
 
 // Returns the undominated pairs of a design for the earlier members and one for the new member.
@@ -122,63 +134,55 @@ fn combine(step: Step, earlier: [Candidate], options: [Candidate], room: Load) -
   proved require every option in options { step.adds(option.tally) }
 
   claim is_pruned(result)
-  claim are_pairs(
-    result, earlier, options, step.member.grid.fewest, step.grid.fewest, step.grid.most, room,
-  )
-  claim covers_pairs(
-    result, earlier, options, step.member.grid.fewest, step.grid.fewest, step.grid.most, room,
-  )
+  claim are_pairs(result, earlier, options, step, room)
+  claim covers_pairs(result, earlier, options, step, room)
 
   var found = List<Candidate>(), survivors = 0
   for done, option in options {
     invariant found.size >= survivors and if found.size == survivors { is_pruned(found) }
-    invariant are_pairs(
-      found, earlier, options, step.member.grid.fewest, step.grid.fewest, step.grid.most, room,
-    )
+    invariant are_pairs(found, earlier, options, step, room)
 
     for at, before in earlier {
-      invariant covers_pairs(
-        found,
-        earlier,
-        options[..done],
-        step.member.grid.fewest,
-        step.grid.fewest,
-        step.grid.most,
-        room,
-      )
-      invariant covers_pairs(
-        found,
-        earlier[..at],
-        [option],
-        step.member.grid.fewest,
-        step.grid.fewest,
-        step.grid.most,
-        room,
-      )
+      invariant covers_pairs(found, earlier, options[..done], step, room)
+      invariant covers_pairs(found, earlier[..at], [option], step, room)
 
       if before.join(option, step, room) is some(pair) { found.push(pair) }
     }
 
     // Pruning along the way keeps memory in proportion to the survivors, and not to the pairs.
     if found.size > 2 * survivors {
-      found = prune(found, step.grid.fewest, step.grid.most)
+      found = prune(found, step.grid.value)
       survivors = found.size
     }
   }
 
-  if found.size > survivors { prune(found, step.grid.fewest, step.grid.most) } else { found }
+  if found.size > survivors { prune(found, step.grid.value) } else { found }
 }
 
-fn prune(take found: List<Candidate>, fewest: Int, most: Int) -> List<Candidate> {
-  proved require every candidate in found { candidate.tally.counts(fewest, most) }
+fn prune(take found: List<Candidate>, grid: Grid) -> List<Candidate> {
+  proved require every candidate in found { candidate.tally.grid.value == grid }
 
   claim is_pruned(result)
   claim every survivor in result { (old found).has(survivor) }
   claim every rival: Build {
-    if covers(old found, rival, fewest, most) { covers(result, rival, fewest, most) }
+    if covers(old found, rival, grid.fewest, grid.most) {
+      covers(result, rival, grid.fewest, grid.most)
+    }
   }
 
-  candidates.undominated(found)
+  spec all = found
+  survivors = candidates.undominated(found)
+  prove every survivor in survivors {
+    every other in all {
+      if survivor.beats(other) {
+        survivor.is_as_good_as(other.tally.build.value, grid.fewest, grid.most)
+      }
+    }
+  } by {
+    tallies.counts_decide(survivor.tally, other.tally)
+  }
+
+  survivors
 }
 
 // The rest is for the claims.
@@ -191,7 +195,9 @@ internal spec fn covers(found: [Candidate], rival: Build, fewest: Int, most: Int
 // These are designs for the layout that fit, and no design that fits is better than all of them.
 internal spec fn is_front(found: [Candidate], layout: Layout, room: Load) -> Bool {
   (every candidate in found {
-    candidate.tally.is_for(layout) and candidate.load.is_within(room)
+    candidate.tally.is_for(layout)
+      and candidate.load.is_within(room)
+      and candidate.tally.grid.value == found[0].tally.grid.value
   })
     and every rival: Build {
       if allows(layout, rival) and fits(rival, room) {

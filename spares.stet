@@ -34,15 +34,17 @@ pub data Limits { cost: Amount = Int.max_value(), weight: Amount = Int.max_value
 // Returns the designs within the limits that no other dominates, by cost and then weight. One
 // design dominates another if it's at least as reliable, and costs and weighs no more.
 pub fn trade_offs(system: System, limits: Limits = Limits {}) -> List<Design> {
-  claim every design in result { is_answer(design, system, limits) }
+  spec wired = wiring.wire(system)
+
+  claim every design in result { is_answer(design, system, wired, limits) }
 
   // A design is left out only for one that's at least as reliable, and costs and weighs no more.
   claim every rival: Build {
-    if is_feasible(rival, system, limits) {
+    if is_feasible(rival, wired, limits) {
       any design in result {
         design.cost <= cost_of(rival)
           and design.weight <= weight_of(rival)
-          and gain(design.build.value, rival, system.needed) >= 0
+          and gain(design.build.value, rival, wired.needed) >= 0
       }
     }
   }
@@ -67,7 +69,7 @@ pub fn trade_offs(system: System, limits: Limits = Limits {}) -> List<Design> {
         any candidate in found {
           candidate.load.cost <= cost_of(rival)
             and candidate.load.weight <= weight_of(rival)
-            and gain(candidate.tally.build.value, rival, system.needed) >= 0
+            and gain(candidate.tally.build.value, rival, wired.needed) >= 0
         }
       }
     }
@@ -75,7 +77,7 @@ pub fn trade_offs(system: System, limits: Limits = Limits {}) -> List<Design> {
     prove search.covers(found, build, layout.needed, layout.needed)
     if found.first_where(it => it.is_as_good_as(build, layout.needed, layout.needed))
         is some(candidate) {
-      gains.gains_chain(candidate.tally.build.value, build, rival, system.needed)
+      gains.gains_chain(candidate.tally.build.value, build, rival, wired.needed)
     }
   }
 
@@ -86,11 +88,12 @@ pub fn trade_offs(system: System, limits: Limits = Limits {}) -> List<Design> {
 // Returns the most reliable design within the limits, or none if no design fits. A tie goes to the
 // cheapest, and then to the lightest.
 pub fn best(system: System, limits: Limits) -> Design? {
-  claim if result is some(design) { is_answer(design, system, limits) }
+  spec wired = wiring.wire(system)
+
+  claim if result is some(design) { is_answer(design, system, wired, limits) }
   claim every rival: Build {
-    if is_feasible(rival, system, limits) {
-      result is some(design)
-        and goals.leads_on_reliability(design.build.value, rival, system.needed)
+    if is_feasible(rival, wired, limits) {
+      result is some(design) and goals.leads_on_reliability(design.build.value, rival, wired.needed)
     }
   }
 
@@ -102,12 +105,12 @@ pub fn best(system: System, limits: Limits) -> Design? {
           and layouts.allows(layout, build)
           and builds.fits(rival, limits.room()) {
         found is some(chosen)
-          and goals.leads_on_reliability(chosen.tally.build.value, rival, system.needed)
+          and goals.leads_on_reliability(chosen.tally.build.value, rival, wired.needed)
       }
     }
   } by {
     if found is some(chosen) {
-      goals.a_lead_passes_on(chosen.tally.build.value, build, rival, system.needed)
+      goals.a_lead_passes_on(chosen.tally.build.value, build, rival, wired.needed)
     }
   }
 
@@ -117,13 +120,16 @@ pub fn best(system: System, limits: Limits) -> Design? {
 // Returns the cheapest design within the limits whose reliability is at least `target`, or none if
 // there isn't one. A tie goes to the most reliable, and then to the lightest.
 pub fn cheapest(system: System, target: Chance, limits: Limits = Limits {}) -> Design? {
+  spec wired = wiring.wire(system)
+
   claim if result is some(design) {
-    is_answer(design, system, limits) and goals.reaches(design.build.value, system.needed, target)
+    is_answer(design, system, wired, limits)
+      and goals.reaches(design.build.value, wired.needed, target)
   }
 
   claim every rival: Build {
-    if is_feasible(rival, system, limits) and goals.reaches(rival, system.needed, target) {
-      result is some(design) and goals.leads_on_cost(design.build.value, rival, system.needed)
+    if is_feasible(rival, wired, limits) and goals.reaches(rival, wired.needed, target) {
+      result is some(design) and goals.leads_on_cost(design.build.value, rival, wired.needed)
     }
   }
 
@@ -133,8 +139,12 @@ pub fn cheapest(system: System, target: Chance, limits: Limits = Limits {}) -> D
 
 fn Limits.room(self) -> parts.Load { parts.Load { cost: @cost, weight: @weight } }
 
-spec fn is_answer(design: Design, system: System, limits: Limits) -> Bool {
-  design.is_for(system) and design.cost <= limits.cost and design.weight <= limits.weight
+// `wired` is the system with each shared thing in it once. If it shares nothing, they're the same.
+spec fn is_answer(design: Design, system: System, wired: System, limits: Limits) -> Bool {
+  design.is_for(wired)
+    and design.cost <= limits.cost
+    and design.weight <= limits.weight
+    and if systems.shares_nothing(system) { wired == system and design.order is none }
 }
 
 spec fn is_feasible(build: Build, system: System, limits: Limits) -> Bool {

@@ -139,9 +139,18 @@ pub fn System.component(
 // paid for once, and works in all of its places or fails in all of them. The same name with the
 // same description is the same thing.
 pub fn System.shared(name: Str, description: System) -> System fails Problem {
+  spec inside = things_in(description)
+
+  claim succeeds
+    == (may_be_shared(inside) and inside.size < 8 and every other in inside { other.name != name })
+  claim if succeeds {
+    result.kind is :shared(it) and it.name == name and it.description.value == description
+  }
+
   thing = Shared { name, description: Frozen.of(description) }
   system = System { kind: :shared(thing), needed: 1, least: parts.no_load }
-  _ = system.shared_things()
+  var things = List<Shared>()
+  system.add_shared(edit things)
   system
 }
 
@@ -168,29 +177,40 @@ pub fn System.at_least(needed: Int, members: [System]) -> System fails Problem {
 
   if not (1 <= needed <= members.size) { fail :bad_group(needed, members.size) }
 
-  system = group(needed, members)
-  things = system.shared_things()
-  if things.is_empty() { return system }
-
-  if first_repeat(members.filter_map(member => member.shared_name())) is some(name) {
+  var things = List<Shared>()
+  add_all_shared(members, edit things)
+  if first_repeat(members.flat_map(member => member.shared_name())) is some(name) {
     fail :repeated_shared(name)
   }
 
   // The whole system has each shared thing's components once, beside its own.
-  _ = total_of([system] + things.map(thing => thing.description.value))
-  system
+  if not things.is_empty() {
+    _ = total_of(members + things.map(thing => thing.description.value))
+  }
+
+  group(needed, members)
 }
 
 internal fn group(needed: Int, members: [System], supplies: Frozen<Text>? = none) -> System
     fails Problem {
   require 1 <= needed <= members.size
 
-  least = total_of(members)
-  System { kind: :group(members), needed, least, supplies }
+  claim succeeds == are_separate(members)
+  claim if succeeds {
+    is_group(result, needed, members) and result.supplies == supplies
+  }
+
+  System { kind: :group(members), needed, least: total_of(members), supplies }
 }
 
 // Returns the least load of separate systems, or fails if they can't be put together.
 fn total_of(members: [System]) -> Load fails Problem {
+  claim succeeds == are_separate(members)
+  claim if succeeds {
+    result.cost == members.sum(member => member.least.cost)
+      and result.weight == members.sum(member => member.least.weight)
+  }
+
   // A component that's in two places would be paid for twice, and taken to fail independently of
   // itself, which would overstate the worth of a backup that shares it.
   if first_repeat(members.flat_map(member => member.component_names())) is some(name) {
@@ -206,13 +226,20 @@ fn total_of(members: [System]) -> Load fails Problem {
 }
 
 // Lists each shared thing once, after those that are inside it.
-internal fn System.shared_things(self) -> List<Shared> fails Problem {
+internal fn System.shared_things(self) -> List<Shared> {
+  claim result == things_in(self) and may_be_shared(result)
+
   var things = List<Shared>()
-  @add_shared(edit things)
+  @add_shared(edit things) catch _ { panic("it was checked when it was described") }
   things
 }
 
 fn System.add_shared(self, edit things: List<Shared>) fails Problem {
+  proved require may_be_shared(things)
+
+  claim succeeds == may_be_shared(adding_things(old things, self))
+  claim if succeeds { things == adding_things(old things, self) }
+
   match @kind {
     :component(_) => {}
     :shared(thing) => {
@@ -223,12 +250,29 @@ fn System.add_shared(self, edit things: List<Shared>) fails Problem {
       if things.size == max_shared { fail :too_many_shared(thing.name) }
       things.push(thing)
     }
-    :group(members) => for member in members { member.add_shared(edit things) }
+    :group(members) => add_all_shared(members, edit things)
   }
 }
 
-fn System.shared_name(self) -> Text? {
-  if @kind is :shared(thing) { thing.name } else { none }
+fn add_all_shared(members: [System], edit things: List<Shared>) fails Problem {
+  proved require may_be_shared(things)
+
+  claim succeeds == may_be_shared(adding_first(old things, members, members.size))
+  claim if succeeds { things == adding_first(old things, members, members.size) }
+
+  for at, member in members {
+    invariant may_be_shared(things) and things == adding_first(old things, members, at)
+
+    proof a_refusal_stands(old things, members, at + 1, members.size)
+    member.add_shared(edit things)
+  }
+}
+
+// It's a list of one if the system is a shared thing, and otherwise it's empty.
+fn System.shared_name(self) -> List<Text> {
+  claim result == shared_name_of(self)
+
+  if @kind is :shared(thing) { [thing.name] } else { [] }
 }
 
 // Returns the system without the copies that couldn't fit in `room`, or none if nothing could. So a
@@ -288,7 +332,7 @@ internal fn System.with_max_copies(self, max_copies: Int) -> System {
   proved require @kind is :component(all)
     and max(@needed, all.min_copies) <= max_copies <= all.max_copies
 
-  claim result.needed == @needed
+  claim result.needed == @needed and result.supplies is none
   claim every build: Build {
     permits(result, build) == (permits(self, build) and copies_in(build) <= max_copies)
   }
@@ -403,14 +447,57 @@ spec fn is_sensible_component(models: [Model], needed: Int, fewest: Int, most: I
 }
 
 spec fn is_sensible_group(needed: Int, members: [System]) -> Bool {
+  things = adding_first([], members, members.size)
   1 <= needed <= members.size
-    and has_no_repeats(members.flat_map(member => names_in(member)))
+    and are_separate(members)
+    and may_be_shared(things)
+    and has_no_repeats(members.flat_map(member => shared_name_of(member)))
+    and are_separate(members + things.map(thing => thing.description.value))
+}
+
+spec fn are_separate(members: [System]) -> Bool {
+  has_no_repeats(members.flat_map(member => names_in(member)))
     and members.sum(member => member.least.cost) <= Int.max_value()
     and members.sum(member => member.least.weight) <= Int.max_value()
 }
 
+internal spec fn may_be_shared(things: [Shared]) -> Bool {
+  things.size <= 8 and things.all_distinct(thing => thing.name)
+}
+
+spec fn shared_name_of(system: System) -> [Text] {
+  if system.kind is :shared(thing) { [thing.name] } else { [] }
+}
+
+// Each different shared thing, however deep it is, after those that are inside it.
+internal spec fn things_in(system: System) -> [Shared] { adding_things([], system) }
+
+internal spec fn adding_things(known: [Shared], system: System) -> [Shared] {
+  claim known.is_prefix_of(result)
+
+  match system.kind {
+    :component(_) => known
+    :shared(thing) => if known.has(thing) {
+      known
+    } else {
+      adding_things(known, thing.description.value) + [thing]
+    }
+    :group(members) => adding_first(known, members, members.size)
+  }
+}
+
+// The same, for the first `count` members of a group.
+internal spec fn adding_first(known: [Shared], members: [System], count: Int) -> [Shared] {
+  claim known.is_prefix_of(result)
+
+  if count <= 0 or count > members.size { return known }
+  adding_things(adding_first(known, members, count - 1), members[count - 1])
+}
+
+internal spec fn shares_nothing(system: System) -> Bool { things_in(system).size == 0 }
+
 // The name of the component in each place, however deep it is, but for those of shared things.
-spec fn names_in(system: System) -> List<Text> {
+internal spec fn names_in(system: System) -> List<Text> {
   match system.kind {
     :component(component) => [component.name]
     :shared(_) => []
@@ -420,7 +507,7 @@ spec fn names_in(system: System) -> List<Text> {
 
 spec fn has_no_repeats(names: [Text]) -> Bool { names.all_distinct(name => name) }
 
-spec fn is_group(system: System, needed: Int, members: [System]) -> Bool {
+internal spec fn is_group(system: System, needed: Int, members: [System]) -> Bool {
   system.needed == needed and system.kind is :group(inside) and inside == members
 }
 

@@ -1,8 +1,11 @@
 // Works out how reliable a group is, one member at a time.
 
+part proofs/tallies
+
 import big { Nat }
-import ./builds { Build, Member, outcomes_of, ways_of, ways_while }
+import ./builds { Build, Member, outcomes_of, votes, ways_of, ways_while }
 import ./grids { Grid, Need }
+import ./outages { Outage, if_down, if_up, outage_of }
 import ./parts { Fitting }
 import ./reliability { Reliability }
 import ./layouts { Layout, allows, allows_first }
@@ -20,6 +23,12 @@ internal type Tally {
   internal readonly ways: List<Nat>,
 }
   claim are_ways_of(@build.value, @grid.value, @ways)
+  claim @ways.size == @grid.size()
+
+  // The first count is with nothing down.
+  claim if @grid.fewest <= @grid.most {
+    @ways.size > 0 and @ways[0].value() == ways_of(@build.value, @grid.fewest)
+  }
 
 internal fn Tally.of(fitting: Fitting) -> Tally {
   build = Frozen.of(Build.fitted(Frozen.of(fitting)))
@@ -63,10 +72,15 @@ internal type Step {
   internal readonly grid: Frozen<Grid>,
   // Where the counts for each of the grid's needs come from.
   sources: List<Source>,
-}
+} where 1 <= grid.fewest <= grid.most
+  claim are_sources(@sources, @grid.value, @earlier.grid, @member.grid, @supplies)
 
 // What all of the designs for a member, or for the members before it, have in common.
 internal data Stage { grid: Grid, outcomes: Nat }
+
+internal fn Stage.of_no_members() -> Stage {
+  Stage { grid: Grid { fewest: 1, most: 0 }, outcomes: Nat.from_u64(1) }
+}
 
 // A need is met if the member works and the earlier ones meet what's left of it, or if the member
 // fails and they do without it. `member` is a position in the member's tally.
@@ -84,34 +98,41 @@ internal fn Step.new(
   member: Stage,
   supplies: Frozen<Text>?,
 ) -> Step {
+  require 1 <= needed <= size, at < size
+
+  claim result.earlier == earlier and result.member == member and result.supplies == supplies
+  claim result.grid.fewest == max(needed - (size - at - 1), 1)
+  claim result.grid.most == min(needed, at + 1)
+
   // Once a shared thing is supplied, its chance is in the counts, so it needs none of its own.
   var relies_on = earlier.grid.relies_on.filter(name => name != supplies?.value)
   for name in member.grid.relies_on { relies_on.push_unique(name) }
 
   // Fewer members than this would be too few even if all of the rest worked.
   grid = Grid { fewest: max(needed - (size - at - 1), 1), most: min(needed, at + 1), relies_on }
-  sources = grid.needs().map(need => source_of(need, earlier.grid, member.grid, supplies))
+  needs = grid.needs()
+  sources = needs.map(need => source_of(need, earlier.grid, member.grid, supplies))
+  proof each_need_has_its_source(sources, needs, grid, earlier.grid, member.grid, supplies)
   Step { earlier, member, supplies, grid: Frozen.of(grid), sources }
 }
 
 fn source_of(need: Need, earlier: Grid, member: Grid, supplies: Frozen<Text>?) -> Source {
-  at = member.position(member.fewest, need.down)
-  as_it_is = look_up(earlier, need.count, need.down)
-  match supplies {
-    none => Source {
-      member: at,
-      if_works: look_up(earlier, need.count - 1, need.down),
-      if_fails: as_it_is,
-    }
-    some(name) => Source {
-      member: at,
-      if_works: as_it_is,
-      if_fails: look_up(earlier, need.count, need.down + [name.value]),
-    }
+  claim is_source(result, need.count, outage_of(need.down), earlier, member, supplies)
+
+  (if_works, if_fails) = match supplies {
+    none => (look_up(earlier, need.count - 1, need.down), look_up(earlier, need.count, need.down))
+    some(name) => (
+      look_up(earlier, need.count, need.down.filter(other => other != name.value)),
+      look_up(earlier, need.count, need.down + [name.value]),
+    )
   }
+
+  Source { member: member.position(member.fewest, need.down), if_works, if_fails }
 }
 
 fn look_up(grid: Grid, count: Int, down: [Text]) -> Earlier {
+  claim points_to(result, grid, count, outage_of(down))
+
   if count <= 0 {
     :all
   } else if count > grid.most {
@@ -125,10 +146,13 @@ internal fn Step.join(self, earlier: Tally, member: Tally) -> Tally {
   proved require @starts_from(earlier) and @adds(member)
 
   claim result.grid.value == @grid.value
-  claim is_join(result.build.value, earlier.build.value, member.build.value, @member.grid.fewest)
+  claim @makes(result.build.value, earlier.build.value, member.build.value)
 
   var ways = List<Nat>()
-  for source in @sources {
+  for done, source in @sources {
+    invariant ways.size == done
+    invariant every at, counted in ways { counted.value() == @total(@sources[at], earlier, member) }
+
     works = member.ways[source.member]
     var total = @times(earlier, source.if_works, works)
     if source.if_fails is not :too_few {
@@ -140,10 +164,14 @@ internal fn Step.join(self, earlier: Tally, member: Tally) -> Tally {
   }
 
   last = Member { build: member.build, needed: @member.grid.fewest, supplies: @supplies }
-  Tally { build: Frozen.of(Build.joined(earlier.build, last)), grid: @grid, ways }
+  build = Build.joined(earlier.build, last)
+  proof the_totals_are_right(self, earlier, member, build, ways)
+  Tally { build: Frozen.of(build), grid: @grid, ways }
 }
 
 fn Step.times(self, earlier: Tally, which: Earlier, factor: Nat) -> Nat {
+  claim result.value() == @value(earlier, which) * factor.value()
+
   match which {
     :all => @earlier.outcomes.mul(factor)
     :at(position) => earlier.ways[position].mul(factor)
@@ -151,7 +179,10 @@ fn Step.times(self, earlier: Tally, which: Earlier, factor: Nat) -> Nat {
   }
 }
 
-internal fn Tally.stage(self, outcomes: Nat) -> Stage { Stage { grid: @grid.value, outcomes } }
+// The stage that the next step starts from.
+internal fn Step.after(self) -> Stage {
+  Stage { grid: @grid.value, outcomes: @earlier.outcomes.mul(@member.outcomes) }
+}
 
 internal fn Tally.reliability(self, layout: Layout) -> Reliability {
   proved require @is_for(layout)
@@ -168,8 +199,8 @@ internal fn Tally.reliability(self, layout: Layout) -> Reliability {
 // The rest is for the claims.
 
 spec fn are_ways_of(build: Build, grid: Grid, ways: [Nat]) -> Bool {
-  ways.size == grid.size() and every count in grid.fewest..grid.most + 1 {
-    every down: [Text] {
+  every count in grid.fewest..grid.most + 1 {
+    every down: Outage {
       at = grid.position_of(count, down)
       0 <= at < ways.size and ways[at].value() == ways_while(build, count, down)
     }
@@ -198,23 +229,40 @@ internal spec fn fewest_after(needed: Int, members: [Layout], count: Int) -> Int
 
 internal spec fn Step.starts_from(self, earlier: Tally) -> Bool {
   earlier.grid.value == @earlier.grid
+    and earlier.counts(
+      max(@grid.fewest - 1, 1),
+      min(@grid.most, builds.size_of(earlier.build.value)),
+    )
     and outcomes_of(earlier.build.value) == @earlier.outcomes.value()
 }
 
 internal spec fn Step.adds(self, member: Tally) -> Bool {
-  member.grid.value == @member.grid and outcomes_of(member.build.value) == @member.outcomes.value()
+  member.grid.value == @member.grid
+    and @member.grid.fewest == @member.grid.most
+    and outcomes_of(member.build.value) == @member.outcomes.value()
 }
 
-internal spec fn is_join(build: Build, earlier: Build, member: Build, needed: Int) -> Bool {
+internal spec fn Step.makes(self, build: Build, earlier: Build, member: Build) -> Bool {
   build is :joined(start, last)
     and start.value == earlier
     and last.build.value == member
-    and last.needed == needed
+    and last.needed == @member.grid.fewest
+    and last.supplies == @supplies
 }
 
-// This compares reliabilities if both builds have the same number of outcomes.
+// This compares reliabilities in every outage, if both builds have the same number of outcomes.
 internal spec fn as_reliable(a: Build, b: Build, fewest: Int, most: Int) -> Bool {
-  every count in fewest..most + 1 { ways_of(a, count) >= ways_of(b, count) }
+  every count in fewest..most + 1 {
+    every down: Outage { ways_while(a, count, down) >= ways_while(b, count, down) }
+  }
+}
+
+// Comparing two tallies covers every outage, since the things that they don't count don't matter.
+internal proof fn counts_decide(a: Tally, b: Tally) {
+  require a.grid.value == b.grid.value
+  require every at, ways in a.ways { ways.value() >= b.ways[at].value() }
+
+  claim as_reliable(a.build.value, b.build.value, a.grid.fewest, a.grid.most)
 }
 
 // This is why it's safe to discard a dominated design: nothing that's built on it can overtake
@@ -236,8 +284,7 @@ internal proof fn better_members_make_a_better_group(
       fewest_after(needed, members, at),
       min(needed, at),
     )
-    and ways_of(a_last.build.value, members[at].needed)
-      >= ways_of(b_last.build.value, members[at].needed)
+    and as_reliable(a_last.build.value, b_last.build.value, members[at].needed, members[at].needed)
 
   claim as_reliable(a, b, fewest_after(needed, members, at + 1), min(needed, at + 1))
 
@@ -246,32 +293,27 @@ internal proof fn better_members_make_a_better_group(
     layouts.known_of_first(members, at, b_start.value)
     layouts.known_of_design(members[at], a_last.build.value)
     layouts.known_of_design(members[at], b_last.build.value)
+    supplies = members[at].supplies
     prove every count in fewest_after(needed, members, at + 1)..min(needed, at + 1) + 1 {
-      ways_of(a, count) >= ways_of(b, count)
+      every down: Outage { ways_while(a, count, down) >= ways_while(b, count, down) }
     } by {
-      builds.too_few_members(b_start.value, count)
-      builds.needing_more_is_harder(a_start.value, count)
-      mix_rises(
+      left = count - votes(supplies)
+      builds.too_few_members(b_start.value, left, if_up(supplies, down))
+      builds.too_few_members(b_start.value, count, if_down(supplies, down))
+      builds.working_helps(a_start.value, supplies, count, down)
+      builds.mix_rises(
         (
-          ways_of(a_start.value, count - 1),
-          ways_of(a_start.value, count),
-          ways_of(a_last.build.value, members[at].needed),
+          ways_while(a_start.value, left, if_up(supplies, down)),
+          ways_while(a_start.value, count, if_down(supplies, down)),
+          ways_while(a_last.build.value, members[at].needed, down),
         ),
         (
-          ways_of(b_start.value, count - 1),
-          ways_of(b_start.value, count),
-          ways_of(b_last.build.value, members[at].needed),
+          ways_while(b_start.value, left, if_up(supplies, down)),
+          ways_while(b_start.value, count, if_down(supplies, down)),
+          ways_while(b_last.build.value, members[at].needed, down),
         ),
         members[at].outcomes.value(),
       )
     }
   }
-}
-
-// Each triple is the ways for one fewer of the earlier members, for enough of them, and for the new
-// member, which has `all` outcomes.
-proof fn mix_rises(a: (Int, Int, Int), b: (Int, Int, Int), all: Int) {
-  require a.0 >= b.0, a.1 >= b.1, all >= a.2 >= b.2 >= 0, a.0 >= a.1
-
-  claim a.0 * a.2 + a.1 * (all - a.2) >= b.0 * b.2 + b.1 * (all - b.2)
 }

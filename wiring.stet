@@ -7,7 +7,10 @@ import ./systems { Shared, System }
 
 // Returns the system in the form that's searched. Its designs include those of the shared things.
 internal fn wire(system: System) -> System {
-  things = system.shared_things() catch _ { panic("it was checked when it was described") }
+  claim if systems.shares_nothing(system) { result == system }
+
+  things = system.shared_things()
+  if things.is_empty() { return system }
 
   // The outer things go first, since they bring more places for those inside them.
   var wired = system

@@ -11,9 +11,12 @@ spec fn replaces_a_batch(fittings: [Fitting], model: Model, batch: Int) -> Bool 
 }
 
 spec fn is_backup(slot: Layout, component: Component, sizes: Sizes) -> Bool {
-  slot.shape is :slot(fittings) and fittings[0].part is none and every model in component.models {
-    replaces_a_batch(fittings, model, sizes.batch(component.name, model))
-  }
+  slot.supplies is none
+    and slot.shape is :slot(fittings)
+    and fittings[0].part is none
+    and every model in component.models {
+      replaces_a_batch(fittings, model, sizes.batch(component.name, model))
+    }
 }
 
 proof fn a_whole_layout_is_its_own_ceiling(layout: Layout, system: System) {
@@ -64,6 +67,8 @@ proof fn backups_make_a_ceiling(
         gains.gains_chain(low, kept, rival, system.needed)
       }
 
+      systems.copies_rely_on_nothing(component, low)
+      systems.copies_rely_on_nothing(component, rival)
       backing_up(low, rival, floor, ceiling, backup, component, sizes)
     }
   }
@@ -71,6 +76,9 @@ proof fn backups_make_a_ceiling(
 
 spec fn backs_up(ceiling: Layout, floor: Layout, backup: Layout) -> Bool {
   ceiling.needed == 1
+    and ceiling.supplies is none
+    and floor.supplies is none
+    and backup.supplies is none
     and ceiling.shape is :group(pair)
     and pair.size == 2
     and pair[0] == floor
@@ -78,7 +86,12 @@ spec fn backs_up(ceiling: Layout, floor: Layout, backup: Layout) -> Bool {
 }
 
 spec fn with_backup(low: Build, needed: Int, fitting: Fitting) -> Build {
-  placing.joined(placing.joined(Build.no_members, low, needed), Build.fitted(Frozen.of(fitting)), 1)
+  placing.joined(
+    placing.joined(Build.no_members, low, needed, none),
+    Build.fitted(Frozen.of(fitting)),
+    1,
+    none,
+  )
 }
 
 proof fn what_a_backup_adds(
@@ -100,6 +113,9 @@ proof fn what_a_backup_adds(
   claim ways_of(high, 1)
     == outcomes_of(low) * fitting.ways
       + ways_of(low, floor.needed) * (fitting.outcomes - fitting.ways)
+  claim if relies_on_nothing(low) {
+    every down: Outage { builds.ways_while(high, 1, down) == ways_of(high, 1) }
+  }
 }
 
 // The backup is left out if nothing was lost, and otherwise it's paid for by the batch.
@@ -114,6 +130,7 @@ proof fn backing_up(
 ) {
   require backs_up(ceiling, floor, backup), is_backup(backup, component, sizes), allows(floor, low)
   require batches.is_cut_from(low, rival, component, floor.needed, sizes)
+  require relies_on_nothing(low), relies_on_nothing(rival)
 
   claim has_bracket(rival, floor, ceiling)
 
@@ -122,8 +139,9 @@ proof fn backing_up(
     if gain(low, rival, needed) >= 0 {
       high = with_backup(low, needed, fittings[0])
       what_a_backup_adds(low, fittings[0], floor, ceiling, backup)
-      prove gain_across(high, 1, rival, needed) == gain(low, rival, needed) * fittings[0].outcomes
-      prove is_bracketed(rival, low, needed, high, 1)
+      prove gain_across(high, 1, rival, needed, nothing_down())
+        == gain(low, rival, needed) * fittings[0].outcomes
+      no_outage_matters(rival, low, needed, high)
     } else {
       prove every fitting in fittings {
         if fitting.ways == fitting.outcomes
@@ -134,11 +152,31 @@ proof fn backing_up(
       } by {
         high = with_backup(low, needed, fitting)
         what_a_backup_adds(low, fitting, floor, ceiling, backup)
-        prove never_fails(high, 1)
-        prove is_bracketed(rival, low, needed, high, 1)
+        certainty_is_a_ceiling(rival, low, needed, high)
+        no_outage_matters(rival, low, needed, high)
       }
     }
   }
+}
+
+proof fn certainty_is_a_ceiling(rival: Build, low: Build, needed: Int, high: Build) {
+  require never_fails(high, 1), not never_fails(rival, needed)
+
+  claim is_between(rival, low, needed, high, 1, nothing_down())
+
+  prove gain_across(high, 1, rival, needed, nothing_down())
+    == outcomes_of(high) * (outcomes_of(rival) - ways_of(rival, needed))
+  prove gain_across(high, 1, low, needed, nothing_down())
+    == outcomes_of(high) * (outcomes_of(low) - ways_of(low, needed))
+}
+
+proof fn no_outage_matters(rival: Build, low: Build, needed: Int, high: Build) {
+  require takes_no_more(low, rival), takes_no_more(high, rival), 1 <= needed <= Int.max_value()
+  require is_between(rival, low, needed, high, 1, nothing_down())
+  require relies_on_nothing(low), relies_on_nothing(rival)
+  require every down: Outage { builds.ways_while(high, 1, down) == ways_of(high, 1) }
+
+  claim is_bracketed(rival, low, needed, high, 1)
 }
 
 // Whether some ways to fill the first `count` members bracket the rival, however many are needed.
@@ -158,7 +196,9 @@ spec fn always_bracketed(rival: Build, low: Build, high: Build) -> Bool {
     and gains.is_no_weaker(high, rival)
     and gains.is_no_weaker(high, low)
     and every needed: Int {
-      if gain(high, rival, needed) == 0 { gain(high, low, needed) == 0 }
+      every down: Outage {
+        if gain_while(high, rival, needed, down) == 0 { gain_while(high, low, needed, down) == 0 }
+      }
     }
 }
 
@@ -167,6 +207,8 @@ proof fn brackets_join(rival: Build, low: Build, high: Build) {
     and low is :joined(low_start, low_last)
     and high is :joined(high_start, high_last)
     and low_last.needed == last.needed
+    and low_last.supplies == last.supplies
+    and high_last.supplies == last.supplies
     and always_bracketed(start.value, low_start.value, high_start.value)
     and is_bracketed(
       last.build.value, low_last.build.value, last.needed, high_last.build.value, high_last.needed,
@@ -175,12 +217,10 @@ proof fn brackets_join(rival: Build, low: Build, high: Build) {
   claim always_bracketed(rival, low, high)
 
   prove every needed: Int {
-    gain(high, rival, needed) >= 0
-      and gain(high, low, needed) >= 0
-      and if gain(high, rival, needed) == 0 { gain(high, low, needed) == 0 }
+    every down: Outage { is_between(rival, low, needed, high, needed, down) }
   } by {
-    gains.joining_keeps_gains(high, rival, needed)
-    gains.joining_keeps_gains(high, low, needed)
+    gains.joining_keeps_gains(high, rival, needed, down)
+    gains.joining_keeps_gains(high, low, needed, down)
   }
 }
 
@@ -196,6 +236,8 @@ proof fn bracket_next(
   require allows_first(floors, at, low), allows_first(ceilings, at, high)
   require rival is :joined(start, last)
     and last.needed == floors[at].needed
+    and last.supplies == floors[at].supplies
+    and last.supplies == ceilings[at].supplies
     and always_bracketed(start.value, low, high)
     and has_bracket(last.build.value, floors[at], ceilings[at])
 
@@ -217,8 +259,8 @@ proof fn bracket_next(
         }
       }
     } by {
-      lower = placing.joined(low, low_last, last.needed)
-      higher = placing.joined(high, high_last, ceilings[at].needed)
+      lower = placing.joined(low, low_last, last.needed, last.supplies)
+      higher = placing.joined(high, high_last, ceilings[at].needed, last.supplies)
       brackets_join(rival, lower, higher)
       prove allows_first(floors, at + 1, lower) and allows_first(ceilings, at + 1, higher)
     }
@@ -258,6 +300,7 @@ proof fn first_members_are_capped(
 
 proof fn members_cap_their_group(floor: Layout, ceiling: Layout, is_whole: Bool, system: System) {
   require floor.needed == system.needed, ceiling.needed == system.needed
+  require floor.supplies == system.supplies, ceiling.supplies == system.supplies
   require system.kind is :group(members)
     and floor.shape is :group(floors)
     and ceiling.shape is :group(ceilings)
@@ -287,8 +330,6 @@ proof fn members_cap_their_group(floor: Layout, ceiling: Layout, is_whole: Bool,
             is_bracketed(rival, low, system.needed, high, system.needed)
           }
         }
-      } by {
-        prove gain(high, rival, system.needed) >= 0 and gain(high, low, system.needed) >= 0
       }
     }
   }
@@ -355,6 +396,8 @@ proof fn a_bracket_settles(
 
   claim answers_for(found, rival, needed, target, room)
 
+  prove is_between(rival, low, needed, high, high_needs, nothing_down())
+
   top = (ways_of(high, high_needs), outcomes_of(high))
   middle = (ways_of(rival, needed), outcomes_of(rival))
   if not fits(rival, room) or not goals.reaches(rival, needed, target) { return }
@@ -362,7 +405,7 @@ proof fn a_bracket_settles(
     fractions_chain((target.units, certain), top, middle)
 
     // The rival is squeezed between the target and the ceiling's build, so all three tie.
-    prove gain_across(high, high_needs, rival, needed) == 0
+    prove gain_across(high, high_needs, rival, needed, nothing_down()) == 0
     an_answer_passes_on(found, low, rival, needed, target, room)
   } else if found is some(design) {
     fractions_chain(

@@ -4,18 +4,44 @@ part of ceilings
 
 // The ceiling is as reliable as the rival and the floor, and only ties with the rival if it also
 // ties with the floor.
+spec fn is_between(rival: Build, floor: Build, ceiling: Build, count: Int, down: Outage) -> Bool {
+  gain_while(ceiling, rival, count, down) >= 0
+    and gain_while(ceiling, floor, count, down) >= 0
+    and if gain_while(ceiling, rival, count, down) == 0 {
+      gain_while(ceiling, floor, count, down) == 0
+    }
+}
+
 spec fn is_bracketed(rival: Build, floor: Build, ceiling: Build, count: Int) -> Bool {
-  gain(ceiling, rival, count) >= 0
-    and gain(ceiling, floor, count) >= 0
-    and if gain(ceiling, rival, count) == 0 { gain(ceiling, floor, count) == 0 }
+  every down: Outage { is_between(rival, floor, ceiling, count, down) }
+}
+
+proof fn no_outage_matters(
+  component: Component,
+  rival: Build,
+  floor: Build,
+  ceiling: Build,
+  count: Int,
+) {
+  require has_copies_of(component, rival), 1 <= count <= Int.max_value()
+  require builds.relies_on_nothing(floor), builds.relies_on_nothing(ceiling)
+  require is_between(rival, floor, ceiling, count, nothing_down())
+
+  claim is_bracketed(rival, floor, ceiling, count)
+
+  systems.copies_rely_on_nothing(component, rival)
 }
 
 spec fn Bracket.holds_for(self, system: System) -> Bool {
-  @floor.needed == system.needed and @ceiling.needed == system.needed and every rival: Build {
-    if permits(system, rival) {
-      is_bracketed(rival, @floor.build(), @ceiling.build(), system.needed)
+  @floor.needed == system.needed
+    and @ceiling.needed == system.needed
+    and @floor.supplies == system.supplies
+    and @ceiling.supplies == system.supplies
+    and every rival: Build {
+      if permits(system, rival) {
+        is_bracketed(rival, @floor.build(), @ceiling.build(), system.needed)
+      }
     }
-  }
 }
 
 spec fn Assembly.build(self) -> Build { @tally.build.value }
@@ -27,6 +53,7 @@ spec fn is_made_of(build: Build, members: [Assembly], count: Int) -> Bool {
     and is_made_of(earlier.value, members, count - 1)
     and last.build.value == members[count - 1].build()
     and last.needed == members[count - 1].needed
+    and last.supplies == members[count - 1].supplies
 }
 
 // Whether it's `count` slots, each of which works with this chance.
@@ -35,6 +62,8 @@ spec fn is_bank(build: Build, chance: Chance, count: Int) -> Bool {
   is_bank(earlier.value, chance, count - 1)
     and count > 0
     and last.needed == 1
+    and last.supplies is none
+    and last.build.value is :fitted(_)
     and ways_of(last.build.value, 1) * certain == chance.units * outcomes_of(last.build.value)
 }
 
@@ -42,13 +71,16 @@ proof fn like_slots_make_a_bank(build: Build, slots: [Assembly], chance: Chance,
   require is_made_of(build, slots, count)
   require every slot in slots {
     slot.needed == 1
+      and slot.supplies is none
+      and slot.build() is :fitted(_)
       and ways_of(slot.build(), 1) * certain == chance.units * outcomes_of(slot.build())
   }
 
-  claim is_bank(build, chance, count)
+  claim is_bank(build, chance, count) and builds.relies_on_nothing(build)
 
   if 0 < count <= slots.size and build is :joined(earlier, _) {
     like_slots_make_a_bank(earlier.value, slots, chance, count - 1)
+    builds.a_slot_relies_on_nothing(build)
   }
 }
 
@@ -87,8 +119,10 @@ proof fn a_full_bank_is_best(
       a_full_bank_is_best(fewer.value, copies - 1, component, chance, earlier.value)
       last_slot_is_no_better(component, chance, rival)
       prove gain(slot.build.value, last.build.value, 1) >= 0
-      prove every count: Int { gain(bank, rival, count) >= 0 } by {
-        gains.joining_keeps_gains(bank, rival, count)
+      prove every count: Int {
+        every down: Outage { gain_while(bank, rival, count, down) >= 0 }
+      } by {
+        gains.joining_keeps_gains(bank, rival, count, down)
       }
     }
   }
@@ -162,14 +196,15 @@ proof fn members_bracket_their_group(
       high.value,
     )
     prove is_bracketed(last.build.value, low_last.build.value, high_last.build.value, last.needed)
-    prove gains.gain_across(high_last.build.value, high_last.needed, last.build.value, last.needed)
-      == gain(high_last.build.value, last.build.value, last.needed)
-    prove gains.gain_across(
-      high_last.build.value, high_last.needed, low_last.build.value, low_last.needed,
-    ) == gain(high_last.build.value, low_last.build.value, last.needed)
-    prove every needed: Int { is_bracketed(rival, floor, ceiling, needed) } by {
-      gains.joining_keeps_gains(ceiling, rival, needed)
-      gains.joining_keeps_gains(ceiling, floor, needed)
+    prove gains.is_no_weaker(high.value, start.value) and gains.is_no_weaker(high.value, low.value)
+    prove every needed: Int {
+      every down: Outage { is_between(rival, floor, ceiling, needed, down) }
+    } by {
+      prove is_between(
+        last.build.value, low_last.build.value, high_last.build.value, last.needed, down,
+      )
+      gains.joining_keeps_gains(ceiling, rival, needed, down)
+      gains.joining_keeps_gains(ceiling, floor, needed, down)
     }
   }
 }
@@ -182,7 +217,8 @@ proof fn nothing_between_reaches(
   needed: Int,
   target: Chance,
 ) {
-  require is_bracketed(rival, floor, ceiling, needed), not goals.reaches(floor, needed, target)
+  require is_between(rival, floor, ceiling, needed, nothing_down()),
+    not goals.reaches(floor, needed, target)
   require ways_of(ceiling, needed) * certain <= target.units * outcomes_of(ceiling)
 
   claim not goals.reaches(rival, needed, target)

@@ -6,6 +6,7 @@ part of placing
 spec fn offers(layout: Layout, component: Component, may_be_empty: Bool) -> Bool {
   first = Int(may_be_empty)
   layout.shape is :slot(fittings)
+    and layout.supplies is none
     and fittings.size == first + component.models.size
     and (if may_be_empty { fittings[0].part is none })
     and every at, model in component.models {
@@ -86,7 +87,7 @@ proof fn spare_slots_stay_empty(slots: [Layout], component: Component, count: In
       }
     } by {
       if slots[count - 1].shape is :slot(fittings) {
-        build = joined(start, Build.fitted(Frozen.of(fittings[0])), 1)
+        build = joined(start, Build.fitted(Frozen.of(fittings[0])), 1, none)
         gains.empty_slots_change_nothing(build, rival)
         prove allows_first(slots, count, build) and stands_in_for(build, rival)
       }
@@ -94,8 +95,8 @@ proof fn spare_slots_stay_empty(slots: [Layout], component: Component, count: In
   }
 }
 
-internal spec fn joined(start: Build, last: Build, needed: Int) -> Build {
-  Build.joined(Frozen.of(start), builds.Member { build: Frozen.of(last), needed })
+internal spec fn joined(start: Build, last: Build, needed: Int, supplies: Frozen<Text>?) -> Build {
+  Build.joined(Frozen.of(start), builds.Member { build: Frozen.of(last), needed, supplies })
 }
 
 // Stand-ins for the two halves of a rival make one for the whole.
@@ -103,16 +104,21 @@ proof fn place_next(members: [Layout], at: Int, start: Build, last: Build, rival
   require 0 <= at < members.size, allows_first(members, at, start), allows(members[at], last)
   require rival is :joined(earlier, member)
     and member.needed == members[at].needed
+    and member.supplies == members[at].supplies
     and stands_in_for(start, earlier.value)
     and cost_of(last) == cost_of(member.build.value)
     and weight_of(last) == weight_of(member.build.value)
-    and gain(last, member.build.value, member.needed) >= 0
+    and every down: Outage {
+      gain_while(last, member.build.value, member.needed, down) >= 0
+    }
 
   claim can_place(members, at + 1, rival)
 
-  build = joined(start, last, members[at].needed)
-  prove every count: Int { gain(build, rival, count) >= 0 } by {
-    gains.joining_keeps_gains(build, rival, count)
+  build = joined(start, last, members[at].needed, members[at].supplies)
+  prove every count: Int {
+    every down: Outage { gain_while(build, rival, count, down) >= 0 }
+  } by {
+    gains.joining_keeps_gains(build, rival, count, down)
   }
 }
 
@@ -142,8 +148,19 @@ proof fn members_correspond(inside: [Layout], members: [System], count: Int, bui
   }
 }
 
+proof fn a_place_is_its_own_layout(layout: Layout, system: System) {
+  require layout.shape is :place(name) and system.kind is :shared(thing) and thing.name == name
+  require layout.supplies is none
+
+  claim is_layout_of(layout, system)
+
+  prove every rival: Build {
+    if permits(system, rival) { allows(layout, rival) and stands_in_for(rival, rival) }
+  }
+}
+
 internal proof fn laid_out(layout: Layout, system: System) {
-  require layout.needed == system.needed
+  require layout.needed == system.needed, layout.supplies == system.supplies
   require layout.shape is :group(inside) and match system.kind {
     :component(component) => are_slots_for(inside, component)
     :shared(_) => false

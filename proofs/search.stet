@@ -26,9 +26,10 @@ spec fn is_front_of_first(
 }
 
 // Whether the build joins one of the earlier designs with one of the options.
-spec fn is_pair(build: Build, earlier: [Candidate], options: [Candidate], needed: Int) -> Bool {
+spec fn is_pair(build: Build, earlier: [Candidate], options: [Candidate], step: Step) -> Bool {
   build is :joined(start, last)
-    and last.needed == needed
+    and last.needed == step.member.grid.fewest
+    and last.supplies == step.supplies
     and (any before in earlier { before.tally.build.value == start.value })
     and any option in options { option.tally.build.value == last.build.value }
 }
@@ -37,14 +38,12 @@ spec fn are_pairs(
   found: [Candidate],
   earlier: [Candidate],
   options: [Candidate],
-  needed: Int,
-  fewest: Int,
-  most: Int,
+  step: Step,
   room: Load,
 ) -> Bool {
   every pair in found {
-    is_pair(pair.tally.build.value, earlier, options, needed)
-      and pair.tally.counts(fewest, most)
+    is_pair(pair.tally.build.value, earlier, options, step)
+      and pair.tally.grid.value == step.grid.value
       and pair.load.is_within(room)
   }
 }
@@ -53,14 +52,12 @@ spec fn covers_pairs(
   found: [Candidate],
   earlier: [Candidate],
   options: [Candidate],
-  needed: Int,
-  fewest: Int,
-  most: Int,
+  step: Step,
   room: Load,
 ) -> Bool {
   every pair: Build {
-    if is_pair(pair, earlier, options, needed) and fits(pair, room) {
-      covers(found, pair, fewest, most)
+    if is_pair(pair, earlier, options, step) and fits(pair, room) {
+      covers(found, pair, step.grid.fewest, step.grid.most)
     }
   }
 }
@@ -70,6 +67,7 @@ proof fn fronts_combine(
   needed: Int,
   members: [Layout],
   at: Int,
+  step: Step,
   earlier: [Candidate],
   options: [Candidate],
   found: [Candidate],
@@ -85,24 +83,11 @@ proof fn fronts_combine(
     earlier_weight == room.weight - members[at].least.weight
   require member_room.cost == room.cost - layouts.least_cost(members, at),
     member_room.weight == room.weight - layouts.least_weight(members, at)
-  require are_pairs(
-    found,
-    earlier,
-    options,
-    members[at].needed,
-    fewest_after(needed, members, at + 1),
-    min(needed, at + 1),
-    room,
-  )
-  require covers_pairs(
-    found,
-    earlier,
-    options,
-    members[at].needed,
-    fewest_after(needed, members, at + 1),
-    min(needed, at + 1),
-    room,
-  )
+  require step.member.grid.fewest == members[at].needed, step.supplies == members[at].supplies
+  require step.grid.fewest == fewest_after(needed, members, at + 1)
+  require step.grid.most == min(needed, at + 1)
+  require are_pairs(found, earlier, options, step, room)
+  require covers_pairs(found, earlier, options, step, room)
 
   claim is_front_of_first(found, needed, members, at + 1, room.cost, room.weight)
 
@@ -129,10 +114,11 @@ proof fn fronts_combine(
         pair = Build.joined(before.tally.build, builds.Member {
           build: option.tally.build,
           needed: member.needed,
+          supplies: member.supplies,
         })
 
         tallies.better_members_make_a_better_group(needed, members, at, pair, rival)
-        prove is_pair(pair, earlier, options, member.needed) and fits(pair, room)
+        prove is_pair(pair, earlier, options, step) and fits(pair, room)
       }
     }
   }

@@ -26,6 +26,17 @@ proof fn copies_add_up(component: Component, build: Build) {
   if build is :joined(earlier, _) { copies_add_up(component, earlier.value) }
 }
 
+internal proof fn copies_rely_on_nothing(component: Component, build: Build) {
+  require has_copies_of(component, build)
+
+  claim builds.relies_on_nothing(build)
+
+  if build is :joined(earlier, _) {
+    copies_rely_on_nothing(component, earlier.value)
+    builds.a_slot_relies_on_nothing(build)
+  }
+}
+
 proof fn shares_add_up(
   component: Component,
   build: Build,
@@ -74,6 +85,7 @@ proof fn least_of_first(members: [System], count: Int, build: Build) {
 // `narrow` has none but the system's designs, and all of those that stay within the slack.
 spec fn narrows(narrow: System, system: System, slack: Load) -> Bool {
   narrow.needed == system.needed
+    and narrow.supplies == system.supplies
     and narrow.least == system.least
     and (every build: Build {
       if permits(narrow, build) { permits(system, build) }
@@ -154,4 +166,17 @@ proof fn first_parts_are_named(members: [System], count: Int, build: Build) {
     first_parts_are_named(members, count - 1, earlier.value)
     parts_are_named(members[count - 1], member.build.value)
   }
+}
+
+// Later members only add shared things, so they can't mend a conflict among the earlier ones.
+proof fn a_refusal_stands(known: [Shared], members: [System], count: Int, more: Int) {
+  require 0 <= count <= more <= members.size
+
+  decreases more
+
+  claim if may_be_shared(adding_first(known, members, more)) {
+    may_be_shared(adding_first(known, members, count))
+  }
+
+  if count < more { a_refusal_stands(known, members, count, more - 1) }
 }
