@@ -144,6 +144,7 @@ spec fn is_answer(design: Design, system: System, wired: System, limits: Limits)
   design.is_for(wired)
     and design.cost <= limits.cost
     and design.weight <= limits.weight
+    and wiring.is_wiring_of(wired, system)
     and if systems.shares_nothing(system) { wired == system and design.order is none }
 }
 

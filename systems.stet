@@ -228,6 +228,7 @@ fn total_of(members: [System]) -> Load fails Problem {
 // Lists each shared thing once, after those that are inside it.
 internal fn System.shared_things(self) -> List<Shared> {
   claim result == things_in(self) and may_be_shared(result)
+  claim is_as_described(self) and are_as_described(result)
 
   var things = List<Shared>()
   @add_shared(edit things) catch _ { panic("it was checked when it was described") }
@@ -235,9 +236,11 @@ internal fn System.shared_things(self) -> List<Shared> {
 }
 
 fn System.add_shared(self, edit things: List<Shared>) fails Problem {
-  proved require may_be_shared(things)
+  proved require may_be_shared(things) and are_as_described(things)
+  require @supplies is none
 
   claim succeeds == may_be_shared(adding_things(old things, self))
+  claim if succeeds { is_as_described(self) and are_as_described(things) }
   claim if succeeds { things == adding_things(old things, self) }
 
   match @kind {
@@ -255,13 +258,18 @@ fn System.add_shared(self, edit things: List<Shared>) fails Problem {
 }
 
 fn add_all_shared(members: [System], edit things: List<Shared>) fails Problem {
-  proved require may_be_shared(things)
+  proved require may_be_shared(things) and are_as_described(things)
 
   claim succeeds == may_be_shared(adding_first(old things, members, members.size))
+  claim if succeeds {
+    are_as_described(things) and every member in members { is_as_described(member) }
+  }
+
   claim if succeeds { things == adding_first(old things, members, members.size) }
 
   for at, member in members {
     invariant may_be_shared(things) and things == adding_first(old things, members, at)
+    invariant are_as_described(things) and every seen in members[..at] { is_as_described(seen) }
 
     proof a_refusal_stands(old things, members, at + 1, members.size)
     member.add_shared(edit things)
@@ -494,6 +502,19 @@ internal spec fn adding_first(known: [Shared], members: [System], count: Int) ->
   adding_things(adding_first(known, members, count - 1), members[count - 1])
 }
 
+// Whether it's as a caller could have described it, with no member that supplies others.
+internal spec fn is_as_described(system: System) -> Bool {
+  system.supplies is none and match system.kind {
+    :component(_) => true
+    :shared(thing) => is_as_described(thing.description.value)
+    :group(members) => every member in members { is_as_described(member) }
+  }
+}
+
+internal spec fn are_as_described(things: [Shared]) -> Bool {
+  every thing in things { is_as_described(thing.description.value) }
+}
+
 internal spec fn shares_nothing(system: System) -> Bool { things_in(system).size == 0 }
 
 // The name of the component in each place, however deep it is, but for those of shared things.
@@ -505,7 +526,7 @@ internal spec fn names_in(system: System) -> List<Text> {
   }
 }
 
-spec fn has_no_repeats(names: [Text]) -> Bool { names.all_distinct(name => name) }
+internal spec fn has_no_repeats(names: [Text]) -> Bool { names.all_distinct(name => name) }
 
 internal spec fn is_group(system: System, needed: Int, members: [System]) -> Bool {
   system.needed == needed and system.kind is :group(inside) and inside == members

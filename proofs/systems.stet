@@ -136,7 +136,7 @@ proof fn narrow_members(
   }
 }
 
-spec fn uses_only(build: Build, names: [Text]) -> Bool {
+internal spec fn uses_only(build: Build, names: [Text]) -> Bool {
   every part in builds.parts_of(build) { names.has(part.component) }
 }
 
@@ -148,7 +148,7 @@ proof fn copies_are_named(component: Component, build: Build) {
   if build is :joined(earlier, _) { copies_are_named(component, earlier.value) }
 }
 
-proof fn parts_are_named(system: System, build: Build) {
+internal proof fn parts_are_named(system: System, build: Build) {
   require permits(system, build)
 
   claim uses_only(build, names_in(system))
@@ -157,7 +157,7 @@ proof fn parts_are_named(system: System, build: Build) {
   if system.kind is :group(members) { first_parts_are_named(members, members.size, build) }
 }
 
-proof fn first_parts_are_named(members: [System], count: Int, build: Build) {
+internal proof fn first_parts_are_named(members: [System], count: Int, build: Build) {
   require 0 <= count <= members.size, permits_first(members, count, build)
 
   claim uses_only(build, members[..count].flat_map(member => names_in(member)))
@@ -179,4 +179,61 @@ proof fn a_refusal_stands(known: [Shared], members: [System], count: Int, more: 
   }
 
   if count < more { a_refusal_stands(known, members, count, more - 1) }
+}
+
+// Whether each of its places is for one of these things.
+internal spec fn is_built_on(system: System, things: [Shared]) -> Bool {
+  match system.kind {
+    :component(_) => true
+    :shared(thing) => things.has(thing)
+    :group(members) => every member in members { is_built_on(member, things) }
+  }
+}
+
+internal spec fn are_in_order(things: [Shared]) -> Bool {
+  every at, thing in things { is_built_on(thing.description.value, things[..at]) }
+}
+
+internal proof fn more_things_will_do(system: System, things: [Shared], more: [Shared]) {
+  require is_built_on(system, things), things.is_prefix_of(more)
+
+  claim is_built_on(system, more)
+
+  if system.kind is :group(members) {
+    prove every member in members { is_built_on(member, more) } by {
+      more_things_will_do(member, things, more)
+    }
+  }
+}
+
+internal proof fn things_are_in_order(known: [Shared], system: System) {
+  require are_in_order(known)
+
+  claim are_in_order(adding_things(known, system))
+  claim is_built_on(system, adding_things(known, system))
+
+  if system.kind is :shared(thing) and not known.has(thing) {
+    things_are_in_order(known, thing.description.value)
+    inside = adding_things(known, thing.description.value)
+    prove every at in 0..=inside.size { (inside + [thing])[..at] == inside[..at] }
+  }
+
+  if system.kind is :group(members) { first_things_are_in_order(known, members, members.size) }
+}
+
+proof fn first_things_are_in_order(known: [Shared], members: [System], count: Int) {
+  require are_in_order(known), 0 <= count <= members.size
+
+  spec things = adding_first(known, members, count)
+
+  claim are_in_order(things) and every at in 0..count { is_built_on(members[at], things) }
+
+  if count > 0 {
+    before = adding_first(known, members, count - 1)
+    first_things_are_in_order(known, members, count - 1)
+    things_are_in_order(before, members[count - 1])
+    prove every at in 0..count - 1 { is_built_on(members[at], things) } by {
+      more_things_will_do(members[at], before, things)
+    }
+  }
 }
