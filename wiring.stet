@@ -44,7 +44,10 @@ fn supply(system: System, thing: Shared) -> System {
 
   users = members.filter(member => has_place(member, thing.name))
   others = members.filter(member => not has_place(member, thing.name))
-  if users.size == 1 {
+
+  // Another name for a shared thing needs no supply of its own, which would only have the search
+  // keep designs for outages that can't happen.
+  if users.size == 1 or thing.description.kind is :shared(_) {
     inside = members.map(it => if has_place(it, thing.name) { supply(it, thing) } else { copy it })
     outer = group(system.needed, inside, system.supplies)
     proof supplying_a_member(outer, system, thing)

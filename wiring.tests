@@ -38,3 +38,9 @@ test "a thing is supplied to the shared things that use it" {
   expect sketch(wire(System.any_of([on(a, "x"), a, b])))
     == "1(1(1(1(2(x @A) @A) A=1(2(a @grid))) 2(b @grid)) grid=1(grid))"
 }
+
+test "another name for a shared thing gives way to that thing" {
+  alias = System.shared("alias", bus("s"))
+  expect sketch(wire(System.any_of([on(alias, "a"), alias, bus("s")])))
+    == "1(1(2(a @s) @s @s) s=1(s))"
+}

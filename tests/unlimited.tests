@@ -116,6 +116,30 @@ test "one model that takes dozens of copies doesn't have all the others try as m
   expect summary(design) == "27000024093 10 0.990000202622201095" and design.copies("b") == 21
 }
 
+// The random test of targets drew this system, which once took minutes.
+test "one supply under three shared names is searched as one" {
+  first = System.shared("first", priced("a", [(0.8, 6, 1), (0.9, 1, 0)]))
+  second = System.shared("second", first)
+  third = System.shared("third", second)
+  backup = System.any_of([priced("d", [(0.64, 2, 2), (0, 4, 3)]), third])
+  system = System.at_least(2, [
+    System.at_least(3, [
+      third,
+      second,
+      priced("b", [(0.64, 3, 0)], 0),
+      priced("c", [(0.5, 2, 0)], 0),
+    ]),
+    first,
+    System.at_least(2, [backup, priced("e", [(0.9, 1, 5), (0.64, 1, 2)]), first, second]),
+    priced("f", [(1, 2, 4)]),
+    third,
+  ])
+
+  design = spares.best(system, Limits { cost: 39 }) else panic("a design fits")
+  expect summary(design) == "39 11 0.999999999999999999" and design.copies("a") == 34
+  expect spares.cheapest(system, 1) is none
+}
+
 // Each row is a model's chance, cost and weight.
 fn priced(name: Str, rows: [(Chance, Int, Int)], min_copies: Int = 1) -> System {
   var models = List<Model>()
