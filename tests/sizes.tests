@@ -27,6 +27,43 @@ test "a spare finds the weak link under 300 levels of groups" {
   expect design.copies("deepest") == 2
 }
 
+test "a spare finds the supply that 1,000 components share" {
+  supply = System.shared("supply", pair("supply", 0.9))
+  var members = List<System>()
+  for at in 0..1000 {
+    members.push(System.all_of([pair("link {at}", 0.9999), supply]))
+  }
+
+  design = spares.best(System.all_of(members), Limits { cost: 1002 }) else panic("a design fits")
+  expect design.copies("supply") == 2 and design.parts().size == 1002
+}
+
+test "a spare finds the supply that's shared through 300 levels of groups" {
+  supply = System.shared("supply", pair("supply", 0.5))
+  var system = pair("deepest", 0.999)
+  for level in 1..300 {
+    system = System.all_of([system, pair("level {level}", 0.999), supply])
+  }
+
+  design = spares.best(system, Limits { weight: 302 }) else panic("a design fits")
+  expect design.copies("supply") == 2
+}
+
+// Counting all 256 outages at once would leave millions of designs undominated.
+test "eight supplies that each serve their own stages are searched one at a time" {
+  var stages = List<System>()
+  for round in 0..3 {
+    for at in 0..8 {
+      supply = System.shared("supply {at}", pair("supply {at}", 0.9))
+      main = System.all_of([pair("main {round}.{at}", 0.9), supply])
+      stages.push(System.any_of([main, pair("backup {round}.{at}", 0.8)]))
+    }
+  }
+
+  expect spares.trade_offs(System.all_of(stages)).map(design => Int(design.cost))
+    == List.filled_by(57, at => 56 + at)
+}
+
 test "a generous number of copies is held down by the limits" {
   pump = System.component("pump", [Model { name: "only", chance: 0.9, cost: 1 }], 1000)
   expect spares.best(pump, Limits { cost: 5 }).map(design => "{design.reliability}") == "0.99999"

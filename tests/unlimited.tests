@@ -116,6 +116,32 @@ test "one model that takes dozens of copies doesn't have all the others try as m
   expect summary(design) == "27000024093 10 0.990000202622201095" and design.copies("b") == 21
 }
 
+fn two_pumps_on(supply: System) -> System {
+  shared = System.shared("supply", supply)
+  System.any_of([
+    System.all_of([unlimited("left", [Model { ..basic, weight: 0 }]), shared]),
+    System.all_of([unlimited("right", [Model { ..basic, cost: 11, weight: 0 }]), shared]),
+  ])
+}
+
+test "a shared thing may have any number of copies too" {
+  system = two_pumps_on(unlimited("supply", [basic]))
+  expect spares.best(system, Limits { cost: 41 }).map(summary) == "41 2 0.9801"
+  expect spares.cheapest(system, 0.9999).map(summary) == "101 5 0.9999800001"
+  expect spares.cheapest(system, 1) is none
+}
+
+test "a target is given up if the weight limit keeps a shared thing from reaching it" {
+  system = two_pumps_on(unlimited("supply", [basic]))
+  expect spares.cheapest(system, each(Chance(0.99), Chance(0.995)), Limits { weight: 2 }) is none
+}
+
+test "copies of cheap pumps don't hold up a target that needs a dear supply" {
+  system = two_pumps_on(System.component("supply", [Model { ..basic, cost: 2_000_000 }], 3))
+  expect spares.cheapest(system, 0.99).map(summary) == "6000031 3 0.998001"
+  expect spares.cheapest(system, 0.999) is none
+}
+
 // The random test of targets drew this system, which once took minutes.
 test "one supply under three shared names is searched as one" {
   first = System.shared("first", priced("a", [(0.8, 6, 1), (0.9, 1, 0)]))
