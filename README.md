@@ -53,7 +53,7 @@ that comes from input with `Amount.of(number)` or `Chance.of(try Fraction.read(t
 A member is a component or another group. A component gets at least `needed` copies, unless you pass
 `min_copies`. **For a backup that may be left out, pass `min_copies: 0`.** These calls fail with a
 `Problem` if the description makes no sense, as when a group needs more members than it has, or one
-component is in two places.
+component is in two places without being shared.
 
 For as many copies as the budget allows, pass `Int.max_value()` as `max_copies`. Something else then
 has to hold the copies down, since a search panics if it needs over a million of one component, and
@@ -62,6 +62,47 @@ is already slow with a few thousand.
   reliability. So give a real `max_copies` to a part that your budget could buy thousands of.
 - `cheapest` starts with a few copies, and only tries more if they might help. It only needs a
   limit if a model costs nothing, and then it needs one on weight.
+
+## Sharing a supply
+Backups often lean on the same things, such as a power bus or a network switch. Mark a component or
+a whole group with `System.shared(name, description)`, and it may then be a member of any number of
+groups, at any depth, and inside other shared things.
+
+```stet
+pump = Model { name: "pump", chance: 0.95, cost: 20 }
+engine = Model { name: "engine", chance: 0.8, cost: 20 }
+line = Model { name: "line", chance: 0.9, cost: 0 }
+
+mains = System.shared("mains", System.component("mains", [line], max_copies: 1))
+system = System.any_of([
+  System.all_of([System.component("duty", [pump], max_copies: 1), mains]),
+  System.all_of([System.component("electric", [pump], max_copies: 1, min_copies: 0), mains]),
+  System.component("diesel", [engine], max_copies: 1, min_copies: 0),
+])
+
+if spares.best(system, Limits { cost: 40 }) is some(design) { Console.print("{design}") }
+```
+```text
+cost 40, weight 0, reliability 0.971
+duty: 1 x pump
+mains: 1 x line
+diesel: 1 x engine
+```
+The electric pump is the better part, but it stops whenever the mains stop the duty pump, so it
+would only give 0.89775.
+
+A shared thing is one real thing, which works in all of its places or fails in all of them. Its
+models and copies are chosen once, by its own description, so it's bought even if all that relies on
+it is left out. Its parts are paid for, weighed and counted once, and are listed where it first
+appears. The same name with the same description is the same thing, and these names are apart from
+those of components.
+
+| A description is refused if it has | The `Problem` |
+|-|-|
+| one shared name with two different descriptions | `conflicting_shared(name)` |
+| a component in two places, other than through one shared thing | `repeated_component(name)` |
+| one shared thing twice among a group's own members | `repeated_shared(name)` |
+| more than eight different shared things | `too_many_shared(name)` |
 
 ## Asking for a design
 | Call | What it returns | Ties go to |
@@ -94,13 +135,31 @@ component has three models, and costs and weights seldom tie.
 Time also grows with the cube of the number of copies that are tried. For one component with one
 model, `best` takes 0.5 s if the limits allow 1,000 copies, and 10 s if they allow 3,000.
 
+### With sharing
+A thing that's shared in just one place costs no time. Otherwise, until the search has gone through
+all of a thing's places, it works out each design's chance both with that thing up and with it down.
+So each thing whose places overlap with the others' doubles the work for a design, up to 256 times.
+It matters more that a design is then kept unless another is as good in every one of those cases.
+Far more may be kept, and time grows with the square of their number. Things that serve separate
+parts of the system are dealt with one at a time, unless those parts meet as members of an
+`at_least` group.
+
+| System | Question | Time |
+|-|-|-|
+| Either of 2 lines of 20 components, on one supply | best, with room for 5 spares | 0.4 s, about as without sharing |
+| 8 stages, with 2 buses for each pair of stages | the same | 0.05 s |
+| 4 or 8 stages, all on the same 2 buses | the same | 0.02 or 6 s |
+| Half of 4 or 8 units, on a ring of as many buses | best, with room for 3 spares | 0.003 or 50 s |
+
 ## What's proved
-These hold for every system, and every call that returns.
+These hold for every system, with or without sharing, and every call that returns.
 - A design's cost and weight are the exact sums of the parts that it lists, and are within the
-  limits. `copies` counts those parts.
+  limits. `copies` counts those parts. Each component is in a design once, so a shared thing is paid
+  for and weighed once.
 - It's a design that your description allows, and its reliability is its exact chance of working.
   That's defined without a formula, by going through all the equally likely outcomes of its parts
-  and counting those in which it works.
+  and counting those in which it works. In each outcome, all of a shared thing's places depend on
+  the same parts.
 - No design within the limits is more reliable than `best`'s, and raising a limit never makes that
   one less reliable.
 - `cheapest`'s design reaches the target, and no cheaper one within the limits does.
@@ -109,23 +168,30 @@ These hold for every system, and every call that returns.
   and weighs no more. Its designs are in order of cost and then weight, and none dominates another.
 - A description is accepted exactly when its numbers agree, each component has models with different
   names, no component is in two places, its least cost and weight fit in an Int, and limits could
-  keep each component to a million copies. So no two members of a group ever share a component.
+  keep each component to a million copies. With sharing, it also mustn't have any of the four faults
+  in the table above, and a shared thing counts as one place. So two members of a group only ever
+  have a component in common through a shared thing.
 - `to_fixed`, `to_chance` and a printed reliability are never above the true one, and are less than
   one in the last place below it. Printing keeps 18 places, but for zeros at the end. A printed
   design begins with its cost, its weight and that text.
 
 ## Where the proofs stop
 - They take your word that parts fail independently. One real part that you describe under two names
-  counts as two.
+  counts as two, so mark it as shared instead.
+- A system that shares things is searched in a rearranged form, with each of them in it once. That
+  form is proved to have just your components, and to work in just the outcomes in which your
+  description does. The designs that are compared above are those of that form.
 - They rely on the claims of Stet's own libraries, such as its big integers and its sort.
-- They don't say that a call returns, or how soon. The search's indexes and sums, and its bound of a
-  million copies, are checked at run time.
+- They don't say that a call returns, or how soon. The search's indexes and sums, its bound of a
+  million copies, and that the rearranged form is a valid system, are checked at run time.
 
 ## What's only tested
 - That calls finish without a panic, including those with the largest Int as `max_copies`, and that
   `cheapest` gives up on a target that's out of reach.
 - Which `Problem` a refusal gives, its text, and the list of parts in a printed design.
-- That the claims mean what this page says. On small random systems, all three calls are compared
-  with a model that tries every design, and every way that its parts could fail. Every digit of a
-  reliability is checked on up to 12 parts with 18-place chances, and on 60 like parts. `best` also
-  finds two known optima of the Fyffe, Hines and Lee benchmark.
+- With sharing, that parts are listed where their shared thing first appears, and that marking
+  something that's in only one place changes no answer.
+- That the claims mean what this page says. On small random systems, with and without sharing, all
+  three calls are compared with a model that tries every design, and every way that its parts could
+  fail. Every digit of a reliability is checked on up to 12 parts with 18-place chances, and on 60
+  like parts. `best` also finds two known optima of the Fyffe, Hines and Lee benchmark.

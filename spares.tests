@@ -134,3 +134,20 @@ test "a cooling loop" {
     == "cost 40, weight 12, reliability 0.963072\npump: 2 x basic\nfan: 4 x fan"
   expect cheapest(system, 0.99).map(summary) == "55 17 0.99228672"
 }
+
+// This is README.md's example of sharing.
+test "a backup that doesn't need the mains" {
+  pump = Model { name: "pump", chance: 0.95, cost: 20 }
+  engine = Model { name: "engine", chance: 0.8, cost: 20 }
+  line = Model { name: "line", chance: 0.9, cost: 0 }
+
+  mains = System.shared("mains", System.component("mains", [line], max_copies: 1))
+  system = System.any_of([
+    System.all_of([System.component("duty", [pump], max_copies: 1), mains]),
+    System.all_of([System.component("electric", [pump], max_copies: 1, min_copies: 0), mains]),
+    System.component("diesel", [engine], max_copies: 1, min_copies: 0),
+  ])
+
+  expect best(system, Limits { cost: 40 }).map(design => "{design}")
+    == "cost 40, weight 0, reliability 0.971\nduty: 1 x pump\nmains: 1 x line\ndiesel: 1 x engine"
+}
