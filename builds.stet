@@ -200,19 +200,6 @@ proof fn needing_more_is_harder(
     needing_more_is_harder(start, count, out, more, out_more)
     needing_more_is_harder(start, fewer, up, count, out)
     needing_more_is_harder(last.build.value, last.needed, down, last.needed, more_down)
-    mix_rises(
-      (
-        ways_while(start, fewer, up),
-        ways_while(start, count, out),
-        ways_while(last.build.value, last.needed, down),
-      ),
-      (
-        ways_while(start, fewer_more, up_more),
-        ways_while(start, more, out_more),
-        ways_while(last.build.value, last.needed, more_down),
-      ),
-      outcomes_of(last.build.value),
-    )
   }
 }
 

@@ -45,8 +45,6 @@ fn comes_before(a: Candidate, b: Candidate) -> Bool {
   if a.load.cost != b.load.cost { return a.load.cost < b.load.cost }
   if a.load.weight != b.load.weight { return a.load.weight < b.load.weight }
   for at, ways in a.tally.ways {
-    invariant leads_from(a.tally, b.tally, 0) == leads_from(a.tally, b.tally, at)
-
     order = ways.compare(b.tally.ways[at])
     if order != 0 { return order > 0 }
   }

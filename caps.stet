@@ -42,9 +42,7 @@ internal fn cap(system: System, sizes: Sizes, spare_weight: Amount) -> Capped {
     :shared(_) => uncapped(system)
     :group(members) => {
       var floors = List<Layout>(), ceilings = List<Layout>(), is_whole = true
-      for at, member in members {
-        invariant floors.size == at and ceilings.size == at
-
+      for member in members {
         inside = cap(member, sizes, spare_weight)
         is_whole = is_whole and inside.is_whole
         floors.push(take inside.floor)

@@ -167,7 +167,6 @@ fn assemble(needed: Int, members: [Assembly], supplies: Frozen<Text>? = none) ->
     invariant is_made_of(tally.build.value, members, at) and builds.size_of(tally.build.value) == at
     invariant tally.grid.value == stage.grid
       and stage.outcomes.value() == outcomes_of(tally.build.value)
-    invariant tally.counts(max(needed - (members.size - at), 1), min(needed, at))
 
     added = Stage { grid: member.tally.grid.value, outcomes: member.outcomes }
     step = Step(needed, members.size, at, stage, added, member.supplies)

@@ -14,9 +14,7 @@ internal fn Grid.needs(self) -> List<Need> {
   claim lists(result, self, @relies_on.size)
 
   var needs = List.filled_by(@most - @fewest + 1, at => Need { count: @fewest + at, down: [] })
-  for done, name in @relies_on {
-    invariant lists(needs, self, done)
-
+  for name in @relies_on {
     needs.append(needs.map(need => Need { ..need, down: need.down + [name] }))
   }
 
@@ -30,8 +28,6 @@ internal fn Grid.position(self, count: Int, down: [Text]) -> Int {
   var at = count - @fewest, size = @most - @fewest + 1
   for done, name in @relies_on {
     invariant size == size_of(@most - @fewest + 1, done)
-    invariant at
-      == count - @fewest + start_of(@most - @fewest + 1, @relies_on, done, outage_of(down))
 
     if down.has(name) { at += size }
     size *= 2
@@ -95,14 +91,4 @@ internal proof fn other_things_are_ignored(grid: Grid, a: Outage, b: Outage) {
   require every name in grid.relies_on { a.has(name) == b.has(name) }
 
   claim every count: Int { grid.position_of(count, a) == grid.position_of(count, b) }
-
-  same_start(grid.most - grid.fewest + 1, grid.relies_on, grid.relies_on.size, a, b)
-}
-
-proof fn same_start(counts: Int, names: [Text], things: Int, a: Outage, b: Outage) {
-  require every name in names { a.has(name) == b.has(name) }
-
-  claim start_of(counts, names, things, a) == start_of(counts, names, things, b)
-
-  if 0 < things <= names.size { same_start(counts, names, things - 1, a, b) }
 }

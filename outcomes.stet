@@ -37,9 +37,8 @@ internal spec fn successes(build: Build, needed: Int, down: Outage, throws: Int)
 internal proof fn ways_are_successes(build: Build, needed: Int, down: Outage) {
   claim ways_while(build, needed, down) == successes(build, needed, down, outcomes_of(build))
 
-  if needed <= 0 {
-    needing_nothing(build, needed, down, outcomes_of(build))
-  } else if build is :joined(earlier, member) {
+  if needed <= 0 { return }
+  if build is :joined(earlier, member) {
     ways_are_successes(earlier.value, needed - votes(member.supplies), if_up(member.supplies, down))
     ways_are_successes(earlier.value, needed, if_down(member.supplies, down))
     ways_are_successes(member.build.value, member.needed, down)
@@ -47,14 +46,6 @@ internal proof fn ways_are_successes(build: Build, needed: Int, down: Outage) {
   } else {
     one_die(build, needed, down, outcomes_of(build))
   }
-}
-
-proof fn needing_nothing(build: Build, needed: Int, down: Outage, throws: Int) {
-  require needed <= 0, throws >= 0
-
-  claim successes(build, needed, down, throws) == throws
-
-  if throws > 0 { needing_nothing(build, needed, down, throws - 1) }
 }
 
 proof fn one_die(build: Build, needed: Int, down: Outage, throws: Int) {

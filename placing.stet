@@ -32,11 +32,7 @@ internal fn lay_out(system: System) -> Layout {
 
   inside = match system.kind {
     :component(component) => slots_for(component)
-    :shared(thing) => {
-      place = layouts.place(thing.name)
-      proof a_place_is_its_own_layout(place, system)
-      return place
-    }
+    :shared(thing) => return layouts.place(thing.name)
     :group(members) => members.map(member => lay_out(member))
   }
 

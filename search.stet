@@ -179,6 +179,7 @@ fn prune(take found: List<Candidate>, grid: Grid) -> List<Candidate> {
       }
     }
   } by {
+    // A design is only beaten by one that's as reliable whichever shared things are down.
     tallies.counts_decide(survivor.tally, other.tally)
   }
 

@@ -269,7 +269,6 @@ fn add_all_shared(members: [System], edit things: List<Shared>) fails Problem {
 
   for at, member in members {
     invariant may_be_shared(things) and things == adding_first(old things, members, at)
-    invariant are_as_described(things) and every seen in members[..at] { is_as_described(seen) }
 
     proof a_refusal_stands(old things, members, at + 1, members.size)
     member.add_shared(edit things)

@@ -149,10 +149,7 @@ internal fn Step.join(self, earlier: Tally, member: Tally) -> Tally {
   claim @makes(result.build.value, earlier.build.value, member.build.value)
 
   var ways = List<Nat>()
-  for done, source in @sources {
-    invariant ways.size == done
-    invariant every at, counted in ways { counted.value() == @total(@sources[at], earlier, member) }
-
+  for source in @sources {
     works = member.ways[source.member]
     var total = @times(earlier, source.if_works, works)
     if source.if_fails is not :too_few {
@@ -299,7 +296,6 @@ internal proof fn better_members_make_a_better_group(
     } by {
       left = count - votes(supplies)
       builds.too_few_members(b_start.value, left, if_up(supplies, down))
-      builds.too_few_members(b_start.value, count, if_down(supplies, down))
       builds.working_helps(a_start.value, supplies, count, down)
       builds.mix_rises(
         (

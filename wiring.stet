@@ -21,8 +21,8 @@ internal fn wire(system: System) -> System {
   // The outer things go first, since they bring more places for those inside them.
   var wired = system
   for at, thing in reverse things {
+    // It works as the system does, and only lacks the things that are still to come.
     invariant is_partly_wired(wired, system, things, at)
-    invariant if at == things.size { wired == system }
 
     next = supply(wired, thing)
     proof one_more_is_wired(next, wired, system, things, at)

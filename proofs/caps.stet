@@ -68,7 +68,6 @@ proof fn backups_make_a_ceiling(
       }
 
       systems.copies_rely_on_nothing(component, low)
-      systems.copies_rely_on_nothing(component, rival)
       backing_up(low, rival, floor, ceiling, backup, component, sizes)
     }
   }
@@ -153,7 +152,6 @@ proof fn backing_up(
         high = with_backup(low, needed, fitting)
         what_a_backup_adds(low, fitting, floor, ceiling, backup)
         certainty_is_a_ceiling(rival, low, needed, high)
-        no_outage_matters(rival, low, needed, high)
       }
     }
   }
@@ -163,11 +161,6 @@ proof fn certainty_is_a_ceiling(rival: Build, low: Build, needed: Int, high: Bui
   require never_fails(high, 1), not never_fails(rival, needed)
 
   claim is_between(rival, low, needed, high, 1, nothing_down())
-
-  prove gain_across(high, 1, rival, needed, nothing_down())
-    == outcomes_of(high) * (outcomes_of(rival) - ways_of(rival, needed))
-  prove gain_across(high, 1, low, needed, nothing_down())
-    == outcomes_of(high) * (outcomes_of(low) - ways_of(low, needed))
 }
 
 proof fn no_outage_matters(rival: Build, low: Build, needed: Int, high: Build) {
@@ -262,7 +255,6 @@ proof fn bracket_next(
       lower = placing.joined(low, low_last, last.needed, last.supplies)
       higher = placing.joined(high, high_last, ceilings[at].needed, last.supplies)
       brackets_join(rival, lower, higher)
-      prove allows_first(floors, at + 1, lower) and allows_first(ceilings, at + 1, higher)
     }
   }
 }
@@ -396,14 +388,10 @@ proof fn a_bracket_settles(
 
   claim answers_for(found, rival, needed, target, room)
 
-  prove is_between(rival, low, needed, high, high_needs, nothing_down())
-
   top = (ways_of(high, high_needs), outcomes_of(high))
   middle = (ways_of(rival, needed), outcomes_of(rival))
   if not fits(rival, room) or not goals.reaches(rival, needed, target) { return }
   if top.0 * certain <= target.units * top.1 {
-    fractions_chain((target.units, certain), top, middle)
-
     // The rival is squeezed between the target and the ceiling's build, so all three tie.
     prove gain_across(high, high_needs, rival, needed, nothing_down()) == 0
     an_answer_passes_on(found, low, rival, needed, target, room)

@@ -80,7 +80,6 @@ proof fn like_slots_make_a_bank(build: Build, slots: [Assembly], chance: Chance,
 
   if 0 < count <= slots.size and build is :joined(earlier, _) {
     like_slots_make_a_bank(earlier.value, slots, chance, count - 1)
-    builds.a_slot_relies_on_nothing(build)
   }
 }
 
@@ -195,7 +194,6 @@ proof fn members_bracket_their_group(
       low.value,
       high.value,
     )
-    prove is_bracketed(last.build.value, low_last.build.value, high_last.build.value, last.needed)
     prove gains.is_no_weaker(high.value, start.value) and gains.is_no_weaker(high.value, low.value)
     prove every needed: Int {
       every down: Outage { is_between(rival, floor, ceiling, needed, down) }

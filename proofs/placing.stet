@@ -89,7 +89,6 @@ proof fn spare_slots_stay_empty(slots: [Layout], component: Component, count: In
       if slots[count - 1].shape is :slot(fittings) {
         build = joined(start, Build.fitted(Frozen.of(fittings[0])), 1, none)
         gains.empty_slots_change_nothing(build, rival)
-        prove allows_first(slots, count, build) and stands_in_for(build, rival)
       }
     }
   }
@@ -145,17 +144,6 @@ proof fn members_correspond(inside: [Layout], members: [System], count: Int, bui
         place_next(inside, count - 1, start, last, build)
       }
     }
-  }
-}
-
-proof fn a_place_is_its_own_layout(layout: Layout, system: System) {
-  require layout.shape is :place(name) and system.kind is :shared(thing) and thing.name == name
-  require layout.supplies is none
-
-  claim is_layout_of(layout, system)
-
-  prove every rival: Build {
-    if permits(system, rival) { allows(layout, rival) and stands_in_for(rival, rival) }
   }
 }
 

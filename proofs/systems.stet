@@ -214,8 +214,6 @@ internal proof fn things_are_in_order(known: [Shared], system: System) {
 
   if system.kind is :shared(thing) and not known.has(thing) {
     things_are_in_order(known, thing.description.value)
-    inside = adding_things(known, thing.description.value)
-    prove every at in 0..=inside.size { (inside + [thing])[..at] == inside[..at] }
   }
 
   if system.kind is :group(members) { first_things_are_in_order(known, members, members.size) }

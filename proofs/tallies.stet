@@ -123,8 +123,8 @@ proof fn the_totals_are_right(
     source = step.sources[step.grid.position_of(count, down)]
     left = count - votes(step.supplies)
     a_look_up_is_right(step, earlier, source.if_works, left, if_up(step.supplies, down))
+
+    // The other half of the total is for when the member fails.
     a_look_up_is_right(step, earlier, source.if_fails, count, if_down(step.supplies, down))
-    prove count_at(member, source.member)
-      == ways_while(member.build.value, step.member.grid.fewest, down)
   }
 }

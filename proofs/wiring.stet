@@ -111,7 +111,6 @@ proof fn supplying_a_member(wired: System, system: System, thing: Shared) {
   claim is_supplied(wired, system, thing)
 
   if wired.kind is :group(inside) and system.kind is :group(members) {
-    prove adds_components(wired, system, thing)
     prove every at, member in members { fills_places(inside[at], member, thing) } by {
       what_it_lacks_it_uses(member, thing.name)
     }
@@ -129,8 +128,6 @@ proof fn supplying_a_member(wired: System, system: System, thing: Shared) {
           and works(inside[at], throw) == works(member, throw)
           and inside[at].supplies == member.supplies
       }
-
-      prove voters(inside, throw) == voters(members, throw)
     }
   }
 }
@@ -254,7 +251,6 @@ proof fn a_description_is_true(system: System, things: [Shared], throw: Throw) {
 
   claim is_true(system, throw, truth_of(things, throw))
 
-  if system.kind is :shared(thing) { the_truth_is_true(thing, things, throw) }
   if system.kind is :group(members) {
     prove every member in members { is_true(member, throw, truth_of(things, throw)) } by {
       a_description_is_true(member, things, throw)
@@ -445,7 +441,6 @@ proof fn a_piece_splits(
   claim systems.has_no_repeats(before)
   claim is_piece_of(start, whole, before) and is_piece_of(last, whole, own)
 
-  prove first_names(members, count) == before + own
   systems.first_parts_are_named(members, count - 1, start.build)
   systems.parts_are_named(members[count - 1], last.build)
   prove every name in before { working_copies(last.build, last.number, name) == 0 } by {
@@ -492,9 +487,6 @@ proof fn first_members_are_true(
     a_design_is_true(members[count - 1], last, down, whole, truth)
     is_up = works(members[count - 1], whole)
     next = if is_up { if_up(member.supplies, down) } else { if_down(member.supplies, down) }
-    prove tells_the_truth(next, truth, members, count - 1)
     first_members_are_true(members, count - 1, start, next, whole, truth)
-    prove voters(members[..count], whole)
-      == voters(members[..count - 1], whole) + Int(is_up and member.supplies is none)
   }
 }
