@@ -136,7 +136,7 @@ Time also grows with the cube of the number of copies that are tried. For one co
 model, `best` takes 0.5 s if the limits allow 1,000 copies, and 10 s if they allow 3,000.
 
 ### With sharing
-A thing that's shared in just one place costs no time. Otherwise, until the search has gone through
+A thing that's in just one place is searched as if unshared. Otherwise, until the search has reached
 all of a thing's places, it works out each design's chance both with that thing up and with it down.
 So each thing whose places overlap with the others' doubles the work for a design, up to 256 times.
 It matters more that a design is then kept unless another is as good in every one of those cases.
