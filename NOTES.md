@@ -1,8 +1,12 @@
 # Notes
 
 ## Open questions about the spec
-- **Is a shared thing the same if its members or models are listed in another order?** We say no, so
-  it's refused as one name with two descriptions. The order decides how its parts are listed.
+- **Which line of a breakdown pays for a shared thing that several subsystems use?** The ticket
+  doesn't say. We charge all of it to the first of them, where its parts are listed, so that it's
+  paid for once and the lines add up to the design. That holds even if the rest of that subsystem is
+  left out, or the thing is also a later subsystem by itself. So reordering the subsystems can move
+  the charge. It could instead be split, or get a line of its own. It counts in the reliability of
+  every subsystem that uses it, whoever pays.
 
 ## Rules that must always hold
 1. A design's cost and weight are the exact sums of its parts', and never exceed my limits. A shared
@@ -26,6 +30,9 @@
     allowed and whatever the other parts cost.
 13. Marking something as shared, and using it in one place only, changes no cost, weight or
     reliability.
+14. A line's reliability is the true chance that its subsystem works, with the parts of this design.
+15. Every subsystem has exactly one line, in the order that I described them.
+16. Each part is charged to exactly one line, so the lines' costs and weights add up to the design's.
 
 ## Other rules
 - Spares are always running, and sharing is the only way for failures to be linked.
@@ -45,6 +52,9 @@
   place. The refusal names the ninth.
 - A shared thing may be marked again under another name. That makes two shared things, one inside
   the other, and a group may list both.
+- One shared name with its members or models in another order is two descriptions, and is refused.
+- If the whole system is marked as shared, its subsystems are those of what was marked. A shared
+  group that's a member of the outermost group is one subsystem.
 - A component with fewer copies than it needs never works. If `min_copies` allows that, a design
   with a reliability of 0 is still a design, and may be the best one that fits.
 - `copies` returns 0 for a name that the design doesn't use, even if the system has no such
