@@ -85,6 +85,19 @@ test "one shared name can't have two descriptions" {
   expect System.shared("supply", System.all_of([supply])) fails :conflicting_shared("supply")
 }
 
+test "the same members or models in another order are another description" {
+  bus = System.shared("bus", System.all_of([one("a"), one("b")]))
+  turned = System.shared("bus", System.all_of([one("b"), one("a")]))
+  expect branches(bus, turned) fails :conflicting_shared("bus")
+
+  basic = Model { name: "basic", chance: 0.9, cost: 10 }
+  sturdy = Model { name: "sturdy", chance: 0.95, cost: 25 }
+  expect branches(
+    System.shared("bus", System.component("a", [basic, sturdy], 1)),
+    System.shared("bus", System.component("a", [sturdy, basic], 1)),
+  ) fails :conflicting_shared("bus")
+}
+
 test "a component is only in two places through one shared thing" {
   supply = System.shared("supply", one("supply"))
   expect branches(supply, one("supply")) fails :repeated_component("supply")
