@@ -6,13 +6,13 @@
 import ./builds { Build, fits }
 import ./caps
 import ./ceilings
-import ./designs { Design }
 import ./goals
 import ./parts { Amount, Chance, Load }
 import ./batch_sizes { Sizes }
+import ./solutions { Solution }
 import ./systems { System }
 
-internal fn cheapest(system: System, target: Chance, room: Load) -> Design? {
+internal fn cheapest(system: System, target: Chance, room: Load) -> Solution? {
   claim is_cheapest(result, system, target, room)
 
   affordable = try system.within(room)
@@ -63,14 +63,14 @@ fn next_budget(budget: Amount, system: System, room: Load, sizes: Sizes) -> Amou
   if next < room.cost and next < enough { Amount(next) } else { room.cost }
 }
 
-fn cheapest_within(system: System, target: Chance, room: Load, edit sizes: Sizes) -> Design? {
+fn cheapest_within(system: System, target: Chance, room: Load, edit sizes: Sizes) -> Solution? {
   claim is_cheapest(result, system, target, room)
 
   narrow = try system.within(room)
   loop {
     capped = caps.cap(narrow, sizes, room.weight - system.least.weight)
     chosen = goals.cheapest(capped.floor, target, room)
-    found: Design? = if chosen is some(it) { Design.of(it, capped.floor) } else { none }
+    found: Solution? = if chosen is some(it) { Solution.of(it, capped.floor) } else { none }
     threats = capped.threats_to(found, target, room)
     if threats.is_empty() {
       proof caps.the_floor_settles(capped, narrow, found, target, room)
@@ -83,7 +83,7 @@ fn cheapest_within(system: System, target: Chance, room: Load, edit sizes: Sizes
 
 // The rest is for the claims.
 
-internal spec fn is_cheapest(found: Design?, system: System, target: Chance, room: Load) -> Bool {
+internal spec fn is_cheapest(found: Solution?, system: System, target: Chance, room: Load) -> Bool {
   (if found is some(design) {
     design.is_for(system)
       and fits(design.build.value, room)

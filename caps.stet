@@ -11,7 +11,6 @@ part proofs/caps
 import ./batches { never_fails, takes_no_more }
 import ./builds { Build, cost_of, fits, outcomes_of, relies_on_nothing, ways_of, weight_of }
 import ./candidates { Candidate }
-import ./designs { Design }
 import ./gains { gain, gain_across, gain_while }
 import ./goals
 import ./layouts { Layout, allows, allows_first }
@@ -21,6 +20,7 @@ import ./placing
 import ./reliability { Reliability }
 import ./search
 import ./batch_sizes { Sizes }
+import ./solutions { Solution }
 import ./systems { Component, System, permits, permits_first }
 
 internal data Capped {
@@ -114,7 +114,12 @@ fn backup_for(component: Component, sizes: Sizes) -> Layout {
 
 // Returns the designs with perfect backups that are better answers than `found`, which is the
 // floor's. If there are none, then no design that's over a cap is better either.
-internal fn Capped.threats_to(self, found: Design?, target: Chance, room: Load) -> List<Candidate> {
+internal fn Capped.threats_to(
+  self,
+  found: Solution?,
+  target: Chance,
+  room: Load,
+) -> List<Candidate> {
   claim every high: Build {
     if result.is_empty() and not @is_whole and allows(@ceiling, high) and fits(high, room) {
       is_no_threat(high, @ceiling.needed, found, target)
@@ -207,7 +212,7 @@ spec fn is_between(
 }
 
 // The build doesn't exceed the target, or is no better an answer than `found`.
-spec fn is_no_threat(build: Build, needed: Int, found: Design?, target: Chance) -> Bool {
+spec fn is_no_threat(build: Build, needed: Int, found: Solution?, target: Chance) -> Bool {
   if ways_of(build, needed) * certain <= target.units * outcomes_of(build) { return true }
   design = found else return false
   rise = ways_of(build, needed) * design.reliability.outcomes.value()

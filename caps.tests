@@ -7,7 +7,7 @@ fn unlimited(models: [Model]) -> System { System.component("fuse", models, Int.m
 // The cost of the floor's answer, with batches of four, and whether more copies may beat it.
 fn answer(system: System, target: Chance, room: Load = parts.largest_load) -> (Int?, Bool) {
   capped = cap(system, Sizes(), room.weight - system.least.weight)
-  found = goals.cheapest(capped.floor, target, room).map(it => Design.of(it, capped.floor))
+  found = goals.cheapest(capped.floor, target, room).map(it => Solution.of(it, capped.floor))
   (found.map(design => Int(design.cost)), not capped.threats_to(found, target, room).is_empty())
 }
 

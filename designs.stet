@@ -1,13 +1,10 @@
 // A design as the package's callers see it.
 
 import ./builds { Build }
-import ./candidates { Candidate }
-import ./layouts { Layout }
 import ./listing { Order }
-import ./outages { nothing_down }
-import ./outcomes
 import ./parts { Amount, Part }
 import ./reliability { Reliability }
+import ./solutions { Solution }
 import ./systems { System }
 
 // A choice of parts for a whole system.
@@ -16,29 +13,21 @@ pub type Design {
   pub readonly weight: Amount,
   pub readonly reliability: Reliability,
   internal readonly build: Frozen<Build>,
-  internal readonly order: Frozen<Order>? = none,
+  // The system as it was described, which may not be the form that was searched.
+  internal readonly system: Frozen<System>,
+  internal readonly order: Frozen<Order>?,
 }
   claim @cost == builds.cost_of(@build.value) and @weight == builds.weight_of(@build.value)
 
-internal fn Design.of(candidate: Candidate, layout: Layout) -> Design {
-  proved require candidate.tally.is_for(layout)
-
-  claim result.reliability.outcomes.value() == layout.outcomes.value()
-  claim result.order is none and candidate.tally.ways.size == 1
-  claim result.is_rated(layout.needed) and result.build.value == candidate.tally.build.value
-
-  proof layouts.known_of_design(layout, candidate.tally.build.value)
-  proof outcomes.ways_are_successes(candidate.tally.build.value, layout.needed, nothing_down())
+internal fn Design.of(found: Solution, system: Frozen<System>, order: Frozen<Order>?) -> Design {
   Design {
-    cost: candidate.load.cost,
-    weight: candidate.load.weight,
-    reliability: candidate.tally.reliability(layout),
-    build: candidate.tally.build,
+    cost: found.cost,
+    weight: found.weight,
+    reliability: found.reliability,
+    build: found.build,
+    system,
+    order,
   }
-}
-
-internal fn Design.listed_in(take self, order: Frozen<Order>?) -> Design {
-  Design { ..self, order }
 }
 
 // Lists each copy that it uses, with the components in the order that they were described. A shared
@@ -82,15 +71,8 @@ pub Design is Shown {
 
 // Whether the system allows it, and its reliability is the true one.
 internal spec fn Design.is_for(self, system: System) -> Bool {
-  systems.permits(system, @build.value) and @is_rated(system.needed)
-}
-
-// Whether its reliability is the share of outcomes in which at least `needed` of its members work.
-internal spec fn Design.is_rated(self, needed: Int) -> Bool {
-  all = builds.outcomes_of(@build.value)
-  @reliability.outcomes.value() == all
-    and @reliability.ways.value() == outcomes.successes(@build.value, needed, nothing_down(), all)
-    and @reliability.ways.value() == builds.ways_of(@build.value, needed)
+  systems.permits(system, @build.value)
+    and solutions.rates(@reliability, @build.value, system.needed)
 }
 
 spec fn has_first_line(text: [u8], line: [u8]) -> Bool {

@@ -14,6 +14,7 @@ import ./parts
 import ./placing
 import ./reliability
 import ./search
+import ./solutions { Solution }
 import ./systems
 import ./wiring
 
@@ -81,8 +82,9 @@ pub fn trade_offs(system: System, limits: Limits = Limits {}) -> List<Design> {
     }
   }
 
+  described = Frozen.of(system)
   order = listing.order_of(system)
-  found.map(candidate => Design.of(candidate, layout).listed_in(order))
+  found.map(candidate => Design.of(Solution.of(candidate, layout), described, order))
 }
 
 // Returns the most reliable design within the limits, or none if no design fits. A tie goes to the
@@ -114,7 +116,7 @@ pub fn best(system: System, limits: Limits) -> Design? {
     }
   }
 
-  Design.of(try found, layout).listed_in(listing.order_of(system))
+  Design.of(Solution.of(try found, layout), Frozen.of(system), listing.order_of(system))
 }
 
 // Returns the cheapest design within the limits whose reliability is at least `target`, or none if
@@ -133,8 +135,8 @@ pub fn cheapest(system: System, target: Chance, limits: Limits = Limits {}) -> D
     }
   }
 
-  design = try budgets.cheapest(wiring.wire(system), target, limits.room())
-  design.listed_in(listing.order_of(system))
+  found = try budgets.cheapest(wiring.wire(system), target, limits.room())
+  Design.of(found, Frozen.of(system), listing.order_of(system))
 }
 
 fn Limits.room(self) -> parts.Load { parts.Load { cost: @cost, weight: @weight } }
@@ -142,6 +144,7 @@ fn Limits.room(self) -> parts.Load { parts.Load { cost: @cost, weight: @weight }
 // `wired` is the system with each shared thing in it once. If it shares nothing, they're the same.
 spec fn is_answer(design: Design, system: System, wired: System, limits: Limits) -> Bool {
   design.is_for(wired)
+    and design.system.value == system
     and design.cost <= limits.cost
     and design.weight <= limits.weight
     and wiring.is_wiring_of(wired, system)

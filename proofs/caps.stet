@@ -339,7 +339,7 @@ proof fn fractions_chain(a: (Int, Int), b: (Int, Int), c: (Int, Int)) {
 
 // Whether `found` is as good an answer as the rival, if that reaches the target within the room.
 internal spec fn answers_for(
-  found: Design?,
+  found: Solution?,
   rival: Build,
   needed: Int,
   target: Chance,
@@ -351,7 +351,7 @@ internal spec fn answers_for(
 }
 
 proof fn an_answer_passes_on(
-  found: Design?,
+  found: Solution?,
   build: Build,
   rival: Build,
   needed: Int,
@@ -372,7 +372,7 @@ proof fn an_answer_passes_on(
 // Either the ceiling's build is over the target, and `found` leads it, or it ties with the rival,
 // and then so does the floor's.
 proof fn a_bracket_settles(
-  found: Design?,
+  found: Solution?,
   rival: Build,
   low: Build,
   needed: Int,
@@ -408,7 +408,7 @@ proof fn a_bracket_settles(
 internal proof fn the_floor_settles(
   capped: Capped,
   system: System,
-  found: Design?,
+  found: Solution?,
   target: Chance,
   room: Load,
 ) {
