@@ -1,5 +1,6 @@
 // A design as the package's callers see it.
 
+import ./breakdowns { Line }
 import ./builds { Build }
 import ./listing { Order }
 import ./parts { Amount, Part }
@@ -48,6 +49,13 @@ pub fn Design.copies(self, component: Str) -> Int {
   claim result == builds.parts_of(@build.value).count(part => part.component == component)
 
   builds.parts_in(@build).count(part => part.component == component)
+}
+
+// Returns a line for each member of the system's outermost group, in the order that they were
+// described, or one line if the system is just a component. A shared thing is charged to the first
+// subsystem that uses it, and counts in the reliability of them all.
+pub fn Design.breakdown(self) -> List<Line> {
+  breakdowns.lines_of(@system.value, builds.parts_in(@build))
 }
 
 // Writes its totals, and then a line such as "pump: 2 x basic, 1 x sturdy" for each component that

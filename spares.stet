@@ -3,6 +3,7 @@
 
 pub module
 
+import ./breakdowns
 import ./budgets
 import ./builds { Build, cost_of, weight_of }
 import ./designs
@@ -27,6 +28,7 @@ pub type System = systems.System
 pub type Problem = systems.Problem
 pub type Reliability = reliability.Reliability
 pub type Design = designs.Design
+pub type Line = breakdowns.Line
 
 // The most that a design may cost and weigh. A limit that's left out is the largest Int. A
 // search panics if these and `max_copies` leave it over a million copies of a component to try.

@@ -403,7 +403,7 @@ fn least_of(models: [Model]) -> Load {
   }
 }
 
-fn System.component_names(self) -> List<Text> {
+internal fn System.component_names(self) -> List<Text> {
   claim result == names_in(self)
 
   var names = List<Text>()
