@@ -16,12 +16,17 @@ fn in_order(parts: [Part]) -> List<(Text, Text)> {
   parts.map(part => (part.component, part.model.name)).sorted()
 }
 
-// The plan allows each design's parts, they're in its order, and they give the design's numbers.
+// The plan allows each design's parts, they're in its order, and they give the design's numbers
+// and its breakdown.
 fn expect_genuine(plan: Plan, designs: [Design]) {
   allowed = Set.of(plain.all_designs(plan).map(parts => in_order(parts)))
   for design in designs {
     expect allowed.has(in_order(design.parts()))
     expect plain.score(plan, design.parts()) == plain.score_of(design)
+
+    lines = plain.breakdown_of(design)
+    expect lines == plain.breakdown(plan, design.parts())
+    expect lines.sum(it => it.cost) == design.cost and lines.sum(it => it.weight) == design.weight
 
     described = plain.components(plan).map(component => component.name)
     expect design.parts().map(part => part.component)

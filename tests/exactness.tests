@@ -3,7 +3,7 @@
 
 import big { Nat }
 import random
-import spares { Chance, Limits, Model, System }
+import spares { Chance, Limits, Model, Reliability, System }
 
 // A system with just one design. A part is its position in a list of chances.
 type Wiring = single(Int) | shared(Int, Wiring) | group(Int, List<Wiring>)
@@ -62,30 +62,64 @@ fn works(wiring: Wiring, state: Int) -> Bool {
   }
 }
 
-// Returns the best design's reliability, in units of 10^(-18 * parts).
-fn all_digits(system: System, parts: Int) -> Nat {
-  design = spares.best(system, Limits {}) else panic("there are no limits")
-  digits = design.reliability.to_fixed(18 * parts).replace(".", "")
-  Nat.parse_decimal(digits) else panic("it's a number")
+// Returns a reliability in units of 10^(-18 * parts).
+fn digits_of(reliability: Reliability, parts: Int) -> Nat {
+  Nat.parse_decimal(reliability.to_fixed(18 * parts).replace(".", "")) else panic("it's a number")
 }
 
-test "a reliability is the total chance of the states in which the system works" (seed: u32) {
+fn all_digits(system: System, parts: Int) -> Nat {
+  design = spares.best(system, Limits {}) else panic("there are no limits")
+  digits_of(design.reliability, parts)
+}
+
+// Draws a system, with and without sharing, and the chances of its parts.
+fn draw_system(seed: u32) -> (Wiring, List<Int>) {
   var rng = random.new(seed)
   chances = List.filled_by(1 + rng.below(12), _ => rng.below(one + 1))
   var wiring = draw(edit rng, 0, chances.size), things = List<Wiring>()
   if each(false, true) { wiring = share(wiring, edit things, edit rng) }
+  (wiring, chances)
+}
 
+// The chance of each state of the parts.
+fn states_of(chances: [Int]) -> List<Nat> {
   var states: List<Nat> = [nat(1)]
   for chance in chances {
     states = states.map(it => it.mul(nat(one - chance))) + states.map(it => it.mul(nat(chance)))
   }
 
+  states
+}
+
+fn total_chance(wiring: Wiring, states: [Nat]) -> Nat {
   var total = Nat.zero()
   for state, chance in states {
     if works(wiring, state) { total = total.add(chance) }
   }
 
-  expect all_digits(system_of(wiring, chances), chances.size) == total
+  total
+}
+
+test "a reliability is the total chance of the states in which the system works" (seed: u32) {
+  (wiring, chances) = draw_system(seed)
+  expect all_digits(system_of(wiring, chances), chances.size)
+    == total_chance(wiring, states_of(chances))
+}
+
+fn subsystems(wiring: Wiring) -> List<Wiring> {
+  match wiring {
+    :single(_) => [wiring]
+    :shared(_, inside) => subsystems(inside)
+    :group(_, members) => members
+  }
+}
+
+test "a line's is that of the whole system's states in which its subsystem works" (seed: u32) {
+  (wiring, chances) = draw_system(seed)
+  states = states_of(chances)
+  design = spares.best(system_of(wiring, chances), Limits {}) else panic("there are no limits")
+  expect design.breakdown().map(line => digits_of(line.reliability, chances.size))
+    == subsystems(wiring).map(subsystem => total_chance(subsystem, states))
 }
 
 test "60 like parts follow the binomial distribution" {

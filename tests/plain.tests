@@ -28,6 +28,14 @@ pub fn score_of(design: Design) -> Score {
   }
 }
 
+pub fn breakdown_of(design: Design) -> List<Score> {
+  design.breakdown().map(line => Score {
+    cost: line.cost,
+    weight: line.weight,
+    reliability: line.reliability.to_chance().units,
+  })
+}
+
 pub fn system_of(plan: Plan) -> System {
   match plan {
     :component(it) => System.component(it.name, it.models, it.max_copies, it.needed, it.min_copies)
@@ -79,6 +87,22 @@ pub fn score(plan: Plan, parts: [Part]) -> Score {
     weight: parts.sum(part => Int(part.model.weight)),
     reliability: reliability(plan, parts),
   }
+}
+
+// A part that several subsystems use is charged to the first.
+pub fn breakdown(plan: Plan, parts: [Part]) -> List<Score> {
+  if plan is :shared(_, inside) { return breakdown(inside, parts) }
+  :group(_, members) = plan else return [score(plan, parts)]
+
+  var lines = List<Score>(), unpaid = copy parts
+  for member in members {
+    names = components(member).map(component => component.name)
+    own = unpaid.filter(part => names.has(part.component))
+    unpaid.retain(part => not names.has(part.component))
+    lines.push(Score { ..score(member, own), reliability: reliability(member, parts) })
+  }
+
+  lines
 }
 
 fn reliability(plan: Plan, parts: [Part]) -> Int {

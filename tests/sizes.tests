@@ -15,6 +15,8 @@ test "three spares find the three weak links among 2,000 components" {
   design = spares.best(System.all_of(members), Limits { cost: 2003 }) else panic("a design fits")
   expect ["link 5", "link 705", "link 1405"].all(name => design.copies(name) == 2)
   expect design.parts().size == 2003
+  expect design.breakdown().map(line => "{line.cost} {line.reliability}")
+    == List<Text>.filled_by(2000, at => if at % 700 == 5 { "2 0.99" } else { "1 0.9999" })
 }
 
 test "a spare finds the weak link under 300 levels of groups" {
@@ -25,6 +27,7 @@ test "a spare finds the weak link under 300 levels of groups" {
 
   design = spares.best(system, Limits { weight: 301 }) else panic("a design fits")
   expect design.copies("deepest") == 2
+  expect design.breakdown().map(line => Int(line.cost)) == [300, 1]
 }
 
 test "a spare finds the supply that 1,000 components share" {
@@ -36,6 +39,8 @@ test "a spare finds the supply that 1,000 components share" {
 
   design = spares.best(System.all_of(members), Limits { cost: 1002 }) else panic("a design fits")
   expect design.copies("supply") == 2 and design.parts().size == 1002
+  expect design.breakdown().map(line => "{line.cost} {line.reliability}")
+    == List<Text>.filled_by(1000, at => if at == 0 { "3 0.989901" } else { "1 0.989901" })
 }
 
 test "a spare finds the supply that's shared through 300 levels of groups" {
@@ -47,6 +52,7 @@ test "a spare finds the supply that's shared through 300 levels of groups" {
 
   design = spares.best(system, Limits { weight: 302 }) else panic("a design fits")
   expect design.copies("supply") == 2
+  expect design.breakdown().map(line => Int(line.cost)) == [301, 1, 0]
 }
 
 // Counting all 256 outages at once would leave millions of designs undominated.
