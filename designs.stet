@@ -7,6 +7,7 @@ import ./parts { Amount, Part }
 import ./reliability { Reliability }
 import ./solutions { Solution }
 import ./systems { System }
+import ./wiring
 
 // A choice of parts for a whole system.
 pub type Design {
@@ -19,8 +20,21 @@ pub type Design {
   internal readonly order: Frozen<Order>?,
 }
   claim @cost == builds.cost_of(@build.value) and @weight == builds.weight_of(@build.value)
+  claim breakdowns.may_have(@system.value, builds.parts_of(@build.value))
 
 internal fn Design.of(found: Solution, system: Frozen<System>, order: Frozen<Order>?) -> Design {
+  proved require any wired: System {
+    wiring.is_wiring_of(wired, system.value) and found.is_for(wired)
+  }
+
+  prove every wired: System {
+    if wiring.is_wiring_of(wired, system.value) and found.is_for(wired) {
+      breakdowns.may_have(system.value, builds.parts_of(found.build.value))
+    }
+  } by {
+    breakdowns.a_design_suits(wired, system.value, found.build.value)
+  }
+
   Design {
     cost: found.cost,
     weight: found.weight,
@@ -55,6 +69,11 @@ pub fn Design.copies(self, component: Str) -> Int {
 // described, or one line if the system is just a component. A shared thing is charged to the first
 // subsystem that uses it, and counts in the reliability of them all.
 pub fn Design.breakdown(self) -> List<Line> {
+  claim breakdowns.is_breakdown(result, @system.value, builds.parts_of(@build.value))
+
+  // Nothing is charged twice, and nothing goes uncharged.
+  claim result.sum(line => line.cost) == @cost and result.sum(line => line.weight) == @weight
+
   breakdowns.lines_of(@system.value, builds.parts_in(@build))
 }
 

@@ -116,10 +116,10 @@ internal spec fn is_wiring_of(wired: System, system: System) -> Bool {
 }
 
 // One throw of all of a design's dice, as in outcomes.stet.
-spec data Throw { build: Build, number: Int } where number >= 0
+internal spec data Throw { build: Build, number: Int } where number >= 0
 
 // What a description means. Each place of a shared thing looks at the same parts.
-spec fn works(system: System, throw: Throw) -> Bool {
+internal spec fn works(system: System, throw: Throw) -> Bool {
   match system.kind {
     :component(component) =>
       working_copies(throw.build, throw.number, component.name) >= system.needed
@@ -143,7 +143,7 @@ spec fn working_copies(build: Build, throw: Int, component: Text) -> Int {
 }
 
 // It doesn't look inside shared things.
-spec fn has_component(system: System, component: System) -> Bool {
+internal spec fn has_component(system: System, component: System) -> Bool {
   match system.kind {
     :component(_) => system == component
     :shared(_) => false

@@ -411,7 +411,7 @@ proof fn other_components_add_nothing(build: Build, throw: Int, names: [Text], n
   }
 }
 
-spec fn first_names(members: [System], count: Int) -> [Text] {
+internal spec fn first_names(members: [System], count: Int) -> [Text] {
   if count < 0 or count > members.size { return [] }
   members[..count].flat_map(member => systems.names_in(member))
 }
