@@ -18,8 +18,6 @@ proof fn only_its_first_user_pays(subsystems: [System], bought: [Part], next: In
   claim every at in 0..subsystems.size {
     charged_to(subsystems, at, bought[..next + 1])
       == charged_to(subsystems, at, bought[..next]) + if at == payer { [bought[next]] } else { [] }
-  } by {
-    prove is_first_user(subsystems, at, bought[next].component) == (at == payer)
   }
 }
 
@@ -325,7 +323,6 @@ proof fn each_name_has_its_copies(names: [Text], bought: [Part], name: Text) {
   if names.last() is some(last) {
     earlier = names[..names.size - 1]
     each_name_has_its_copies(earlier, bought, name)
-    prove bought_for(names, bought) == bought_for(earlier, bought) + copies_of(bought, last)
     prove copies_of(copies_of(bought, last), name)
       == if last == name { copies_of(bought, name) } else { [] }
   }
