@@ -114,9 +114,34 @@ those of components.
 One design dominates another if it's at least as reliable, and costs and weighs no more. You can
 leave either limit out of `Limits`, and the last two calls don't need `limits` at all.
 
-A `Design` has `cost`, `weight`, `reliability`, `parts()` and `copies(component)`. The reliability
-is an exact fraction, with `reaches(target)`, `compare(other)`, `to_fixed(places)` and
-`to_chance()`. The last two round down, as printing it does.
+A `Design` has `cost`, `weight`, `reliability`, `parts()`, `copies(component)` and `breakdown()`.
+The reliability is an exact fraction, with `reaches(target)`, `compare(other)`, `to_fixed(places)`
+and `to_chance()`. The last two round down, as printing it does.
+
+## Breaking a design down
+The subsystems are the members of the system's outermost group. `design.breakdown()` returns a
+`Line` for each, in the order that you described them. A line has the `cost` and `weight` of that
+subsystem's parts, and its own `reliability`, which is exact as a design's is. For the pump and the
+fans of the first example:
+
+```stet
+if spares.best(system, Limits { cost: 50, weight: 12 }) is some(design) {
+  for line in design.breakdown() {
+    Console.print(if line.reliability.reaches(0.99) { "{line}" } else { "{line} (weak)" })
+  }
+}
+```
+```text
+cost 20, weight 8, reliability 0.99
+cost 20, weight 4, reliability 0.9728 (weak)
+```
+Deeper groups get no lines of their own, and a system that's just one component has one line. A
+subsystem that the design leaves out still has its line.
+
+**A shared thing that several subsystems use is charged to the first of them,** so the lines' costs
+and weights always add up to the design's. It counts in the reliability of every one that uses it.
+Those subsystems don't fail independently, so their reliabilities can't simply be combined into the
+design's.
 
 ## Speed
 Time and memory depend on how many undominated designs fit in the limits, which can grow
@@ -134,6 +159,10 @@ component has three models, and costs and weights seldom tie.
 
 Time also grows with the cube of the number of copies that are tried. For one component with one
 model, `best` takes 0.5 s if the limits allow 1,000 copies, and 10 s if they allow 3,000.
+
+A breakdown is worked out each time that you ask for it, and not during the search. It rates one
+design for each subsystem, so a shared thing is gone through again for each that uses it. It takes
+0.06 s for 50,000 subsystems of one part, and 1 s for 1,000 that all share a supply of 1,000 parts.
 
 ### With sharing
 A thing that's in just one place is searched as if unshared. Otherwise, until the search has reached
@@ -166,6 +195,11 @@ These hold for every system, with or without sharing, and every call that return
 - Both break ties as the table says, and return none only if there's no such design.
 - For every design within the limits, `trade_offs` has one that's at least as reliable, and costs
   and weighs no more. Its designs are in order of cost and then weight, and none dominates another.
+- A breakdown has exactly one line for each subsystem, in the order that you described them. A
+  line's reliability is the share of outcomes in which that subsystem's description says that it
+  works, out of all the outcomes of the design's parts for it, shared ones included.
+- A line's cost and weight are the exact sums of the parts that its subsystem is the first to use,
+  and the lines add up to the design's cost and weight.
 - A description is accepted exactly when its numbers agree, each component has models with different
   names, no component is in two places, its least cost and weight fit in an Int, and limits could
   keep each component to a million copies. With sharing, it also mustn't have any of the four faults
@@ -183,15 +217,18 @@ These hold for every system, with or without sharing, and every call that return
   description does. The designs that are compared above are those of that form.
 - They rely on the claims of Stet's own libraries, such as its big integers and its sort.
 - They don't say that a call returns, or how soon. The search's indexes and sums, its bound of a
-  million copies, and that the rearranged form is a valid system, are checked at run time.
+  million copies, that the rearranged form is a valid system, and that a breakdown finds a subsystem
+  for each part, are checked at run time.
 
 ## What's only tested
 - That calls finish without a panic, including those with the largest Int as `max_copies`, and that
   `cheapest` gives up on a target that's out of reach.
-- Which `Problem` a refusal gives, its text, and the list of parts in a printed design.
+- Which `Problem` a refusal gives, its text, the list of parts in a printed design, and how a line
+  of a breakdown is printed.
 - With sharing, that parts are listed where their shared thing first appears, and that marking
   something that's in only one place changes no answer.
 - That the claims mean what this page says. On small random systems, with and without sharing, all
-  three calls are compared with a model that tries every design, and every way that its parts could
-  fail. Every digit of a reliability is checked on up to 12 parts with 18-place chances, and on 60
-  like parts. `best` also finds two known optima of the Fyffe, Hines and Lee benchmark.
+  three calls and their designs' breakdowns are compared with a model that tries every design, and
+  every way that its parts could fail. Every digit of a design's and a line's reliability is checked
+  on up to 12 parts with 18-place chances, and a design's on 60 like parts. `best` also finds two
+  known optima of the Fyffe, Hines and Lee benchmark.

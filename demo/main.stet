@@ -35,7 +35,11 @@ fn main() {
 
   Console.print("The best for $1,000 and 12 kg:")
   match spares.best(system, Limits { cost: 1000, weight: 12_000 }) {
-    some(design) => Console.print("{design}")
+    some(design) => {
+      Console.print("{design}\n\nBy subsystem:")
+      names = ["power", "battery", "logger", "thermometer", "radio"]
+      for at, line in design.breakdown() { Console.print("{names[at]}: {line}") }
+    }
     none => Console.print("nothing fits")
   }
 
