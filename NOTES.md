@@ -32,7 +32,7 @@
     reliability.
 14. A line's reliability is the true chance that its subsystem works, with the parts of this design.
 15. Every subsystem has exactly one line, in the order that I described them.
-16. Each part is charged to exactly one line, so the lines' costs and weights add up to the design's.
+16. Each part is charged to exactly one line, so the lines add up to the design's cost and weight.
 
 ## Other rules
 - Spares are always running, and sharing is the only way for failures to be linked.
