@@ -185,29 +185,33 @@ These hold for every system, with or without sharing, and every call that return
 - A design's cost and weight are the exact sums of the parts that it lists, and are within the
   limits. `copies` counts those parts. Each component is in a design once, so a shared thing is paid
   for and weighed once.
-- It's a design that your description allows, and its reliability is its exact chance of working.
-  That's defined without a formula, by going through all the equally likely outcomes of its parts
-  and counting those in which it works. In each outcome, all of a shared thing's places depend on
-  the same parts.
+- A design is one that your description allows, and its reliability is its true chance of working.
+  That means the total chance of all the ways for its parts to work or fail that leave the system
+  working, with each shared thing up or down in all of its places together.
 - No design within the limits is more reliable than `best`'s, and raising a limit never makes that
   one less reliable.
 - `cheapest`'s design reaches the target, and no cheaper one within the limits does.
-- Both break ties as the table says, and return none only if there's no such design.
+- `best` and `cheapest` break ties as "Asking for a design" says, and return none only if there's no
+  such design.
 - For every design within the limits, `trade_offs` has one that's at least as reliable, and costs
   and weighs no more. Its designs are in order of cost and then weight, and none dominates another.
 - A breakdown has exactly one line for each subsystem, in the order that you described them. A
-  line's reliability is the share of outcomes in which that subsystem's description says that it
-  works, out of all the outcomes of the design's parts for it, shared ones included.
+  line's reliability is the true chance that its subsystem works with this design's parts, including
+  the shared ones that another line pays for.
 - A line's cost and weight are the exact sums of the parts that its subsystem is the first to use,
   and the lines add up to the design's cost and weight.
-- A description is accepted exactly when its numbers agree, each component has models with different
-  names, no component is in two places, its least cost and weight fit in an Int, and limits could
-  keep each component to a million copies. With sharing, it also mustn't have any of the four faults
-  in the table above, and a shared thing counts as one place. So two members of a group only ever
-  have a component in common through a shared thing.
-- `to_fixed`, `to_chance` and a printed reliability are never above the true one, and are less than
-  one in the last place below it. Printing keeps 18 places, but for zeros at the end. A printed
-  design begins with its cost, its weight and that text.
+- A description is accepted if all of these hold, and is refused otherwise:
+  - Each group needs from one to all of its members. Each component's `needed` is from 1 to
+    `max_copies`, and its `min_copies` is from 0 to `max_copies`.
+  - Each component has at least one model, and no two with the same name.
+  - It has none of the four faults in "Sharing a supply". So a component is only ever in two places
+    through a shared thing.
+  - The least that it could cost, and the least that it could weigh, fit in an Int.
+  - No `needed` or `min_copies` of a component is over a million. Nor is its `max_copies`, if it has
+    a model that costs and weighs nothing.
+- `reaches` and `compare` are exact. `to_fixed`, `to_chance` and printing round a reliability down,
+  so it's never overstated. Printing keeps 18 places, though it may leave off zeros at the end. A
+  printed design begins with its cost, weight and reliability.
 
 ## Where the proofs stop
 - They take your word that parts fail independently. One real part that you describe under two names
@@ -216,13 +220,15 @@ These hold for every system, with or without sharing, and every call that return
   form is proved to have just your components, and to work in just the outcomes in which your
   description does. The designs that are compared above are those of that form.
 - They rely on the claims of Stet's own libraries, such as its big integers and its sort.
-- They don't say that a call returns, or how soon. The search's indexes and sums, its bound of a
-  million copies, that the rearranged form is a valid system, and that a breakdown finds a subsystem
-  for each part, are checked at run time.
+- They don't say that a call returns, or how soon. Some things aren't proved but are checked on
+  every call, which panics if one is false: that indexes and sums are in range, that no model's
+  chance is rounded, that no component has over a million copies to try, that the rearranged form is
+  a valid system, and that a breakdown finds a subsystem for each part.
 
 ## What's only tested
-- That calls finish without a panic, including those with the largest Int as `max_copies`, and that
-  `cheapest` gives up on a target that's out of reach.
+- That calls finish, and that `cheapest` gives up on a target that's out of reach. That includes
+  calls with the largest Int as `max_copies`, as long as a limit or the target holds the copies
+  down. If nothing does, the call panics.
 - Which `Problem` a refusal gives, its text, the list of parts in a printed design, and how a line
   of a breakdown is printed.
 - With sharing, that parts are listed where their shared thing first appears, and that marking
