@@ -174,3 +174,57 @@ test "with any number of copies, the cheapest design is found whatever the price
   expected = enough.last_where(design => design.cost == enough[0].cost)
   expect found.map(plain.score_of) == expected.map(plain.score_of)
 }
+
+// Makes about half of the components ten million times as dear and as heavy. No model is free.
+fn with_large_parts(plan: Plan, edit rng: random.Rng) -> Plan {
+  match plan {
+    :component(it) => {
+      scale = 10_000_000.pow(rng.below(2))
+      var models = it.models
+      for edit model in models {
+        if model.weight == 0 { model.cost += 1 }
+        model.cost *= scale
+        model.weight *= scale
+      }
+
+      :component(plain.Component { ..it, models })
+    }
+    :shared(_, _) => panic("a thing's places would get different prices, so share it afterward")
+    :group(needed, members) =>
+      :group(needed, members.map(member => with_large_parts(member, edit rng)))
+  }
+}
+
+// Whether any design within the limits has one more copy than the plan allows.
+fn fits_one_more(plan: Plan, component: plain.Component, limits: Limits) -> Bool {
+  more = with_max_copies(plan, it => it.max_copies + Int(it == component))
+  plain.all_designs(more).any(parts => {
+    parts.count(part => part.component == component.name) > component.max_copies
+      and parts.sum(part => Int(part.model.cost)) <= limits.cost
+      and parts.sum(part => Int(part.model.weight)) <= limits.weight
+  })
+}
+
+test "allowing copies that the limits rule out changes nothing" (seed: u32) {
+  var rng = random.new(seed)
+  priced = with_large_parts(plain.draw_plan(edit rng), edit rng)
+  plan = plain.with_and_without_sharing(priced, edit rng)
+
+  // One design just meets both limits, or just misses one.
+  design = rng.choice(plain.all_designs(plan)) else panic("a plan has a design")
+  exact = plain.score(plan, design)
+  limits = Limits { cost: max(exact.cost - each(0, 1), 0), weight: exact.weight }
+  generous = with_max_copies(plan, it => {
+    if fits_one_more(plan, it, limits) { it.max_copies } else { Int.max_value() }
+  })
+
+  (few, many) = (plain.system_of(plan), plain.system_of(generous))
+  expect spares.trade_offs(many, limits).map(plain.score_of)
+    == spares.trade_offs(few, limits).map(plain.score_of)
+  expect spares.best(many, limits).map(plain.score_of)
+    == spares.best(few, limits).map(plain.score_of)
+
+  target = Chance.units(exact.reliability)
+  expect spares.cheapest(many, target, limits).map(plain.score_of)
+    == spares.cheapest(few, target, limits).map(plain.score_of)
+}
