@@ -25,7 +25,8 @@
 9. A description that makes sense is accepted. One with a component in two places never is, unless
    they're places of one shared thing.
 10. A reliability is never overstated when it's written.
-11. If my limits hold a component's copies down, a larger `max_copies` costs me no time.
+11. If my limits hold a component's copies down, whether one does it alone or both together, a
+    larger `max_copies` causes no panic and no long wait.
 12. If my target needs only a few copies, or is out of reach, I'm told so however many copies I
     allowed and whatever the other parts cost.
 13. Marking something as shared, and using it in one place only, changes no cost, weight or

@@ -35,7 +35,12 @@ fn first_budget(system: System, target: Chance, room: Load, edit sizes: Sizes) -
   var budget = system.least.cost
   loop {
     trial = Load { ..room, cost: budget }
-    narrow = system.within(trial) else panic("the least fits")
+    narrow = system.within(trial) else {
+      if budget == room.cost { return budget }
+      budget = next_budget(budget, system, room, sizes)
+      continue
+    }
+
     capped = caps.cap(narrow, sizes, room.weight - system.least.weight).weightless()
     guess = goals.cheapest(capped.floor, target, trial).map(found => found.load.cost)
     if guess == system.least.cost { return system.least.cost }

@@ -63,7 +63,7 @@ fn cap_copies(system: System, component: Component, sizes: Sizes, spare_weight: 
   claim result.is_for(system)
 
   // A tie in cost goes to the most reliable, so the copies that cost nothing are always wanted.
-  wanted = max(system.needed, component.most_copies(Load { cost: 0, weight: spare_weight }))
+  wanted = max(system.needed, component.most_copies([Load { cost: 0, weight: spare_weight }]))
   spares =
     component.models.sum(model => quota(model, system.needed, sizes.batch(component.name, model)))
 

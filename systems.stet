@@ -4,6 +4,8 @@ part proofs/systems
 
 import ./builds { Build, cost_of, fits, weight_of }
 import ./parts { Amount, Load, Model }
+import ./placing
+import ./slacks { has_room }
 
 // A component, a shared thing, or a group of systems. It stands for all of the designs that it
 // allows.
@@ -303,21 +305,31 @@ internal fn System.within(self, room: Load) -> System? {
   }
 
   if not @least.is_within(room) { return none }
-  @narrowed(room.minus(@least))
+  left = slacks.left_by(self, room.minus(@least))
+  prove every build: Build {
+    if permits(self, build) and fits(build, room) {
+      has_room_for_spares(left, build, without_spares(self, build))
+    }
+  } by {
+    spares_can_go(self, build)
+    prove slacks.leaves_at_most(left, [room.minus(@least)], without_spares(self, build), @least)
+  }
+
+  if left.is_empty() { none } else { @narrowed(left) }
 }
 
-// `slack` is how much more than the whole system's least a design may cost and weigh.
-fn System.narrowed(self, slack: Load) -> System {
-  claim narrows(result, self, slack)
+// A design's spare copies have to fit in one of the slacks.
+fn System.narrowed(self, left: [Load]) -> System {
+  claim narrows(result, self, left)
   claim names_in(result) == names_in(self)
 
   kind: Kind = match @kind {
     :component(component) => {
-      max_copies = max(component.most_copies(slack), @needed)
+      max_copies = max(component.most_copies(left), @needed)
       :component(Component { ..component, max_copies })
     }
     :shared(thing) => :shared(thing)
-    :group(members) => :group(members.map(member => member.narrowed(slack)))
+    :group(members) => :group(members.map(member => member.narrowed(left)))
   }
 
   proof if @kind is :group(members) and kind is :group(inside) {
@@ -326,8 +338,8 @@ fn System.narrowed(self, slack: Load) -> System {
 
   narrow = System { kind, needed: @needed, least: @least, supplies: @supplies }
   proof if @kind is :group(members) and narrow.kind is :group(inside) {
-    prove every build: Build { narrows_first(inside, members, members.size, slack, build) } by {
-      narrow_members(inside, members, members.size, slack, build)
+    prove every build: Build { narrows_first(inside, members, members.size, left, build) } by {
+      narrow_members(inside, members, members.size, left, build)
     }
   }
 
@@ -349,47 +361,55 @@ internal fn System.with_max_copies(self, max_copies: Int) -> System {
 }
 
 // No design has more copies than this, even if the component gets all of the slack.
-internal fn Component.most_copies(self, slack: Load) -> Int {
+internal fn Component.most_copies(self, left: [Load]) -> Int {
   claim @min_copies <= result <= @max_copies
   claim every build: Build {
     if has_copies_of(self, build)
-        and copies_in(build) <= @max_copies
-        and cost_of(build) <= @min_copies * @least_each.cost + slack.cost
-        and weight_of(build) <= @min_copies * @least_each.weight + slack.weight {
+        and @min_copies <= copies_in(build) <= @max_copies
+        and has_room_for_spares(left, build, first_copies(build, @min_copies)) {
       copies_in(build) <= result
     }
   }
 
-  cost = i128(@min_copies) * @least_each.cost + slack.cost
-  weight = i128(@min_copies) * @least_each.weight + slack.weight
+  var spares = 0
+  for at, slack in left {
+    invariant 0 <= spares <= @max_copies - @min_copies
+    invariant every seen in left[..at] { holds_spares(self, seen, spares) }
+
+    spares = max(spares, @most_spares(slack))
+  }
+
+  @min_copies + spares
+}
+
+fn Component.most_spares(self, slack: Load) -> Int {
+  claim 0 <= result <= @max_copies - @min_copies and holds_spares(self, slack, result)
 
   // If one model costs nothing and another weighs nothing, it takes both limits to hold them down.
   // So this adds the shares of the two that a copy takes, which doesn't depend on their units.
+  (cost, weight) = (i128(slack.cost), i128(slack.weight))
   shares = @models.map(model => model.cost * (weight + 1) + model.weight * (cost + 1))
   least_share = shares.min() else panic("a component has a model")
   both_limits = cost * (weight + 1) + weight * (cost + 1)
 
-  var most = i128(@max_copies)
+  var most = i128(@max_copies - @min_copies)
   if @least_each.cost > 0 { most = min(most, cost / @least_each.cost) }
   if @least_each.weight > 0 { most = min(most, weight / @least_each.weight) }
   if least_share > 0 { most = min(most, both_limits / least_share) }
 
   prove every build: Build {
-    if has_copies_of(self, build)
-        and copies_in(build) <= @max_copies
-        and cost_of(build) <= cost
-        and weight_of(build) <= weight {
-      copies_in(build) <= most
-    }
+    if has_spares_in(self, build, slack) { copies_in(build) - @min_copies <= most }
   } by {
-    copies_add_up(self, build)
+    spares = copies_in(build) - @min_copies
+    shares_add_up(self, build, 1, 0, @least_each.cost)
+    shares_add_up(self, build, 0, 1, @least_each.weight)
     shares_add_up(self, build, weight + 1, cost + 1, least_share)
-    no_more_fit(copies_in(build), @least_each.cost, cost)
-    no_more_fit(copies_in(build), @least_each.weight, weight)
-    no_more_fit(copies_in(build), least_share, both_limits)
+    no_more_fit(spares, @least_each.cost, cost)
+    no_more_fit(spares, @least_each.weight, weight)
+    no_more_fit(spares, least_share, both_limits)
   }
 
-  max(Int(most), @min_copies)
+  Int(most)
 }
 
 fn least_of(models: [Model]) -> Load {

@@ -7,12 +7,12 @@ spec fn takes_at_least(build: Build, cost: Int, weight: Int) -> Bool {
   cost_of(build) >= cost and weight_of(build) >= weight
 }
 
-spec fn first_cost(members: [System], count: Int) -> Int {
+internal spec fn first_cost(members: [System], count: Int) -> Int {
   if count <= 0 or count > members.size { return 0 }
   members[..count].sum(member => member.least.cost)
 }
 
-spec fn first_weight(members: [System], count: Int) -> Int {
+internal spec fn first_weight(members: [System], count: Int) -> Int {
   if count <= 0 or count > members.size { return 0 }
   members[..count].sum(member => member.least.weight)
 }
@@ -44,14 +44,18 @@ proof fn shares_add_up(
   per_weight: Int,
   least: Int,
 ) {
-  require has_copies_of(component, build)
+  require has_copies_of(component, build), copies_in(build) >= component.min_copies
   require every model in component.models {
     least <= model.cost * per_cost + model.weight * per_weight
   }
 
-  claim cost_of(build) * per_cost + weight_of(build) * per_weight >= copies_in(build) * least
+  spec required = first_copies(build, component.min_copies)
 
-  if build is :joined(earlier, _) {
+  claim (cost_of(build) - cost_of(required)) * per_cost
+      + (weight_of(build) - weight_of(required)) * per_weight
+    >= (copies_in(build) - component.min_copies) * least
+
+  if copies_in(build) > component.min_copies and build is :joined(earlier, _) {
     shares_add_up(component, earlier.value, per_cost, per_weight, least)
   }
 }
@@ -62,7 +66,7 @@ proof fn no_more_fit(count: Int, share: Int, room: Int) {
   claim if share > 0 { count <= room / share }
 }
 
-proof fn least_is_least(system: System, build: Build) {
+internal proof fn least_is_least(system: System, build: Build) {
   require permits(system, build)
 
   claim takes_at_least(build, system.least.cost, system.least.weight)
@@ -82,8 +86,90 @@ proof fn least_of_first(members: [System], count: Int, build: Build) {
   }
 }
 
-// `narrow` has none but the system's designs, and all of those that stay within the slack.
-spec fn narrows(narrow: System, system: System, slack: Load) -> Bool {
+// Leaves out a component's last copies, until it has no more than `count`.
+spec fn first_copies(build: Build, count: Int) -> Build {
+  claim takes_at_least(build, cost_of(result), weight_of(result))
+
+  :joined(earlier, _) = build else return build
+  if copies_in(build) > count { first_copies(earlier.value, count) } else { build }
+}
+
+// The same design, with just the copies that each component has to have.
+spec fn without_spares(system: System, build: Build) -> Build {
+  claim takes_at_least(build, cost_of(result), weight_of(result))
+
+  match system.kind {
+    :component(component) => first_copies(build, component.min_copies)
+    :shared(_) => build
+    :group(members) => first_without_spares(members, members.size, build)
+  }
+}
+
+spec fn first_without_spares(members: [System], count: Int, build: Build) -> Build {
+  claim takes_at_least(build, cost_of(result), weight_of(result))
+
+  if count <= 0 or count > members.size { return build }
+  :joined(earlier, last) = build else return build
+  placing.joined(
+    first_without_spares(members, count - 1, earlier.value),
+    without_spares(members[count - 1], last.build.value),
+    last.needed,
+    last.supplies,
+  )
+}
+
+proof fn spare_copies_can_go(component: Component, build: Build, count: Int) {
+  require has_copies_of(component, build), 0 <= count <= copies_in(build)
+
+  claim has_copies_of(component, first_copies(build, count))
+  claim copies_in(first_copies(build, count)) == count
+
+  if copies_in(build) > count and build is :joined(earlier, _) {
+    spare_copies_can_go(component, earlier.value, count)
+  }
+}
+
+proof fn spares_can_go(system: System, build: Build) {
+  require permits(system, build)
+
+  claim permits(system, without_spares(system, build))
+
+  if system.kind is :component(it) { spare_copies_can_go(it, build, it.min_copies) }
+  if system.kind is :group(members) { first_spares_can_go(members, members.size, build) }
+}
+
+proof fn first_spares_can_go(members: [System], count: Int, build: Build) {
+  require permits_first(members, count, build)
+
+  claim permits_first(members, count, first_without_spares(members, count, build))
+
+  if 0 < count <= members.size and build is :joined(earlier, member) {
+    first_spares_can_go(members, count - 1, earlier.value)
+    spares_can_go(members[count - 1], member.build.value)
+  }
+}
+
+spec fn has_room_for_spares(left: [Load], build: Build, required: Build) -> Bool {
+  has_room(left, cost_of(build) - cost_of(required), weight_of(build) - weight_of(required))
+}
+
+// Whether it's a design for the component, whose spares fit in the slack.
+spec fn has_spares_in(component: Component, build: Build, slack: Load) -> Bool {
+  required = first_copies(build, component.min_copies)
+  has_copies_of(component, build)
+    and component.min_copies <= copies_in(build) <= component.max_copies
+    and cost_of(build) - cost_of(required) <= slack.cost
+    and weight_of(build) - weight_of(required) <= slack.weight
+}
+
+spec fn holds_spares(component: Component, slack: Load, most: Int) -> Bool {
+  every build: Build {
+    if has_spares_in(component, build, slack) { copies_in(build) - component.min_copies <= most }
+  }
+}
+
+// `narrow` has none but the system's designs, and all of those whose spares fit in a slack.
+spec fn narrows(narrow: System, system: System, left: [Load]) -> Bool {
   narrow.needed == system.needed
     and narrow.supplies == system.supplies
     and narrow.least == system.least
@@ -92,8 +178,7 @@ spec fn narrows(narrow: System, system: System, slack: Load) -> Bool {
     })
     and every build: Build {
       if permits(system, build)
-          and cost_of(build) <= system.least.cost + slack.cost
-          and weight_of(build) <= system.least.weight + slack.weight {
+          and has_room_for_spares(left, build, without_spares(system, build)) {
         permits(narrow, build)
       }
     }
@@ -104,13 +189,12 @@ spec fn narrows_first(
   inside: [System],
   members: [System],
   count: Int,
-  slack: Load,
+  left: [Load],
   build: Build,
 ) -> Bool {
   (if permits_first(inside, count, build) { permits_first(members, count, build) })
     and if permits_first(members, count, build)
-        and cost_of(build) <= first_cost(members, count) + slack.cost
-        and weight_of(build) <= first_weight(members, count) + slack.weight {
+        and has_room_for_spares(left, build, first_without_spares(members, count, build)) {
           permits_first(inside, count, build)
         }
 }
@@ -119,20 +203,16 @@ proof fn narrow_members(
   inside: [System],
   members: [System],
   count: Int,
-  slack: Load,
+  left: [Load],
   build: Build,
 ) {
   require inside.size == members.size
-  require every at, member in members { narrows(inside[at], member, slack) }
+  require every at, member in members { narrows(inside[at], member, left) }
 
-  claim narrows_first(inside, members, count, slack, build)
+  claim narrows_first(inside, members, count, left, build)
 
-  if 0 < count <= members.size and build is :joined(earlier, member) {
-    narrow_members(inside, members, count - 1, slack, earlier.value)
-    if permits_first(members, count, build) {
-      least_of_first(members, count - 1, earlier.value)
-      least_is_least(members[count - 1], member.build.value)
-    }
+  if 0 < count <= members.size and build is :joined(earlier, _) {
+    narrow_members(inside, members, count - 1, left, earlier.value)
   }
 }
 
