@@ -1,12 +1,7 @@
 # Notes
 
 ## Open questions about the spec
-- **Which line of a breakdown pays for a shared thing that several subsystems use?** The ticket
-  doesn't say. We charge all of it to the first of them, where its parts are listed, so that it's
-  paid for once and the lines add up to the design. That holds even if the rest of that subsystem is
-  left out, or the thing is also a later subsystem by itself. So reordering the subsystems can move
-  the charge. It could instead be split, or get a line of its own. It counts in the reliability of
-  every subsystem that uses it, whoever pays.
+None.
 
 ## Rules that must always hold
 1. A design's cost and weight are the exact sums of its parts', and never exceed my limits. A shared
@@ -54,6 +49,9 @@
 - A shared thing may be marked again under another name. That makes two shared things, one inside
   the other, and a group may list both.
 - One shared name with its members or models in another order is two descriptions, and is refused.
+- The first subsystem that uses a shared thing pays for all of it, even if the rest of that
+  subsystem is left out, or the thing is also a later subsystem by itself. So reordering the
+  subsystems can move the charge.
 - If the whole system is marked as shared, its subsystems are those of what was marked. A shared
   group that's a member of the outermost group is one subsystem.
 - A component with fewer copies than it needs never works. If `min_copies` allows that, a design
