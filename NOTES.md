@@ -29,6 +29,7 @@ None.
 14. A line's reliability is the true chance that its subsystem works, with the parts of this design.
 15. Every subsystem has exactly one line, in the order that I described them.
 16. Each part is charged to exactly one line, so the lines add up to the design's cost and weight.
+17. Describing a shared thing again gives the same answer as reusing it, in about the same time.
 
 ## Other rules
 - Spares are always running, and sharing is the only way for failures to be linked.

@@ -180,7 +180,7 @@ pub fn System.at_least(needed: Int, members: [System]) -> System fails Problem {
   if not (1 <= needed <= members.size) { fail :bad_group(needed, members.size) }
 
   var things = List<Shared>()
-  add_all_shared(members, edit things)
+  alike = gather(members, edit things)
   if first_repeat(members.flat_map(member => member.shared_name())) is some(name) {
     fail :repeated_shared(name)
   }
@@ -190,19 +190,20 @@ pub fn System.at_least(needed: Int, members: [System]) -> System fails Problem {
     _ = total_of(members + things.map(thing => thing.description.value))
   }
 
-  group(needed, members)
+  group(needed, alike)
 }
 
-internal fn group(needed: Int, members: [System], supplies: Frozen<Text>? = none) -> System
+internal fn group(needed: Int, take members: List<System>, supplies: Frozen<Text>? = none) -> System
     fails Problem {
   require 1 <= needed <= members.size
 
-  claim succeeds == are_separate(members)
+  claim succeeds == are_separate(old members)
   claim if succeeds {
-    is_group(result, needed, members) and result.supplies == supplies
+    is_group(result, needed, old members) and result.supplies == supplies
   }
 
-  System { kind: :group(members), needed, least: total_of(members), supplies }
+  least = total_of(members)
+  System { kind: :group(members), needed, least, supplies }
 }
 
 // Returns the least load of separate systems, or fails if they can't be put together.
@@ -275,6 +276,65 @@ fn add_all_shared(members: [System], edit things: List<Shared>) fails Problem {
     proof a_refusal_stands(old things, members, at + 1, members.size)
     member.add_shared(edit things)
   }
+}
+
+// Lists the members' shared things, and returns the members with one value for each of those.
+//
+// A value is found to equal itself at once. But two descriptions are compared place by place, which
+// for nested things would take exponential time. So a System never holds two of one thing.
+fn gather(members: [System], edit things: List<Shared>) -> List<System> fails Problem {
+  proved require things.is_empty()
+
+  claim succeeds == may_be_shared(adding_first([], members, members.size))
+  claim if succeeds {
+    result == members and things == adding_first([], members, members.size)
+  }
+
+  var alike = List<System>()
+  for at, member in members {
+    invariant may_be_shared(things) and are_as_described(things)
+    invariant alike == members[..at] and things == adding_first([], members, at)
+
+    proof a_refusal_stands([], members, at + 1, members.size)
+    same = member.reusing(things)
+    same.add_shared(edit things)
+    alike.push(same)
+  }
+
+  alike
+}
+
+// Returns an equal system, which has the value from `known` for each shared thing that's there.
+fn System.reusing(self, known: [Shared]) -> System {
+  claim result == self
+
+  if known.is_empty() { return self }
+
+  // The inner things go first, so an outer one is compared without going into them again.
+  var swaps = List<Swap>()
+  for thing in @shared_things() {
+    rebuilt = Shared { ..thing, description: Frozen.of(thing.description.swapping(swaps)) }
+    swaps.push(Swap { own: thing, same: known.first_where(it => it == rebuilt) else rebuilt })
+  }
+
+  @swapping(swaps)
+}
+
+// One of a system's shared things, and the value that's to stand for it.
+type Swap { own: Shared, same: Shared }
+  claim @own == @same
+
+fn System.swapping(self, swaps: [Swap]) -> System {
+  claim result == self
+
+  kind: Kind = match @kind {
+    :component(component) => :component(component)
+    :shared(thing) =>
+      :shared(swaps.first_where(it => it.own == thing)?.same else panic("it's been listed"))
+    :group(members) => :group(members.map(member => member.swapping(swaps)))
+  }
+
+  System { kind, needed: @needed, least: @least, supplies: @supplies }
 }
 
 // It's a list of one if the system is a shared thing, and otherwise it's empty.
