@@ -1,0 +1,41 @@
+// Targets for systems that have a part that never fails, and many alternatives.
+
+import spares { Chance, Design, Limits, Model, System }
+
+fn summary(design: Design) -> Text { "{design.cost} {design.weight} {design.reliability}" }
+
+fn frame(max_copies: Int, cost: Int = 100) -> System {
+  System.component("frame", [Model { name: "frame", chance: 1, cost }], max_copies)
+}
+
+fn radios(count: Int, chance: Chance, max_copies: Int) -> System {
+  System.any_of(List.filled_by(count, at => {
+    model = Model { name: "radio", chance, cost: 100 + at }
+    System.component("radio {at}", [model], max_copies, min_copies: 0)
+  }))
+}
+
+test "a perfect frame, and any of many radios" {
+  system = System.all_of([frame(1), radios(each(31, 70), 0.5, 20)])
+  design = spares.cheapest(system, 0.99999) else panic("it's in reach")
+  expect summary(design) == "1800 0 0.99999237060546875" and design.copies("radio 0") == 17
+}
+
+test "any number of perfect frames, and any of six radios" {
+  system = System.all_of([frame(Int.max_value()), radios(6, 0.3, Int.max_value())])
+  design = spares.cheapest(system, 0.999999) else panic("it's in reach")
+  expect summary(design) == "4000 0 0.99999909045631987"
+  expect design.copies("frame") == 1 and design.copies("radio 0") == 39
+}
+
+test "a perfect frame, a dear engine and a lamp with 18 models" {
+  lamps = List.filled_by(18, at => Model { name: "m{at}", chance: 0.9, cost: 100 + at })
+  system = System.all_of([
+    frame(Int.max_value(), cost: 1),
+    System.component("engine", [Model { name: "engine", chance: 0.9, cost: 2_000_000 }], 8),
+    System.component("lamp", lamps, Int.max_value()),
+  ])
+
+  expect spares.cheapest(system, 0.9999989).map(design => "{design}")
+    == "cost 12000701, weight 0, reliability 0.9999989000001\nframe: 1 x frame\nengine: 6 x engine\nlamp: 7 x m0"
+}
