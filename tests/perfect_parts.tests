@@ -1,5 +1,6 @@
 // Targets for systems that have a part that never fails, and many alternatives.
 
+import random
 import spares { Chance, Design, Limits, Model, System }
 
 fn summary(design: Design) -> Text { "{design.cost} {design.weight} {design.reliability}" }
@@ -38,4 +39,45 @@ test "a perfect frame, a dear engine and a lamp with 18 models" {
 
   expect spares.cheapest(system, 0.9999989).map(design => "{design}")
     == "cost 12000701, weight 0, reliability 0.9999989000001\nframe: 1 x frame\nengine: 6 x engine\nlamp: 7 x m0"
+}
+
+// Dozens of like ways to do one job: models of a component, components, or pairs of components.
+fn draw_alternatives(edit rng: random.Rng, max_copies: Int) -> System {
+  models = List.filled_by(20 + rng.below(30), at => {
+    chance = Chance.units((50 + rng.below(4)) * 10.pow(16))
+    Model { name: "m{at}", chance, cost: 100 + rng.below(40) }
+  })
+
+  style = rng.below(3)
+  if style == 0 { return System.component("radio", models, max_copies) }
+
+  System.any_of(models.map(model => {
+    radio = System.component("radio {model.name}", [model], max_copies, min_copies: 0)
+    perfect = Model { ..model, chance: 1 }
+    mast = System.component("mast {model.name}", [perfect], max_copies, min_copies: 0)
+    if style == 1 { radio } else { System.all_of([radio, mast]) }
+  }))
+}
+
+// `trade_offs` has no stand-ins, and the answer's cost holds its copies down.
+test "parts that never fail don't get in the way of a target, among any alternatives" (seed: u32) {
+  var rng = random.new(seed)
+  max_copies = each(25, Int.max_value())
+  models = [
+    Model { name: "perfect", chance: 1, cost: 80 + rng.below(200) },
+    Model { name: "plain", chance: 0.9, cost: 50 + rng.below(200) },
+  ]
+
+  var members: List<System> = [
+    System.component("frame", models[..1 + rng.below(2)], max_copies, needed: 1 + rng.below(2)),
+    draw_alternatives(edit rng, max_copies),
+  ]
+
+  rng.shuffle(edit members)
+  system = System.all_of(members)
+  target = Chance.units(10.pow(18) - 10.pow(13 + rng.below(3)))
+  design = spares.cheapest(system, target) else panic("it's in reach")
+  enough = spares.trade_offs(system, Limits { cost: design.cost })
+    .filter(it => it.reliability.reaches(target))
+  expect enough.map(summary) == [summary(design)]
 }
