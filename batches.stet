@@ -1,12 +1,11 @@
-// Why a design with many copies of a component can be cut down to a few, a batch at a time, and
-// what that loses. It's all for the claims of caps.stet.
+// Why a design with many copies of a component can either be cut down to a few at no loss, or has a
+// whole batch of spares that can work. It's all for the claims of caps.stet.
 
 import ./builds { Build, cost_of, outcomes_of, ways_of, weight_of }
 import ./gains { gain }
 import ./outages { Outage, nothing_down }
-import ./parts { Model, certain }
+import ./parts { Model }
 import ./placing { joined }
-import ./batch_sizes { Sizes }
 import ./systems { Component, copies_in, has_copies_of }
 
 internal spec fn takes_no_more(a: Build, b: Build) -> Bool {
@@ -17,119 +16,64 @@ internal spec fn never_fails(build: Build, needed: Int) -> Bool {
   ways_of(build, needed) == outcomes_of(build)
 }
 
-// Whether `kept` leaves enough of the rival's cost and weight for a batch of a model that can work.
-internal spec fn saves_a_batch(kept: Build, rival: Build, model: Model, batch: Int) -> Bool {
-  model.chance.units > 0
-    and cost_of(kept) + batch * model.cost <= cost_of(rival)
-    and weight_of(kept) + batch * model.weight <= weight_of(rival)
+// A dud is a model that never works.
+internal spec fn has_no_duds(build: Build, component: Component) -> Bool {
+  every model in component.models { model.chance.units > 0 or copies_of(build, model) == 0 }
 }
 
-// Either nothing was lost, or the rival could fail and a batch was saved.
+// Nothing was lost. It's only left with too many copies if it could fail, and they all can work.
 internal spec fn is_cut_from(
   kept: Build,
   rival: Build,
   component: Component,
   needed: Int,
-  sizes: Sizes,
-) -> Bool {
-  takes_no_more(kept, rival)
-    and (gain(kept, rival, needed) >= 0
-      or (not never_fails(rival, needed) and any model in component.models {
-        saves_a_batch(kept, rival, model, sizes.batch(component.name, model))
-      }))
-}
-
-internal spec fn can_cut(
-  rival: Build,
-  component: Component,
-  needed: Int,
-  sizes: Sizes,
   most: Int,
 ) -> Bool {
-  any kept: Build {
-    has_copies_of(component, kept)
-      and component.min_copies <= copies_in(kept) <= most
-      and is_cut_from(kept, rival, component, needed, sizes)
-  }
+  has_copies_of(component, kept)
+    and copies_in(kept) >= component.min_copies
+    and takes_no_more(kept, rival)
+    and gain(kept, rival, needed) >= 0
+    and (copies_in(kept) <= most
+      or (has_no_duds(kept, component) and not never_fails(kept, needed)))
 }
 
-// With more copies of a model than this, a batch can go and leave `needed` perfect ones.
-internal spec fn quota_of(model: Model, needed: Int, batch: Int) -> Int {
-  if model.chance.units == certain { batch + needed } else { batch }
-}
-
-internal proof fn cutting_down(
-  rival: Build,
-  component: Component,
-  needed: Int,
-  sizes: Sizes,
-  most: Int,
-) {
+internal proof fn cutting_down(rival: Build, component: Component, needed: Int, most: Int) {
   require has_copies_of(component, rival), copies_in(rival) >= component.min_copies
-  require needed >= 1
-  require most
-    >= component.min_copies
-      + component.models.sum(it => quota_of(it, needed, sizes.batch(component.name, it)))
+  require 1 <= needed <= most, component.min_copies <= most
 
   decreases copies_in(rival)
 
-  claim can_cut(rival, component, needed, sizes, most)
+  claim any kept: Build { is_cut_from(kept, rival, component, needed, most) }
 
-  if copies_in(rival) <= most { return }
-
-  some_model_is_over(rival, component, needed, sizes)
-  if component.models.first_where(
-    it => copies_of(rival, it) > quota_of(it, needed, sizes.batch(component.name, it))
-  ) is some(model) {
-    batch = sizes.batch(component.name, model)
-    fewer = without(rival, model, batch)
-    taking_out(rival, component, model, batch)
-    cutting_down(fewer, component, needed, sizes, most)
+  if copies_in(rival) > most and never_fails(rival, needed) {
+    surest = surest_copies(rival, most)
+    perfect_parts_stay(rival, component, most)
+    only_perfect_parts_never_fail(rival, component, needed)
+    only_perfect_parts_never_fail(surest, component, needed)
+    prove is_cut_from(surest, rival, component, needed, most)
+  } else if copies_in(rival) > most
+      and component.models.first_where(it => it.chance.units == 0 and copies_of(rival, it) > 0)
+        is some(dud) {
+    fewer = without(rival, dud, 1)
+    taking_out(rival, component, dud, 1)
+    duds_are_no_loss(rival, component, dud, 1)
+    cutting_down(fewer, component, needed, most)
     prove every kept: Build {
-      if is_cut_from(kept, fewer, component, needed, sizes) {
-        is_cut_from(kept, rival, component, needed, sizes)
+      if is_cut_from(kept, fewer, component, needed, most) {
+        is_cut_from(kept, rival, component, needed, most)
       }
     } by {
-      one_more_batch(kept, rival, component, model, needed, sizes)
+      gains.gains_chain(kept, fewer, rival, needed)
     }
+  } else {
+    prove is_cut_from(rival, rival, component, needed, most)
   }
 }
 
-proof fn one_more_batch(
-  kept: Build,
-  rival: Build,
-  component: Component,
-  model: Model,
-  needed: Int,
-  sizes: Sizes,
-) {
-  require has_copies_of(component, rival), component.models.has(model), needed >= 1
-  require copies_of(rival, model) > quota_of(model, needed, sizes.batch(component.name, model))
-  require is_cut_from(
-    kept,
-    without(rival, model, sizes.batch(component.name, model)),
-    component,
-    needed,
-    sizes,
-  )
+internal proof fn no_weaker_never_fails(kept: Build, rival: Build, needed: Int) {
+  require gain(kept, rival, needed) >= 0
 
-  claim is_cut_from(kept, rival, component, needed, sizes)
-
-  batch = sizes.batch(component.name, model)
-  fewer = without(rival, model, batch)
-  taking_out(rival, component, model, batch)
-  if never_fails(rival, needed) {
-    only_perfect_parts_never_fail(rival, component, needed)
-    only_perfect_parts_never_fail(fewer, component, needed)
-    perfect_parts_stay(rival, component, model, batch)
-    gains.gains_chain(kept, fewer, rival, needed)
-  } else if model.chance.units == 0 {
-    duds_are_no_loss(rival, component, model, batch)
-    gains.gains_chain(kept, fewer, rival, needed)
-  } else {
-    // This batch did some good, and it's the one that pays for a perfect part.
-    prove saves_a_batch(kept, rival, model, batch)
-  }
+  claim if never_fails(rival, needed) { never_fails(kept, needed) }
 }
 
 spec fn holds(slot: Build, model: Model) -> Bool {
@@ -179,22 +123,30 @@ proof fn taking_out(build: Build, component: Component, model: Model, count: Int
   }
 }
 
-proof fn perfect_parts_stay(build: Build, component: Component, model: Model, count: Int) {
-  require has_copies_of(component, build), count >= 0
+// Leaves out all but `count` copies, and keeps the perfect ones first.
+spec fn surest_copies(build: Build, count: Int) -> Build {
+  :joined(earlier, last) = build else return build
+  if copies_in(build) <= count { return build }
+  if count <= 0 or not never_fails(last.build.value, 1) {
+    return surest_copies(earlier.value, count)
+  }
 
-  claim perfect_in(without(build, model, count))
-    >= if model.chance.units == certain {
-      copies_of(build, model) - count
-    } else {
-      perfect_in(build)
-    }
+  joined(surest_copies(earlier.value, count - 1), last.build.value, last.needed, last.supplies)
+}
 
-  if build is :joined(earlier, last) {
+proof fn perfect_parts_stay(build: Build, component: Component, count: Int) {
+  require has_copies_of(component, build), 0 <= count <= copies_in(build)
+
+  spec surest = surest_copies(build, count)
+
+  claim has_copies_of(component, surest) and copies_in(surest) == count
+  claim takes_no_more(surest, build) and perfect_in(surest) >= min(perfect_in(build), count)
+
+  if copies_in(build) > count and build is :joined(earlier, last) {
     perfect_parts_stay(
       earlier.value,
       component,
-      model,
-      count - Int(count > 0 and holds(last.build.value, model)),
+      count - Int(count > 0 and never_fails(last.build.value, 1)),
     )
   }
 }
@@ -245,24 +197,4 @@ proof fn a_sure_mix(nearly: Int, enough: Int, all: Int, works: Int, last_all: In
 
   claim (nearly * works + enough * (last_all - works) == all * last_all)
     == if works == last_all { nearly == all } else { enough == all }
-}
-
-proof fn some_model_is_over(build: Build, component: Component, needed: Int, sizes: Sizes) {
-  require has_copies_of(component, build)
-  require copies_in(build)
-    > component.models.sum(it => quota_of(it, needed, sizes.batch(component.name, it)))
-
-  claim any model in component.models {
-    copies_of(build, model) > quota_of(model, needed, sizes.batch(component.name, model))
-  }
-
-  every_copy_has_a_model(build, component)
-}
-
-proof fn every_copy_has_a_model(build: Build, component: Component) {
-  require has_copies_of(component, build)
-
-  claim copies_in(build) <= component.models.sum(it => copies_of(build, it))
-
-  if build is :joined(earlier, _) { every_copy_has_a_model(earlier.value, component) }
 }

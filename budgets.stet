@@ -3,12 +3,12 @@
 // within the budget too. It's also quicker with few copies, so their caps are only raised when more
 // might help.
 
+import ./allowances { Allowances }
 import ./builds { Build, fits }
 import ./caps
 import ./ceilings
 import ./goals
 import ./parts { Amount, Chance, Load }
-import ./batch_sizes { Sizes }
 import ./solutions { Solution }
 import ./systems { System }
 
@@ -18,71 +18,76 @@ internal fn cheapest(system: System, target: Chance, room: Load) -> Solution? {
   affordable = try system.within(room)
   if ceilings.is_out_of_reach(affordable, target) { return none }
 
-  var sizes = Sizes()
-  var budget = min(first_budget(affordable, target, room, edit sizes), room.cost)
+  var allowed = Allowances()
+  var budget = min(first_budget(affordable, target, room, edit allowed), room.cost)
   loop {
     decreases room.cost - budget
 
-    found = cheapest_within(affordable, target, Load { ..room, cost: budget }, edit sizes)
+    found = cheapest_within(affordable, target, Load { ..room, cost: budget }, edit allowed)
     if found is not none or budget == room.cost { return found }
-    budget = next_budget(budget, affordable, room, sizes)
+    budget = next_budget(budget, affordable, room, allowed)
   }
 }
 
 // Without weights there are far fewer undominated designs, so these searches soon find about the
 // least that the target could cost. Unless the weight limit is in the way, that budget is enough.
-fn first_budget(system: System, target: Chance, room: Load, edit sizes: Sizes) -> Amount {
+fn first_budget(system: System, target: Chance, room: Load, edit allowed: Allowances) -> Amount {
   var budget = system.least.cost
   loop {
     trial = Load { ..room, cost: budget }
     narrow = system.within(trial) else {
       if budget == room.cost { return budget }
-      budget = next_budget(budget, system, room, sizes)
+      budget = next_budget(budget, system, room, allowed)
       continue
     }
 
-    capped = caps.cap(narrow, sizes, room.weight - system.least.weight).weightless()
+    capped = caps.cap(narrow, allowed).weightless()
     guess = goals.cheapest(capped.floor, target, trial).map(found => found.load.cost)
     if guess == system.least.cost { return system.least.cost }
 
     // It's also far quicker to find out here which caps are too low.
     cheaper = Load { ..room, cost: guess.map(cost => Amount(cost - 1)) else budget }
     threats = capped.threats_to(none, target, cheaper)
-    if not threats.is_empty() {
-      sizes.raise_for(threats)
+    if threats.first() is some(threat) {
+      allowed.raise_for(threat, capped.caps, spare_weight: 0)
     } else if guess is none and budget < room.cost {
-      budget = next_budget(budget, system, room, sizes)
+      budget = next_budget(budget, system, room, allowed)
     } else {
       return guess else budget
     }
   }
 }
 
-fn next_budget(budget: Amount, system: System, room: Load, sizes: Sizes) -> Amount {
+fn next_budget(budget: Amount, system: System, room: Load, allowed: Allowances) -> Amount {
   // Once every design within the caps is affordable, more small steps would only repeat the same
-  // search. But a cap only applies once the budget buys twice its spares, so this leaves a margin
-  // for the last step to have tried the caps.
-  capped = caps.cap(system, sizes, room.weight - system.least.weight)
-  enough = i128(capped.floor.dearest_cost()) * if capped.is_whole { 1 } else { 4 }
+  // search. But a cap only applies once the budget buys more than its spares, so this leaves a
+  // margin for the last step to have tried the caps.
+  capped = caps.cap(system, allowed)
+  enough = i128(capped.floor.dearest_cost()) * if capped.is_whole() { 1 } else { 4 }
   next = i128(budget) + max(budget - system.least.cost, 0) / 2 + 1
   if next < room.cost and next < enough { Amount(next) } else { room.cost }
 }
 
-fn cheapest_within(system: System, target: Chance, room: Load, edit sizes: Sizes) -> Solution? {
+fn cheapest_within(
+  system: System,
+  target: Chance,
+  room: Load,
+  edit allowed: Allowances,
+) -> Solution? {
   claim is_cheapest(result, system, target, room)
 
   narrow = try system.within(room)
   loop {
-    capped = caps.cap(narrow, sizes, room.weight - system.least.weight)
+    capped = caps.cap(narrow, allowed)
     chosen = goals.cheapest(capped.floor, target, room)
     found: Solution? = if chosen is some(it) { Solution.of(it, capped.floor) } else { none }
     threats = capped.threats_to(found, target, room)
-    if threats.is_empty() {
+    threat = threats.first() else {
       proof caps.the_floor_settles(capped, narrow, found, target, room)
       return found
     }
 
-    sizes.raise_for(threats)
+    allowed.raise_for(threat, capped.caps, room.weight - threat.load.weight)
   }
 }
 

@@ -1,19 +1,22 @@
-import ./candidates { Candidate }
-import ./parts { Fitting, Model }
+import ./parts { Model }
 
 test "the budget only leaps to the limit once it has been enough to try the caps" {
-  model = Model { name: "only", chance: 0.5, cost: 1 }
-  system = System.component("fuse", [model], Int.max_value())
-  var sizes = Sizes(), budget = 1
+  system = System.component("fuse", [Model { name: "only", chance: 0.5, cost: 1 }], Int.max_value())
+  var allowed = Allowances(), budget = 1
   for _ in 0..each(0, 7) {
-    sizes.raise_for([Candidate.of(Fitting.of("fuse", Model { ..model, chance: 1 }, 1))])
+    capped = caps.cap(system, allowed)
+    allowed.raise_for(
+      capped.threats_to(none, 0.999999999999999999, parts.largest_load)[0],
+      capped.caps,
+      0,
+    )
   }
 
-  while next_budget(budget, system, parts.largest_load, sizes) < Int.max_value() {
-    budget = next_budget(budget, system, parts.largest_load, sizes)
+  while next_budget(budget, system, parts.largest_load, allowed) < Int.max_value() {
+    budget = next_budget(budget, system, parts.largest_load, allowed)
   }
 
   narrow = system.within(Load { ..parts.largest_load, cost: budget }) else panic("one copy fits")
-  expect not caps.cap(narrow, sizes, Int.max_value()).is_whole
-  expect budget <= 4 * (1 + sizes.batch("fuse", model))
+  [cap] = caps.cap(narrow, allowed).caps else panic("the fuse is capped")
+  expect budget <= 4 * (1 + cap.spares)
 }

@@ -2,12 +2,13 @@
 // have been too few. A budget can buy millions of a cheap part, but the cheapest design seldom has
 // more than a handful.
 //
-// A design that's over a component's cap has a whole batch of one model, which could be taken out
-// to leave enough copies. That batch does no more for it than one part that never fails, and costs
-// and weighs as much. So if such perfect parts don't give a better answer, more copies won't.
+// A design that's over a component's cap has a whole batch of copies beyond those that it has to
+// have. That batch does no more for it than a backup that never fails, and costs and weighs as
+// much. So if such perfect backups don't give a better answer, more copies won't.
 
 part proofs/caps
 
+import ./allowances { Allowances, Cap }
 import ./batches { never_fails, takes_no_more }
 import ./builds { Build, cost_of, fits, outcomes_of, relies_on_nothing, ways_of, weight_of }
 import ./candidates { Candidate }
@@ -15,69 +16,65 @@ import ./gains { gain, gain_across, gain_while }
 import ./goals
 import ./layouts { Layout, allows, allows_first }
 import ./outages { Outage, nothing_down }
-import ./parts { Amount, Chance, Fitting, Load, Model, certain }
+import ./parts { Chance, Fitting, Load, Model, certain }
 import ./placing
 import ./reliability { Reliability }
 import ./search
-import ./batch_sizes { Sizes }
 import ./solutions { Solution }
-import ./systems { Component, System, permits, permits_first }
+import ./systems { Component, System, copies_in, has_copies_of, permits, permits_first }
 
 internal data Capped {
   // The designs that are within the caps.
   floor: Layout,
-  // The same, but a component that's capped may be backed up by a perfect part.
+  // The same, but a component that's capped may have a perfect backup. That takes it over its cap.
   ceiling: Layout,
-  // No component was capped, so the floor has every design.
-  is_whole: Bool,
+  caps: List<Cap>,
 }
 
-// Leaves each component room for a batch of spares of each model. `spare_weight` is how
-// much more than the whole system's least a design may weigh.
-internal fn cap(system: System, sizes: Sizes, spare_weight: Amount) -> Capped {
+// Whether the floor has every design.
+internal fn Capped.is_whole(self) -> Bool { @caps.is_empty() }
+
+// Leaves each component room for its allowance of spares.
+internal fn cap(system: System, allowed: Allowances) -> Capped {
   claim result.is_for(system)
 
   match system.kind {
-    :component(component) => cap_copies(system, component, sizes, spare_weight)
+    :component(component) => cap_copies(system, component, allowed.spares(component))
     :shared(_) => uncapped(system)
     :group(members) => {
-      var floors = List<Layout>(), ceilings = List<Layout>(), is_whole = true
+      var floors = List<Layout>(), ceilings = List<Layout>(), caps = List<Cap>()
       for member in members {
-        inside = cap(member, sizes, spare_weight)
-        is_whole = is_whole and inside.is_whole
+        inside = cap(member, allowed)
+        caps.append(take inside.caps)
         floors.push(take inside.floor)
         ceilings.push(take inside.ceiling)
       }
 
       floor = layouts.group(system.needed, floors, system.supplies)
       ceiling = layouts.group(system.needed, ceilings, system.supplies)
-      proof members_cap_their_group(floor, ceiling, is_whole, system)
-      Capped { floor, ceiling, is_whole }
+      proof members_cap_their_group(floor, ceiling, caps.is_empty(), system)
+      Capped { floor, ceiling, caps }
     }
   }
 }
 
-fn cap_copies(system: System, component: Component, sizes: Sizes, spare_weight: Amount) -> Capped {
+fn cap_copies(system: System, component: Component, spares: allowances.Spares) -> Capped {
   proved require system.kind is :component(only) and only == component
 
   claim result.is_for(system)
 
-  // A tie in cost goes to the most reliable, so the copies that cost nothing are always wanted.
-  wanted = max(system.needed, component.most_copies([Load { cost: 0, weight: spare_weight }]))
-  spares =
-    component.models.sum(model => quota(model, system.needed, sizes.batch(component.name, model)))
+  // A cap takes a second search, so it has to save more than a third of the spares.
+  wanted = max(system.needed, component.min_copies)
+  if component.max_copies - wanted - spares <= spares / 2 { return uncapped(system) }
 
-  // A cap takes a second search, so it has to save at least half of the spares.
-  if 2 * spares >= component.max_copies - wanted { return uncapped(system) }
-
-  most = wanted + Int(spares)
-  few = system.with_max_copies(most)
+  most_copies = wanted + spares
+  few = system.with_max_copies(most_copies)
   floor = placing.lay_out(few)
-  backup = backup_for(component, sizes)
-  spec slot = backup
+  backup = backup_for(component, most_copies + 1 - component.min_copies)
+  spec batch = backup
   ceiling = layouts.group(1, [floor, backup])
-  proof backups_make_a_ceiling(floor, ceiling, slot, few, system, component, sizes, most)
-  Capped { floor, ceiling, is_whole: false }
+  proof backups_make_a_ceiling(floor, ceiling, batch, few, system, component, most_copies)
+  Capped { floor, ceiling, caps: [Cap { component, spares, most_copies }] }
 }
 
 fn uncapped(system: System) -> Capped {
@@ -85,35 +82,28 @@ fn uncapped(system: System) -> Capped {
 
   whole = placing.lay_out(system)
   proof a_whole_layout_is_its_own_ceiling(whole, system)
-  Capped { floor: whole, ceiling: whole, is_whole: true }
+  Capped { floor: whole, ceiling: whole, caps: [] }
 }
 
-// With more copies of a model than this, a batch can go. A component that never failed still won't.
-fn quota(model: Model, needed: Int, batch: Int) -> i128 {
-  if model.chance == 1 { i128(batch) + needed } else { batch }
-}
+// A row of slots that never fails if it has a whole batch of copies, and otherwise never works.
+fn backup_for(component: Component, batch: Int) -> Layout {
+  require batch >= 1
 
-// A slot that's empty, or has a perfect part in place of a batch of one of the models.
-fn backup_for(component: Component, sizes: Sizes) -> Layout {
-  claim is_backup(result, component, sizes)
+  claim is_backup(result, component) and result.needed == batch
 
   var fittings: List<Fitting> = [Fitting.empty(1)]
   for model in component.models {
-    // A batch of a model that never works is no use, however large it is.
-    if model.chance == 0 { continue }
-
-    batch = sizes.batch(component.name, model)
-    cost = min(i128(model.cost) * batch, Int.max_value())
-    weight = min(i128(model.weight) * batch, Int.max_value())
-    perfect = Model { ..model, chance: 1, cost: Amount(cost), weight: Amount(weight) }
-    fittings.push(Fitting.of(component.name, perfect, 1))
+    // Copies of a model that never works are no use, however many there are.
+    if model.chance > 0 {
+      fittings.push(Fitting.of(component.name, Model { ..model, chance: 1 }, 1))
+    }
   }
 
-  layouts.slot(fittings, 1)
+  layouts.group(batch, List.filled(batch, layouts.slot(fittings, 1)))
 }
 
 // Returns the designs with perfect backups that are better answers than `found`, which is the
-// floor's. If there are none, then no design that's over a cap is better either.
+// floor's, cheapest first. If there are none, then no design that's over a cap is better either.
 internal fn Capped.threats_to(
   self,
   found: Solution?,
@@ -121,12 +111,12 @@ internal fn Capped.threats_to(
   room: Load,
 ) -> List<Candidate> {
   claim every high: Build {
-    if result.is_empty() and not @is_whole and allows(@ceiling, high) and fits(high, room) {
+    if result.is_empty() and not @is_whole() and allows(@ceiling, high) and fits(high, room) {
       is_no_threat(high, @ceiling.needed, found, target)
     }
   }
 
-  if @is_whole { return [] }
+  if @is_whole() { return [] }
 
   budget = min(found?.cost else room.cost, room.cost)
   front = search.front(@ceiling, Load { ..room, cost: budget })
@@ -163,7 +153,7 @@ internal fn Capped.weightless(self) -> Capped {
 // The rest is for the claims.
 
 internal spec fn Capped.is_for(self, system: System) -> Bool {
-  are_caps(@floor, @ceiling, @is_whole, system)
+  are_caps(@floor, @ceiling, @is_whole(), system)
 }
 
 // The floor has none but the system's designs, and each design of the system has a bracket.

@@ -4,26 +4,38 @@ const fuse = Model { name: "fuse", chance: 0.9, cost: 1, weight: 1 }
 
 fn unlimited(models: [Model]) -> System { System.component("fuse", models, Int.max_value()) }
 
-// The cost of the floor's answer, with batches of four, and whether more copies may beat it.
+// The cost of the floor's answer, with three spares, and whether more copies may beat it.
 fn answer(system: System, target: Chance, room: Load = parts.largest_load) -> (Int?, Bool) {
-  capped = cap(system, Sizes(), room.weight - system.least.weight)
+  capped = cap(system, Allowances())
   found = goals.cheapest(capped.floor, target, room).map(it => Solution.of(it, capped.floor))
   (found.map(design => Int(design.cost)), not capped.threats_to(found, target, room).is_empty())
 }
 
-test "a component is only capped if it may have more than two batches of spares" {
-  expect cap(System.component("fuse", [fuse], 9), Sizes(), 99).is_whole
-  expect not cap(System.component("fuse", [fuse], 10), Sizes(), 99).is_whole
+// The most copies that each component is left room for, once the cheapest threat has raised them.
+fn after_a_raise(system: System, target: Chance, spare_weight: Int = 0) -> List<Int> {
+  var allowed = Allowances()
+  capped = cap(system, allowed)
+  threats = capped.threats_to(none, target, parts.largest_load)
+  allowed.raise_for(threats[0], capped.caps, spare_weight)
+  cap(system, allowed).caps.map(it => it.most_copies)
+}
+
+test "a component is only capped if that saves more than a third of its spares" {
+  expect cap(System.component("fuse", [fuse], 5), Allowances()).is_whole()
+  expect not cap(System.component("fuse", [fuse], 6), Allowances()).is_whole()
 }
 
 test "copies that cost nothing are never left out" {
-  expect cap(System.component("fuse", [Model { ..fuse, cost: 0 }], 50), Sizes(), 99).is_whole
+  free = Model { ..fuse, cost: 0 }
+  expect answer(System.component("fuse", [free], 50), 0.9) == (0, true)
+  expect after_a_raise(unlimited([free]), 0.99999, spare_weight: 45) == [50]
 }
 
 test "an answer stands if it's cheaper than a batch, and otherwise more copies may beat it" {
   expect answer(unlimited([fuse]), 0.9999) == (4, false)
-  expect answer(unlimited([fuse]), 0.99999) == (5, true)
-  expect answer(unlimited([fuse]), 0.999999) == (none, true)
+  expect answer(unlimited([fuse, Model { ..fuse, name: "dear", chance: 0.99, cost: 2 }]), 0.999999)
+    == (6, true)
+  expect answer(unlimited([fuse]), 0.99999) == (none, true)
 }
 
 test "more copies can't help if only a perfect part would reach the target" {
@@ -37,12 +49,13 @@ test "more copies can't help if a batch doesn't fit, or never works" {
   expect answer(unlimited([fuse, dud]), 0.999, room) == (none, false)
 }
 
-test "only the model that a threat stands in for gets a larger batch" {
-  dear = Model { ..fuse, name: "dear", cost: 100 }
-  var sizes = Sizes()
-  threats =
-    cap(unlimited([fuse, dear]), sizes, 99).threats_to(none, 0.9999999999, parts.largest_load)
-  sizes.raise_for(threats)
-  expect sizes.batch("fuse", fuse) == 8 and sizes.batch("fuse", dear) == 4
-  expect sizes.batch("spare fuse", fuse) == 4
+fn spare(name: Str, chance: Chance, cost: Int) -> System {
+  System.component(name, [Model { ..fuse, chance, cost }], Int.max_value(), min_copies: 0)
+}
+
+test "only a component that the threat has too many of gets more, and those that are like it" {
+  others = [spare("like", 0.52, 101), spare("dear", 0.5, 1000), spare("weak", 0.1, 102)]
+  system =
+    System.all_of([spare("perfect", 1, 1), System.any_of([spare("best", 0.5, 100)] + others)])
+  expect after_a_raise(system, 0.999) == [4, 6, 6, 4, 4]
 }

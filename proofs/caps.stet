@@ -2,21 +2,27 @@
 
 part of caps
 
-spec fn replaces_a_batch(fittings: [Fitting], model: Model, batch: Int) -> Bool {
-  model.chance.units == 0 or any fitting in fittings {
-    fitting.ways == fitting.outcomes
-      and fitting.load.cost <= batch * model.cost
-      and fitting.load.weight <= batch * model.weight
-  }
-}
-
-spec fn is_backup(slot: Layout, component: Component, sizes: Sizes) -> Bool {
+// Whether the slot may be empty, or have a perfect part in place of any model that can work.
+spec fn offers_perfection(slot: Layout, component: Component) -> Bool {
   slot.supplies is none
     and slot.shape is :slot(fittings)
     and fittings[0].part is none
     and every model in component.models {
-      replaces_a_batch(fittings, model, sizes.batch(component.name, model))
+      model.chance.units == 0 or any fitting in fittings { replaces(fitting, model) }
     }
+}
+
+spec fn replaces(fitting: Fitting, model: Model) -> Bool {
+  fitting.ways == fitting.outcomes
+    and fitting.load.cost <= model.cost
+    and fitting.load.weight <= model.weight
+}
+
+spec fn is_backup(backup: Layout, component: Component) -> Bool {
+  backup.supplies is none
+    and backup.shape is :group(slots)
+    and slots.size == backup.needed
+    and every slot in slots { offers_perfection(slot, component) }
 }
 
 proof fn a_whole_layout_is_its_own_ceiling(layout: Layout, system: System) {
@@ -32,43 +38,50 @@ proof fn backups_make_a_ceiling(
   few: System,
   system: System,
   component: Component,
-  sizes: Sizes,
   most: Int,
 ) {
   require system.kind is :component(only) and only == component
   require placing.is_layout_of(floor, few), few.needed == system.needed
   require every build: Build {
-    permits(few, build) == (permits(system, build) and systems.copies_in(build) <= most)
+    permits(few, build) == (permits(system, build) and copies_in(build) <= most)
   }
 
-  require is_backup(backup, component, sizes), backs_up(ceiling, floor, backup)
-  require most <= component.max_copies
-  require most
-    >= component.min_copies + component.models.sum(
-      it => batches.quota_of(it, system.needed, sizes.batch(component.name, it))
-    )
+  require is_backup(backup, component), backs_up(ceiling, floor, backup)
+  require max(system.needed, component.min_copies) <= most <= component.max_copies
+  require component.min_copies + backup.needed == most + 1
 
   claim are_caps(floor, ceiling, false, system)
 
+  needed = system.needed
   prove every rival: Build {
     if permits(system, rival) { has_bracket(rival, floor, ceiling) }
   } by {
-    batches.cutting_down(rival, component, system.needed, sizes, most)
+    batches.cutting_down(rival, component, needed, most)
+    systems.copies_rely_on_nothing(component, rival)
     prove every kept: Build {
-      every low: Build {
-        if batches.is_cut_from(kept, rival, component, system.needed, sizes)
-            and allows(floor, low)
-            and placing.stands_in_for(low, kept) {
-          has_bracket(rival, floor, ceiling)
-        }
+      if batches.is_cut_from(kept, rival, component, needed, most) {
+        has_bracket(rival, floor, ceiling)
       }
     } by {
-      if gain(kept, rival, system.needed) >= 0 {
-        gains.gains_chain(low, kept, rival, system.needed)
+      // The backup is left empty if nothing was lost, and otherwise it's paid for by the batch.
+      is_within = copies_in(kept) <= most
+      base = if is_within { kept } else { systems.first_copies(kept, component.min_copies) }
+      systems.spare_copies_can_go(component, kept, component.min_copies)
+      prove permits(few, base)
+      prove every low: Build {
+        if allows(floor, low) and placing.stands_in_for(low, base) {
+          has_bracket(rival, floor, ceiling)
+        }
+      } by {
+        systems.copies_rely_on_nothing(component, low)
+        if is_within {
+          gains.gains_chain(low, kept, rival, needed)
+          with_an_empty_backup(low, rival, floor, ceiling, backup, component)
+        } else {
+          batches.no_weaker_never_fails(kept, rival, needed)
+          with_a_full_backup(low, kept, rival, floor, ceiling, backup, component)
+        }
       }
-
-      systems.copies_rely_on_nothing(component, low)
-      backing_up(low, rival, floor, ceiling, backup, component, sizes)
     }
   }
 }
@@ -84,76 +97,165 @@ spec fn backs_up(ceiling: Layout, floor: Layout, backup: Layout) -> Bool {
     and pair[1] == backup
 }
 
-spec fn with_backup(low: Build, needed: Int, fitting: Fitting) -> Build {
-  placing.joined(
-    placing.joined(Build.no_members, low, needed, none),
-    Build.fitted(Frozen.of(fitting)),
-    1,
-    none,
-  )
+spec fn with_backup(low: Build, needed: Int, spare: Build, batch: Int) -> Build {
+  placing.joined(placing.joined(Build.no_members, low, needed, none), spare, batch, none)
 }
 
 proof fn what_a_backup_adds(
   low: Build,
-  fitting: Fitting,
+  spare: Build,
   floor: Layout,
   ceiling: Layout,
   backup: Layout,
 ) {
-  require backs_up(ceiling, floor, backup), allows(floor, low)
-  require backup.shape is :slot(fittings) and fittings.has(fitting)
+  require backs_up(ceiling, floor, backup), allows(floor, low), allows(backup, spare)
+  require relies_on_nothing(low), relies_on_nothing(spare)
 
-  spec high = with_backup(low, floor.needed, fitting)
+  spec high = with_backup(low, floor.needed, spare, backup.needed)
+  spec works = ways_of(spare, backup.needed)
 
   claim allows(ceiling, high)
-  claim cost_of(high) == cost_of(low) + fitting.load.cost
-  claim weight_of(high) == weight_of(low) + fitting.load.weight
-  claim outcomes_of(high) == outcomes_of(low) * fitting.outcomes
+  claim cost_of(high) == cost_of(low) + cost_of(spare)
+  claim weight_of(high) == weight_of(low) + weight_of(spare)
+  claim outcomes_of(high) == outcomes_of(low) * outcomes_of(spare)
   claim ways_of(high, 1)
-    == outcomes_of(low) * fitting.ways
-      + ways_of(low, floor.needed) * (fitting.outcomes - fitting.ways)
-  claim if relies_on_nothing(low) {
-    every down: Outage { builds.ways_while(high, 1, down) == ways_of(high, 1) }
+    == outcomes_of(low) * works + ways_of(low, floor.needed) * (outcomes_of(spare) - works)
+  claim every down: Outage { builds.ways_while(high, 1, down) == ways_of(high, 1) }
+}
+
+spec fn is_empty_row(spare: Build) -> Bool {
+  relies_on_nothing(spare) and cost_of(spare) == 0 and weight_of(spare) == 0 and every count: Int {
+    if count >= 1 { ways_of(spare, count) == 0 }
   }
 }
 
-// The backup is left out if nothing was lost, and otherwise it's paid for by the batch.
-proof fn backing_up(
+proof fn slots_may_be_empty(slots: [Layout], component: Component, count: Int) {
+  require 0 <= count <= slots.size, every slot in slots { offers_perfection(slot, component) }
+
+  decreases count
+
+  claim any spare: Build { allows_first(slots, count, spare) and is_empty_row(spare) }
+
+  if count == 0 {
+    prove allows_first(slots, 0, Build.no_members) and is_empty_row(Build.no_members)
+  } else if slots[count - 1].shape is :slot(fittings) {
+    slots_may_be_empty(slots, component, count - 1)
+    prove every start: Build {
+      if allows_first(slots, count - 1, start) and is_empty_row(start) {
+        any spare: Build { allows_first(slots, count, spare) and is_empty_row(spare) }
+      }
+    } by {
+      row = placing.joined(start, Build.fitted(Frozen.of(fittings[0])), 1, none)
+      builds.a_slot_relies_on_nothing(row)
+      prove allows_first(slots, count, row) and is_empty_row(row)
+    }
+  }
+}
+
+proof fn with_an_empty_backup(
   low: Build,
   rival: Build,
   floor: Layout,
   ceiling: Layout,
   backup: Layout,
   component: Component,
-  sizes: Sizes,
 ) {
-  require backs_up(ceiling, floor, backup), is_backup(backup, component, sizes), allows(floor, low)
-  require batches.is_cut_from(low, rival, component, floor.needed, sizes)
+  require backs_up(ceiling, floor, backup), is_backup(backup, component), allows(floor, low)
+  require takes_no_more(low, rival), gain(low, rival, floor.needed) >= 0
   require relies_on_nothing(low), relies_on_nothing(rival)
 
   claim has_bracket(rival, floor, ceiling)
 
-  needed = floor.needed
-  if backup.shape is :slot(fittings) {
-    if gain(low, rival, needed) >= 0 {
-      high = with_backup(low, needed, fittings[0])
-      what_a_backup_adds(low, fittings[0], floor, ceiling, backup)
-      prove gain_across(high, 1, rival, needed, nothing_down())
-        == gain(low, rival, needed) * fittings[0].outcomes
-      no_outage_matters(rival, low, needed, high)
-    } else {
-      prove every fitting in fittings {
-        if fitting.ways == fitting.outcomes
-            and cost_of(low) + fitting.load.cost <= cost_of(rival)
-            and weight_of(low) + fitting.load.weight <= weight_of(rival) {
-          has_bracket(rival, floor, ceiling)
+  if backup.shape is :group(slots) { slots_may_be_empty(slots, component, slots.size) }
+  prove every spare: Build {
+    if allows(backup, spare) and is_empty_row(spare) { has_bracket(rival, floor, ceiling) }
+  } by {
+    high = with_backup(low, floor.needed, spare, backup.needed)
+    what_a_backup_adds(low, spare, floor, ceiling, backup)
+    prove gain_across(high, 1, rival, floor.needed, nothing_down())
+      == gain(low, rival, floor.needed) * outcomes_of(spare)
+    no_outage_matters(rival, low, floor.needed, high)
+  }
+}
+
+// Whether the row has `count` perfect parts, which the spares in `kept` would pay for.
+spec fn is_paid_for(row: Build, count: Int, kept: Build, component: Component) -> Bool {
+  required = systems.first_copies(kept, component.min_copies)
+  relies_on_nothing(row)
+    and never_fails(row, count)
+    and cost_of(required) + cost_of(row) <= cost_of(kept)
+    and weight_of(required) + weight_of(row) <= weight_of(kept)
+}
+
+spec fn can_fill(slots: [Layout], count: Int, kept: Build, component: Component) -> Bool {
+  any row: Build {
+    allows_first(slots, count, row) and is_paid_for(row, count, kept, component)
+  }
+}
+
+proof fn spares_fill_slots(slots: [Layout], count: Int, kept: Build, component: Component) {
+  require 0 <= count <= slots.size, every slot in slots { offers_perfection(slot, component) }
+  require has_copies_of(component, kept), batches.has_no_duds(kept, component)
+  require copies_in(kept) >= component.min_copies + count
+
+  decreases builds.size_of(kept)
+
+  claim can_fill(slots, count, kept, component)
+
+  if count == 0 {
+    prove allows_first(slots, 0, Build.no_members)
+      and is_paid_for(Build.no_members, 0, kept, component)
+  } else if kept is :joined(earlier, last) and last.build.value is :fitted(bought) {
+    if bought.part is some(part) and slots[count - 1].shape is :slot(fittings) {
+      spares_fill_slots(slots, count - 1, earlier.value, component)
+      prove part.model.chance.units > 0
+      prove every start: Build {
+        every fitting in fittings {
+          if allows_first(slots, count - 1, start)
+              and is_paid_for(start, count - 1, earlier.value, component)
+              and replaces(fitting, part.model) {
+            can_fill(slots, count, kept, component)
+          }
         }
       } by {
-        high = with_backup(low, needed, fitting)
-        what_a_backup_adds(low, fitting, floor, ceiling, backup)
-        certainty_is_a_ceiling(rival, low, needed, high)
+        row = placing.joined(start, Build.fitted(Frozen.of(fitting)), 1, none)
+        builds.a_slot_relies_on_nothing(row)
+        prove allows_first(slots, count, row) and is_paid_for(row, count, kept, component)
       }
+    } else {
+      spares_fill_slots(slots, count, earlier.value, component)
     }
+  }
+}
+
+proof fn with_a_full_backup(
+  low: Build,
+  kept: Build,
+  rival: Build,
+  floor: Layout,
+  ceiling: Layout,
+  backup: Layout,
+  component: Component,
+) {
+  require backs_up(ceiling, floor, backup), is_backup(backup, component), allows(floor, low)
+  require has_copies_of(component, kept), batches.has_no_duds(kept, component)
+  require copies_in(kept) >= component.min_copies + backup.needed
+  require takes_no_more(low, systems.first_copies(kept, component.min_copies))
+  require takes_no_more(kept, rival), not never_fails(rival, floor.needed)
+  require relies_on_nothing(low), relies_on_nothing(rival)
+
+  claim has_bracket(rival, floor, ceiling)
+
+  if backup.shape is :group(slots) { spares_fill_slots(slots, slots.size, kept, component) }
+  prove every spare: Build {
+    if allows(backup, spare) and is_paid_for(spare, backup.needed, kept, component) {
+      has_bracket(rival, floor, ceiling)
+    }
+  } by {
+    high = with_backup(low, floor.needed, spare, backup.needed)
+    what_a_backup_adds(low, spare, floor, ceiling, backup)
+    certainty_is_a_ceiling(rival, low, floor.needed, high)
+    no_outage_matters(rival, low, floor.needed, high)
   }
 }
 
@@ -418,7 +520,7 @@ internal proof fn the_floor_settles(
   }
 
   require every high: Build {
-    if not capped.is_whole and allows(capped.ceiling, high) and fits(high, room) {
+    if not capped.is_whole() and allows(capped.ceiling, high) and fits(high, room) {
       is_no_threat(high, capped.ceiling.needed, found, target)
     }
   }
@@ -426,7 +528,7 @@ internal proof fn the_floor_settles(
   claim every rival: Build {
     if permits(system, rival) { answers_for(found, rival, system.needed, target, room) }
   } by {
-    if capped.is_whole {
+    if capped.is_whole() {
       prove every low: Build {
         if allows(capped.floor, low) and placing.stands_in_for(low, rival) {
           answers_for(found, rival, system.needed, target, room)

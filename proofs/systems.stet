@@ -87,7 +87,7 @@ proof fn least_of_first(members: [System], count: Int, build: Build) {
 }
 
 // Leaves out a component's last copies, until it has no more than `count`.
-spec fn first_copies(build: Build, count: Int) -> Build {
+internal spec fn first_copies(build: Build, count: Int) -> Build {
   claim takes_at_least(build, cost_of(result), weight_of(result))
 
   :joined(earlier, _) = build else return build
@@ -118,7 +118,7 @@ spec fn first_without_spares(members: [System], count: Int, build: Build) -> Bui
   )
 }
 
-proof fn spare_copies_can_go(component: Component, build: Build, count: Int) {
+internal proof fn spare_copies_can_go(component: Component, build: Build, count: Int) {
   require has_copies_of(component, build), 0 <= count <= copies_in(build)
 
   claim has_copies_of(component, first_copies(build, count))
