@@ -1,5 +1,6 @@
 // Targets for systems with a part whose price would buy thousands of each of the others.
 
+import random
 import spares { Chance, Design, Limits, Model, System }
 
 fn summary(design: Design) -> Text { "{design.cost} {design.weight} {design.reliability}" }
@@ -47,4 +48,58 @@ test "an engine and twenty small parts" {
 test "an engine and small parts that need six copies each" {
   system = with_an_engine(small_parts(8, each(7, Int.max_value())))
   expect spares.cheapest(system, 0.98999).map(it => "{it.cost} {it.weight}") == "40648 13336"
+}
+
+// One of several ways for the system to need dear parts.
+fn draw_dear(edit rng: random.Rng, scale: Int) -> System {
+  models = List.filled_by(2, at => Model {
+    ..engine,
+    cost: 10.pow(4 + rng.below(5)) * (at + 1),
+    weight: rng.below(5000) * scale,
+  })
+
+  main = System.component("main", models[..1], 4)
+  backup = System.component("backup", models[1..], 4, min_copies: 0)
+  fuel = System.shared("fuel", System.component("fuel", models[..1], 4))
+  match rng.below(4) {
+    0 => main
+    1 => System.any_of([main, backup])
+    2 => System.at_least(2, [main, backup, fuel])
+    else => System.any_of([System.all_of([main, fuel]), System.all_of([backup, fuel])])
+  }
+}
+
+// Twenty small parts in nested groups, and dear ones anywhere among them. Each weight is multiplied
+// by `scale`.
+fn draw_system(seed: u32, scale: Int) -> System {
+  var rng = random.new(seed)
+  max_copies = rng.choice([6, 20, Int.max_value()]) else panic("it has items")
+  var members = List.filled_by(20, at => {
+    models = List.filled_by(3, grade => Model {
+      name: "grade {grade}",
+      chance: Chance.units((88 + 4 * grade + rng.below(3)) * 10.pow(16)),
+      cost: 10 + 12 * grade + rng.below(12),
+      weight: (80 - 25 * grade + rng.below(20)) * scale,
+    })
+
+    System.component("part {at}", models, max_copies)
+  })
+
+  members.insert(rng.below(21), draw_dear(edit rng, scale))
+  for _ in 0..rng.below(4) {
+    inner = members.split_off(members.size - 2 - rng.below(3))
+    members.insert(rng.below(members.size), System.all_of(inner))
+  }
+
+  System.all_of(members)
+}
+
+// With no weight limit, weights only break ties. No test could wait for all that they leave
+// undominated.
+test "the cheapest design is found in time, whatever the dear parts are and wherever" (seed: u32) {
+  target = each(Chance(0.97), Chance(0.99))
+  found = spares.cheapest(draw_system(seed, scale: 1), target)
+  weightless = spares.cheapest(draw_system(seed, scale: 0), target)
+  expect found.map(it => "{it.cost} {it.reliability}")
+    == weightless.map(it => "{it.cost} {it.reliability}")
 }
