@@ -8,7 +8,7 @@ import ./systems { Component }
 
 internal type Spares = Int where it >= 1
 
-const first_allowance = 3
+const first_allowance = 1
 
 // Components of one grade share an allowance. A search only shows that the cheapest of several
 // alternatives needs more, so it would otherwise take one for each of them. The other grades are
@@ -36,11 +36,15 @@ internal fn Allowances.raise_for(edit self, design: Candidate, caps: [Cap], spar
   // while it's over another cap too, it may turn out to be far from the answer.
   is_settled = exceeded.all(cap => free_copies(cap.component, spare_weight) > 0)
   for cap in exceeded {
-    more =
-      max(cap.spares / 2, if is_settled { free_copies(cap.component, spare_weight) } else { 0 })
-    spares = min(i128(cap.spares) + 1 + more, cap.component.max_copies)
+    free = if is_settled { free_copies(cap.component, spare_weight) } else { 0 }
+    spares = min(i128(cap.spares) + max(raise_from(cap.spares), free), cap.component.max_copies)
     @raised[grade_of(cap.component)] = max(@spares(cap.component), Spares(spares))
   }
+}
+
+// How many more spares to try next. Each of the first few multiplies the designs that are kept.
+internal fn raise_from(spares: Spares) -> Int {
+  if spares < 8 { 1 + spares / 3 } else { spares }
 }
 
 // How many copies that cost nothing, and can work, would fit in this weight.

@@ -5,12 +5,16 @@
 
 import ./allowances { Allowances }
 import ./builds { Build, fits }
-import ./caps
+import ./candidates { Candidate }
+import ./caps { Capped }
 import ./ceilings
 import ./goals
 import ./parts { Amount, Chance, Load }
 import ./solutions { Solution }
 import ./systems { System }
+
+// The weight limit may rule out this many, so a search that ignores weights can't ask for more.
+const many_spares = 50
 
 internal fn cheapest(system: System, target: Chance, room: Load) -> Solution? {
   claim is_cheapest(result, system, target, room)
@@ -19,53 +23,88 @@ internal fn cheapest(system: System, target: Chance, room: Load) -> Solution? {
   if ceilings.is_out_of_reach(affordable, target) { return none }
 
   var allowed = Allowances()
-  var budget = min(first_budget(affordable, target, room, edit allowed), room.cost)
+  start = min(first_budget(affordable, target, room, edit allowed), room.cost)
+  var budget = start
   loop {
     decreases room.cost - budget
 
     found = cheapest_within(affordable, target, Load { ..room, cost: budget }, edit allowed)
     if found is not none or budget == room.cost { return found }
-    budget = next_budget(budget, affordable, room, allowed)
+    budget = next_budget(budget, start, affordable, room, allowed)
   }
 }
 
 // Without weights there are far fewer undominated designs, so these searches soon find about the
 // least that the target could cost. Unless the weight limit is in the way, that budget is enough.
 fn first_budget(system: System, target: Chance, room: Load, edit allowed: Allowances) -> Amount {
-  var budget = system.least.cost
+  var start = system.least.cost, budget = start
   loop {
     trial = Load { ..room, cost: budget }
-    narrow = system.within(trial) else {
-      if budget == room.cost { return budget }
-      budget = next_budget(budget, system, room, allowed)
-      continue
+    if system.within(trial) is some(narrow) and not ceilings.is_out_of_reach(narrow, target) {
+      capped = caps.cap(narrow, allowed)
+
+      // With the cheap parts for free, this is what the dear ones have to cost. A budget that's far
+      // above that would buy any design for the rest, so it starts again from there.
+      if capped.floor.price_gaps().last() is some(free)
+          and estimate(capped.eased(free, room.weight), target, trial) is some((cost, _))
+          and cost > start {
+        (start, budget) = (cost, cost)
+        continue
+      }
+
+      if estimate(capped.eased(0, room.weight), target, trial) is some((cost, threat)) {
+        // It's also far quicker to find out here which caps are too low.
+        if threat is some(design) and capped.caps.all(cap => cap.spares <= many_spares) {
+          allowed.raise_for(design, capped.caps, spare_weight: 0)
+          continue
+        }
+
+        return cost
+      }
     }
 
-    capped = caps.cap(narrow, allowed).weightless()
-    guess = goals.cheapest(capped.floor, target, trial).map(found => found.load.cost)
-    if guess == system.least.cost { return system.least.cost }
-
-    // It's also far quicker to find out here which caps are too low.
-    cheaper = Load { ..room, cost: guess.map(cost => Amount(cost - 1)) else budget }
-    threats = capped.threats_to(none, target, cheaper)
-    if threats.first() is some(threat) {
-      allowed.raise_for(threat, capped.caps, spare_weight: 0)
-    } else if guess is none and budget < room.cost {
-      budget = next_budget(budget, system, room, allowed)
-    } else {
-      return guess else budget
-    }
+    if budget == room.cost { return budget }
+    budget = next_budget(budget, start, system, room, allowed)
   }
 }
 
-fn next_budget(budget: Amount, system: System, room: Load, allowed: Allowances) -> Amount {
-  // Once every design within the caps is affordable, more small steps would only repeat the same
-  // search. But a cap only applies once the budget buys more than its spares, so this leaves a
-  // margin for the last step to have tried the caps.
+// Returns the least that the target could cost, and the design if that's only with a perfect
+// backup.
+fn estimate(capped: Capped, target: Chance, room: Load) -> (Amount, Candidate?)? {
+  guess = goals.cheapest(capped.floor, target, room).map(found => found.load.cost)
+  if guess != capped.floor.least.cost {
+    cheaper = Load { ..room, cost: guess.map(cost => Amount(cost - 1)) else room.cost }
+    if capped.threats_to(none, target, cheaper).first() is some(threat) {
+      return (threat.load.cost, threat)
+    }
+  }
+
+  (try guess, none)
+}
+
+// Doubles what the budget has risen by since `start`.
+fn next_budget(
+  budget: Amount,
+  start: Amount,
+  system: System,
+  room: Load,
+  allowed: Allowances,
+) -> Amount {
   capped = caps.cap(system, allowed)
-  enough = i128(capped.floor.dearest_cost()) * if capped.is_whole() { 1 } else { 4 }
-  next = i128(budget) + max(budget - system.least.cost, 0) / 2 + 1
-  if next < room.cost and next < enough { Amount(next) } else { room.cost }
+  rise = max(budget - start, 0)
+  upgrades = capped.floor.upgrades()
+
+  // Once the rise would buy all of the cheaper upgrades together, more small steps would only
+  // repeat the same search, so it goes on to the next price. But a cap only applies once the budget
+  // buys more than its spares, so this leaves a margin for the last step to have tried the caps.
+  enough = upgrades.sum(prices => i128(prices.filter(it => it <= rise).max() else 0))
+  step = if rise < enough * (if capped.is_whole() { 1 } else { 2 }) {
+    i128(rise) + 1
+  } else {
+    i128(upgrades.flat_map(prices => prices.filter(it => it > rise)).min() else return room.cost)
+  }
+
+  Amount(min(budget + step, room.cost))
 }
 
 fn cheapest_within(

@@ -12,8 +12,8 @@ test "the budget only leaps to the limit once it has been enough to try the caps
     )
   }
 
-  while next_budget(budget, system, parts.largest_load, allowed) < Int.max_value() {
-    budget = next_budget(budget, system, parts.largest_load, allowed)
+  while next_budget(budget, 1, system, parts.largest_load, allowed) < Int.max_value() {
+    budget = next_budget(budget, 1, system, parts.largest_load, allowed)
   }
 
   narrow = system.within(Load { ..parts.largest_load, cost: budget }) else panic("one copy fits")

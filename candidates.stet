@@ -30,7 +30,7 @@ internal fn Candidate.join(self, member: Candidate, step: Step, room: Load) -> C
   Candidate { load, tally: step.join(@tally, member.tally) }
 }
 
-fn Candidate.dominates(self, other: Candidate) -> Bool {
+internal fn Candidate.dominates(self, other: Candidate) -> Bool {
   claim result == @beats(other)
 
   @load.is_within(other.load) and @tally.is_as_reliable_as(other.tally)
@@ -187,4 +187,9 @@ internal spec fn Candidate.is_as_good_as(self, rival: Build, fewest: Int, most: 
   @load.cost <= cost_of(rival)
     and @load.weight <= weight_of(rival)
     and tallies.as_reliable(@tally.build.value, rival, fewest, most)
+}
+
+// The same, for all of the counts that it has.
+internal spec fn Candidate.stands_for(self, rival: Build) -> Bool {
+  @is_as_good_as(rival, @tally.grid.fewest, @tally.grid.most)
 }

@@ -12,14 +12,14 @@ import ./allowances { Allowances, Cap }
 import ./batches { never_fails, takes_no_more }
 import ./builds { Build, cost_of, fits, outcomes_of, relies_on_nothing, ways_of, weight_of }
 import ./candidates { Candidate }
+import ./forecasts
 import ./gains { gain, gain_across, gain_while }
 import ./goals
 import ./layouts { Layout, allows, allows_first }
 import ./outages { Outage, nothing_down }
-import ./parts { Chance, Fitting, Load, Model, certain }
+import ./parts { Amount, Chance, Fitting, Load, Model, certain }
 import ./placing
 import ./reliability { Reliability }
-import ./search
 import ./solutions { Solution }
 import ./systems { Component, System, copies_in, has_copies_of, permits, permits_first }
 
@@ -63,9 +63,11 @@ fn cap_copies(system: System, component: Component, spares: allowances.Spares) -
 
   claim result.is_for(system)
 
-  // A cap takes a second search, so it has to save more than a third of the spares.
+  // A cap takes a second search, so it has to save more than its next raise would add.
   wanted = max(system.needed, component.min_copies)
-  if component.max_copies - wanted - spares <= spares / 2 { return uncapped(system) }
+  if component.max_copies - wanted - spares <= allowances.raise_from(spares) {
+    return uncapped(system)
+  }
 
   most_copies = wanted + spares
   few = system.with_max_copies(most_copies)
@@ -119,7 +121,7 @@ internal fn Capped.threats_to(
   if @is_whole() { return [] }
 
   budget = min(found?.cost else room.cost, room.cost)
-  front = search.front(@ceiling, Load { ..room, cost: budget })
+  front = forecasts.front_for(@ceiling, target, :exceed, Load { ..room, cost: budget })
   proof goals.ways_decide(@ceiling)
   var threats = List<Candidate>()
   for at, candidate in front {
@@ -146,8 +148,12 @@ internal fn Capped.threats_to(
   threats
 }
 
-internal fn Capped.weightless(self) -> Capped {
-  Capped { ..self, floor: @floor.weightless(), ceiling: @ceiling.weightless() }
+internal fn Capped.eased(self, free: Int, weight_limit: Amount) -> Capped {
+  Capped {
+    ..self,
+    floor: @floor.eased(free, weight_limit),
+    ceiling: @ceiling.eased(free, weight_limit),
+  }
 }
 
 // The rest is for the claims.

@@ -4,7 +4,7 @@ const fuse = Model { name: "fuse", chance: 0.9, cost: 1, weight: 1 }
 
 fn unlimited(models: [Model]) -> System { System.component("fuse", models, Int.max_value()) }
 
-// The cost of the floor's answer, with three spares, and whether more copies may beat it.
+// The cost of the floor's answer, with one spare, and whether more copies may beat it.
 fn answer(system: System, target: Chance, room: Load = parts.largest_load) -> (Int?, Bool) {
   capped = cap(system, Allowances())
   found = goals.cheapest(capped.floor, target, room).map(it => Solution.of(it, capped.floor))
@@ -20,22 +20,22 @@ fn after_a_raise(system: System, target: Chance, spare_weight: Int = 0) -> List<
   cap(system, allowed).caps.map(it => it.most_copies)
 }
 
-test "a component is only capped if that saves more than a third of its spares" {
-  expect cap(System.component("fuse", [fuse], 5), Allowances()).is_whole()
-  expect not cap(System.component("fuse", [fuse], 6), Allowances()).is_whole()
+test "a component is only capped if that saves more spares than a raise would add" {
+  expect cap(System.component("fuse", [fuse], 3), Allowances()).is_whole()
+  expect not cap(System.component("fuse", [fuse], 4), Allowances()).is_whole()
 }
 
 test "copies that cost nothing are never left out" {
   free = Model { ..fuse, cost: 0 }
   expect answer(System.component("fuse", [free], 50), 0.9) == (0, true)
-  expect after_a_raise(unlimited([free]), 0.99999, spare_weight: 45) == [50]
+  expect after_a_raise(unlimited([free]), 0.99999, spare_weight: 45) == [47]
 }
 
 test "an answer stands if it's cheaper than a batch, and otherwise more copies may beat it" {
-  expect answer(unlimited([fuse]), 0.9999) == (4, false)
-  expect answer(unlimited([fuse, Model { ..fuse, name: "dear", chance: 0.99, cost: 2 }]), 0.999999)
-    == (6, true)
-  expect answer(unlimited([fuse]), 0.99999) == (none, true)
+  expect answer(unlimited([fuse]), 0.99) == (2, false)
+  expect answer(unlimited([fuse, Model { ..fuse, name: "dear", chance: 0.99, cost: 2 }]), 0.9999)
+    == (4, true)
+  expect answer(unlimited([fuse]), 0.999) == (none, true)
 }
 
 test "more copies can't help if only a perfect part would reach the target" {
@@ -57,5 +57,5 @@ test "only a component that the threat has too many of gets more, and those that
   others = [spare("like", 0.52, 101), spare("dear", 0.5, 1000), spare("weak", 0.1, 102)]
   system =
     System.all_of([spare("perfect", 1, 1), System.any_of([spare("best", 0.5, 100)] + others)])
-  expect after_a_raise(system, 0.999) == [4, 6, 6, 4, 4]
+  expect after_a_raise(system, 0.999) == [2, 3, 3, 2, 2]
 }

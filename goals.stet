@@ -2,6 +2,7 @@
 
 import ./builds { Build, cost_of, fits, ways_of, weight_of }
 import ./candidates { Candidate }
+import ./forecasts
 import ./gains
 import ./parts { Chance, Load, certain }
 import ./search
@@ -44,7 +45,7 @@ internal fn most_reliable(layout: Layout, room: Load) -> Candidate? {
 internal fn cheapest(layout: Layout, target: Chance, room: Load) -> Candidate? {
   claim is_cheapest(result, layout, target, room)
 
-  found = search.front(layout, room)
+  found = forecasts.front_for(layout, target, :reach, room)
   proof ways_decide(layout)
   var leader: Candidate? = none
   for at, candidate in found {

@@ -71,30 +71,59 @@ internal fn group(
   Layout { shape: :group(members), needed, least, outcomes, supplies }
 }
 
-// Returns the same layout, but with parts that weigh nothing.
-internal fn Layout.weightless(self) -> Layout {
-  claim result.least.cost == @least.cost and result.least.weight == 0
-  claim result.outcomes.value() == @outcomes.value()
+// Returns a layout with far fewer undominated designs, in which each part also comes at a discount.
+// It's let off what it adds to its slot's least cost, if that's no more than `free`. It's let off
+// what it adds to the least weight too, unless that's much of `weight_limit`.
+internal fn Layout.eased(self, free: Int, weight_limit: Amount) -> Layout {
+  claim result.least == @least and result.outcomes.value() == @outcomes.value()
+  claim widens(result, self)
 
   shape: Shape = match @shape {
-    :slot(fittings) => :slot(fittings.map(fitting => fitting.weightless()))
+    :slot(fittings) => {
+      twins = fittings.map(it => {
+        added = it.load.minus(@least)
+        it.with_load(Load {
+          cost: if added.cost <= free { @least.cost } else { it.load.cost },
+          weight: if added.weight <= weight_limit / 8 { @least.weight } else { it.load.weight },
+        })
+      })
+
+      :slot(fittings + twins.filter(it => not fittings.has(it)))
+    }
     :place(name) => :place(name)
-    :group(members) => :group(members.map(member => member.weightless()))
+    :group(members) => :group(members.map(member => member.eased(free, weight_limit)))
   }
 
-  least = Load { ..@least, weight: 0 }
-  Layout { shape, needed: @needed, least, outcomes: @outcomes, supplies: @supplies }
+  proof if @shape is :group(members) and shape is :group(inside) {
+    prove every build: Build {
+      if allows_first(members, members.size, build) { allows_first(inside, members.size, build) }
+    } by {
+      wider_members(inside, members, members.size, build)
+    }
+  }
+
+  Layout { shape, needed: @needed, least: @least, outcomes: @outcomes, supplies: @supplies }
 }
 
-// Returns the most that any of its designs costs, or the largest Int if that's less.
-internal fn Layout.dearest_cost(self) -> Amount {
-  total: i128 = match @shape {
-    :slot(fittings) => fittings.map(it => it.load.cost).max() else panic("a slot has a fitting")
-    :place(_) => 0
-    :group(members) => members.sum(member => i128(member.dearest_cost()))
+// Returns the prices that divide cheap slots from far dearer ones, highest first. A slot's price is
+// the most that it can add to a design's cost.
+internal fn Layout.price_gaps(self) -> List<Int> {
+  prices = @upgrades().filter_map(it => it.max()).filter(it => it > 0).sorted()
+  var gaps = List<Int>()
+  for at in reverse 1..max(prices.size, 1) {
+    if prices[at - 1] <= prices[at] / 8 { gaps.push(prices[at - 1]) }
   }
 
-  Amount(min(total, Int.max_value()))
+  gaps
+}
+
+// Lists, for each slot, how much more than its least each of its fittings costs.
+internal fn Layout.upgrades(self) -> List<List<Int>> {
+  match @shape {
+    :slot(fittings) => [fittings.map(it => it.load.cost - @least.cost)]
+    :place(_) => []
+    :group(members) => members.flat_map(member => member.upgrades())
+  }
 }
 
 // The rest is for the claims.
@@ -135,6 +164,23 @@ internal spec fn least_weight(members: [Layout], count: Int) -> Int {
 internal spec fn joint_outcomes(members: [Layout], count: Int) -> Int {
   if count <= 0 or count > members.size { return 1 }
   joint_outcomes(members, count - 1) * members[count - 1].outcomes.value()
+}
+
+// Whether `wide` can take the layout's place, and has all of its designs.
+internal spec fn widens(wide: Layout, layout: Layout) -> Bool {
+  wide.needed == layout.needed and wide.supplies == layout.supplies and every build: Build {
+    if allows(layout, build) { allows(wide, build) }
+  }
+}
+
+proof fn wider_members(inside: [Layout], members: [Layout], count: Int, build: Build) {
+  require inside.size == members.size, every at, member in members { widens(inside[at], member) }
+
+  claim if allows_first(members, count, build) { allows_first(inside, count, build) }
+
+  if 0 < count <= members.size and build is :joined(earlier, _) {
+    wider_members(inside, members, count - 1, earlier.value)
+  }
 }
 
 // A layout's `least` and `outcomes` are true of all its designs.

@@ -75,9 +75,11 @@ internal fn Fitting.of(component: Str, model: Model, outcomes: u64) -> Fitting {
   }
 }
 
-internal fn Fitting.weightless(self) -> Fitting {
-  part = @part.map(part => Part { ..part, model: Model { ..part.model, weight: 0 } })
-  Fitting { ..self, part, load: Load { ..@load, weight: 0 } }
+// Returns the same fitting, but with a part that costs and weighs this much.
+internal fn Fitting.with_load(self, load: Load) -> Fitting {
+  part = @part else return self
+  model = Model { ..part.model, cost: load.cost, weight: load.weight }
+  Fitting { ..self, part: Part { ..part, model }, load }
 }
 
 // Returns the least number of outcomes of which each model's chance is a whole number. Keeping this

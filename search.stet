@@ -5,6 +5,7 @@ part proofs/search
 import ./builds { Build, cost_of, fits, weight_of }
 import ./candidates { Candidate, is_pruned }
 import ./grids { Grid }
+import ./outlooks { Outlook, admits_first }
 import ./parts { Fitting, Load }
 import ./layouts { Layout, allows, allows_first }
 import ./tallies { Stage, Step, fewest_after }
@@ -13,6 +14,14 @@ import ./tallies { Stage, Step, fewest_after }
 internal fn front(layout: Layout, room: Load) -> List<Candidate> {
   claim is_front(result, layout, room)
   claim is_pruned(result)
+
+  hopeful_front(layout, room, Outlook {})
+}
+
+// The same, without those that the outlook shows to be of no use.
+internal fn hopeful_front(layout: Layout, room: Load, outlook: Outlook) -> List<Candidate> {
+  claim is_hopeful_front(result, layout, room, outlook)
+  claim if outlook.cutoffs.all.is_empty() { is_pruned(result) }
 
   if not layout.least.is_within(room) {
     prove every rival: Build {
@@ -24,11 +33,13 @@ internal fn front(layout: Layout, room: Load) -> List<Candidate> {
     return []
   }
 
-  match layout.shape {
+  found: List<Candidate> = match layout.shape {
     :slot(fittings) => slot_front(fittings, room)
     :place(name) => [Candidate.of_place(name)]
-    :group(members) => group_front(layout, members, room)
+    :group(members) => group_front(layout, members, room, outlook)
   }
+
+  outlook.cutoffs.sift(found)
 }
 
 fn slot_front(fittings: [Fitting], room: Load) -> List<Candidate> {
@@ -67,56 +78,108 @@ fn slot_front(fittings: [Fitting], room: Load) -> List<Candidate> {
   prune(found, Grid { fewest: 1, most: 1 })
 }
 
-fn group_front(group: Layout, members: [Layout], room: Load) -> List<Candidate> {
+fn group_front(group: Layout, members: [Layout], room: Load, outlook: Outlook) -> List<Candidate> {
   proved require group.shape is :group(all) and all == members and group.least.is_within(room)
 
-  claim is_front(result, group, room)
+  claim is_hopeful_front(result, group, room, outlook)
   claim is_pruned(result)
 
-  var kept: List<Candidate> = [Candidate.of_no_members()]
-  var stage = Stage.of_no_members(), reserved = group.least
+  var so_far = Progress(group, room, outlook)
   for at, member in members {
-    // What's kept is a front for the members so far, in the room that the later ones leave.
-    invariant is_front_of_first(
-      kept,
-      group.needed,
-      members,
-      at,
-      room.cost - reserved.cost,
-      room.weight - reserved.weight,
-    )
+    invariant so_far.is_at(group, members, at, room, outlook)
 
-    invariant stage.outcomes.value() == layouts.joint_outcomes(members, at)
-    invariant every before in kept { before.tally.grid.value == stage.grid }
-
-    // Room is set aside for the least that the other members could take. So however large the
-    // layout is, only designs with as many spares as the limits allow are ever made.
-    member_room = room.minus(group.least.minus(member.least))
-    options = front(member, member_room)
-    spec earlier_cost = room.cost - reserved.cost
-    spec earlier_weight = room.weight - reserved.weight
-    reserved = reserved.minus(member.least)
-    step = Step(group.needed, members.size, at, stage, stage_of(member, options), member.supplies)
-
-    prove every before in kept { step.starts_from(before.tally) } by {
-      layouts.known_of_first(members, at, before.tally.build.value)
-    }
-
-    prove every option in options { step.adds(option.tally) } by {
-      layouts.known_of_design(member, option.tally.build.value)
-    }
-
-    joint_room = room.minus(reserved)
-    next = combine(step, kept, options, joint_room)
-    proof fronts_combine(
-      group.needed, members, at, step, kept, options, next, earlier_cost, earlier_weight,
-      member_room, joint_room,
-    )
-    kept = next
-    stage = step.after()
+    options = hopeful_front(member, room_for(member, group, room), outlook.preview(at).member)
+    pairing = Pairing(so_far, options, group, members, at, room, outlook)
+    so_far = pairing.progress(group, members, at, room, outlook)
   }
 
-  kept
+  so_far.kept
+}
+
+// The designs that are kept for a group's first few members, in the room that the later ones leave.
+internal data Progress { kept: List<Candidate>, stage: Stage, room: Load }
+
+internal fn Progress.new(group: Layout, room: Load, outlook: Outlook) -> Progress {
+  require group.shape is :group(members) and outlook.suits(members)
+
+  Progress {
+    kept: [Candidate.of_no_members()],
+    stage: Stage.of_no_members(),
+    room: room.minus(group.least),
+  }
+}
+
+// The designs for a member and for those before it, whose pairs have to fit in `room`.
+internal type Pairing {
+  internal readonly earlier: List<Candidate>,
+  internal readonly options: List<Candidate>,
+  internal readonly step: Step,
+  internal readonly room: Load,
+}
+  claim every before in @earlier { @step.starts_from(before.tally) }
+  claim every option in @options { @step.adds(option.tally) }
+
+internal fn Pairing.new(
+  take so_far: Progress,
+  take options: List<Candidate>,
+  group: Layout,
+  members: [Layout],
+  at: Size,
+  room: Load,
+  outlook: Outlook,
+) -> Pairing {
+  proved require at < members.size and so_far.is_at(group, members, at, room, outlook)
+  proved require members[at].least.is_within(group.least)
+  proved require is_hopeful_front(
+    options,
+    members[at],
+    room_for(members[at], group, room),
+    outlook.preview(at).member,
+  )
+
+  claim result.is_at(group, members, at, room, outlook)
+
+  member = members[at]
+  step =
+    Step(group.needed, members.size, at, so_far.stage, stage_of(member, options), member.supplies)
+  earlier = outlook.preview(at).earlier.sift(take so_far.kept)
+
+  prove every before in earlier { step.starts_from(before.tally) } by {
+    layouts.known_of_first(members, at, before.tally.build.value)
+  }
+
+  prove every option in options { step.adds(option.tally) } by {
+    layouts.known_of_design(member, option.tally.build.value)
+  }
+
+  cost = so_far.room.cost + member.least.cost
+  weight = so_far.room.weight + member.least.weight
+  Pairing { earlier, options, step, room: Load { cost, weight } }
+}
+
+internal fn Pairing.progress(
+  self,
+  group: Layout,
+  members: [Layout],
+  at: Size,
+  room: Load,
+  outlook: Outlook,
+) -> Progress {
+  proved require @is_at(group, members, at, room, outlook)
+
+  claim result.is_at(group, members, at + 1, room, outlook) and is_pruned(result.kept)
+
+  kept = combine(@step, @earlier, @options, @room)
+  proof fronts_combine(self, kept, group, members, at, room, outlook)
+  Progress { kept, stage: @step.after(), room: @room }
+}
+
+// Room is set aside for the least that the other members could take. So however large the layout
+// is, only designs with as many spares as the limits allow are ever made.
+internal fn room_for(member: Layout, group: Layout, room: Load) -> Load {
+  require member.least.is_within(group.least), group.least.is_within(room)
+
+  room.minus(group.least.minus(member.least))
 }
 
 // A member's designs all rely on the same things.
@@ -195,14 +258,31 @@ internal spec fn covers(found: [Candidate], rival: Build, fewest: Int, most: Int
 
 // These are designs for the layout that fit, and no design that fits is better than all of them.
 internal spec fn is_front(found: [Candidate], layout: Layout, room: Load) -> Bool {
-  (every candidate in found {
+  are_designs(found, layout, room) and every rival: Build {
+    if allows(layout, rival) and fits(rival, room) {
+      covers(found, rival, layout.needed, layout.needed)
+    }
+  }
+}
+
+// The same, but only of the designs that the outlook admits.
+internal spec fn is_hopeful_front(
+  found: [Candidate],
+  layout: Layout,
+  room: Load,
+  outlook: Outlook,
+) -> Bool {
+  are_designs(found, layout, room) and every rival: Build {
+    if allows(layout, rival) and fits(rival, room) and outlook.admits(rival) {
+      covers(found, rival, layout.needed, layout.needed)
+    }
+  }
+}
+
+spec fn are_designs(found: [Candidate], layout: Layout, room: Load) -> Bool {
+  every candidate in found {
     candidate.tally.is_for(layout)
       and candidate.load.is_within(room)
       and candidate.tally.grid.value == found[0].tally.grid.value
-  })
-    and every rival: Build {
-      if allows(layout, rival) and fits(rival, room) {
-        covers(found, rival, layout.needed, layout.needed)
-      }
-    }
+  }
 }

@@ -2,25 +2,77 @@
 
 part of search
 
-// Like `is_front`, but for the first `count` members of a group.
-spec fn is_front_of_first(
-  found: [Candidate],
-  needed: Int,
+// Whether `left` is the room that the later members leave for the first `count`.
+spec fn is_room_for_first(
+  left: Load,
+  group: Layout,
   members: [Layout],
   count: Int,
-  cost: Int,
-  weight: Int,
+  room: Load,
 ) -> Bool {
-  (every candidate in found {
-    candidate.tally.is_for_first(needed, members, count)
-      and candidate.load.cost <= cost
-      and candidate.load.weight <= weight
-  })
+  group.shape is :group(all)
+    and all == members
+    and group.least.is_within(room)
+    and 0 <= count <= members.size
+    and left.cost == room.cost - group.least.cost + layouts.least_cost(members, count)
+    and left.weight == room.weight - group.least.weight + layouts.least_weight(members, count)
+}
+
+// What's kept is a front for the first `count` members, as far as the outlook admits them.
+internal spec fn Progress.is_at(
+  self,
+  group: Layout,
+  members: [Layout],
+  count: Int,
+  room: Load,
+  outlook: Outlook,
+) -> Bool {
+  is_room_for_first(@room, group, members, count, room)
+    and outlook.suits(members)
+    and @stage.outcomes.value() == layouts.joint_outcomes(members, count)
+    and (every candidate in @kept {
+      candidate.tally.is_for_first(group.needed, members, count)
+        and candidate.tally.grid.value == @stage.grid
+        and candidate.load.is_within(@room)
+    })
     and every rival: Build {
       if allows_first(members, count, rival)
-          and cost_of(rival) <= cost
-          and weight_of(rival) <= weight {
-        covers(found, rival, fewest_after(needed, members, count), min(needed, count))
+          and fits(rival, @room)
+          and admits_first(outlook.previews, count, rival) {
+        covers(@kept, rival, fewest_after(group.needed, members, count), min(group.needed, count))
+      }
+    }
+}
+
+// It has fronts for the member at `at` and for those before it, and the step that joins them.
+internal spec fn Pairing.is_at(
+  self,
+  group: Layout,
+  members: [Layout],
+  at: Int,
+  room: Load,
+  outlook: Outlook,
+) -> Bool {
+  if at < 0 or not is_room_for_first(@room, group, members, at + 1, room) { return false }
+  member = members[at]
+  preview = outlook.preview(at)
+  outlook.suits(members)
+    and member.least.is_within(group.least)
+    and @step.earlier.outcomes.value() == layouts.joint_outcomes(members, at)
+    and @step.member.outcomes.value() == member.outcomes.value()
+    and @step.member.grid.fewest == member.needed
+    and @step.supplies == member.supplies
+    and @step.grid.fewest == fewest_after(group.needed, members, at + 1)
+    and @step.grid.most == min(group.needed, at + 1)
+    and is_hopeful_front(@options, member, room_for(member, group, room), preview.member)
+    and (every before in @earlier { before.tally.is_for_first(group.needed, members, at) })
+    and every rival: Build {
+      if allows_first(members, at, rival)
+          and cost_of(rival) <= @room.cost - member.least.cost
+          and weight_of(rival) <= @room.weight - member.least.weight
+          and admits_first(outlook.previews, at, rival)
+          and not preview.earlier.rules_out(rival) {
+        covers(@earlier, rival, fewest_after(group.needed, members, at), min(group.needed, at))
       }
     }
 }
@@ -62,64 +114,78 @@ spec fn covers_pairs(
   }
 }
 
-// Any design for one more member is matched, half by half, by a pair that `combine` has covered.
-proof fn fronts_combine(
-  needed: Int,
+// Each half of a design for one more member fits in its own room, so its own front matches it.
+internal proof fn halves_are_covered(
+  pairing: Pairing,
+  group: Layout,
   members: [Layout],
   at: Int,
-  step: Step,
-  earlier: [Candidate],
-  options: [Candidate],
-  found: [Candidate],
-  earlier_cost: Int,
-  earlier_weight: Int,
-  member_room: Load,
   room: Load,
+  outlook: Outlook,
+  rival: Build,
 ) {
-  require 1 <= needed <= members.size, 0 <= at < members.size
-  require is_front_of_first(earlier, needed, members, at, earlier_cost, earlier_weight)
-  require is_front(options, members[at], member_room)
-  require earlier_cost == room.cost - members[at].least.cost,
-    earlier_weight == room.weight - members[at].least.weight
-  require member_room.cost == room.cost - layouts.least_cost(members, at),
-    member_room.weight == room.weight - layouts.least_weight(members, at)
-  require step.member.grid.fewest == members[at].needed, step.supplies == members[at].supplies
-  require step.grid.fewest == fewest_after(needed, members, at + 1)
-  require step.grid.most == min(needed, at + 1)
-  require are_pairs(found, earlier, options, step, room)
-  require covers_pairs(found, earlier, options, step, room)
+  require pairing.is_at(group, members, at, room, outlook)
+  require allows_first(members, at + 1, rival), fits(rival, pairing.room)
+  require admits_first(outlook.previews, at + 1, rival)
 
-  claim is_front_of_first(found, needed, members, at + 1, room.cost, room.weight)
+  claim rival is :joined(start, last)
+    and fits(last.build.value, room_for(members[at], group, room))
+    and outlook.preview(at).member.admits(last.build.value)
+    and not outlook.preview(at).earlier.rules_out(start.value)
+    and covers(
+      pairing.earlier,
+      start.value,
+      fewest_after(group.needed, members, at),
+      min(group.needed, at),
+    )
+    and covers(pairing.options, last.build.value, members[at].needed, members[at].needed)
 
-  fewest = fewest_after(needed, members, at + 1)
-  most = min(needed, at + 1)
-  member = members[at]
-  prove every rival: Build {
-    if allows_first(members, at + 1, rival) and fits(rival, room) {
-      covers(found, rival, fewest, most)
+  if rival is :joined(start, last) {
+    layouts.known_of_first(members, at, start.value)
+    layouts.known_of_design(members[at], last.build.value)
+  }
+}
+
+// Any design for one more member is matched, half by half, by a pair that `combine` has covered.
+proof fn fronts_combine(
+  pairing: Pairing,
+  found: [Candidate],
+  group: Layout,
+  members: [Layout],
+  at: Int,
+  room: Load,
+  outlook: Outlook,
+) {
+  require pairing.is_at(group, members, at, room, outlook)
+  require are_pairs(found, pairing.earlier, pairing.options, pairing.step, pairing.room)
+  require covers_pairs(found, pairing.earlier, pairing.options, pairing.step, pairing.room)
+
+  claim every pair in found { pair.tally.is_for_first(group.needed, members, at + 1) }
+  claim every rival: Build {
+    if allows_first(members, at + 1, rival)
+        and fits(rival, pairing.room)
+        and admits_first(outlook.previews, at + 1, rival) {
+      covers(found, rival, pairing.step.grid.fewest, pairing.step.grid.most)
     }
   } by {
-    if rival is :joined(start, last) {
-      layouts.known_of_first(members, at, start.value)
-      layouts.known_of_design(member, last.build.value)
+    halves_are_covered(pairing, group, members, at, room, outlook, rival)
+    (needed, member) = (group.needed, members[at])
+    if rival is :joined(start, last)
+        and pairing.earlier.first_where(
+          it => it.is_as_good_as(start.value, fewest_after(needed, members, at), min(needed, at))
+        ) is some(before)
+        and pairing.options.first_where(
+          it => it.is_as_good_as(last.build.value, member.needed, member.needed)
+        ) is some(option) {
+      pair = Build.joined(before.tally.build, builds.Member {
+        build: option.tally.build,
+        needed: member.needed,
+        supplies: member.supplies,
+      })
 
-      // Each half of the rival fits in its own room, so its own front matches it.
-      prove covers(earlier, start.value, fewest_after(needed, members, at), min(needed, at))
-      if earlier.first_where(
-        it => it.is_as_good_as(start.value, fewest_after(needed, members, at), min(needed, at))
-      ) is some(before)
-          and options.first_where(
-            it => it.is_as_good_as(last.build.value, member.needed, member.needed)
-          ) is some(option) {
-        pair = Build.joined(before.tally.build, builds.Member {
-          build: option.tally.build,
-          needed: member.needed,
-          supplies: member.supplies,
-        })
-
-        tallies.better_members_make_a_better_group(needed, members, at, pair, rival)
-        prove is_pair(pair, earlier, options, step) and fits(pair, room)
-      }
+      tallies.better_members_make_a_better_group(needed, members, at, pair, rival)
+      prove is_pair(pair, pairing.earlier, pairing.options, pairing.step)
+        and fits(pair, pairing.room)
     }
   }
 }

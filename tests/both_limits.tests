@@ -67,3 +67,36 @@ test "the cost limit rules out the light model of a shared battery" {
   expect spares.best(on_a_shared_battery(), Limits { cost: 1000, weight: 3_000_003 }).map(summary)
     == "520 3000003 0.9395595"
 }
+
+test "a target that the heavy battery reaches gets no more free fuses than that leaves room for" {
+  limits = Limits { cost: each(1000, Int.max_value()), weight: 3_000_003 }
+  expect spares.cheapest(on_a_shared_battery(), 0.93, limits).map(summary)
+    == "520 3000003 0.9395595"
+}
+
+test "nor does it if the light battery is only a little dearer than the answer" {
+  models = [
+    Model { ..lead, cost: 500, weight: 3_000_000 },
+    Model { ..lithium, cost: 501, weight: 800_000 },
+  ]
+
+  system = System.all_of([
+    System.component("battery", models, 1),
+    System.component("pump", [Model { ..fuse, cost: 10 }], Int.max_value()),
+    fuses(Model { ..fuse, cost: 0, weight: 1 }),
+  ])
+
+  expect spares.cheapest(system, 0.945, Limits { weight: 3_000_003 }).map(summary)
+    == "530 3000003 0.94810095"
+}
+
+test "a target that both limits rule out is given up, even if it needs a billion fuses" {
+  system = System.all_of([battery(), fuses(Model { ..fuse, chance: 0.000000001 })])
+  expect spares.cheapest(system, 0.5, Limits { cost: 2_000_005, weight: 10_000 }) is none
+}
+
+test "no time goes on thousands of a weak model that the weight limit rules out" {
+  weak = Model { name: "weak", chance: 0.0001, cost: 1, weight: 100 }
+  pump = System.component("pump", [weak, Model { ..fuse, cost: 200_000 }], Int.max_value())
+  expect spares.cheapest(pump, 0.99, Limits { weight: 5000 }).map(summary) == "400000 0 0.99"
+}

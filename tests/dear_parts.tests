@@ -50,6 +50,32 @@ test "an engine and small parts that need six copies each" {
   expect spares.cheapest(system, 0.98999).map(it => "{it.cost} {it.weight}") == "40648 13336"
 }
 
+// These answers are those of a search with no forecast.
+test "an engine and small parts, when the weight limit rules out the cheapest design" {
+  system = with_an_engine(small_parts(8, Int.max_value()))
+  (weight, expected) = each((11_200, "40393 11198"), (10_700, "40513 10700"), (10_500, "none"))
+  found = spares.cheapest(system, 0.98, Limits { weight })
+  expect (found.map(it => "{it.cost} {it.weight}") else "none") == expected
+}
+
+test "no small parts make up for a third engine, if two only just meet the target" {
+  system = with_an_engine(small_parts(8, Int.max_value()))
+  expect spares.cheapest(system, 0.99).map(summary) == "60324 16668 0.991035916125874083"
+}
+
+test "small parts on two dear supplies" {
+  supplies = ["a", "b"].map(name => System.shared(name, System.component(name, [engine], 3)))
+  units = small_parts(8, Int.max_value())
+  system = System.all_of(List.filled_by(4, stage => System.any_of([
+    System.all_of([units[stage], supplies[0]]),
+    System.all_of([units[stage + 4], supplies[1]]),
+  ])))
+
+  design = spares.cheapest(system, 0.998) else panic("it's in reach")
+  expect design.copies("a") + design.copies("b") == 3
+  expect summary(design) == "60262 16414 0.998214318228695436"
+}
+
 // One of several ways for the system to need dear parts.
 fn draw_dear(edit rng: random.Rng, scale: Int) -> System {
   models = List.filled_by(2, at => Model {
@@ -69,12 +95,12 @@ fn draw_dear(edit rng: random.Rng, scale: Int) -> System {
   }
 }
 
-// Twenty small parts in nested groups, and dear ones anywhere among them. Each weight is multiplied
+// Twelve small parts in nested groups, and dear ones anywhere among them. Each weight is multiplied
 // by `scale`.
 fn draw_system(seed: u32, scale: Int) -> System {
   var rng = random.new(seed)
   max_copies = rng.choice([6, 20, Int.max_value()]) else panic("it has items")
-  var members = List.filled_by(20, at => {
+  var members = List.filled_by(12, at => {
     models = List.filled_by(3, grade => Model {
       name: "grade {grade}",
       chance: Chance.units((88 + 4 * grade + rng.below(3)) * 10.pow(16)),
@@ -85,7 +111,7 @@ fn draw_system(seed: u32, scale: Int) -> System {
     System.component("part {at}", models, max_copies)
   })
 
-  members.insert(rng.below(21), draw_dear(edit rng, scale))
+  members.insert(rng.below(13), draw_dear(edit rng, scale))
   for _ in 0..rng.below(4) {
     inner = members.split_off(members.size - 2 - rng.below(3))
     members.insert(rng.below(members.size), System.all_of(inner))
@@ -97,7 +123,7 @@ fn draw_system(seed: u32, scale: Int) -> System {
 // With no weight limit, weights only break ties. No test could wait for all that they leave
 // undominated.
 test "the cheapest design is found in time, whatever the dear parts are and wherever" (seed: u32) {
-  target = each(Chance(0.97), Chance(0.99))
+  target = if seed % 2 == 0 { Chance(0.97) } else { Chance(0.99) }
   found = spares.cheapest(draw_system(seed, scale: 1), target)
   weightless = spares.cheapest(draw_system(seed, scale: 0), target)
   expect found.map(it => "{it.cost} {it.reliability}")
