@@ -13,17 +13,24 @@ import ./parts { Amount, Chance, Load }
 import ./solutions { Solution }
 import ./systems { System }
 
-// The weight limit may rule out this many, so a search that ignores weights can't ask for more.
+// The limits may rule out more than this, so a step that doesn't fully heed them stops here.
 const many_spares = 50
 
 internal fn cheapest(system: System, target: Chance, room: Load) -> Solution? {
   claim is_cheapest(result, system, target, room)
 
-  affordable = try system.within(room)
-  if ceilings.is_out_of_reach(affordable, target) { return none }
+  // This first look is a quick one. What both limits leave together can take as long to work out as
+  // a search, so that waits until there's a budget.
+  by_cost = try system.within(Load { ..parts.largest_load, cost: room.cost })
+  affordable = try by_cost.within(Load { ..parts.largest_load, weight: room.weight })
+  if ceilings.is_out_of_reach(affordable, target, many_spares) { return none }
 
   var allowed = Allowances()
   start = min(first_budget(affordable, target, room, edit allowed), room.cost)
+  if start == room.cost and ceilings.is_out_of_reach(try affordable.within(room), target) {
+    return none
+  }
+
   var budget = start
   loop {
     decreases room.cost - budget

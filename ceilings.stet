@@ -15,7 +15,12 @@ import ./reliability { Reliability }
 import ./systems { Component, System, has_copies_of, permits }
 import ./tallies { Stage, Step, Tally }
 
-internal fn is_out_of_reach(system: System, target: Chance) -> Bool {
+// It gives up, and returns false, once it has tried more than `most_spares` of each component.
+internal fn is_out_of_reach(
+  system: System,
+  target: Chance,
+  most_spares: Int = systems.max_slots / 2,
+) -> Bool {
   claim every rival: Build {
     if result and permits(system, rival) { not goals.reaches(rival, system.needed, target) }
   }
@@ -37,7 +42,7 @@ internal fn is_out_of_reach(system: System, target: Chance) -> Bool {
     }
 
     // The floor is too large to raise any further, so leave it to the search and its limits.
-    if spares > systems.max_slots / 2 { return false }
+    if spares > most_spares { return false }
     spares *= 2
   }
 }

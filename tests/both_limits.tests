@@ -100,3 +100,23 @@ test "no time goes on thousands of a weak model that the weight limit rules out"
   pump = System.component("pump", [weak, Model { ..fuse, cost: 200_000 }], Int.max_value())
   expect spares.cheapest(pump, 0.99, Limits { weight: 5000 }).map(summary) == "400000 0 0.99"
 }
+
+// The models trade cost for weight in a billion ways, none of which is better than another.
+test "an easy target is met at once, however many ways the two limits could be shared out" {
+  system = System.all_of(
+    List.filled_by(
+      30,
+      at => System.component(
+        "part {at}",
+        [
+          Model { name: "heavy", chance: 0.99, cost: 1, weight: 1 + 2.pow(at) },
+          Model { name: "dear", chance: 0.99, cost: 1 + 2.pow(at), weight: 1 },
+        ],
+        Int.max_value(),
+      ),
+    )
+  )
+
+  limits = Limits { cost: 2.pow(31), weight: 2.pow(31) }
+  expect spares.cheapest(system, 0.5, limits)?.cost == 30
+}
