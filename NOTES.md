@@ -1,7 +1,12 @@
 # Notes
 
 ## Open questions about the spec
-None.
+- **Does rule 12 cover a very cheap model that almost never works?** It isn't met there. To rule out
+  a model of 0.000001 at 1 beside one of 0.9 at 20,000, `cheapest` tries as many copies as the answer
+  would pay for, which is 40,000, and doesn't finish. Such a model needs a real `max_copies`.
+- **May `cheapest` pass over a design that nothing dominates?** We take rule 6 to allow it where the
+  design can't be part of any that reaches the target within the budget, as with one that doesn't
+  fit. Otherwise rule 12 couldn't be met. `best` and `trade_offs` never do.
 
 ## Rules that must always hold
 1. A design's cost and weight are the exact sums of its parts', and never exceed my limits. A shared
@@ -22,8 +27,8 @@ None.
 10. A reliability is never overstated when it's written.
 11. If my limits hold a component's copies down, whether one does it alone or both together, a
     larger `max_copies` causes no panic and no long wait.
-12. If my target needs only a few copies, or is out of reach, I'm told so however many copies I
-    allowed and whatever the other parts cost.
+12. If my target needs only a few copies, or is out of reach, I'm told so in seconds, however many
+    copies I allowed, whatever the other parts cost, and even if some never fail.
 13. Marking something as shared, and using it in one place only, changes no cost, weight or
     reliability.
 14. A line's reliability is the true chance that its subsystem works, with the parts of this design.

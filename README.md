@@ -58,10 +58,11 @@ component is in two places without being shared.
 For as many copies as the budget allows, pass `Int.max_value()` as `max_copies`. Something else then
 has to hold the copies down, since a search panics if it needs over a million of one component, and
 is already slow with a few thousand.
-- `best` and `trade_offs` try every copy that the limits allow, because each one adds a little
-  reliability. So give a real `max_copies` to a part that your budget could buy thousands of.
-- `cheapest` starts with a few copies, and only tries more if they might help. It only needs a
-  limit if a model costs nothing, and then it needs one on weight.
+- `best` and `trade_offs` try every copy that the two limits allow together, because each one adds a
+  little reliability. So give a real `max_copies` to a part that your budget could buy thousands of.
+- `cheapest` starts with a few copies, and only tries more if they might help. If a model costs
+  nothing, it may need a limit on weight. A model that almost never works needs a real `max_copies`
+  if the answer's cost would buy thousands of it, since they're tried before it's ruled out.
 
 ## Sharing a supply
 Backups often lean on the same things, such as a power bus or a network switch. Mark a component or
@@ -94,8 +95,8 @@ would only give 0.89775.
 A shared thing is one real thing, which works in all of its places or fails in all of them. Its
 models and copies are chosen once, by its own description, so it's bought even if all that relies on
 it is left out. Its parts are paid for, weighed and counted once, and are listed where it first
-appears. The same name with the same description is the same thing, and these names are apart from
-those of components.
+appears. The same name with the same description is the same thing, whether you reuse one value or
+describe it again, and these names are apart from those of components.
 
 | A description is refused if it has | The `Problem` |
 |-|-|
@@ -145,17 +146,25 @@ design's.
 
 ## Speed
 Time and memory depend on how many undominated designs fit in the limits, which can grow
-exponentially. Tight limits, coarse units and a modest `max_copies` all help. If weight doesn't
-matter to you, leave it out of the models, since lighter designs are kept even with no weight limit.
-The last row below then takes under a second. These times are from bench/main.stet, where each
-component has three models, and costs and weights seldom tie.
+exponentially. Tight limits, coarse units and a modest `max_copies` all help `best` and
+`trade_offs`. If weight doesn't matter to you, leave it out of the models, since they keep lighter
+designs even with no weight limit.
+
+`cheapest` first works out how much each group could cost and still reach the target, so a dear part
+or a large `max_copies` makes little difference to it. It's slowest when a weight limit rules out
+the designs that would be cheapest, and more so the more that adds to the cost.
+
+These times are from bench/main.stet, where each component has three models, and costs and weights
+seldom tie.
 
 | System | Question | Time |
 |-|-|-|
 | 20, 50 or 100 components in series | best, with room for 5 spares | 0.01, 0.3 or 2 s |
 | 2 of 3 lines, each of 15 components | best, with room for 5 spares | 0.5 s |
-| 50 components in series | cheapest for 80% | 3 s |
-| 50 components in series | cheapest for 99%, which nearly doubles the cost | 1 minute, 500 MB |
+| 50 components in series | cheapest for 80% | 0.06 s |
+| 50 components in series | cheapest for 99%, which nearly doubles the cost | 0.3 s |
+| The same | the same, but a sixth lighter than that design | 9 s |
+| A dear engine and 50 components, with any number of copies | cheapest for 98% | 0.3 s |
 
 Time also grows with the cube of the number of copies that are tried. For one component with one
 model, `best` takes 0.5 s if the limits allow 1,000 copies, and 10 s if they allow 3,000.
@@ -229,6 +238,8 @@ These hold for every system, with or without sharing, and every call that return
 - That calls finish, and that `cheapest` gives up on a target that's out of reach. That includes
   calls with the largest Int as `max_copies`, as long as a limit or the target holds the copies
   down. If nothing does, the call panics.
+- That they're quick when only both limits together hold the copies down, when a part is dear or
+  never fails, and when a shared thing is described again.
 - Which `Problem` a refusal gives, its text, the list of parts in a printed design, and how a line
   of a breakdown is printed.
 - With sharing, that parts are listed where their shared thing first appears, and that marking

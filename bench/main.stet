@@ -97,6 +97,19 @@ fn time_sharing() {
   }
 }
 
+// Small parts with any number of copies, and an engine whose price would buy thousands of them.
+fn time_a_dear_part() {
+  var rng = random.new(3)
+  engine = Model { name: "engine", chance: 0.9, cost: 20_000_000, weight: 5000 }
+  var members: List<System> = [System.component("engine", [engine], 3)]
+  for at in 0..50 {
+    members.push(component(edit rng, "part {at}", Int.max_value()))
+  }
+
+  system = System.all_of(members)
+  report("an engine and 50 parts, cheapest for 0.98", () => spares.cheapest(system, 0.98))
+}
+
 fn main() {
   var rng = random.new(1)
   for length in [20, 50, 100] {
@@ -121,5 +134,11 @@ fn main() {
     )
   }
 
+  report(
+    "50 in series, cheapest for 0.99 within a weight limit",
+    () => spares.cheapest(series, 0.99, Limits { weight: 42_000 }),
+  )
+
+  time_a_dear_part()
   time_sharing()
 }
