@@ -2,8 +2,8 @@
 
 ## Open questions about the spec
 - **Does rule 12 cover a very cheap model that almost never works?** It isn't met there. To rule out
-  a model of 0.000001 at 1 beside one of 0.9 at 20,000, `cheapest` tries as many copies as the answer
-  would pay for, which is 40,000, and doesn't finish. Such a model needs a real `max_copies`.
+  a model of 0.000001 at 1 beside one of 0.9 at 20,000, `cheapest` tries as many copies as the
+  answer would pay for, which is 40,000, and doesn't finish. Such a model needs a real `max_copies`.
 - **May `cheapest` pass over a design that nothing dominates?** We take rule 6 to allow it where the
   design can't be part of any that reaches the target within the budget, as with one that doesn't
   fit. Otherwise rule 12 couldn't be met. `best` and `trade_offs` never do.

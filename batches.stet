@@ -48,9 +48,7 @@ internal proof fn cutting_down(rival: Build, component: Component, needed: Int, 
   if copies_in(rival) > most and never_fails(rival, needed) {
     surest = surest_copies(rival, most)
     perfect_parts_stay(rival, component, most)
-    only_perfect_parts_never_fail(rival, component, needed)
     only_perfect_parts_never_fail(surest, component, needed)
-    prove is_cut_from(surest, rival, component, needed, most)
   } else if copies_in(rival) > most
       and component.models.first_where(it => it.chance.units == 0 and copies_of(rival, it) > 0)
         is some(dud) {
@@ -65,8 +63,6 @@ internal proof fn cutting_down(rival: Build, component: Component, needed: Int, 
     } by {
       gains.gains_chain(kept, fewer, rival, needed)
     }
-  } else {
-    prove is_cut_from(rival, rival, component, needed, most)
   }
 }
 

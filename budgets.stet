@@ -19,10 +19,7 @@ const many_spares = 50
 internal fn cheapest(system: System, target: Chance, room: Load) -> Solution? {
   claim is_cheapest(result, system, target, room)
 
-  // This first look is a quick one. What both limits leave together can take as long to work out as
-  // a search, so that waits until there's a budget.
-  by_cost = try system.within(Load { ..parts.largest_load, cost: room.cost })
-  affordable = try by_cost.within(Load { ..parts.largest_load, weight: room.weight })
+  affordable = try within_each_limit(system, room)
   if ceilings.is_out_of_reach(affordable, target, many_spares) { return none }
 
   var allowed = Allowances()
@@ -39,6 +36,23 @@ internal fn cheapest(system: System, target: Chance, room: Load) -> Solution? {
     if found is not none or budget == room.cost { return found }
     budget = next_budget(budget, start, affordable, room, allowed)
   }
+}
+
+// What both limits leave together can take as long to work out as a search, so that waits until
+// there's a budget.
+fn within_each_limit(system: System, room: Load) -> System? {
+  claim if result is some(narrow) { narrow.needed == system.needed }
+  claim every build: Build {
+    (if result is some(narrow) and systems.permits(narrow, build) {
+      systems.permits(system, build)
+    })
+      and if systems.permits(system, build) and fits(build, room) {
+        result is some(narrow) and systems.permits(narrow, build)
+      }
+  }
+
+  by_cost = try system.within(Load { ..parts.largest_load, cost: room.cost })
+  by_cost.within(Load { ..parts.largest_load, weight: room.weight })
 }
 
 // Without weights there are far fewer undominated designs, so these searches soon find about the

@@ -71,12 +71,6 @@ fn misses_in(found: [Candidate], layout: Layout, target: Chance, bar: Bar) -> Li
 
   var misses = List<Cutoff>()
   for design in found {
-    invariant every rival: Build {
-      if allows(layout, rival) and clears(rival, layout.needed, target, bar) {
-        not outlooks.any_rules_out(misses, rival)
-      }
-    }
-
     if falls_short(design, layout, target, bar) { misses.push(useless(design)) }
   }
 
@@ -92,8 +86,6 @@ fn falls_short(design: Candidate, layout: Layout, target: Chance, bar: Bar) -> B
     }
   } by {
     layouts.known_of_design(layout, rival)
-    layouts.known_of_design(layout, design.tally.build.value)
-    prove ways_of(design.tally.build.value, layout.needed) >= ways_of(rival, layout.needed)
   }
 
   order = design.tally.reliability(layout).compare(Reliability.of(target))
@@ -114,7 +106,6 @@ fn survey(layout: Layout, room: Load, known: Outlook) -> (List<Candidate>, List<
 
   var trail = List<Leg>(), so_far = Progress(layout, room, known)
   for at, member in members {
-    invariant so_far.is_at(layout, members, at, room, known)
     invariant trail.size == at and every done, leg in trail {
       leg.pairing.is_at(layout, members, done, room, known)
         and is_trail(
@@ -155,7 +146,7 @@ fn forecast(layout: Layout, room: Load, known: Outlook, trail: [Leg], more: [Cut
   :group(members) = layout.shape else panic("only a group has a trail")
   var previews = List.filled(members.size, Preview {})
   for at, leg in reverse trail {
-    invariant previews.size == members.size
+    // Each later member's preview admits both halves of whatever is still of use after it.
     invariant every done in at..members.size {
       passes_back(
         previews[done],
@@ -201,16 +192,12 @@ fn cutoffs_for(pairing: Pairing, later: Cutoffs) -> (List<Cutoff>, List<Cutoff>)
 
   var earlier = pairing.earlier.map(useless), options = pairing.options.map(useless)
   for first, before in pairing.earlier {
-    invariant are_for(earlier, pairing.earlier) and are_for(options, pairing.options)
     invariant every i in 0..first {
       every j in 0..options.size { bounds_pair(earlier[i], options[j], pairing, later) }
     }
 
     for second, option in pairing.options {
       invariant are_for(earlier, pairing.earlier) and are_for(options, pairing.options)
-      invariant every i in 0..first {
-        every j in 0..options.size { bounds_pair(earlier[i], options[j], pairing, later) }
-      }
 
       invariant every j in 0..second { bounds_pair(earlier[first], options[j], pairing, later) }
 

@@ -89,6 +89,8 @@ fn Cutoff.applies_to(self, candidate: Candidate) -> Bool {
   }
 
   if not (@like.dominates(candidate) and @like.tally.grid == candidate.tally.grid) { return false }
+
+  // Comparing the counts covers every outage, since both rely on the same things.
   proof tallies.counts_decide(@like.tally, candidate.tally)
   true
 }

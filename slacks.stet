@@ -62,8 +62,6 @@ fn after(system: System, slacks: [Load]) -> List<Load> {
   var left = copy slacks
   match system.kind {
     :component(component) => for done in 0..component.min_copies {
-      invariant every build: Build { follows_copies(left, slacks, component, done, build) }
-
       next = after_one_of(upgrades_of(component), left)
       prove every build: Build { follows_copies(next, slacks, component, done + 1, build) } by {
         one_more_copy(next, left, slacks, component, done, build)
@@ -73,8 +71,6 @@ fn after(system: System, slacks: [Load]) -> List<Load> {
     }
     :shared(_) => {}
     :group(members) => for done, member in members {
-      invariant every build: Build { follows_members(left, slacks, members, done, build) }
-
       next = after(member, left)
       prove every build: Build { follows_members(next, slacks, members, done + 1, build) } by {
         one_more_member(next, left, slacks, members, done, build)
@@ -94,10 +90,7 @@ fn after_one_of(upgrades: [Load], slacks: [Load]) -> List<Load> {
   for done, upgrade in upgrades {
     invariant every it in upgrades[..done] { leaves(left, slacks, it.cost, it.weight) }
 
-    for at, slack in slacks {
-      invariant every it in upgrades[..done] { leaves(left, slacks, it.cost, it.weight) }
-      invariant leaves(left, slacks[..at], upgrade.cost, upgrade.weight)
-
+    for slack in slacks {
       if upgrade.is_within(slack) { left.push(slack.minus(upgrade)) }
     }
   }

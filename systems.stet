@@ -292,7 +292,6 @@ fn gather(members: [System], edit things: List<Shared>) -> List<System> fails Pr
 
   var alike = List<System>()
   for at, member in members {
-    invariant may_be_shared(things) and are_as_described(things)
     invariant alike == members[..at] and things == adding_first([], members, at)
 
     proof a_refusal_stands([], members, at + 1, members.size)
@@ -372,7 +371,6 @@ internal fn System.within(self, room: Load) -> System? {
     }
   } by {
     spares_can_go(self, build)
-    prove slacks.leaves_at_most(left, [room.minus(@least)], without_spares(self, build), @least)
   }
 
   if left.is_empty() { none } else { @narrowed(left) }
@@ -432,12 +430,7 @@ internal fn Component.most_copies(self, left: [Load]) -> Int {
   }
 
   var spares = 0
-  for at, slack in left {
-    invariant 0 <= spares <= @max_copies - @min_copies
-    invariant every seen in left[..at] { holds_spares(self, seen, spares) }
-
-    spares = max(spares, @most_spares(slack))
-  }
+  for slack in left { spares = max(spares, @most_spares(slack)) }
 
   @min_copies + spares
 }
@@ -460,13 +453,9 @@ fn Component.most_spares(self, slack: Load) -> Int {
   prove every build: Build {
     if has_spares_in(self, build, slack) { copies_in(build) - @min_copies <= most }
   } by {
-    spares = copies_in(build) - @min_copies
     shares_add_up(self, build, 1, 0, @least_each.cost)
     shares_add_up(self, build, 0, 1, @least_each.weight)
     shares_add_up(self, build, weight + 1, cost + 1, least_share)
-    no_more_fit(spares, @least_each.cost, cost)
-    no_more_fit(spares, @least_each.weight, weight)
-    no_more_fit(spares, least_share, both_limits)
   }
 
   Int(most)

@@ -57,7 +57,6 @@ proof fn backups_make_a_ceiling(
     if permits(system, rival) { has_bracket(rival, floor, ceiling) }
   } by {
     batches.cutting_down(rival, component, needed, most)
-    systems.copies_rely_on_nothing(component, rival)
     prove every kept: Build {
       if batches.is_cut_from(kept, rival, component, needed, most) {
         has_bracket(rival, floor, ceiling)
@@ -147,7 +146,6 @@ proof fn slots_may_be_empty(slots: [Layout], component: Component, count: Int) {
     } by {
       row = placing.joined(start, Build.fitted(Frozen.of(fittings[0])), 1, none)
       builds.a_slot_relies_on_nothing(row)
-      prove allows_first(slots, count, row) and is_empty_row(row)
     }
   }
 }
@@ -208,7 +206,6 @@ proof fn spares_fill_slots(slots: [Layout], count: Int, kept: Build, component: 
   } else if kept is :joined(earlier, last) and last.build.value is :fitted(bought) {
     if bought.part is some(part) and slots[count - 1].shape is :slot(fittings) {
       spares_fill_slots(slots, count - 1, earlier.value, component)
-      prove part.model.chance.units > 0
       prove every start: Build {
         every fitting in fittings {
           if allows_first(slots, count - 1, start)
@@ -220,7 +217,6 @@ proof fn spares_fill_slots(slots: [Layout], count: Int, kept: Build, component: 
       } by {
         row = placing.joined(start, Build.fitted(Frozen.of(fitting)), 1, none)
         builds.a_slot_relies_on_nothing(row)
-        prove allows_first(slots, count, row) and is_paid_for(row, count, kept, component)
       }
     } else {
       spares_fill_slots(slots, count, earlier.value, component)

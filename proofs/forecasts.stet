@@ -189,7 +189,6 @@ proof fn previews_admit(
 
   if count > 0 and rival is :joined(start, last) {
     at = count - 1
-    prove passes_back(previews[at], after(previews, at, cutoffs), group, members, at, room, known)
     layouts.known_of_design(members[at], last.build.value)
     previews_admit(previews, cutoffs, group, members, at, room, known, start.value)
   }

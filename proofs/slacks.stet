@@ -38,13 +38,6 @@ spec fn follows_members(
   }
 }
 
-// Each pair is a cost and a weight.
-proof fn taking_twice(next: [Load], left: [Load], slacks: [Load], a: (Int, Int), b: (Int, Int)) {
-  require leaves(left, slacks, a.0, a.1), leaves(next, left, b.0, b.1), b.0 >= 0, b.1 >= 0
-
-  claim leaves(next, slacks, a.0 + b.0, a.1 + b.1)
-}
-
 proof fn one_more_copy(
   next: [Load],
   left: [Load],
@@ -69,20 +62,7 @@ proof fn one_more_copy(
       and copies_in(build) > count
       and build is :joined(earlier, last)
       and last.build.value is :fitted(fitting) {
-    if fitting.part is some(part) {
-      least = component.least_each
-      prove follows_copies(left, slacks, component, count, earlier.value)
-      taking_twice(
-        next,
-        left,
-        slacks,
-        (
-          cost_of(earlier.value) - count * least.cost,
-          weight_of(earlier.value) - count * least.weight,
-        ),
-        (part.model.cost - least.cost, part.model.weight - least.weight),
-      )
-    } else {
+    if fitting.part is none {
       one_more_copy(next, left, slacks, component, count, earlier.value)
     }
   }
@@ -105,18 +85,6 @@ proof fn one_more_member(
   claim follows_members(next, slacks, members, count + 1, build)
 
   if permits_first(members, count + 1, build) and build is :joined(earlier, last) {
-    least = members[count].least
     systems.least_is_least(members[count], last.build.value)
-    prove follows_members(left, slacks, members, count, earlier.value)
-    taking_twice(
-      next,
-      left,
-      slacks,
-      (
-        cost_of(earlier.value) - systems.first_cost(members, count),
-        weight_of(earlier.value) - systems.first_weight(members, count),
-      ),
-      (cost_of(last.build.value) - least.cost, weight_of(last.build.value) - least.weight),
-    )
   }
 }

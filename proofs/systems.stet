@@ -60,12 +60,6 @@ proof fn shares_add_up(
   }
 }
 
-proof fn no_more_fit(count: Int, share: Int, room: Int) {
-  require count * share <= room, count >= 0
-
-  claim if share > 0 { count <= room / share }
-}
-
 internal proof fn least_is_least(system: System, build: Build) {
   require permits(system, build)
 
