@@ -1,12 +1,7 @@
 # Notes
 
 ## Open questions about the spec
-- **Does rule 12 cover a very cheap model that almost never works?** It isn't met there. To rule out
-  a model of 0.000001 at 1 beside one of 0.9 at 20,000, `cheapest` tries as many copies as the
-  answer would pay for, which is 40,000, and doesn't finish. Such a model needs a real `max_copies`.
-- **May `cheapest` pass over a design that nothing dominates?** We take rule 6 to allow it where the
-  design can't be part of any that reaches the target within the budget, as with one that doesn't
-  fit. Otherwise rule 12 couldn't be met. `best` and `trade_offs` never do.
+None.
 
 ## Rules that must always hold
 1. A design's cost and weight are the exact sums of its parts', and never exceed my limits. A shared
@@ -19,7 +14,9 @@
 5. The cheapest design reaches my target, and no cheaper one within my limits does, with or without
    sharing.
 6. A design that fits is discarded only when another costs and weighs no more, and is at least as
-   reliable whichever shared things are down. That holds even with no weight limit.
+   reliable whichever shared things are down. That holds even with no weight limit. The search for a
+   target may also pass over an undominated design, but only one that's proved to be no part of a
+   better answer. The best design and the trade-offs never do.
 7. I'm told that there's no design only when there really is none.
 8. The trade-offs are in order of cost and then weight, and none of them dominates another.
 9. A description that makes sense is accepted. One with a component in two places never is, unless
@@ -28,7 +25,8 @@
 11. If my limits hold a component's copies down, whether one does it alone or both together, a
     larger `max_copies` causes no panic and no long wait.
 12. If my target needs only a few copies, or is out of reach, I'm told so in seconds, however many
-    copies I allowed, whatever the other parts cost, and even if some never fail.
+    copies I allowed, whatever the other parts cost, and even if some never fail. But a very cheap
+    model that almost never works needs a real `max_copies`, or this doesn't cover it.
 13. Marking something as shared, and using it in one place only, changes no cost, weight or
     reliability.
 14. A line's reliability is the true chance that its subsystem works, with the parts of this design.
