@@ -1,5 +1,6 @@
 // Targets that a weight limit puts out of reach, or only just allows.
 
+import random
 import spares { Chance, Design, Limits, Model, System }
 
 fn summary(design: Design) -> Text { "{design.cost} {design.weight} {design.reliability}" }
@@ -86,14 +87,76 @@ test "a long chain needs a spare for each of its three weak links" {
   expect [0, 1, 2].all(at => design.copies("link {at}") == 2)
 }
 
-// Money would make up for any one of the heavy frames, and so leave weight for every spare.
-test "a long chain, on frames whose light models are each affordable, but not all together" {
-  frames = List.filled_by(20, at => {
+// Each is either heavy or dear.
+fn frames(count: Int) -> List<System> {
+  List.filled_by(count, at => {
     heavy = Model { name: "heavy", chance: 1, cost: 0, weight: 30_000 }
-    light = Model { name: "light", chance: 1, cost: 200_000 }
+    light = Model { name: "light", chance: 1, cost: 20_000_000 }
     System.component("frame {at}", [heavy, light], 1)
   })
+}
 
-  system = System.all_of(frames + links(2000))
-  expect spares.cheapest(system, 0.9, Limits { cost: 3_900_000, weight: 32_010 }) is none
+test "a long chain, with money for all but one light frame, and then weight for ten spares" {
+  system = System.all_of(frames(20) + links(2000))
+  expect spares.cheapest(system, 0.9, Limits { cost: 390_000_000, weight: 32_010 }) is none
+}
+
+// The lightest model of each weighs 2, and the prices seldom tie.
+fn draw_parts(edit rng: random.Rng, count: Int) -> List<System> {
+  max_copies = rng.choice([2, 3, Int.max_value()]) else panic("it has items")
+  List.filled_by(count, at => {
+    models = List.filled_by(1 + rng.below(2), grade => Model {
+      name: "grade {grade}",
+      chance: Chance.units((990 + 5 * grade + rng.below(5)) * 10.pow(15)),
+      cost: 1000 + 500 * grade + rng.below(1000),
+      weight: 2 + grade,
+    })
+
+    System.component("part {at}", models, max_copies)
+  })
+}
+
+// The parts are in series, or in lines that back each other up, and may share a weightless supply.
+fn draw_arrangement(edit rng: random.Rng, parts: [System]) -> System {
+  model = Model { name: "supply", chance: 0.999, cost: 5000 }
+  supply = System.shared("supply", System.component("supply", [model], 2))
+  supplies = List.filled(rng.below(2), supply)
+  count = 1 + rng.below(3)
+  lines = parts.chunks(parts.size / count).map(line => System.all_of(copy line + supplies))
+  System.at_least(1 + rng.below(count), lines)
+}
+
+// The weight limit leaves room for a few spares at most, so `best` is quick. But money would buy
+// one for every part, unless it goes on light frames.
+fn draw_problem(edit rng: random.Rng, count: Int) -> (System, Limits) {
+  parts = draw_parts(edit rng, count)
+  weight = 2 * count + rng.below(6)
+  match rng.below(3) {
+    0 => (draw_arrangement(edit rng, parts), Limits { weight })
+    1 => (
+      draw_arrangement(edit rng, parts),
+      Limits { cost: count * (2500 + rng.below(4000)), weight },
+    )
+    else => {
+      some_frames = frames(1 + rng.below(20))
+      cost = some_frames.size * 20_000_000 - 1
+      (System.all_of(some_frames + parts), Limits { cost, weight: weight + 30_000 })
+    }
+  }
+}
+
+test "a target that the best design misses is given up in time" (seed: u32) {
+  var rng = random.new(seed)
+  (system, within) = draw_problem(edit rng, 120)
+  best = spares.best(system, within) else panic("a design fits")
+  nearest = best.reliability.to_chance().units + 1
+  target = Chance.units(nearest + (10.pow(18) - nearest) / 4 * rng.below(4))
+  expect spares.cheapest(system, target, within) is none
+}
+
+test "a target that the best design only just meets is never given up" (seed: u32) {
+  var rng = random.new(seed)
+  (system, within) = draw_problem(edit rng, 48)
+  best = spares.best(system, within) else panic("a design fits")
+  expect spares.cheapest(system, best.reliability.to_chance(), within).map(summary) == summary(best)
 }
