@@ -8,6 +8,7 @@ import ./builds { Build, fits }
 import ./candidates { Candidate }
 import ./caps { Capped }
 import ./ceilings
+import ./efforts { Effort }
 import ./goals
 import ./parts { Amount, Chance, Load }
 import ./solutions { Solution }
@@ -22,8 +23,12 @@ internal fn cheapest(system: System, target: Chance, room: Load) -> Solution? {
   affordable = try within_each_limit(system, room)
   if ceilings.is_out_of_reach(affordable, target, many_spares) { return none }
 
-  var allowed = Allowances()
-  start = min(first_budget(affordable, target, room, edit allowed), room.cost)
+  var allowed = Allowances(), effort = Effort()
+  guess = first_budget(affordable, target, room, edit allowed, edit effort) catch _ {
+    panic("it has no limit")
+  }
+
+  start = min(guess, room.cost)
   if start == room.cost and ceilings.is_out_of_reach(try affordable.within(room), target) {
     return none
   }
@@ -32,7 +37,16 @@ internal fn cheapest(system: System, target: Chance, room: Load) -> Solution? {
   loop {
     decreases room.cost - budget
 
-    found = cheapest_within(affordable, target, Load { ..room, cost: budget }, edit allowed)
+    found = cheapest_within(
+      affordable,
+      target,
+      Load { ..room, cost: budget },
+      edit allowed,
+      edit effort,
+    ) catch _ {
+      panic("it has no limit")
+    }
+
     if found is not none or budget == room.cost { return found }
     budget = next_budget(budget, start, affordable, room, allowed)
   }
@@ -57,7 +71,13 @@ fn within_each_limit(system: System, room: Load) -> System? {
 
 // Without weights there are far fewer undominated designs, so these searches soon find about the
 // least that the target could cost. Unless the weight limit is in the way, that budget is enough.
-fn first_budget(system: System, target: Chance, room: Load, edit allowed: Allowances) -> Amount {
+fn first_budget(
+  system: System,
+  target: Chance,
+  room: Load,
+  edit allowed: Allowances,
+  edit effort: Effort,
+) -> Amount {
   var start = system.least.cost, budget = start
   loop {
     trial = Load { ..room, cost: budget }
@@ -67,13 +87,15 @@ fn first_budget(system: System, target: Chance, room: Load, edit allowed: Allowa
       // With the cheap parts for free, this is what the dear ones have to cost. A budget that's far
       // above that would buy any design for the rest, so it starts again from there.
       if capped.floor.price_gaps().last() is some(free)
-          and estimate(capped.eased(free, room.weight), target, trial) is some((cost, _))
+          and estimate(capped.eased(free, room.weight), target, trial, edit effort)
+            is some((cost, _))
           and cost > start {
         (start, budget) = (cost, cost)
         continue
       }
 
-      if estimate(capped.eased(0, room.weight), target, trial) is some((cost, threat)) {
+      if estimate(capped.eased(0, room.weight), target, trial, edit effort)
+          is some((cost, threat)) {
         // It's also far quicker to find out here which caps are too low.
         if threat is some(design) and capped.caps.all(cap => cap.spares <= many_spares) {
           allowed.raise_for(design, capped.caps, spare_weight: 0)
@@ -91,11 +113,16 @@ fn first_budget(system: System, target: Chance, room: Load, edit allowed: Allowa
 
 // Returns the least that the target could cost, and the design if that's only with a perfect
 // backup.
-fn estimate(capped: Capped, target: Chance, room: Load) -> (Amount, Candidate?)? {
-  guess = goals.cheapest(capped.floor, target, room).map(found => found.load.cost)
+fn estimate(
+  capped: Capped,
+  target: Chance,
+  room: Load,
+  edit effort: Effort,
+) -> (Amount, Candidate?)? {
+  guess = goals.cheapest(capped.floor, target, room, edit effort).map(found => found.load.cost)
   if guess != capped.floor.least.cost {
     cheaper = Load { ..room, cost: guess.map(cost => Amount(cost - 1)) else room.cost }
-    if capped.threats_to(none, target, cheaper).first() is some(threat) {
+    if capped.threats_to(none, target, cheaper, edit effort).first() is some(threat) {
       return (threat.load.cost, threat)
     }
   }
@@ -133,15 +160,16 @@ fn cheapest_within(
   target: Chance,
   room: Load,
   edit allowed: Allowances,
+  edit effort: Effort,
 ) -> Solution? {
-  claim is_cheapest(result, system, target, room)
+  claim if succeeds { is_cheapest(result, system, target, room) }
 
   narrow = try system.within(room)
   loop {
     capped = caps.cap(narrow, allowed)
-    chosen = goals.cheapest(capped.floor, target, room)
+    chosen = goals.cheapest(capped.floor, target, room, edit effort)
     found: Solution? = if chosen is some(it) { Solution.of(it, capped.floor) } else { none }
-    threats = capped.threats_to(found, target, room)
+    threats = capped.threats_to(found, target, room, edit effort)
     threat = threats.first() else {
       proof caps.the_floor_settles(capped, narrow, found, target, room)
       return found

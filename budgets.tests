@@ -2,11 +2,11 @@ import ./parts { Model }
 
 test "the budget only leaps to the limit once it has been enough to try the caps" {
   system = System.component("fuse", [Model { name: "only", chance: 0.5, cost: 1 }], Int.max_value())
-  var allowed = Allowances(), budget = 1
+  var allowed = Allowances(), effort = Effort(), budget = 1
   for _ in 0..each(0, 7) {
     capped = caps.cap(system, allowed)
     allowed.raise_for(
-      capped.threats_to(none, 0.999999999999999999, parts.largest_load)[0],
+      capped.threats_to(none, 0.999999999999999999, parts.largest_load, edit effort)[0],
       capped.caps,
       0,
     )

@@ -3,6 +3,7 @@
 part proofs/candidates
 
 import ./builds { Build, cost_of, weight_of }
+import ./efforts { Effort }
 import ./parts { Fitting, Load }
 import ./tallies { Step, Tally }
 
@@ -54,7 +55,7 @@ fn comes_before(a: Candidate, b: Candidate) -> Bool {
 
 // Returns the candidates that no other dominates, by cost and then weight. Of several that tie in
 // every way, it keeps the first.
-internal fn undominated(take candidates: List<Candidate>) -> List<Candidate> {
+internal fn undominated(take candidates: List<Candidate>, edit effort: Effort) -> List<Candidate> {
   proved require are_comparable(candidates)
 
   claim is_pruned(result)
@@ -83,6 +84,9 @@ internal fn undominated(take candidates: List<Candidate>) -> List<Candidate> {
 
     // The rivals are enough to test against, so nothing that's dominated is ever kept.
     invariant rivals.stand_for(kept) and is_pruned(kept)
+
+    // With several counts, it may be compared with every rival.
+    if candidate.tally.ways.size > 1 { effort.spend(4 * rivals.positions.size) }
 
     prove every survivor in kept { not precedes(candidate, survivor) }
     if rivals.dominate(candidate, kept) { continue }

@@ -7,7 +7,8 @@ fn candidate_of(row: [Int]) -> Candidate {
 }
 
 fn survivors(rows: [List<Int>]) -> List<List<Int>> {
-  undominated(rows.map(row => candidate_of(row))).map(kept => {
+  var effort = Effort()
+  undominated(rows.map(row => candidate_of(row)), edit effort).map(kept => {
     var row: List<Int> = [kept.load.cost, kept.load.weight]
     for ways in kept.tally.ways {
       row.push(Int(ways.to_u64() else panic("it came from an Int")))

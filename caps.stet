@@ -12,6 +12,7 @@ import ./allowances { Allowances, Cap }
 import ./batches { never_fails, takes_no_more }
 import ./builds { Build, cost_of, fits, outcomes_of, relies_on_nothing, ways_of, weight_of }
 import ./candidates { Candidate }
+import ./efforts { Effort }
 import ./forecasts
 import ./gains { gain, gain_across, gain_while }
 import ./goals
@@ -111,9 +112,14 @@ internal fn Capped.threats_to(
   found: Solution?,
   target: Chance,
   room: Load,
+  edit effort: Effort,
 ) -> List<Candidate> {
   claim every high: Build {
-    if result.is_empty() and not @is_whole() and allows(@ceiling, high) and fits(high, room) {
+    if succeeds
+        and result.is_empty()
+        and not @is_whole()
+        and allows(@ceiling, high)
+        and fits(high, room) {
       is_no_threat(high, @ceiling.needed, found, target)
     }
   }
@@ -121,7 +127,7 @@ internal fn Capped.threats_to(
   if @is_whole() { return [] }
 
   budget = min(found?.cost else room.cost, room.cost)
-  front = forecasts.front_for(@ceiling, target, :exceed, Load { ..room, cost: budget })
+  front = forecasts.front_for(@ceiling, target, :exceed, Load { ..room, cost: budget }, edit effort)
   proof goals.ways_decide(@ceiling)
   var threats = List<Candidate>()
   for at, candidate in front {

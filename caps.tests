@@ -7,15 +7,18 @@ fn unlimited(models: [Model]) -> System { System.component("fuse", models, Int.m
 // The cost of the floor's answer, with one spare, and whether more copies may beat it.
 fn answer(system: System, target: Chance, room: Load = parts.largest_load) -> (Int?, Bool) {
   capped = cap(system, Allowances())
-  found = goals.cheapest(capped.floor, target, room).map(it => Solution.of(it, capped.floor))
-  (found.map(design => Int(design.cost)), not capped.threats_to(found, target, room).is_empty())
+  var effort = Effort()
+  found =
+    goals.cheapest(capped.floor, target, room, edit effort).map(it => Solution.of(it, capped.floor))
+  threats = capped.threats_to(found, target, room, edit effort)
+  (found.map(design => Int(design.cost)), not threats.is_empty())
 }
 
 // The most copies that each component is left room for, once the cheapest threat has raised them.
 fn after_a_raise(system: System, target: Chance, spare_weight: Int = 0) -> List<Int> {
-  var allowed = Allowances()
+  var allowed = Allowances(), effort = Effort()
   capped = cap(system, allowed)
-  threats = capped.threats_to(none, target, parts.largest_load)
+  threats = capped.threats_to(none, target, parts.largest_load, edit effort)
   allowed.raise_for(threats[0], capped.caps, spare_weight)
   cap(system, allowed).caps.map(it => it.most_copies)
 }

@@ -11,6 +11,7 @@ part proofs/forecasts
 import ./batches
 import ./builds { Build, cost_of, fits, outcomes_of, ways_of, weight_of }
 import ./candidates { Candidate }
+import ./efforts { Effort }
 import ./layouts { Layout, allows, allows_first }
 import ./outlooks { Cutoff, Cutoffs, Outlook, Preview, admits_first }
 import ./parts { Chance, Load, certain }
@@ -30,10 +31,19 @@ type Leg { pairing: Pairing, inside: List<Leg> }
 
 // Returns designs that fit in `room`, by cost and then weight. They include the undominated ones
 // that clear the bar.
-internal fn front_for(layout: Layout, target: Chance, bar: Bar, room: Load) -> List<Candidate> {
-  claim every it in result { it.tally.is_for(layout) and it.load.is_within(room) }
+internal fn front_for(
+  layout: Layout,
+  target: Chance,
+  bar: Bar,
+  room: Load,
+  edit effort: Effort,
+) -> List<Candidate> {
+  claim if succeeds {
+    every it in result { it.tally.is_for(layout) and it.load.is_within(room) }
+  }
+
   claim every rival: Build {
-    if is_wanted(rival, layout, target, bar, room) {
+    if succeeds and is_wanted(rival, layout, target, bar, room) {
       search.covers(result, rival, layout.needed, layout.needed)
     }
   }
@@ -49,14 +59,14 @@ internal fn front_for(layout: Layout, target: Chance, bar: Bar, room: Load) -> L
     eased = layout.eased(free, room.weight)
     if eased == layout { continue }
 
-    (rough, trail) = survey(eased, room, outlook)
+    (rough, trail) = survey(eased, room, outlook, edit effort)
     if rough.all(it => falls_short(it, eased, target, bar)) { return [] }
 
     misses = misses_in(rough, eased, target, bar)
-    outlook = forecast(eased, room, outlook, trail, misses)
+    outlook = forecast(eased, room, outlook, trail, misses, edit effort)
   }
 
-  search.hopeful_front(layout, room, outlook)
+  search.hopeful_front(layout, room, outlook, edit effort)
 }
 
 // Returns a cutoff for each design that doesn't clear the bar.
@@ -93,15 +103,21 @@ fn falls_short(design: Candidate, layout: Layout, target: Chance, bar: Bar) -> B
 }
 
 // Searches the layout, and also returns its trail. A component or a very wide group leaves none.
-fn survey(layout: Layout, room: Load, known: Outlook) -> (List<Candidate>, List<Leg>) {
-  claim search.is_hopeful_front(result.0, layout, room, known)
-  claim is_trail(layout, result.1, room, known)
+fn survey(
+  layout: Layout,
+  room: Load,
+  known: Outlook,
+  edit effort: Effort,
+) -> (List<Candidate>, List<Leg>) {
+  claim if succeeds { search.is_hopeful_front(result.0, layout, room, known) }
+  claim if succeeds { is_trail(layout, result.1, room, known) }
 
-  :group(members) = layout.shape else return (search.hopeful_front(layout, room, known), [])
+  :group(members) =
+    layout.shape else return (search.hopeful_front(layout, room, known, edit effort), [])
   if members[0].shape is :slot(_)
       or members.size > max_members
       or not layout.least.is_within(room) {
-    return (search.hopeful_front(layout, room, known), [])
+    return (search.hopeful_front(layout, room, known, edit effort), [])
   }
 
   var trail = List<Leg>(), so_far = Progress(layout, room, known)
@@ -117,9 +133,10 @@ fn survey(layout: Layout, room: Load, known: Outlook) -> (List<Candidate>, List<
     }
 
     preview = known.preview(at)
-    (options, inside) = survey(member, search.room_for(member, layout, room), preview.member)
+    (options, inside) =
+      survey(member, search.room_for(member, layout, room), preview.member, edit effort)
     pairing = Pairing(so_far, options, layout, members, at, room, known)
-    so_far = pairing.progress(layout, members, at, room, known)
+    so_far = pairing.progress(layout, members, at, room, known, edit effort)
     trail.push(Leg { pairing, inside })
   }
 
@@ -128,11 +145,19 @@ fn survey(layout: Layout, room: Load, known: Outlook) -> (List<Candidate>, List<
 
 // Adds cutoffs to what's known of a layout, and goes back along the trail to see what follows for
 // its members.
-fn forecast(layout: Layout, room: Load, known: Outlook, trail: [Leg], more: [Cutoff]) -> Outlook {
+fn forecast(
+  layout: Layout,
+  room: Load,
+  known: Outlook,
+  trail: [Leg],
+  more: [Cutoff],
+  edit effort: Effort,
+) -> Outlook {
   proved require is_trail(layout, trail, room, known)
 
   claim every rival: Build {
-    if allows(layout, rival)
+    if succeeds
+        and allows(layout, rival)
         and fits(rival, room)
         and known.admits(rival)
         and not outlooks.any_rules_out(more, rival) {
@@ -161,11 +186,11 @@ fn forecast(layout: Layout, room: Load, known: Outlook, trail: [Leg], more: [Cut
 
     before = known.preview(at)
     later = previews.get(at + 1)?.earlier else cutoffs
-    (earlier, options) = cutoffs_for(leg.pairing, later)
+    (earlier, options) = cutoffs_for(leg.pairing, later, edit effort)
     member_room = search.room_for(members[at], layout, room)
     preview = Preview {
       earlier: before.earlier.plus(earlier),
-      member: forecast(members[at], member_room, before.member, leg.inside, options),
+      member: forecast(members[at], member_room, before.member, leg.inside, options, edit effort),
     }
 
     proof cutoffs_pass_back(
@@ -187,8 +212,12 @@ fn forecast(layout: Layout, room: Load, known: Outlook, trail: [Leg], more: [Cut
 
 // Returns a cutoff for each of the earlier designs, and for each option. A design can spare as much
 // as the best of its pairs can.
-fn cutoffs_for(pairing: Pairing, later: Cutoffs) -> (List<Cutoff>, List<Cutoff>) {
-  claim are_cutoffs_for(result.0, result.1, pairing, later)
+fn cutoffs_for(
+  pairing: Pairing,
+  later: Cutoffs,
+  edit effort: Effort,
+) -> (List<Cutoff>, List<Cutoff>) {
+  claim if succeeds { are_cutoffs_for(result.0, result.1, pairing, later) }
 
   var earlier = pairing.earlier.map(useless), options = pairing.options.map(useless)
   for first, before in pairing.earlier {
@@ -196,6 +225,7 @@ fn cutoffs_for(pairing: Pairing, later: Cutoffs) -> (List<Cutoff>, List<Cutoff>)
       every j in 0..options.size { bounds_pair(earlier[i], options[j], pairing, later) }
     }
 
+    effort.check()
     for second, option in pairing.options {
       invariant are_for(earlier, pairing.earlier) and are_for(options, pairing.options)
 
@@ -203,6 +233,9 @@ fn cutoffs_for(pairing: Pairing, later: Cutoffs) -> (List<Cutoff>, List<Cutoff>)
 
       pair = before.join(option, pairing.step, pairing.room) else continue
       slack = later.slack_for(pair, pairing.room.cost)
+
+      // A pair that's of use may have been compared with many of the cutoffs.
+      effort.spend(pairing.step.work() + if slack >= 0 { later.all.size } else { 0 })
       earlier[first].most_cost = max(earlier[first].most_cost, before.load.cost + slack)
       options[second].most_cost = max(options[second].most_cost, option.load.cost + slack)
     }

@@ -2,6 +2,7 @@
 
 import ./builds { Build, cost_of, fits, ways_of, weight_of }
 import ./candidates { Candidate }
+import ./efforts { Effort }
 import ./forecasts
 import ./gains
 import ./parts { Chance, Load, certain }
@@ -42,10 +43,15 @@ internal fn most_reliable(layout: Layout, room: Load) -> Candidate? {
   leader
 }
 
-internal fn cheapest(layout: Layout, target: Chance, room: Load) -> Candidate? {
-  claim is_cheapest(result, layout, target, room)
+internal fn cheapest(
+  layout: Layout,
+  target: Chance,
+  room: Load,
+  edit effort: Effort,
+) -> Candidate? {
+  claim if succeeds { is_cheapest(result, layout, target, room) }
 
-  found = forecasts.front_for(layout, target, :reach, room)
+  found = forecasts.front_for(layout, target, :reach, room, edit effort)
   proof ways_decide(layout)
   var leader: Candidate? = none
   for at, candidate in found {

@@ -4,24 +4,35 @@ part proofs/search
 
 import ./builds { Build, cost_of, fits, weight_of }
 import ./candidates { Candidate, is_pruned }
+import ./efforts { Effort }
 import ./grids { Grid }
 import ./outlooks { Outlook, admits_first }
 import ./parts { Fitting, Load }
 import ./layouts { Layout, allows, allows_first }
 import ./tallies { Stage, Step, fewest_after }
 
+// About how many of a member's designs each earlier one is joined with.
+const usual_options = 4
+
 // Returns the undominated designs that fit in `room`, by cost and then weight.
 internal fn front(layout: Layout, room: Load) -> List<Candidate> {
   claim is_front(result, layout, room)
   claim is_pruned(result)
 
-  hopeful_front(layout, room, Outlook {})
+  var effort = Effort()
+  hopeful_front(layout, room, Outlook {}, edit effort) catch _ { panic("it has no limit") }
 }
 
-// The same, without those that the outlook shows to be of no use.
-internal fn hopeful_front(layout: Layout, room: Load, outlook: Outlook) -> List<Candidate> {
-  claim is_hopeful_front(result, layout, room, outlook)
-  claim if outlook.cutoffs.all.is_empty() { is_pruned(result) }
+// The same, without those that the outlook shows to be of no use. It fails if that takes too much
+// effort.
+internal fn hopeful_front(
+  layout: Layout,
+  room: Load,
+  outlook: Outlook,
+  edit effort: Effort,
+) -> List<Candidate> {
+  claim if succeeds { is_hopeful_front(result, layout, room, outlook) }
+  claim if succeeds and outlook.cutoffs.all.is_empty() { is_pruned(result) }
 
   if not layout.least.is_within(room) {
     prove every rival: Build {
@@ -34,15 +45,15 @@ internal fn hopeful_front(layout: Layout, room: Load, outlook: Outlook) -> List<
   }
 
   found: List<Candidate> = match layout.shape {
-    :slot(fittings) => slot_front(fittings, room)
+    :slot(fittings) => slot_front(fittings, room, edit effort)
     :place(name) => [Candidate.of_place(name)]
-    :group(members) => group_front(layout, members, room, outlook)
+    :group(members) => group_front(layout, members, room, outlook, edit effort)
   }
 
   outlook.cutoffs.sift(found)
 }
 
-fn slot_front(fittings: [Fitting], room: Load) -> List<Candidate> {
+fn slot_front(fittings: [Fitting], room: Load, edit effort: Effort) -> List<Candidate> {
   claim is_pruned(result)
   claim every kept in result {
     kept.load.is_within(room)
@@ -75,22 +86,30 @@ fn slot_front(fittings: [Fitting], room: Load) -> List<Candidate> {
     if fitting.load.is_within(room) { found.push(Candidate.of(fitting)) }
   }
 
-  prune(found, Grid { fewest: 1, most: 1 })
+  prune(found, Grid { fewest: 1, most: 1 }, edit effort)
 }
 
-fn group_front(group: Layout, members: [Layout], room: Load, outlook: Outlook) -> List<Candidate> {
+fn group_front(
+  group: Layout,
+  members: [Layout],
+  room: Load,
+  outlook: Outlook,
+  edit effort: Effort,
+) -> List<Candidate> {
   proved require group.shape is :group(all) and all == members and group.least.is_within(room)
 
-  claim is_hopeful_front(result, group, room, outlook)
-  claim is_pruned(result)
+  claim if succeeds {
+    is_hopeful_front(result, group, room, outlook) and is_pruned(result)
+  }
 
   var so_far = Progress(group, room, outlook)
   for at, member in members {
     invariant so_far.is_at(group, members, at, room, outlook)
 
-    options = hopeful_front(member, room_for(member, group, room), outlook.preview(at).member)
+    options =
+      hopeful_front(member, room_for(member, group, room), outlook.preview(at).member, edit effort)
     pairing = Pairing(so_far, options, group, members, at, room, outlook)
-    so_far = pairing.progress(group, members, at, room, outlook)
+    so_far = pairing.progress(group, members, at, room, outlook, edit effort)
   }
 
   so_far.kept
@@ -164,12 +183,19 @@ internal fn Pairing.progress(
   at: Size,
   room: Load,
   outlook: Outlook,
+  edit effort: Effort,
 ) -> Progress {
   proved require @is_at(group, members, at, room, outlook)
 
-  claim result.is_at(group, members, at + 1, room, outlook) and is_pruned(result.kept)
+  claim if succeeds {
+    result.is_at(group, members, at + 1, room, outlook) and is_pruned(result.kept)
+  }
 
-  kept = combine(@step, @earlier, @options, @room)
+  // Fronts seldom shrink, so a search that's hopeless can give up long before it reaches its limit.
+  pairs = i128(@earlier.size) * min(@options.size, usual_options)
+  effort.check(ahead: pairs * @step.work() * (members.size - at))
+
+  kept = combine(@step, @earlier, @options, @room, edit effort)
   proof fronts_combine(self, kept, group, members, at, room, outlook)
   Progress { kept, stage: @step.after(), room: @room }
 }
@@ -192,37 +218,48 @@ fn stage_of(member: Layout, options: [Candidate]) -> Stage {
 }
 
 // Returns the undominated pairs of a design for the earlier members and one for the new member.
-fn combine(step: Step, earlier: [Candidate], options: [Candidate], room: Load) -> List<Candidate> {
+fn combine(
+  step: Step,
+  earlier: [Candidate],
+  options: [Candidate],
+  room: Load,
+  edit effort: Effort,
+) -> List<Candidate> {
   proved require every before in earlier { step.starts_from(before.tally) }
   proved require every option in options { step.adds(option.tally) }
 
-  claim is_pruned(result)
-  claim are_pairs(result, earlier, options, step, room)
-  claim covers_pairs(result, earlier, options, step, room)
+  claim if succeeds { is_pruned(result) }
+  claim if succeeds { are_pairs(result, earlier, options, step, room) }
+  claim if succeeds { covers_pairs(result, earlier, options, step, room) }
 
   var found = List<Candidate>(), survivors = 0
   for done, option in options {
     invariant found.size >= survivors and if found.size == survivors { is_pruned(found) }
     invariant are_pairs(found, earlier, options, step, room)
 
+    effort.check()
+    effort.spend(2 * earlier.size)
     for at, before in earlier {
       invariant covers_pairs(found, earlier, options[..done], step, room)
       invariant covers_pairs(found, earlier[..at], [option], step, room)
 
-      if before.join(option, step, room) is some(pair) { found.push(pair) }
+      if before.join(option, step, room) is some(pair) {
+        effort.spend(step.work())
+        found.push(pair)
+      }
     }
 
     // Pruning along the way keeps memory in proportion to the survivors, and not to the pairs.
     if found.size > 2 * survivors {
-      found = prune(found, step.grid.value)
+      found = prune(found, step.grid.value, edit effort)
       survivors = found.size
     }
   }
 
-  if found.size > survivors { prune(found, step.grid.value) } else { found }
+  if found.size > survivors { prune(found, step.grid.value, edit effort) } else { found }
 }
 
-fn prune(take found: List<Candidate>, grid: Grid) -> List<Candidate> {
+fn prune(take found: List<Candidate>, grid: Grid, edit effort: Effort) -> List<Candidate> {
   proved require every candidate in found { candidate.tally.grid.value == grid }
 
   claim is_pruned(result)
@@ -234,7 +271,7 @@ fn prune(take found: List<Candidate>, grid: Grid) -> List<Candidate> {
   }
 
   spec all = found
-  survivors = candidates.undominated(found)
+  survivors = candidates.undominated(found, edit effort)
   prove every survivor in survivors {
     every other in all {
       if survivor.beats(other) {

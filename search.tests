@@ -35,3 +35,26 @@ test "a design that's weaker alone is kept, if it does better when a shared thin
   system = with_mains(layouts.group(1, [on_mains(part("duty", 0.95)), backup]))
   expect reliabilities(system, 3) == ["0.855", "0.971"]
 }
+
+// Each part may be left out, and any of them will do.
+fn alternatives(count: Int) -> Layout {
+  layouts.group(1, List.filled_by(count, at => one_of([Fitting.empty(100), part("{at}", 0.5)])))
+}
+
+test "a search that's allowed enough effort finds the whole front, and otherwise gives up" {
+  (layout, room) = (alternatives(100), Load { cost: 10, weight: 0 })
+  var counted = Effort()
+  expect hopeful_front(layout, room, Outlook {}, edit counted) == front(layout, room)
+
+  var ample = Effort(2 * counted.spent), scant = Effort(counted.spent / 2)
+  expect hopeful_front(layout, room, Outlook {}, edit ample) == front(layout, room)
+  expect hopeful_front(layout, room, Outlook {}, edit scant) fails efforts.Exhausted {}
+  expect scant.spent == scant.limit
+}
+
+test "a search's effort grows with the designs that it keeps" {
+  var few = Effort(), many = Effort()
+  _ = hopeful_front(alternatives(100), Load { cost: 2, weight: 0 }, Outlook {}, edit few)
+  _ = hopeful_front(alternatives(100), Load { cost: 100, weight: 0 }, Outlook {}, edit many)
+  expect many.spent > 10 * few.spent
+}

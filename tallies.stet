@@ -166,6 +166,11 @@ internal fn Step.join(self, earlier: Tally, member: Tally) -> Tally {
   Tally { build: Frozen.of(build), grid: @grid, ways }
 }
 
+// About how much effort it takes to make a pair, and to sort it among the others.
+internal fn Step.work(self) -> Int {
+  150 + @sources.size * (50 + 2 * @earlier.outcomes.limbs.size * @member.outcomes.limbs.size)
+}
+
 fn Step.times(self, earlier: Tally, which: Earlier, factor: Nat) -> Nat {
   claim result.value() == @value(earlier, which) * factor.value()
 
