@@ -1,14 +1,15 @@
 // Finds the cheapest design for a target. A search is far quicker with a small budget, so this
 // raises the budget until a design reaches the target. Whatever is cheaper than that design was
 // within the budget too. It's also quicker with few copies, so their caps are only raised when more
-// might help.
+// might help. With a weight limit, it takes turns with the doubts that any design will do.
 
 import ./allowances { Allowances }
 import ./builds { Build, fits }
 import ./candidates { Candidate }
 import ./caps { Capped }
 import ./ceilings
-import ./efforts { Effort }
+import ./doubts { Doubts, is_beyond }
+import ./efforts { Effort, Exhausted }
 import ./goals
 import ./parts { Amount, Chance, Load }
 import ./solutions { Solution }
@@ -23,33 +24,30 @@ internal fn cheapest(system: System, target: Chance, room: Load) -> Solution? {
   affordable = try within_each_limit(system, room)
   if ceilings.is_out_of_reach(affordable, target, many_spares) { return none }
 
-  var allowed = Allowances(), effort = Effort()
-  guess = first_budget(affordable, target, room, edit allowed, edit effort) catch _ {
-    panic("it has no limit")
-  }
-
-  start = min(guess, room.cost)
+  var allowed = Allowances(), doubts = Doubts(room)
+  start = min(try first_budget(affordable, target, room, edit allowed, edit doubts), room.cost)
   if start == room.cost and ceilings.is_out_of_reach(try affordable.within(room), target) {
     return none
   }
 
   var budget = start
-  loop {
-    decreases room.cost - budget
-
+  while not doubts.rule_out(affordable, target, room) {
+    trial = Load { ..room, cost: budget }
     found = cheapest_within(
       affordable,
       target,
-      Load { ..room, cost: budget },
+      trial,
       edit allowed,
-      edit effort,
-    ) catch _ {
-      panic("it has no limit")
+      edit doubts.effort,
+    ) catch Exhausted(_) {
+      continue
     }
 
     if found is not none or budget == room.cost { return found }
     budget = next_budget(budget, start, affordable, room, allowed)
   }
+
+  none
 }
 
 // What both limits leave together can take as long to work out as a search, so that waits until
@@ -71,31 +69,50 @@ fn within_each_limit(system: System, room: Load) -> System? {
 
 // Without weights there are far fewer undominated designs, so these searches soon find about the
 // least that the target could cost. Unless the weight limit is in the way, that budget is enough.
+// It returns none if a doubt proves right first.
 fn first_budget(
   system: System,
   target: Chance,
   room: Load,
   edit allowed: Allowances,
-  edit effort: Effort,
-) -> Amount {
+  edit doubts: Doubts,
+) -> Amount? {
+  claim if result is none { is_beyond(system, target, room) }
+
   var start = system.least.cost, budget = start
-  loop {
+  while not doubts.rule_out(system, target, room) {
     trial = Load { ..room, cost: budget }
     if system.within(trial) is some(narrow) and not ceilings.is_out_of_reach(narrow, target) {
       capped = caps.cap(narrow, allowed)
 
       // With the cheap parts for free, this is what the dear ones have to cost. A budget that's far
       // above that would buy any design for the rest, so it starts again from there.
-      if capped.floor.price_gaps().last() is some(free)
-          and estimate(capped.eased(free, room.weight), target, trial, edit effort)
-            is some((cost, _))
-          and cost > start {
-        (start, budget) = (cost, cost)
+      if capped.floor.price_gaps().last() is some(free) {
+        dear = estimate(
+          capped.eased(free, room.weight),
+          target,
+          trial,
+          edit doubts.effort,
+        ) catch Exhausted(_) {
+          continue
+        }
+
+        if dear is some((cost, _)) and cost > start {
+          (start, budget) = (cost, cost)
+          continue
+        }
+      }
+
+      guess = estimate(
+        capped.eased(0, room.weight),
+        target,
+        trial,
+        edit doubts.effort,
+      ) catch Exhausted(_) {
         continue
       }
 
-      if estimate(capped.eased(0, room.weight), target, trial, edit effort)
-          is some((cost, threat)) {
+      if guess is some((cost, threat)) {
         // It's also far quicker to find out here which caps are too low.
         if threat is some(design) and capped.caps.all(cap => cap.spares <= many_spares) {
           allowed.raise_for(design, capped.caps, spare_weight: 0)
@@ -109,6 +126,8 @@ fn first_budget(
     if budget == room.cost { return budget }
     budget = next_budget(budget, start, system, room, allowed)
   }
+
+  none
 }
 
 // Returns the least that the target could cost, and the design if that's only with a perfect
@@ -138,6 +157,8 @@ fn next_budget(
   room: Load,
   allowed: Allowances,
 ) -> Amount {
+  claim if budget < room.cost { budget < result <= room.cost }
+
   capped = caps.cap(system, allowed)
   rise = max(budget - start, 0)
   upgrades = capped.floor.upgrades()

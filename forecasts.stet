@@ -87,7 +87,7 @@ fn misses_in(found: [Candidate], layout: Layout, target: Chance, bar: Bar) -> Li
   misses
 }
 
-fn falls_short(design: Candidate, layout: Layout, target: Chance, bar: Bar) -> Bool {
+internal fn falls_short(design: Candidate, layout: Layout, target: Chance, bar: Bar) -> Bool {
   proved require design.tally.is_for(layout)
 
   claim every rival: Build {

@@ -1,0 +1,128 @@
+// Finds out whether the weight limit puts a target out of reach, while the search for it goes on.
+//
+// That search is slow to tell. Its budget rises until it buys every spare, and its rough searches
+// mostly ignore weight. A search for the best design tells at once if the limit is tight, but may
+// never finish if it's loose. There's no knowing beforehand which is quicker, so they take turns.
+
+import ./allowances { Allowances }
+import ./builds { Build, fits }
+import ./candidates { Candidate }
+import ./caps
+import ./efforts { Effort, Exhausted }
+import ./forecasts { Bar }
+import ./goals
+import ./layouts { Layout }
+import ./outlooks { Outlook }
+import ./parts { Amount, Chance, Load }
+import ./search
+import ./systems { System }
+
+// Most searches for a target are over before they've spent this much.
+const head_start = 20_000_000
+
+internal type Doubts {
+  // That of the search for the target, which has a limit while any doubt is open.
+  internal effort: Effort,
+  open: List<Doubt>,
+  // The doubts get their next turn once that search has spent this much.
+  next_turn: Int,
+}
+
+// That no design reaches the target, even if each part is let off what it adds to its slot's least
+// cost, where that's no more than `free`.
+type Doubt { free: Amount, allowed: Allowances }
+
+internal fn Doubts.new(room: Load) -> Doubts {
+  var open = List<Doubt>()
+  if room.weight < parts.largest_load.weight {
+    // Ignoring all but the largest costs leaves far fewer undominated designs. But the target may
+    // only be out of reach by both limits together, and it takes the real costs to see that.
+    open.push(Doubt { free: room.cost / 8, allowed: Allowances() })
+    if room.cost < parts.largest_load.cost { open.push(Doubt { free: 0, allowed: Allowances() }) }
+  }
+
+  Doubts { effort: Effort(), open, next_turn: head_start }
+}
+
+// Gives the open doubts a turn if one is due, and returns whether any proved right. The search for
+// the target calls this before each of its steps, and takes a step again if its effort ran out.
+internal fn Doubts.rule_out(edit self, system: System, target: Chance, room: Load) -> Bool {
+  claim if result { is_beyond(system, target, room) }
+
+  if @effort.spent >= @next_turn {
+    // Each turn starts afresh, with twice the effort or more, so the earlier ones waste little.
+    @next_turn = 2 * @effort.spent
+    var still_open = List<Doubt>()
+    for edit doubt in @open {
+      var turn = Effort(@effort.spent / 2)
+      is_right = doubt.is_right(system, target, room, edit turn) catch Exhausted(_) {
+        still_open.push(doubt)
+        continue
+      }
+
+      if is_right { return true }
+
+      // The target is in reach at these prices, and so at any that are lower.
+      still_open.retain(other => other.free < doubt.free)
+    }
+
+    @open = still_open
+  }
+
+  // A step is only cut short if it takes far more than all of those before it.
+  @effort.limit = if @open.is_empty() { efforts.unlimited } else { 4 * @next_turn }
+  false
+}
+
+fn Doubt.is_right(
+  edit self,
+  system: System,
+  target: Chance,
+  room: Load,
+  edit effort: Effort,
+) -> Bool {
+  claim if succeeds and result { is_beyond(system, target, room) }
+
+  loop {
+    capped = caps.cap(system, @allowed)
+    if @clearing(capped.floor, target, :reach, room, edit effort) is not none { return false }
+
+    if not capped.is_whole()
+        and @clearing(capped.ceiling, target, :exceed, room, edit effort) is some(threat) {
+      @allowed.raise_for(threat, capped.caps, spare_weight: 0)
+      continue
+    }
+
+    proof caps.the_floor_settles(capped, system, none, target, room)
+    return true
+  }
+}
+
+// Returns a design that fits at this doubt's prices, and clears the bar.
+fn Doubt.clearing(
+  self,
+  layout: Layout,
+  target: Chance,
+  bar: Bar,
+  room: Load,
+  edit effort: Effort,
+) -> Candidate? {
+  claim every rival: Build {
+    if succeeds and result is none { not forecasts.is_wanted(rival, layout, target, bar, room) }
+  }
+
+  eased = layout.eased(@free, weight_limit: 0)
+  search.hopeful_front(eased, room, Outlook {}, edit effort)
+    .last_where(it => not forecasts.falls_short(it, eased, target, bar))
+}
+
+// The rest is for the claims.
+
+// Whether no design that fits reaches the target.
+internal spec fn is_beyond(system: System, target: Chance, room: Load) -> Bool {
+  every rival: Build {
+    if systems.permits(system, rival) and fits(rival, room) {
+      not goals.reaches(rival, system.needed, target)
+    }
+  }
+}
