@@ -13,7 +13,7 @@ const first_allowance = 1
 // Components of one grade share an allowance. A search only shows that the cheapest of several
 // alternatives needs more, so it would otherwise take one for each of them. The other grades are
 // left alone, since a part that takes dozens of copies shouldn't slow all the rest.
-internal type Allowances { raised: Map<Grade, Spares> }
+internal type Allowances { first: Spares, raised: Map<Grade, Spares> }
 
 // About how dear and how reliable a component's cheapest model is, as powers of two.
 data Grade { cost: Int, odds: Int }
@@ -21,10 +21,12 @@ data Grade { cost: Int, odds: Int }
 // A component that may have more copies than the search leaves room for.
 internal data Cap { component: Component, spares: Spares, most_copies: Int }
 
-internal fn Allowances.new() -> Allowances { Allowances { raised: Map() } }
+internal fn Allowances.new(first: Spares = first_allowance) -> Allowances {
+  Allowances { first, raised: Map() }
+}
 
 internal fn Allowances.spares(self, component: Component) -> Spares {
-  @raised.get(grade_of(component)) else first_allowance
+  @raised.get(grade_of(component)) else @first
 }
 
 // Raises each cap that the design is over. `spare_weight` is how much more it could weigh.

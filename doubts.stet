@@ -4,9 +4,8 @@
 // mostly ignore weight. A search for the best design tells at once if the limit is tight, but may
 // never finish if it's loose. There's no knowing beforehand which is quicker, so they take turns.
 
-import ./allowances { Allowances }
+import ./allowances { Allowances, Spares }
 import ./builds { Build, fits }
-import ./candidates { Candidate }
 import ./caps
 import ./efforts { Effort, Exhausted }
 import ./forecasts { Bar }
@@ -29,16 +28,16 @@ internal type Doubts {
 }
 
 // That no design reaches the target, even if each part is let off what it adds to its slot's least
-// cost, where that's no more than `free`.
-type Doubt { free: Amount, allowed: Allowances }
+// cost, where that's no more than `free`. Each component has room for `spares` so far.
+type Doubt { free: Amount, spares: Spares = 1 }
 
 internal fn Doubts.new(room: Load) -> Doubts {
   var open = List<Doubt>()
   if room.weight < parts.largest_load.weight {
     // Ignoring all but the largest costs leaves far fewer undominated designs. But the target may
     // only be out of reach by both limits together, and it takes the real costs to see that.
-    open.push(Doubt { free: room.cost / 8, allowed: Allowances() })
-    if room.cost < parts.largest_load.cost { open.push(Doubt { free: 0, allowed: Allowances() }) }
+    open.push(Doubt { free: room.cost / 8 })
+    if room.cost < parts.largest_load.cost { open.push(Doubt { free: 0 }) }
   }
 
   Doubts { effort: Effort(), open, next_turn: head_start }
@@ -84,36 +83,35 @@ fn Doubt.is_right(
   claim if succeeds and result { is_beyond(system, target, room) }
 
   loop {
-    capped = caps.cap(system, @allowed)
-    if @clearing(capped.floor, target, :reach, room, edit effort) is not none { return false }
+    capped = caps.cap(system, Allowances(@spares))
+    if @any_clears(capped.floor, target, :reach, room, edit effort) { return false }
 
-    if not capped.is_whole()
-        and @clearing(capped.ceiling, target, :exceed, room, edit effort) is some(threat) {
-      @allowed.raise_for(threat, capped.caps, spare_weight: 0)
-      continue
+    if capped.is_whole() or not @any_clears(capped.ceiling, target, :exceed, room, edit effort) {
+      proof caps.the_floor_settles(capped, system, none, target, room)
+      return true
     }
 
-    proof caps.the_floor_settles(capped, system, none, target, room)
-    return true
+    // A round may take as long as `best` does, so there have to be few of them.
+    @spares *= 4
   }
 }
 
-// Returns a design that fits at this doubt's prices, and clears the bar.
-fn Doubt.clearing(
+// Whether a design that fits at this doubt's prices clears the bar.
+fn Doubt.any_clears(
   self,
   layout: Layout,
   target: Chance,
   bar: Bar,
   room: Load,
   edit effort: Effort,
-) -> Candidate? {
+) -> Bool {
   claim every rival: Build {
-    if succeeds and result is none { not forecasts.is_wanted(rival, layout, target, bar, room) }
+    if succeeds and not result { not forecasts.is_wanted(rival, layout, target, bar, room) }
   }
 
   eased = layout.eased(@free, weight_limit: 0)
   search.hopeful_front(eased, room, Outlook {}, edit effort)
-    .last_where(it => not forecasts.falls_short(it, eased, target, bar))
+    .any(it => not forecasts.falls_short(it, eased, target, bar))
 }
 
 // The rest is for the claims.

@@ -101,6 +101,19 @@ test "a long chain, with money for all but one light frame, and then weight for 
   expect spares.cheapest(system, 0.9, Limits { cost: 390_000_000, weight: 32_010 }) is none
 }
 
+// Raising the caps for one price and chance at a time would take dozens of searches.
+test "hundreds of alternatives of every price, with any number of copies" {
+  system = System.all_of(List.filled_by(4, job => System.any_of(List.filled_by(200, at => {
+    chance = Chance.units((5 + at % 3) * 10.pow(17))
+    model = Model { name: "only", chance, cost: 2.pow(at % 25), weight: 1 }
+    System.component("way {job}.{at}", [model], Int.max_value(), min_copies: 0)
+  }))))
+
+  best = spares.best(system, Limits { weight: 20 }) else panic("a design fits")
+  target = Chance.units(best.reliability.to_chance().units + 1)
+  expect spares.cheapest(system, target, Limits { weight: 20 }) is none
+}
+
 // The lightest model of each weighs 2, and the prices seldom tie.
 fn draw_parts(edit rng: random.Rng, count: Int) -> List<System> {
   max_copies = rng.choice([2, 3, Int.max_value()]) else panic("it has items")
