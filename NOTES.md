@@ -17,7 +17,8 @@ None.
    reliable whichever shared things are down. That holds even with no weight limit. The search for a
    target may also pass over an undominated design, but only one that's proved to be no part of a
    better answer. The best design and the trade-offs never do.
-7. I'm told that there's no design only when there really is none.
+7. I'm told that there's no design only when there really is none, however narrowly the target is
+   met.
 8. The trade-offs are in order of cost and then weight, and none of them dominates another.
 9. A description that makes sense is accepted. One with a component in two places never is, unless
    they're places of one shared thing.
@@ -26,13 +27,16 @@ None.
     larger `max_copies` causes no panic and no long wait.
 12. If my target needs only a few copies, or is out of reach, I'm told so in seconds, however many
     copies I allowed, whatever the other parts cost, and even if some never fail. But a very cheap
-    model that almost never works needs a real `max_copies`, or this doesn't cover it.
+    model that almost never works needs a real `max_copies`, or this doesn't cover it. If it's my
+    weight limit that puts the target out of reach, rule 18 says how long it may take.
 13. Marking something as shared, and using it in one place only, changes no cost, weight or
     reliability.
 14. A line's reliability is the true chance that its subsystem works, with the parts of this design.
 15. Every subsystem has exactly one line, in the order that I described them.
 16. Each part is charged to exactly one line, so the lines add up to the design's cost and weight.
 17. Describing a shared thing again gives the same answer as reusing it, in about the same time.
+18. If my weight limit puts my target out of reach, I'm told so within seconds, or within a few times
+    as long as the best design for the same limits takes.
 
 ## Other rules
 - Spares are always running, and sharing is the only way for failures to be linked.

@@ -154,6 +154,12 @@ designs even with no weight limit.
 or a large `max_copies` makes little difference to it. It's slowest when a weight limit rules out
 the designs that would be cheapest, and more so the more that adds to the cost.
 
+**If a weight limit puts your target out of reach,** `cheapest` says so within seconds, or within a
+few times as long as `best` takes for the same limits. It's usually far quicker than `best` if the
+weight limit does that alone. If it takes the cost limit too, expect about five times as long as
+`best`, and now and then ten or more. So where even the best design is slow to find, this answer may
+be slow too. Checking for it slows a long search that has both limits, usually by less than half.
+
 These times are from bench/main.stet, where each component has three models, and costs and weights
 seldom tie.
 
@@ -164,6 +170,8 @@ seldom tie.
 | 50 components in series | cheapest for 80% | 0.06 s |
 | 50 components in series | cheapest for 99%, which nearly doubles the cost | 0.3 s |
 | The same | the same, but a sixth lighter than that design | 9 s |
+| The same | the same, but too light for any design to reach 99% | 0.3 s |
+| The same | a sixth lighter, and a cost limit that then rules out 99% | 2.5 s |
 | A dear engine and 50 components, with any number of copies | cheapest for 98% | 0.3 s |
 
 Time also grows with the cube of the number of copies that are tried. For one component with one
@@ -240,6 +248,8 @@ These hold for every system, with or without sharing, and every call that return
   down. If nothing does, the call panics.
 - That they're quick when only both limits together hold the copies down, when a part is dear or
   never fails, and when a shared thing is described again.
+- That `cheapest` is quick to say that a weight limit puts a target out of reach, with or without a
+  cost limit. That it's right when it says so is proved.
 - Which `Problem` a refusal gives, its text, the list of parts in a printed design, and how a line
   of a breakdown is printed.
 - With sharing, that parts are listed where their shared thing first appears, and that marking

@@ -139,6 +139,16 @@ fn main() {
     () => spares.cheapest(series, 0.99, Limits { weight: 42_000 }),
   )
 
+  report(
+    "50 in series, cheapest for 0.99 within a weight limit that rules it out",
+    () => spares.cheapest(series, 0.99, Limits { weight: 30_000 }),
+  )
+
+  report(
+    "50 in series, cheapest for 0.99 within two limits that rule it out together",
+    () => spares.cheapest(series, 0.99, Limits { cost: 152_000, weight: 42_000 }),
+  )
+
   time_a_dear_part()
   time_sharing()
 }
