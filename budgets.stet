@@ -1,7 +1,7 @@
 // Finds the cheapest design for a target. A search is far quicker with a small budget, so this
 // raises the budget until a design reaches the target. Whatever is cheaper than that design was
 // within the budget too. It's also quicker with few copies, so their caps are only raised when more
-// might help. With a weight limit, it takes turns with the doubts that any design will do.
+// might help. With a weight limit, it stops between steps to see if the target is out of reach.
 
 import ./allowances { Allowances }
 import ./builds { Build, fits }

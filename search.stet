@@ -98,9 +98,8 @@ fn group_front(
 ) -> List<Candidate> {
   proved require group.shape is :group(all) and all == members and group.least.is_within(room)
 
-  claim if succeeds {
-    is_hopeful_front(result, group, room, outlook) and is_pruned(result)
-  }
+  claim if succeeds { is_hopeful_front(result, group, room, outlook) }
+  claim if succeeds { is_pruned(result) }
 
   var so_far = Progress(group, room, outlook)
   for at, member in members {
