@@ -1,7 +1,7 @@
-import ./parts { Model }
+import ./tests/helpers { component }
 
 test "the budget only leaps to the limit once it has been enough to try the caps" {
-  system = System.component("fuse", [Model { name: "only", chance: 0.5, cost: 1 }], Int.max_value())
+  system = component("fuse", 0.5, max_copies: Int.max_value())
   var allowed = Allowances(), effort = Effort(), budget = 1
   for _ in 0..each(0, 7) {
     capped = caps.cap(system, allowed)

@@ -1,8 +1,7 @@
 import ./goals
+import ./tests/helpers { unlimited }
 
 const fuse = Model { name: "fuse", chance: 0.9, cost: 1, weight: 1 }
-
-fn unlimited(models: [Model]) -> System { System.component("fuse", models, Int.max_value()) }
 
 // The cost of the floor's answer, with one spare, and whether more copies may beat it.
 fn answer(system: System, target: Chance, room: Load = parts.largest_load) -> (Int?, Bool) {
@@ -31,29 +30,31 @@ test "a component is only capped if that saves more spares than a raise would ad
 test "copies that cost nothing are never left out" {
   free = Model { ..fuse, cost: 0 }
   expect answer(System.component("fuse", [free], 50), 0.9) == (0, true)
-  expect after_a_raise(unlimited([free]), 0.99999, spare_weight: 45) == [47]
+  expect after_a_raise(unlimited("fuse", [free]), 0.99999, spare_weight: 45) == [47]
 }
 
 test "an answer stands if it's cheaper than a batch, and otherwise more copies may beat it" {
-  expect answer(unlimited([fuse]), 0.99) == (2, false)
-  expect answer(unlimited([fuse, Model { ..fuse, name: "dear", chance: 0.99, cost: 2 }]), 0.9999)
-    == (4, true)
-  expect answer(unlimited([fuse]), 0.999) == (none, true)
+  expect answer(unlimited("fuse", [fuse]), 0.99) == (2, false)
+  expect answer(
+    unlimited("fuse", [fuse, Model { ..fuse, name: "dear", chance: 0.99, cost: 2 }]),
+    0.9999,
+  ) == (4, true)
+  expect answer(unlimited("fuse", [fuse]), 0.999) == (none, true)
 }
 
 test "more copies can't help if only a perfect part would reach the target" {
-  expect answer(unlimited([fuse]), 1) == (none, false)
+  expect answer(unlimited("fuse", [fuse]), 1) == (none, false)
 }
 
 test "more copies can't help if a batch doesn't fit, or never works" {
   room = Load { cost: 99, weight: 1 }
   dud = Model { name: "dud", chance: 0, cost: 1 }
-  expect answer(unlimited([fuse]), 0.999, room) == (none, false)
-  expect answer(unlimited([fuse, dud]), 0.999, room) == (none, false)
+  expect answer(unlimited("fuse", [fuse]), 0.999, room) == (none, false)
+  expect answer(unlimited("fuse", [fuse, dud]), 0.999, room) == (none, false)
 }
 
 fn spare(name: Str, chance: Chance, cost: Int) -> System {
-  System.component(name, [Model { ..fuse, chance, cost }], Int.max_value(), min_copies: 0)
+  unlimited(name, [Model { ..fuse, chance, cost }], min_copies: 0)
 }
 
 test "only a component that the threat has too many of gets more, and those that are like it" {

@@ -1,10 +1,7 @@
 import ./parts { Model }
+import ./tests/helpers { unlimited }
 
 const pump = Model { name: "pump", chance: 0.9, cost: 1, weight: 1 }
-
-fn unlimited(name: Str, models: [Model]) -> System {
-  System.component(name, models, Int.max_value())
-}
 
 // The verdict of one turn, once the search for the target has spent this much, and the `free` of
 // each doubt that's then still open.

@@ -1,6 +1,6 @@
 import ./parts { Chance, Model }
 
-fn part(name: Str, chance: Chance) -> Fitting {
+fn fitting_for(name: Str, chance: Chance) -> Fitting {
   Fitting.of(name, Model { name: "only", chance, cost: 1 }, 100)
 }
 
@@ -11,7 +11,7 @@ fn on_mains(fitting: Fitting) -> Layout {
 }
 
 fn with_mains(users: Layout) -> Layout {
-  mains = layouts.group(1, [one_of([part("mains", 0.9)])], Frozen.of(Text("mains")))
+  mains = layouts.group(1, [one_of([fitting_for("mains", 0.9)])], Frozen.of(Text("mains")))
   layouts.group(1, [users, mains])
 }
 
@@ -20,25 +20,29 @@ fn reliabilities(layout: Layout, cost: Int) -> List<Text> {
 }
 
 test "a supply works or fails in all of its places together, and is paid for once" {
-  pumps = layouts.group(1, [on_mains(part("left", 0.9)), on_mains(part("right", 0.8))])
+  pumps =
+    layouts.group(1, [on_mains(fitting_for("left", 0.9)), on_mains(fitting_for("right", 0.8))])
   expect reliabilities(with_mains(pumps), 3) == ["0.882"]
   expect reliabilities(with_mains(pumps), 2).is_empty()
 }
 
 test "a design that's weaker alone is kept, if it does better when a shared thing is down" {
-  electric = one_of([Fitting.empty(100), part("electric", 0.95)])
-  diesel = one_of([Fitting.empty(100), part("diesel", 0.8)])
+  electric = one_of([Fitting.empty(100), fitting_for("electric", 0.95)])
+  diesel = one_of([Fitting.empty(100), fitting_for("diesel", 0.8)])
   backup = layouts.group(1, [layouts.group(2, [electric, layouts.place("mains")]), diesel])
   expect front(backup, Load { cost: 1, weight: 0 }).map(it => "{it.tally.ways}")
     == ["[0, 0]", "[9500, 0]", "[8000, 8000]"]
 
-  system = with_mains(layouts.group(1, [on_mains(part("duty", 0.95)), backup]))
+  system = with_mains(layouts.group(1, [on_mains(fitting_for("duty", 0.95)), backup]))
   expect reliabilities(system, 3) == ["0.855", "0.971"]
 }
 
 // Each part may be left out, and any of them will do.
 fn alternatives(count: Int) -> Layout {
-  layouts.group(1, List.filled_by(count, at => one_of([Fitting.empty(100), part("{at}", 0.5)])))
+  layouts.group(1, List.filled_by(count, at => one_of([
+    Fitting.empty(100),
+    fitting_for("{at}", 0.5),
+  ])))
 }
 
 test "a search that's allowed enough effort finds the whole front, and otherwise gives up" {

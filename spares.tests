@@ -1,14 +1,10 @@
+import ./tests/helpers { component, summary }
+
 const basic = Model { name: "basic", chance: 0.9, cost: 10, weight: 4 }
 const sturdy = Model { name: "sturdy", chance: 0.95, cost: 25, weight: 3 }
 
-fn summary(design: Design) -> Text { "{design.cost} {design.weight} {design.reliability}" }
-
-fn single(name: Str, chance: Chance) -> System {
-  System.component(name, [Model { ..basic, chance }], 1)
-}
-
 test "a group works if all, any or enough of its members do" {
-  members = [single("a", 0.9), single("b", 0.8), single("c", 0.5)]
+  members = [component("a", 0.9, 10, 4), component("b", 0.8, 10, 4), component("c", 0.5, 10, 4)]
   expect trade_offs(System.all_of(members)).map(summary) == ["30 12 0.36"]
   expect trade_offs(System.any_of(members)).map(summary) == ["30 12 0.99"]
   expect trade_offs(System.at_least(2, members)).map(summary) == ["30 12 0.85"]
@@ -46,7 +42,7 @@ test "the one spare goes where it helps most" {
 }
 
 test "there's no best design if the required parts don't fit" {
-  expect best(single("pump", 0.9), each(Limits { cost: 9 }, Limits { weight: 3 })) is none
+  expect best(component("pump", 0.9, 10, 4), each(Limits { cost: 9 }, Limits { weight: 3 })) is none
 }
 
 test "nothing is spent on a spare that doesn't help" {
@@ -74,7 +70,7 @@ test "a pair that's worse alone is kept, if it's better with a third member" {
   )
 
   (third, expected) = each((Chance(0), "11 4 0.45"), (Chance(1), "11 4 0.994"))
-  vote = System.at_least(2, [first, second, single("c", third)])
+  vote = System.at_least(2, [first, second, component("c", third, 10, 4)])
   expect best(vote, Limits { cost: 11 }).map(summary) == expected
 }
 
@@ -96,7 +92,7 @@ test "a target of 0 is always met, and one of 1 needs a perfect part" {
   pump = System.component("pump", [basic, sturdy], 9, min_copies: 0)
   expect cheapest(pump, 0).map(summary) == "0 0 0"
   expect cheapest(pump, 1) is none
-  expect cheapest(single("rock", 1), 1).map(summary) == "10 4 1"
+  expect cheapest(component("rock", 1, 10, 4), 1).map(summary) == "10 4 1"
 }
 
 test "the budget rises as far as the largest cost" {
@@ -109,7 +105,8 @@ test "the budget rises as far as the largest cost" {
 test "a design is written as a shopping list" {
   pump = System.component("pump", [sturdy, basic], 3)
   fan = System.component("fan", [Model { ..basic, cost: 99 }], 1, min_copies: 0)
-  system = System.any_of([fan, pump, single("bucket", 0.5)])
+  system =
+    System.any_of([fan, pump, System.component("bucket", [Model { ..basic, chance: 0.5 }], 1)])
   design = best(system, Limits { cost: 55 }) else panic("a design fits")
   expect "{design}"
     == "cost 55, weight 15, reliability 0.99975\npump: 2 x basic, 1 x sturdy\nbucket: 1 x basic"

@@ -1,3 +1,5 @@
+import ./tests/helpers { component }
+
 const light = Model { name: "light", chance: 0.9, cost: 7, weight: 2 }
 const cheap = Model { name: "cheap", chance: 0.875, cost: 3, weight: 5 }
 
@@ -59,26 +61,31 @@ test "a problem says what to mend" {
     == "a group needs 3 of its 2 members, but must need from one to all of them"
 }
 
-fn one(name: Str, cost: Int = 1) -> System { System.component(name, [Model { ..light, cost }], 1) }
-
 // Either of two pumps, each of which also needs something else.
 fn branches(left: System, right: System) -> System {
-  System.any_of([System.all_of([one("left"), left]), System.all_of([one("right"), right])])
+  System.any_of([
+    System.all_of([component("left"), left]),
+    System.all_of([component("right"), right]),
+  ])
 }
 
 test "the same name with the same description is the same thing, at any depth" {
-  bus = System.shared("bus", System.any_of([System.shared("grid", one("grid")), one("diesel")]))
-  system = branches(bus, System.all_of([bus, System.shared("grid", one("grid"))]))
+  bus = System.shared("bus", System.any_of([
+    System.shared("grid", component("grid")),
+    component("diesel"),
+  ]))
+  system = branches(bus, System.all_of([bus, System.shared("grid", component("grid"))]))
   expect system.shared_things().map(thing => thing.name) == ["grid", "bus"]
 }
 
 test "a shared name is apart from the names of components" {
-  expect branches(System.shared("left", one("supply")), one("fan")) succeeds
+  expect branches(System.shared("left", component("supply")), component("fan")) succeeds
 }
 
 test "one shared name can't have two descriptions" {
-  supply = System.shared("supply", one("supply", 30))
-  other = System.shared("supply", each(one("supply", 31), one("battery", 30)))
+  supply = System.shared("supply", component("supply", cost: 30))
+  other =
+    System.shared("supply", each(component("supply", cost: 31), component("battery", cost: 30)))
   expect branches(supply, other) fails :conflicting_shared("supply")
   expect System.any_of([supply, other]) fails :conflicting_shared("supply")
   expect branches(System.shared("bus", supply), other) fails :conflicting_shared("supply")
@@ -86,8 +93,8 @@ test "one shared name can't have two descriptions" {
 }
 
 test "the same members or models in another order are another description" {
-  bus = System.shared("bus", System.all_of([one("a"), one("b")]))
-  turned = System.shared("bus", System.all_of([one("b"), one("a")]))
+  bus = System.shared("bus", System.all_of([component("a"), component("b")]))
+  turned = System.shared("bus", System.all_of([component("b"), component("a")]))
   expect branches(bus, turned) fails :conflicting_shared("bus")
 
   basic = Model { name: "basic", chance: 0.9, cost: 10 }
@@ -99,31 +106,34 @@ test "the same members or models in another order are another description" {
 }
 
 test "a component is only in two places through one shared thing" {
-  supply = System.shared("supply", one("supply"))
-  expect branches(supply, one("supply")) fails :repeated_component("supply")
-  expect branches(supply, System.shared("other", one("supply"))) fails :repeated_component("supply")
-
-  bus_a = System.shared("bus A", System.all_of([one("fuse"), one("breaker A")]))
-  bus_b = System.shared("bus B", System.all_of([one("fuse"), one("breaker B")]))
-  expect branches(bus_a, bus_b) fails :repeated_component("fuse")
-  expect System.all_of([one("fuse"), System.shared("plant", bus_a)]) fails :repeated_component(
-    "fuse"
+  supply = System.shared("supply", component("supply"))
+  expect branches(supply, component("supply")) fails :repeated_component("supply")
+  expect branches(supply, System.shared("other", component("supply"))) fails :repeated_component(
+    "supply"
   )
+
+  bus_a = System.shared("bus A", System.all_of([component("fuse"), component("breaker A")]))
+  bus_b = System.shared("bus B", System.all_of([component("fuse"), component("breaker B")]))
+  expect branches(bus_a, bus_b) fails :repeated_component("fuse")
+  expect System.all_of([
+    component("fuse"),
+    System.shared("plant", bus_a),
+  ]) fails :repeated_component("fuse")
   expect branches(
-    System.all_of([supply, one("pump")]),
-    System.all_of([supply, one("pump")]),
+    System.all_of([supply, component("pump")]),
+    System.all_of([supply, component("pump")]),
   ) fails :repeated_component("pump")
 }
 
 test "a group can't list a shared thing twice" {
-  supply = System.shared("supply", one("supply"))
-  expect System.at_least(2, [supply, supply, one("pump")]) fails :repeated_shared("supply")
-  expect System.at_least(2, [supply, System.all_of([supply]), one("pump")]) succeeds
+  supply = System.shared("supply", component("supply"))
+  expect System.at_least(2, [supply, supply, component("pump")]) fails :repeated_shared("supply")
+  expect System.at_least(2, [supply, System.all_of([supply]), component("pump")]) succeeds
 }
 
 test "a system may share eight things, but not nine" {
   var things = List<System>()
-  for at in 1..=9 { things.push(System.shared("s{at}", one("c{at}"))) }
+  for at in 1..=9 { things.push(System.shared("s{at}", component("c{at}"))) }
 
   eight = branches(System.all_of(things[..8]), System.all_of(things[..8]))
   expect System.all_of(things) fails :too_many_shared("s9")
@@ -132,9 +142,9 @@ test "a system may share eight things, but not nine" {
 }
 
 test "a shared thing counts once toward the least cost, which mustn't overflow" {
-  supply = System.shared("supply", one("supply", Int.max_value() - 2))
+  supply = System.shared("supply", component("supply", cost: Int.max_value() - 2))
   expect branches(supply, supply) succeeds
-  expect System.all_of([supply, one("pump", 3)]) fails :too_large
+  expect System.all_of([supply, component("pump", cost: 3)]) fails :too_large
 }
 
 test "a problem with sharing names the thing" {
@@ -146,10 +156,13 @@ test "a problem with sharing names the thing" {
 
 // If each place were gone through, the innermost thing would be reached 20^7 times.
 test "shared things may be nested eight deep, with many places in each" {
-  var thing = System.shared("level 1", one("source"))
+  var thing = System.shared("level 1", component("source"))
   for level in 2..=8 {
     var feeds = List<System>()
-    for at in 0..20 { feeds.push(System.all_of([thing, one("feed {level}.{at}")])) }
+    for at in 0..20 {
+      feeds.push(System.all_of([thing, component("feed {level}.{at}")]))
+    }
+
     thing = System.shared("level {level}", System.any_of(feeds))
   }
 

@@ -1,19 +1,16 @@
 // Limits that only hold a component's copies down together, through the models of other components.
 
 import spares { Design, Limits, Model, System }
+import ./helpers { summary, unlimited }
 
 const lead = Model { name: "lead", chance: 0.95, cost: 500_000, weight: 30_000 }
 const lithium = Model { name: "lithium", chance: 0.95, cost: 2_000_000, weight: 8000 }
 const fuse = Model { name: "fuse", chance: 0.9, cost: 1 }
 
-fn summary(design: Design) -> Text { "{design.cost} {design.weight} {design.reliability}" }
-
-fn fuses(model: Model = fuse) -> System { System.component("fuse", [model], Int.max_value()) }
-
 fn battery(name: Str = "battery") -> System { System.component(name, [lead, lithium], 1) }
 
 test "the weight limit rules out the cheap battery, and the other leaves money for five fuses" {
-  system = System.all_of([battery(), fuses()])
+  system = System.all_of([battery(), unlimited("fuse", [fuse])])
   limits = Limits { cost: 2_000_005, weight: 10_000 }
   expect spares.best(system, limits).map(summary) == "2000005 8000 0.9499905"
   expect spares.trade_offs(system, limits).map(summary) == [
@@ -26,21 +23,23 @@ test "the weight limit rules out the cheap battery, and the other leaves money f
 }
 
 test "nothing fits if one battery is too heavy and the other too dear" {
-  system = System.all_of([battery(), fuses()])
+  system = System.all_of([battery(), unlimited("fuse", [fuse])])
   limits = Limits { cost: 1_900_000, weight: 10_000 }
   expect spares.best(system, limits) is none and spares.trade_offs(system, limits).is_empty()
 }
 
 test "no time goes on the thousands of fuses that the heavy battery would leave money for" {
   models = [Model { ..lead, cost: 20_000 }, Model { ..lithium, cost: 90_000 }]
-  system =
-    System.all_of([System.component("battery", models, 1), fuses(Model { ..fuse, cost: 10 })])
+  system = System.all_of([
+    System.component("battery", models, 1),
+    unlimited("fuse", [Model { ..fuse, cost: 10 }]),
+  ])
   expect spares.best(system, Limits { cost: 90_050, weight: 10_000 }).map(summary)
     == "90050 8000 0.9499905"
 }
 
 test "the limits may only rule out two models together" {
-  system = System.all_of([battery("first"), battery("second"), fuses()])
+  system = System.all_of([battery("first"), battery("second"), unlimited("fuse", [fuse])])
   expect spares.best(system, Limits { cost: 2_500_005, weight: 40_000 }).map(summary)
     == "2500005 38000 0.902490975"
 }
@@ -55,7 +54,7 @@ fn on_a_shared_battery() -> System {
   shared = System.shared("battery", System.component("battery", models, 1))
   pump = Model { name: "pump", chance: 0.9, cost: 10 }
   System.all_of([
-    fuses(Model { ..fuse, cost: 0, weight: 1 }),
+    unlimited("fuse", [Model { ..fuse, cost: 0, weight: 1 }]),
     System.any_of([
       System.all_of([System.component("left", [pump], 1), shared]),
       System.all_of([System.component("right", [pump], 1), shared]),
@@ -83,7 +82,7 @@ test "nor does it if the light battery is only a little dearer than the answer" 
   system = System.all_of([
     System.component("battery", models, 1),
     System.component("pump", [Model { ..fuse, cost: 10 }], Int.max_value()),
-    fuses(Model { ..fuse, cost: 0, weight: 1 }),
+    unlimited("fuse", [Model { ..fuse, cost: 0, weight: 1 }]),
   ])
 
   expect spares.cheapest(system, 0.945, Limits { weight: 3_000_003 }).map(summary)
@@ -91,7 +90,7 @@ test "nor does it if the light battery is only a little dearer than the answer" 
 }
 
 test "a target that both limits rule out is given up, even if it needs a billion fuses" {
-  system = System.all_of([battery(), fuses(Model { ..fuse, chance: 0.000000001 })])
+  system = System.all_of([battery(), unlimited("fuse", [Model { ..fuse, chance: 0.000000001 }])])
   expect spares.cheapest(system, 0.5, Limits { cost: 2_000_005, weight: 10_000 }) is none
 }
 

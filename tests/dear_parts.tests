@@ -2,8 +2,7 @@
 
 import random
 import spares { Chance, Design, Limits, Model, System }
-
-fn summary(design: Design) -> Text { "{design.cost} {design.weight} {design.reliability}" }
+import ./helpers { summary }
 
 const engine = Model { name: "engine", chance: 0.9, cost: 20_000, weight: 5000 }
 

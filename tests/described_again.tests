@@ -2,20 +2,15 @@
 
 import random
 import spares { Design, Limits, Model, System }
-
-fn summary(design: Design) -> Text { "{design.cost} {design.weight} {design.reliability}" }
-
-fn part(name: Str, cost: Int = 1) -> System {
-  System.component(name, [Model { name: "only", chance: 0.9, cost }], 1)
-}
+import ./helpers { component, summary }
 
 // Eight levels, each of which is in 20 places of the next.
 fn supply(last_feed_cost: Int = 1) -> System {
-  var below = System.shared("level 0", part("source"))
+  var below = System.shared("level 0", component("source"))
   for level in 1..8 {
     branches = List.filled_by(20, at => {
       cost = if level == 7 and at == 19 { last_feed_cost } else { 1 }
-      System.all_of([part("feed {level}.{at}", cost), below])
+      System.all_of([component("feed {level}.{at}", cost: cost), below])
     })
 
     below = System.shared("level {level}", System.any_of(branches))
@@ -25,7 +20,7 @@ fn supply(last_feed_cost: Int = 1) -> System {
 }
 
 fn two_users(first: System, second: System) -> System {
-  System.any_of([System.all_of([part("x"), first]), System.all_of([part("y"), second])])
+  System.any_of([System.all_of([component("x"), first]), System.all_of([component("y"), second])])
 }
 
 test "a nested supply may be described twice" {
@@ -47,7 +42,7 @@ fn mixed_supply(widths: [Int], versions: Int, edit rng: random.Rng, odd: Int? = 
       var branches = List<System>()
       for at in 0..width {
         is_odd = level == odd and version == 1 and at == width - 1
-        feed = part("feed {level}.{at}", 1 + Int(is_odd))
+        feed = component("feed {level}.{at}", cost: 1 + Int(is_odd))
         source = below.get(if at == 0 { version } else { rng.below(versions) })
         branches.push(System.all_of(if source is some(it) { [feed, it] } else { [feed] }))
       }
@@ -67,10 +62,11 @@ test "describing things again changes no answer, however the descriptions are mi
   widths = List.filled_by(8, _ => 15 + rng.below(10))
   again = mixed_supply(widths, 2 + rng.below(3), edit rng)
   once = mixed_supply(widths, 1, edit rng)
-  expect spares.best(again, Limits {}).map(in_full) == spares.best(once, Limits {}).map(in_full)
+  expect spares.best(again, Limits {}).map(with_breakdown)
+    == spares.best(once, Limits {}).map(with_breakdown)
 
   odd = rng.below(8)
   expect mixed_supply(widths, 2, edit rng, odd) fails :conflicting_shared("level {odd}")
 }
 
-fn in_full(design: Design) -> Text { "{design}\n{design.breakdown()}" }
+fn with_breakdown(design: Design) -> Text { "{design}\n{design.breakdown()}" }

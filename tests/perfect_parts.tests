@@ -2,8 +2,7 @@
 
 import random
 import spares { Chance, Design, Limits, Model, System }
-
-fn summary(design: Design) -> Text { "{design.cost} {design.weight} {design.reliability}" }
+import ./helpers { summary }
 
 fn frame(max_copies: Int, cost: Int = 100) -> System {
   System.component("frame", [Model { name: "frame", chance: 1, cost }], max_copies)

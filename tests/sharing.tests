@@ -1,26 +1,13 @@
 // Systems whose branches lean on the same things.
 
 import spares { Chance, Design, Limits, Model, System }
-
-fn summary(design: Design) -> Text { "{design.cost} {design.weight} {design.reliability}" }
-
-fn part(
-  name: Str,
-  chance: Chance,
-  cost: Int,
-  weight: Int = 0,
-  max_copies: Int = 1,
-  min_copies: Int = 1,
-) -> System {
-  model = Model { name: "only", chance, cost, weight }
-  System.component(name, [model], max_copies, min_copies: min_copies)
-}
+import ./helpers { component, summary }
 
 fn two_pumps() -> System {
-  supply = System.shared("supply", part("supply", 0.9, 30, 5, max_copies: 2))
+  supply = System.shared("supply", component("supply", 0.9, 30, 5, max_copies: 2))
   System.any_of([
-    System.all_of([part("left", 0.9, 10, 1, max_copies: 2), supply]),
-    System.all_of([part("right", 0.8, 10, 1, max_copies: 2), supply]),
+    System.all_of([component("left", 0.9, 10, 1, max_copies: 2), supply]),
+    System.all_of([component("right", 0.8, 10, 1, max_copies: 2), supply]),
   ])
 }
 
@@ -58,10 +45,10 @@ test "a supply's copies are chosen along with the rest" {
 }
 
 fn with_backup(diesel_cost: Int) -> System {
-  mains = System.shared("mains", part("mains", 0.9, 0))
-  electric = System.all_of([part("electric", 0.95, 20, min_copies: 0), mains])
-  backup = System.any_of([electric, part("diesel", 0.8, diesel_cost, min_copies: 0)])
-  System.any_of([System.all_of([part("duty", 0.95, 20), mains]), backup])
+  mains = System.shared("mains", component("mains", 0.9, 0))
+  electric = System.all_of([component("electric", 0.95, 20, min_copies: 0), mains])
+  backup = System.any_of([electric, component("diesel", 0.8, diesel_cost, min_copies: 0)])
+  System.any_of([System.all_of([component("duty", 0.95, 20), mains]), backup])
 }
 
 test "the weaker backup is the better one, if it doesn't lean on the mains" {
@@ -73,7 +60,7 @@ test "the weaker backup is the better one, if it doesn't lean on the mains" {
 }
 
 fn link(name: Str, cost: Int) -> System {
-  System.shared(name, part(name, 0.9, cost, max_copies: 2))
+  System.shared(name, component(name, 0.9, cost, max_copies: 2))
 }
 
 test "a bridge" {
@@ -93,11 +80,11 @@ test "a bridge" {
 }
 
 test "two out of three, with any number of copies" {
-  supply = System.shared("supply", part("supply", 0.95, 30))
+  supply = System.shared("supply", component("supply", 0.95, 30))
   vote = System.at_least(2, [
-    System.all_of([part("x", 0.9, 10, max_copies: Int.max_value()), supply]),
-    System.all_of([part("y", 0.9, 11, max_copies: Int.max_value()), supply]),
-    part("z", 0.9, 12, max_copies: Int.max_value()),
+    System.all_of([component("x", 0.9, 10, max_copies: Int.max_value()), supply]),
+    System.all_of([component("y", 0.9, 11, max_copies: Int.max_value()), supply]),
+    component("z", 0.9, 12, max_copies: Int.max_value()),
   ])
 
   expect spares.best(vote, Limits { cost: 63 }).map(summary) == "63 0 0.9234"
@@ -107,9 +94,9 @@ test "two out of three, with any number of copies" {
 }
 
 fn bus(name: Str, diesel_cost: Int, diesel_weight: Int) -> System {
-  grid = System.shared("grid", part("grid", 0.95, 0))
-  diesel = part("diesel {name}", 0.9, diesel_cost, diesel_weight, min_copies: 0)
-  breaker = part("breaker {name}", 0.99, 40, 2, max_copies: 2)
+  grid = System.shared("grid", component("grid", 0.95, 0))
+  diesel = component("diesel {name}", 0.9, diesel_cost, diesel_weight, min_copies: 0)
+  breaker = component("breaker {name}", 0.99, 40, 2, max_copies: 2)
   System.shared("bus {name}", System.all_of([breaker, System.any_of([grid, diesel])]))
 }
 
@@ -131,18 +118,18 @@ fn plant() -> System {
   System.all_of(stages)
 }
 
-fn in_full(design: Design) -> Text {
+fn exact_summary(design: Design) -> Text {
   "{design.cost} {design.weight} {design.reliability.to_fixed(60).without_trailing_zeros()}"
 }
 
 const plant_limits = Limits { cost: 900, weight: 80 }
 
 test "the best plant on two buses" {
-  expect spares.best(plant(), plant_limits).map(in_full) == "890 79 0.986574881156481416745"
+  expect spares.best(plant(), plant_limits).map(exact_summary) == "890 79 0.986574881156481416745"
 }
 
 test "the cheapest plant on two buses" {
-  expect spares.cheapest(plant(), 0.98, plant_limits).map(in_full)
+  expect spares.cheapest(plant(), 0.98, plant_limits).map(exact_summary)
     == "856 80 0.98450120759985183915"
 }
 
@@ -152,11 +139,13 @@ test "a target that no plant within the limits reaches" {
 
 test "eight shared things" {
   var things = List<System>()
-  for at in 1..=8 { things.push(System.shared("s{at}", part("s{at}", 0.9, 1))) }
+  for at in 1..=8 {
+    things.push(System.shared("s{at}", component("s{at}", 0.9, 1)))
+  }
 
   system = System.any_of([System.all_of(things), System.all_of(things)])
   expect spares.best(system, Limits { cost: 8 }).map(summary) == "8 0 0.43046721"
 
-  things.push(System.shared("s9", part("s9", 0.9, 1)))
+  things.push(System.shared("s9", component("s9", 0.9, 1)))
   expect System.all_of(things) fails :too_many_shared("s9")
 }

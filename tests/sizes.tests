@@ -1,10 +1,9 @@
 // Systems that are far wider or deeper than the slow model can check, but have plain answers.
 
 import spares { Chance, Limits, Model, System }
+import ./helpers { component }
 
-fn pair(name: Str, chance: Chance) -> System {
-  System.component(name, [Model { name: "only", chance, cost: 1, weight: 1 }], 2)
-}
+fn pair(name: Str, chance: Chance) -> System { component(name, chance, weight: 1, max_copies: 2) }
 
 test "three spares find the three weak links among 2,000 components" {
   var members = List<System>()
@@ -71,7 +70,7 @@ test "eight supplies that each serve their own stages are searched one at a time
 }
 
 test "a generous number of copies is held down by the limits" {
-  pump = System.component("pump", [Model { name: "only", chance: 0.9, cost: 1 }], 1000)
+  pump = component("pump", max_copies: 1000)
   expect spares.best(pump, Limits { cost: 5 }).map(design => "{design.reliability}") == "0.99999"
   expect spares.cheapest(pump, 0.9999)?.cost == 4
 }

@@ -4,14 +4,9 @@ import runtime
 import sim
 import spares { Chance, Design, Limits, Model, System }
 import tasks
+import ./helpers { summary, unlimited }
 
 const basic = Model { name: "basic", chance: 0.9, cost: 10, weight: 1 }
-
-fn summary(design: Design) -> Text { "{design.cost} {design.weight} {design.reliability}" }
-
-fn unlimited(name: Str, models: [Model]) -> System {
-  System.component(name, models, Int.max_value())
-}
 
 test "either limit holds the copies down, however many are allowed" {
   pump = System.component("pump", [basic], each(10_000, 100_000, 1_000_000, Int.max_value()))
@@ -173,5 +168,5 @@ fn priced(name: Str, rows: [(Chance, Int, Int)], min_copies: Int = 1) -> System 
     models.push(Model { name: "m{at}", chance, cost, weight })
   }
 
-  System.component(name, models, Int.max_value(), min_copies: min_copies)
+  unlimited(name, models, min_copies)
 }

@@ -2,10 +2,9 @@
 
 import random
 import spares { Chance, Design, Limits, Model, System }
+import ./helpers { component, summary }
 
-fn summary(design: Design) -> Text { "{design.cost} {design.weight} {design.reliability}" }
-
-fn part(i: Int, max_copies: Int) -> System {
+fn graded_part(i: Int, max_copies: Int) -> System {
   models = [
     Model { name: "a", chance: 0.99, cost: 1000 + 37 * i % 400, weight: 500 + 53 * i % 200 },
     Model { name: "b", chance: 0.995, cost: 1500 + 71 * i % 400, weight: 450 + 29 * i % 200 },
@@ -17,7 +16,7 @@ fn part(i: Int, max_copies: Int) -> System {
 
 fn sixty_parts() -> System {
   max_copies = each(3, Int.max_value())
-  System.all_of(List.filled_by(60, i => part(i, max_copies)))
+  System.all_of(List.filled_by(60, i => graded_part(i, max_copies)))
 }
 
 const limits = Limits { weight: 30_000 }
@@ -57,7 +56,7 @@ fn two_lines() -> System {
   model = Model { name: "supply", chance: 0.99, cost: 5000 }
   supply = System.shared("supply", System.component("supply", [model], 2))
   System.any_of([0, 30].map(first => {
-    System.all_of(List.filled_by(30, i => part(first + i, 3)) + [supply])
+    System.all_of(List.filled_by(30, i => graded_part(first + i, 3)) + [supply])
   }))
 }
 
@@ -73,8 +72,7 @@ test "two lines on one supply, and a target that's out of reach" {
 
 fn links(count: Int) -> List<System> {
   List.filled_by(count, at => {
-    model = Model { name: "link", chance: if at < 3 { 0.9 } else { 0.9999 }, cost: 1, weight: 1 }
-    System.component("link {at}", [model], 2)
+    component("link {at}", if at < 3 { 0.9 } else { 0.9999 }, weight: 1, max_copies: 2)
   })
 }
 
