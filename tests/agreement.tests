@@ -2,7 +2,7 @@
 
 import random
 import spares { Chance, Design, Limits, Model, Part }
-import ./plain { Plan, Score }
+import ./plain { Component, Plan, Score }
 
 fn draw_plan(edit rng: random.Rng) -> Plan {
   plain.with_and_without_sharing(plain.draw_plan(edit rng), edit rng)
@@ -92,17 +92,23 @@ test "marking things as shared, with one place each, changes no answer" (seed: u
     == spares.trade_offs(plain.system_of(plan), limits).map(plain.score_of)
 }
 
+// Changes the component in each place. Make a random change before the plan shares anything, or one
+// thing's places would get different descriptions, and be refused.
+fn map_components(plan: Plan, change: fn(Component) -> Component) -> Plan {
+  match plan {
+    :component(it) => :component(change(it))
+    :shared(name, inside) => :shared(name, map_components(inside, change))
+    :group(needed, members) => :group(needed, members.map(member => map_components(member, change)))
+  }
+}
+
 // Lifts each component's `max_copies`. Every copy costs something, so that a budget holds them
 // down.
 fn without_max_copies(plan: Plan) -> Plan {
-  match plan {
-    :component(it) => {
-      models = it.models.map(model => Model { ..model, cost: model.cost + 1 })
-      :component(plain.Component { ..it, models, max_copies: Int.max_value() })
-    }
-    :shared(name, inside) => :shared(name, without_max_copies(inside))
-    :group(needed, members) => :group(needed, members.map(member => without_max_copies(member)))
-  }
+  map_components(plan, it => {
+    models = it.models.map(model => Model { ..model, cost: model.cost + 1 })
+    Component { ..it, models, max_copies: Int.max_value() }
+  })
 }
 
 // No model can list all of these designs. But this shows that the search ends, as no claim does.
@@ -125,31 +131,21 @@ test "with any number of copies, a target is met for the least that it can be, o
 // weighs nothing costs something, so that the best answer is never an endless one. Models that
 // seldom work become useless, since the slow search below couldn't list enough of their copies.
 fn with_uneven_prices(plan: Plan, edit rng: random.Rng) -> Plan {
-  match plan {
-    :component(it) => {
-      var models = it.models
-      for edit model in models {
-        if rng.below(2) == 0 { model.weight = 0 }
-        if model.weight == 0 { model.cost += 1 }
-        model.cost *= 1000.pow(rng.below(4))
-        if model.chance < 0.5 { model.chance = 0 }
-      }
-
-      :component(plain.Component { ..it, models })
+  map_components(plan, it => {
+    var models = it.models
+    for edit model in models {
+      if rng.below(2) == 0 { model.weight = 0 }
+      if model.weight == 0 { model.cost += 1 }
+      model.cost *= 1000.pow(rng.below(4))
+      if model.chance < 0.5 { model.chance = 0 }
     }
-    :shared(_, _) => panic("a thing's places would get different prices, so share it afterward")
-    :group(needed, members) =>
-      :group(needed, members.map(member => with_uneven_prices(member, edit rng)))
-  }
+
+    Component { ..it, models }
+  })
 }
 
-fn with_max_copies(plan: Plan, max_copies: fn(plain.Component) -> Int) -> Plan {
-  match plan {
-    :component(it) => :component(plain.Component { ..it, max_copies: max_copies(it) })
-    :shared(name, inside) => :shared(name, with_max_copies(inside, max_copies))
-    :group(needed, members) =>
-      :group(needed, members.map(member => with_max_copies(member, max_copies)))
-  }
+fn with_max_copies(plan: Plan, max_copies: fn(Component) -> Int) -> Plan {
+  map_components(plan, it => Component { ..it, max_copies: max_copies(it) })
 }
 
 // `trade_offs` tries every copy that it's allowed, so it's given a few more than the answer has.
@@ -177,26 +173,21 @@ test "with any number of copies, the cheapest design is found whatever the price
 
 // Makes about half of the components ten million times as dear and as heavy. No model is free.
 fn with_large_parts(plan: Plan, edit rng: random.Rng) -> Plan {
-  match plan {
-    :component(it) => {
-      scale = 10_000_000.pow(rng.below(2))
-      var models = it.models
-      for edit model in models {
-        if model.weight == 0 { model.cost += 1 }
-        model.cost *= scale
-        model.weight *= scale
-      }
-
-      :component(plain.Component { ..it, models })
+  map_components(plan, it => {
+    scale = 10_000_000.pow(rng.below(2))
+    var models = it.models
+    for edit model in models {
+      if model.weight == 0 { model.cost += 1 }
+      model.cost *= scale
+      model.weight *= scale
     }
-    :shared(_, _) => panic("a thing's places would get different prices, so share it afterward")
-    :group(needed, members) =>
-      :group(needed, members.map(member => with_large_parts(member, edit rng)))
-  }
+
+    Component { ..it, models }
+  })
 }
 
 // Whether any design within the limits has one more copy than the plan allows.
-fn fits_one_more(plan: Plan, component: plain.Component, limits: Limits) -> Bool {
+fn fits_one_more(plan: Plan, component: Component, limits: Limits) -> Bool {
   more = with_max_copies(plan, it => it.max_copies + Int(it == component))
   plain.all_designs(more).any(parts => {
     parts.count(part => part.component == component.name) > component.max_copies

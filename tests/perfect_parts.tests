@@ -58,7 +58,8 @@ fn draw_alternatives(edit rng: random.Rng, max_copies: Int) -> System {
   }))
 }
 
-// `trade_offs` has no stand-ins, and the answer's cost holds its copies down.
+// `cheapest` is checked against `trade_offs`, which uses no perfect backups (see caps.stet). The
+// answer's cost holds its copies down.
 test "parts that never fail don't get in the way of a target, among any alternatives" (seed: u32) {
   var rng = random.new(seed)
   max_copies = each(25, Int.max_value())

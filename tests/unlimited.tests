@@ -94,7 +94,8 @@ test "with no weight limit, the cheapest design has too many copies that cost no
   expect runtime.last_stop() is some(stop) and stop.message.contains("over a million copies")
 }
 
-// The random test of uneven prices drew this system, which was once ten times slower.
+// The answer has 21 copies of b, and a few of each other component. Their prices are far apart, so
+// the test would be slow if the search gave them all room for as many as b.
 test "one model that takes dozens of copies doesn't have all the others try as many" {
   set_time_limit(120s)
   system = System.all_of([
@@ -137,7 +138,8 @@ test "copies of cheap pumps don't hold up a target that needs a dear supply" {
   expect spares.cheapest(system, 0.999) is none
 }
 
-// The random test of targets drew this system, which once took minutes.
+// The three names are always up or down together. The test would run out of time if the search kept
+// designs for the outages in which they differ.
 test "one supply under three shared names is searched as one" {
   first = System.shared("first", priced("a", [(0.8, 6, 1), (0.9, 1, 0)]))
   second = System.shared("second", first)
