@@ -45,6 +45,14 @@ test "there's no best design if the required parts don't fit" {
   expect best(component("pump", 0.9, 10, 4), each(Limits { cost: 9 }, Limits { weight: 3 })) is none
 }
 
+test "the best design that fits may be one that never works" {
+  system = System.all_of([component("a", 0.9, 10), component("b", 0.9, 10, min_copies: 0)])
+  limits = Limits { cost: 10 }
+  expect best(system, limits).map(design => "{design}")
+    == "cost 10, weight 0, reliability 0\na: 1 x only"
+  expect cheapest(system, 0.000000000000000001, limits) is none
+}
+
 test "nothing is spent on a spare that doesn't help" {
   pump = System.component("pump", [Model { ..basic, chance: 1 }], 3)
   expect best(pump, Limits {}).map(summary) == "10 4 1"

@@ -2,7 +2,7 @@
 
 import random
 import spares { Chance, Design, Limits, Model, System }
-import ./helpers { summary }
+import ./helpers { component, summary, unlimited }
 
 const engine = Model { name: "engine", chance: 0.9, cost: 20_000, weight: 5000 }
 
@@ -73,6 +73,41 @@ test "small parts on two dear supplies" {
   design = spares.cheapest(system, 0.998) else panic("it's in reach")
   expect design.copies("a") + design.copies("b") == 3
   expect summary(design) == "60262 16414 0.998214318228695436"
+}
+
+test "an engine, a pump and a fuse, on three scales of price" {
+  system = System.all_of([
+    component("engine", 0.9, 2_000_000, 500, max_copies: 3),
+    unlimited("pump", [
+      Model { name: "plain", chance: 0.9, cost: 2000, weight: 40 },
+      Model { name: "light", chance: 0.95, cost: 3000, weight: 10 },
+    ]),
+    component("fuse", 0.8, 2, 1, max_copies: Int.max_value()),
+  ])
+
+  expect spares.cheapest(system, 0.98).map(design => "{design}") == """
+    cost 4004012, weight 1086, reliability 0.9800372736
+    engine: 2 x only
+    pump: 2 x plain
+    fuse: 6 x only
+    """
+  expect spares.cheapest(system, 0.98, Limits { weight: 1024 }).map(design => "{design}") == """
+    cost 4006008, weight 1024, reliability 0.98594496
+    engine: 2 x only
+    pump: 2 x light
+    fuse: 4 x only
+    """
+  expect spares.cheapest(system, 0.98, Limits { weight: 1023 }) is none
+}
+
+test "a cheap model that almost never works is only bought to make up a hair" {
+  poor = Model { name: "poor", chance: 0.000001, cost: 1 }
+  good = Model { name: "good", chance: 0.9, cost: 20_000 }
+  pump = System.component("pump", [poor, good], 20)
+  expect spares.cheapest(pump, 0.99).map(design => "{design}")
+    == "cost 40000, weight 0, reliability 0.99\npump: 2 x good"
+  expect spares.cheapest(pump, 0.9900001).map(design => "{design}")
+    == "cost 40011, weight 0, reliability 0.990000109999450001\npump: 2 x good, 11 x poor"
 }
 
 // One of several ways for the system to need dear parts.

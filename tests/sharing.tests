@@ -59,6 +59,34 @@ test "the weaker backup is the better one, if it doesn't lean on the mains" {
   expect spares.best(with_backup(20), Limits { cost: 60 }).map(summary) == "60 0 0.97955"
 }
 
+fn with_a_generator(min_copies: Int) -> System {
+  generator = System.shared("generator", component("generator", 0.9, 500, min_copies: min_copies))
+  backup = System.all_of([component("backup", 0.95, 20, min_copies: 0), generator])
+  System.any_of([component("main", 0.95, 20, max_copies: 2), backup])
+}
+
+test "a shared thing is bought even if all that relies on it is left out" {
+  expect spares.best(with_a_generator(min_copies: 1), Limits { cost: 40 }) is none
+  expect spares.best(with_a_generator(min_copies: 1), Limits { cost: 540 }).map(it => "{it}")
+    == "cost 540, weight 0, reliability 0.9975\nmain: 2 x only\ngenerator: 1 x only"
+}
+
+test "a shared thing is left out if its own description allows that" {
+  limits = Limits { cost: each(40, 540) }
+  expect spares.best(with_a_generator(min_copies: 0), limits).map(summary) == "40 0 0.9975"
+}
+
+test "names that only differ in case are different things" {
+  system = System.all_of([
+    System.shared("Bus", component("Pump", 0.9, 10, 1)),
+    System.shared("bus", component("pump", 0.8, 10, 1, max_copies: 2)),
+  ])
+
+  design = spares.best(system, Limits {}) else panic("there are no limits")
+  expect summary(design) == "30 3 0.864"
+  expect ["Pump", "pump", "bus", "fan"].map(name => design.copies(name)) == [1, 2, 0, 0]
+}
+
 fn link(name: Str, cost: Int) -> System {
   System.shared(name, component(name, 0.9, cost, max_copies: 2))
 }

@@ -1,7 +1,7 @@
 // Systems that are far wider or deeper than the slow model can check, but have plain answers.
 
 import spares { Chance, Limits, Model, System }
-import ./helpers { component }
+import ./helpers { component, summary }
 
 fn pair(name: Str, chance: Chance) -> System { component(name, chance, weight: 1, max_copies: 2) }
 
@@ -16,6 +16,18 @@ test "three spares find the three weak links among 2,000 components" {
   expect design.parts().size == 2003
   expect design.breakdown().map(line => "{line.cost} {line.reliability}")
     == List<Text>.filled_by(2000, at => if at % 700 == 5 { "2 0.99" } else { "1 0.9999" })
+}
+
+// This group is too wide for a rough search to keep its trail.
+test "the cheapest of 1,200 components has a spare for each of the three weak links" {
+  chain = System.all_of(List.filled_by(1200, at => {
+    pair("link {at}", if at % 400 == 5 { 0.9 } else { 0.9999 })
+  }))
+
+  design = spares.cheapest(chain, 0.85) else panic("it's in reach")
+  expect summary(design) == "1203 1203 0.860831072527066452"
+  expect ["link 5", "link 405", "link 805"].all(name => design.copies(name) == 2)
+  expect spares.cheapest(chain, 0.85, Limits { weight: 1202 }) is none
 }
 
 test "a spare finds the weak link under 300 levels of groups" {
