@@ -5,46 +5,33 @@
 
 import ./allowances { Allowances }
 import ./builds { Build, fits }
-import ./candidates { Candidate }
-import ./caps { Capped }
+import ./caps
 import ./ceilings
-import ./doubts { Doubts, is_beyond }
+import ./doubts { Doubts }
 import ./efforts { Effort, Exhausted }
+import ./estimates
 import ./goals
 import ./parts { Amount, Chance, Load }
 import ./solutions { Solution }
 import ./systems { System }
 
-// The limits may rule out more than this, so a step that doesn't fully heed them stops here.
-const many_spares = 50
+// The first look at a target takes each limit alone. Together they may leave room for far fewer
+// spares, so it gives up once it has tried more than this many.
+const first_look_spares = 50
 
 internal fn cheapest(system: System, target: Chance, room: Load) -> Solution? {
   claim is_cheapest(result, system, target, room)
 
   affordable = try within_each_limit(system, room)
-  if ceilings.is_out_of_reach(affordable, target, many_spares) { return none }
+  if ceilings.is_out_of_reach(affordable, target, first_look_spares) { return none }
 
-  var allowed = Allowances(), doubts = Doubts(room)
-  start = min(try first_budget(affordable, target, room, edit allowed, edit doubts), room.cost)
-  if start == room.cost and ceilings.is_out_of_reach(try affordable.within(room), target) {
-    return none
-  }
-
-  var budget = start
-  while not doubts.rule_out(affordable, target, room) {
-    trial = Load { ..room, cost: budget }
-    found = cheapest_within(
-      affordable,
-      target,
-      trial,
-      edit allowed,
-      edit doubts.effort,
-    ) catch Exhausted(_) {
-      continue
-    }
-
-    if found is not none or budget == room.cost { return found }
-    budget = next_budget(budget, start, affordable, room, allowed)
+  var hunt = Hunt(affordable, target, room), doubts = Doubts(room), effort = Effort()
+  while not doubts.rule_out(hunt.system, target, room, effort.spent) {
+    // A step that runs out of effort is taken again. It has spent enough for the doubts to get a
+    // turn first, and each turn raises this limit, so the step is finished in the end.
+    effort.limit = doubts.effort_limit()
+    outcome = hunt.step(edit effort) catch Exhausted(_) { continue }
+    if outcome is :answered(found) { return found }
   }
 
   none
@@ -67,86 +54,81 @@ fn within_each_limit(system: System, room: Load) -> System? {
   by_cost.within(Load { ..parts.largest_load, weight: room.weight })
 }
 
-// Without weights there are far fewer undominated designs, so these searches soon find about the
-// least that the target could cost. Unless the weight limit is in the way, that budget is enough.
-// It returns none if a doubt proves right first.
-fn first_budget(
+// How far the search for a target has got.
+type Hunt {
   system: System,
   target: Chance,
   room: Load,
-  edit allowed: Allowances,
-  edit doubts: Doubts,
-) -> Amount? {
-  claim if result is none { is_beyond(system, target, room) }
+  phase: Phase = :estimating,
+  allowed: Allowances,
+  // The most that the next step's designs may cost, and what that has risen from.
+  budget: Amount,
+  start: Amount,
+}
+  claim @budget <= @room.cost
 
-  var start = system.least.cost, budget = start
-  while not doubts.rule_out(system, target, room) {
-    trial = Load { ..room, cost: budget }
-    if system.within(trial) is some(narrow) and not ceilings.is_out_of_reach(narrow, target) {
-      capped = caps.cap(narrow, allowed)
+// Quick estimates find a budget and caps to begin with. Only the search gives a design.
+type Phase = estimating | searching
 
-      // With the cheap parts for free, this is what the dear ones have to cost. A budget that's far
-      // above that would buy any design for the rest, so it starts again from there.
-      if capped.floor.price_gaps().last() is some(free) {
-        dear = estimate(
-          capped.eased(free, room.weight),
-          target,
-          trial,
-          edit doubts.effort,
-        ) catch Exhausted(_) {
-          continue
-        }
+type Outcome = unfinished | answered(Solution?)
 
-        if dear is some((cost, _)) and cost > start {
-          (start, budget) = (cost, cost)
-          continue
-        }
-      }
-
-      guess = estimate(
-        capped.eased(0, room.weight),
-        target,
-        trial,
-        edit doubts.effort,
-      ) catch Exhausted(_) {
-        continue
-      }
-
-      if guess is some((cost, threat)) {
-        // It's also far quicker to find out here which caps are too low.
-        if threat is some(design) and capped.caps.all(cap => cap.spares <= many_spares) {
-          allowed.raise_for(design, capped.caps, spare_weight: 0)
-          continue
-        }
-
-        return cost
-      }
-    }
-
-    if budget == room.cost { return budget }
-    budget = next_budget(budget, start, system, room, allowed)
-  }
-
-  none
+fn Hunt.new(take system: System, target: Chance, room: Load) -> Hunt {
+  start = min(system.least.cost, room.cost)
+  Hunt { system, target, room, allowed: Allowances(), budget: start, start }
 }
 
-// Returns the least that the target could cost, and the design if that's only with a perfect
-// backup.
-fn estimate(
-  capped: Capped,
-  target: Chance,
-  room: Load,
-  edit effort: Effort,
-) -> (Amount, Candidate?)? {
-  guess = goals.cheapest(capped.floor, target, room, edit effort).map(found => found.load.cost)
-  if guess != capped.floor.least.cost {
-    cheaper = Load { ..room, cost: guess.map(cost => Amount(cost - 1)) else room.cost }
-    if capped.threats_to(none, target, cheaper, edit effort).first() is some(threat) {
-      return (threat.load.cost, threat)
+// Tries the budget once. If its effort runs out, the budget stays as it was.
+fn Hunt.step(edit self, edit effort: Effort) -> Outcome {
+  claim if succeeds and result is :answered(found) { is_cheapest(found, @system, @target, @room) }
+
+  trial = Load { ..@room, cost: @budget }
+  match @phase {
+    :estimating => @follow(estimates.advise(@system, @target, trial, @start, @allowed, edit effort))
+    :searching => {
+      found = cheapest_within(@system, @target, trial, edit @allowed, edit effort)
+      if found is not none or @budget == @room.cost { return :answered(found) }
+
+      @raise_budget()
+      :unfinished
     }
   }
+}
 
-  (try guess, none)
+fn Hunt.follow(edit self, advice: estimates.Advice) -> Outcome {
+  claim if result is :answered(found) { is_cheapest(found, @system, @target, @room) }
+
+  match advice {
+    :restart_from(cost) => @start_from(cost)
+    :raise_caps(threat, low) => @allowed.raise_for(threat, low, spare_weight: 0)
+    :raise_budget if @budget < @room.cost => @raise_budget()
+    :raise_budget => return @begin_search(@room.cost)
+    :search_from(cost) => return @begin_search(cost)
+  }
+
+  :unfinished
+}
+
+fn Hunt.begin_search(edit self, budget: Amount) -> Outcome {
+  claim if result is :answered(found) { is_cheapest(found, @system, @target, @room) }
+
+  @phase = :searching
+  @start_from(budget)
+  if @budget < @room.cost { return :unfinished }
+
+  // No smaller budget is left to try, so it's now worth a look at what both limits leave.
+  narrow = @system.within(@room) else return :answered(none)
+  if ceilings.is_out_of_reach(narrow, @target) { :answered(none) } else { :unfinished }
+}
+
+fn Hunt.start_from(edit self, cost: Amount) {
+  @start = min(cost, @room.cost)
+  @budget = @start
+}
+
+fn Hunt.raise_budget(edit self) {
+  proved require @budget < @room.cost
+
+  @budget = next_budget(@budget, @start, @system, @room, @allowed)
 }
 
 // Doubles what the budget has risen by since `start`.

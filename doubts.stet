@@ -20,10 +20,8 @@ import ./systems { System }
 const head_start = 20_000_000
 
 internal type Doubts {
-  // That of the search for the target, which has a limit while any doubt is open.
-  internal effort: Effort,
   open: List<Doubt>,
-  // The doubts get their next turn once that search has spent this much.
+  // The doubts get their next turn once the search for the target has spent this much.
   next_turn: Int,
 }
 
@@ -40,20 +38,26 @@ internal fn Doubts.new(room: Load) -> Doubts {
     if room.cost < parts.largest_load.cost { open.push(Doubt { free: 0 }) }
   }
 
-  Doubts { effort: Effort(), open, next_turn: head_start }
+  Doubts { open, next_turn: head_start }
 }
 
-// Gives the open doubts a turn if one is due, and returns whether any proved right. The search for
-// the target calls this before each of its steps, and takes a step again if its effort ran out.
-internal fn Doubts.rule_out(edit self, system: System, target: Chance, room: Load) -> Bool {
+// Gives the open doubts a turn if one is due, and returns whether any proved right. `spent` is the
+// effort that the search for the target has taken so far.
+internal fn Doubts.rule_out(
+  edit self,
+  system: System,
+  target: Chance,
+  room: Load,
+  spent: Int,
+) -> Bool {
   claim if result { is_beyond(system, target, room) }
 
-  if @effort.spent >= @next_turn {
+  if spent >= @next_turn {
     // Each turn starts afresh, with twice the effort or more, so the earlier ones waste little.
-    @next_turn = 2 * @effort.spent
+    @next_turn = 2 * spent
     var still_open = List<Doubt>()
     for edit doubt in @open {
-      var turn = Effort(@effort.spent / 2)
+      var turn = Effort(spent / 2)
       is_right = doubt.is_right(system, target, room, edit turn) catch Exhausted(_) {
         still_open.push(doubt)
         continue
@@ -68,9 +72,14 @@ internal fn Doubts.rule_out(edit self, system: System, target: Chance, room: Loa
     @open = still_open
   }
 
-  // A step is only cut short if it takes far more than all of those before it.
-  @effort.limit = if @open.is_empty() { efforts.unlimited } else { 4 * @next_turn }
   false
+}
+
+// How much the search for the target may have spent before it has to stop in the middle of a step.
+// That's well past the next turn, so a step is only cut short if it takes far more than all of
+// those before it.
+internal fn Doubts.effort_limit(self) -> Int {
+  if @open.is_empty() { efforts.unlimited } else { 4 * @next_turn }
 }
 
 fn Doubt.is_right(

@@ -7,10 +7,9 @@ const pump = Model { name: "pump", chance: 0.9, cost: 1, weight: 1 }
 // each doubt that's then still open.
 fn turn(system: System, target: Chance, room: Load, spent: Int = head_start) -> (Bool, List<Int>) {
   var doubts = Doubts(room)
-  doubts.effort.spend(spent)
-  if doubts.rule_out(system, target, room) { return (true, []) }
+  if doubts.rule_out(system, target, room, spent) { return (true, []) }
 
-  expect (doubts.effort.limit == efforts.unlimited) == doubts.open.is_empty()
+  expect (doubts.effort_limit() == efforts.unlimited) == doubts.open.is_empty()
   (false, doubts.open.map(doubt => Int(doubt.free)))
 }
 
@@ -47,4 +46,14 @@ test "it may take both limits to rule a target out" {
 test "a doubt stays open if it would take far more than the search for the target has" {
   weak = unlimited("pump", [Model { ..pump, chance: 0.000000001, cost: 0 }])
   expect turn(weak, 0.5, Load { cost: 80, weight: 10_000_000 }) == (false, [10, 0])
+}
+
+test "a step that runs out of effort has more when it's taken again" {
+  weak = unlimited("pump", [Model { ..pump, chance: 0.000000001, cost: 0 }])
+  room = Load { cost: 80, weight: 10_000_000 }
+  var doubts = Doubts(room), effort = Effort(doubts.effort_limit())
+  expect effort.check(ahead: 5 * effort.limit) fails Exhausted {}
+  expect not doubts.rule_out(weak, 0.5, room, effort.spent)
+  expect 5 * effort.limit < doubts.effort_limit() - effort.spent
+  expect doubts.effort_limit() < efforts.unlimited
 }
