@@ -131,7 +131,9 @@ fn Hunt.raise_budget(edit self) {
   @budget = next_budget(@budget, @start, @system, @room, @allowed)
 }
 
-// Doubles what the budget has risen by since `start`.
+// Returns the budget to try after one that was too small. It doubles the rise since `start`, while
+// that can buy something new. After that it skips ahead by the price of the next dearer upgrade, or
+// leaps to the limit if there's none.
 fn next_budget(
   budget: Amount,
   start: Amount,
@@ -142,20 +144,29 @@ fn next_budget(
   claim if budget < room.cost { budget < result <= room.cost }
 
   capped = caps.cap(system, allowed)
-  rise = max(budget - start, 0)
   upgrades = capped.floor.upgrades()
+  rise = max(budget - start, 0)
 
-  // Once the rise would buy all of the cheaper upgrades together, more small steps would only
-  // repeat the same search, so it goes on to the next price. But a cap only applies once the budget
-  // buys more than its spares, so this leaves a margin for the last step to have tried the caps.
-  enough = upgrades.sum(prices => i128(prices.filter(it => it <= rise).max() else 0))
-  step = if rise < enough * (if capped.is_whole() { 1 } else { 2 }) {
+  // A cap only applies once the budget buys more than its spares. So with caps, it doubles once
+  // more, for the last step to have tried them.
+  margin = if capped.is_whole() { 1 } else { 2 }
+  step = if rise < margin * total_up_to(upgrades, rise) {
     i128(rise) + 1
   } else {
-    i128(upgrades.flat_map(prices => prices.filter(it => it > rise)).min() else return room.cost)
+    i128(next_price(upgrades, rise) else return room.cost)
   }
 
   Amount(min(budget + step, room.cost))
+}
+
+// What it costs to give every slot its dearest upgrade, of those that are no dearer than `price`.
+fn total_up_to(upgrades: [List<Int>], price: Int) -> i128 {
+  upgrades.sum(prices => i128(prices.filter(it => it <= price).max() else 0))
+}
+
+// The price of the cheapest upgrade that's dearer than `price`.
+fn next_price(upgrades: [List<Int>], price: Int) -> Int? {
+  upgrades.flat_map(prices => prices.filter(it => it > price)).min()
 }
 
 fn cheapest_within(

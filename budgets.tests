@@ -20,3 +20,18 @@ test "the budget only leaps to the limit once it has been enough to try the caps
   [cap] = caps.cap(narrow, allowed).caps else panic("the fuse is capped")
   expect budget <= 4 * (1 + cap.spares)
 }
+
+test "the budget's rise doubles, then skips to a far dearer part, and then leaps to the limit" {
+  system = System.all_of([
+    component("fuse", cost: 1, max_copies: 3),
+    component("engine", cost: 1000, max_copies: 2),
+  ])
+
+  room = Load { cost: 1_000_000, weight: 0 }
+  var budgets: List<Amount> = [1001]
+  while budgets.last() is some(budget) and budget < room.cost {
+    budgets.push(next_budget(budget, 1001, system, room, Allowances()))
+  }
+
+  expect budgets == [1001, 1002, 1004, 2004, 1_000_000]
+}
