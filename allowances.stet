@@ -3,7 +3,7 @@
 
 import ./builds
 import ./candidates { Candidate }
-import ./parts { Amount, Model, certain }
+import ./parts { Amount, certain }
 import ./systems { Component }
 
 internal type Spares = Int where it >= 1

@@ -8,11 +8,11 @@ part proofs/breakdowns
 import ./builds { Build, outcomes_of, parts_of }
 import ./goals
 import ./layouts { Layout, allows, allows_first }
-import ./outages { nothing_down }
-import ./outcomes
 import ./parts { Amount, Fitting, Load, Part }
 import ./reliability { Reliability }
 import ./solutions { Solution }
+import ./specs/outages { nothing_down }
+import ./specs/outcomes
 import ./systems { Component, Shared, System, names_in, permits, permits_first }
 import ./wiring { Throw, first_names, has_component }
 
@@ -212,8 +212,8 @@ spec fn is_first_user(subsystems: [System], at: Int, name: Text) -> Bool {
     and every earlier in 0..at { not depends_on(subsystems[earlier], name) }
 }
 
-// Take a die for each part that was bought for the system's components, as in outcomes.stet. The
-// chance is the share of their throws in which its description says that it works.
+// Take a die for each part that was bought for the system's components, as in specs/outcomes.stet.
+// The chance is the share of their throws in which its description says that it works.
 spec fn is_true_chance(chance: Reliability, system: System, bought: [Part]) -> Bool {
   any dice: Build {
     (every name: Text {

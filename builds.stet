@@ -1,7 +1,7 @@
 // Records which part went in each slot.
 
-import ./outages { Outage, if_down, if_up, nothing_down }
 import ./parts { Fitting, Load, Part }
+import ./specs/outages { Outage, if_down, if_up, nothing_down }
 
 // A filled slot, one of a shared thing's places, or the members of a group so far. Builds that
 // begin alike share their beginning.

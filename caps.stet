@@ -9,19 +9,19 @@
 part proofs/caps
 
 import ./allowances { Allowances, Cap }
-import ./batches { never_fails, takes_no_more }
 import ./builds { Build, cost_of, fits, outcomes_of, relies_on_nothing, ways_of, weight_of }
 import ./candidates { Candidate }
 import ./efforts { Effort }
 import ./forecasts
-import ./gains { gain, gain_across, gain_while }
 import ./goals
 import ./layouts { Layout, allows, allows_first }
-import ./outages { Outage, nothing_down }
 import ./parts { Amount, Chance, Fitting, Load, Model, certain }
 import ./placing
 import ./reliability { Reliability }
 import ./solutions { Solution }
+import ./specs/batches { never_fails, takes_no_more }
+import ./specs/gains { gain, gain_across, gain_while }
+import ./specs/outages { Outage, nothing_down }
 import ./systems { Component, System, copies_in, has_copies_of, permits, permits_first }
 
 internal data Capped {

@@ -7,11 +7,11 @@ part proofs/ceilings
 
 import big { Nat }
 import ./builds { Build, outcomes_of, ways_of }
-import ./gains { gain, gain_while }
 import ./goals
-import ./outages { Outage, nothing_down }
 import ./parts { Chance, Fitting, Model, certain }
 import ./reliability { Reliability }
+import ./specs/gains { gain, gain_while }
+import ./specs/outages { Outage, nothing_down }
 import ./systems { Component, System, has_copies_of, permits }
 import ./tallies { Stage, Step, Tally }
 

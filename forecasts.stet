@@ -8,7 +8,6 @@
 
 part proofs/forecasts
 
-import ./batches
 import ./builds { Build, cost_of, fits, outcomes_of, ways_of, weight_of }
 import ./candidates { Candidate }
 import ./efforts { Effort }
@@ -18,7 +17,8 @@ import ./parts { Chance, Load, certain }
 import ./placing
 import ./reliability { Reliability }
 import ./search { Pairing, Progress }
-import ./tallies { fewest_after }
+import ./specs/batches
+import ./tallies
 
 // Whether a design has to reach its target, or exceed it.
 internal type Bar = reach | exceed

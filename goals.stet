@@ -4,10 +4,10 @@ import ./builds { Build, cost_of, fits, ways_of, weight_of }
 import ./candidates { Candidate }
 import ./efforts { Effort }
 import ./forecasts
-import ./gains
+import ./layouts { Layout, allows }
 import ./parts { Chance, Load, certain }
 import ./search
-import ./layouts { Layout, allows }
+import ./specs/gains
 
 internal fn most_reliable(layout: Layout, room: Load) -> Candidate? {
   claim if result is some(chosen) { chosen.tally.is_for(layout) and chosen.load.is_within(room) }

@@ -1,7 +1,7 @@
 // Numbers the questions that a design's reliability has to answer, before the rest of the system is
 // known: how likely is it that this many of its members work, while these shared things are down?
 
-import ./outages { Outage, outage_of }
+import ./specs/outages { Outage, outage_of }
 
 // At least `count` members have to work, while the shared things in `down` don't.
 internal data Need { count: Int, down: List<Text> }

@@ -3,10 +3,10 @@
 part proofs/placing
 
 import ./builds { Build, cost_of, weight_of }
-import ./gains { gain_while }
 import ./layouts { Layout, allows, allows_first }
-import ./outages { Outage }
 import ./parts { Fitting, Load }
+import ./specs/gains { gain_while }
+import ./specs/outages { Outage }
 import ./systems { Component, System, copies_in, has_copies_of, max_slots, permits, permits_first }
 
 // Leaves out the copies that couldn't fit in `room`, and returns none if nothing could.

@@ -6,9 +6,9 @@ import ./builds { Build, cost_of, fits, weight_of }
 import ./candidates { Candidate, is_pruned }
 import ./efforts { Effort }
 import ./grids { Grid }
+import ./layouts { Layout, allows, allows_first }
 import ./outlooks { Outlook, admits_first }
 import ./parts { Fitting, Load }
-import ./layouts { Layout, allows, allows_first }
 import ./tallies { Stage, Step, fewest_after }
 
 // About how many of a member's designs each earlier one is joined with.

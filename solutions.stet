@@ -3,10 +3,10 @@
 import ./builds { Build }
 import ./candidates { Candidate }
 import ./layouts { Layout }
-import ./outages { nothing_down }
-import ./outcomes
 import ./parts { Amount }
 import ./reliability { Reliability }
+import ./specs/outages { nothing_down }
+import ./specs/outcomes
 import ./systems { System }
 
 internal type Solution {

@@ -7,7 +7,6 @@ import ./breakdowns
 import ./budgets
 import ./builds { Build, cost_of, weight_of }
 import ./designs
-import ./gains { gain }
 import ./goals
 import ./layouts
 import ./listing
@@ -16,6 +15,7 @@ import ./placing
 import ./reliability
 import ./search
 import ./solutions { Solution }
+import ./specs/gains { gain }
 import ./systems
 import ./wiring
 

@@ -3,7 +3,7 @@
 part proofs/systems
 
 import ./builds { Build, cost_of, fits, weight_of }
-import ./parts { Amount, Load, Model }
+import ./parts { Load, Model }
 import ./placing
 import ./slacks { has_room }
 

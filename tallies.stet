@@ -5,10 +5,10 @@ part proofs/tallies
 import big { Nat }
 import ./builds { Build, Member, outcomes_of, votes, ways_of, ways_while }
 import ./grids { Grid, Need }
-import ./outages { Outage, if_down, if_up, outage_of }
+import ./layouts { Layout, allows, allows_first }
 import ./parts { Fitting }
 import ./reliability { Reliability }
-import ./layouts { Layout, allows, allows_first }
+import ./specs/outages { Outage, if_down, if_up, outage_of }
 
 // The reliability of a slot's build, or of one for the first few members of a group.
 //

@@ -6,8 +6,8 @@
 part proofs/wiring
 
 import ./builds { Build }
-import ./outages { Outage, if_down, if_up, nothing_down }
-import ./outcomes { working_in }
+import ./specs/outages { Outage, if_down, if_up, nothing_down }
+import ./specs/outcomes { working_in }
 import ./systems { Shared, System, is_as_described, is_built_on, permits, permits_first }
 
 // Returns the system in the form that's searched. Its designs include those of the shared things.
@@ -115,7 +115,7 @@ internal spec fn is_wiring_of(wired: System, system: System) -> Bool {
     }
 }
 
-// One throw of all of a design's dice, as in outcomes.stet.
+// One throw of all of a design's dice, as in specs/outcomes.stet.
 internal spec data Throw { build: Build, number: Int } where number >= 0
 
 // What a description means. Each place of a shared thing looks at the same parts.

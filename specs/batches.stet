@@ -1,28 +1,28 @@
 // Why a design with many copies of a component can either be cut down to a few at no loss, or has a
 // whole batch of spares that can work. It's all for the claims of caps.stet.
 
-import ./builds { Build, cost_of, outcomes_of, ways_of, weight_of }
+import ../builds { Build, cost_of, outcomes_of, ways_of, weight_of }
+import ../parts { Model }
+import ../placing { joined }
+import ../systems { Component, copies_in, has_copies_of }
 import ./gains { gain }
 import ./outages { Outage, nothing_down }
-import ./parts { Model }
-import ./placing { joined }
-import ./systems { Component, copies_in, has_copies_of }
 
-internal spec fn takes_no_more(a: Build, b: Build) -> Bool {
+pub spec fn takes_no_more(a: Build, b: Build) -> Bool {
   cost_of(a) <= cost_of(b) and weight_of(a) <= weight_of(b)
 }
 
-internal spec fn never_fails(build: Build, needed: Int) -> Bool {
+pub spec fn never_fails(build: Build, needed: Int) -> Bool {
   ways_of(build, needed) == outcomes_of(build)
 }
 
 // A dud is a model that never works.
-internal spec fn has_no_duds(build: Build, component: Component) -> Bool {
+pub spec fn has_no_duds(build: Build, component: Component) -> Bool {
   every model in component.models { model.chance.units > 0 or copies_of(build, model) == 0 }
 }
 
 // Nothing was lost. It's only left with too many copies if it could fail, and they all can work.
-internal spec fn is_cut_from(
+pub spec fn is_cut_from(
   kept: Build,
   rival: Build,
   component: Component,
@@ -37,7 +37,7 @@ internal spec fn is_cut_from(
       or (has_no_duds(kept, component) and not never_fails(kept, needed)))
 }
 
-internal proof fn cutting_down(rival: Build, component: Component, needed: Int, most: Int) {
+pub proof fn cutting_down(rival: Build, component: Component, needed: Int, most: Int) {
   require has_copies_of(component, rival), copies_in(rival) >= component.min_copies
   require 1 <= needed <= most, component.min_copies <= most
 
@@ -66,7 +66,7 @@ internal proof fn cutting_down(rival: Build, component: Component, needed: Int, 
   }
 }
 
-internal proof fn no_weaker_never_fails(kept: Build, rival: Build, needed: Int) {
+pub proof fn no_weaker_never_fails(kept: Build, rival: Build, needed: Int) {
   require gain(kept, rival, needed) >= 0
 
   claim if never_fails(rival, needed) { never_fails(kept, needed) }

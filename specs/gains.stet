@@ -1,33 +1,31 @@
 // Compares the reliabilities of two builds that may have different numbers of outcomes, as when one
 // has more slots than the other.
 
-import ./builds { Build, Member, outcomes_of, votes, ways_while }
+import ../builds { Build, Member, outcomes_of, votes, ways_while }
 import ./outages { Outage, if_down, if_up, nothing_down }
 
 // It's above 0 if at least `count` of a's members are more likely to work than as many of b's, and
 // 0 if the two are as likely.
-internal spec fn gain(a: Build, b: Build, count: Int) -> Int {
-  gain_while(a, b, count, nothing_down())
-}
+pub spec fn gain(a: Build, b: Build, count: Int) -> Int { gain_while(a, b, count, nothing_down()) }
 
 // The same, while these shared things are down.
-internal spec fn gain_while(a: Build, b: Build, count: Int, down: Outage) -> Int {
+pub spec fn gain_while(a: Build, b: Build, count: Int, down: Outage) -> Int {
   gain_across(a, count, b, count, down)
 }
 
 // The same, for builds that need different numbers of members.
-internal spec fn gain_across(a: Build, a_needs: Int, b: Build, b_needs: Int, down: Outage) -> Int {
+pub spec fn gain_across(a: Build, a_needs: Int, b: Build, b_needs: Int, down: Outage) -> Int {
   ways_while(a, a_needs, down) * outcomes_of(b) - ways_while(b, b_needs, down) * outcomes_of(a)
 }
 
 // Whether `a` is at least as reliable, however many members are needed and whatever is down.
-internal spec fn is_no_weaker(a: Build, b: Build) -> Bool {
+pub spec fn is_no_weaker(a: Build, b: Build) -> Bool {
   every count: Int {
     every down: Outage { gain_while(a, b, count, down) >= 0 }
   }
 }
 
-internal proof fn gains_chain(a: Build, b: Build, c: Build, count: Int) {
+pub proof fn gains_chain(a: Build, b: Build, c: Build, count: Int) {
   require gain(b, c, count) >= 0
 
   claim if gain(a, b, count) >= 0 { gain(a, c, count) >= 0 }
@@ -38,7 +36,7 @@ internal proof fn gains_chain(a: Build, b: Build, c: Build, count: Int) {
 }
 
 // Adding a slot that never works changes no chance.
-internal proof fn empty_slots_change_nothing(build: Build, other: Build) {
+pub proof fn empty_slots_change_nothing(build: Build, other: Build) {
   require build is :joined(_, member)
     and member.supplies is none
     and member.needed == 1
@@ -64,7 +62,7 @@ internal proof fn empty_slots_change_nothing(build: Build, other: Build) {
 
 // If both halves of `a` are no weaker than b's, then neither is `a`. It only ties if each half that
 // could decide the matter does.
-internal proof fn joining_keeps_gains(a: Build, b: Build, count: Int, down: Outage) {
+pub proof fn joining_keeps_gains(a: Build, b: Build, count: Int, down: Outage) {
   require a is :joined(a_start, a_last)
     and b is :joined(b_start, b_last)
     and a_last.supplies == b_last.supplies

@@ -4,12 +4,12 @@
 // below `outcomes_of(build)` is one throw of all the dice, with a digit for each part. Every throw
 // is equally likely, so a design's chance is the share of throws in which it works.
 
-import ./builds { Build, outcomes_of, votes, ways_while }
+import ../builds { Build, outcomes_of, votes, ways_while }
 import ./outages { Outage, if_down, if_up }
 
 // How many of its members work in this throw, while the shared things in `down` don't. A shared
 // thing's dice are thrown once, and that decides all of its places.
-internal spec fn working_in(build: Build, throw: Int, down: Outage) -> Int {
+pub spec fn working_in(build: Build, throw: Int, down: Outage) -> Int {
   claim result >= 0
 
   match build {
@@ -29,12 +29,12 @@ internal spec fn working_in(build: Build, throw: Int, down: Outage) -> Int {
 }
 
 // In how many of the first `throws` throws at least `needed` of its members work.
-internal spec fn successes(build: Build, needed: Int, down: Outage, throws: Int) -> Int {
+pub spec fn successes(build: Build, needed: Int, down: Outage, throws: Int) -> Int {
   if throws <= 0 { return 0 }
   successes(build, needed, down, throws - 1) + Int(working_in(build, throws - 1, down) >= needed)
 }
 
-internal proof fn ways_are_successes(build: Build, needed: Int, down: Outage) {
+pub proof fn ways_are_successes(build: Build, needed: Int, down: Outage) {
   claim ways_while(build, needed, down) == successes(build, needed, down, outcomes_of(build))
 
   if needed <= 0 { return }
