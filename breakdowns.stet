@@ -11,9 +11,10 @@ import ./layouts { Layout, allows, allows_first }
 import ./parts { Amount, Fitting, Load, Part }
 import ./reliability { Reliability }
 import ./solutions { Solution }
+import ./specs/meanings { permits, permits_first }
 import ./specs/outages { nothing_down }
 import ./specs/outcomes
-import ./systems { Component, Shared, System, names_in, permits, permits_first }
+import ./systems { Component, Shared, System, names_in }
 import ./wiring { Throw, first_names, has_component }
 
 // What a design buys for one subsystem, and how likely that subsystem is to work.

@@ -13,6 +13,7 @@ import ./estimates
 import ./goals
 import ./parts { Amount, Chance, Load }
 import ./solutions { Solution }
+import ./specs/meanings
 import ./systems { System }
 
 // The first look at a target takes each limit alone. Together they may leave room for far fewer
@@ -42,11 +43,11 @@ internal fn cheapest(system: System, target: Chance, room: Load) -> Solution? {
 fn within_each_limit(system: System, room: Load) -> System? {
   claim if result is some(narrow) { narrow.needed == system.needed }
   claim every build: Build {
-    (if result is some(narrow) and systems.permits(narrow, build) {
-      systems.permits(system, build)
+    (if result is some(narrow) and meanings.permits(narrow, build) {
+      meanings.permits(system, build)
     })
-      and if systems.permits(system, build) and fits(build, room) {
-        result is some(narrow) and systems.permits(narrow, build)
+      and if meanings.permits(system, build) and fits(build, room) {
+        result is some(narrow) and meanings.permits(narrow, build)
       }
   }
 
@@ -202,7 +203,7 @@ internal spec fn is_cheapest(found: Solution?, system: System, target: Chance, r
       and goals.reaches(design.build.value, system.needed, target)
   })
     and every rival: Build {
-      if systems.permits(system, rival)
+      if meanings.permits(system, rival)
           and fits(rival, room)
           and goals.reaches(rival, system.needed, target) {
         found is some(design) and goals.leads_on_cost(design.build.value, rival, system.needed)

@@ -21,8 +21,9 @@ import ./reliability { Reliability }
 import ./solutions { Solution }
 import ./specs/batches { never_fails, takes_no_more }
 import ./specs/gains { gain, gain_across, gain_while }
+import ./specs/meanings { copies_in, has_copies_of, permits, permits_first }
 import ./specs/outages { Outage, nothing_down }
-import ./systems { Component, System, copies_in, has_copies_of, permits, permits_first }
+import ./systems { Component, System }
 
 internal data Capped {
   // The designs that are within the caps.

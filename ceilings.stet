@@ -11,8 +11,9 @@ import ./goals
 import ./parts { Chance, Fitting, Model, certain }
 import ./reliability { Reliability }
 import ./specs/gains { gain, gain_while }
+import ./specs/meanings { has_copies_of, permits }
 import ./specs/outages { Outage, nothing_down }
-import ./systems { Component, System, has_copies_of, permits }
+import ./systems { Component, System }
 import ./tallies { Stage, Step, Tally }
 
 // It gives up, and returns false, once it has tried more than `most_spares` of each component.
@@ -101,7 +102,7 @@ fn bracket_copies(component: Component, needed: Int, spares: Int) -> Bracket {
   claim result.floor.needed == needed and result.ceiling.needed == needed
   claim result.floor.supplies is none and result.ceiling.supplies is none
   claim every rival: Build {
-    if has_copies_of(component, rival) and systems.copies_in(rival) <= component.max_copies {
+    if has_copies_of(component, rival) and meanings.copies_in(rival) <= component.max_copies {
       is_bracketed(rival, result.floor.build(), result.ceiling.build(), needed)
     }
   }
@@ -111,7 +112,7 @@ fn bracket_copies(component: Component, needed: Int, spares: Int) -> Bracket {
   floor = bank(component.name, model, copies, needed)
   if copies == component.max_copies or model.chance == 0 {
     prove every rival: Build {
-      if has_copies_of(component, rival) and systems.copies_in(rival) <= component.max_copies {
+      if has_copies_of(component, rival) and meanings.copies_in(rival) <= component.max_copies {
         is_bracketed(rival, floor.build(), floor.build(), needed)
       }
     } by {

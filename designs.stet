@@ -6,6 +6,7 @@ import ./listing { Order }
 import ./parts { Amount, Part }
 import ./reliability { Reliability }
 import ./solutions { Solution }
+import ./specs/meanings
 import ./systems { System }
 import ./wiring
 
@@ -98,7 +99,7 @@ pub Design is Shown {
 
 // Whether the system allows it, and its reliability is the true one.
 internal spec fn Design.is_for(self, system: System) -> Bool {
-  systems.permits(system, @build.value)
+  meanings.permits(system, @build.value)
     and solutions.rates(@reliability, @build.value, system.needed)
 }
 

@@ -14,6 +14,7 @@ import ./layouts { Layout }
 import ./outlooks { Outlook }
 import ./parts { Amount, Chance, Load }
 import ./search
+import ./specs/meanings
 import ./systems { System }
 
 // Most searches for a target are over before they've spent this much.
@@ -128,7 +129,7 @@ fn Doubt.any_clears(
 // Whether no design that fits reaches the target.
 internal spec fn is_beyond(system: System, target: Chance, room: Load) -> Bool {
   every rival: Build {
-    if systems.permits(system, rival) and fits(rival, room) {
+    if meanings.permits(system, rival) and fits(rival, room) {
       not goals.reaches(rival, system.needed, target)
     }
   }

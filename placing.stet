@@ -6,8 +6,9 @@ import ./builds { Build, cost_of, weight_of }
 import ./layouts { Layout, allows, allows_first }
 import ./parts { Fitting, Load }
 import ./specs/gains { gain_while }
+import ./specs/meanings { copies_in, has_copies_of, permits, permits_first }
 import ./specs/outages { Outage }
-import ./systems { Component, System, copies_in, has_copies_of, max_slots, permits, permits_first }
+import ./systems { Component, System, max_slots }
 
 // Leaves out the copies that couldn't fit in `room`, and returns none if nothing could.
 internal fn lay_out_within(system: System, room: Load) -> Layout? {

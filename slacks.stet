@@ -7,7 +7,8 @@ part proofs/slacks
 
 import ./builds { Build, cost_of, weight_of }
 import ./parts { Load }
-import ./systems { Component, System, copies_in, has_copies_of, permits, permits_first }
+import ./specs/meanings { copies_in, has_copies_of, permits, permits_first }
+import ./systems { Component, System }
 
 // Returns slacks that include the most that any design leaves of `slack`.
 internal fn left_by(system: System, slack: Load) -> List<Load> {
@@ -21,7 +22,7 @@ internal fn left_by(system: System, slack: Load) -> List<Load> {
     prove every build: Build {
       if permits(system, build) { leaves_at_most([slack], [slack], build, system.least) }
     } by {
-      systems.least_is_least(system, build)
+      meanings.least_is_least(system, build)
     }
 
     return [slack]

@@ -5,6 +5,7 @@ import ./candidates { Candidate }
 import ./layouts { Layout }
 import ./parts { Amount }
 import ./reliability { Reliability }
+import ./specs/meanings
 import ./specs/outages { nothing_down }
 import ./specs/outcomes
 import ./systems { System }
@@ -38,7 +39,7 @@ internal fn Solution.of(candidate: Candidate, layout: Layout) -> Solution {
 
 // Whether the system allows it, and its reliability is the true one.
 internal spec fn Solution.is_for(self, system: System) -> Bool {
-  systems.permits(system, @build.value) and @is_rated(system.needed)
+  meanings.permits(system, @build.value) and @is_rated(system.needed)
 }
 
 internal spec fn Solution.is_rated(self, needed: Int) -> Bool {

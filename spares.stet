@@ -16,6 +16,7 @@ import ./reliability
 import ./search
 import ./solutions { Solution }
 import ./specs/gains { gain }
+import ./specs/meanings
 import ./systems
 import ./wiring
 
@@ -154,7 +155,7 @@ spec fn is_answer(design: Design, system: System, wired: System, limits: Limits)
 }
 
 spec fn is_feasible(build: Build, system: System, limits: Limits) -> Bool {
-  systems.permits(system, build)
+  meanings.permits(system, build)
     and cost_of(build) <= limits.cost
     and weight_of(build) <= limits.weight
 }

@@ -6,6 +6,10 @@ import ./builds { Build, cost_of, fits, weight_of }
 import ./parts { Load, Model }
 import ./placing
 import ./slacks { has_room }
+import ./specs/meanings {
+  copies_in, first_copies, has_copies_of, least_is_least, permits, permits_first,
+  spare_copies_can_go, takes_at_least,
+}
 
 // A component, a shared thing, or a group of systems. It stands for all of the designs that it
 // allows.
@@ -604,54 +608,4 @@ spec fn is_least_of(least: Load, models: [Model]) -> Bool {
   (every model in models { least.cost <= model.cost and least.weight <= model.weight })
     and (any model in models { model.cost == least.cost })
     and any model in models { model.weight == least.weight }
-}
-
-// Whether the build is one of the system's designs.
-internal spec fn permits(system: System, build: Build) -> Bool {
-  match system.kind {
-    :component(component) => has_copies_of(component, build)
-      and component.min_copies <= copies_in(build) <= component.max_copies
-    :shared(thing) => build is :place(name) and name.value == thing.name
-    :group(members) => permits_first(members, members.size, build)
-  }
-}
-
-// Whether the build has a design for each of the first `count` members, and nothing else.
-internal spec fn permits_first(members: [System], count: Int, build: Build) -> Bool {
-  if count <= 0 or count > members.size { return count == 0 and build is :no_members }
-  build is :joined(earlier, member)
-    and permits_first(members, count - 1, earlier.value)
-    and permits(members[count - 1], member.build.value)
-    and member.needed == members[count - 1].needed
-    and member.supplies == members[count - 1].supplies
-}
-
-// Whether it's a row of slots, each of which is empty or has one of the component's models.
-internal spec fn has_copies_of(component: Component, build: Build) -> Bool {
-  :joined(earlier, member) = build else return build is :no_members
-  has_copies_of(component, earlier.value)
-    and member.needed == 1
-    and member.supplies is none
-    and member.build.value is :fitted(fitting)
-    and if fitting.part is some(part) {
-      part.component == component.name and component.models.has(part.model)
-    }
-}
-
-internal spec fn copies_in(build: Build) -> Int { builds.parts_of(build).size }
-
-// In any design, a group's member has no component in common with the members before it.
-internal proof fn members_share_no_component(group: System, count: Int, build: Build) {
-  require group.kind is :group(members) and permits_first(members, count, build)
-
-  claim if build is :joined(earlier, last) {
-    every one in builds.parts_of(earlier.value) {
-      every other in builds.parts_of(last.build.value) { one.component != other.component }
-    }
-  }
-
-  if group.kind is :group(members) and build is :joined(earlier, last) {
-    first_parts_are_named(members, count - 1, earlier.value)
-    parts_are_named(members[count - 1], last.build.value)
-  }
 }

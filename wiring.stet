@@ -6,9 +6,10 @@
 part proofs/wiring
 
 import ./builds { Build }
+import ./specs/meanings { permits, permits_first }
 import ./specs/outages { Outage, if_down, if_up, nothing_down }
 import ./specs/outcomes { working_in }
-import ./systems { Shared, System, is_as_described, is_built_on, permits, permits_first }
+import ./systems { Shared, System, is_as_described, is_built_on }
 
 // Returns the system in the form that's searched. Its designs include those of the shared things.
 internal fn wire(system: System) -> System {

@@ -166,7 +166,7 @@ proof fn a_component_is_suited(system: System, build: Build, component: System) 
 }
 
 proof fn copies_are_its_own(component: Component, build: Build) {
-  require systems.has_copies_of(component, build)
+  require meanings.has_copies_of(component, build)
 
   claim copies_of(parts_of(build), component.name) == parts_of(build)
   claim every part in parts_of(build) { component.models.has(part.model) }
@@ -188,8 +188,8 @@ proof fn a_member_is_suited(
 
   if build is :joined(earlier, last) {
     (before, own) = (parts_of(earlier.value), parts_of(last.build.value))
-    systems.first_parts_are_named(members, count - 1, earlier.value)
-    systems.parts_are_named(members[count - 1], last.build.value)
+    meanings.first_parts_are_named(members, count - 1, earlier.value)
+    meanings.parts_are_named(members[count - 1], last.build.value)
     prove first_names(members, count)
       == first_names(members, count - 1) + names_in(members[count - 1])
     if at == count - 1 {
@@ -255,7 +255,7 @@ proof fn slots_hold_copies(
     part.component == component.name and component.models.has(part.model)
   }
 
-  claim systems.has_copies_of(component, build)
+  claim meanings.has_copies_of(component, build)
   claim parts_of(build) == copies[..min(count, copies.size)]
 
   if count > 0 and build is :joined(earlier, _) {

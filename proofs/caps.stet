@@ -64,15 +64,15 @@ proof fn backups_make_a_ceiling(
     } by {
       // The backup is left empty if nothing was lost, and otherwise it's paid for by the batch.
       is_within = copies_in(kept) <= most
-      base = if is_within { kept } else { systems.first_copies(kept, component.min_copies) }
-      systems.spare_copies_can_go(component, kept, component.min_copies)
+      base = if is_within { kept } else { meanings.first_copies(kept, component.min_copies) }
+      meanings.spare_copies_can_go(component, kept, component.min_copies)
       prove permits(few, base)
       prove every low: Build {
         if allows(floor, low) and placing.stands_in_for(low, base) {
           has_bracket(rival, floor, ceiling)
         }
       } by {
-        systems.copies_rely_on_nothing(component, low)
+        meanings.copies_rely_on_nothing(component, low)
         if is_within {
           gains.gains_chain(low, kept, rival, needed)
           with_an_empty_backup(low, rival, floor, ceiling, backup, component)
@@ -178,7 +178,7 @@ proof fn with_an_empty_backup(
 
 // Whether the row has `count` perfect parts, which the spares in `kept` would pay for.
 spec fn is_paid_for(row: Build, count: Int, kept: Build, component: Component) -> Bool {
-  required = systems.first_copies(kept, component.min_copies)
+  required = meanings.first_copies(kept, component.min_copies)
   relies_on_nothing(row)
     and never_fails(row, count)
     and cost_of(required) + cost_of(row) <= cost_of(kept)
@@ -236,7 +236,7 @@ proof fn with_a_full_backup(
   require backs_up(ceiling, floor, backup), is_backup(backup, component), allows(floor, low)
   require has_copies_of(component, kept), batches.has_no_duds(kept, component)
   require copies_in(kept) >= component.min_copies + backup.needed
-  require takes_no_more(low, systems.first_copies(kept, component.min_copies))
+  require takes_no_more(low, meanings.first_copies(kept, component.min_copies))
   require takes_no_more(kept, rival), not never_fails(rival, floor.needed)
   require relies_on_nothing(low), relies_on_nothing(rival)
 

@@ -29,7 +29,7 @@ proof fn no_outage_matters(
 
   claim is_bracketed(rival, floor, ceiling, count)
 
-  systems.copies_rely_on_nothing(component, rival)
+  meanings.copies_rely_on_nothing(component, rival)
 }
 
 spec fn Bracket.holds_for(self, system: System) -> Bool {
@@ -104,7 +104,7 @@ proof fn a_full_bank_is_best(
   rival: Build,
 ) {
   require is_bank(bank, chance, copies), has_none_above(component, chance)
-  require has_copies_of(component, rival), systems.copies_in(rival) <= copies
+  require has_copies_of(component, rival), meanings.copies_in(rival) <= copies
 
   decreases builds.size_of(rival)
 
@@ -175,7 +175,7 @@ proof fn members_bracket_their_group(
       and ceilings[at] == inside[at].ceiling
   }
 
-  require systems.permits_first(members, count, rival)
+  require meanings.permits_first(members, count, rival)
   require is_made_of(floor, floors, count), is_made_of(ceiling, ceilings, count)
 
   claim every needed: Int { is_bracketed(rival, floor, ceiling, needed) }

@@ -32,8 +32,8 @@ spec fn follows_members(
     leaves(
       left,
       slacks,
-      cost_of(build) - systems.first_cost(members, count),
-      weight_of(build) - systems.first_weight(members, count),
+      cost_of(build) - meanings.first_cost(members, count),
+      weight_of(build) - meanings.first_weight(members, count),
     )
   }
 }
@@ -85,6 +85,6 @@ proof fn one_more_member(
   claim follows_members(next, slacks, members, count + 1, build)
 
   if permits_first(members, count + 1, build) and build is :joined(earlier, last) {
-    systems.least_is_least(members[count], last.build.value)
+    meanings.least_is_least(members[count], last.build.value)
   }
 }

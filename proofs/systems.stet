@@ -1,41 +1,7 @@
-// Why no design that fits is lost when a system is narrowed to the limits, and why a design's parts
-// belong to the components that were named.
+// Why no design that fits is lost when a system is narrowed to the limits, and why its shared
+// things are listed in order.
 
 part of systems
-
-spec fn takes_at_least(build: Build, cost: Int, weight: Int) -> Bool {
-  cost_of(build) >= cost and weight_of(build) >= weight
-}
-
-internal spec fn first_cost(members: [System], count: Int) -> Int {
-  if count <= 0 or count > members.size { return 0 }
-  members[..count].sum(member => member.least.cost)
-}
-
-internal spec fn first_weight(members: [System], count: Int) -> Int {
-  if count <= 0 or count > members.size { return 0 }
-  members[..count].sum(member => member.least.weight)
-}
-
-proof fn copies_add_up(component: Component, build: Build) {
-  require has_copies_of(component, build)
-
-  claim cost_of(build) >= copies_in(build) * component.least_each.cost
-  claim weight_of(build) >= copies_in(build) * component.least_each.weight
-
-  if build is :joined(earlier, _) { copies_add_up(component, earlier.value) }
-}
-
-internal proof fn copies_rely_on_nothing(component: Component, build: Build) {
-  require has_copies_of(component, build)
-
-  claim builds.relies_on_nothing(build)
-
-  if build is :joined(earlier, _) {
-    copies_rely_on_nothing(component, earlier.value)
-    builds.a_slot_relies_on_nothing(build)
-  }
-}
 
 proof fn shares_add_up(
   component: Component,
@@ -60,34 +26,6 @@ proof fn shares_add_up(
   }
 }
 
-internal proof fn least_is_least(system: System, build: Build) {
-  require permits(system, build)
-
-  claim takes_at_least(build, system.least.cost, system.least.weight)
-
-  if system.kind is :component(component) { copies_add_up(component, build) }
-  if system.kind is :group(members) { least_of_first(members, members.size, build) }
-}
-
-proof fn least_of_first(members: [System], count: Int, build: Build) {
-  require permits_first(members, count, build)
-
-  claim takes_at_least(build, first_cost(members, count), first_weight(members, count))
-
-  if 0 < count <= members.size and build is :joined(earlier, member) {
-    least_of_first(members, count - 1, earlier.value)
-    least_is_least(members[count - 1], member.build.value)
-  }
-}
-
-// Leaves out a component's last copies, until it has no more than `count`.
-internal spec fn first_copies(build: Build, count: Int) -> Build {
-  claim takes_at_least(build, cost_of(result), weight_of(result))
-
-  :joined(earlier, _) = build else return build
-  if copies_in(build) > count { first_copies(earlier.value, count) } else { build }
-}
-
 // The same design, with just the copies that each component has to have.
 spec fn without_spares(system: System, build: Build) -> Build {
   claim takes_at_least(build, cost_of(result), weight_of(result))
@@ -110,17 +48,6 @@ spec fn first_without_spares(members: [System], count: Int, build: Build) -> Bui
     last.needed,
     last.supplies,
   )
-}
-
-internal proof fn spare_copies_can_go(component: Component, build: Build, count: Int) {
-  require has_copies_of(component, build), 0 <= count <= copies_in(build)
-
-  claim has_copies_of(component, first_copies(build, count))
-  claim copies_in(first_copies(build, count)) == count
-
-  if copies_in(build) > count and build is :joined(earlier, _) {
-    spare_copies_can_go(component, earlier.value, count)
-  }
 }
 
 proof fn spares_can_go(system: System, build: Build) {
@@ -207,38 +134,6 @@ proof fn narrow_members(
 
   if 0 < count <= members.size and build is :joined(earlier, _) {
     narrow_members(inside, members, count - 1, left, earlier.value)
-  }
-}
-
-internal spec fn uses_only(build: Build, names: [Text]) -> Bool {
-  every part in builds.parts_of(build) { names.has(part.component) }
-}
-
-proof fn copies_are_named(component: Component, build: Build) {
-  require has_copies_of(component, build)
-
-  claim uses_only(build, [component.name])
-
-  if build is :joined(earlier, _) { copies_are_named(component, earlier.value) }
-}
-
-internal proof fn parts_are_named(system: System, build: Build) {
-  require permits(system, build)
-
-  claim uses_only(build, names_in(system))
-
-  if system.kind is :component(component) { copies_are_named(component, build) }
-  if system.kind is :group(members) { first_parts_are_named(members, members.size, build) }
-}
-
-internal proof fn first_parts_are_named(members: [System], count: Int, build: Build) {
-  require 0 <= count <= members.size, permits_first(members, count, build)
-
-  claim uses_only(build, members[..count].flat_map(member => names_in(member)))
-
-  if count > 0 and build is :joined(earlier, member) {
-    first_parts_are_named(members, count - 1, earlier.value)
-    parts_are_named(members[count - 1], member.build.value)
   }
 }
 

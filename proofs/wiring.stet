@@ -390,7 +390,7 @@ proof fn a_design_is_true(system: System, piece: Throw, down: Outage, whole: Thr
 }
 
 proof fn copies_work(component: systems.Component, build: Build, throw: Int, down: Outage) {
-  require systems.has_copies_of(component, build), throw >= 0
+  require meanings.has_copies_of(component, build), throw >= 0
 
   claim working_in(build, throw, down) == working_copies(build, throw, component.name)
 
@@ -400,7 +400,7 @@ proof fn copies_work(component: systems.Component, build: Build, throw: Int, dow
 }
 
 proof fn other_components_add_nothing(build: Build, throw: Int, names: [Text], name: Text) {
-  require systems.uses_only(build, names), not names.has(name)
+  require meanings.uses_only(build, names), not names.has(name)
 
   claim working_copies(build, throw, name) == 0
 
@@ -441,8 +441,8 @@ proof fn a_piece_splits(
   claim systems.has_no_repeats(before)
   claim is_piece_of(start, whole, before) and is_piece_of(last, whole, own)
 
-  systems.first_parts_are_named(members, count - 1, start.build)
-  systems.parts_are_named(members[count - 1], last.build)
+  meanings.first_parts_are_named(members, count - 1, start.build)
+  meanings.parts_are_named(members[count - 1], last.build)
   prove every name in before { working_copies(last.build, last.number, name) == 0 } by {
     other_components_add_nothing(last.build, last.number, own, name)
   }

@@ -4,8 +4,9 @@
 import ../builds { Build, cost_of, outcomes_of, ways_of, weight_of }
 import ../parts { Model }
 import ../placing { joined }
-import ../systems { Component, copies_in, has_copies_of }
+import ../systems { Component }
 import ./gains { gain }
+import ./meanings { copies_in, has_copies_of }
 import ./outages { Outage, nothing_down }
 
 pub spec fn takes_no_more(a: Build, b: Build) -> Bool {
