@@ -11,6 +11,7 @@ import ./doubts { Doubts }
 import ./efforts { Effort, Exhausted }
 import ./estimates
 import ./goals
+import ./narrowing
 import ./parts { Amount, Chance, Load }
 import ./solutions { Solution }
 import ./specs/meanings
@@ -23,7 +24,8 @@ const first_look_spares = 50
 internal fn cheapest(system: System, target: Chance, room: Load) -> Solution? {
   claim is_cheapest(result, system, target, room)
 
-  affordable = try within_each_limit(system, room)
+  // Narrowing it by both limits together can be slow, so that waits until there's a budget.
+  affordable = try narrowing.within_each_limit(system, room)
   if ceilings.is_out_of_reach(affordable, target, first_look_spares) { return none }
 
   var hunt = Hunt(affordable, target, room), doubts = Doubts(room), effort = Effort()
@@ -36,23 +38,6 @@ internal fn cheapest(system: System, target: Chance, room: Load) -> Solution? {
   }
 
   none
-}
-
-// What both limits leave together can take as long to work out as a search, so that waits until
-// there's a budget.
-fn within_each_limit(system: System, room: Load) -> System? {
-  claim if result is some(narrow) { narrow.needed == system.needed }
-  claim every build: Build {
-    (if result is some(narrow) and meanings.permits(narrow, build) {
-      meanings.permits(system, build)
-    })
-      and if meanings.permits(system, build) and fits(build, room) {
-        result is some(narrow) and meanings.permits(narrow, build)
-      }
-  }
-
-  by_cost = try system.within(Load { ..parts.largest_load, cost: room.cost })
-  by_cost.within(Load { ..parts.largest_load, weight: room.weight })
 }
 
 // How far the search for a target has got.
@@ -117,7 +102,7 @@ fn Hunt.begin_search(edit self, budget: Amount) -> Outcome {
   if @budget < @room.cost { return :unfinished }
 
   // No smaller budget is left to try, so it's now worth a look at what both limits leave.
-  narrow = @system.within(@room) else return :answered(none)
+  narrow = narrowing.within(@system, @room) else return :answered(none)
   if ceilings.is_out_of_reach(narrow, @target) { :answered(none) } else { :unfinished }
 }
 
@@ -179,7 +164,7 @@ fn cheapest_within(
 ) -> Solution? {
   claim if succeeds { is_cheapest(result, system, target, room) }
 
-  narrow = try system.within(room)
+  narrow = try narrowing.within(system, room)
   loop {
     capped = caps.cap(narrow, allowed)
     chosen = goals.cheapest(capped.floor, target, room, edit effort)

@@ -16,7 +16,8 @@ test "the budget only leaps to the limit once it has been enough to try the caps
     budget = next_budget(budget, 1, system, parts.largest_load, allowed)
   }
 
-  narrow = system.within(Load { ..parts.largest_load, cost: budget }) else panic("one copy fits")
+  narrow = narrowing.within(system, Load { ..parts.largest_load, cost: budget })
+    else panic("one copy fits")
   [cap] = caps.cap(narrow, allowed).caps else panic("the fuse is capped")
   expect budget <= 4 * (1 + cap.spares)
 }

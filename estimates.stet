@@ -10,6 +10,7 @@ import ./caps { Capped }
 import ./ceilings
 import ./efforts { Effort }
 import ./goals
+import ./narrowing
 import ./parts { Amount, Chance, Load }
 import ./systems { System }
 
@@ -40,7 +41,7 @@ internal fn advise(
   allowed: Allowances,
   edit effort: Effort,
 ) -> Advice {
-  narrow = system.within(trial) else return :raise_budget
+  narrow = narrowing.within(system, trial) else return :raise_budget
   if ceilings.is_out_of_reach(narrow, target) { return :raise_budget }
 
   // With the cheap parts for free, this is what the dear ones have to cost. A budget that's far

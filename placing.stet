@@ -4,6 +4,7 @@ part proofs/placing
 
 import ./builds { Build, cost_of, weight_of }
 import ./layouts { Layout, allows, allows_first }
+import ./narrowing
 import ./parts { Fitting, Load }
 import ./specs/gains { gain_while }
 import ./specs/meanings { copies_in, has_copies_of, permits, permits_first }
@@ -25,7 +26,7 @@ internal fn lay_out_within(system: System, room: Load) -> Layout? {
     }
   }
 
-  lay_out(try system.within(room))
+  lay_out(try narrowing.within(system, room))
 }
 
 internal fn lay_out(system: System) -> Layout {

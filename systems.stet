@@ -2,14 +2,9 @@
 
 part proofs/systems
 
-import ./builds { Build, cost_of, fits, weight_of }
+import ./builds { Build }
 import ./parts { Load, Model }
-import ./placing
-import ./slacks { has_room }
-import ./specs/meanings {
-  copies_in, first_copies, has_copies_of, least_is_least, permits, permits_first,
-  spare_copies_can_go, takes_at_least,
-}
+import ./specs/meanings { copies_in, permits }
 
 // A component, a shared thing, or a group of systems. It stands for all of the designs that it
 // allows.
@@ -347,67 +342,6 @@ fn System.shared_name(self) -> List<Text> {
   if @kind is :shared(thing) { [thing.name] } else { [] }
 }
 
-// Returns the system without the copies that couldn't fit in `room`, or none if nothing could. So a
-// generous `max_copies` costs no time.
-internal fn System.within(self, room: Load) -> System? {
-  claim if result is some(narrow) { narrow.needed == @needed }
-  claim every build: Build {
-    if result is some(narrow) and permits(narrow, build) { permits(self, build) }
-  }
-
-  claim every build: Build {
-    if permits(self, build) and fits(build, room) {
-      result is some(narrow) and permits(narrow, build)
-    }
-  }
-
-  prove every build: Build {
-    if permits(self, build) { takes_at_least(build, @least.cost, @least.weight) }
-  } by {
-    least_is_least(self, build)
-  }
-
-  if not @least.is_within(room) { return none }
-  left = slacks.left_by(self, room.minus(@least))
-  prove every build: Build {
-    if permits(self, build) and fits(build, room) {
-      has_room_for_spares(left, build, without_spares(self, build))
-    }
-  } by {
-    spares_can_go(self, build)
-  }
-
-  if left.is_empty() { none } else { @narrowed(left) }
-}
-
-// A design's spare copies have to fit in one of the slacks.
-fn System.narrowed(self, left: [Load]) -> System {
-  claim narrows(result, self, left)
-  claim names_in(result) == names_in(self)
-
-  kind: Kind = match @kind {
-    :component(component) => {
-      max_copies = max(component.most_copies(left), @needed)
-      :component(Component { ..component, max_copies })
-    }
-    :shared(thing) => :shared(thing)
-    :group(members) => :group(members.map(member => member.narrowed(left)))
-  }
-
-  proof if @kind is :group(members) and kind is :group(inside) {
-    flat_map_same(inside, member => names_in(member), members, member => names_in(member))
-  }
-
-  narrow = System { kind, needed: @needed, least: @least, supplies: @supplies }
-  proof if @kind is :group(members) and narrow.kind is :group(inside) {
-    prove every build: Build { narrows_first(inside, members, members.size, left, build) } by {
-      narrow_members(inside, members, members.size, left, build)
-    }
-  }
-
-  narrow
-}
-
 // Returns a component's system with no more than this many copies.
 internal fn System.with_max_copies(self, max_copies: Int) -> System {
   proved require @kind is :component(all)
@@ -422,47 +356,20 @@ internal fn System.with_max_copies(self, max_copies: Int) -> System {
   System { ..self, kind: :component(Component { ..component, max_copies }) }
 }
 
-// No design has more copies than this, even if the component gets all of the slack.
-internal fn Component.most_copies(self, left: [Load]) -> Int {
-  claim @min_copies <= result <= @max_copies
-  claim every build: Build {
-    if has_copies_of(self, build)
-        and @min_copies <= copies_in(build) <= @max_copies
-        and has_room_for_spares(left, build, first_copies(build, @min_copies)) {
-      copies_in(build) <= result
-    }
+// Returns a group with other members in place of its own, which they have to resemble.
+internal fn System.with_members(self, take members: List<System>) -> System {
+  proved require @kind is :group(own) and own.size == members.size and every at, member in members {
+    member.least == own[at].least and names_in(member) == names_in(own[at])
   }
 
-  var spares = 0
-  for slack in left { spares = max(spares, @most_spares(slack)) }
+  claim is_group(result, @needed, old members) and result.supplies == @supplies
+  claim result.least == @least and names_in(result) == names_in(self)
 
-  @min_copies + spares
-}
-
-fn Component.most_spares(self, slack: Load) -> Int {
-  claim 0 <= result <= @max_copies - @min_copies and holds_spares(self, slack, result)
-
-  // If one model costs nothing and another weighs nothing, it takes both limits to hold them down.
-  // So this adds the shares of the two that a copy takes, which doesn't depend on their units.
-  (cost, weight) = (i128(slack.cost), i128(slack.weight))
-  shares = @models.map(model => model.cost * (weight + 1) + model.weight * (cost + 1))
-  least_share = shares.min() else panic("a component has a model")
-  both_limits = cost * (weight + 1) + weight * (cost + 1)
-
-  var most = i128(@max_copies - @min_copies)
-  if @least_each.cost > 0 { most = min(most, cost / @least_each.cost) }
-  if @least_each.weight > 0 { most = min(most, weight / @least_each.weight) }
-  if least_share > 0 { most = min(most, both_limits / least_share) }
-
-  prove every build: Build {
-    if has_spares_in(self, build, slack) { copies_in(build) - @min_copies <= most }
-  } by {
-    shares_add_up(self, build, 1, 0, @least_each.cost)
-    shares_add_up(self, build, 0, 1, @least_each.weight)
-    shares_add_up(self, build, weight + 1, cost + 1, least_share)
+  proof if @kind is :group(own) {
+    flat_map_same(members, member => names_in(member), own, member => names_in(member))
   }
 
-  Int(most)
+  System { kind: :group(members), needed: @needed, least: @least, supplies: @supplies }
 }
 
 fn least_of(models: [Model]) -> Load {
