@@ -10,11 +10,12 @@ import ./goals
 import ./layouts { Layout, allows, allows_first }
 import ./parts { Amount, Fitting, Load, Part }
 import ./reliability { Reliability }
+import ./sharing { Shared }
 import ./solutions { Solution }
 import ./specs/meanings { permits, permits_first }
 import ./specs/outages { nothing_down }
 import ./specs/outcomes
-import ./systems { Component, Shared, System, names_in }
+import ./systems { Component, System, names_in }
 import ./wiring { Throw, first_names, has_component }
 
 // What a design buys for one subsystem, and how likely that subsystem is to work.

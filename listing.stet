@@ -1,6 +1,7 @@
 // The order of a design's parts. The search moves shared things and their users about, so this puts
 // the components back as they were described.
 
+import ./sharing
 import ./systems { System }
 
 // Each component's position in the description. A shared thing's are where it first appears.
@@ -8,9 +9,9 @@ internal type Order { positions: Map<Text, Int> }
 
 // Returns none if the system shares nothing, since its parts are then in order already.
 internal fn order_of(system: System) -> Frozen<Order>? {
-  claim if systems.shares_nothing(system) { result is none }
+  claim if sharing.shares_nothing(system) { result is none }
 
-  if system.shared_things().is_empty() { return none }
+  if sharing.things_of(system).is_empty() { return none }
 
   var order = Order { positions: Map() }, shared = Set<Text>()
   order.add(system, edit shared)

@@ -14,6 +14,7 @@ import ./parts
 import ./placing
 import ./reliability
 import ./search
+import ./sharing
 import ./solutions { Solution }
 import ./specs/gains { gain }
 import ./specs/meanings
@@ -151,7 +152,7 @@ spec fn is_answer(design: Design, system: System, wired: System, limits: Limits)
     and design.cost <= limits.cost
     and design.weight <= limits.weight
     and wiring.is_wiring_of(wired, system)
-    and if systems.shares_nothing(system) { wired == system and design.order is none }
+    and if sharing.shares_nothing(system) { wired == system and design.order is none }
 }
 
 spec fn is_feasible(build: Build, system: System, limits: Limits) -> Bool {

@@ -1,9 +1,8 @@
 // Describes a system: its components, their candidate models, and the groups that they're in.
 
-part proofs/systems
-
 import ./builds { Build }
 import ./parts { Load, Model }
+import ./sharing { Shared, adding_first, max_shared, may_be_shared, things_in }
 import ./specs/meanings { copies_in, permits }
 
 // A component, a shared thing, or a group of systems. It stands for all of the designs that it
@@ -39,9 +38,6 @@ pub type System {
 
 internal type Kind = component(Component) | shared(Shared) | group(List<System>)
 
-// One real thing, however many places it's in.
-internal data Shared { name: Text, description: Frozen<System> }
-
 internal type Component {
   internal readonly name: Text,
   internal readonly models: List<Model>,
@@ -55,9 +51,6 @@ internal type Component {
 // The most copies of one component that a search will lay out. Each takes a slot in memory, and
 // makes the exact arithmetic longer, so a search is already very slow with a tenth as many.
 internal const max_slots = 1_000_000
-
-// Each shared thing doubles the number of outages that a search may have to count.
-const max_shared = 8
 
 // Why a description was refused.
 pub type Problem =
@@ -148,11 +141,14 @@ pub fn System.shared(name: Str, description: System) -> System fails Problem {
     result.kind is :shared(it) and it.name == name and it.description.value == description
   }
 
-  thing = Shared { name, description: Frozen.of(description) }
-  system = System { kind: :shared(thing), needed: 1, least: parts.no_load }
-  var things = List<Shared>()
-  system.add_shared(edit things)
+  system = place_of(Shared { name, description: Frozen.of(description) })
+  sharing.check(system)
   system
+}
+
+// One of the places where a shared thing is used.
+internal fn place_of(take thing: Shared) -> System {
+  System { kind: :shared(thing), needed: 1, least: parts.no_load }
 }
 
 // A group that works if all of its members do.
@@ -179,7 +175,7 @@ pub fn System.at_least(needed: Int, members: [System]) -> System fails Problem {
   if not (1 <= needed <= members.size) { fail :bad_group(needed, members.size) }
 
   var things = List<Shared>()
-  alike = gather(members, edit things)
+  alike = sharing.gather(members, edit things)
   if first_repeat(members.flat_map(member => member.shared_name())) is some(name) {
     fail :repeated_shared(name)
   }
@@ -225,114 +221,6 @@ fn total_of(members: [System]) -> Load fails Problem {
   }
 
   least
-}
-
-// Lists each shared thing once, after those that are inside it.
-internal fn System.shared_things(self) -> List<Shared> {
-  claim result == things_in(self) and may_be_shared(result)
-  claim is_as_described(self) and are_as_described(result)
-
-  var things = List<Shared>()
-  @add_shared(edit things) catch _ { panic("it was checked when it was described") }
-  things
-}
-
-fn System.add_shared(self, edit things: List<Shared>) fails Problem {
-  proved require may_be_shared(things) and are_as_described(things)
-  require @supplies is none
-
-  claim succeeds == may_be_shared(adding_things(old things, self))
-  claim if succeeds { is_as_described(self) and are_as_described(things) }
-  claim if succeeds { things == adding_things(old things, self) }
-
-  match @kind {
-    :component(_) => {}
-    :shared(thing) => {
-      if things.has(thing) { return }
-
-      thing.description.add_shared(edit things)
-      if things.any(other => other.name == thing.name) { fail :conflicting_shared(thing.name) }
-      if things.size == max_shared { fail :too_many_shared(thing.name) }
-      things.push(thing)
-    }
-    :group(members) => add_all_shared(members, edit things)
-  }
-}
-
-fn add_all_shared(members: [System], edit things: List<Shared>) fails Problem {
-  proved require may_be_shared(things) and are_as_described(things)
-
-  claim succeeds == may_be_shared(adding_first(old things, members, members.size))
-  claim if succeeds {
-    are_as_described(things) and every member in members { is_as_described(member) }
-  }
-
-  claim if succeeds { things == adding_first(old things, members, members.size) }
-
-  for at, member in members {
-    invariant may_be_shared(things) and things == adding_first(old things, members, at)
-
-    proof a_refusal_stands(old things, members, at + 1, members.size)
-    member.add_shared(edit things)
-  }
-}
-
-// Lists the members' shared things, and returns the members with one value for each of those.
-//
-// A value is found to equal itself at once. But two descriptions are compared place by place, which
-// for nested things would take exponential time. So a System never holds two of one thing.
-fn gather(members: [System], edit things: List<Shared>) -> List<System> fails Problem {
-  proved require things.is_empty()
-
-  claim succeeds == may_be_shared(adding_first([], members, members.size))
-  claim if succeeds {
-    result == members and things == adding_first([], members, members.size)
-  }
-
-  var alike = List<System>()
-  for at, member in members {
-    invariant alike == members[..at] and things == adding_first([], members, at)
-
-    proof a_refusal_stands([], members, at + 1, members.size)
-    same = member.reusing(things)
-    same.add_shared(edit things)
-    alike.push(same)
-  }
-
-  alike
-}
-
-// Returns an equal system, which has the value from `known` for each shared thing that's there.
-fn System.reusing(self, known: [Shared]) -> System {
-  claim result == self
-
-  if known.is_empty() { return self }
-
-  // The inner things go first, so an outer one is compared without going into them again.
-  var swaps = List<Swap>()
-  for thing in @shared_things() {
-    rebuilt = Shared { ..thing, description: Frozen.of(thing.description.swapping(swaps)) }
-    swaps.push(Swap { own: thing, same: known.first_where(it => it == rebuilt) else rebuilt })
-  }
-
-  @swapping(swaps)
-}
-
-// One of a system's shared things, and the value that's to stand for it.
-type Swap { own: Shared, same: Shared }
-  claim @own == @same
-
-fn System.swapping(self, swaps: [Swap]) -> System {
-  claim result == self
-
-  kind: Kind = match @kind {
-    :component(component) => :component(component)
-    :shared(thing) =>
-      :shared(swaps.first_where(it => it.own == thing)?.same else panic("it's been listed"))
-    :group(members) => :group(members.map(member => member.swapping(swaps)))
-  }
-
-  System { kind, needed: @needed, least: @least, supplies: @supplies }
 }
 
 // It's a list of one if the system is a shared thing, and otherwise it's empty.
@@ -448,53 +336,9 @@ spec fn are_separate(members: [System]) -> Bool {
     and members.sum(member => member.least.weight) <= Int.max_value()
 }
 
-internal spec fn may_be_shared(things: [Shared]) -> Bool {
-  things.size <= 8 and things.all_distinct(thing => thing.name)
-}
-
 spec fn shared_name_of(system: System) -> [Text] {
   if system.kind is :shared(thing) { [thing.name] } else { [] }
 }
-
-// Each different shared thing, however deep it is, after those that are inside it.
-internal spec fn things_in(system: System) -> [Shared] { adding_things([], system) }
-
-internal spec fn adding_things(known: [Shared], system: System) -> [Shared] {
-  claim known.is_prefix_of(result)
-
-  match system.kind {
-    :component(_) => known
-    :shared(thing) => if known.has(thing) {
-      known
-    } else {
-      adding_things(known, thing.description.value) + [thing]
-    }
-    :group(members) => adding_first(known, members, members.size)
-  }
-}
-
-// The same, for the first `count` members of a group.
-internal spec fn adding_first(known: [Shared], members: [System], count: Int) -> [Shared] {
-  claim known.is_prefix_of(result)
-
-  if count <= 0 or count > members.size { return known }
-  adding_things(adding_first(known, members, count - 1), members[count - 1])
-}
-
-// Whether it's as a caller could have described it, with no member that supplies others.
-internal spec fn is_as_described(system: System) -> Bool {
-  system.supplies is none and match system.kind {
-    :component(_) => true
-    :shared(thing) => is_as_described(thing.description.value)
-    :group(members) => every member in members { is_as_described(member) }
-  }
-}
-
-internal spec fn are_as_described(things: [Shared]) -> Bool {
-  every thing in things { is_as_described(thing.description.value) }
-}
-
-internal spec fn shares_nothing(system: System) -> Bool { things_in(system).size == 0 }
 
 // The name of the component in each place, however deep it is, but for those of shared things.
 internal spec fn names_in(system: System) -> List<Text> {

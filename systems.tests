@@ -75,7 +75,7 @@ test "the same name with the same description is the same thing, at any depth" {
     component("diesel"),
   ]))
   system = branches(bus, System.all_of([bus, System.shared("grid", component("grid"))]))
-  expect system.shared_things().map(thing => thing.name) == ["grid", "bus"]
+  expect sharing.things_of(system).map(thing => thing.name) == ["grid", "bus"]
 }
 
 test "a shared name is apart from the names of components" {
@@ -166,5 +166,5 @@ test "shared things may be nested eight deep, with many places in each" {
     thing = System.shared("level {level}", System.any_of(feeds))
   }
 
-  expect branches(thing, thing).shared_things().size == 8
+  expect sharing.things_of(branches(thing, thing)).size == 8
 }

@@ -6,17 +6,18 @@
 part proofs/wiring
 
 import ./builds { Build }
+import ./sharing { Shared, is_as_described, is_built_on }
 import ./specs/meanings { permits, permits_first }
 import ./specs/outages { Outage, if_down, if_up, nothing_down }
 import ./specs/outcomes { working_in }
-import ./systems { Shared, System, is_as_described, is_built_on }
+import ./systems { System }
 
 // Returns the system in the form that's searched. Its designs include those of the shared things.
 internal fn wire(system: System) -> System {
-  claim if systems.shares_nothing(system) { result == system }
+  claim if sharing.shares_nothing(system) { result == system }
   claim is_wiring_of(result, system)
 
-  things = system.shared_things()
+  things = sharing.things_of(system)
   proof an_unwired_system_is_a_start(system, things)
 
   // The outer things go first, since they bring more places for those inside them.
@@ -104,7 +105,7 @@ fn group(needed: Int, members: [System], supplies: Frozen<Text>? = none) -> Syst
 internal spec fn is_wiring_of(wired: System, system: System) -> Bool {
   (every component: System {
     has_component(wired, component)
-      == (has_component(system, component) or any thing in systems.things_in(system) {
+      == (has_component(system, component) or any thing in sharing.things_in(system) {
         has_component(thing.description.value, component)
       })
   })

@@ -30,10 +30,10 @@ proof fn wiring_keeps_components(wired: System, system: System) {
 
   claim every name: Text { names_in(wired).has(name) == depends_on(system, name) }
 
-  things = systems.things_in(system)
-  systems.things_are_in_order([], system)
-  prove every at, thing in things { systems.is_built_on(thing.description.value, things) } by {
-    systems.more_things_will_do(thing.description.value, things[..at], things)
+  things = sharing.things_in(system)
+  sharing.things_are_in_order([], system)
+  prove every at, thing in things { sharing.is_built_on(thing.description.value, things) } by {
+    sharing.more_things_will_do(thing.description.value, things[..at], things)
   }
 
   prove every component: System {
@@ -54,8 +54,8 @@ spec fn is_in_things(things: [Shared], component: System) -> Bool {
 }
 
 proof fn it_is_in_some_thing(system: System, things: [Shared], component: System) {
-  require systems.is_built_on(system, things)
-  require every thing in things { systems.is_built_on(thing.description.value, things) }
+  require sharing.is_built_on(system, things)
+  require every thing in things { sharing.is_built_on(thing.description.value, things) }
 
   claim if includes(system, component) {
     has_component(system, component) or is_in_things(things, component)
@@ -89,7 +89,7 @@ proof fn its_own_are_included(system: System, component: System) {
 }
 
 proof fn its_things_are_included(known: [Shared], system: System, component: System) {
-  claim if is_in_things(systems.adding_things(known, system), component) {
+  claim if is_in_things(sharing.adding_things(known, system), component) {
     is_in_things(known, component) or includes(system, component)
   }
 
@@ -111,13 +111,13 @@ proof fn first_things_are_included(
 ) {
   require 0 <= count <= members.size
 
-  claim if is_in_things(systems.adding_first(known, members, count), component) {
+  claim if is_in_things(sharing.adding_first(known, members, count), component) {
     is_in_things(known, component) or any member in members { includes(member, component) }
   }
 
   if count > 0 {
     first_things_are_included(known, members, count - 1, component)
-    before = systems.adding_first(known, members, count - 1)
+    before = sharing.adding_first(known, members, count - 1)
     its_things_are_included(before, members[count - 1], component)
   }
 }

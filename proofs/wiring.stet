@@ -247,7 +247,7 @@ spec fn truth_of(things: [Shared], throw: Throw) -> Outage {
 }
 
 proof fn a_description_is_true(system: System, things: [Shared], throw: Throw) {
-  require is_as_described(system), is_built_on(system, things), systems.may_be_shared(things)
+  require is_as_described(system), is_built_on(system, things), sharing.may_be_shared(things)
 
   claim is_true(system, throw, truth_of(things, throw))
 
@@ -259,7 +259,7 @@ proof fn a_description_is_true(system: System, things: [Shared], throw: Throw) {
 }
 
 proof fn the_truth_is_true(thing: Shared, things: [Shared], throw: Throw) {
-  require things.has(thing), systems.may_be_shared(things)
+  require things.has(thing), sharing.may_be_shared(things)
 
   claim truth_of(things, throw).has(thing.name) != works(thing.description.value, throw)
 }
@@ -301,13 +301,13 @@ spec fn is_partly_wired(wired: System, system: System, things: [Shared], left: I
 }
 
 proof fn an_unwired_system_is_a_start(system: System, things: [Shared]) {
-  require things == systems.things_in(system),
+  require things == sharing.things_in(system),
     is_as_described(system),
-    systems.may_be_shared(things)
+    sharing.may_be_shared(things)
 
-  claim systems.are_in_order(things) and is_partly_wired(system, system, things, things.size)
+  claim sharing.are_in_order(things) and is_partly_wired(system, system, things, things.size)
 
-  systems.things_are_in_order([], system)
+  sharing.things_are_in_order([], system)
   prove every name: Text {
     if lacks(system, name) {
       any at in 0..things.size { things[at].name == name }
@@ -322,16 +322,16 @@ proof fn an_unwired_system_is_a_start(system: System, things: [Shared]) {
 }
 
 proof fn one_more_is_wired(next: System, wired: System, system: System, things: [Shared], at: Int) {
-  require systems.are_in_order(things),
-    systems.are_as_described(things),
-    systems.may_be_shared(things)
+  require sharing.are_in_order(things),
+    sharing.are_as_described(things),
+    sharing.may_be_shared(things)
   require 0 <= at < things.size, is_partly_wired(wired, system, things, at + 1)
   require is_supplied(next, wired, things[at])
 
   claim is_partly_wired(next, system, things, at)
 
   inside = things[at].description.value
-  systems.more_things_will_do(inside, things[..at], things)
+  sharing.more_things_will_do(inside, things[..at], things)
   prove every name: Text {
     if lacks(next, name) {
       any earlier in 0..at { things[earlier].name == name }
@@ -349,7 +349,7 @@ proof fn one_more_is_wired(next: System, wired: System, system: System, things: 
 }
 
 proof fn all_are_wired(wired: System, system: System, things: [Shared]) {
-  require things == systems.things_in(system), is_partly_wired(wired, system, things, 0)
+  require things == sharing.things_in(system), is_partly_wired(wired, system, things, 0)
 
   claim is_wiring_of(wired, system)
 

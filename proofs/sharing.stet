@@ -1,6 +1,6 @@
 // Why a system's shared things are listed in order.
 
-part of systems
+part of sharing
 
 // Later members only add shared things, so they can't mend a conflict among the earlier ones.
 proof fn a_refusal_stands(known: [Shared], members: [System], count: Int, more: Int) {
