@@ -20,6 +20,7 @@ import ./placing
 import ./reliability { Reliability }
 import ./solutions { Solution }
 import ./specs/batches { never_fails, takes_no_more }
+import ./specs/brackets { is_between, is_bracketed }
 import ./specs/gains { gain, gain_across, gain_while }
 import ./specs/meanings { copies_in, has_copies_of, permits, permits_first }
 import ./specs/outages { Outage, nothing_down }
@@ -188,30 +189,22 @@ spec fn has_bracket(rival: Build, floor: Layout, ceiling: Layout) -> Bool {
     any high: Build {
       allows(floor, low)
         and allows(ceiling, high)
-        and is_bracketed(rival, low, floor.needed, high, ceiling.needed)
+        and is_cheaply_bracketed(rival, low, floor.needed, high, ceiling.needed)
     }
   }
 }
 
 // Neither costs or weighs more than the rival, and they bracket it whatever is down.
-spec fn is_bracketed(rival: Build, low: Build, needed: Int, high: Build, high_needs: Int) -> Bool {
-  takes_no_more(low, rival)
-    and takes_no_more(high, rival)
-    and every down: Outage { is_between(rival, low, needed, high, high_needs, down) }
-}
-
-// `high` is as reliable as the other two, and only ties with the rival if it also ties with `low`.
-spec fn is_between(
+spec fn is_cheaply_bracketed(
   rival: Build,
   low: Build,
   needed: Int,
   high: Build,
   high_needs: Int,
-  down: Outage,
 ) -> Bool {
-  over_rival = gain_across(high, high_needs, rival, needed, down)
-  over_low = gain_across(high, high_needs, low, needed, down)
-  over_rival >= 0 and over_low >= 0 and if over_rival == 0 { over_low == 0 }
+  takes_no_more(low, rival)
+    and takes_no_more(high, rival)
+    and is_bracketed(rival, low, needed, high, high_needs)
 }
 
 // The build doesn't exceed the target, or is no better an answer than `found`.

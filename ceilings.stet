@@ -10,6 +10,7 @@ import ./builds { Build, outcomes_of, ways_of }
 import ./goals
 import ./parts { Chance, Fitting, Model, certain }
 import ./reliability { Reliability }
+import ./specs/brackets { is_between, is_bracketed }
 import ./specs/gains { gain, gain_while }
 import ./specs/meanings { has_copies_of, permits }
 import ./specs/outages { Outage, nothing_down }
@@ -76,7 +77,7 @@ fn bracket(system: System, spares: Int) -> Bracket {
       ceiling = assemble(system.needed, ceilings, system.supplies)
       prove every rival: Build {
         if permits(system, rival) {
-          is_bracketed(rival, floor.build(), ceiling.build(), system.needed)
+          is_bracketed(rival, floor.build(), system.needed, ceiling.build(), system.needed)
         }
       } by {
         members_bracket_their_group(
@@ -103,7 +104,7 @@ fn bracket_copies(component: Component, needed: Int, spares: Int) -> Bracket {
   claim result.floor.supplies is none and result.ceiling.supplies is none
   claim every rival: Build {
     if has_copies_of(component, rival) and meanings.copies_in(rival) <= component.max_copies {
-      is_bracketed(rival, result.floor.build(), result.ceiling.build(), needed)
+      is_bracketed(rival, result.floor.build(), needed, result.ceiling.build(), needed)
     }
   }
 
@@ -113,7 +114,7 @@ fn bracket_copies(component: Component, needed: Int, spares: Int) -> Bracket {
   if copies == component.max_copies or model.chance == 0 {
     prove every rival: Build {
       if has_copies_of(component, rival) and meanings.copies_in(rival) <= component.max_copies {
-        is_bracketed(rival, floor.build(), floor.build(), needed)
+        is_bracketed(rival, floor.build(), needed, floor.build(), needed)
       }
     } by {
       copies_are_like_their_models(component, model.chance, rival, needed)
@@ -121,7 +122,8 @@ fn bracket_copies(component: Component, needed: Int, spares: Int) -> Bracket {
         a_full_bank_is_best(floor.build(), copies, component, model.chance, rival)
       }
 
-      no_outage_matters(component, rival, floor.build(), floor.build(), needed)
+      meanings.copies_rely_on_nothing(component, rival)
+      brackets.no_outage_matters(rival, floor.build(), needed, floor.build(), needed)
     }
 
     return Bracket { floor, ceiling: floor }
@@ -137,11 +139,12 @@ fn bracket_copies(component: Component, needed: Int, spares: Int) -> Bracket {
 
   prove every rival: Build {
     if has_copies_of(component, rival) {
-      is_bracketed(rival, floor.build(), ceiling.build(), needed)
+      is_bracketed(rival, floor.build(), needed, ceiling.build(), needed)
     }
   } by {
     copies_are_like_their_models(component, model.chance, rival, needed)
-    no_outage_matters(component, rival, floor.build(), ceiling.build(), needed)
+    meanings.copies_rely_on_nothing(component, rival)
+    brackets.no_outage_matters(rival, floor.build(), needed, ceiling.build(), needed)
   }
 
   Bracket { floor, ceiling }

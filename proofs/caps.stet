@@ -172,7 +172,7 @@ proof fn with_an_empty_backup(
     what_a_backup_adds(low, spare, floor, ceiling, backup)
     prove gain_across(high, 1, rival, floor.needed, nothing_down())
       == gain(low, rival, floor.needed) * outcomes_of(spare)
-    no_outage_matters(rival, low, floor.needed, high)
+    brackets.no_outage_matters(rival, low, floor.needed, high, 1)
   }
 }
 
@@ -251,7 +251,7 @@ proof fn with_a_full_backup(
     high = with_backup(low, floor.needed, spare, backup.needed)
     what_a_backup_adds(low, spare, floor, ceiling, backup)
     certainty_is_a_ceiling(rival, low, floor.needed, high)
-    no_outage_matters(rival, low, floor.needed, high)
+    brackets.no_outage_matters(rival, low, floor.needed, high, 1)
   }
 }
 
@@ -259,15 +259,6 @@ proof fn certainty_is_a_ceiling(rival: Build, low: Build, needed: Int, high: Bui
   require never_fails(high, 1), not never_fails(rival, needed)
 
   claim is_between(rival, low, needed, high, 1, nothing_down())
-}
-
-proof fn no_outage_matters(rival: Build, low: Build, needed: Int, high: Build) {
-  require takes_no_more(low, rival), takes_no_more(high, rival), 1 <= needed <= Int.max_value()
-  require is_between(rival, low, needed, high, 1, nothing_down())
-  require relies_on_nothing(low), relies_on_nothing(rival)
-  require every down: Outage { builds.ways_while(high, 1, down) == ways_of(high, 1) }
-
-  claim is_bracketed(rival, low, needed, high, 1)
 }
 
 // Whether some ways to fill the first `count` members bracket the rival, however many are needed.
@@ -301,7 +292,7 @@ proof fn brackets_join(rival: Build, low: Build, high: Build) {
     and low_last.supplies == last.supplies
     and high_last.supplies == last.supplies
     and always_bracketed(start.value, low_start.value, high_start.value)
-    and is_bracketed(
+    and is_cheaply_bracketed(
       last.build.value, low_last.build.value, last.needed, high_last.build.value, high_last.needed,
     )
 
@@ -339,7 +330,7 @@ proof fn bracket_next(
       every high_last: Build {
         if allows(floors[at], low_last)
             and allows(ceilings[at], high_last)
-            and is_bracketed(
+            and is_cheaply_bracketed(
               last.build.value,
               low_last,
               last.needed,
@@ -417,7 +408,7 @@ proof fn members_cap_their_group(floor: Layout, ceiling: Layout, is_whole: Bool,
       prove every low: Build {
         every high: Build {
           if always_bracketed(rival, low, high) {
-            is_bracketed(rival, low, system.needed, high, system.needed)
+            is_cheaply_bracketed(rival, low, system.needed, high, system.needed)
           }
         }
       }
@@ -479,7 +470,7 @@ proof fn a_bracket_settles(
   target: Chance,
   room: Load,
 ) {
-  require is_bracketed(rival, low, needed, high, high_needs)
+  require is_cheaply_bracketed(rival, low, needed, high, high_needs)
   require answers_for(found, low, needed, target, room)
   require if fits(high, room) { is_no_threat(high, high_needs, found, target) }
   require if found is some(design) { design.is_rated(needed) }
@@ -537,7 +528,7 @@ internal proof fn the_floor_settles(
         every high: Build {
           if allows(capped.floor, low)
               and allows(capped.ceiling, high)
-              and is_bracketed(rival, low, system.needed, high, capped.ceiling.needed) {
+              and is_cheaply_bracketed(rival, low, system.needed, high, capped.ceiling.needed) {
             answers_for(found, rival, system.needed, target, room)
           }
         }

@@ -2,36 +2,6 @@
 
 part of ceilings
 
-// The ceiling is as reliable as the rival and the floor, and only ties with the rival if it also
-// ties with the floor.
-spec fn is_between(rival: Build, floor: Build, ceiling: Build, count: Int, down: Outage) -> Bool {
-  gain_while(ceiling, rival, count, down) >= 0
-    and gain_while(ceiling, floor, count, down) >= 0
-    and if gain_while(ceiling, rival, count, down) == 0 {
-      gain_while(ceiling, floor, count, down) == 0
-    }
-}
-
-spec fn is_bracketed(rival: Build, floor: Build, ceiling: Build, count: Int) -> Bool {
-  every down: Outage { is_between(rival, floor, ceiling, count, down) }
-}
-
-proof fn no_outage_matters(
-  component: Component,
-  rival: Build,
-  floor: Build,
-  ceiling: Build,
-  count: Int,
-) {
-  require has_copies_of(component, rival), 1 <= count <= Int.max_value()
-  require builds.relies_on_nothing(floor), builds.relies_on_nothing(ceiling)
-  require is_between(rival, floor, ceiling, count, nothing_down())
-
-  claim is_bracketed(rival, floor, ceiling, count)
-
-  meanings.copies_rely_on_nothing(component, rival)
-}
-
 spec fn Bracket.holds_for(self, system: System) -> Bool {
   @floor.needed == system.needed
     and @ceiling.needed == system.needed
@@ -39,7 +9,7 @@ spec fn Bracket.holds_for(self, system: System) -> Bool {
     and @ceiling.supplies == system.supplies
     and every rival: Build {
       if permits(system, rival) {
-        is_bracketed(rival, @floor.build(), @ceiling.build(), system.needed)
+        is_bracketed(rival, @floor.build(), system.needed, @ceiling.build(), system.needed)
       }
     }
 }
@@ -178,7 +148,7 @@ proof fn members_bracket_their_group(
   require meanings.permits_first(members, count, rival)
   require is_made_of(floor, floors, count), is_made_of(ceiling, ceilings, count)
 
-  claim every needed: Int { is_bracketed(rival, floor, ceiling, needed) }
+  claim every needed: Int { is_bracketed(rival, floor, needed, ceiling, needed) }
 
   if 0 < count <= members.size
       and rival is :joined(start, last)
@@ -196,10 +166,11 @@ proof fn members_bracket_their_group(
     )
     prove gains.is_no_weaker(high.value, start.value) and gains.is_no_weaker(high.value, low.value)
     prove every needed: Int {
-      every down: Outage { is_between(rival, floor, ceiling, needed, down) }
+      every down: Outage { is_between(rival, floor, needed, ceiling, needed, down) }
     } by {
       prove is_between(
-        last.build.value, low_last.build.value, high_last.build.value, last.needed, down,
+        last.build.value, low_last.build.value, last.needed, high_last.build.value, last.needed,
+        down,
       )
       gains.joining_keeps_gains(ceiling, rival, needed, down)
       gains.joining_keeps_gains(ceiling, floor, needed, down)
@@ -215,7 +186,7 @@ proof fn nothing_between_reaches(
   needed: Int,
   target: Chance,
 ) {
-  require is_between(rival, floor, ceiling, needed, nothing_down()),
+  require is_between(rival, floor, needed, ceiling, needed, nothing_down()),
     not goals.reaches(floor, needed, target)
   require ways_of(ceiling, needed) * certain <= target.units * outcomes_of(ceiling)
 
