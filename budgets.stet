@@ -169,8 +169,7 @@ fn cheapest_within(
     capped = caps.cap(narrow, allowed)
     chosen = goals.cheapest(capped.floor, target, room, edit effort)
     found: Solution? = if chosen is some(it) { Solution.of(it, capped.floor) } else { none }
-    threats = capped.threats_to(found, target, room, edit effort)
-    threat = threats.first() else {
+    threat = capped.threat_to(found, target, room, edit effort) else {
       proof caps.the_floor_settles(capped, narrow, found, target, room)
       return found
     }

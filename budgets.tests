@@ -5,11 +5,9 @@ test "the budget only leaps to the limit once it has been enough to try the caps
   var allowed = Allowances(), effort = Effort(), budget = 1
   for _ in 0..each(0, 7) {
     capped = caps.cap(system, allowed)
-    allowed.raise_for(
-      capped.threats_to(none, 0.999999999999999999, parts.largest_load, edit effort)[0],
-      capped.caps,
-      0,
-    )
+    threat = capped.threat_to(none, 0.999999999999999999, parts.largest_load, edit effort)
+      else panic("more copies would help")
+    allowed.raise_for(threat, capped.caps, 0)
   }
 
   while next_budget(budget, 1, system, parts.largest_load, allowed) < Int.max_value() {

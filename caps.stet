@@ -17,7 +17,6 @@ import ./goals
 import ./layouts { Layout, allows, allows_first }
 import ./parts { Amount, Chance, Fitting, Load, Model, certain }
 import ./placing
-import ./reliability { Reliability }
 import ./solutions { Solution }
 import ./specs/batches { never_fails, takes_no_more }
 import ./specs/brackets { is_between, is_bracketed }
@@ -107,18 +106,18 @@ fn backup_for(component: Component, batch: Int) -> Layout {
   layouts.group(batch, List.filled(batch, layouts.slot(fittings, 1)))
 }
 
-// Returns the designs with perfect backups that are better answers than `found`, which is the
-// floor's, cheapest first. If there are none, then no design that's over a cap is better either.
-internal fn Capped.threats_to(
+// Returns the cheapest design with perfect backups that's a better answer than `found`, which is
+// the floor's. If there's none, then no design that's over a cap is better either.
+internal fn Capped.threat_to(
   self,
   found: Solution?,
   target: Chance,
   room: Load,
   edit effort: Effort,
-) -> List<Candidate> {
+) -> Candidate? {
   claim every high: Build {
     if succeeds
-        and result.is_empty()
+        and result is none
         and not @is_whole()
         and allows(@ceiling, high)
         and fits(high, room) {
@@ -126,34 +125,28 @@ internal fn Capped.threats_to(
     }
   }
 
-  if @is_whole() { return [] }
+  if @is_whole() { return none }
 
+  // Real copies only ever approach a perfect part, so meeting the target isn't enough.
+  bar = forecasts.Bar.exceed
   budget = min(found?.cost else room.cost, room.cost)
-  front = forecasts.front_for(@ceiling, target, :exceed, Load { ..room, cost: budget }, edit effort)
+  front = forecasts.front_for(@ceiling, target, bar, Load { ..room, cost: budget }, edit effort)
   proof goals.ways_decide(@ceiling)
-  var threats = List<Candidate>()
   for at, candidate in front {
-    invariant if threats.is_empty() {
-      every seen in front[..at] {
-        is_no_threat(seen.tally.build.value, @ceiling.needed, found, target)
-      }
+    invariant every seen in front[..at] {
+      is_no_threat(seen.tally.build.value, @ceiling.needed, found, target)
     }
 
-    // Real copies only ever approach a perfect part, so meeting the target isn't enough.
-    reliability = candidate.tally.reliability(@ceiling)
-    if reliability.compare(Reliability.of(target)) <= 0 { continue }
+    if forecasts.falls_short(candidate, @ceiling, target, bar) { continue }
 
-    if found is some(design) {
-      rise = reliability.compare(design.reliability)
-      if (candidate.load.cost, -rise, candidate.load.weight) >= (design.cost, 0, design.weight) {
-        continue
-      }
+    design = found else return candidate
+    rise = candidate.tally.reliability(@ceiling).compare(design.reliability)
+    if (candidate.load.cost, -rise, candidate.load.weight) < (design.cost, 0, design.weight) {
+      return candidate
     }
-
-    threats.push(candidate)
   }
 
-  threats
+  none
 }
 
 internal fn Capped.eased(self, free: Int, weight_limit: Amount) -> Capped {

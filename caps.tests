@@ -9,16 +9,17 @@ fn answer(system: System, target: Chance, room: Load = parts.largest_load) -> (I
   var effort = Effort()
   found =
     goals.cheapest(capped.floor, target, room, edit effort).map(it => Solution.of(it, capped.floor))
-  threats = capped.threats_to(found, target, room, edit effort)
-  (found.map(design => Int(design.cost)), not threats.is_empty())
+  threat = capped.threat_to(found, target, room, edit effort)
+  (found.map(design => Int(design.cost)), threat is not none)
 }
 
 // The most copies that each component is left room for, once the cheapest threat has raised them.
 fn after_a_raise(system: System, target: Chance, spare_weight: Int = 0) -> List<Int> {
   var allowed = Allowances(), effort = Effort()
   capped = cap(system, allowed)
-  threats = capped.threats_to(none, target, parts.largest_load, edit effort)
-  allowed.raise_for(threats[0], capped.caps, spare_weight)
+  threat = capped.threat_to(none, target, parts.largest_load, edit effort)
+    else panic("more copies would help")
+  allowed.raise_for(threat, capped.caps, spare_weight)
   cap(system, allowed).caps.map(it => it.most_copies)
 }
 

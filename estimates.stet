@@ -69,7 +69,7 @@ fn estimate(capped: Capped, target: Chance, room: Load, edit effort: Effort) -> 
   guess = goals.cheapest(capped.floor, target, room, edit effort).map(found => found.load.cost)
   if guess != capped.floor.least.cost {
     cheaper = Load { ..room, cost: guess.map(cost => Amount(cost - 1)) else room.cost }
-    if capped.threats_to(none, target, cheaper, edit effort).first() is some(threat) {
+    if capped.threat_to(none, target, cheaper, edit effort) is some(threat) {
       return Estimate { cost: threat.load.cost, threat }
     }
   }
