@@ -23,9 +23,7 @@ internal fn is_out_of_reach(
   target: Chance,
   most_spares: Int = systems.max_slots / 2,
 ) -> Bool {
-  claim every rival: Build {
-    if result and permits(system, rival) { not goals.reaches(rival, system.needed, target) }
-  }
+  claim if result { goals.is_beyond(system, target, room: none) }
 
   var spares = 8
   loop {

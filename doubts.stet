@@ -5,16 +5,15 @@
 // never finish if it's loose. There's no knowing beforehand which is quicker, so they take turns.
 
 import ./allowances { Allowances, Spares }
-import ./builds { Build, fits }
+import ./builds { Build }
 import ./caps
 import ./efforts { Effort, Exhausted }
 import ./forecasts { Bar }
-import ./goals
+import ./goals { is_beyond }
 import ./layouts { Layout }
 import ./outlooks { Outlook }
 import ./parts { Amount, Chance, Load }
 import ./search
-import ./specs/meanings
 import ./systems { System }
 
 // Most searches for a target are over before they've spent this much.
@@ -122,15 +121,4 @@ fn Doubt.any_clears(
   eased = layout.eased(@free, weight_limit: 0)
   search.hopeful_front(eased, room, Outlook {}, edit effort)
     .any(it => not forecasts.falls_short(it, eased, target, bar))
-}
-
-// The rest is for the claims.
-
-// Whether no design that fits reaches the target.
-internal spec fn is_beyond(system: System, target: Chance, room: Load) -> Bool {
-  every rival: Build {
-    if meanings.permits(system, rival) and fits(rival, room) {
-      not goals.reaches(rival, system.needed, target)
-    }
-  }
 }

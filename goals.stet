@@ -8,6 +8,8 @@ import ./layouts { Layout, allows }
 import ./parts { Chance, Load, certain }
 import ./search
 import ./specs/gains
+import ./specs/meanings
+import ./systems { System }
 
 internal fn most_reliable(layout: Layout, room: Load) -> Candidate? {
   claim if result is some(chosen) { chosen.tally.is_for(layout) and chosen.load.is_within(room) }
@@ -104,6 +106,16 @@ internal spec fn leads_on_cost(a: Build, b: Build, needed: Int) -> Bool {
 
 internal spec fn reaches(build: Build, needed: Int, target: Chance) -> Bool {
   ways_of(build, needed) * certain >= target.units * builds.outcomes_of(build)
+}
+
+// Whether no design that fits in `room` reaches the target. If `room` is none, no design at all
+// does.
+internal spec fn is_beyond(system: System, target: Chance, room: Load?) -> Bool {
+  every rival: Build {
+    if meanings.permits(system, rival) and (if room is some(limits) { fits(rival, limits) }) {
+      not reaches(rival, system.needed, target)
+    }
+  }
 }
 
 spec fn is_cheapest(found: Candidate?, layout: Layout, target: Chance, room: Load) -> Bool {
