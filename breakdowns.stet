@@ -164,7 +164,8 @@ fn lay_out(system: System, purchase: Purchase) -> Layout {
     }
   }
 
-  layout = layouts.group(system.needed, inside, system.supplies)
+  is_component = system.kind is :component(_)
+  layout = layouts.group(system.needed, inside, system.supplies, is_component)
   proof laid_out(layout, system, purchase.parts)
   layout
 }

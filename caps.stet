@@ -103,7 +103,7 @@ fn backup_for(component: Component, batch: Int) -> Layout {
     }
   }
 
-  layouts.group(batch, List.filled(batch, layouts.slot(fittings, 1)))
+  layouts.group(batch, List.filled(batch, layouts.slot(fittings, 1)), is_component: true)
 }
 
 // Returns the cheapest design with perfect backups that's a better answer than `found`, which is

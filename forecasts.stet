@@ -16,18 +16,12 @@ import ./outlooks { Cutoff, Cutoffs, Outlook, Preview, admits_first }
 import ./parts { Chance, Load, certain }
 import ./placing
 import ./reliability { Reliability }
-import ./search { Pairing, Progress }
+import ./search { Leg, Pairing, is_trail }
 import ./specs/batches
 import ./tallies
 
 // Whether a design has to reach its target, or exceed it.
 internal type Bar = reach | exceed
-
-// A rough search keeps its designs for each member, which in a wider group could fill the memory.
-const max_members = 1000
-
-// How a rough search added one member to a group, and how it went through that member's own.
-type Leg { pairing: Pairing, inside: List<Leg> }
 
 // Returns designs that fit in `room`, by cost and then weight. They include the undominated ones
 // that clear the bar.
@@ -59,11 +53,11 @@ internal fn front_for(
     eased = layout.eased(free, room.weight)
     if eased == layout { continue }
 
-    (rough, trail) = survey(eased, room, outlook, edit effort)
-    if rough.all(it => falls_short(it, eased, target, bar)) { return [] }
+    rough = search.survey(eased, room, outlook, wants_trail: true, edit effort)
+    if rough.front.all(it => falls_short(it, eased, target, bar)) { return [] }
 
-    misses = misses_in(rough, eased, target, bar)
-    outlook = forecast(eased, room, outlook, trail, misses, edit effort)
+    misses = misses_in(rough.front, eased, target, bar)
+    outlook = forecast(eased, room, outlook, rough.trail, misses, edit effort)
   }
 
   search.hopeful_front(layout, room, outlook, edit effort)
@@ -100,47 +94,6 @@ internal fn falls_short(design: Candidate, layout: Layout, target: Chance, bar: 
 
   order = design.tally.reliability(layout).compare(Reliability.of(target))
   if bar == :reach { order < 0 } else { order <= 0 }
-}
-
-// Searches the layout, and also returns its trail. A component or a very wide group leaves none.
-fn survey(
-  layout: Layout,
-  room: Load,
-  known: Outlook,
-  edit effort: Effort,
-) -> (List<Candidate>, List<Leg>) {
-  claim if succeeds { search.is_hopeful_front(result.0, layout, room, known) }
-  claim if succeeds { is_trail(layout, result.1, room, known) }
-
-  :group(members) =
-    layout.shape else return (search.hopeful_front(layout, room, known, edit effort), [])
-  if members[0].shape is :slot(_)
-      or members.size > max_members
-      or not layout.least.is_within(room) {
-    return (search.hopeful_front(layout, room, known, edit effort), [])
-  }
-
-  var trail = List<Leg>(), so_far = Progress(layout, room, known)
-  for at, member in members {
-    invariant trail.size == at and every done, leg in trail {
-      leg.pairing.is_at(layout, members, done, room, known)
-        and is_trail(
-          members[done],
-          leg.inside,
-          search.room_for(members[done], layout, room),
-          known.preview(done).member,
-        )
-    }
-
-    preview = known.preview(at)
-    (options, inside) =
-      survey(member, search.room_for(member, layout, room), preview.member, edit effort)
-    pairing = Pairing(so_far, options, layout, members, at, room, known)
-    so_far = pairing.progress(layout, members, at, room, known, edit effort)
-    trail.push(Leg { pairing, inside })
-  }
-
-  (known.cutoffs.sift(so_far.kept), trail)
 }
 
 // Adds cutoffs to what's known of a layout, and goes back along the trail to see what follows for

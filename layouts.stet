@@ -16,6 +16,8 @@ internal type Layout {
   internal readonly outcomes: Nat,
   // The shared thing that it is, for the members before it in its group.
   internal readonly supplies: Frozen<Text>? = none,
+  // Whether it's a group of slots for the copies of one component.
+  internal readonly is_component: Bool = false,
 }
   claim if @shape is :slot(fittings) {
     @needed == 1 and fittings.size > 0 and every fitting in fittings {
@@ -58,6 +60,7 @@ internal fn group(
   needed: Int,
   take members: List<Layout>,
   supplies: Frozen<Text>? = none,
+  is_component: Bool = false,
 ) -> Layout {
   proved require 1 <= needed <= members.size
 
@@ -68,7 +71,7 @@ internal fn group(
     outcomes = outcomes.mul(member.outcomes)
   }
 
-  Layout { shape: :group(members), needed, least, outcomes, supplies }
+  Layout { shape: :group(members), needed, least, outcomes, supplies, is_component }
 }
 
 // Returns a layout with far fewer undominated designs, in which each part also comes at a discount.
@@ -102,7 +105,14 @@ internal fn Layout.eased(self, free: Int, weight_limit: Amount) -> Layout {
     }
   }
 
-  Layout { shape, needed: @needed, least: @least, outcomes: @outcomes, supplies: @supplies }
+  Layout {
+    shape,
+    needed: @needed,
+    least: @least,
+    outcomes: @outcomes,
+    supplies: @supplies,
+    is_component: @is_component,
+  }
 }
 
 // Returns the prices that divide cheap slots from far dearer ones, highest first. A slot's price is

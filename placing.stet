@@ -38,7 +38,8 @@ internal fn lay_out(system: System) -> Layout {
     :group(members) => members.map(member => lay_out(member))
   }
 
-  layout = layouts.group(system.needed, inside, system.supplies)
+  is_component = system.kind is :component(_)
+  layout = layouts.group(system.needed, inside, system.supplies, is_component)
   proof laid_out(layout, system)
   layout
 }

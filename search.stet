@@ -14,6 +14,15 @@ import ./tallies { Stage, Step, fewest_after }
 // About how many of a member's designs each earlier one is joined with.
 const usual_options = 4
 
+// A trail keeps the designs for each member, which in a wider group could fill the memory.
+const max_trail_members = 1000
+
+// What a search found. If it kept a trail, that has a leg for each of the group's members.
+internal data Survey { front: List<Candidate>, trail: List<Leg> = [] }
+
+// How a search added one member to a group, and how it went through that member's own.
+internal data Leg { pairing: Pairing, inside: List<Leg> }
+
 // Returns the undominated designs that fit in `room`, by cost and then weight.
 internal fn front(layout: Layout, room: Load) -> List<Candidate> {
   claim is_front(result, layout, room)
@@ -34,6 +43,22 @@ internal fn hopeful_front(
   claim if succeeds { is_hopeful_front(result, layout, room, outlook) }
   claim if succeeds and outlook.cutoffs.all.is_empty() { is_pruned(result) }
 
+  survey(layout, room, outlook, wants_trail: false, edit effort).front
+}
+
+// The same, but it can also keep a trail for forecasts.stet to go back along. A component or a very
+// wide group leaves none.
+internal fn survey(
+  layout: Layout,
+  room: Load,
+  outlook: Outlook,
+  wants_trail: Bool,
+  edit effort: Effort,
+) -> Survey {
+  claim if succeeds { is_hopeful_front(result.front, layout, room, outlook) }
+  claim if succeeds and outlook.cutoffs.all.is_empty() { is_pruned(result.front) }
+  claim if succeeds { is_trail(layout, result.trail, room, outlook) }
+
   if not layout.least.is_within(room) {
     prove every rival: Build {
       if allows(layout, rival) { not fits(rival, room) }
@@ -41,16 +66,19 @@ internal fn hopeful_front(
       layouts.known_of_design(layout, rival)
     }
 
-    return []
+    return Survey { front: [] }
   }
 
-  found: List<Candidate> = match layout.shape {
-    :slot(fittings) => slot_front(fittings, room, edit effort)
-    :place(name) => [Candidate.of_place(name)]
-    :group(members) => group_front(layout, members, room, outlook, edit effort)
+  found = match layout.shape {
+    :slot(fittings) => Survey { front: slot_front(fittings, room, edit effort) }
+    :place(name) => Survey { front: [Candidate.of_place(name)] }
+    :group(members) => {
+      keeps_trail = wants_trail and not layout.is_component and members.size <= max_trail_members
+      survey_group(layout, members, room, outlook, keeps_trail, edit effort)
+    }
   }
 
-  outlook.cutoffs.sift(found)
+  Survey { front: outlook.cutoffs.sift(take found.front), trail: take found.trail }
 }
 
 fn slot_front(fittings: [Fitting], room: Load, edit effort: Effort) -> List<Candidate> {
@@ -89,35 +117,47 @@ fn slot_front(fittings: [Fitting], room: Load, edit effort: Effort) -> List<Cand
   prune(found, Grid { fewest: 1, most: 1 }, edit effort)
 }
 
-fn group_front(
+fn survey_group(
   group: Layout,
   members: [Layout],
   room: Load,
   outlook: Outlook,
+  keeps_trail: Bool,
   edit effort: Effort,
-) -> List<Candidate> {
+) -> Survey {
   proved require group.shape is :group(all) and all == members and group.least.is_within(room)
 
-  claim if succeeds { is_hopeful_front(result, group, room, outlook) }
-  claim if succeeds { is_pruned(result) }
+  claim if succeeds { is_hopeful_front(result.front, group, room, outlook) }
+  claim if succeeds { is_pruned(result.front) }
+  claim if succeeds { is_trail(group, result.trail, room, outlook) }
 
-  var so_far = Progress(group, room, outlook)
+  var so_far = Progress(group, room, outlook), trail = List<Leg>()
   for at, member in members {
     invariant so_far.is_at(group, members, at, room, outlook)
+    invariant trail.size == (if keeps_trail { at } else { 0 }) and every done, leg in trail {
+      leg.pairing.is_at(group, members, done, room, outlook)
+        and is_trail(
+          members[done],
+          leg.inside,
+          room_for(members[done], group, room),
+          outlook.preview(done).member,
+        )
+    }
 
-    options =
-      hopeful_front(member, room_for(member, group, room), outlook.preview(at).member, edit effort)
-    pairing = Pairing(so_far, options, group, members, at, room, outlook)
+    member_room = room_for(member, group, room)
+    inside = survey(member, member_room, outlook.preview(at).member, keeps_trail, edit effort)
+    pairing = Pairing(so_far, take inside.front, group, members, at, room, outlook)
     so_far = pairing.progress(group, members, at, room, outlook, edit effort)
+    if keeps_trail { trail.push(Leg { pairing, inside: take inside.trail }) }
   }
 
-  so_far.kept
+  Survey { front: so_far.kept, trail }
 }
 
 // The designs that are kept for a group's first few members, in the room that the later ones leave.
-internal data Progress { kept: List<Candidate>, stage: Stage, room: Load }
+data Progress { kept: List<Candidate>, stage: Stage, room: Load }
 
-internal fn Progress.new(group: Layout, room: Load, outlook: Outlook) -> Progress {
+fn Progress.new(group: Layout, room: Load, outlook: Outlook) -> Progress {
   require group.shape is :group(members) and outlook.suits(members)
 
   Progress {
@@ -137,7 +177,7 @@ internal type Pairing {
   claim every before in @earlier { @step.starts_from(before.tally) }
   claim every option in @options { @step.adds(option.tally) }
 
-internal fn Pairing.new(
+fn Pairing.new(
   take so_far: Progress,
   take options: List<Candidate>,
   group: Layout,
@@ -175,7 +215,7 @@ internal fn Pairing.new(
   Pairing { earlier, options, step, room: Load { cost, weight } }
 }
 
-internal fn Pairing.progress(
+fn Pairing.progress(
   self,
   group: Layout,
   members: [Layout],

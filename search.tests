@@ -62,3 +62,16 @@ test "a search's effort grows with the designs that it keeps" {
   _ = hopeful_front(alternatives(100), Load { cost: 100, weight: 0 }, Outlook {}, edit many)
   expect many.spent > 10 * few.spent
 }
+
+test "a trail goes through each group, but not into a component or a very wide group" {
+  pump = layouts.group(1, [one_of([fitting_for("pump", 0.9)])], is_component: true)
+  layout = layouts.group(3, [pump, alternatives(2), alternatives(max_trail_members + 1)])
+  room = Load { cost: 2, weight: 0 }
+  var effort = Effort()
+  traced = survey(layout, room, Outlook {}, wants_trail: true, edit effort)
+  expect traced.trail.map(leg => leg.inside.size) == [0, 2, 0]
+
+  plain = survey(layout, room, Outlook {}, wants_trail: false, edit effort)
+  expect plain.trail.is_empty()
+    and plain.front.map(it => it.load) == traced.front.map(it => it.load)
+}

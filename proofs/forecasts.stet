@@ -2,34 +2,6 @@
 
 part of forecasts
 
-spec fn is_trail(layout: Layout, trail: [Leg], room: Load, known: Outlook) -> Bool {
-  decreases groups_in(layout)
-
-  if trail.size == 0 { return true }
-  :group(members) = layout.shape else return false
-  layout.least.is_within(room) and trail.size == members.size and every at, member in members {
-    trail[at].pairing.is_at(layout, members, at, room, known)
-      and is_trail(
-        member,
-        trail[at].inside,
-        search.room_for(member, layout, room),
-        known.preview(at).member,
-      )
-  }
-}
-
-spec fn groups_in(layout: Layout) -> Int {
-  claim result >= 0
-  claim if layout.shape is :group(members) {
-    every member in members { groups_in(member) < result }
-  }
-
-  match layout.shape {
-    :slot(_) | :place(_) => 0
-    :group(members) => 1 + members.sum(member => groups_in(member))
-  }
-}
-
 spec fn are_for(cutoffs: [Cutoff], designs: [Candidate]) -> Bool {
   cutoffs.size == designs.size and every at, cutoff in cutoffs { cutoff.like == designs[at] }
 }

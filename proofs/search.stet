@@ -19,7 +19,7 @@ spec fn is_room_for_first(
 }
 
 // What's kept is a front for the first `count` members, as far as the outlook admits them.
-internal spec fn Progress.is_at(
+spec fn Progress.is_at(
   self,
   group: Layout,
   members: [Layout],
@@ -75,6 +75,35 @@ internal spec fn Pairing.is_at(
         covers(@earlier, rival, fewest_after(group.needed, members, at), min(group.needed, at))
       }
     }
+}
+
+// Whether the trail is empty, or has the pairing that a search made for each member.
+internal spec fn is_trail(layout: Layout, trail: [Leg], room: Load, known: Outlook) -> Bool {
+  decreases groups_in(layout)
+
+  if trail.size == 0 { return true }
+  :group(members) = layout.shape else return false
+  layout.least.is_within(room) and trail.size == members.size and every at, member in members {
+    trail[at].pairing.is_at(layout, members, at, room, known)
+      and is_trail(
+        member,
+        trail[at].inside,
+        room_for(member, layout, room),
+        known.preview(at).member,
+      )
+  }
+}
+
+spec fn groups_in(layout: Layout) -> Int {
+  claim result >= 0
+  claim if layout.shape is :group(members) {
+    every member in members { groups_in(member) < result }
+  }
+
+  match layout.shape {
+    :slot(_) | :place(_) => 0
+    :group(members) => 1 + members.sum(member => groups_in(member))
+  }
 }
 
 // Whether the build joins one of the earlier designs with one of the options.
