@@ -44,9 +44,15 @@ internal fn Allowances.raise_for(edit self, design: Candidate, caps: [Cap], spar
   }
 }
 
-// How many more spares to try next. Each of the first few multiplies the designs that are kept.
+// Each of the first few spares multiplies the designs that are kept, so trying too many costs more
+// than another search would. Up to here, an allowance only grows by a third, plus one so that it
+// always grows.
+const few_spares = 8
+
+// How many more spares to try next. An allowance goes 1, 2, 3, 5, 7 and 10. From there it doubles,
+// so that a component that needs hundreds of copies only takes a few more searches.
 internal fn raise_from(spares: Spares) -> Int {
-  if spares < 8 { 1 + spares / 3 } else { spares }
+  if spares < few_spares { 1 + spares / 3 } else { spares }
 }
 
 // How many copies that cost nothing, and can work, would fit in this weight.

@@ -14,8 +14,8 @@ import ./candidates { Candidate }
 import ./efforts { Effort }
 import ./forecasts
 import ./goals
-import ./layouts { Layout, allows, allows_first }
-import ./parts { Amount, Chance, Fitting, Load, Model, certain }
+import ./layouts { Layout, Waiver, allows, allows_first }
+import ./parts { Chance, Fitting, Load, Model, certain }
 import ./placing
 import ./solutions { Solution }
 import ./specs/batches { never_fails, takes_no_more }
@@ -149,12 +149,8 @@ internal fn Capped.threat_to(
   none
 }
 
-internal fn Capped.eased(self, free: Int, weight_limit: Amount) -> Capped {
-  Capped {
-    ..self,
-    floor: @floor.eased(free, weight_limit),
-    ceiling: @ceiling.eased(free, weight_limit),
-  }
+internal fn Capped.eased(self, waiver: Waiver) -> Capped {
+  Capped { ..self, floor: @floor.eased(waiver), ceiling: @ceiling.eased(waiver) }
 }
 
 // The rest is for the claims.

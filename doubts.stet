@@ -10,7 +10,7 @@ import ./caps
 import ./efforts { Effort, Exhausted }
 import ./forecasts { Bar }
 import ./goals { is_beyond }
-import ./layouts { Layout }
+import ./layouts { Layout, Waiver }
 import ./outlooks { Outlook }
 import ./parts { Amount, Chance, Load }
 import ./search
@@ -19,6 +19,11 @@ import ./systems { System }
 // Most searches for a target are over before they've spent this much.
 const head_start = 20_000_000
 
+// A part is cheap if the cost limit has room for what it adds this many times over. Only a few
+// dearer ones fit together, so charging for them keeps a doubt quick, and still shows if they're
+// unaffordable.
+const cheap_parts_per_limit = 8
+
 internal type Doubts {
   open: List<Doubt>,
   // The doubts get their next turn once the search for the target has spent this much.
@@ -26,16 +31,16 @@ internal type Doubts {
 }
 
 // That no design reaches the target, even if each part is let off what it adds to its slot's least
-// cost, where that's no more than `free`. Each component has room for `spares` so far.
-type Doubt { free: Amount, spares: Spares = 1 }
+// cost, where that's no more than `waived_cost`. Each component has room for `spares` so far.
+type Doubt { waived_cost: Amount, spares: Spares = 1 }
 
 internal fn Doubts.new(room: Load) -> Doubts {
   var open = List<Doubt>()
   if room.weight < parts.largest_load.weight {
     // Ignoring all but the largest costs leaves far fewer undominated designs. But the target may
     // only be out of reach by both limits together, and it takes the real costs to see that.
-    open.push(Doubt { free: room.cost / 8 })
-    if room.cost < parts.largest_load.cost { open.push(Doubt { free: 0 }) }
+    open.push(Doubt { waived_cost: room.cost / cheap_parts_per_limit })
+    if room.cost < parts.largest_load.cost { open.push(Doubt { waived_cost: 0 }) }
   }
 
   Doubts { open, next_turn: head_start }
@@ -66,7 +71,7 @@ internal fn Doubts.rule_out(
       if is_right { return true }
 
       // The target is in reach at these prices, and so at any that are lower.
-      still_open.retain(other => other.free < doubt.free)
+      still_open.retain(other => other.waived_cost < doubt.waived_cost)
     }
 
     @open = still_open
@@ -118,7 +123,7 @@ fn Doubt.any_clears(
     if succeeds and not result { not forecasts.is_wanted(rival, layout, target, bar, room) }
   }
 
-  eased = layout.eased(@free, weight_limit: 0)
+  eased = layout.eased(Waiver { cost: @waived_cost })
   search.hopeful_front(eased, room, Outlook {}, edit effort)
     .any(it => not forecasts.falls_short(it, eased, target, bar))
 }

@@ -3,14 +3,14 @@ import ./tests/helpers { unlimited }
 
 const pump = Model { name: "pump", chance: 0.9, cost: 1, weight: 1 }
 
-// The verdict of one turn, once the search for the target has spent this much, and the `free` of
-// each doubt that's then still open.
+// The verdict of one turn, once the search for the target has spent this much, and the
+// `waived_cost` of each doubt that's then still open.
 fn turn(system: System, target: Chance, room: Load, spent: Int = head_start) -> (Bool, List<Int>) {
   var doubts = Doubts(room)
   if doubts.rule_out(system, target, room, spent) { return (true, []) }
 
   expect (doubts.effort_limit() == efforts.unlimited) == doubts.open.is_empty()
-  (false, doubts.open.map(doubt => Int(doubt.free)))
+  (false, doubts.open.map(doubt => Int(doubt.waived_cost)))
 }
 
 fn weight_of(weight: Amount) -> Load { Load { ..parts.largest_load, weight } }

@@ -10,6 +10,7 @@ import ./caps { Capped }
 import ./ceilings
 import ./efforts { Effort }
 import ./goals
+import ./layouts { Waiver }
 import ./narrowing
 import ./parts { Amount, Chance, Load }
 import ./systems { System }
@@ -47,14 +48,15 @@ internal fn advise(
   // With the cheap parts for free, this is what the dear ones have to cost. A budget that's far
   // above that would buy any design for the rest, so it starts again from there.
   capped = caps.cap(narrow, allowed)
-  if capped.floor.price_gaps().last() is some(free)
-      and estimate(capped.eased(free, trial.weight), target, trial, edit effort) is some(dear)
-      and dear.cost > start {
-    return :restart_from(dear.cost)
+  if capped.floor.price_gaps().last() is some(cheap_price) {
+    dear_only = capped.eased(Waiver.rough(cheap_price, trial))
+    if estimate(dear_only, target, trial, edit effort) is some(dear) and dear.cost > start {
+      return :restart_from(dear.cost)
+    }
   }
 
-  guess =
-    estimate(capped.eased(0, trial.weight), target, trial, edit effort) else return :raise_budget
+  fully_priced = capped.eased(Waiver.rough(cost: 0, trial))
+  guess = estimate(fully_priced, target, trial, edit effort) else return :raise_budget
 
   // It's also far quicker to find out here which caps are too low.
   if guess.threat is some(threat) and capped.caps.all(cap => cap.spares <= most_estimated_spares) {

@@ -11,7 +11,7 @@ part proofs/forecasts
 import ./builds { Build, cost_of, fits, outcomes_of, ways_of, weight_of }
 import ./candidates { Candidate }
 import ./efforts { Effort }
-import ./layouts { Layout, allows, allows_first }
+import ./layouts { Layout, Waiver, allows, allows_first }
 import ./outlooks { Cutoff, Cutoffs, Outlook, Preview, admits_first }
 import ./parts { Chance, Load, certain }
 import ./placing
@@ -45,12 +45,12 @@ internal fn front_for(
   // The first rough search only charges for the dearest parts, and the last for all of them. Each
   // is kept small by what those before it ruled out.
   var outlook = Outlook {}
-  for free in layout.price_gaps() + [0] {
+  for cheap_price in layout.price_gaps() + [0] {
     invariant every rival: Build {
       if is_wanted(rival, layout, target, bar, room) { outlook.admits(rival) }
     }
 
-    eased = layout.eased(free, room.weight)
+    eased = layout.eased(Waiver.rough(cheap_price, room))
     if eased == layout { continue }
 
     rough = search.survey(eased, room, outlook, wants_trail: true, edit effort)

@@ -2,7 +2,7 @@
 
 import big { Nat }
 import ./builds { Build }
-import ./parts { Amount, Fitting, Load }
+import ./parts { Fitting, Load }
 
 // A slot, a shared thing's place, or a group of layouts. It stands for all of the designs that it
 // allows.
@@ -74,10 +74,23 @@ internal fn group(
   Layout { shape: :group(members), needed, least, outcomes, supplies, is_component }
 }
 
-// Returns a layout with far fewer undominated designs, in which each part also comes at a discount.
-// It's let off what it adds to its slot's least cost, if that's no more than `free`. It's let off
-// what it adds to the least weight too, unless that's much of `weight_limit`.
-internal fn Layout.eased(self, free: Int, weight_limit: Amount) -> Layout {
+// A part is let off what it adds to its slot's least cost, if that's no more than `cost`, and what
+// it adds to the least weight, if that's no more than `weight`. So a field that's left out waives
+// nothing.
+internal data Waiver { cost: Int = 0, weight: Int = 0 }
+
+// A part is light if the weight limit has room for what it adds this many times over. Only a few
+// heavier ones fit together, so they can decide what fits without leaving many designs undominated.
+const light_parts_per_limit = 8
+
+// The waiver for a rough search, which also ignores the weight of the light parts.
+internal fn Waiver.rough(cost: Int, room: Load) -> Waiver {
+  Waiver { cost, weight: room.weight / light_parts_per_limit }
+}
+
+// Returns a layout with far fewer undominated designs, in which each part is also offered without
+// what's waived.
+internal fn Layout.eased(self, waiver: Waiver) -> Layout {
   claim result.least == @least and result.outcomes.value() == @outcomes.value()
   claim widens(result, self)
 
@@ -86,15 +99,15 @@ internal fn Layout.eased(self, free: Int, weight_limit: Amount) -> Layout {
       twins = fittings.map(it => {
         added = it.load.minus(@least)
         it.with_load(Load {
-          cost: if added.cost <= free { @least.cost } else { it.load.cost },
-          weight: if added.weight <= weight_limit / 8 { @least.weight } else { it.load.weight },
+          cost: if added.cost <= waiver.cost { @least.cost } else { it.load.cost },
+          weight: if added.weight <= waiver.weight { @least.weight } else { it.load.weight },
         })
       })
 
       :slot(fittings + twins.filter(it => not fittings.has(it)))
     }
     :place(name) => :place(name)
-    :group(members) => :group(members.map(member => member.eased(free, weight_limit)))
+    :group(members) => :group(members.map(member => member.eased(waiver)))
   }
 
   proof if @shape is :group(members) and shape is :group(inside) {
@@ -115,13 +128,17 @@ internal fn Layout.eased(self, free: Int, weight_limit: Amount) -> Layout {
   }
 }
 
+// A slot is far dearer than another if its price would buy that one this many times over. Each such
+// gap takes a rough search of its own, so the ordinary spread of prices shouldn't count as one.
+const price_gap_ratio = 8
+
 // Returns the prices that divide cheap slots from far dearer ones, highest first. A slot's price is
 // the most that it can add to a design's cost.
 internal fn Layout.price_gaps(self) -> List<Int> {
   prices = @upgrades().filter_map(it => it.max()).filter(it => it > 0).sorted()
   var gaps = List<Int>()
   for at in reverse 1..max(prices.size, 1) {
-    if prices[at - 1] <= prices[at] / 8 { gaps.push(prices[at - 1]) }
+    if prices[at - 1] <= prices[at] / price_gap_ratio { gaps.push(prices[at - 1]) }
   }
 
   gaps

@@ -116,6 +116,10 @@ fn most_spares(component: Component, slack: Load) -> Int {
   Int(most)
 }
 
+// If the choice of models can take no more than one part in this many of a slack's cost, or of its
+// weight, then some design leaves nearly all of both. Listing the slacks would rule out few copies.
+const small_share = 8
+
 // Returns slacks that include the most that any design leaves of `slack`.
 fn left_by(system: System, slack: Load) -> List<Load> {
   claim every build: Build {
@@ -124,7 +128,7 @@ fn left_by(system: System, slack: Load) -> List<Load> {
 
   // There can be very many, so they're only listed if the models could use up much of both limits.
   (cost, weight) = dearest_upgrades(system)
-  if cost <= slack.cost / 8 or weight <= slack.weight / 8 {
+  if cost <= slack.cost / small_share or weight <= slack.weight / small_share {
     prove every build: Build {
       if permits(system, build) { leaves_at_most([slack], [slack], build, system.least) }
     } by {

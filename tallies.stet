@@ -166,9 +166,17 @@ internal fn Step.join(self, earlier: Tally, member: Tally) -> Tally {
   Tally { build: Frozen.of(build), grid: @grid, ways }
 }
 
+// These are rough times, in the nanoseconds of efforts.stet. A pair has a build to allocate, and a
+// place to find in a sort. Each of its counts is a new big integer, whose multiplications go
+// through each limb of one number for each limb of the other.
+const work_per_pair = 150
+const work_per_count = 50
+const work_per_limb_product = 2
+
 // About how much effort it takes to make a pair, and to sort it among the others.
 internal fn Step.work(self) -> Int {
-  150 + @sources.size * (50 + 2 * @earlier.outcomes.limbs.size * @member.outcomes.limbs.size)
+  multiplying = work_per_limb_product * @earlier.outcomes.limbs.size * @member.outcomes.limbs.size
+  work_per_pair + @sources.size * (work_per_count + multiplying)
 }
 
 fn Step.times(self, earlier: Tally, which: Earlier, factor: Nat) -> Nat {
