@@ -38,8 +38,8 @@ internal fn Allowances.raise_for(edit self, design: Candidate, caps: [Cap], spar
   // while it's over another cap too, it may turn out to be far from the answer.
   is_settled = exceeded.all(cap => free_copies(cap.component, spare_weight) > 0)
   for cap in exceeded {
-    free = if is_settled { free_copies(cap.component, spare_weight) } else { 0 }
-    spares = min(i128(cap.spares) + max(raise_from(cap.spares), free), cap.component.max_copies)
+    wanted = if is_settled { free_copies(cap.component, spare_weight) } else { 0 }
+    spares = min(i128(cap.spares) + max(raise_from(cap.spares), wanted), cap.component.max_copies)
     @raised[grade_of(cap.component)] = max(@spares(cap.component), Spares(spares))
   }
 }
@@ -57,8 +57,8 @@ internal fn raise_from(spares: Spares) -> Int {
 
 // How many copies that cost nothing, and can work, would fit in this weight.
 fn free_copies(component: Component, weight: Amount) -> Int {
-  free = component.models.filter(model => model.cost == 0 and model.chance > 0)
-  lightest = free.map(model => model.weight).min() else return 0
+  free_models = component.models.filter(model => model.cost == 0 and model.chance > 0)
+  lightest = free_models.map(model => model.weight).min() else return 0
   if lightest == 0 { component.max_copies } else { weight / lightest }
 }
 

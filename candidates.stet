@@ -83,7 +83,7 @@ internal fn undominated(take candidates: List<Candidate>, edit effort: Effort) -
     invariant every survivor in kept { sorted[..at].has(survivor) }
 
     // The rivals are enough to test against, so nothing that's dominated is ever kept.
-    invariant rivals.stand_for(kept) and is_pruned(kept)
+    invariant rivals.are_enough_for(kept) and is_pruned(kept)
 
     // With several counts, it may be compared with every rival.
     if candidate.tally.ways.size > 1 { effort.spend(4 * rivals.positions.size) }
@@ -106,7 +106,7 @@ internal fn undominated(take candidates: List<Candidate>, edit effort: Effort) -
 type Rivals { positions: List<Size> = [] }
 
 fn Rivals.dominate(self, candidate: Candidate, kept: [Candidate]) -> Bool {
-  proved require @stand_for(kept) and may_follow(candidate, kept)
+  proved require @are_enough_for(kept) and may_follow(candidate, kept)
 
   claim result == any rival in kept { rival.beats(candidate) }
 
@@ -127,10 +127,10 @@ fn Rivals.dominate(self, candidate: Candidate, kept: [Candidate]) -> Bool {
 
 // Adds the candidate that's about to be pushed onto `kept`.
 fn Rivals.add(edit self, candidate: Candidate, kept: [Candidate]) {
-  proved require @stand_for(kept) and may_follow(candidate, kept)
+  proved require @are_enough_for(kept) and may_follow(candidate, kept)
   proved require every rival in kept { not rival.beats(candidate) }
 
-  claim @stand_for(kept + [candidate])
+  claim @are_enough_for(kept + [candidate])
 
   start = @positions.partition_point(at => kept[at].load.weight < candidate.load.weight)
   prove every i, at in @positions {
@@ -159,7 +159,7 @@ fn Rivals.add(edit self, candidate: Candidate, kept: [Candidate]) {
   }
 
   @positions.insert(start, kept.size)
-  proof replacements_stand_in(before, @positions, kept, candidate)
+  proof replacements_are_enough(before, @positions, kept, candidate)
 }
 
 // The rest is for the claims.
@@ -194,6 +194,6 @@ internal spec fn Candidate.is_as_good_as(self, rival: Build, fewest: Int, most: 
 }
 
 // The same, for all of the counts that it has.
-internal spec fn Candidate.stands_for(self, rival: Build) -> Bool {
+internal spec fn Candidate.is_no_worse_than(self, rival: Build) -> Bool {
   @is_as_good_as(rival, @tally.grid.fewest, @tally.grid.most)
 }

@@ -85,7 +85,7 @@ internal fn falls_short(design: Candidate, layout: Layout, target: Chance, bar: 
   proved require design.tally.is_for(layout)
 
   claim every rival: Build {
-    if result and allows(layout, rival) and design.stands_for(rival) {
+    if result and allows(layout, rival) and design.is_no_worse_than(rival) {
       not clears(rival, layout.needed, target, bar)
     }
   } by {
@@ -185,12 +185,12 @@ fn cutoffs_for(
       invariant every j in 0..second { bounds_pair(earlier[first], options[j], pairing, later) }
 
       pair = before.join(option, pairing.step, pairing.room) else continue
-      slack = later.slack_for(pair, pairing.room.cost)
+      headroom = later.headroom_for(pair, pairing.room.cost)
 
       // A pair that's of use may have been compared with many of the cutoffs.
-      effort.spend(pairing.step.work() + if slack >= 0 { later.all.size } else { 0 })
-      earlier[first].most_cost = max(earlier[first].most_cost, before.load.cost + slack)
-      options[second].most_cost = max(options[second].most_cost, option.load.cost + slack)
+      effort.spend(pairing.step.work() + if headroom >= 0 { later.all.size } else { 0 })
+      earlier[first].most_cost = max(earlier[first].most_cost, before.load.cost + headroom)
+      options[second].most_cost = max(options[second].most_cost, option.load.cost + headroom)
     }
   }
 

@@ -166,7 +166,7 @@ internal proof fn a_lead_passes_on(leader: Build, build: Build, rival: Build, ne
   gains.gains_chain(leader, build, rival, needed)
 }
 
-internal proof fn a_stand_in_reaches(build: Build, rival: Build, needed: Int, target: Chance) {
+internal proof fn a_no_weaker_one_reaches(build: Build, rival: Build, needed: Int, target: Chance) {
   require gains.gain(build, rival, needed) >= 0
 
   claim if reaches(rival, needed, target) { reaches(build, needed, target) }

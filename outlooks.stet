@@ -42,7 +42,7 @@ internal fn Cutoffs.sift(self, take found: List<Candidate>) -> List<Candidate> {
   claim every kept in result { (old found).has(kept) }
   claim every it in old found {
     result.has(it) or every rival: Build {
-      if it.stands_for(rival) { @rules_out(rival) }
+      if it.is_no_worse_than(rival) { @rules_out(rival) }
     }
   }
 
@@ -53,7 +53,7 @@ internal fn Cutoffs.sift(self, take found: List<Candidate>) -> List<Candidate> {
 // Whether the candidate is of no use, along with all that it dominates.
 fn Cutoffs.exclude(self, candidate: Candidate) -> Bool {
   claim every rival: Build {
-    if result and candidate.stands_for(rival) { @rules_out(rival) }
+    if result and candidate.is_no_worse_than(rival) { @rules_out(rival) }
   }
 
   end = @all.partition_point(it => it.most_cost < candidate.load.cost)
@@ -66,12 +66,13 @@ fn Cutoffs.exclude(self, candidate: Candidate) -> Bool {
 }
 
 // Returns how much more the candidate could cost and still be of use, or -1 if it's of none.
-internal fn Cutoffs.slack_for(self, candidate: Candidate, limit: Int) -> Int {
+internal fn Cutoffs.headroom_for(self, candidate: Candidate, limit: Int) -> Int {
   require candidate.load.cost <= limit
 
   claim -1 <= result <= limit - candidate.load.cost
   claim every rival: Build {
-    if candidate.stands_for(rival) and candidate.load.cost + result < cost_of(rival) <= limit {
+    if candidate.is_no_worse_than(rival)
+        and candidate.load.cost + result < cost_of(rival) <= limit {
       @rules_out(rival)
     }
   }
@@ -85,7 +86,7 @@ internal fn Cutoffs.slack_for(self, candidate: Candidate, limit: Int) -> Int {
 
 fn Cutoff.applies_to(self, candidate: Candidate) -> Bool {
   claim every rival: Build {
-    if result and candidate.stands_for(rival) { @like.stands_for(rival) }
+    if result and candidate.is_no_worse_than(rival) { @like.is_no_worse_than(rival) }
   }
 
   if not (@like.dominates(candidate) and @like.tally.grid == candidate.tally.grid) { return false }
@@ -98,7 +99,7 @@ fn Cutoff.applies_to(self, candidate: Candidate) -> Bool {
 // The rest is for the claims.
 
 internal spec fn Cutoff.rules_out(self, build: Build) -> Bool {
-  @like.stands_for(build) and cost_of(build) > @most_cost
+  @like.is_no_worse_than(build) and cost_of(build) > @most_cost
 }
 
 internal spec fn any_rules_out(cutoffs: [Cutoff], build: Build) -> Bool {

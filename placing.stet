@@ -78,6 +78,7 @@ internal spec fn is_layout_of(layout: Layout, system: System) -> Bool {
     }
 }
 
+// Whether the build costs and weighs just what the rival does, and is no less reliable.
 internal spec fn stands_in_for(build: Build, rival: Build) -> Bool {
   cost_of(build) == cost_of(rival)
     and weight_of(build) == weight_of(rival)

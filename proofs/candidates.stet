@@ -90,7 +90,9 @@ spec fn replace_all(positions: [Size], kept: [Candidate]) -> Bool {
   }
 }
 
-spec fn Rivals.stand_for(self, kept: [Candidate]) -> Bool {
+// Whether comparing a later candidate with the rivals is as good as comparing it with all that's
+// kept.
+spec fn Rivals.are_enough_for(self, kept: [Candidate]) -> Bool {
   are_ranked(@positions, kept) and replace_all(@positions, kept)
 }
 
@@ -117,7 +119,7 @@ proof fn lighter_ones_stay(positions: [Size], kept: [Candidate], candidate: Cand
   prove positions == positions[..start] + positions[start..]
 }
 
-proof fn replacements_stand_in(
+proof fn replacements_are_enough(
   before: [Size],
   after: [Size],
   kept: [Candidate],

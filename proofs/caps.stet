@@ -452,7 +452,7 @@ proof fn an_answer_passes_on(
 
   claim answers_for(found, rival, needed, target, room)
 
-  goals.a_stand_in_reaches(build, rival, needed, target)
+  goals.a_no_weaker_one_reaches(build, rival, needed, target)
   if found is some(design) {
     goals.a_lead_passes_on(design.build.value, build, rival, needed)
   }

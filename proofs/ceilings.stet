@@ -193,8 +193,8 @@ proof fn nothing_between_reaches(
   claim not goals.reaches(rival, needed, target)
 
   if goals.reaches(rival, needed, target) {
-    goals.a_stand_in_reaches(ceiling, rival, needed, target)
+    goals.a_no_weaker_one_reaches(ceiling, rival, needed, target)
     prove gain(ceiling, rival, needed) * certain <= 0
-    goals.a_stand_in_reaches(floor, ceiling, needed, target)
+    goals.a_no_weaker_one_reaches(floor, ceiling, needed, target)
   }
 }

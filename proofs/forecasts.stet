@@ -13,12 +13,12 @@ spec fn bounds_pair(before: Cutoff, option: Cutoff, pairing: Pairing, later: Cut
     before.like.tally.build.value, option.like.tally.build.value, pairing.step.member.grid.fewest,
     pairing.step.supplies,
   )
-  slack = min(before.most_cost - before.like.load.cost, option.most_cost - option.like.load.cost)
+  headroom = min(before.most_cost - before.like.load.cost, option.most_cost - option.like.load.cost)
   every rival: Build {
     if fits(rival, pairing.room)
         and batches.takes_no_more(pair, rival)
         and tallies.as_reliable(pair, rival, grid.fewest, grid.most)
-        and cost_of(rival) > cost_of(pair) + slack {
+        and cost_of(rival) > cost_of(pair) + headroom {
       later.rules_out(rival)
     }
   }
@@ -117,11 +117,12 @@ proof fn cutoffs_pass_back(
     search.halves_are_covered(pairing, group, members, at, room, known, rival)
     if rival is :joined(start, last) {
       // Each half has a match. A cutoff that ruled it out would be one too.
-      prove any before in earlier { before.like.stands_for(start.value) }
-      prove any option in options { option.like.stands_for(last.build.value) }
+      prove any before in earlier { before.like.is_no_worse_than(start.value) }
+      prove any option in options { option.like.is_no_worse_than(last.build.value) }
       prove every before in earlier {
         every option in options {
-          if before.like.stands_for(start.value) and option.like.stands_for(last.build.value) {
+          if before.like.is_no_worse_than(start.value)
+              and option.like.is_no_worse_than(last.build.value) {
             not before.rules_out(start.value) and not option.rules_out(last.build.value)
           }
         }
