@@ -29,15 +29,15 @@
    - If my target needs only a few copies, or is out of reach, I'm told so in seconds, whatever the
      other parts cost, and even if some never fail. But a very cheap model that almost never works
      needs a real `max_copies`, or this doesn't cover it.
-   - If it's my weight limit that puts the target out of reach, I'm told so within seconds, or within
-     a few times as long as the best design for the same limits takes. Where it takes both limits
-     together, I accept the longer wait that README.md gives.
+   - If it's my weight limit that puts the target out of reach, I'm told so within seconds, or
+     within a few times as long as the best design for the same limits takes. Where it takes both
+     limits together, I accept the longer wait that README.md gives.
 9. Marking something as shared, and using it in one place only, changes no cost, weight or
    reliability. Describing a shared thing again gives the same answer as reusing it, in about the
    same time.
-10. A breakdown has exactly one line for each subsystem, in the order that I described them. A line's
-    reliability is the true chance that its subsystem works, with the parts of this design. Each part
-    is charged to exactly one line, so the lines add up to the design's cost and weight.
+10. A breakdown has exactly one line for each subsystem, in the order that I described them. A
+    line's reliability is the true chance that its subsystem works, with the parts of this design.
+    Each part is charged to exactly one line, so the lines add up to the design's cost and weight.
 
 ## Other rules
 - Spares are always running.
