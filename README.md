@@ -4,7 +4,17 @@ components to duplicate, and with which models, so that a nested system is most 
 within limits on cost and weight. It can also find the cheapest design that reaches a reliability
 target. Its answers are optimal, and its arithmetic is exact.
 
-Add it to your project with `stet add path/to/this/folder you/spares`, and then:
+## Getting started
+These commands make a new program and add the package to it. Use the path of this folder in the last
+one.
+
+```sh
+stet new planner tool empty
+cd planner
+stet add path/to/this/folder you/spares
+```
+Replace src/main.stet with this program. It describes a cooling loop, and asks for the most reliable
+design that costs at most 50 and weighs at most 12. Then it asks what a 99% chance would cost.
 
 ```stet
 import you/spares { Limits, Model, System }
@@ -27,14 +37,21 @@ fn main() {
   if spares.cheapest(system, 0.99) is some(design) { Console.print("99% costs {design.cost}") }
 }
 ```
+Run it with `stet run`, and it prints:
+
 ```text
 cost 40, weight 12, reliability 0.963072
 pump: 2 x basic
 fan: 4 x fan
 99% costs 55
 ```
-demo/main.stet plans a weather station, with nested groups and optional backups. Build it with
-`stet build demo/main.stet -o tmp/demo`, and run `tmp/demo`.
+The later examples are whole programs too, and you can run each in the same way. For a larger one,
+run `stet run demo/main.stet` in this folder. It plans a weather station, with nested groups and
+optional backups.
+
+It's proved that each answer is within your limits, that its numbers are true, and that no design is
+a better answer. It's only tested that a call finishes, and how soon. The last three sections say
+just what is proved and what isn't. To work on the package itself, start from the map in AGENTS.md.
 
 ## Describing a system
 A `Model` has a name, a chance of working with up to 18 decimal places, a cost and a weight. Costs
@@ -45,7 +62,7 @@ that comes from input with `Amount.of(number)` or `Chance.of(try Fraction.read(t
 | Call | It works if |
 |-|-|
 | `System.component(name, models, max_copies)` | any of its copies does. They may mix models. |
-| the same, with `needed: 2` | at least two of its copies do. |
+| `System.component(name, models, max_copies, needed: 2)` | at least two of its copies do. |
 | `System.all_of(members)` | all of its members do. |
 | `System.any_of(members)` | any of its members does. |
 | `System.at_least(2, members)` | at least two of its members do. |
@@ -70,18 +87,22 @@ a whole group with `System.shared(name, description)`, and it may then be a memb
 groups, at any depth, and inside other shared things.
 
 ```stet
-pump = Model { name: "pump", chance: 0.95, cost: 20 }
-engine = Model { name: "engine", chance: 0.8, cost: 20 }
-line = Model { name: "line", chance: 0.9, cost: 0 }
+import you/spares { Limits, Model, System }
 
-mains = System.shared("mains", System.component("mains", [line], max_copies: 1))
-system = System.any_of([
-  System.all_of([System.component("duty", [pump], max_copies: 1), mains]),
-  System.all_of([System.component("electric", [pump], max_copies: 1, min_copies: 0), mains]),
-  System.component("diesel", [engine], max_copies: 1, min_copies: 0),
-])
+fn main() {
+  pump = Model { name: "pump", chance: 0.95, cost: 20 }
+  engine = Model { name: "engine", chance: 0.8, cost: 20 }
+  line = Model { name: "line", chance: 0.9, cost: 0 }
 
-if spares.best(system, Limits { cost: 40 }) is some(design) { Console.print("{design}") }
+  mains = System.shared("mains", System.component("mains", [line], max_copies: 1))
+  system = System.any_of([
+    System.all_of([System.component("duty", [pump], max_copies: 1), mains]),
+    System.all_of([System.component("electric", [pump], max_copies: 1, min_copies: 0), mains]),
+    System.component("diesel", [engine], max_copies: 1, min_copies: 0),
+  ])
+
+  if spares.best(system, Limits { cost: 40 }) is some(design) { Console.print("{design}") }
+}
 ```
 ```text
 cost 40, weight 0, reliability 0.971
@@ -122,13 +143,25 @@ and `to_chance()`. The last two round down, as printing it does.
 ## Breaking a design down
 The subsystems are the members of the system's outermost group. `design.breakdown()` returns a
 `Line` for each, in the order that you described them. A line has the `cost` and `weight` of that
-subsystem's parts, and its own `reliability`, which is exact as a design's is. For the pump and the
-fans of the first example:
+subsystem's parts, and its own `reliability`, which is exact as a design's is. This program breaks
+down the cooling loop of the first example.
 
 ```stet
-if spares.best(system, Limits { cost: 50, weight: 12 }) is some(design) {
-  for line in design.breakdown() {
-    Console.print(if line.reliability.reaches(0.99) { "{line}" } else { "{line} (weak)" })
+import you/spares { Limits, Model, System }
+
+fn main() {
+  basic = Model { name: "basic", chance: 0.9, cost: 10, weight: 4 }
+  sturdy = Model { name: "sturdy", chance: 0.95, cost: 25, weight: 3 }
+  fan = Model { name: "fan", chance: 0.8, cost: 5, weight: 1 }
+  system = System.all_of([
+    System.component("pump", [basic, sturdy], max_copies: 3),
+    System.component("fan", [fan], max_copies: 5, needed: 2),
+  ])
+
+  if spares.best(system, Limits { cost: 50, weight: 12 }) is some(design) {
+    for line in design.breakdown() {
+      Console.print(if line.reliability.reaches(0.99) { "{line}" } else { "{line} (weak)" })
+    }
   }
 }
 ```
@@ -154,6 +187,10 @@ designs even with no weight limit.
 or a large `max_copies` makes little difference to it. It's slowest when a weight limit rules out
 the designs that would be cheapest, and more so the more that adds to the cost.
 
+**A target that's just within reach of a tight weight limit can take far longer than `best`.** For
+one system of 39 components, `cheapest` took about 40 seconds, where `best` took 0.2 seconds. If you
+only need to know whether the target can be reached, ask `best` with the same limits.
+
 **If a weight limit puts your target out of reach,** `cheapest` says so within seconds, or within a
 few times as long as `best` takes for the same limits. It's usually far quicker than `best` if the
 weight limit does that alone. If it takes the cost limit too, expect about five times as long as
@@ -169,9 +206,9 @@ seldom tie.
 | 2 of 3 lines, each of 15 components | best, with room for 5 spares | 0.5 s |
 | 50 components in series | cheapest for 80% | 0.06 s |
 | 50 components in series | cheapest for 99%, which nearly doubles the cost | 0.3 s |
-| The same | the same, but a sixth lighter than that design | 9 s |
-| The same | the same, but too light for any design to reach 99% | 0.3 s |
-| The same | a sixth lighter, and a cost limit that then rules out 99% | 2.5 s |
+| 50 components in series | cheapest for 99%, with a weight limit that makes the design a sixth lighter | 9 s |
+| 50 components in series | cheapest for 99%, with a weight limit that rules it out | 0.3 s |
+| 50 components in series | cheapest for 99%, with a weight limit and a cost limit that only rule it out together | 2.5 s |
 | A dear engine and 50 components, with any number of copies | cheapest for 98% | 0.3 s |
 
 Time also grows with the cube of the number of copies that are tried. For one component with one
@@ -193,8 +230,8 @@ parts of the system are dealt with one at a time, unless those parts meet as mem
 | System | Question | Time |
 |-|-|-|
 | Either of 2 lines of 20 components, on one supply | best, with room for 5 spares | 0.4 s, about as without sharing |
-| 8 stages, with 2 buses for each pair of stages | the same | 0.05 s |
-| 4 or 8 stages, all on the same 2 buses | the same | 0.02 or 6 s |
+| 8 stages, with 2 buses for each pair of stages | best, with room for 5 spares | 0.05 s |
+| 4 or 8 stages, all on the same 2 buses | best, with room for 5 spares | 0.02 or 6 s |
 | Half of 4 or 8 units, on a ring of as many buses | best, with room for 3 spares | 0.003 or 50 s |
 
 ## What's proved
@@ -243,19 +280,20 @@ These hold for every system, with or without sharing, and every call that return
   a valid system, and that a breakdown finds a subsystem for each part.
 
 ## What's only tested
-- That calls finish, and that `cheapest` gives up on a target that's out of reach. That includes
-  calls with the largest Int as `max_copies`, as long as a limit or the target holds the copies
-  down. If nothing does, the call panics.
-- That they're quick when only both limits together hold the copies down, when a part is dear or
-  never fails, and when a shared thing is described again.
-- That `cheapest` is quick to say that a weight limit puts a target out of reach, with or without a
-  cost limit. That it's right when it says so is proved.
-- Which `Problem` a refusal gives, its text, the list of parts in a printed design, and how a line
-  of a breakdown is printed.
-- With sharing, that parts are listed where their shared thing first appears, and that marking
-  something that's in only one place changes no answer.
-- That the claims mean what this page says. On small random systems, with and without sharing, all
-  three calls and their designs' breakdowns are compared with a model that tries every design, and
-  every way that its parts could fail. Every digit of a design's and a line's reliability is checked
-  on up to 12 parts with 18-place chances, and a design's on 60 like parts. `best` also finds two
-  known optima of the Fyffe, Hines and Lee benchmark.
+The tests check each of these, but no proof covers them.
+- Calls finish, and `cheapest` gives up on a target that's out of reach. That includes calls with
+  the largest Int as `max_copies`, as long as a limit or the target holds the copies down. If
+  nothing does, the call panics.
+- Calls are quick when only both limits together hold the copies down, when a part is dear or never
+  fails, and when a shared thing is described again.
+- `cheapest` is quick to say that a weight limit puts a target out of reach, with or without a cost
+  limit. It's proved to be right when it says so.
+- A refusal gives the right `Problem`, with the right text. A printed design lists its parts, and a
+  line of a breakdown is printed as shown above.
+- With sharing, parts are listed where their shared thing first appears, and marking something
+  that's in only one place changes no answer.
+- The claims mean what this page says. On small random systems, with and without sharing, all three
+  calls and their designs' breakdowns are compared with a model that tries every design, and every
+  way that its parts could fail. Every digit of a design's and a line's reliability is checked on up
+  to 12 parts with 18-place chances, and a design's on 60 like parts. `best` also finds two known
+  optima of the Fyffe, Hines and Lee benchmark.
