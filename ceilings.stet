@@ -121,7 +121,6 @@ fn bracket_copies(component: Component, needed: Int, spares: Int) -> Bracket {
       }
 
       meanings.copies_rely_on_nothing(component, rival)
-      brackets.no_outage_matters(rival, floor.build(), needed, floor.build(), needed)
     }
 
     return Bracket { floor, ceiling: floor }
@@ -141,7 +140,6 @@ fn bracket_copies(component: Component, needed: Int, spares: Int) -> Bracket {
     }
   } by {
     copies_are_like_their_models(component, model.chance, rival, needed)
-    meanings.copies_rely_on_nothing(component, rival)
     brackets.no_outage_matters(rival, floor.build(), needed, ceiling.build(), needed)
   }
 

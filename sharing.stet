@@ -47,11 +47,7 @@ fn add_things(system: System, edit things: List<Shared>) {
       add_things(thing.description.value, edit things)
       things.push(thing)
     }
-    :group(members) => for at, member in members {
-      invariant things == adding_first(old things, members, at)
-
-      add_things(member, edit things)
-    }
+    :group(members) => for member in members { add_things(member, edit things) }
   }
 }
 
@@ -60,8 +56,6 @@ fn refuse_clashes(things: [Shared]) fails Problem {
   claim succeeds == may_be_shared(things)
 
   for at, thing in things {
-    invariant may_be_shared(things[..at])
-
     if things[..at].any(other => other.name == thing.name) { fail :conflicting_shared(thing.name) }
     if at == max_shared { fail :too_many_shared(thing.name) }
   }
